@@ -1,0 +1,77 @@
+// A controller's segments. From here on, every number is in the controller's own scale.
+import ./scales { PerHour, divide_to_nearest }
+import ./steps { Minutes, Pace, Step }
+
+pub type Speed = full | per_hour(PerHour)
+
+// A segment stands for the notes' steps from `first_step` to `last_step`, which count from 0.
+pub data Segment {
+  speed: Speed,
+  target: Int,
+  hold: Minutes = 0,
+  is_protected: Bool = false,
+  first_step: Int = 0,
+  last_step: Int = 0,
+}
+
+// The temperature and the minutes of each protected hold, in order.
+pub spec fn protected_holds(segments: [Segment]) -> [(Int, Int)] {
+  segments.flat_map(it => if it.is_protected { [(it.target, Int(it.hold))] } else { [] })
+}
+
+// Returns the temperature that the segment at `index` sets out from.
+pub fn start_of(segments: [Segment], index: Int, room: Int) -> Int {
+  if index == 0 { room } else { segments[index - 1].target }
+}
+
+// Gives each step a rate. The steps have to share a scale. A rate above `fastest` can't be keyed
+// in, and becomes full speed.
+pub fn from_steps(steps: [Step], room: Int, fastest: PerHour) -> List<Segment> {
+  claim result.size == steps.size
+  claim every i, step in steps {
+    result[i].target == step.target.degrees
+      and result[i].hold == step.hold
+      and result[i].is_protected == step.is_protected
+  }
+
+  List.filled_by(steps.size, index => {
+    step = steps[index]
+    from = if index == 0 { room } else { steps[index - 1].target.degrees }
+    Segment {
+      speed: speed_for(step.pace, (step.target.degrees - from).abs()).at_most(fastest),
+      target: step.target.degrees,
+      hold: step.hold,
+      is_protected: step.is_protected,
+      first_step: index,
+      last_step: index,
+    }
+  })
+}
+
+fn speed_for(pace: Pace, degrees: Int) -> Speed {
+  match pace {
+    :full => :full
+    :rate(rate) => :per_hour(rate.per_hour)
+    :over(minutes) => speed_to_cover(degrees, minutes)
+  }
+}
+
+// Gives the nearest whole rate, but never 0, which would stop the firing.
+pub fn speed_to_cover(degrees: Int, minutes: Int) -> Speed {
+  require degrees >= 0 and minutes >= 0
+  claim (result is :full) == (degrees == 0 or minutes == 0)
+  claim if result is :per_hour(rate) {
+    if degrees * 60 < minutes {
+      rate == 1
+    } else {
+      2 * (rate * minutes - degrees * 60).abs() <= minutes
+    }
+  }
+
+  if degrees == 0 or minutes == 0 { return :full }
+  :per_hour(max(1, divide_to_nearest(degrees * 60, minutes)))
+}
+
+pub fn Speed.at_most(self, fastest: PerHour) -> Speed {
+  if self is :per_hour(rate) and rate > fastest { :full } else { self }
+}
