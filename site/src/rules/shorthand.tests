@@ -1,5 +1,6 @@
 // Short ways for tests to write temperatures and segments.
-import ./scales { PerHour, Temperature }
+import ./kiln { Band, Kiln }
+import ./scales { PerHour, Rate, Temperature }
 import ./segments { Segment, Speed }
 import ./steps { Minutes }
 
@@ -17,4 +18,18 @@ pub fn rush(target: Int, hold: Minutes = 0, is_protected: Bool = false) -> Segme
 // Keeps just what would be keyed in.
 pub fn keyed(segments: [Segment]) -> List<(Speed, Int, Int)> {
   segments.map(it => (it.speed, it.target, Int(it.hold)))
+}
+
+pub fn band(top: Int, heating: PerHour, cooling: PerHour) -> Band {
+  Band {
+    top: celsius(top),
+    heating: Rate { per_hour: heating, scale: :celsius },
+    cooling: Rate { per_hour: cooling, scale: :celsius },
+  }
+}
+
+// Its rates are whole degrees a minute, so that answers are easy to work out by hand.
+pub fn plain_kiln() -> Kiln {
+  bands = [band(620, 300, 60), band(1100, 120, 180), band(1300, 60, 360)]
+  Kiln.from_bands(bands) else panic("the bands all differ")
 }
