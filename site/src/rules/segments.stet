@@ -24,6 +24,11 @@ pub fn start_of(segments: [Segment], index: Int, room: Int) -> Int {
   if index == 0 { room } else { segments[index - 1].target }
 }
 
+// Returns the segments of a longer program that this one stands for.
+pub fn Segment.originals(self, wanted: [Segment]) -> List<Segment> {
+  wanted.filter(it => @first_step <= it.first_step <= @last_step)
+}
+
 // Gives each step a rate. The steps have to share a scale. A rate above `fastest` can't be keyed
 // in, and becomes full speed.
 pub fn from_steps(steps: [Step], room: Int, fastest: PerHour) -> List<Segment> {

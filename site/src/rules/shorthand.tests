@@ -33,3 +33,8 @@ pub fn plain_kiln() -> Kiln {
   bands = [band(620, 300, 60), band(1100, 120, 180), band(1300, 60, 360)]
   Kiln.from_bands(bands) else panic("the bands all differ")
 }
+
+// Makes each segment stand for a step of its own.
+pub fn numbered(segments: [Segment]) -> List<Segment> {
+  List.filled_by(segments.size, i => Segment { ..segments[i], first_step: i, last_step: i })
+}

@@ -1,0 +1,75 @@
+// Makes a program short enough for the controller, by taking out one segment at a time. Which one
+// is a matter of taste, and is left to appraisal.stet. What may never go is decided here.
+import ./appraisal { Appraiser, Removal }
+import ./segments { Segment, protected_holds }
+
+pub fn is_essential(segment: Segment, peak: Int) -> Bool {
+  segment.is_protected or segment.target == peak
+}
+
+// Returns none if the protected holds and the peak need more segments than there are.
+pub fn fit(wanted: [Segment], peak: Int, slots: Size, appraiser: Appraiser) -> List<Segment>? {
+  claim (result is none) == (wanted.count(it => is_essential(it, peak)) > slots)
+  claim if result is some(program) {
+    program.size == min(wanted.size, slots)
+      and protected_holds(program) == protected_holds(wanted)
+      and holds_at(peak, program) == holds_at(peak, wanted)
+      and is_drawn_from(wanted, program)
+  }
+
+  claim if wanted.size <= slots { result is some(program) and program == wanted }
+
+  var program: List<Segment> = wanted
+  while program.size > slots {
+    invariant min(wanted.size, slots) <= program.size <= wanted.size
+    invariant if wanted.size <= slots { program == wanted }
+    invariant program.count(it => is_essential(it, peak))
+      == wanted.count(it => is_essential(it, peak))
+    invariant protected_holds(program) == protected_holds(wanted)
+    invariant holds_at(peak, program) == holds_at(peak, wanted)
+    invariant is_drawn_from(wanted, program)
+
+    (index, removal) = try gentlest_removal(program, peak, appraiser)
+    take_out(edit program, index, removal)
+  }
+
+  program
+}
+
+// The minutes of each visit to a temperature.
+pub spec fn holds_at(target: Int, segments: [Segment]) -> [Int] {
+  segments.flat_map(it => if it.target == target { [Int(it.hold)] } else { [] })
+}
+
+// No temperature or hold is invented or altered.
+pub spec fn is_drawn_from(wanted: [Segment], program: [Segment]) -> Bool {
+  every kept in program {
+    any it in wanted { it.target == kept.target and it.hold == kept.hold }
+  }
+}
+
+fn gentlest_removal(program: [Segment], peak: Int, appraiser: Appraiser) -> (Int, Removal)? {
+  claim if result is some((index, _)) {
+    0 <= index < program.size and not is_essential(program[index], peak)
+  } else {
+    every segment in program { is_essential(segment, peak) }
+  }
+
+  var best: (Int, Removal)? = none
+  for index, segment in program {
+    if is_essential(segment, peak) { continue }
+    removal = appraiser.appraise(program, index)
+    if best is some((_, other)) and other.harm <= removal.harm { continue }
+    best = (index, removal)
+  }
+
+  best
+}
+
+// The next segment takes over the ramp of the one that goes.
+fn take_out(edit program: List<Segment>, index: Int, removal: Removal) {
+  gone = program.remove(index)
+  if index < program.size {
+    program[index] = Segment { ..program[index], speed: removal.speed, first_step: gone.first_step }
+  }
+}
