@@ -14,6 +14,7 @@ pub fn fit(wanted: [Segment], peak: Int, slots: Size, appraiser: Appraiser) -> L
     program.size == min(wanted.size, slots)
       and protected_holds(program) == protected_holds(wanted)
       and holds_at(peak, program) == holds_at(peak, wanted)
+      and program.any(it => it.target == peak) == wanted.any(it => it.target == peak)
       and is_drawn_from(wanted, program)
   }
 
@@ -27,6 +28,7 @@ pub fn fit(wanted: [Segment], peak: Int, slots: Size, appraiser: Appraiser) -> L
       == wanted.count(it => is_essential(it, peak))
     invariant protected_holds(program) == protected_holds(wanted)
     invariant holds_at(peak, program) == holds_at(peak, wanted)
+    invariant program.any(it => it.target == peak) == wanted.any(it => it.target == peak)
     invariant is_drawn_from(wanted, program)
 
     (index, removal) = try gentlest_removal(program, peak, appraiser)

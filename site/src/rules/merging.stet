@@ -3,7 +3,7 @@ import ./segments { Segment, protected_holds, start_of }
 import ./steps { Minutes }
 
 pub fn merge_redundant(given: [Segment], room: Int) -> List<Segment> {
-  claim result.size <= given.size
+  claim result.size <= given.size and result.is_empty() == given.is_empty()
   claim protected_holds(result) == protected_holds(given)
   claim result.sum(it => Int(it.hold)) == given.sum(it => Int(it.hold))
   claim every merged in result {

@@ -16,7 +16,11 @@ pub data Segment {
 
 // The temperature and the minutes of each protected hold, in order.
 pub spec fn protected_holds(segments: [Segment]) -> [(Int, Int)] {
-  segments.flat_map(it => if it.is_protected { [(it.target, Int(it.hold))] } else { [] })
+  segments.flat_map(protected_hold)
+}
+
+pub spec fn protected_hold(segment: Segment) -> [(Int, Int)] {
+  if segment.is_protected { [(segment.target, Int(segment.hold))] } else { [] }
 }
 
 // Returns the temperature that the segment at `index` sets out from.
