@@ -1,0 +1,202 @@
+// Finds the amounts in a run of tokens, with their units. What each is for is decided later.
+import ../rules/scales { Scale }
+import ./cones { cone_fahrenheit }
+import ./tokens { Span, Token, flexible_tag, protected_tag, text_at }
+
+// A cone's amount is its temperature in Fahrenheit.
+pub type Unit = bare | degrees | cone | per_hour | minutes
+
+pub data Quantity { amount: F64, unit: Unit, scale: Scale? = none, is_range: Bool = false }
+
+// What a tag after an amount says. If there's none, the span is the empty place where one would go.
+pub data Tag { is_protected: Bool?, span: Span }
+
+// A word, or a whole quantity, in which case `text` is just its first token.
+pub data Term { text: Text, quantity: Quantity?, span: Span, tag: Tag }
+
+// Each reader here is given the index of its first token, and returns the one after its last.
+pub fn terms_in(tokens: [Token]) -> List<Term> {
+  var terms = List<Term>(), at = 0
+  while at < tokens.size {
+    found = quantity_at(tokens, at)
+    next = found.map(it => it.1) else (at + 1)
+    span = Span { start: tokens[at].span.start, end: tokens[next - 1].span.end }
+    is_tagged = found is not none and [protected_tag, flexible_tag].has(text_at(tokens, next))
+    tag = if is_tagged {
+      Tag { is_protected: tokens[next].text == protected_tag, span: tokens[next].span }
+    } else {
+      Tag { is_protected: none, span: Span { start: span.end, end: span.end } }
+    }
+
+    terms.push(Term { text: tokens[at].text, quantity: found.map(it => it.0), span, tag })
+    at = if is_tagged { next + 1 } else { next }
+  }
+
+  terms
+}
+
+fn quantity_at(tokens: [Token], at: Int) -> (Quantity, Int)? {
+  if text_at(tokens, at) == "cone" {
+    degrees = try cone_fahrenheit(text_at(tokens, at + 1))
+    return (Quantity { amount: F64(degrees), unit: :cone, scale: :fahrenheit }, at + 2)
+  }
+
+  if set_phrase_at(tokens, at) is some(found) { return found }
+  if clock_minutes(text_at(tokens, at), ':') is some(amount) {
+    return (Quantity { amount, unit: :minutes }, skip(tokens, at + 1, "hour"))
+  }
+
+  (amount, after_number) = try number_at(tokens, at)
+  if range_end_at(tokens, after_number) is some((other, after_range)) {
+    (quantity, next) = with_unit(min(amount, other), tokens, after_range)
+    return (Quantity { ..quantity, is_range: true }, next)
+  }
+
+  // A number in words needs a unit, or "this one" would be an amount.
+  (quantity, next) = with_unit(amount, tokens, after_number)
+  if quantity.unit == :bare and spelled_number(tokens[at].text) is not none { return none }
+  (quantity, next)
+}
+
+const spelled_times: List<(Text, F64)> = [
+  ("an hour and a half", 90.0),
+  ("three quarters of an hour", 45.0),
+  ("quarter of an hour", 15.0),
+  ("half an hour", 30.0),
+  ("1/2 an hour", 30.0),
+  ("half hour", 30.0),
+  ("half - hour", 30.0),
+  ("an hour", 60.0),
+  ("another hour", 60.0),
+]
+
+fn set_phrase_at(tokens: [Token], at: Int) -> (Quantity, Int)? {
+  for (words, amount) in spelled_times {
+    next = skip(tokens, at, words)
+    if next > at { return (Quantity { amount, unit: :minutes }, next) }
+  }
+
+  if text_at(tokens, at) != "room" or not text_at(tokens, at + 1).starts_with("temp") {
+    return none
+  }
+
+  (Quantity { amount: F64(Scale.celsius.room), unit: :degrees, scale: :celsius }, at + 2)
+}
+
+// Reads 1:30, or a controller's 1.30, as 90.
+pub fn clock_minutes(text: Str, separator: Ascii) -> F64? {
+  (hours, some(minutes)) = text.cut(separator) else return none
+  if minutes.size != 2 { return none }
+  (try hours.to_float()) * 60.0 + try minutes.to_float()
+}
+
+fn number_at(tokens: [Token], at: Int) -> (F64, Int)? {
+  text = text_at(tokens, at)
+  (amount, next) = try if spelled_number(text) is some(tens) {
+    ones_at = skip(tokens, at + 1, "-")
+    ones = if tens >= 20 { spelled_number(text_at(tokens, ones_at)) } else { none }
+    some(if ones is some(it) { (F64(tens + it), ones_at + 1) } else { (F64(tens), at + 1) })
+  } else {
+    numeral(text).map(it => (it, at + 1))
+  }
+
+  if fraction(text_at(tokens, next)) is some(part) { return (amount + part, next + 1) }
+  after_half = skip(tokens, next, "and a half")
+  (if after_half > next { amount + 0.5 } else { amount }, after_half)
+}
+
+fn numeral(text: Str) -> F64? {
+  if not text.bytes.any(byte => byte.is_digit()) { return none }
+  if text.has('/') { return fraction(text) }
+  is_thousands = text.size == "2,345".size
+  "0{text.replace(",", if is_thousands { "" } else { "." })}".to_float()
+}
+
+fn fraction(text: Str) -> F64? {
+  (above, some(below)) = text.cut('/') else return none
+  if below == "0" { return none }
+  (try above.to_float()) / try below.to_float()
+}
+
+fn spelled_number(word: Str) -> Int? {
+  ones = [
+    "one", "two", "three", "four", "five", "six", "seven", "eight", "nine", "ten", "eleven",
+    "twelve",
+  ]
+  tens = ["twenty", "thirty", "forty", "fifty", "sixty", "seventy", "eighty", "ninety"]
+  if word == "fifteen" { return 15 }
+  if ones.find(word) is some(index) { return index + 1 }
+  tens.find(word).map(index => (index + 2) * 10)
+}
+
+// "3-4" and "3 to 4 hours" are ranges, but "150 to 600" and "1 - 300" aren't.
+fn range_end_at(tokens: [Token], at: Int) -> (F64, Int)? {
+  if text_at(tokens, at) is not "-" | "to" | "or" { return none }
+  (amount, next) = try number_at(tokens, at + 1)
+  is_tight = tokens[at - 1].span.end == tokens[at].span.start and tokens[at].text == "-"
+  is_rising = (numeral(tokens[at - 1].text) else 0.0) < amount
+  is_time = text_at(tokens, next) is "hour" | "minute"
+  if (if is_time { is_rising } else { is_tight }) { (amount, next) } else { none }
+}
+
+fn with_unit(amount: F64, tokens: [Token], at: Int) -> (Quantity, Int) {
+  if time_at(amount, tokens, skip(tokens, skip(tokens, at, "-"), "more")) is some((minutes, next)) {
+    return (Quantity { amount: minutes, unit: :minutes }, next)
+  }
+
+  after_sign = skip(tokens, at, "deg")
+  scale = scale_named(text_at(tokens, after_sign))
+  after_scale = if scale is none { after_sign } else { skip(tokens, after_sign + 1, "deg") }
+  if period_at(amount, tokens, after_scale) is some((minutes, next)) {
+    return (Quantity { amount: amount * 60.0 / minutes, unit: :per_hour, scale }, next)
+  }
+
+  (Quantity { amount, unit: if after_scale > at { :degrees } else { :bare }, scale }, after_scale)
+}
+
+table scale_named(word: Str) -> Scale? {
+  "c"  => :celsius
+  "f"  => :fahrenheit
+  else => none
+}
+
+// Reads the unit after an amount of time, and any minutes that follow its hours.
+fn time_at(amount: F64, tokens: [Token], at: Int) -> (F64, Int)? {
+  if text_at(tokens, at) == "minute" { return (amount, at + 1) }
+  if text_at(tokens, at) != "hour" { return none }
+
+  after_half = skip(tokens, at + 1, "and a half")
+  if after_half > at + 1 { return (amount * 60.0 + 30.0, after_half) }
+  if number_at(tokens, skip(tokens, at + 1, "and")) is some((minutes, next)) {
+    is_attached = tokens[at].span.end == tokens[at + 1].span.start  // As in 2h30.
+    after_unit = skip(tokens, next, "minute")
+    if is_attached or after_unit > next { return (amount * 60.0 + minutes, after_unit) }
+  }
+
+  (amount * 60.0, at + 1)
+}
+
+// Reads the "per hour" or "every 15 minutes" of a rate, as minutes.
+fn period_at(degrees: F64, tokens: [Token], at: Int) -> (F64, Int)? {
+  if text_at(tokens, at) is "dph" | "ph" | "hour" { return (60.0, at + 1) }
+  if text_at(tokens, at) is not "per" | "an" | "a" { return none }
+  (count, next) = number_at(tokens, at + 1) else (1.0, at + 1)
+  is_hold = next > at + 1 and degrees > 200.0  // As in "1100°C/2h".
+  if is_hold or count == 0.0 { return none }
+  match text_at(tokens, next) {
+    "hour" => (count * 60.0, next + 1)
+    "minute" => (count, next + 1)
+    else => none
+  }
+}
+
+// Steps over the words if they come next, and otherwise stays put.
+fn skip(tokens: [Token], at: Int, words: Str) -> Int {
+  var next = at
+  for word in words.words() {
+    if text_at(tokens, next) != word { return at }
+    next += 1
+  }
+
+  next
+}

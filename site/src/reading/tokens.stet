@@ -1,0 +1,116 @@
+// Splits notes into numbers and lowercase words. A symbol is respelled as the word that it stands
+// for, so "150°/h → 600" and "150 deg per h to 600" look the same to everything after this.
+
+// Offsets in the notes' bytes.
+pub data Span { start: Int, end: Int }
+pub data Token { text: Text, span: Span }
+
+pub const full_stop = "."
+pub const protected_tag = "[protected]"
+pub const flexible_tag = "[flexible]"
+
+const digits = ascii_set("0123456789")
+const letters = ascii_set_where(c => c is 'a'..='z' | 'A'..='Z')
+
+table respelled(text: Str) -> Str {
+  "°" or "º" or "˚" or "degree" or "degrees" or "degs" => "deg"
+  "℃" or "celsius" or "centigrade" or "degc" or "oc" => "c"
+  "℉" or "fahrenheit" or "degf"            => "f"
+  "h" or "hr" or "hrs" or "hours"          => "hour"
+  "m" or "min" or "mins" or "minutes"      => "minute"
+  "→" or "->" or "=>" or "until" or "till" => "to"
+  "@"                                      => "at"
+  "/" or "every" or "each"                 => "per"
+  "^" or "Δ" or "∆" or "△"                 => "cone"
+  "–" or "—" or "−"                        => "-"
+  "&"                                      => "and"
+  "~" or "≈" or "around" or "approx" or "approximately" or "roughly" => "about"
+  ";" or "!" or "?"                        => "."
+  "½"                                      => "1/2"
+  "¼"                                      => "1/4"
+  "¾"                                      => "3/4"
+  else                                     => text
+}
+
+pub fn tokens_in(notes: Str) -> List<Token> {
+  var tokens = List<Token>(), start = 0
+  while start < notes.size {
+    end = token_end(notes, start)
+    text = notes[start..end].lower_ascii()
+    if not is_decoration(text) {
+      tokens.push(Token { text: respelled(text), span: Span { start, end } })
+    }
+
+    start = end
+  }
+
+  with_sentences_marked(tokens, notes)
+}
+
+fn is_decoration(text: Str) -> Bool {
+  text is " " | "\t" | "\r" | "\u{a0}" | "\u{2009}" | "\u{202f}" | "|" | "*" | "•" | "_" | "#"
+}
+
+fn token_end(notes: Str, start: Int) -> Int {
+  if digits.has(notes[start]) or is_leading_point(notes, start) { return number_end(notes, start) }
+  if letters.has(notes[start]) { return notes.bytes.skip(start, letters) }
+  for whole in [protected_tag, flexible_tag, "->", "=>"] {
+    if notes[start..].first_bytes(whole.size).lower_ascii() == whole { return start + whole.size }
+  }
+
+  start + notes[start..].first_chars(1).size
+}
+
+// As in "hold .5 hours".
+fn is_leading_point(notes: Str, at: Int) -> Bool {
+  at > 0 and notes[at - 1] == ' ' and notes[at] == '.' and notes.bytes.skip(at + 1, digits) > at + 1
+}
+
+// A number can have two runs of digits, as 2.5, 1:30, 3/4, 2,345 and 1,5 do.
+fn number_end(notes: Str, start: Int) -> Int {
+  middle = notes.bytes.skip(start, digits)
+  separator = notes.get(middle) else return middle
+  end = notes.bytes.skip(middle + 1, digits)
+  (before, after) = (middle - start, end - middle - 1)
+  is_one_number = match separator {
+    '.' => after > 0
+    ':' => after == 2
+    '/' => before == 1 and after == 1
+    ',' => before == 1 and after is 1 | 3
+    else => false
+  }
+
+  if is_one_number { end } else { middle }
+}
+
+// A line's end is a full stop, unless the sentence was plainly wrapped. An abbreviation's dot
+// isn't.
+fn with_sentences_marked(tokens: [Token], notes: Str) -> List<Token> {
+  var marked = List<Token>()
+  for index, token in tokens {
+    (before, after) = (text_at(tokens, index - 1), text_at(tokens, index + 1))
+    if token.text == "\n" {
+      if not is_wrapped(before, after) { marked.push(Token { ..token, text: full_stop }) }
+    } else if not is_abbreviation(before, notes[token.span.start..]) {
+      marked.push(token)
+    }
+  }
+
+  marked
+}
+
+fn is_wrapped(before: Str, after: Str) -> Bool {
+  before is "to" | "at" | "for" | "over" | "in" | "of" | "by" | "from" | "per" | "an" | "cone"
+    or after is "hour" | "minute" | "deg" | "per" | "an" | "for"
+}
+
+fn is_abbreviation(word: Str, rest: Str) -> Bool {
+  after = rest.strip_prefix(". ") else return false
+  word is "deg" | "about"
+    or (word is "hour" | "minute" and after.get(0) is some('a'..='z' | '0'..='9'))
+}
+
+// Gives "" beyond either end.
+pub fn text_at(tokens: [Token], index: Int) -> Str {
+  if 0 <= index < tokens.size { tokens[index].text } else { "" }
+}
