@@ -1,0 +1,29 @@
+// What the reader has to say about the notes. It never passes over a number without one of these,
+// apart from the numbering of a list.
+import ./tokens { Span }
+
+// A mistake stops the conversion. A doubt is repeated on the entry card, and a guess isn't.
+pub type Severity = mistake | doubt | guess
+
+pub table Reason         | severity: Severity | message: Str {
+  impossible_temperature | :mistake           | "A kiln can't be set to this. Temperatures go from 20°C (68°F) to 1400°C (2552°F)."
+  impossible_rate        | :mistake           | "A rate has to be from 1 to 9999 degrees an hour."
+  too_long               | :mistake           | "A controller can't time more than 99 hours and 59 minutes."
+  too_many_steps         | :mistake           | "A schedule can have up to 60 steps."
+  unread                 | :doubt             | "This was left out, since it doesn't read as an instruction."
+  repeat                 | :doubt             | "Nothing was repeated. Write out each round."
+  no_temperature         | :doubt             | "This was left out, since no temperature goes with it."
+  no_hold_time           | :doubt             | "No length was found for this hold, so there is none."
+  vague_speed            | :doubt             | "No rate was found, so this runs at full speed. Is that safe for the pots?"
+  guessed_scale          | :doubt             | "The notes never name a scale, so they're read as Celsius. If that's wrong, write F after this number."
+  no_speed               | :guess             | "No rate was given, so this runs at full speed."
+  fahrenheit             | :guess             | "This is too hot for Celsius, so the notes are read as Fahrenheit."
+  range                  | :guess             | "The lower end of this range is used."
+  cone                   | :guess             | "Read as an Orton self-supporting cone, heated at 60°C (108°F) an hour."
+  per_hour               | :guess             | "Read as degrees an hour."
+  minutes                | :guess             | "Read as minutes."
+  hours_and_minutes      | :guess             | "Read as hours and minutes, as on a controller."
+  description            | :guess             | "Read as a description, and not as a step of its own."
+}
+
+pub data Remark { reason: Reason, span: Span }

@@ -1,0 +1,33 @@
+// The words that potters use for the parts of a firing.
+
+pub type Direction = up | down
+
+const rising = "up heat reheat climb raise rise increase warm preheat fire hotter higher"
+const falling = "down cool drop dip fall lower crash descend decrease reduce cooler downfire"
+const full_speed = "afap asap full fast crash quickly rapidly naturally freely freefall flat"
+const holding = "hold holding soak soaking dwell candle sit stay rest wait keep maintain"
+const going = "go ramp take bring return continue peak top target temp temperature then"
+const filler = "about exactly the a of further another : = ( -"
+const cautioning = "never not don dont avoid if unless open unload above below between because"
+
+fn is_among(word: Str, words: Str) -> Bool { words.words().any(it => it == word) }
+
+pub fn direction_of(word: Str) -> Direction? {
+  if is_among(word, rising) { :up } else if is_among(word, falling) { :down } else { none }
+}
+
+pub fn means_full_speed(word: Str) -> Bool { is_among(word, full_speed) }
+pub fn means_hold(word: Str) -> Bool { is_among(word, holding) }
+
+// These can stand between a number and the word that says what it's for.
+pub fn is_filler(word: Str) -> Bool { is_among(word, filler) }
+
+// What follows one of these is advice, as in "never go above 1300".
+pub fn begins_advice(word: Str) -> Bool { is_among(word, cautioning) }
+
+pub fn is_command(word: Str) -> Bool {
+  direction_of(word) is not none
+    or means_full_speed(word)
+    or means_hold(word)
+    or is_among(word, going)
+}
