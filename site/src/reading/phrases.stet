@@ -20,7 +20,15 @@ pub type Tempo = full | per_hour(F64) | over(F64)
 
 pub type Meaning = goal(Goal) | tempo(Tempo) | hold(F64) | move | slowly | pause | nothing
 
-pub data Phrase { meaning: Meaning, scale: Scale?, reason: Reason?, span: Span, tag: Tag }
+// "Cone 6" and "room temperature" are named, and their scale says nothing about the notes' own.
+pub data Phrase {
+  meaning: Meaning,
+  scale: Scale?,
+  is_named: Bool,
+  reason: Reason?,
+  span: Span,
+  tag: Tag,
+}
 
 // A meaning, and anything that the potter should be told about it.
 type Verdict = (Meaning, Reason?)
@@ -57,6 +65,7 @@ fn Sentence.phrases(self) -> List<Phrase> {
     phrases.push(Phrase {
       meaning,
       scale,
+      is_named: term.text is "cone" | "room",
       reason: if reason is none { as_range } else { reason },
       span: term.span,
       tag: term.tag,

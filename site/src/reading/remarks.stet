@@ -15,7 +15,7 @@ pub table Reason         | severity: Severity | message: Str {
   no_temperature         | :doubt             | "This was left out, since no temperature goes with it."
   no_hold_time           | :doubt             | "No length was found for this hold, so there is none."
   vague_speed            | :doubt             | "No rate was found, so this runs at full speed. Is that safe for the pots?"
-  guessed_scale          | :doubt             | "The notes never name a scale, so they're read as Celsius. If that's wrong, write F after this number."
+  guessed_scale          | :doubt             | "The notes never name a scale, so they're read as Celsius. If they mean Fahrenheit, put an F after the first number."
   no_speed               | :guess             | "No rate was given, so this runs at full speed."
   fahrenheit             | :guess             | "This is too hot for Celsius, so the notes are read as Fahrenheit."
   range                  | :guess             | "The lower end of this range is used."

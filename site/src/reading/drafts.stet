@@ -1,0 +1,79 @@
+// Groups phrases into steps. They're gathered clause by clause first, so that in "to 600, at 150 an
+// hour to 1000" the rate goes with the 1000.
+import ./phrases { Phrase }
+
+// The phrases that belong to one step. Any of them may be missing.
+pub data Draft {
+  origin: Phrase? = none,
+  goal: Phrase? = none,
+  tempo: Phrase? = none,
+  hold: Phrase? = none,
+  says_move: Bool = false,
+  says_slowly: Bool = false,
+}
+
+pub fn drafts_in(phrases: [Phrase]) -> List<Draft> {
+  var clauses = List<Draft>(), parts = List<Draft>()
+  for phrase in phrases {
+    match phrase.meaning {
+      :goal(:from(_)) => parts.push(Draft { origin: phrase })
+      :goal(_) => parts.push(Draft { goal: phrase })
+      :tempo(_) => parts.push(Draft { tempo: phrase })
+      :hold(_) => parts.push(Draft { hold: phrase })
+      :move => parts.push(Draft { says_move: true })
+      :slowly => parts.push(Draft { says_slowly: true })
+      :pause => clauses.append(gather_clause(replace(edit parts, [])))
+      :nothing => continue
+    }
+  }
+
+  gather(clauses + gather_clause(parts))
+}
+
+// In "cool quickly to 900 at 300 an hour", the number says what "quickly" means.
+fn gather_clause(parts: [Draft]) -> List<Draft> {
+  has_one_goal = parts.count(it => it.goal is not none) == 1
+  has_number = parts.any(it => it.tempo is not none and not it.is_full_speed())
+  gather(parts.filter(it => not (has_one_goal and has_number and it.is_full_speed())))
+}
+
+fn gather(parts: [Draft]) -> List<Draft> {
+  var drafts = List<Draft>()
+  for part in parts {
+    if drafts.last() is some(last) and last.can_take(part) {
+      drafts[drafts.size - 1] = last.joined_with(part)
+    } else {
+      drafts.push(part)
+    }
+  }
+
+  drafts
+}
+
+// A hold ends its step, though "at 1100" may still say where it is.
+fn Draft.can_take(self, next: Draft) -> Bool {
+  sets_out = next.says_move or next.origin is not none
+  if @goal is not none and (next.goal is not none or next.says_move) { return false }
+  if @origin is not none and next.origin is not none { return false }
+  if @tempo is not none and next.tempo is not none { return false }
+  if @hold is none { return true }
+  stays_put = next.goal is none or next.goal?.meaning is some(:goal(:at(_)))
+  stays_put and not sets_out and next.tempo is none and next.hold is none
+}
+
+fn Draft.joined_with(self, next: Draft) -> Draft {
+  Draft {
+    origin: either(@origin, next.origin),
+    goal: either(@goal, next.goal),
+    tempo: either(@tempo, next.tempo),
+    hold: either(@hold, next.hold),
+    says_move: @says_move or next.says_move,
+    says_slowly: @says_slowly or next.says_slowly,
+  }
+}
+
+fn either(first: Phrase?, second: Phrase?) -> Phrase? {
+  if first is none { second } else { first }
+}
+
+pub fn Draft.is_full_speed(self) -> Bool { @tempo?.meaning is some(:tempo(:full)) }

@@ -1,0 +1,177 @@
+// Reads a potter's notes as a list of steps.
+import ../rules/scales { Rate, Scale, Temperature }
+import ../rules/steps { Minutes, Pace, Step, peak_of }
+import ./drafts { Draft, drafts_in }
+import ./phrases { Phrase, phrases_in }
+import ./quantities { Tag, terms_in }
+import ./remarks { Reason, Remark }
+import ./tokens { flexible_tag, protected_tag, tokens_in }
+
+// Fitting is redone at each key press, and its work grows faster than the number of steps.
+const most_steps = 60
+const fastest_rate = 9999
+
+// `tags` has one item for each step, which is none if the step has no hold.
+pub data Reading {
+  steps: List<Step>,
+  tags: List<Tag?>,
+  phrases: List<Phrase>,
+  remarks: List<Remark>,
+}
+
+// `scale` is the one that was named last, which goes for any number that has none.
+type Reader { scale: Scale, steps: List<Step> = [], tags: List<Tag?> = [], remarks: List<Remark> }
+
+pub fn read_notes(notes: Str) -> Reading {
+  phrases = phrases_in(terms_in(tokens_in(notes)))
+  remarks = phrases.filter_map(it => it.reason.map(reason => Remark { reason, span: it.span }))
+  var reader = Reader { scale: :celsius, remarks }
+  reader.choose_first_scale(phrases)
+  for draft in drafts_in(phrases) { reader.add(draft) }
+  reader.protect_holds()
+  Reading {
+    steps: reader.steps,
+    tags: reader.tags,
+    phrases,
+    remarks: reader.remarks.sorted_by(it => (Int(it.reason.severity), it.span.start)),
+  }
+}
+
+pub fn Reading.is_usable(self) -> Bool {
+  not @steps.is_empty() and @remarks.all(it => it.reason.severity != :mistake)
+}
+
+// The choice is written into the notes, so that it stays with its hold however they're edited.
+pub fn with_protection(notes: Str, tag: Tag, is_protected: Bool) -> Text {
+  space = if tag.is_protected is none { " " } else { "" }
+  word = if is_protected { protected_tag } else { flexible_tag }
+  "{notes[..tag.span.start]}{space}{word}{notes[tag.span.end..]}"
+}
+
+fn Reader.choose_first_scale(edit self, phrases: [Phrase]) {
+  worded = phrases.filter(it => not it.is_named)
+  if worded.filter_map(it => it.scale).first() is some(named) {
+    @scale = named
+  } else if worded.first_where(is_too_hot_for_celsius) is some(hot) {
+    @scale = :fahrenheit
+    @remark(:fahrenheit, hot)
+  } else if worded.first_where(it => it.meaning is :goal(_) | :tempo(:per_hour(_))) is some(first) {
+    @remark(:guessed_scale, first)
+  }
+}
+
+fn is_too_hot_for_celsius(phrase: Phrase) -> Bool {
+  phrase.meaning is :goal(:to(degrees) | :at(degrees)) and degrees > F64(Scale.celsius.hottest)
+}
+
+fn Reader.add(edit self, draft: Draft) {
+  if draft.tempo?.scale is some(named) { @scale = named }
+  if draft.origin is some(origin) { @set_out_from(origin) }
+  goal = draft.goal else return @add_without_goal(draft)
+  target = @temperature(goal) else return
+  pace = if draft.tempo is some(tempo) { @pace(tempo) } else { Pace.full }
+
+  // "Cool naturally to room temperature" is just the end of the firing.
+  if target.degrees == target.scale.room and pace == :full { return }
+  if draft.tempo is none and target.ticks() != @position().ticks() {
+    @remark(if draft.says_slowly or @steps.is_empty() { :vague_speed } else { :no_speed }, goal)
+  }
+
+  @push(Step { target, pace }, draft.hold, goal)
+}
+
+// "From 1100" needs a step of its own if the kiln is somewhere else. At the start, it's the room.
+fn Reader.set_out_from(edit self, origin: Phrase) {
+  target = @temperature(origin) else return
+  is_the_room = @steps.is_empty() and target.to(:celsius).degrees <= 40
+  if is_the_room or target == @position().to(target.scale) { return }
+  @remark(if @steps.is_empty() { :vague_speed } else { :no_speed }, origin)
+  @push(Step { target, pace: :full }, none, origin)
+}
+
+// A hold by itself stays where the kiln is. After a move to nowhere, that would be the wrong place.
+fn Reader.add_without_goal(edit self, draft: Draft) {
+  if draft.tempo is some(tempo) and not draft.is_full_speed() { @remark(:no_temperature, tempo) }
+  hold = draft.hold else return
+  if @steps.is_empty() or draft.says_move or draft.tempo is not none {
+    @remark(:no_temperature, hold)
+  } else {
+    @push(Step { target: @position(), pace: :full }, hold, hold)
+  }
+}
+
+fn Reader.push(edit self, step: Step, hold: Phrase?, source: Phrase) {
+  minutes = if hold is some(it) and it.meaning is :hold(amount) { @minutes(amount, it) } else { 0 }
+  if @steps.size == most_steps { @remark(:too_many_steps, source) }
+  @steps.push(Step { ..step, hold: minutes })
+  @tags.push(if minutes > 0 { hold?.tag } else { none })
+}
+
+// Unless a tag says otherwise, the holds from the peak onward are protected, since the glaze melts
+// and its crystals grow in those.
+fn Reader.protect_holds(edit self) {
+  if @steps.is_empty() { return }
+  peak = peak_of(@steps).ticks()
+  var has_peaked = false
+  for index in 0..@steps.size {
+    if @steps[index].target.ticks() == peak { has_peaked = true }
+    if @tags[index] is some(tag) {
+      @steps[index].is_protected = tag.is_protected else has_peaked
+    }
+  }
+}
+
+// A fraction of a degree is dropped, so that reading can't raise the peak.
+fn Reader.temperature(edit self, phrase: Phrase) -> Temperature? {
+  :goal(goal) = phrase.meaning else panic("a draft's origin and goal are goals")
+  if phrase.scale is some(named) and not phrase.is_named { @scale = named }
+  scale = phrase.scale else @scale
+  now = @position()
+  (degrees, in_scale) = match goal {
+    :to(amount) | :at(amount) | :from(amount) => (amount, scale)
+    :change(amount) =>
+      (F64(now.degrees) + amount * F64(scale.ticks) / F64(now.scale.ticks), now.scale)
+  }
+
+  found = if degrees.floor().to_int() is some(whole) {
+    Temperature.checked(whole, in_scale)
+  } else {
+    none
+  }
+
+  if found is none { @remark(:impossible_temperature, phrase) }
+  found
+}
+
+fn Reader.pace(edit self, phrase: Phrase) -> Pace {
+  :tempo(tempo) = phrase.meaning else panic("a draft's tempo is a tempo")
+  match tempo {
+    :full => :full
+    :over(amount) => :over(@minutes(amount, phrase))
+    :per_hour(amount)
+        if amount.round().to_int() is some(per_hour) and 1 <= per_hour <= fastest_rate => {
+      :rate(Rate { per_hour, scale: phrase.scale else @scale })
+    }
+    :per_hour(_) => {
+      @remark(:impossible_rate, phrase)
+      :full
+    }
+  }
+}
+
+fn Reader.minutes(edit self, amount: F64, phrase: Phrase) -> Minutes {
+  if amount.round().to_int() is some(whole) and Minutes.of(whole) is some(minutes) {
+    return minutes
+  }
+
+  @remark(:too_long, phrase)
+  0
+}
+
+fn Reader.position(self) -> Temperature {
+  @steps.last()?.target else Temperature { degrees: @scale.room, scale: @scale }
+}
+
+fn Reader.remark(edit self, reason: Reason, phrase: Phrase) {
+  @remarks.push(Remark { reason, span: phrase.span })
+}

@@ -1,0 +1,97 @@
+// Writes each step briefly, with a ! after a protected hold.
+fn outline(notes: Str) -> List<Text> {
+  read_notes(notes).steps.map(step => {
+    pace = match step.pace {
+      :full => "full"
+      :rate(rate) => "{rate.per_hour}{rate.scale.symbol}/h"
+      :over(minutes) => "{minutes} min"
+    }
+
+    hold = if step.hold == 0 { "" } else { " hold {step.hold}" }
+    "{pace} to {step.target.degrees}{step.target.scale.symbol}{hold}{if step.is_protected { "!" } else { "" }}"
+  })
+}
+
+fn remarked(notes: Str) -> List<(Reason, Text)> {
+  read_notes(notes).remarks.map(it => (it.reason, "{notes[it.span.start..it.span.end]}"))
+}
+
+test "one schedule reads the same however it's worded" {
+  notes = each(
+    "Fire at 150°C/hr to 1280 and hold 10 minutes. Crash cool to 1100, then soak for 2 hours.",
+    "150C/h > to 1280 hold 10 9999 to 1100 hold 2:00",
+    "Heat to 1280C, at 150 degrees an hour. Hold ten minutes. AFAP to 1100 for two hours.",
+    "Rate Temp Hold\n1. 150 1280C 0:10\n2. FULL 1100 2:00",
+    "Rate: 150\nTemp: 1280C\nHold: 10 min\n\nRate: 9999\nTemp: 1100\nHold: 120 min",
+    "→ 1280°C @ 150, 10 minute hold; drop 180 degrees, 2h soak",
+    "From room temperature climb 150C per hour to\n1280, hold for\n10 min. Hold 2 hours at 1100.\nCool naturally to room temperature.",
+  )
+  expect outline(notes) == ["150°C/h to 1280°C hold 10!", "full to 1100°C hold 120!"]
+  expect read_notes(notes).remarks.all(it => it.reason.severity == :guess)
+}
+
+test "a rate goes with its own clause, and a number beats a word" {
+  expect outline("Heat to 600C, at 150/h to 1000") == ["full to 600°C", "150°C/h to 1000°C"]
+  expect outline("Heat quickly to 900C at 300/h") == ["300°C/h to 900°C"]
+  expect outline("Fast to 1200C. Cool from 1100 to 1000 over 2 hours.")
+    == ["full to 1200°C", "full to 1100°C", "120 min to 1000°C"]
+}
+
+test "a number has the scale that was named last, and a change converts as a rate does" {
+  expect outline("100/h to 600C. 200/h to 2000F. 90/h to 2200. Drop 50C.")
+    == ["100°C/h to 600°C", "200°F/h to 2000°F", "90°F/h to 2200°F", "full to 2110°F"]
+  expect outline("60C/h to cone 6. Drop to 1050.") == ["60°C/h to 2232°F", "full to 1050°C"]
+  expect outline("100C/h to 600. 200F/h to 1300.") == ["100°C/h to 600°C", "200°F/h to 1300°F"]
+}
+
+test "notes that name no scale get one, and are told so" {
+  expect outline("300/h to 1000, 100/h to 2200") == ["300°F/h to 1000°F", "100°F/h to 2200°F"]
+  expect remarked("300/h to 1000, 100/h to 2200") == [(:fahrenheit, "2200")]
+  expect remarked("300/h to 1000") == [(:guessed_scale, "300/h")]
+}
+
+test "holds are protected from the peak on, unless a tag says otherwise" {
+  notes = "Hold 1h at 90C. Fire to 1280. Hold 2 hours at 1100."
+  expect outline(notes) == ["full to 90°C hold 60", "full to 1280°C", "full to 1100°C hold 120!"]
+  [some(first), none, some(last)] = read_notes(notes).tags else panic("two steps have holds")
+  swapped = with_protection(with_protection(notes, last, false), first, true)
+  expect swapped == "Hold 1h [protected] at 90C. Fire to 1280. Hold 2 hours [flexible] at 1100."
+  expect outline(swapped) == ["full to 90°C hold 60!", "full to 1280°C", "full to 1100°C hold 120"]
+}
+
+test "a mistake makes the notes unusable" {
+  (notes, reason, text): (Str, Reason, Text) = each(
+    ("100C/h to 900. 100/h to 2345", :impossible_temperature, "2345"),
+    ("0C/h to 900", :impossible_rate, "0C/h"),
+    ("100C/h to 900, hold 100 hours", :too_long, "100 hours"),
+  )
+  expect remarked(notes) == [(reason, text)] and not read_notes(notes).is_usable()
+}
+
+expect read_notes("9C/h to 900. ".repeat(60)).is_usable()
+expect remarked("9C/h to 900. ".repeat(61)) == [(:too_many_steps, "900")]
+
+test "whatever is left out is pointed to" {
+  start = "100C/h to 1200. "
+  expect remarked(start + "Go back up and hold 20 min.") == [(:no_temperature, "20 min")]
+  expect remarked(start + "Cool at 50/h.") == [(:no_temperature, "50/h")]
+  expect remarked(start + "Soak overnight.") == [(:no_hold_time, "Soak")]
+  expect remarked(start + "Repeat 3 times.") == [(:repeat, "Repeat"), (:unread, "3")]
+  expect remarked(start + "Cool slowly to 900.") == [(:vague_speed, "900")]
+}
+
+const jumble = "to at for over from by hold cool up fast , . ( cone 6 0 50 1100 2300 1:30 hours min C F /h - never [flexible]"
+
+test "any jumble of firing words can be read, and tagging a hold changes nothing else" (
+  picks: List<u8>,
+) {
+  words = jumble.words().list()
+  notes = "to 1200C hold 5 " + picks.map(pick => words[Int(pick) % words.size]).join(" ")
+  reading = read_notes(notes)
+  for index, step in reading.steps {
+    tag = reading.tags[index] else continue
+    var expected = copy reading.steps
+    expected[index].is_protected = not step.is_protected
+    expect read_notes(with_protection(notes, tag, not step.is_protected)).steps == expected
+  }
+}
