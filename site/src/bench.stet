@@ -1,0 +1,50 @@
+// The page's state: what the potter has entered, and all that follows from it.
+import json { Json }
+import storage
+import widgets/toasts
+import ./examples { Example }
+import ./reading/notes { read_notes, with_protection }
+import ./rules/controller { Controller }
+import ./rules/conversion { Conversion, convert }
+import ./rules/kiln { Kiln, Typical }
+
+data Entries {
+  notes: Text = Example.halos.notes,
+  kiln: Kiln = Typical.studio.kiln(),
+  controller: Controller = Controller { panel: :number_pad, scale: :celsius, slots: 8 },
+}
+
+Entries is Json
+
+live saved = storage.slot("firing", Entries {})
+
+pub live notes = @saved.value.notes
+pub live kiln = @saved.value.kiln
+pub live controller = @saved.value.controller
+pub live scale = @controller.scale
+
+pub live reading = read_notes(@notes)
+
+pub live conversion: Conversion? = if @reading.is_usable() {
+  convert(@reading.steps, @kiln, @controller)
+} else {
+  none
+}
+
+pub fn set_notes(text: Str) { @saved.change(it => it.notes = text) }
+
+pub fn protect_hold(step: Int, is_protected: Bool) {
+  tag = @reading.tags[step] else return
+  set_notes(with_protection(@notes, tag, is_protected))
+}
+
+pub action replace_notes(text: Text) {
+  overlap if running
+
+  before = copy @notes
+  set_notes(text)
+  is_own_work = not before.is_blank() and Example.all.all(it => it.notes != before)
+  if is_own_work and await toasts.show_with_button("Your notes were replaced.", "Undo") {
+    set_notes(before)
+  }
+}
