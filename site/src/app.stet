@@ -1,6 +1,8 @@
 import icons { Icon }
 import widgets/toasts
+import ./views/controller_sheet { ControllerSheet }
 import ./views/notes_sheet { NotesSheet }
+import ./views/results { Results }
 
 view Page() {
   <div class="page">
@@ -15,6 +17,7 @@ view Page() {
     </header>
     <main>
       <div class="column inputs"><NotesSheet/></div>
+      <div class="column"><ControllerSheet/><Results/></div>
     </main>
     <toasts.ToastList/>
   </div>

@@ -4,6 +4,7 @@ import storage
 import widgets/toasts
 import ./examples { Example }
 import ./reading/notes { read_notes, with_protection }
+import ./rules/compromises { compromises_in }
 import ./rules/controller { Controller }
 import ./rules/conversion { Conversion, convert }
 import ./rules/kiln { Kiln, Typical }
@@ -31,6 +32,9 @@ pub live conversion: Conversion? = if @reading.is_usable() {
   none
 }
 
+pub live compromises = if @conversion is some(it) { compromises_in(it) } else { [] }
+
+pub fn set_controller(chosen: Controller) { @saved.change(it => it.controller = chosen) }
 pub fn set_notes(text: Str) { @saved.change(it => it.notes = text) }
 
 pub fn protect_hold(step: Int, is_protected: Bool) {

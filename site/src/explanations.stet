@@ -1,0 +1,60 @@
+// Puts lags and compromises into sentences, for the page and for the entry card.
+import ./rules/appraisal { fragile_below }
+import ./rules/compromises { Compromise }
+import ./rules/prediction { Lag, whole }
+import ./rules/scales { Scale, Temperature }
+import ./rules/segments { Speed }
+import ./wording { degrees, duration, rate, rounded_duration, speed, temperature }
+
+pub fn explain_lag(lag: Lag, asked: Speed, scale: Scale) -> Text {
+  stretch = "from {degrees(lag.from, scale)} to {degrees(lag.to, scale)}"
+  moves = if lag.to > lag.from { "heats" } else { "cools" }
+  "It asks for {speed(asked, scale)}, but {stretch} your kiln {moves} as slowly as "
+    + "{rate(lag.slowest, scale)}. That adds {rounded_duration(lag.minutes_lost)}."
+}
+
+pub fn compromise_title(compromise: Compromise) -> Text {
+  if compromise.index is some(index) { "Segment {index + 1}" } else { "The ending" }
+}
+
+pub fn explain_compromise(compromise: Compromise, scale: Scale) -> Text {
+  var sentences: List<Text> = [what_happens_instead(compromise, scale)]
+  for lost in compromise.lost_holds {
+    sentences.push("The {duration(lost.hold)} hold at {degrees(lost.target, scale)} is left out.")
+  }
+
+  for turn in compromise.lost_turns {
+    sentences.push(
+      "The kiln no longer turns back at {degrees(turn, scale)}, so a ring may be lost."
+    )
+  }
+
+  added = whole(compromise.minutes_added)
+  sentences.push(match added {
+    0 => "It takes the same time."
+    else => "It takes {duration(added.abs())} {if added > 0 { "more" } else { "less" }}."
+  })
+
+  if compromise.is_hurried {
+    limit = temperature(Temperature { degrees: fragile_below, scale: :celsius }.to(scale))
+    sentences.push(
+      "Below {limit} this is faster than the notes, which can crack damp or thick pots."
+    )
+  }
+
+  sentences.join(" ")
+}
+
+fn what_happens_instead(compromise: Compromise, scale: Scale) -> Text {
+  (stand_in, from) = (compromise.stand_in, degrees(compromise.from, scale))
+  ramps = compromise.replaced.map(it => "{speed(it.speed, scale)} to {degrees(it.target, scale)}")
+  instead = if compromise.index is none {
+    "The kiln switches off at {from}"
+  } else if stand_in.target == compromise.from {
+    "The kiln stays at {from}"
+  } else {
+    "One ramp at {speed(stand_in.speed, scale)} goes from {from} to {degrees(stand_in.target, scale)}"
+  }
+
+  "{instead}, in place of {ramps.join(", then ")}."
+}

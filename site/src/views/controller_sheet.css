@@ -1,0 +1,5 @@
+.sheet.controller { display: flex; flex-wrap: wrap; align-items: center; gap: 0.6rem 1rem; padding-block: 0.8rem; }
+h2 { margin-inline-end: auto; }
+.memory { display: flex; align-items: center; gap: 0.3rem; }
+.memory input { width: 3.2rem; font-weight: 600; text-align: center; }
+.memory label { margin-inline-start: 0.2rem; }

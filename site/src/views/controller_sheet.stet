@@ -1,0 +1,62 @@
+import icons { Icon }
+import ../bench
+import ../rules/controller { Controller, Panel, Slots, most_slots }
+import ../rules/scales { Scale }
+
+pub view ControllerSheet() {
+  <section class="sheet controller" aria-label="Controller">
+    <h2>"Your controller"</h2>
+    <div class="segmented" role="group" aria-label="Scale">
+      for scale in Scale.all {
+        <button
+          aria-pressed={scale == bench.scale}
+          on.click={bench.set_controller(Controller { ..bench.controller, scale })}
+        >
+          {scale.symbol}
+        </button>
+      }
+    </div>
+    <div class="segmented" role="group" aria-label="Buttons">
+      for panel in Panel.all {
+        <button
+          aria-pressed={panel == bench.controller.panel}
+          on.click={bench.set_controller(Controller { ..bench.controller, panel })}
+        >
+          {panel.label}
+        </button>
+      }
+    </div>
+    <Memory slots={bench.controller.slots}/>
+  </section>
+}
+
+view Memory(slots: Slots) {
+  <div class="memory">
+    <button
+      class="icon"
+      aria-label="One segment fewer"
+      disabled={slots == 1}
+      on.click={add_slots(-1)}
+    >
+      <Icon name={icons.minus}/>
+    </button>
+    <input id="slots" inputmode="numeric" value={slots} on.change={set_slots(value)}/>
+    <button
+      class="icon"
+      aria-label="One segment more"
+      disabled={slots == most_slots}
+      on.click={add_slots(1)}
+    >
+      <Icon name={icons.plus}/>
+    </button>
+    <label for="slots">"segments"</label>
+  </div>
+}
+
+fn add_slots(change: Int) {
+  if Slots.of(bench.controller.slots + change) is some(slots) { set_slots(slots) }
+}
+
+fn set_slots(slots: Slots) {
+  bench.set_controller(Controller { ..bench.controller, slots })
+}

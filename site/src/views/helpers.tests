@@ -1,0 +1,26 @@
+import test_tabs { BrowserTab, css, open_tab }
+
+// Tests use the studio kiln, whose rates in °C/h are these.
+//   up to 600:  heats 320, cools 55        up to 1150: heats 130, cools 260
+//   up to 1000: heats 190, cools 140       up to 1300: heats 85,  cools 400
+//
+// So the ramps and holds of this schedule take, in minutes:
+//   348 to 600;  126.3 + 69.2 + 60 to 1235, and 10;  12.75 + 11.5 to 1100, and 120;
+//   60 to 1000;  30 to 1050, and 45.
+pub const sample_notes = "100°C/h to 300, then 100/h to 600. Go 360°F/h to 2255°F and hold 10 min. "
+  + "Crash to 1100°C. Hold 2 hours. Cool to 1000 over 1 hour. Back up to 1050 at 100/h, hold 45 min."
+
+pub fn open_with(notes: Str) -> BrowserTab {
+  tab = open_tab("/")
+  tab.type("Firing notes", notes)
+  tab
+}
+
+pub fn enter(tab: BrowserTab, field: Str, text: Str) {
+  tab.type(field, text)
+  tab.press("enter")
+}
+
+pub fn table_rows(tab: BrowserTab) -> List<Text> {
+  tab.texts(css(".segments td")).chunks(5).map(cells => cells.join(" | "))
+}

@@ -1,0 +1,57 @@
+import ../bench
+import ../explanations { compromise_title, explain_compromise, explain_lag }
+import ../rules/conversion { Conversion, Program }
+import ../rules/prediction { Ability, Leg, lags_in, total_minutes }
+import ../rules/segments { Segment }
+import ../wording
+import ./segment_table { Line, SegmentTable, lines_for }
+
+pub view ProgramPanel(conversion: Conversion, program: Program) {
+  live lines = timed_lines(program, conversion.ability.predict(program.segments))
+
+  <SegmentTable lines={@lines} label="Program" number_title="Segment" note_title="Ends after"/>
+  <div class="findings">
+    <div><h3>"Compromises"</h3><Compromises/></div>
+    <div>
+      <h3>"Where your kiln lags"</h3>
+      <Lags segments={program.segments} ability={conversion.ability}/>
+    </div>
+  </div>
+}
+
+fn timed_lines(program: Program, legs: [Leg]) -> List<Line> {
+  var lines = lines_for(program.segments, program.controller.scale)
+  for index, edit line in lines {
+    line.note = wording.rounded_duration(total_minutes(legs.filter(leg => leg.segment <= index)))
+  }
+
+  lines
+}
+
+pub view Compromises() {
+  <ul class="compromises">
+    if bench.compromises.is_empty() { <li class="clear">"None. The whole schedule fits."</li> }
+    for i, compromise in bench.compromises key i {
+      <li class.risky={compromise.is_hurried}>
+        <b>"{compromise_title(compromise)}."</b>
+        " {explain_compromise(compromise, bench.scale)}"
+      </li>
+    }
+  </ul>
+}
+
+pub view Lags(segments: [Segment], ability: Ability) {
+  live lags = lags_in(ability.predict(segments))
+
+  <ul class="lags">
+    if @lags.is_empty() {
+      <li class="clear">"Nowhere. It keeps up with every rate."</li>
+    }
+    for i, lag in @lags key i {
+      <li>
+        <b>"Segment {lag.segment + 1}."</b>
+        " {explain_lag(lag, segments[lag.segment].speed, ability.scale)}"
+      </li>
+    }
+  </ul>
+}

@@ -1,0 +1,70 @@
+import test_tabs { css }
+import ./helpers { enter, open_with, sample_notes, table_rows }
+
+with test_tabs
+
+test "the program is listed with its times, and the kiln's lag" {
+  tab = open_with(sample_notes)
+  expect table_rows(tab) == [
+    "1 | 100°C/h | 600°C | – | 5 h 48 min",
+    "2 | 200°C/h | 1235°C | 10 min | 10 h 14 min",
+    "3 | full speed | 1100°C | 2 h | 12 h 38 min",
+    "4 | 100°C/h | 1000°C | – | 13 h 38 min",
+    "5 | 100°C/h | 1050°C | 45 min | 14 h 53 min",
+  ]
+  expect tab.texts(css(".segments .protected")) == ["10 min", "2 h", "45 min"]
+  expect tab.texts(css(".compromises li")) == ["None. The whole schedule fits."]
+  expect tab.texts(css(".lags li")) == [
+    "Segment 2. It asks for 200°C/h, but from 600°C to 1235°C your kiln heats as slowly as 85°C/h. That adds 1 h 5 min.",
+  ]
+}
+
+test "in Fahrenheit, temperatures shift and rates only stretch" {
+  tab = open_with(sample_notes)
+  tab.click("°F")
+  expect table_rows(tab)[..2]
+    == ["1 | 180°F/h | 1112°F | – | 5 h 48 min", "2 | 360°F/h | 2255°F | 10 min | 10 h 14 min"]
+}
+
+test "as memory shrinks there are compromises, then a refusal, which unlocking a hold lifts" {
+  tab = open_with(sample_notes)
+  enter(tab, "segments", "3")
+  expect table_rows(tab).size == 3
+  expect tab.texts(css(".compromises li")) == [
+    "Segment 1. One ramp at 100°C/h goes from 20°C to 1235°C, in place of 100°C/h to 600°C, then 200°C/h to 1235°C. It takes 2 h 14 min more.",
+    "Segment 3. One ramp at 100°C/h goes from 1100°C to 1050°C, in place of 100°C/h to 1000°C, then 100°C/h to 1050°C. The kiln no longer turns back at 1000°C, so a ring may be lost. It takes 1 h less.",
+  ]
+
+  tab.click("One segment fewer")
+  expect table_rows(tab) == []
+  expect tab.has_text(css(".no-program"), "need 3 segments, and the controller has 2. Unlock")
+
+  tab.click("45 min at 1050°C")
+  expect table_rows(tab).size == 2
+  expect tab.has_text(css(".compromises"), "The ending. The kiln switches off at 1100°C")
+  expect tab.has_text(css(".compromises"), "The 45 min hold at 1050°C is left out.")
+}
+
+test "a segment count that makes no sense changes nothing" {
+  tab = open_with(sample_notes)
+  for nonsense in ["0", "33", "", "two"] {
+    enter(tab, "segments", nonsense)
+    expect table_rows(tab).size == 5
+  }
+
+  tab.reload()
+  expect tab.value("segments") == "8"
+}
+
+test "there's no program for empty notes, or for notes with a mistake" {
+  tab = open_with("100C/h to 900, then 60/h to 2345")
+  expect tab.is_visible("The notes need a fix") and table_rows(tab) == []
+  tab.click("Clear")
+  expect tab.is_visible("The kiln is cold") and tab.is_focused("Firing notes")
+}
+
+test "a compromise that hurries cold pots carries a warning" {
+  tab = open_with("60C/h to 95, hold 1 hour. 60/h to 1200.")
+  enter(tab, "segments", "1")
+  expect tab.has_text(css(".compromises .risky"), "Below 600°C this is faster than the notes")
+}

@@ -1,0 +1,46 @@
+import icons { Icon }
+import ../bench
+import ../rules/conversion { Conversion }
+import ./program_panel { ProgramPanel }
+
+pub view Results() {
+  match bench.conversion {
+    some(conversion) if conversion.program is some(program) => {
+      <section class="sheet" aria-label="Result">
+        <ProgramPanel conversion={conversion} program={program}/>
+      </section>
+    }
+    some(conversion) => <TooLong conversion={conversion}/>
+    none if bench.reading.remarks.any(it => it.reason.severity == :mistake) => {
+      <NoProgram title="The notes need a fix">
+        "Mend what's marked in red, and the program will come back."
+      </NoProgram>
+    }
+    none => {
+      <NoProgram title="The kiln is cold">
+        "Paste a schedule into the notes, or pick an example. Sentences, shorthand and tables all work, in °C, °F or cones."
+      </NoProgram>
+    }
+  }
+}
+
+view TooLong(conversion: Conversion) {
+  can_unlock = conversion.merged.any(it => it.is_protected and it.target != conversion.peak.degrees)
+
+  <NoProgram title="This won't fit">
+    "The peak and the protected holds need {conversion.fewest_slots} segments, and the controller has {bench.controller.slots}. "
+    if can_unlock {
+      "Unlock a hold below the peak that you could do without."
+    } else {
+      "Take a visit to the peak out of the notes."
+    }
+  </NoProgram>
+}
+
+view NoProgram(title: Str, children: view()) {
+  <section class="sheet no-program" role="status">
+    <Icon name={icons.thermometer}/>
+    <h2>{title}</h2>
+    <p class="muted">children()</p>
+  </section>
+}

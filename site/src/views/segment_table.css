@@ -1,0 +1,12 @@
+.segments { font-variant-numeric: tabular-nums; }
+.speed, .protected, .lock-icon { display: inline-flex; align-items: center; gap: 0.35rem; }
+.speed :global(svg) { color: var(--primary-text); }
+.speed.falls :global(svg) { color: light-dark(#2f6f9f, #86bde6); }
+
+.protected {
+  padding: 0.05rem 0.55rem;
+  border-radius: 1rem;
+  background: var(--celadon);
+  color: var(--celadon-ink);
+  font-weight: 600;
+}
