@@ -1,11 +1,13 @@
 import icons { Icon }
 import ../bench
 import ../rules/conversion { Conversion }
+import ./chamber { Chamber }
 import ./program_panel { ProgramPanel }
 
 pub view Results() {
   match bench.conversion {
     some(conversion) if conversion.program is some(program) => {
+      <Chamber conversion={conversion} program={program}/>
       <section class="sheet" aria-label="Result">
         <ProgramPanel conversion={conversion} program={program}/>
       </section>

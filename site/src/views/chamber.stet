@@ -1,0 +1,55 @@
+// The dark panel that has the firing's main figures and its curve.
+import ../plot { as_asked, from_peak }
+import ../rules/conversion { Conversion, Program }
+import ../rules/prediction { lags_in, total_minutes }
+import ../wording
+import ./curve { Curve }
+
+pub view Chamber(conversion: Conversion, program: Program) {
+  var wants_zoom = false
+
+  live predicted = conversion.ability.predict(program.segments)
+  live asked = as_asked(conversion.ability.predict(conversion.rated))
+  live after_peak = from_peak(@predicted, conversion.peak.degrees)
+  live is_zoomed = @wants_zoom and not @after_peak.is_empty()
+  live minutes_lost = lags_in(@predicted).sum(lag => lag.minutes_lost)
+
+  <section class="chamber dark" aria-label="Predicted curve">
+    <header class="title-bar">
+      <dl class="figures">
+        <div><dt>"Peak"</dt><dd>{wording.temperature(conversion.peak)}</dd></div>
+        <div>
+          <dt>"In your kiln"</dt><dd>{wording.rounded_duration(total_minutes(@predicted))}</dd>
+        </div>
+        <div><dt>"Of which lag"</dt><dd>{wording.rounded_duration(@minutes_lost)}</dd></div>
+        <div>
+          <dt>"Segments"</dt><dd>"{program.segments.size} of {program.controller.slots}"</dd>
+        </div>
+      </dl>
+      <div class="segmented" role="group" aria-label="How much of the curve to show">
+        <button class="small" aria-pressed={not @is_zoomed} on.click={@wants_zoom = false}>
+          "Whole firing"
+        </button>
+        <button
+          class="small"
+          aria-pressed={@is_zoomed}
+          disabled={@after_peak.is_empty()}
+          on.click={@wants_zoom = true}
+        >
+          "From the peak"
+        </button>
+      </div>
+    </header>
+    <Curve
+      predicted={if @is_zoomed { @after_peak } else { @predicted }}
+      asked={if @is_zoomed { from_peak(@asked, conversion.peak.degrees) } else { @asked }}
+      program={program}
+    />
+    <ul class="legend">
+      <li class="predicted">"Your kiln"</li>
+      <li class="asked">"As written"</li>
+      <li class="lagging">"Can't keep up"</li>
+      <li class="protected">"Protected hold"</li>
+    </ul>
+  </section>
+}

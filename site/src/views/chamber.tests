@@ -1,0 +1,59 @@
+import test_tabs { BrowserTab, css }
+import ./helpers { enter, open_with, sample_notes }
+
+with test_tabs
+
+// The kiln takes 2 hours to 600, 2 more to 980 where the notes ask for 1, holds for 2, and drops
+// for 4. So the chart is 10 hours wide, and it goes up to 980 + 133 = 1113 degrees.
+const even_notes = "290C/h to 600, 380/h to 980, hold 2 hours, 70/h to 700"
+
+fn ends_of(tab: BrowserTab, line: Str) -> List<Text> {
+  ["x1", "y1", "x2", "y2"].map(name => tab.attribute(css(line), name) else "")
+}
+
+test "the figures describe the program in this kiln" {
+  tab = open_with(sample_notes)
+  expect tab.texts(css(".figures dd")) == ["1235°C", "14 h 53 min", "1 h 5 min", "5 of 8"]
+  enter(tab, "segments", "3")
+  expect tab.texts(css(".figures dd")) == ["1235°C", "16 h 7 min", "9 min", "3 of 3"]
+}
+
+test "one curve follows the program and the other the notes" {
+  tab = open_with(even_notes)
+  as_written = "0,98.2 20,46.09 30,11.95 50,11.95 90,37.11"
+  expect tab.attribute(css("polyline.asked"), "points") == as_written
+  expect tab.attribute(css("polyline.predicted"), "points")
+    == "0,98.2 20,46.09 40,11.95 60,11.95 100,37.11"
+  expect ends_of(tab, "line.lagging") == ["20", "46.09", "40", "11.95"]
+  expect ends_of(tab, "line.protected") == ["40", "11.95", "60", "11.95"]
+  expect tab.attribute(css(".degree-mark", text: "600°C"), "style") == "top: 46.09%;"
+  expect tab.attribute(css(".hour-mark", text: "4 h"), "style") == "left: 40%;"
+  expect tab.attribute(css(".segment-span", text: "2"), "style") == "left: 20%; width: 40%;"
+
+  // With one segment, the program ends at the peak's hold, while the notes still go on down.
+  enter(tab, "segments", "1")
+  corners = ["polyline.predicted", "polyline.asked"].map(
+    it => (tab.attribute(css(it), "points") else "").count(",")
+  )
+  expect corners == [4, 5]
+}
+
+test "the curve can be read with the pointer or the keys, and from the peak" {
+  tab = open_with(even_notes)
+  tab.point_at(css(".plot"), tab.bounding_box(css(".plot")).width * 0.5, 50.0)
+  expect tab.texts(css(".readout span")) == ["Segment 2, holding"]
+
+  tab.click("From the peak")
+  expect tab.texts(css(".hour-mark")).last() == "6 h"
+  for _ in 0..12 { tab.press_in(css(".plot"), "right") }
+  expect tab.texts(css(".readout > *")) == ["910°C at 3 h", "Segment 3, cooling at 70°C/h"]
+}
+
+test "the whole firing comes back if nothing follows the peak" {
+  tab = open_with(even_notes)
+  tab.click("From the peak")
+  tab.type("Firing notes", "290C/h to 600")
+  expect tab.is_disabled("From the peak") and tab.texts(css(".hour-mark")) == ["0 h", "1 h", "2 h"]
+  tab.type("Firing notes", "290C/h to 20")
+  expect tab.texts(css(".figures dd")) == ["20°C", "0 min", "0 min", "1 of 8"]
+}
