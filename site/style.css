@@ -16,8 +16,9 @@
 
 body { background: var(--clay); }
 
-h2 { font-size: 1.25rem; }
-h3 { font-size: 1.05rem; }
+h2, h3 { margin: 0; font-family: var(--font-heading); letter-spacing: 0; }
+h2 { font-size: 1.35rem; }
+h3 { font-size: 1.15rem; }
 
 .sheet {
   display: grid;

@@ -1,6 +1,7 @@
 import icons { Icon }
 import widgets/toasts
 import ./views/controller_sheet { ControllerSheet }
+import ./views/kiln_sheet { KilnSheet }
 import ./views/notes_sheet { NotesSheet }
 import ./views/results { Results }
 
@@ -16,7 +17,7 @@ view Page() {
       </hgroup>
     </header>
     <main>
-      <div class="column inputs"><NotesSheet/></div>
+      <div class="column inputs"><NotesSheet/><KilnSheet/></div>
       <div class="column"><ControllerSheet/><Results/></div>
     </main>
     <toasts.ToastList/>

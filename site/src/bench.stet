@@ -23,6 +23,7 @@ pub live notes = @saved.value.notes
 pub live kiln = @saved.value.kiln
 pub live controller = @saved.value.controller
 pub live scale = @controller.scale
+pub live is_kiln_measured = Typical.all.all(it => it.kiln() != @kiln)
 
 pub live reading = read_notes(@notes)
 
@@ -35,6 +36,7 @@ pub live conversion: Conversion? = if @reading.is_usable() {
 pub live compromises = if @conversion is some(it) { compromises_in(it) } else { [] }
 
 pub fn set_controller(chosen: Controller) { @saved.change(it => it.controller = chosen) }
+pub fn set_kiln(changed: Kiln) { @saved.change(it => it.kiln = changed) }
 pub fn set_notes(text: Str) { @saved.change(it => it.notes = text) }
 
 pub fn protect_hold(step: Int, is_protected: Bool) {
@@ -50,5 +52,16 @@ pub action replace_notes(text: Text) {
   is_own_work = not before.is_blank() and Example.all.all(it => it.notes != before)
   if is_own_work and await toasts.show_with_button("Your notes were replaced.", "Undo") {
     set_notes(before)
+  }
+}
+
+pub action replace_kiln(typical: Typical) {
+  overlap if running
+
+  before = copy @kiln
+  was_measured = @is_kiln_measured
+  set_kiln(typical.kiln())
+  if was_measured and await toasts.show_with_button("Your kiln's rates were replaced.", "Undo") {
+    set_kiln(before)
   }
 }

@@ -6,7 +6,7 @@
 
 .holds { display: grid; gap: 0.25rem; }
 .locks { display: flex; flex-wrap: wrap; gap: 0.4rem; margin-top: 0.35rem; }
-.lock { border-style: dashed; border-radius: 2rem; background: none; box-shadow: none; }
+.lock { border: 1px dashed var(--input); border-radius: 2rem; background: none; box-shadow: none; }
 
 .lock[aria-pressed="true"] {
   border: 1px solid transparent;

@@ -42,9 +42,14 @@ pub view Compromises() {
 
 pub view Lags(segments: [Segment], ability: Ability) {
   live lags = lags_in(ability.predict(segments))
+  live measured_to = bench.kiln.hottest_measured().to(ability.scale)
 
   <ul class="lags">
-    if @lags.is_empty() {
+    if segments.any(it => it.target > @measured_to.degrees) {
+      <li class="risky">
+        "Your kiln's rates stop at {wording.temperature(@measured_to)}. Above that it may be slower, or never reach the peak."
+      </li>
+    } else if @lags.is_empty() {
       <li class="clear">"Nowhere. It keeps up with every rate."</li>
     }
     for i, lag in @lags key i {

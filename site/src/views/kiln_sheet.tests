@@ -1,0 +1,67 @@
+import test_tabs { BrowserTab, css }
+import ./helpers { enter, open_with }
+
+with test_tabs
+
+fn band_shown(tab: BrowserTab, number: Int) -> List<Text> {
+  ["Top of", "Heating in", "Cooling in"].map(it => tab.value("{it} range {number}"))
+}
+
+test "measured rates change the prediction, and are kept" {
+  tab = open_with("290C/h to 600, 100/h to 400")
+  expect tab.is_visible("These are sample figures.")
+  enter(tab, "Heating in range 1", "145")
+  enter(tab, "Cooling in range 1", "40")
+  tab.reload()
+  expect not tab.is_visible("These are sample figures.")
+  expect tab.texts(css(".figures dd")) == ["600°C", "9 h", "5 h", "2 of 8"]
+  expect tab.has_text(
+    css(".lags"),
+    "from 600°C to 400°C your kiln cools as slowly as 40°C/h. That adds 3 h.",
+  )
+}
+
+test "switching scales converts the measurements, and switching back restores them" {
+  tab = open_with("290C/h to 600")
+  tab.click("°F")
+  expect band_shown(tab, 1) == ["1112", "576", "99"]
+
+  // This is left half entered, so it's the click on the other scale that stores it.
+  tab.type("Heating in range 1", "100")
+  tab.click("°C")
+  expect band_shown(tab, 1) == ["600", "56", "55"]
+  tab.click("°F")
+  expect band_shown(tab, 1) == ["1112", "100", "99"]
+}
+
+test "a measurement that makes no sense is turned down, with the reason" {
+  tab = open_with("290C/h to 600")
+  for (field, text, reason) in [
+    ("Cooling in range 1", "0", "A rate has to be from 1 to 9999 degrees an hour."),
+    ("Top of range 1", "2000", "A range has to end from 20 to 1400°C."),
+    ("Top of range 1", "1000", "Two ranges can't end at the same temperature."),
+  ] {
+    enter(tab, field, text)
+    expect tab.is_visible(reason) and band_shown(tab, 1) == ["600", "320", "55"]
+  }
+}
+
+test "ranges come and go, and a peak beyond them gets a warning" {
+  tab = open_with("50C/h to 1200")
+  expect tab.texts(css(".lags li")) == ["Nowhere. It keeps up with every rate."]
+  for _ in 0..3 { tab.click("Remove range 2") }
+  expect tab.is_disabled("Remove range 1")
+  expect tab.has_text(css(".lags"), "Your kiln's rates stop at 600°C.")
+  tab.click("Add a range")
+  expect band_shown(tab, 1) == ["300", "320", "55"]
+}
+
+test "measurements can be brought back after a sample has replaced them" {
+  tab = open_with("50C/h to 1200")
+  enter(tab, "Heating in range 1", "145")
+  tab.click("Start from")
+  tab.click("Worn elements")
+  expect band_shown(tab, 1) == ["600", "240", "50"]
+  tab.click("Undo")
+  expect band_shown(tab, 1) == ["600", "145", "55"]
+}
