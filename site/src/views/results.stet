@@ -1,15 +1,38 @@
 import icons { Icon }
+import widgets/tabs
 import ../bench
 import ../rules/conversion { Conversion }
 import ./chamber { Chamber }
 import ./program_panel { ProgramPanel }
+import ./working_panel { WorkingPanel }
+
+table Report | title: Str {
+  program    | "Program"
+  working    | "Step by step"
+}
 
 pub view Results() {
+  var report = Report.program
+
   match bench.conversion {
     some(conversion) if conversion.program is some(program) => {
       <Chamber conversion={conversion} program={program}/>
       <section class="sheet" aria-label="Result">
-        <ProgramPanel conversion={conversion} program={program}/>
+        <tabs.Tabs
+          id="report"
+          aria-label="Report"
+          items={Report.all}
+          selected={@report}
+          on.select={@report = value}
+        >
+          view label(choice) { {choice.title} }
+        </tabs.Tabs>
+        <tabs.Panel id="report" class="report">
+          match @report {
+            :program => <ProgramPanel conversion={conversion} program={program}/>
+            :working => <WorkingPanel conversion={conversion} program={program}/>
+          }
+        </tabs.Panel>
       </section>
     }
     some(conversion) => <TooLong conversion={conversion}/>

@@ -1,0 +1,35 @@
+import test_tabs
+import ./helpers { enter, open_with, sample_notes, table_rows }
+
+with test_tabs
+
+test "each stage shows its schedule, and what it changed" {
+  tab = open_with(sample_notes)
+  enter(tab, "segments", "3")
+  tab.click("Step by step")
+  expect table_rows(tab) == [
+    "1 | 100°C/h | 300°C | – | ",
+    "2 | 100°C/h | 600°C | – | ",
+    "3 | 360°F/h | 2255°F | 10 min | ",
+    "4 | full speed | 1100°C | 2 h | ",
+    "5 | over 1 h | 1000°C | – | ",
+    "6 | 100°C/h | 1050°C | 45 min | ",
+  ]
+
+  for (stage, changed) in [
+    ("One scale", "3 | 200°C/h | 1235°C | 10 min | was 360°F/h to 2255°F"),
+    ("Rates", "5 | 100°C/h | 1000°C | – | was over 1 h"),
+    ("Merge", "1 | 100°C/h | 600°C | – | joins steps 1–2"),
+    ("Lag", "2 | 200°C/h | 1235°C | 10 min | takes 1 h 5 min longer"),
+  ] {
+    tab.click(stage)
+    expect table_rows(tab).filter(row => not row.ends_with("| ")) == [changed]
+  }
+
+  tab.click("Fit")
+  expect table_rows(tab) == [
+    "1 | 100°C/h | 1235°C | 10 min | replaces 2 segments",
+    "2 | full speed | 1100°C | 2 h | ",
+    "3 | 100°C/h | 1050°C | 45 min | replaces 2 segments",
+  ]
+}
