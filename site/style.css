@@ -39,3 +39,10 @@ h3 { font-size: 1.15rem; }
 }
 
 .hint { color: var(--muted-foreground); font-size: 0.85rem; }
+
+/* A printout has only the open report, to take to the kiln. */
+@media print {
+  body { background: none; font-size: 10pt; }
+  .screen-only { display: none !important; }
+  .sheet { padding: 0; border: none; background: none; }
+}

@@ -7,7 +7,7 @@ import ./views/results { Results }
 
 view Page() {
   <div class="page">
-    <header class="masthead">
+    <header class="masthead screen-only">
       <span class="flame"><Icon name={icons.flame}/></span>
       <hgroup>
         <h1>"Firing Notes to Kiln Program"</h1>
@@ -17,9 +17,12 @@ view Page() {
       </hgroup>
     </header>
     <main>
-      <div class="column inputs"><NotesSheet/><KilnSheet/></div>
+      <div class="column screen-only"><NotesSheet/><KilnSheet/></div>
       <div class="column"><ControllerSheet/><Results/></div>
     </main>
+    <footer class="hint">
+      "The curve is an estimate. It assumes that the controller waits for the kiln before timing a hold, and some controllers stop with an error if the kiln lags far behind. Use witness cones, and stay with your kiln."
+    </footer>
     <toasts.ToastList/>
   </div>
 }

@@ -14,7 +14,7 @@ pub view Chamber(conversion: Conversion, program: Program) {
   live is_zoomed = @wants_zoom and not @after_peak.is_empty()
   live minutes_lost = lags_in(@predicted).sum(lag => lag.minutes_lost)
 
-  <section class="chamber dark" aria-label="Predicted curve">
+  <section class="chamber dark screen-only" aria-label="Predicted curve">
     <header class="title-bar">
       <dl class="figures">
         <div><dt>"Peak"</dt><dd>{wording.temperature(conversion.peak)}</dd></div>

@@ -4,7 +4,7 @@ import ../rules/controller { Controller, Panel, Slots, most_slots }
 import ../rules/scales { Scale }
 
 pub view ControllerSheet() {
-  <section class="sheet controller" aria-label="Controller">
+  <section class="sheet controller screen-only" aria-label="Controller">
     <h2>"Your controller"</h2>
     <div class="segmented" role="group" aria-label="Scale">
       for scale in Scale.all {

@@ -10,6 +10,10 @@ pub view ProgramPanel(conversion: Conversion, program: Program) {
   live lines = timed_lines(program, conversion.ability.predict(program.segments))
 
   <SegmentTable lines={@lines} label="Program" number_title="Segment" note_title="Ends after"/>
+  <Findings conversion={conversion} program={program}/>
+}
+
+pub view Findings(conversion: Conversion, program: Program) {
   <div class="findings">
     <div><h3>"Compromises"</h3><Compromises/></div>
     <div>
@@ -28,7 +32,7 @@ fn timed_lines(program: Program, legs: [Leg]) -> List<Line> {
   lines
 }
 
-pub view Compromises() {
+view Compromises() {
   <ul class="compromises">
     if bench.compromises.is_empty() { <li class="clear">"None. The whole schedule fits."</li> }
     for i, compromise in bench.compromises key i {
@@ -40,7 +44,7 @@ pub view Compromises() {
   </ul>
 }
 
-pub view Lags(segments: [Segment], ability: Ability) {
+view Lags(segments: [Segment], ability: Ability) {
   live lags = lags_in(ability.predict(segments))
   live measured_to = bench.kiln.hottest_measured().to(ability.scale)
 

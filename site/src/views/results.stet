@@ -3,12 +3,14 @@ import widgets/tabs
 import ../bench
 import ../rules/conversion { Conversion }
 import ./chamber { Chamber }
+import ./entry_card { EntryCard }
 import ./program_panel { ProgramPanel }
 import ./working_panel { WorkingPanel }
 
 table Report | title: Str {
   program    | "Program"
   working    | "Step by step"
+  card       | "Entry card"
 }
 
 pub view Results() {
@@ -20,6 +22,7 @@ pub view Results() {
       <section class="sheet" aria-label="Result">
         <tabs.Tabs
           id="report"
+          class="screen-only"
           aria-label="Report"
           items={Report.all}
           selected={@report}
@@ -31,6 +34,7 @@ pub view Results() {
           match @report {
             :program => <ProgramPanel conversion={conversion} program={program}/>
             :working => <WorkingPanel conversion={conversion} program={program}/>
+            :card => <EntryCard conversion={conversion} program={program}/>
           }
         </tabs.Panel>
       </section>

@@ -1,0 +1,69 @@
+import icons { Icon }
+import ../bench
+import ../rules/card { Entry, card_for }
+import ../rules/controller { Panel }
+import ../rules/conversion { Conversion, Program }
+import ../rules/prediction { total_minutes }
+import ../wording
+import ./notes_sheet { Remarks }
+import ./program_panel { Findings }
+
+pub view EntryCard(conversion: Conversion, program: Program) {
+  live card = card_for(program)
+  live minutes = total_minutes(conversion.ability.predict(program.segments))
+  live doubts = bench.reading.remarks.filter(it => it.reason.severity == :doubt)
+
+  (panel, scale) = (program.controller.panel, program.controller.scale)
+
+  <div class="entry-card">
+    <header class="title-bar">
+      <h2>
+        "To {wording.temperature(conversion.peak)}, about {wording.rounded_duration(@minutes)} in all"
+      </h2>
+      <div class="row screen-only">
+        <button on.click={Window.print()}><Icon name={icons.printer}/>"Print"</button>
+      </div>
+    </header>
+    <Remarks remarks={@doubts}/>
+    <div class="opening">
+      <p>
+        "Check that the controller is set to "
+        <b>{scale.symbol}</b>
+        ", and open a program of your own. Holds are hours.minutes, and {panel.full_speed} is full speed."
+      </p>
+      <Prompt entry={@card.count} panel={panel}/>
+    </div>
+    <ol>
+      for index, line in @card.lines key index {
+        <li>
+          <span class="count">"{index + 1}"</span>
+          <Prompt entry={line.rate} panel={panel}/>
+          <Prompt entry={line.target} panel={panel}/>
+          <Prompt
+            entry={line.hold}
+            panel={panel}
+            is_protected={program.segments[index].is_protected}
+          />
+        </li>
+      }
+    </ol>
+    <p>
+      "Review every segment on the display, and then press Start. Prompts differ from make to make, so go by your manual where it disagrees."
+    </p>
+  </div>
+  <Findings conversion={conversion} program={program}/>
+}
+
+view Prompt(entry: Entry, panel: Panel, is_protected: Bool = false) {
+  <div class="entry" class.protected={is_protected}>
+    <span class="prompt">{entry.prompt}</span>
+    <b class="value">{entry.value}</b>
+    <Keys keys={entry.keys(panel)}/>
+  </div>
+}
+
+pub view Keys(keys: [Text]) {
+  <span class="keys">
+    for i, name in keys key i { <kbd>{name}</kbd> }
+  </span>
+}

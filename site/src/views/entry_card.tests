@@ -1,0 +1,34 @@
+import test_tabs { css }
+import ./helpers { enter, open_with, sample_notes }
+
+with test_tabs
+
+test "the card has every prompt, its value and its keys" {
+  tab = open_with("270F/h to 2350, hold 5 min. Crash to 2010, hold 90 min. 108/h to 1472.")
+  tab.click("Entry card")
+  expect tab.texts(css(".prompt")).join(", ")
+    == "SEGS, rA 1, °C 1, HLd 1, rA 2, °C 2, HLd 2, rA 3, °C 3, HLd 3"
+  expect tab.texts(css(".value")).join(" ") == "3 150 1287 0.05 9999 1099 1.30 60 800 0.00"
+  expect tab.texts(css(".entry kbd")).join("").split_text("Enter").join(" ")
+    == "3 150 1287 5 9999 1099 130 60 800 0 "
+}
+
+test "with arrow keys, a rate above 999 is full speed" {
+  tab = open_with("555C/h to 1000, 556/h to 500")
+  tab.click("Entry card")
+  tab.click("Arrow keys")
+  tab.click("°F")
+  expect tab.texts(css(".value")).join(" ") == "2 999 1832 0.00 FULL 932 0.00"
+  expect tab.texts(css(".opening kbd")) == ["▲▼", "Enter"]
+  expect tab.has_text(css(".opening"), "set to °F")
+}
+
+test "the card is of the fitted program, and carries its compromises and the reader's doubts" {
+  tab = open_with(sample_notes + " Repeat.")
+  enter(tab, "segments", "3")
+  tab.click("Entry card")
+  expect tab.texts(css(".entry-card h2")) == ["To 1235°C, about 16 h 7 min in all"]
+  expect tab.texts(css(".value")).join(" ") == "3 100 1235 0.10 9999 1100 2.00 100 1050 0.45"
+  expect tab.count(css(".compromises li")) == 2
+  expect tab.has_text(css(".entry-card .remarks"), "Nothing was repeated.")
+}
