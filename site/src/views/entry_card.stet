@@ -7,6 +7,7 @@ import ../rules/prediction { total_minutes }
 import ../wording
 import ./notes_sheet { Remarks }
 import ./program_panel { Findings }
+import ./walkthrough { Walkthrough }
 
 pub view EntryCard(conversion: Conversion, program: Program) {
   live card = card_for(program)
@@ -22,6 +23,7 @@ pub view EntryCard(conversion: Conversion, program: Program) {
       </h2>
       <div class="row screen-only">
         <button on.click={Window.print()}><Icon name={icons.printer}/>"Print"</button>
+        <Walkthrough program={program}/>
       </div>
     </header>
     <Remarks remarks={@doubts}/>
