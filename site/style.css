@@ -20,11 +20,15 @@ h2, h3 { margin: 0; font-family: var(--font-heading); letter-spacing: 0; }
 h2 { font-size: 1.35rem; }
 h3 { font-size: 1.15rem; }
 
+p { margin: 0; }
+
 .sheet {
+  --background: var(--sheet);
+
   display: grid;
   grid-template-columns: minmax(0, 1fr);
   gap: 0.85rem;
-  padding: 1.1rem 1.25rem 1.25rem;
+  padding: 1.1rem clamp(0.75rem, 3vw, 1.25rem) 1.25rem;
   border: 1px solid var(--border);
   border-radius: 14px;
   background: var(--sheet);

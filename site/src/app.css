@@ -31,5 +31,5 @@ main, .column {
 }
 
 @media screen and (min-width: 68rem) {
-  main { grid-template-columns: 29rem minmax(0, 1fr); }
+  main { grid-template-columns: clamp(24rem, 33%, 29rem) minmax(0, 1fr); }
 }

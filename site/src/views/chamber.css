@@ -8,7 +8,7 @@
   display: grid;
   grid-template-columns: minmax(0, 1fr);
   gap: 0.6rem;
-  padding: 1.1rem 1.25rem 1rem;
+  padding: 1.1rem clamp(0.75rem, 3vw, 1.25rem) 1rem;
   border: 1px solid #3a2a23;
   border-radius: 14px;
   background: var(--chamber);

@@ -42,3 +42,7 @@ polyline, line { fill: none; stroke-linecap: round; stroke-linejoin: round; vect
 .readout { bottom: 0.5rem; left: 0.5rem; display: grid; width: max-content; max-width: 36vw; padding: 0.4rem 0.6rem; border-radius: 6px; background: #000c; }
 .readout b { font-size: 0.9rem; }
 .flipped .readout { right: 0.5rem; left: auto; }
+
+@media (max-width: 36rem) {
+  .hour-mark:nth-child(even of .hour-mark) { display: none; }
+}

@@ -61,7 +61,9 @@ view Bands() {
     data_table.column("cooling", "Cools {bench.scale.symbol}/h", sortable: false),
     data_table.actions_column("Remove"),
   ]
-  live table = data_table.table(@rows, row => "{row.index}", @columns, is_paged: false)
+  live table = data_table.table(@rows, row => "{row.index}", @columns, data_table.Query {
+    page_size: most_bands,
+  })
 
   <data_table.Table table={@table} label="Measured rates" cards={false} class="bands">
     view cell(row, field) {

@@ -9,7 +9,7 @@ import ./segment_table { Line, SegmentTable, lines_for }
 pub view ProgramPanel(conversion: Conversion, program: Program) {
   live lines = timed_lines(program, conversion.ability.predict(program.segments))
 
-  <SegmentTable lines={@lines} label="Program" number_title="Segment" note_title="Ends after"/>
+  <SegmentTable lines={@lines} label="Program" number_title="Seg." note_title="Ends after"/>
   <Findings conversion={conversion} program={program}/>
 }
 

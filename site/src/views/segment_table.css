@@ -10,3 +10,10 @@
   color: var(--celadon-ink);
   font-weight: 600;
 }
+
+@media (max-width: 36rem) {
+  .segments :global(:is(td, th)) { padding-inline: 0.2rem; font-size: 0.78rem; }
+  .segments :global(:is(th, .wrap)) { min-width: 0; white-space: normal; }
+  .speed, .protected { gap: 0.15rem; }
+  .protected { padding-inline: 0.3rem; }
+}

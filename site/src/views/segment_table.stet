@@ -38,9 +38,11 @@ pub view SegmentTable(lines: List<Line>, label: Str, number_title: Str, note_tit
     data_table.column("speed", "Speed", sortable: false),
     data_table.column("target", "To", sortable: false),
     data_table.column("hold", "Hold", sortable: false),
-    data_table.column("note", note_title, sortable: false),
+    data_table.column("note", note_title, sortable: false, cell_class: "wrap"),
   ]
-  live table = data_table.table(lines, line => line.number, @columns, is_paged: false)
+  live table = data_table.table(lines, line => line.number, @columns, data_table.Query {
+    page_size: lines.size,
+  })
 
   <data_table.Table table={@table} label={label} cards={false} class="segments">
     view cell(line, field) {

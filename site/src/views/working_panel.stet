@@ -30,7 +30,7 @@ pub view WorkingPanel(conversion: Conversion, program: Program) {
     <SegmentTable
       lines={lines_at(@stage, conversion, program)}
       label={@stage.title}
-      number_title={if @stage is :written | :unified | :rated { "Step" } else { "Segment" }}
+      number_title={if @stage is :written | :unified | :rated { "Step" } else { "Seg." }}
       note_title="What changed"
     />
   </div>
