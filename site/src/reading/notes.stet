@@ -74,7 +74,7 @@ fn Reader.add(edit self, draft: Draft) {
   // "Cool naturally to room temperature" is just the end of the firing.
   if target.degrees == target.scale.room and pace == :full { return }
   if draft.tempo is none and target.ticks() != @position().ticks() {
-    @remark(if draft.says_slowly or @steps.is_empty() { :vague_speed } else { :no_speed }, goal)
+    @remark(if draft.says_slowly or @is_new_high(target) { :vague_speed } else { :no_speed }, goal)
   }
 
   @push(Step { target, pace }, draft.hold, goal)
@@ -85,7 +85,7 @@ fn Reader.set_out_from(edit self, origin: Phrase) {
   target = @temperature(origin) else return
   is_the_room = @steps.is_empty() and target.to(:celsius).degrees <= 40
   if is_the_room or target == @position().to(target.scale) { return }
-  @remark(if @steps.is_empty() { :vague_speed } else { :no_speed }, origin)
+  @remark(if @is_new_high(target) { :vague_speed } else { :no_speed }, origin)
   @push(Step { target, pace: :full }, none, origin)
 }
 
@@ -166,6 +166,10 @@ fn Reader.minutes(edit self, amount: F64, phrase: Phrase) -> Minutes {
 
   @remark(:too_long, phrase)
   0
+}
+
+fn Reader.is_new_high(self, target: Temperature) -> Bool {
+  @steps.all(step => step.target.ticks() < target.ticks())
 }
 
 fn Reader.position(self) -> Temperature {

@@ -59,6 +59,23 @@ test "holds are protected from the peak on, unless a tag says otherwise" {
   expect outline(swapped) == ["full to 90°C hold 60!", "full to 1280°C", "full to 1100°C hold 120"]
 }
 
+test "a ramp can be given by its two ends" {
+  notes =
+    each("20-600C at 100/h, 600-1280 over 4 hours", "1 - 600C at 100/h\nRamp 2: 600 -> 1280 in 4h")
+  expect outline(notes) == ["100°C/h to 600°C", "240 min to 1280°C"] and remarked(notes) == []
+}
+
+test "a hold doesn't land on an earlier temperature" {
+  expect outline("100C/h to 1280\n1050 - 1 hour\n1000 (30 min)")[1..]
+    == ["full to 1050°C hold 60!", "full to 1000°C hold 30!"]
+  expect outline("100C/h to 1280, then 1050 or so, hold 1 hour") == ["100°C/h to 1280°C"]
+}
+
+test "chat doesn't quietly become a hotter peak" {
+  expect remarked("100C/h to 1280. My kiln goes to 1320.") == [(:unread, "1320")]
+  expect remarked("100C/h to 1280. Some fire to 1320.") == [(:vague_speed, "1320")]
+}
+
 test "a mistake makes the notes unusable" {
   (notes, reason, text): (Str, Reason, Text) = each(
     ("100C/h to 900. 100/h to 2345", :impossible_temperature, "2345"),

@@ -142,10 +142,14 @@ fn Sentence.read_quantity(self, at: Int, quantity: Quantity, is_instruction: Boo
     :cone if @has_target_cue(at) => (:goal(:to(amount)), :cone)
     :cone => (:nothing, :description)
     :bare if amount == full_speed_rate => (rate_of(amount), none)
+    :bare | :degrees if @starts_ramp(at) => (:goal(:from(amount)), none)
+    :bare | :degrees if @starts_ramp(at - 2) => (:goal(:to(amount)), none)
     :bare | :degrees if @is_unlabeled_rate(at, amount) => (rate_of(amount), :per_hour)
     :bare if @is_list_number(at) => (:pause, none)
     :bare if @is_bare_hold(at) => hold_of(@terms[at], quantity)
     :bare | :degrees if is_instruction and @goal_at(at, amount) is some(goal) => (:goal(goal), none)
+    // This may have been a temperature, so a hold after it mustn't go to the step before.
+    :bare | :degrees if is_instruction and amount > largest_change => (:move, :unread)
     :bare | :degrees => (:nothing, :unread)
   }
 }
@@ -177,16 +181,19 @@ fn Sentence.goal_at(self, at: Int, degrees: F64) -> Goal? {
 
   if cue == "from" { return :from(degrees) }
   if cue == "at" or means_hold(cue) { return :at(degrees) }
-  is_timed = @word(at + 1) == "for" or means_hold(@word(at + 1)) or @unit(at + 1) == :minutes
+  next = if is_filler(@word(at + 1)) { at + 2 } else { at + 1 }
+  is_timed = @word(next) == "for" or means_hold(@word(next)) or @unit(next) == :minutes
   is_target = @has_target_cue(at) or is_timed or @unit(at) == :degrees
   if is_target and cue != "by" { :to(degrees) } else { none }
 }
 
 // "Crystals grow best at 1100°C" isn't an instruction, since it has no command, rate or time.
 fn Sentence.is_instruction(self) -> Bool {
-  @terms.any(
-    it => is_command(it.text) or it.text == "to" or it.quantity?.unit is some(:per_hour | :minutes)
-  )
+  if @word(0) == "to" or any at in 0..@terms.size { @is_temperature(at) and @leads_to_target(at) } {
+    return true
+  }
+
+  @terms.any(it => is_command(it.text) or it.quantity?.unit is some(:per_hour | :minutes))
 }
 
 // This finds the second of "1100°C (2012°F)". Of a cone and a temperature, it finds the cone.
@@ -197,6 +204,18 @@ fn Sentence.is_restatement(self, at: Int) -> Bool {
 
   if @word(at - 1) is not "(" | "per" | "or" | "=" or @unit(at - 2) != @unit(at) { return false }
   @unit(at) is some(:degrees | :per_hour)
+}
+
+// This finds the 1100 of "1100 to 1000 over 4 hours".
+fn Sentence.starts_ramp(self, at: Int) -> Bool {
+  has_ends = @is_temperature(at) and @word(at + 1) is "to" | "-" and @is_temperature(at + 2)
+  has_tempo =
+    (@word(at + 3), @unit(at + 4)) is ("at", some(:per_hour)) | ("over" | "in", some(:minutes))
+  is_numbering = has_ends
+    and @word(at + 1) == "-"
+    and @terms[at].span.end < @terms[at + 1].span.start
+    and @is_list_number(at)
+  has_ends and has_tempo and not is_numbering and @cue(at) != "to"
 }
 
 // These are "150 to 600", "to 600 at 150" and "rate: 150".
@@ -210,7 +229,7 @@ fn Sentence.is_unlabeled_rate(self, at: Int, amount: F64) -> Bool {
 fn Sentence.is_list_number(self, at: Int) -> Bool {
   quantity = @terms[at].quantity else return false
   is_small = quantity.unit == :bare and quantity.amount <= largest_list_number
-  is_small and @cue(at) is "" | "step" | "segment" | "seg" | "stage"
+  is_small and (@cue(at) is "" | "step" | "segment" | "seg" | "stage" or @word(at + 1) == ":")
 }
 
 fn Sentence.is_bare_hold(self, at: Int) -> Bool {

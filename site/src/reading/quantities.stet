@@ -49,7 +49,12 @@ fn quantity_at(tokens: [Token], at: Int) -> (Quantity, Int)? {
   (amount, after_number) = try number_at(tokens, at)
   if range_end_at(tokens, after_number) is some((other, after_range)) {
     (quantity, next) = with_unit(min(amount, other), tokens, after_range)
-    return (Quantity { ..quantity, is_range: true }, next)
+
+    // In "600-1280 at 150 an hour", the numbers are a ramp's two ends.
+    is_ramp = quantity.unit is :bare | :degrees
+      and text_at(tokens, at - 1) != "to"
+      and text_at(tokens, next) is "at" | "over" | "in"
+    if not is_ramp { return (Quantity { ..quantity, is_range: true }, next) }
   }
 
   // A number in words needs a unit, or "this one" would be an amount.
