@@ -1,0 +1,113 @@
+// Questions about the shape of one sentence. `at` is always the position of one of its terms.
+import ./quantities { Term, Unit }
+import ./vocabulary { is_command, is_filler, means_full_speed, means_hold }
+
+const largest_list_number = 60.0
+
+pub data Sentence { terms: [Term] }
+
+// Gives "" beyond either end of the sentence.
+pub fn Sentence.word(self, at: Int) -> Str {
+  if 0 <= at < @terms.size { @terms[at].text } else { "" }
+}
+
+pub fn Sentence.unit(self, at: Int) -> Unit? {
+  if 0 <= at < @terms.size { @terms[at].quantity?.unit } else { none }
+}
+
+// Returns the last word before a term that isn't filler.
+pub fn Sentence.cue(self, at: Int) -> Str {
+  found = @terms[..at].find_last_where(it => not is_filler(it.text) or it.quantity is not none)
+  if found is some(index) { @word(index) } else { "" }
+}
+
+pub fn Sentence.is_temperature(self, at: Int) -> Bool {
+  @unit(at) is some(:bare | :degrees | :cone)
+}
+
+pub fn Sentence.has_target_cue(self, at: Int) -> Bool {
+  @cue(at) is "to" | "at" | "reach" | "reaches" | "hits" | "peak" | "target" | "temp"
+    | "temperature"
+}
+
+pub fn Sentence.leads_to_target(self, at: Int) -> Bool {
+  to_at = if @word(at + 1) is "up" | "down" { at + 2 } else { at + 1 }
+  @word(to_at) == "to" and @is_temperature(to_at + 1)
+}
+
+// "Crystals grow best at 1100°C" isn't an instruction, since it has no command, rate or time.
+pub fn Sentence.is_instruction(self) -> Bool {
+  if @word(0) == "to" or any at in 0..@terms.size { @is_temperature(at) and @leads_to_target(at) } {
+    return true
+  }
+
+  @terms.any(it => is_command(it.text) or it.quantity?.unit is some(:per_hour | :minutes))
+}
+
+// If the sentence is a table's row, such as "3  150  1100  0:30", this gives the positions of its
+// rate, its temperature and its hold.
+pub fn Sentence.table_columns(self) -> List<Int> {
+  var cells = List<Int>()
+  for at, term in @terms {
+    if term.quantity is not none or means_full_speed(term.text) {
+      cells.push(at)
+    } else if term.text is not "," | "." | ")" | ":" | "-" | "per" {
+      return []
+    }
+  }
+
+  if cells.size == 4 and @is_list_number(cells[0]) { _ = cells.remove(0) }
+  [rate, target, hold] = cells else return []
+  is_row = @unit(rate) is none | some(:bare | :per_hour)
+    and @is_temperature(target)
+    and @unit(hold) is some(:bare | :minutes)
+  if is_row { cells } else { [] }
+}
+
+pub fn Sentence.is_list_number(self, at: Int) -> Bool {
+  quantity = @terms[at].quantity else return false
+  is_small = quantity.unit == :bare and quantity.amount <= largest_list_number
+  is_small and (@cue(at) is "" | "step" | "segment" | "seg" | "stage" or @word(at + 1) == ":")
+}
+
+// This finds the second of "1100°C (2012°F)". Of a cone and a temperature, it finds the cone.
+pub fn Sentence.is_restatement(self, at: Int) -> Bool {
+  if @unit(at) == :cone {
+    return @word(at + 1) is "(" | "=" and @is_temperature(at + 2)
+  }
+
+  if @word(at - 1) is not "(" | "per" | "or" | "=" or @unit(at - 2) != @unit(at) { return false }
+  @unit(at) is some(:degrees | :per_hour)
+}
+
+// This finds the 1100 of "1100 to 1000 over 4 hours".
+pub fn Sentence.starts_ramp(self, at: Int) -> Bool {
+  has_ends = @is_temperature(at) and @word(at + 1) is "to" | "-" and @is_temperature(at + 2)
+  has_tempo =
+    (@word(at + 3), @unit(at + 4)) is ("at", some(:per_hour)) | ("over" | "in", some(:minutes))
+  is_numbering = has_ends
+    and @word(at + 1) == "-"
+    and @terms[at].span.end < @terms[at + 1].span.start
+    and @is_list_number(at)
+  has_ends and has_tempo and not is_numbering and @cue(at) != "to"
+}
+
+// These are "150 to 600", "to 600 at 150" and "rate: 150".
+pub fn Sentence.is_unlabeled_rate(self, at: Int, amount: F64) -> Bool {
+  cue = @cue(at)
+  follows_target = cue == "at" and @is_temperature(at - 2) and @cue(at - 2) == "to"
+  begins_ramp = @leads_to_target(at) and cue is "" | "," | ")" | "at" | "ramp" | "then"
+  amount < 1000.0 and (cue == "rate" or follows_target or begins_ramp)
+}
+
+pub fn Sentence.is_bare_hold(self, at: Int) -> Bool {
+  is_cued = means_hold(@cue(at)) or (@cue(at) == "for" and means_hold(@word(at - 2)))
+  @unit(at) == :bare and is_cued and @word(at + 1) != "for" and @unit(at + 1) != :minutes
+}
+
+// A table's heading, which has the word "rate" or "ramp" and no numbers, needs no time.
+pub fn Sentence.gives_hold_time(self, at: Int) -> Bool {
+  is_heading =
+    @terms.any(it => it.text is "rate" | "ramp") and @terms.all(it => it.quantity is none)
+  is_heading or any i in 0..@terms.size { @unit(i) == :minutes or (i > at and @is_bare_hold(i)) }
+}
