@@ -23,3 +23,18 @@ test "random clicking and typing breaks nothing" {
   set_time_limit(120s)
   open_tab("/").run_random_steps(150)
 }
+
+test "the longest schedule is fitted, and a long paste that isn't one is survived" {
+  set_time_limit(120s)
+  tab = open_tab("/")
+  stairs = List.filled_by(59, i => "{50 + i}/h to {1200 - 10 * i}, hold 5 min [flexible].")
+  tab.click("Clear")
+  tab.paste("Firing notes", "150C/h to 1280. {stairs.join("\n")}")
+  expect tab.is_visible("8 of 8")
+  tab.click("Step by step")
+  expect tab.count(css(".segments tbody tr")) == 60
+
+  tab.click("Clear")
+  tab.paste("Firing notes", "hold 25 of frit 3110, ".repeat(500))
+  expect tab.is_visible("The kiln is cold") and tab.count(css(".remarks li")) == 13
+}

@@ -73,7 +73,8 @@ fn Reader.add(edit self, draft: Draft) {
 
   // "Cool naturally to room temperature" is just the end of the firing.
   if target.degrees == target.scale.room and pace == :full { return }
-  if draft.tempo is none and target.ticks() != @position().ticks() {
+  lacks_rate = draft.tempo is none or (draft.says_slowly and pace == :full)
+  if lacks_rate and target.ticks() != @position().ticks() {
     @remark(if draft.says_slowly or @is_new_high(target) { :vague_speed } else { :no_speed }, goal)
   }
 

@@ -71,6 +71,8 @@ test "a hold doesn't land on an earlier temperature" {
   expect outline("100C/h to 1280, then 1050 or so, hold 1 hour") == ["100°C/h to 1280°C"]
 }
 
+expect remarked("Load the kiln full. Heat slowly to 600C.") == [(:vague_speed, "600C")]
+
 test "chat doesn't quietly become a hotter peak" {
   expect remarked("100C/h to 1280. My kiln goes to 1320.") == [(:unread, "1320")]
   expect remarked("100C/h to 1280. Some fire to 1320.") == [(:vague_speed, "1320")]
