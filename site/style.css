@@ -23,8 +23,6 @@ h3 { font-size: 1.15rem; }
 p { margin: 0; }
 
 .sheet {
-  --background: var(--sheet);
-
   display: grid;
   grid-template-columns: minmax(0, 1fr);
   gap: 0.85rem;
@@ -33,6 +31,9 @@ p { margin: 0; }
   border-radius: 14px;
   background: var(--sheet);
 }
+
+.sheet tr { --row-background: var(--sheet); }
+.sheet th { background: var(--sheet); }
 
 .title-bar {
   display: flex;

@@ -32,3 +32,12 @@ test "the card is of the fitted program, and carries its compromises and the rea
   expect tab.count(css(".compromises li")) == 2
   expect tab.has_text(css(".entry-card .remarks"), "Nothing was repeated.")
 }
+
+test "a printout has the card, and none of the controls" {
+  tab = open_with("150C/h to 1280")
+  tab.click("Entry card")
+  controls = ["Firing notes", "Print", "Arrow keys", "Step by step"]
+  expect controls.all(it => tab.is_visible(it))
+  tab.set_printing(true)
+  expect tab.is_visible("rA 1") and not controls.any(it => tab.is_visible(it))
+}

@@ -1,5 +1,5 @@
 .segments { font-variant-numeric: tabular-nums; }
-.speed, .protected, .lock-icon { display: inline-flex; align-items: center; gap: 0.35rem; }
+.speed, .protected, .lock-icon { display: inline-flex; align-items: center; gap: 0.35rem; vertical-align: top; }
 .speed :global(svg) { color: var(--primary-text); }
 .speed.falls :global(svg) { color: light-dark(#2f6f9f, #86bde6); }
 
