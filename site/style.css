@@ -47,6 +47,7 @@ p { margin: 0; }
 
 /* A printout has only the open report, to take to the kiln. */
 @media print {
+  :root { color-scheme: light; }
   body { background: none; font-size: 10pt; }
   .screen-only { display: none !important; }
   .sheet { padding: 0; border: none; background: none; }

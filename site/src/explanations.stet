@@ -38,7 +38,7 @@ pub fn explain_compromise(compromise: Compromise, scale: Scale) -> Text {
   if compromise.is_hurried {
     limit = temperature(Temperature { degrees: fragile_below, scale: :celsius }.to(scale))
     sentences.push(
-      "Below {limit} this is faster than the notes, which can crack damp or thick pots."
+      "Somewhere below {limit} it's faster than the notes, which can crack damp or thick pots."
     )
   }
 

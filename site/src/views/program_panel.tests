@@ -66,5 +66,5 @@ test "there's no program for empty notes, or for notes with a mistake" {
 test "a compromise that hurries cold pots carries a warning" {
   tab = open_with("60C/h to 95, hold 1 hour. 60/h to 1200.")
   enter(tab, "segments", "1")
-  expect tab.has_text(css(".compromises .risky"), "Below 600°C this is faster than the notes")
+  expect tab.has_text(css(".compromises .risky"), "below 600°C it's faster than the notes")
 }
