@@ -43,6 +43,12 @@ pub fn from_steps(steps: [Step], room: Int, fastest: PerHour) -> List<Segment> {
       and result[i].is_protected == step.is_protected
   }
 
+  claim every i, step in steps {
+    if step.pace is :rate(rate) {
+      result[i].speed == if rate.per_hour <= fastest { :per_hour(rate.per_hour) } else { :full }
+    }
+  }
+
   List.filled_by(steps.size, index => {
     step = steps[index]
     from = if index == 0 { room } else { steps[index - 1].target.degrees }

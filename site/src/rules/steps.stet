@@ -24,6 +24,7 @@ pub fn setting_for(wanted: Temperature, peak: Temperature, scale: Scale) -> Temp
   claim result.scale == scale
   claim (result.ticks() - wanted.ticks()).abs() < scale.ticks
   claim if wanted.scale == scale { result == wanted }
+  claim result == wanted.to(scale) or wanted.to(scale).ticks() > peak.ticks()
   claim if wanted.ticks() <= peak.ticks() { result.ticks() <= peak.ticks() }
 
   nearest = wanted.to(scale)
