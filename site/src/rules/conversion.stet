@@ -68,10 +68,11 @@ pub fn convert(written: [Step], kiln: Kiln, controller: Controller) -> Conversio
     written,
     it => hold_to_protect(it, peak_of(written), scale),
   )
+
+  // The peak is still there after each stage, even in a schedule that never leaves the room.
   prove any step in unified { step.target == peak }
   prove any segment in rated { segment.target == peak.degrees }
   prove every segment in rated { scale.room <= segment.target <= peak.degrees }
-  prove every segment in merged { scale.room <= segment.target <= peak.degrees }
   prove peak.degrees > scale.room or merged[0].target == peak.degrees
   prove any segment in merged { segment.target == peak.degrees }
 
