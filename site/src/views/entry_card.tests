@@ -9,6 +9,7 @@ test "the card has every prompt, its value and its keys" {
   expect tab.texts(css(".prompt")).join(", ")
     == "SEGS, rA 1, °C 1, HLd 1, rA 2, °C 2, HLd 2, rA 3, °C 3, HLd 3"
   expect tab.texts(css(".value")).join(" ") == "3 150 1287 0.05 9999 1099 1.30 60 800 0.00"
+  expect tab.texts(css(".protected .value")) == ["0.05", "1.30"]
   expect tab.texts(css(".entry kbd")).join("").split_text("Enter").join(" ")
     == "3 150 1287 5 9999 1099 130 60 800 0 "
 }

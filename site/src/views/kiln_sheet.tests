@@ -49,6 +49,9 @@ test "a measurement that makes no sense is turned down, with the reason" {
 test "ranges come and go, and a peak beyond them gets a warning" {
   tab = open_with("50C/h to 1200")
   expect tab.texts(css(".lags li")) == ["Nowhere. It keeps up with every rate."]
+  tab.click("°F")
+  expect tab.texts(css(".lags li")) == ["Nowhere. It keeps up with every rate."]
+  tab.click("°C")
   for _ in 0..3 { tab.click("Remove range 2") }
   expect tab.is_disabled("Remove range 1")
   expect tab.has_text(css(".lags"), "Your kiln's rates stop at 600°C.")

@@ -13,6 +13,7 @@ test "the program is listed with its times, and the kiln's lag" {
     "5 | 100°C/h | 1050°C | 45 min | 14 h 53 min",
   ]
   expect tab.texts(css(".segments .protected")) == ["10 min", "2 h", "45 min"]
+  expect tab.texts(css(".falls")) == ["full speed", "100°C/h"]
   expect tab.texts(css(".compromises li")) == ["None. The whole schedule fits."]
   expect tab.texts(css(".lags li")) == [
     "Segment 2. It asks for 200°C/h, but from 600°C to 1235°C your kiln heats as slowly as 85°C/h. That adds 1 h 5 min.",
