@@ -1,3 +1,5 @@
+import ./helpers { program_for }
+
 // Writes each step briefly, with a ! after a protected hold.
 fn outline(notes: Str) -> List<Text> {
   read_notes(notes).steps.map(step => {
@@ -113,4 +115,12 @@ test "any jumble of firing words can be read, and tagging a hold changes nothing
     expected[index].is_protected = not step.is_protected
     expect read_notes(with_protection(notes, tag, not step.is_protected)).steps == expected
   }
+}
+
+test "lowering the temperature 50 degrees isn't cooling to 50" {
+  notes = "150C/hr to 1280. Drop fast to 1100 and hold 2 hours. "
+    + "Lower the temperature 50 degrees and hold 1 hour. Raise it 30 degrees and hold 30 min."
+  expect program_for(notes)
+    == "150°C/h to 1280°C; full speed to 1100°C, hold 2 h; "
+      + "full speed to 1050°C, hold 1 h; full speed to 1080°C, hold 30 min"
 }

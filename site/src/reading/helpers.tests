@@ -1,0 +1,25 @@
+import ../rules/controller { Controller }
+import ../rules/conversion { convert }
+import ../rules/kiln { Typical }
+import ../wording
+import ./notes { read_notes }
+
+// Writes the whole program for a controller in °C, with a number pad and 8 segments.
+pub fn program_for(notes: Str) -> Text {
+  controller = Controller { panel: :number_pad, scale: :celsius, slots: 8 }
+  reading = read_notes(notes)
+  if not reading.is_usable() { return "none" }
+  program = convert(reading.steps, Typical.studio.kiln(), controller).program else return "none"
+  segments = program.segments.map(it => {
+    hold = if it.hold == 0 { "" } else { ", hold {wording.duration(it.hold)}" }
+    "{wording.speed(it.speed, :celsius)} to {it.target}°C{hold}"
+  })
+
+  segments.join("; ")
+}
+
+// These are marked as needing a look, and repeated on the entry card.
+pub fn doubted(notes: Str) -> List<Text> {
+  doubts = read_notes(notes).remarks.filter(it => it.reason.severity == :doubt)
+  doubts.map(it => "{notes[it.span.start..it.span.end]}")
+}
