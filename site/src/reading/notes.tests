@@ -124,3 +124,34 @@ test "lowering the temperature 50 degrees isn't cooling to 50" {
     == "150°C/h to 1280°C; full speed to 1100°C, hold 2 h; "
       + "full speed to 1050°C, hold 1 h; full speed to 1080°C, hold 30 min"
 }
+
+test "a change moves from where the kiln is, and a number after \"to\" is a target" {
+  (verb, sign): (Str, Int) =
+    each(("Lower", -1), ("Drop", -1), ("Cool", -1), ("Raise", 1), ("Increase", 1), ("Heat", 1))
+  object = each("", "the temperature", "the temp", "the temp.", "the kiln", "the kiln's temp", "it")
+  start = "150C/h to 900. {verb} {object}"
+  for lead in ["", "by", "another", "about"] {
+    for amount in [5, 50, 400] {
+      for unit in ["", " degrees", "°C"] {
+        expect outline("{start} {lead} {amount}{unit} and hold 1 hour [flexible]")[1..]
+          == ["full to {900 + sign * amount}°C hold 60"]
+      }
+    }
+  }
+
+  expect outline("{start} to 50 degrees")[1..] == ["full to 50°C"]
+}
+
+test "naming the kiln or its temperature after the verb changes nothing" {
+  object = each("the temperature", "the temp", "the kiln", "it")
+  rest =
+    each("401", "401 degrees", "1050 for 1 hour", "50/h to 700", "50 to 850", "90F in 10 min", "0")
+  expect outline("150C/h to 900. Lower {object} {rest}") == outline("150C/h to 900. Lower {rest}")
+}
+
+test "a clipped or hurried change is still a change, but a label gives a target" {
+  change = each("Lower temperature 50", "Drop fast 50 degrees", "Reduce the temp slowly 50°")
+  expect outline("150C/h to 900. {change}")[1..] == ["full to 850°C"]
+  label = each("Preheat temp 90", "Lower temp: 90", "Kiln temperature 90")
+  expect outline("150C/h to 900. {label}")[1..] == ["full to 90°C"]
+}
