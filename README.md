@@ -57,6 +57,13 @@ None of it has been tried on a real kiln. The sample kilns and schedules are mad
 - Advice, such as "never go above 1300", and "repeat" are pointed out and not followed. Only English is read.
 - Temperatures go from 20°C to 1400°C, holds up to 99 h 59 min, notes up to 60 steps and controllers up to 32 segments.
 
+## How the notes are read
+
+### Changes
+
+- "Lower 50 degrees" moves from the last step's temperature. Between a word such as lower, drop or raise and its amount, "the temperature", "the temp", "the kiln" and "it" make no difference. With "to", the number is a target.
+- A change is at most 400 degrees. "Lower it 500 degrees" goes to 500, and "lower it 500" is left out.
+
 ## The code
 
 In site/src, reading/ turns prose into steps, rules/ turns steps into a program, bench.stet has the state, and views/ draws it.

@@ -4,7 +4,9 @@ import ./quantities { Quantity, Tag, Term, clock_minutes }
 import ./remarks { Reason }
 import ./sentence { Sentence }
 import ./tokens { Span, flexible_tag, full_stop, protected_tag }
-import ./vocabulary { begins_advice, direction_of, is_filler, means_full_speed, means_hold }
+import ./vocabulary {
+  begins_advice, direction_of, is_filler, means_full_speed, means_hold, means_slowly,
+}
 
 // Controllers take this rate to mean as fast as possible.
 const full_speed_rate = 9999.0
@@ -94,7 +96,7 @@ fn hold_of(term: Term, quantity: Quantity) -> Verdict {
 fn read_word(sentence: Sentence, at: Int) -> Verdict {
   word = sentence.word(at)
   if word is "," | "." | "and" | "then" { return (:pause, none) }
-  if word is "slow" | "slowly" | "gently" | "gradually" { return (:slowly, none) }
+  if means_slowly(word) { return (:slowly, none) }
   if word is "repeat" | "twice" { return (:nothing, :repeat) }
   if word == protected_tag or word == flexible_tag { return (:nothing, :unread) }
   if means_full_speed(word) { return (:tempo(:full), none) }
@@ -142,7 +144,7 @@ fn read_time(sentence: Sentence, at: Int, minutes: F64) -> Verdict {
 fn goal_at(sentence: Sentence, at: Int, degrees: F64) -> Goal? {
   cue = sentence.cue(at)
   is_compared = sentence.word(at + 1) is "cooler" | "lower" | "hotter" | "higher"
-  if degrees <= largest_change and (is_compared or cue == "by" or direction_of(cue) is not none) {
+  if degrees <= largest_change and (is_compared or sentence.has_change_cue(at)) {
     words = sentence.terms[..if is_compared { at + 2 } else { at }]
     direction = try words.filter_map(it => direction_of(it.text)).last()
     return :change(if direction == :up { degrees } else { -degrees })

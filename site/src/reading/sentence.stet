@@ -1,6 +1,9 @@
 // Questions about the shape of one sentence. `at` is always the position of one of its terms.
 import ./quantities { Term, Unit }
-import ./vocabulary { is_command, is_filler, means_full_speed, means_hold }
+import ./vocabulary {
+  direction_of, is_command, is_filler, means_change, means_full_speed, means_hold, means_kiln,
+  means_slowly,
+}
 
 const largest_list_number = 60.0
 
@@ -15,10 +18,26 @@ pub fn Sentence.unit(self, at: Int) -> Unit? {
   if 0 <= at < @terms.size { @terms[at].quantity?.unit } else { none }
 }
 
-// Returns the last word before a term that isn't filler.
+// Returns the last word before a term that isn't filler. In "lower the kiln 50", that's "lower".
 pub fn Sentence.cue(self, at: Int) -> Str {
-  found = @terms[..at].find_last_where(it => not is_filler(it.text) or it.quantity is not none)
-  if found is some(index) { @word(index) } else { "" }
+  verb = @look_back(at, word => is_filler(word) or means_kiln(word))
+  has_object = @word(verb + 1) is "the" | "it" | "its" and direction_of(@word(verb)) is not none
+  @word(if has_object { verb } else { @look_back(at, is_filler) })
+}
+
+// Gives the position of the last term before `at` that isn't a word to skip, or else -1.
+fn Sentence.look_back(self, at: Int, skips: fn(Str) -> Bool) -> Int {
+  @terms[..at].find_last_where(it => it.quantity is not none or not skips(it.text)) else -1
+}
+
+// These are "down 50", "by 50" and "lower temp slowly 50", but not the label "lower temp: 50".
+pub fn Sentence.has_change_cue(self, at: Int) -> Bool {
+  verb = @look_back(
+    at,
+    word => is_filler(word) or means_kiln(word) or means_slowly(word) or means_full_speed(word),
+  )
+  is_clipped = means_change(@word(verb)) and @word(at - 1) != ":"
+  is_clipped or @cue(at) == "by" or direction_of(@cue(at)) is not none
 }
 
 pub fn Sentence.is_temperature(self, at: Int) -> Bool {

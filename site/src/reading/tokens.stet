@@ -107,6 +107,7 @@ fn is_wrapped(before: Str, after: Str) -> Bool {
 fn is_abbreviation(word: Str, rest: Str) -> Bool {
   after = rest.strip_prefix(". ") else return false
   word is "deg" | "about"
+    or (word == "temp" and after.trim().get(0) is some('a'..='z' | '0'..='9'))
     or (word is "hour" | "minute" and after.get(0) is some('a'..='z' | '0'..='9'))
 }
 

@@ -5,6 +5,9 @@ pub type Direction = up | down
 const rising = "up heat reheat climb raise rise increase warm preheat fire hotter higher"
 const falling = "down cool drop dip fall lower crash descend decrease reduce cooler downfire"
 const full_speed = "afap asap full fast crash quickly rapidly naturally freely freefall flat"
+const slow_speed = "slow slowly gently gradually"
+const changing = "lower drop raise reduce increase decrease"
+const kiln_words = "it its kiln ' ’ s temp temperature"
 const holding = "hold holding soak soaking dwell candle sit stay rest wait keep maintain"
 const going = "go ramp take bring return continue peak top target temp temperature then"
 const filler = "about exactly the a of further another : = ( -"
@@ -17,7 +20,12 @@ pub fn direction_of(word: Str) -> Direction? {
 }
 
 pub fn means_full_speed(word: Str) -> Bool { is_among(word, full_speed) }
+pub fn means_slowly(word: Str) -> Bool { is_among(word, slow_speed) }
 pub fn means_hold(word: Str) -> Bool { is_among(word, holding) }
+pub fn means_change(word: Str) -> Bool { is_among(word, changing) }
+
+// These make up "the kiln's temperature", and its shorter forms.
+pub fn means_kiln(word: Str) -> Bool { is_among(word, kiln_words) }
 
 // These can stand between a number and the word that says what it's for.
 pub fn is_filler(word: Str) -> Bool { is_among(word, filler) }
