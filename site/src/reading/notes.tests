@@ -155,3 +155,8 @@ test "a clipped or hurried change is still a change, but a label gives a target"
   label = each("Preheat temp 90", "Lower temp: 90", "Kiln temperature 90")
   expect outline("150C/h to 900. {label}")[1..] == ["full to 90°C"]
 }
+
+test "a scale can be named away from any number" {
+  notes = "All temperatures are in Fahrenheit. 270/hr to 1112, hold 10 min."
+  expect program_for(notes) == "150°C/h to 600°C, hold 10 min" and remarked(notes) == []
+}
