@@ -160,3 +160,57 @@ test "a scale can be named away from any number" {
   notes = "All temperatures are in Fahrenheit. 270/hr to 1112, hold 10 min."
   expect program_for(notes) == "150°C/h to 600°C, hold 10 min" and remarked(notes) == []
 }
+
+type Target = Int where 100 <= it <= 1400
+
+table spellings(scale: Scale) -> List<Text> {
+  :celsius    => ["°C", "℃", "Celsius", "degrees C", "deg. C", "CENTIGRADE"]
+  :fahrenheit => ["°F", "℉", "Fahrenheit", "degrees F", "deg. F", "degrees fahrenheit"]
+}
+
+test "numbers are read in the scale that the notes name, wherever it stands" (
+  scale: Scale,
+  target: Target,
+) {
+  step = "120/h to {target}"
+  for name in spellings(scale) {
+    wordings = [
+      "Temperatures below are in {name}.\n{step}",
+      "Blue crystals ({name})\n{step}",
+      "{step}. Don't forget that this is all {name}.",
+      "In {name}, go {step}",
+      "{step} in {name}",
+      "90C/h to 90. The rest is {name}. {step}",
+      "90F/h to 90. The rest is {name}. {step}",
+      "90C/h to 90. {step} ({name})",
+    ]
+    for notes in wordings {
+      expect outline(notes).last() == "120{scale.symbol}/h to {target}{scale.symbol}"
+      expect remarked(notes) == []
+    }
+  }
+}
+
+test "a number's own scale beats a stated one, and a restatement changes neither" {
+  start = "All temperatures are in Fahrenheit. "
+  expect outline(start + "270/h to 600C") == ["270°F/h to 600°C"]
+  restated = each("1112 (600C)", "1112F (600C)", "1112°/600°C", "1112F (600)")
+  expect outline(start + "270/h to {restated}. 90/h to 1300")
+    == ["270°F/h to 1112°F", "90°F/h to 1300°F"]
+  expect outline("270/h to {restated}") == ["270°F/h to 1112°F"]
+}
+
+test "notes that name both scales say which they mean, or are doubted" {
+  (statement, doubts): (Str, List<(Reason, Text)>) = each(
+    ("Fahrenheit, not Celsius", []),
+    ("Not in °C but in °F", []),
+    ("Converted from Celsius to Fahrenheit", [(:both_scales, "Fahrenheit")]),
+    ("Converted to Fahrenheit from Celsius", [(:both_scales, "Fahrenheit")]),
+    ("All in Fahrenheit (Celsius in brackets)", [(:both_scales, "Fahrenheit")]),
+  )
+  notes = "{statement}. 270/h to 1112"
+  expect outline(notes) == ["270°F/h to 1112°F"] and remarked(notes) == doubts
+  expect remarked("All in Fahrenheit. 90/h to 100C. 90/h to 900.") == [(:both_scales, "900")]
+}
+
+expect remarked("Glaze F (c) Jo. 300/h to 1000") == [(:guessed_scale, "300/h")]

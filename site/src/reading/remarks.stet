@@ -16,6 +16,7 @@ pub table Reason         | severity: Severity | message: Str {
   no_hold_time           | :doubt             | "No length was found for this hold, so there is none."
   vague_speed            | :doubt             | "No rate was found, so this runs at full speed. Is that safe for the pots?"
   guessed_scale          | :doubt             | "The notes never name a scale, so they're read as Celsius. If they mean Fahrenheit, put an F after the first number."
+  both_scales            | :doubt             | "The notes name both scales, so check the steps from here. A °C or °F on each number settles it."
   no_speed               | :guess             | "No rate was given, so this runs at full speed."
   fahrenheit             | :guess             | "This is too hot for Celsius, so the notes are read as Fahrenheit."
   range                  | :guess             | "The lower end of this range is used."
