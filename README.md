@@ -52,12 +52,18 @@ None of it has been tried on a real kiln. The sample kilns and schedules are mad
 ## Other things that you'd notice
 
 - A firing starts at 20°C. The prediction assumes that the controller waits for the kiln before timing a hold.
-- A number with no scale has the one that was named last, or else the first that's named. If there's none, the notes are Fahrenheit if they go above 1400, and otherwise Celsius, with a warning.
 - A move with no rate runs at full speed, and so does a rate that's too high to key in. A range gives its lower end.
 - Advice, such as "never go above 1300", and "repeat" are pointed out and not followed. Only English is read.
 - Temperatures go from 20°C to 1400°C, holds up to 99 h 59 min, notes up to 60 steps and controllers up to 32 segments.
 
 ## How the notes are read
+
+### Scales
+
+- A number's own scale wins. One with no scale has the one that was named last, or else the first that's named. If there's none, the notes are Fahrenheit if they go above 1400, and otherwise Celsius, with a warning.
+- °F, °C, Fahrenheit and Celsius name a scale wherever they stand, except after "not". A lone F or C names one only after a number.
+- A restatement, as in "1100C (2012F)" or "1100 (2012F)", doesn't change the scale.
+- There's a warning if one sentence names both scales away from a number. There's also one if the notes state a scale, a number then has the other, and a later temperature has none.
 
 ### Changes
 

@@ -23,7 +23,7 @@ pub fn drafts_in(phrases: [Phrase]) -> List<Draft> {
       :move => parts.push(Draft { says_move: true })
       :slowly => parts.push(Draft { says_slowly: true })
       :pause => clauses.append(gather_clause(replace(edit parts, [])))
-      :nothing => continue
+      :scale | :nothing => continue
     }
   }
 
@@ -77,3 +77,6 @@ fn either(first: Phrase?, second: Phrase?) -> Phrase? {
 }
 
 pub fn Draft.is_full_speed(self) -> Bool { @tempo?.meaning is some(:tempo(:full)) }
+
+// Gives where the step's first temperature is in the notes, or else its tempo.
+pub fn Draft.start(self) -> Int? { either(@origin, either(@goal, @tempo))?.span.start }

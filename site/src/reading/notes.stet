@@ -19,13 +19,22 @@ pub data Reading {
   remarks: List<Remark>,
 }
 
-// `scale` is the one that was named last, which goes for any number that has none.
-type Reader { scale: Scale, steps: List<Step> = [], tags: List<Tag?> = [], remarks: List<Remark> }
+// `scale` is the one that was named last, which goes for any number that has none. `stated` is the
+// last that was named away from a number, and `statements` has those still to come, last first.
+type Reader {
+  scale: Scale,
+  stated: Scale? = none,
+  statements: List<Phrase>,
+  steps: List<Step> = [],
+  tags: List<Tag?> = [],
+  remarks: List<Remark>,
+}
 
 pub fn read_notes(notes: Str) -> Reading {
   phrases = phrases_in(terms_in(tokens_in(notes)))
   remarks = phrases.filter_map(it => it.reason.map(reason => Remark { reason, span: it.span }))
-  var reader = Reader { scale: :celsius, remarks }
+  statements = phrases.filter(it => it.meaning == :scale).reversed()
+  var reader = Reader { scale: :celsius, statements, remarks }
   reader.choose_first_scale(phrases)
   for draft in drafts_in(phrases) { reader.add(draft) }
   reader.protect_holds()
@@ -65,11 +74,13 @@ fn is_too_hot_for_celsius(phrase: Phrase) -> Bool {
 }
 
 fn Reader.add(edit self, draft: Draft) {
+  if draft.start() is some(start) { @heed_statements(start) }
   if draft.tempo?.scale is some(named) { @scale = named }
+  stated = if @stated == @scale { @stated } else { none }
   if draft.origin is some(origin) { @set_out_from(origin) }
   goal = draft.goal else return @add_without_goal(draft)
   target = @temperature(goal) else return
-  pace = if draft.tempo is some(tempo) { @pace(tempo) } else { Pace.full }
+  pace = if draft.tempo is some(tempo) { @pace(tempo, stated else @scale) } else { Pace.full }
 
   // "Cool naturally to room temperature" is just the end of the firing.
   if target.degrees == target.scale.room and pace == :full { return }
@@ -79,6 +90,13 @@ fn Reader.add(edit self, draft: Draft) {
   }
 
   @push(Step { target, pace }, draft.hold, goal)
+}
+
+fn Reader.heed_statements(edit self, before: Int) {
+  while @statements.last() is some(next) and next.span.start < before {
+    @stated = @statements.pop()?.scale
+    @scale = @stated else panic("a statement names a scale")
+  }
 }
 
 // "From 1100" needs a step of its own if the kiln is somewhere else. At the start, it's the room.
@@ -127,6 +145,11 @@ fn Reader.temperature(edit self, phrase: Phrase) -> Temperature? {
   :goal(goal) = phrase.meaning else panic("a draft's origin and goal are goals")
   if phrase.scale is some(named) and not phrase.is_named { @scale = named }
   scale = phrase.scale else @scale
+  if phrase.scale is none and @stated is some(stated) and stated != scale {
+    @remark(:both_scales, phrase)
+    @stated = none
+  }
+
   now = @position()
   (degrees, in_scale) = match goal {
     :to(amount) | :at(amount) | :from(amount) => (amount, scale)
@@ -144,14 +167,14 @@ fn Reader.temperature(edit self, phrase: Phrase) -> Temperature? {
   found
 }
 
-fn Reader.pace(edit self, phrase: Phrase) -> Pace {
+fn Reader.pace(edit self, phrase: Phrase, scale: Scale) -> Pace {
   :tempo(tempo) = phrase.meaning else panic("a draft's tempo is a tempo")
   match tempo {
     :full => :full
     :over(amount) => :over(@minutes(amount, phrase))
     :per_hour(amount)
         if amount.round().to_int() is some(per_hour) and 1 <= per_hour <= fastest_rate => {
-      :rate(Rate { per_hour, scale: phrase.scale else @scale })
+      :rate(Rate { per_hour, scale: phrase.scale else scale })
     }
     :per_hour(_) => {
       @remark(:impossible_rate, phrase)

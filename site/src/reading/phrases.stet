@@ -18,7 +18,7 @@ const largest_change = 400.0
 pub type Goal = to(F64) | at(F64) | from(F64) | change(F64)
 pub type Tempo = full | per_hour(F64) | over(F64)
 
-pub type Meaning = goal(Goal) | tempo(Tempo) | hold(F64) | move | slowly | pause | nothing
+pub type Meaning = goal(Goal) | tempo(Tempo) | hold(F64) | scale | move | slowly | pause | nothing
 
 // "Cone 6" and "room temperature" are named, and their scale says nothing about the notes' own.
 pub data Phrase {
@@ -54,7 +54,10 @@ fn read_sentence(sentence: Sentence) -> List<Phrase> {
       is_advice = false
     }
 
+    stated = sentence.scale_stated(at)
     (meaning, reason): Verdict = match term.quantity {
+      none if stated is not none =>
+        (:scale, if sentence.mentions_both_scales() { :both_scales } else { none })
       none => if is_advice { (:pause, none) } else { read_word(sentence, at) }
       some(_) if is_advice => (:nothing, :unread)
       some(quantity) if columns.find(at) is some(column) => read_cell(column, term, quantity)
@@ -64,7 +67,7 @@ fn read_sentence(sentence: Sentence) -> List<Phrase> {
     as_range: Reason? = if term.quantity?.is_range == true { :range } else { none }
     phrases.push(Phrase {
       meaning,
-      scale: term.quantity?.scale,
+      scale: if stated is none { sentence.own_scale(at) } else { stated },
       is_named: term.text is "cone" | "room",
       reason: if reason is none { as_range } else { reason },
       span: term.span,

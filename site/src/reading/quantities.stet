@@ -8,6 +8,16 @@ pub type Unit = bare | degrees | cone | per_hour | minutes
 
 pub data Quantity { amount: F64, unit: Unit, scale: Scale? = none, is_range: Bool = false }
 
+// Potters round what they convert, and a cone has no exact temperature. This is in °F.
+const rounding = 50.0
+
+// Says whether the two could be one temperature, written in each scale.
+pub fn Quantity.converts_to(self, other: Quantity) -> Bool {
+  (cool, hot) = if @amount < other.amount { (self, other) } else { (other, self) }
+  could_differ = cool.scale != Scale.fahrenheit and hot.scale != Scale.celsius
+  could_differ and (cool.amount * 1.8 + 32.0 - hot.amount).abs() <= rounding
+}
+
 // What a tag after an amount says. If there's none, the span is the empty place where one would go.
 pub data Tag { is_protected: Bool?, span: Span }
 
@@ -159,10 +169,10 @@ fn with_unit(amount: F64, tokens: [Token], at: Int) -> (Quantity, Int) {
   (Quantity { amount, unit: if after_scale > at { :degrees } else { :bare }, scale }, after_scale)
 }
 
-table scale_named(word: Str) -> Scale? {
-  "c"  => :celsius
-  "f"  => :fahrenheit
-  else => none
+pub table scale_named(word: Str) -> Scale? {
+  "c" or "celsius"    => :celsius
+  "f" or "fahrenheit" => :fahrenheit
+  else                => none
 }
 
 // Reads the unit after an amount of time, and any minutes that follow its hours.

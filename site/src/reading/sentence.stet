@@ -1,5 +1,6 @@
 // Questions about the shape of one sentence. `at` is always the position of one of its terms.
-import ./quantities { Term, Unit }
+import ../rules/scales { Scale }
+import ./quantities { Term, Unit, scale_named }
 import ./vocabulary {
   direction_of, is_command, is_filler, means_change, means_full_speed, means_hold, means_kiln,
   means_slowly,
@@ -95,8 +96,51 @@ pub fn Sentence.is_restatement(self, at: Int) -> Bool {
     return @word(at + 1) is "(" | "=" and @is_temperature(at + 2)
   }
 
-  if @word(at - 1) is not "(" | "per" | "or" | "=" or @unit(at - 2) != @unit(at) { return false }
-  @unit(at) is some(:degrees | :per_hour)
+  if @word(at - 1) is not "(" | "per" | "or" | "=" { return false }
+  match (@unit(at - 2), @unit(at)) {
+    (some(:degrees), some(:degrees)) | (some(:per_hour), some(:per_hour)) => true
+    (some(:degrees), some(:bare)) | (some(:bare), some(:degrees)) => @converts(at - 2, at)
+    else => false
+  }
+}
+
+fn Sentence.converts(self, at: Int, other_at: Int) -> Bool {
+  (some(one), some(other)) = (@terms[at].quantity, @terms[other_at].quantity) else return false
+  one.converts_to(other)
+}
+
+// Gives a number's own scale, which for "1112F", "1112 in °F" and "1112 (600C)" is Fahrenheit.
+pub fn Sentence.own_scale(self, at: Int) -> Scale? {
+  quantity = try @terms[at].quantity
+  if quantity.scale is not none { return quantity.scale }
+  if @word(at + 1) is "in" | "(" {
+    name_at = if @word(at + 2) == "deg" { at + 3 } else { at + 2 }
+    if @scale_mentioned(name_at) is some(named) { return named }
+  }
+
+  if not (@is_temperature(at) and @is_restatement(at + 2) and @converts(at, at + 2)) { return none }
+  restated = try @terms[at + 2].quantity?.scale
+  if restated == :celsius { :fahrenheit } else { :celsius }
+}
+
+// Finds "°F" or "Fahrenheit" standing by itself, though not a lone F, nor "not in °F".
+fn Sentence.scale_mentioned(self, at: Int) -> Scale? {
+  named = try scale_named(@word(at))
+  is_letter = @word(at).size == 1 and @word(at - 1) != "deg"
+  if is_letter or @scale_cue(at) == "not" { none } else { named }
+}
+
+fn Sentence.scale_cue(self, at: Int) -> Str { @word(@look_back(at, word => word is "deg" | "in")) }
+
+pub fn Sentence.mentions_both_scales(self) -> Bool {
+  Scale.all.all(scale => any at in 0..@terms.size { @scale_mentioned(at) == scale })
+}
+
+// Of two scales, the one in "from °C", "(°C)" or "°C/hr" isn't that of the temperatures.
+pub fn Sentence.scale_stated(self, at: Int) -> Scale? {
+  named = try @scale_mentioned(at)
+  is_aside = @scale_cue(at) is "from" | "than" | "of" | "(" or @word(at + 1) == "per"
+  if is_aside and @mentions_both_scales() { none } else { named }
 }
 
 // This finds the 1100 of "1100 to 1000 over 4 hours".

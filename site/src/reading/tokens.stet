@@ -14,8 +14,9 @@ const letters = ascii_set_where(c => c is 'a'..='z' | 'A'..='Z')
 
 table respelled(text: Str) -> Str {
   "°" or "º" or "˚" or "degree" or "degrees" or "degs" => "deg"
-  "℃" or "celsius" or "centigrade" or "degc" or "oc" => "c"
-  "℉" or "fahrenheit" or "degf"            => "f"
+  "℃" or "centigrade" or "degc"            => "celsius"
+  "℉" or "degf"                            => "fahrenheit"
+  "oc"                                     => "c"
   "h" or "hr" or "hrs" or "hours"          => "hour"
   "m" or "min" or "mins" or "minutes"      => "minute"
   "→" or "->" or "=>" or "until" or "till" => "to"

@@ -56,6 +56,6 @@ fn ink_for(phrase: Phrase) -> Ink? {
     :goal(_) => :temperature
     :tempo(_) => :pace
     :hold(_) => :hold
-    :move | :slowly | :pause | :nothing => none
+    :scale | :move | :slowly | :pause | :nothing => none
   }
 }
