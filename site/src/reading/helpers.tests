@@ -3,6 +3,7 @@ import ../rules/conversion { convert }
 import ../rules/kiln { Typical }
 import ../wording
 import ./notes { read_notes }
+import ./remarks { Reason }
 
 // Writes the whole program for a controller in °C, with a number pad and 8 segments.
 pub fn program_for(notes: Str) -> Text {
@@ -22,4 +23,22 @@ pub fn program_for(notes: Str) -> Text {
 pub fn doubted(notes: Str) -> List<Text> {
   doubts = read_notes(notes).remarks.filter(it => it.reason.severity == :doubt)
   doubts.map(it => "{notes[it.span.start..it.span.end]}")
+}
+
+// Writes each step briefly, with a ! after a protected hold.
+pub fn outline(notes: Str) -> List<Text> {
+  read_notes(notes).steps.map(step => {
+    pace = match step.pace {
+      :full => "full"
+      :rate(rate) => "{rate.per_hour}{rate.scale.symbol}/h"
+      :over(minutes) => "{minutes} min"
+    }
+
+    hold = if step.hold == 0 { "" } else { " hold {step.hold}" }
+    "{pace} to {step.target.degrees}{step.target.scale.symbol}{hold}{if step.is_protected { "!" } else { "" }}"
+  })
+}
+
+pub fn remarked(notes: Str) -> List<(Reason, Text)> {
+  read_notes(notes).remarks.map(it => (it.reason, "{notes[it.span.start..it.span.end]}"))
 }

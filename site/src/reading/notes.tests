@@ -1,22 +1,4 @@
-import ./helpers { program_for }
-
-// Writes each step briefly, with a ! after a protected hold.
-fn outline(notes: Str) -> List<Text> {
-  read_notes(notes).steps.map(step => {
-    pace = match step.pace {
-      :full => "full"
-      :rate(rate) => "{rate.per_hour}{rate.scale.symbol}/h"
-      :over(minutes) => "{minutes} min"
-    }
-
-    hold = if step.hold == 0 { "" } else { " hold {step.hold}" }
-    "{pace} to {step.target.degrees}{step.target.scale.symbol}{hold}{if step.is_protected { "!" } else { "" }}"
-  })
-}
-
-fn remarked(notes: Str) -> List<(Reason, Text)> {
-  read_notes(notes).remarks.map(it => (it.reason, "{notes[it.span.start..it.span.end]}"))
-}
+import ./helpers { outline, program_for, remarked }
 
 test "one schedule reads the same however it's worded" {
   notes = each(
