@@ -65,6 +65,15 @@ None of it has been tried on a real kiln. The sample kilns and schedules are mad
 - A restatement, as in "1100C (2012F)" or "1100 (2012F)", doesn't change the scale.
 - There's a warning if one sentence names both scales away from a number. There's also one if the notes state a scale, a number then has the other, and a later temperature has none.
 
+### Tables
+
+- A row is a rate, a temperature and a hold, and may be numbered. Where a heading names the rate (or ramp), the temperature and the hold, rows follow its order. A heading lasts until the next one.
+- A heading's scale goes for its column, and (F) and (C) count there. A column with none takes the other's, except that a scale which is stated in prose counts first for the temperatures.
+- Under a heading of hours alone, a bare hold is decimal hours, so 0.25 is 15 minutes and 1.30 is 78. Under minutes alone, it's minutes. "Holds are in hours" does the same for the holds after it. Otherwise 1.30 is 90 minutes, and any other bare number is minutes. A colon or a cell's own unit always wins.
+- A ramp's column can be in degrees a minute, or a time. Units can be on the heading's second line.
+- A heading is one line of labels with no temperature in it, and not a sentence. One that doesn't name all three columns gives only its units.
+- Blank cells and columns of comments work only if bars or tabs give the row as many cells as the heading. A number in a spare column is left out. A line that doesn't fit the heading is read as prose.
+
 ### Changes
 
 - "Lower 50 degrees" moves from the last step's temperature. Between a word such as lower, drop or raise and its amount, "the temperature", "the temp", "the kiln" and "it" make no difference. With "to", the number is a target.

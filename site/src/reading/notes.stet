@@ -41,7 +41,7 @@ pub fn read_notes(notes: Str) -> Reading {
   Reading {
     steps: reader.steps,
     tags: reader.tags,
-    phrases,
+    phrases: phrases.sorted_by(it => it.span.start),
     remarks: reader.remarks.sorted_by(it => (Int(it.reason.severity), it.span.start)),
   }
 }

@@ -1,8 +1,10 @@
 // Decides what each quantity is for, from the words around it in its sentence.
 import ../rules/scales { Scale }
-import ./quantities { Quantity, Tag, Term, clock_minutes }
+import ./headings { Column, Heading, TimeUnit, has_number, heading_in, no_heading }
+import ./quantities { Quantity, Tag, Term, clock_minutes, scale_named }
 import ./remarks { Reason }
 import ./sentence { Sentence }
+import ./tables { columns_by_cell, columns_by_order }
 import ./tokens { Span, flexible_tag, full_stop, protected_tag }
 import ./vocabulary {
   begins_advice, direction_of, is_filler, means_full_speed, means_hold, means_slowly,
@@ -33,20 +35,53 @@ pub data Phrase {
 // A meaning, and anything that the potter should be told about it.
 type Verdict = (Meaning, Reason?)
 
+// What the notes have said so far about how to read their numbers.
+type Legend { heading: Heading = no_heading, scale: Scale? = none, hold_unit: TimeUnit? = none }
+
+// The phrases are in the notes' order, except that a row's are in the order of a step.
 pub fn phrases_in(terms: [Term]) -> List<Phrase> {
+  var phrases = List<Phrase>(), legend = Legend {}, above = no_heading, start = 0, end = 0
+  for line in terms.chunks_by(it => it.place.line) {
+    heading = heading_in(line, above)
+    columns = columns_by_cell(line, legend.heading)
+    if heading is not none or columns is not none {
+      phrases.append(legend.read_prose(terms[start..end]))
+      start = end + line.size
+    }
+
+    if heading is some(found) {
+      legend.heading = found
+      phrases.append(legend.read_heading(line))
+    } else if columns is some(found) {
+      phrases.append(legend.read_row(Sentence { terms: line }, found))
+    }
+
+    above = heading else no_heading
+    end += line.size
+  }
+
+  phrases + legend.read_prose(terms[start..])
+}
+
+fn Legend.read_prose(edit self, terms: [Term]) -> List<Phrase> {
   var phrases = List<Phrase>(), start = 0
   for end in 1..=terms.size {
-    if end == terms.size or terms[end - 1].text == full_stop {
-      phrases.append(read_sentence(Sentence { terms: terms[start..end] }))
-      start = end
+    if end < terms.size and terms[end - 1].text != full_stop { continue }
+    sentence = Sentence { terms: terms[start..end] }
+    start = end
+    if columns_by_order(sentence, @heading) is some(columns) {
+      phrases.append(@read_row(sentence, columns))
+    } else {
+      phrases.append(@read_sentence(sentence))
     }
   }
 
   phrases
 }
 
-fn read_sentence(sentence: Sentence) -> List<Phrase> {
-  (columns, is_instruction) = (sentence.table_columns(), sentence.is_instruction())
+fn Legend.read_sentence(edit self, sentence: Sentence) -> List<Phrase> {
+  if sentence.hold_unit_stated() is some(unit) { @hold_unit = unit }
+  is_instruction = sentence.is_instruction()
   var phrases = List<Phrase>(), is_advice = false
   for at, term in sentence.terms {
     if begins_advice(term.text) { is_advice = true }
@@ -55,34 +90,76 @@ fn read_sentence(sentence: Sentence) -> List<Phrase> {
     }
 
     stated = sentence.scale_stated(at)
-    (meaning, reason): Verdict = match term.quantity {
+    if stated is not none { @scale = stated }
+    verdict: Verdict = match term.quantity {
       none if stated is not none =>
         (:scale, if sentence.mentions_both_scales() { :both_scales } else { none })
       none => if is_advice { (:pause, none) } else { read_word(sentence, at) }
       some(_) if is_advice => (:nothing, :unread)
-      some(quantity) if columns.find(at) is some(column) => read_cell(column, term, quantity)
-      some(quantity) => read_quantity(sentence, at, quantity, is_instruction)
+      some(quantity) => @read_quantity(sentence, at, quantity, is_instruction)
     }
 
-    as_range: Reason? = if term.quantity?.is_range == true { :range } else { none }
-    phrases.push(Phrase {
-      meaning,
-      scale: if stated is none { sentence.own_scale(at) } else { stated },
-      is_named: term.text is "cone" | "room",
-      reason: if reason is none { as_range } else { reason },
-      span: term.span,
-      tag: term.tag,
-    })
+    phrases.push(
+      phrase_of(term, verdict, if stated is none { sentence.own_scale(at) } else { stated })
+    )
   }
 
   phrases
 }
 
-fn read_cell(column: Int, term: Term, quantity: Quantity) -> Verdict {
-  match column {
-    0 => (rate_of(quantity.amount), none)
-    1 => (:goal(:to(quantity.amount)), if quantity.unit == :cone { :cone } else { none })
-    else => hold_of(term, quantity)
+fn phrase_of(term: Term, verdict: Verdict, scale: Scale? = none) -> Phrase {
+  (meaning, reason) = verdict
+  as_range: Reason? = if term.quantity?.is_range == true { :range } else { none }
+  Phrase {
+    meaning,
+    scale,
+    is_named: term.text is "cone" | "room",
+    reason: if reason is none { as_range } else { reason },
+    span: term.span,
+    tag: term.tag,
+  }
+}
+
+// The scale of a table's temperatures counts as stated, for any prose around it.
+fn Legend.read_heading(self, line: [Term]) -> List<Phrase> {
+  scale = @heading.scale_of(:temperature, @scale)
+  line.map(term => match (scale, scale_named(term.text)) {
+    (some(_), some(_)) => phrase_of(term, (:scale, none), scale)
+    else => phrase_of(term, (:pause, if has_number([term]) { :unread } else { none }))
+  })
+}
+
+fn Legend.read_row(self, row: Sentence, columns: [Column]) -> List<Phrase> {
+  columns.sorted_indexes((a, b) => Int(a.part) < Int(b.part)).map(at => {
+    (term, column) = (row.terms[at], columns[at])
+    own = term.quantity?.scale
+    scale = if own is none { @heading.scale_of(column.part, @scale) } else { own }
+    phrase_of(term, @read_cell(row, at, column), scale)
+  })
+}
+
+fn Legend.read_cell(self, row: Sentence, at: Int, column: Column) -> Verdict {
+  term = row.terms[at]
+  quantity = term.quantity else {
+    if column.part == :rate { return (:tempo(:full), none) }
+    return (:pause, if term.text is "repeat" | "twice" { :repeat } else { none })
+  }
+
+  is_by_heading = quantity.unit != :per_hour and quantity.amount != full_speed_rate
+  match column.part {
+    :rate if is_by_heading and column.ramp_unit == :time => {
+      (minutes, reason) = minutes_of(term, quantity, column.time_unit)
+      (:tempo(:over(minutes)), reason)
+    }
+    :rate if is_by_heading and column.ramp_unit == :per_minute =>
+      (rate_of(quantity.amount * 60.0), none)
+    :rate => (rate_of(quantity.amount), none)
+    :temperature => (:goal(:to(quantity.amount)), if quantity.unit == :cone { :cone } else { none })
+    :hold =>
+      hold_of(term, quantity, if column.time_unit is none { @hold_unit } else { column.time_unit })
+    :restatement => (:nothing, :description)
+    :other if row.is_list_number(at) => (:pause, none)
+    :other => (:nothing, :unread)
   }
 }
 
@@ -90,10 +167,21 @@ fn rate_of(amount: F64) -> Meaning {
   :tempo(if amount == full_speed_rate { :full } else { :per_hour(amount) })
 }
 
-fn hold_of(term: Term, quantity: Quantity) -> Verdict {
-  if quantity.unit == :minutes or quantity.amount == 0.0 { return (:hold(quantity.amount), none) }
-  if clock_minutes(term.text, '.') is some(minutes) { return (:hold(minutes), :hours_and_minutes) }
-  (:hold(quantity.amount), :minutes)
+fn hold_of(term: Term, quantity: Quantity, unit: TimeUnit?) -> Verdict {
+  (minutes, reason) = minutes_of(term, quantity, unit)
+  (:hold(minutes), reason)
+}
+
+// `unit` is the one that the notes have given for a bare number.
+fn minutes_of(term: Term, quantity: Quantity, unit: TimeUnit?) -> (F64, Reason?) {
+  amount = quantity.amount
+  if quantity.unit == :minutes or amount == 0.0 or unit == TimeUnit.minutes {
+    return (amount, none)
+  }
+
+  if unit == TimeUnit.hours { return (amount * 60.0, none) }
+  if clock_minutes(term.text, '.') is some(minutes) { return (minutes, :hours_and_minutes) }
+  (amount, :minutes)
 }
 
 fn read_word(sentence: Sentence, at: Int) -> Verdict {
@@ -109,7 +197,13 @@ fn read_word(sentence: Sentence, at: Int) -> Verdict {
   (:nothing, if wants_hold and not sentence.gives_hold_time(at) { :no_hold_time } else { none })
 }
 
-fn read_quantity(sentence: Sentence, at: Int, quantity: Quantity, is_instruction: Bool) -> Verdict {
+fn Legend.read_quantity(
+  self,
+  sentence: Sentence,
+  at: Int,
+  quantity: Quantity,
+  is_instruction: Bool,
+) -> Verdict {
   amount = quantity.amount
   if sentence.is_restatement(at) { return (:nothing, :description) }
   match quantity.unit {
@@ -122,7 +216,7 @@ fn read_quantity(sentence: Sentence, at: Int, quantity: Quantity, is_instruction
     :bare | :degrees if sentence.starts_ramp(at - 2) => (:goal(:to(amount)), none)
     :bare | :degrees if sentence.is_unlabeled_rate(at, amount) => (rate_of(amount), :per_hour)
     :bare if sentence.is_list_number(at) => (:pause, none)
-    :bare if sentence.is_bare_hold(at) => hold_of(sentence.terms[at], quantity)
+    :bare if sentence.is_bare_hold(at) => hold_of(sentence.terms[at], quantity, @hold_unit)
     :bare | :degrees if is_instruction and goal_at(sentence, at, amount) is some(goal) =>
       (:goal(goal), none)
     // This may have been a temperature, so a hold after it mustn't go to the step before.

@@ -1,7 +1,7 @@
 // Finds the amounts in a run of tokens, with their units. What each is for is decided later.
 import ../rules/scales { Scale }
 import ./cones { cone_fahrenheit }
-import ./tokens { Span, Token, flexible_tag, protected_tag, text_at }
+import ./tokens { Place, Span, Token, flexible_tag, protected_tag, text_at }
 
 // A cone's amount is its temperature in Fahrenheit.
 pub type Unit = bare | degrees | cone | per_hour | minutes
@@ -22,7 +22,7 @@ pub fn Quantity.converts_to(self, other: Quantity) -> Bool {
 pub data Tag { is_protected: Bool?, span: Span }
 
 // A word, or a whole quantity, in which case `text` is just its first token.
-pub data Term { text: Text, quantity: Quantity?, span: Span, tag: Tag }
+pub data Term { text: Text, quantity: Quantity?, span: Span, place: Place, tag: Tag }
 
 // Each reader here is given the index of its first token, and returns the one after its last.
 pub fn terms_in(tokens: [Token]) -> List<Term> {
@@ -38,7 +38,14 @@ pub fn terms_in(tokens: [Token]) -> List<Term> {
       Tag { is_protected: none, span: Span { start: span.end, end: span.end } }
     }
 
-    terms.push(Term { text: tokens[at].text, quantity: found.map(it => it.0), span, tag })
+    terms.push(Term {
+      text: tokens[at].text,
+      quantity: found.map(it => it.0),
+      span,
+      place: tokens[at].place,
+      tag,
+    })
+
     at = if is_tagged { next + 1 } else { next }
   }
 
@@ -115,7 +122,10 @@ fn number_at(tokens: [Token], at: Int) -> (F64, Int)? {
     numeral(text).map(it => (it, at + 1))
   }
 
-  if fraction(text_at(tokens, next)) is some(part) { return (amount + part, next + 1) }
+  if fraction(text_at(tokens, next)) is some(part) and tokens[next].place == tokens[at].place {
+    return (amount + part, next + 1)
+  }
+
   after_half = skip(tokens, next, "and a half")
   (if after_half > next { amount + 0.5 } else { amount }, after_half)
 }

@@ -1,5 +1,6 @@
 // Questions about the shape of one sentence. `at` is always the position of one of its terms.
 import ../rules/scales { Scale }
+import ./headings { TimeUnit, time_unit_in }
 import ./quantities { Term, Unit, scale_named }
 import ./vocabulary {
   direction_of, is_command, is_filler, means_change, means_full_speed, means_hold, means_kiln,
@@ -62,26 +63,6 @@ pub fn Sentence.is_instruction(self) -> Bool {
   }
 
   @terms.any(it => is_command(it.text) or it.quantity?.unit is some(:per_hour | :minutes))
-}
-
-// If the sentence is a table's row, such as "3  150  1100  0:30", this gives the positions of its
-// rate, its temperature and its hold.
-pub fn Sentence.table_columns(self) -> List<Int> {
-  var cells = List<Int>()
-  for at, term in @terms {
-    if term.quantity is not none or means_full_speed(term.text) {
-      cells.push(at)
-    } else if term.text is not "," | "." | ")" | ":" | "-" | "per" {
-      return []
-    }
-  }
-
-  if cells.size == 4 and @is_list_number(cells[0]) { _ = cells.remove(0) }
-  [rate, target, hold] = cells else return []
-  is_row = @unit(rate) is none | some(:bare | :per_hour)
-    and @is_temperature(target)
-    and @unit(hold) is some(:bare | :minutes)
-  if is_row { cells } else { [] }
 }
 
 pub fn Sentence.is_list_number(self, at: Int) -> Bool {
@@ -168,9 +149,18 @@ pub fn Sentence.is_bare_hold(self, at: Int) -> Bool {
   @unit(at) == :bare and is_cued and @word(at + 1) != "for" and @unit(at + 1) != :minutes
 }
 
+// As in "holds are in hours".
+pub fn Sentence.hold_unit_stated(self) -> TimeUnit? {
+  is_of_holds = @terms.any(it => it.text is "hold" | "holds" | "soak" | "soaks" | "times")
+  if not is_of_holds or @terms.any(it => it.quantity is not none) { return none }
+  time_unit_in(@terms[try @terms.find_where(it => it.text == "in")..].first_items(4))
+}
+
 // A table's heading, which has the word "rate" or "ramp" and no numbers, needs no time.
 pub fn Sentence.gives_hold_time(self, at: Int) -> Bool {
   is_heading =
     @terms.any(it => it.text is "rate" | "ramp") and @terms.all(it => it.quantity is none)
-  is_heading or any i in 0..@terms.size { @unit(i) == :minutes or (i > at and @is_bare_hold(i)) }
+  is_heading
+    or @hold_unit_stated() is not none
+    or any i in 0..@terms.size { @unit(i) == :minutes or (i > at and @is_bare_hold(i)) }
 }

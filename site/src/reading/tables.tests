@@ -141,7 +141,8 @@ test "headings come in many shapes" {
     "Temp | Rate | Hold\n°F | °F/hr | hours\n1112 | 60 | 2",
     "Rate  Temp  Hold\n(°F/hr)  (°F)  (hours)\n1.  60  1112  2",
     "Temp  Rate  Hold\n°F    hours\n1112  60  2",
-    "Schedule 2\n°F/hr | Hours to hold | Heat to\n60 | 2 | 1112",
+    "Stage 2\n°F/hr | Hours to hold | Heat to\n60 | 2 | 1112",
+    "Temp (F)  Rate  Hours\n1112  60  2",
     "Soak temp (F)  Ramp  Soak time (h)\n1112  60  2",
     "Climb | Goal (F) | Wait (hours)\n60 | 1112 | 2",
     "Rate (°F/min) | Temp | Hold (h) | Cone\n1 | 1112 | 2 |",
@@ -168,7 +169,9 @@ test "a heading lasts until the next one, and a sentence isn't one" {
   between = each(
     "",
     "Cooling:",
+    "Blend | D | E | F",
     "Ramp down and hold",
+    "Ramp down and soak several hours",
     "Watch the rate, the hold and the temperature",
     "Hold matters less than ramp or temperature.",
   )

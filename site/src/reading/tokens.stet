@@ -3,13 +3,21 @@
 
 // Offsets in the notes' bytes.
 pub data Span { start: Int, end: Int }
-pub data Token { text: Text, span: Span }
+
+// `line` is the offset of the line's first token. Bars and tabs divide it into `width` cells.
+pub data Place { line: Int, cell: Int = 0, width: Int }
+pub data Token { text: Text, span: Span, place: Place }
+
+// One tab could be a list's, but more make a table's line.
+pub fn Place.is_ruled(self) -> Bool { @width > 2 }
 
 pub const full_stop = "."
 pub const protected_tag = "[protected]"
 pub const flexible_tag = "[flexible]"
 
 const digits = ascii_set("0123456789")
+const indents = ascii_set(" \t")
+const dividers = ascii_set("|\t")
 const letters = ascii_set_where(c => c is 'a'..='z' | 'A'..='Z')
 
 table respelled(text: Str) -> Str {
@@ -34,18 +42,25 @@ table respelled(text: Str) -> Str {
 }
 
 pub fn tokens_in(notes: Str) -> List<Token> {
-  var tokens = List<Token>(), start = 0
+  var tokens = List<Token>(), place = line_from(notes, 0), start = place.line
   while start < notes.size {
     end = token_end(notes, start)
     text = notes[start..end].lower_ascii()
     if not is_decoration(text) {
-      tokens.push(Token { text: respelled(text), span: Span { start, end } })
+      tokens.push(Token { text: respelled(text), span: Span { start, end }, place })
     }
 
-    start = end
+    if dividers.has(notes[start]) { place.cell += 1 }
+    if text == "\n" { place = line_from(notes, end) }
+    start = max(end, place.line)
   }
 
   with_sentences_marked(tokens, notes)
+}
+
+fn line_from(notes: Str, start: Int) -> Place {
+  line = notes.bytes.skip(start, indents)
+  Place { line, width: notes.bytes[line..].cut('\n').0.count(byte => dividers.has(byte)) + 1 }
 }
 
 fn is_decoration(text: Str) -> Bool {
@@ -64,7 +79,10 @@ fn token_end(notes: Str, start: Int) -> Int {
 
 // As in "hold .5 hours".
 fn is_leading_point(notes: Str, at: Int) -> Bool {
-  at > 0 and notes[at - 1] == ' ' and notes[at] == '.' and notes.bytes.skip(at + 1, digits) > at + 1
+  at > 0
+    and notes[at - 1] is ' ' | '\t' | '|'
+    and notes[at] == '.'
+    and notes.bytes.skip(at + 1, digits) > at + 1
 }
 
 // A number can have two runs of digits, as 2.5, 1:30, 3/4, 2,345 and 1,5 do.
@@ -91,7 +109,10 @@ fn with_sentences_marked(tokens: [Token], notes: Str) -> List<Token> {
   for index, token in tokens {
     (before, after) = (text_at(tokens, index - 1), text_at(tokens, index + 1))
     if token.text == "\n" {
-      if not is_wrapped(before, after) { marked.push(Token { ..token, text: full_stop }) }
+      is_in_table = tokens[index..].first_items(2).any(it => it.place.is_ruled())
+      if is_in_table or not is_wrapped(before, after) {
+        marked.push(Token { ..token, text: full_stop })
+      }
     } else if not is_abbreviation(before, notes[token.span.start..]) {
       marked.push(token)
     }

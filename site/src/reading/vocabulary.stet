@@ -11,6 +11,11 @@ const kiln_words = "it its kiln ' ’ s temp temperature"
 const holding = "hold holding soak soaking dwell candle sit stay rest wait keep maintain"
 const going = "go ramp take bring return continue peak top target temp temperature then"
 const filler = "about exactly the a of further another : = ( -"
+
+const sentence_words =
+  "the a your my it is are then at for with during after before when than or if not "
+    + "few several some slowly overnight temperatures temps rates holds"
+
 const cautioning = "never not don dont avoid if unless open unload above below between because"
 
 fn is_among(word: Str, words: Str) -> Bool { words.words().any(it => it == word) }
@@ -29,6 +34,9 @@ pub fn means_kiln(word: Str) -> Bool { is_among(word, kiln_words) }
 
 // These can stand between a number and the word that says what it's for.
 pub fn is_filler(word: Str) -> Bool { is_among(word, filler) }
+
+// A table's heading does without these.
+pub fn is_sentence_word(word: Str) -> Bool { is_among(word, sentence_words) }
 
 // What follows one of these is advice, as in "never go above 1300".
 pub fn begins_advice(word: Str) -> Bool { is_among(word, cautioning) }
