@@ -1,4 +1,5 @@
-import ./helpers { doubted, program_for }
+import ./helpers { doubted, outline, program_for }
+import ./notes { read_notes }
 
 const to_peak = "150C/hr to 1280, hold 10 min. "
 const peak = "150°C/h to 1280°C, hold 10 min"
@@ -13,3 +14,110 @@ test "a hold is left out with its temperature" {
   notes = "{to_peak}If the crystals are small, try 1050. Hold 3 hours."
   expect program_for(notes) == peak and doubted(notes) == ["1050", "3 hours"]
 }
+
+// X stands for a temperature, and Y for a time.
+table Mention | words: Str {
+  step        | "Cool fast to X"
+  vents       | "Open all the vents and let it cool to X"
+  spyholes    | "Open the spy holes until it drops to X"
+  lid         | "Open the lid to cool to X"
+  condition   | "If they're small, try X"
+  refusal     | "Don't open the vents to cool to X"
+  limit       | "Never go below X"
+  chat        | "Crystals like X"
+  vague       | "Then X or so"
+  restated    | "Go to X°C (9°F)"
+}
+
+table Holding | words: Str {
+  alone       | ". Hold Y"
+  chatty      | ". Use 2 coats. Now soak for Y"
+  onward      | ". Hold Y, then let it cool"
+  twice       | ". Hold Y. Hold Y"
+  joined      | ", and hold Y"
+  next_line   | "\nRest Y"
+}
+
+type Growth = Int where 70 <= it <= 1200
+type Stages = List<(Mention, Growth, Holding)> where it.size <= 6
+
+test "a hold is at its own temperature, or else both are pointed to" (stages: Stages) {
+  var notes = "150C/h to 1280"
+  var wanted = Map<Int, Int>()
+  for index, (mention, degrees, holding) in stages {
+    // No two stages have the same time, so a hold shows which stage it came from.
+    minutes = index + 1
+    wanted[minutes] = degrees
+    notes += ".\n" + mention.words.replace("X", "{degrees}")
+    notes += holding.words.replace("Y", "{minutes} min")
+  }
+
+  (steps, doubts) = (read_notes(notes).steps, doubted(notes))
+  for step in steps {
+    expect step.hold == 0 or wanted.get(step.hold) == step.target.degrees
+  }
+
+  for index, (mention, degrees, _) in stages {
+    is_kept = steps.any(it => it.hold == index + 1)
+    expect is_kept == (mention is :step | :vents | :spyholes | :restated)
+    expect is_kept or (doubts.has("{degrees}") and doubts.has("{index + 1} min"))
+  }
+}
+
+test "a temperature can be left out in other ways" {
+  (rest, doubts): (Str, List<Text>) = each(
+    ("Hold 3 hours between 1050 and 1100.", ["3 hours", "1050", "1100"]),
+    ("Hold 3 hours, ideally near 1050.", ["3 hours", "1050"]),
+    ("Then cone 04. Hold 3 hours.", ["cone 04", "3 hours"]),
+    ("If it runs, lower it 15. Hold 3 hours.", ["15", "3 hours"]),
+    ("50 for 3 hours.", ["50", "3 hours"]),
+    ("Cool to room temperature and hold 1 hour. Hold 3 hours.", ["1 hour", "3 hours"]),
+    ("Open the vents for 20 min at 1200.", ["20 min", "1200"]),
+  )
+  expect program_for(to_peak + rest) == peak and doubted(to_peak + rest) == doubts
+}
+
+test "a hold can lose its temperature within a sentence" {
+  rest = each("then if small try 1050, hold 3 hours", "then hold 3 hours near 1050")
+  notes = "150C/h to 1280, {rest}"
+  expect program_for(notes) == "150°C/h to 1280°C" and doubted(notes).has("3 hours")
+}
+
+test "a second choice of temperature is left out, and isn't a restatement" {
+  notes = "{to_peak}Cool to 1100C or 1050C. Hold 3 hours."
+  expect program_for(notes) == "{peak}; full speed to 1100°C"
+  expect doubted(notes) == ["1050C", "3 hours"]
+}
+
+test "a hold stays if its temperature was read" {
+  rest = each(
+    "Cool to 1100C (2012F). Hold 3 hours.",
+    "Cool to 1100 (2012F). Hold 3 hours.",
+    "Cool to 1100, which is cone 02. Hold 3 hours.",
+    "Cool to 1100. Hold 3 hours for cone 02.",
+    "Try 1050. Cool to 1100. Hold 3 hours.",
+    "Try 1050. Hold 3 hours at 1100.",
+    "Try 1050. At 1100, hold 3 hours.",
+    "Cool to 1100, never below 1050, and hold 3 hours.",
+    "Cool to 1100C or 1050C and hold 3 hours.",
+    "Cool to 1100 and hold 3 hours, though some like 1050.",
+    "Cool to 1100. Hold 3 hours, but never go below 1050.",
+    "Cool to 1100. Hold 3 hours, then open the lid at 200C.",
+    "Cool to 1100. Hold 180 min, or 45 if they're small.",
+    "Cool to 1100. It has 25% of frit 3110, in 3 coats. Hold 3 hours.",
+    "Open the vents at 1200 for 5 min to cool to 1100 and hold 3 hours.",
+  )
+  expect program_for(to_peak + rest) == "{peak}; full speed to 1100°C, hold 3 h"
+}
+
+test "a rate doesn't outlast a hold that's left out" {
+  notes = "{to_peak}At 50/h try 300, hold 1 hour. Go to 900."
+  expect outline(notes)[1..] == ["full to 900°C"] and doubted(notes) == ["50/h", "300", "1 hour"]
+}
+
+test "a cone in a title is doubted unless the firing goes there" {
+  expect doubted("Cone 10 crystals\n150C/h to 1280") == []
+  expect doubted("Fire cone 10. Drop fast to 1100C and hold 3 hours.") == ["cone 10"]
+}
+
+expect doubted(List.filled_by(30, i => "{i + 1}. Go 90C/h to 900").join("\n")) == []
