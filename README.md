@@ -74,9 +74,16 @@ None of it has been tried on a real kiln. The sample kilns and schedules are mad
 - A heading is one line of labels with no temperature in it, and not a sentence. One that doesn't name all three columns gives only its units.
 - Blank cells and columns of comments work only if bars or tabs give the row as many cells as the heading. A number in a spare column is left out. A line that doesn't fit the heading is read as prose.
 
+### Holds
+
+- A hold with no temperature is at the last step's. But if a temperature has been left out since that step, the hold is left out too, and marked as needing a look. So it is if its own temperature is left out later in the sentence, as in "hold 3 hours, ideally near 1050".
+- A restatement doesn't count as left out. A bare number does if a kiln could be set to it, so "load 24 pots" can cost the next hold. Within a step's own sentence, "never above 1300" and "or 1050C" don't cost its hold.
+- A cone that isn't a target is left out, unless it's within 50°F of a temperature in its sentence or of the last step, or it's a title's and the peak is that close.
+- Opening the vents or peepholes to cool or drop to a temperature is a step. Opening anything else, or opening them to drop by an amount, is advice.
+
 ### Changes
 
-- "Lower 50 degrees" moves from the last step's temperature. Between a word such as lower, drop or raise and its amount, "the temperature", "the temp", "the kiln" and "it" make no difference. With "to", the number is a target.
+- "Lower 50 degrees" moves from the last step's temperature, even if another was left out since. Between a word such as lower, drop or raise and its amount, "the temperature", "the temp", "the kiln" and "it" make no difference. With "to", the number is a target.
 - A change is at most 400 degrees. "Lower it 500 degrees" goes to 500, and "lower it 500" is left out.
 
 ## The code

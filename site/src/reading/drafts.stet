@@ -10,6 +10,7 @@ pub data Draft {
   hold: Phrase? = none,
   says_move: Bool = false,
   says_slowly: Bool = false,
+  is_break: Bool = false,
 }
 
 pub fn drafts_in(phrases: [Phrase]) -> List<Draft> {
@@ -20,10 +21,11 @@ pub fn drafts_in(phrases: [Phrase]) -> List<Draft> {
       :goal(_) => parts.push(Draft { goal: phrase })
       :tempo(_) => parts.push(Draft { tempo: phrase })
       :hold(_) => parts.push(Draft { hold: phrase })
+      :lost_hold => parts.push(Draft { is_break: true })
       :move => parts.push(Draft { says_move: true })
       :slowly => parts.push(Draft { says_slowly: true })
       :pause => clauses.append(gather_clause(replace(edit parts, [])))
-      :scale | :nothing => continue
+      :cone(_) | :scale | :nothing => continue
     }
   }
 
@@ -52,6 +54,7 @@ fn gather(parts: [Draft]) -> List<Draft> {
 
 // A hold ends its step, though "at 1100" may still say where it is.
 fn Draft.can_take(self, next: Draft) -> Bool {
+  if @is_break or next.is_break { return false }
   sets_out = next.says_move or next.origin is not none
   if @goal is not none and (next.goal is not none or next.says_move) { return false }
   if @origin is not none and next.origin is not none { return false }

@@ -70,7 +70,7 @@ test "a temperature can be left out in other ways" {
     ("Hold 3 hours, ideally near 1050.", ["3 hours", "1050"]),
     ("Then cone 04. Hold 3 hours.", ["cone 04", "3 hours"]),
     ("If it runs, lower it 15. Hold 3 hours.", ["15", "3 hours"]),
-    ("50 for 3 hours.", ["50", "3 hours"]),
+    ("\n50 for 3 hours.", ["50", "3 hours"]),
     ("Cool to room temperature and hold 1 hour. Hold 3 hours.", ["1 hour", "3 hours"]),
     ("Open the vents for 20 min at 1200.", ["20 min", "1200"]),
   )

@@ -3,7 +3,7 @@ import ../rules/scales { Rate, Scale, Temperature }
 import ../rules/steps { Minutes, Pace, Step, peak_of }
 import ./drafts { Draft, drafts_in }
 import ./phrases { Phrase, phrases_in }
-import ./quantities { Tag, terms_in }
+import ./quantities { Quantity, Tag, terms_in }
 import ./remarks { Reason, Remark }
 import ./tokens { flexible_tag, protected_tag, tokens_in }
 
@@ -27,6 +27,7 @@ type Reader {
   statements: List<Phrase>,
   steps: List<Step> = [],
   tags: List<Tag?> = [],
+  has_ended: Bool = false,
   remarks: List<Remark>,
 }
 
@@ -38,6 +39,7 @@ pub fn read_notes(notes: Str) -> Reading {
   reader.choose_first_scale(phrases)
   for draft in drafts_in(phrases) { reader.add(draft) }
   reader.protect_holds()
+  reader.remark_on_cones(phrases)
   Reading {
     steps: reader.steps,
     tags: reader.tags,
@@ -83,7 +85,12 @@ fn Reader.add(edit self, draft: Draft) {
   pace = if draft.tempo is some(tempo) { @pace(tempo, stated else @scale) } else { Pace.full }
 
   // "Cool naturally to room temperature" is just the end of the firing.
-  if target.degrees == target.scale.room and pace == :full { return }
+  if target.degrees == target.scale.room and pace == :full {
+    @has_ended = true
+    if draft.hold is some(hold) and hold.meaning != :hold(0.0) { @remark(:no_temperature, hold) }
+    return
+  }
+
   lacks_rate = draft.tempo is none or (draft.says_slowly and pace == :full)
   if lacks_rate and target.ticks() != @position().ticks() {
     @remark(if draft.says_slowly or @is_new_high(target) { :vague_speed } else { :no_speed }, goal)
@@ -112,7 +119,7 @@ fn Reader.set_out_from(edit self, origin: Phrase) {
 fn Reader.add_without_goal(edit self, draft: Draft) {
   if draft.tempo is some(tempo) and not draft.is_full_speed() { @remark(:no_temperature, tempo) }
   hold = draft.hold else return
-  if @steps.is_empty() or draft.says_move or draft.tempo is not none {
+  if @steps.is_empty() or @has_ended or draft.says_move or draft.tempo is not none {
     @remark(:no_temperature, hold)
   } else {
     @push(Step { target: @position(), pace: :full }, hold, hold)
@@ -122,6 +129,7 @@ fn Reader.add_without_goal(edit self, draft: Draft) {
 fn Reader.push(edit self, step: Step, hold: Phrase?, source: Phrase) {
   minutes = if hold is some(it) and it.meaning is :hold(amount) { @minutes(amount, it) } else { 0 }
   if @steps.size == most_steps { @remark(:too_many_steps, source) }
+  @has_ended = false
   @steps.push(Step { ..step, hold: minutes })
   @tags.push(if minutes > 0 { hold?.tag } else { none })
 }
@@ -137,6 +145,19 @@ fn Reader.protect_holds(edit self) {
     if @tags[index] is some(tag) {
       @steps[index].is_protected = tag.is_protected else has_peaked
     }
+  }
+}
+
+// A cone that's only mentioned is left out, unless it's a title's and the firing goes there.
+fn Reader.remark_on_cones(edit self, phrases: [Phrase]) {
+  first_goal = phrases.find_where(it => it.meaning is :goal(_)) else 0
+  peak = if @steps.is_empty() { @position() } else { peak_of(@steps) }
+  top = Quantity { amount: F64(peak.degrees), unit: :degrees, scale: peak.scale }
+  for index, phrase in phrases {
+    :cone(amount) = phrase.meaning else continue
+    is_title =
+      index < first_goal and top.reaches(Quantity { amount, unit: :cone, scale: :fahrenheit })
+    @remark(if is_title { :description } else { :unread }, phrase)
   }
 }
 

@@ -1,6 +1,7 @@
 // Decides what each quantity is for, from the words around it in its sentence.
 import ../rules/scales { Scale }
 import ./headings { Column, Heading, TimeUnit, has_number, heading_in, no_heading }
+import ./holds { Course, Passage }
 import ./quantities { Quantity, Tag, Term, clock_minutes, scale_named }
 import ./remarks { Reason }
 import ./sentence { Sentence }
@@ -20,7 +21,18 @@ const largest_change = 400.0
 pub type Goal = to(F64) | at(F64) | from(F64) | change(F64)
 pub type Tempo = full | per_hour(F64) | over(F64)
 
-pub type Meaning = goal(Goal) | tempo(Tempo) | hold(F64) | scale | move | slowly | pause | nothing
+// A `cone` is one that's only mentioned, in °F. A `lost_hold` is left out, but still ends its step.
+pub type Meaning =
+  | goal(Goal)
+  | tempo(Tempo)
+  | hold(F64)
+  | lost_hold
+  | cone(F64)
+  | scale
+  | move
+  | slowly
+  | pause
+  | nothing
 
 // "Cone 6" and "room temperature" are named, and their scale says nothing about the notes' own.
 pub data Phrase {
@@ -36,7 +48,13 @@ pub data Phrase {
 type Verdict = (Meaning, Reason?)
 
 // What the notes have said so far about how to read their numbers.
-type Legend { heading: Heading = no_heading, scale: Scale? = none, hold_unit: TimeUnit? = none }
+type Legend {
+  heading: Heading = no_heading,
+  scale: Scale? = none,
+  hold_unit: TimeUnit? = none,
+  list_number: F64 = 0.0,
+  course: Course = Course(),
+}
 
 // The phrases are in the notes' order, except that a row's are in the order of a step.
 pub fn phrases_in(terms: [Term]) -> List<Phrase> {
@@ -81,10 +99,20 @@ fn Legend.read_prose(edit self, terms: [Term]) -> List<Phrase> {
 
 fn Legend.read_sentence(edit self, sentence: Sentence) -> List<Phrase> {
   if sentence.hold_unit_stated() is some(unit) { @hold_unit = unit }
-  is_instruction = sentence.is_instruction()
-  var phrases = List<Phrase>(), is_advice = false
+  var phrases = List<Phrase>(), is_instruction = sentence.is_instruction()
+  var is_advice = false, is_venting = false
   for at, term in sentence.terms {
-    if begins_advice(term.text) { is_advice = true }
+    if begins_advice(term.text) {
+      is_venting = not is_advice and sentence.opens_vents(at)
+      is_advice = true
+    }
+
+    // "Open the vents" is advice until it goes on "to cool to 1100".
+    if is_venting and sentence.cools_to_target(at) {
+      is_advice = false
+      is_instruction = true
+    }
+
     if term.text is "," | ")" | "then" and sentence.word(0) is not "if" | "unless" {
       is_advice = false
     }
@@ -102,6 +130,13 @@ fn Legend.read_sentence(edit self, sentence: Sentence) -> List<Phrase> {
     phrases.push(
       phrase_of(term, verdict, if stated is none { sentence.own_scale(at) } else { stated })
     )
+  }
+
+  for at in 0..phrases.size {
+    if @course.follow(Passage { sentence, phrases }, at) is some(reason) {
+      phrases[at].meaning = :lost_hold
+      phrases[at].reason = reason
+    }
   }
 
   phrases
@@ -129,16 +164,20 @@ fn Legend.read_heading(self, line: [Term]) -> List<Phrase> {
   })
 }
 
-fn Legend.read_row(self, row: Sentence, columns: [Column]) -> List<Phrase> {
-  columns.sorted_indexes((a, b) => Int(a.part) < Int(b.part)).map(at => {
-    (term, column) = (row.terms[at], columns[at])
+fn Legend.read_row(edit self, row: Sentence, columns: [Column]) -> List<Phrase> {
+  var phrases = List<Phrase>()
+  for at, term in row.terms {
     own = term.quantity?.scale
-    scale = if own is none { @heading.scale_of(column.part, @scale) } else { own }
-    phrase_of(term, @read_cell(row, at, column), scale)
-  })
+    scale = if own is none { @heading.scale_of(columns[at].part, @scale) } else { own }
+    phrases.push(phrase_of(term, @read_cell(row, at, columns[at]), scale))
+  }
+
+  // A row's hold has its temperature beside it, so it's never left out.
+  for at in 0..phrases.size { _ = @course.follow(Passage { sentence: row, phrases }, at) }
+  columns.sorted_indexes((a, b) => Int(a.part) < Int(b.part)).map(at => phrases[at])
 }
 
-fn Legend.read_cell(self, row: Sentence, at: Int, column: Column) -> Verdict {
+fn Legend.read_cell(edit self, row: Sentence, at: Int, column: Column) -> Verdict {
   term = row.terms[at]
   quantity = term.quantity else {
     if column.part == :rate { return (:tempo(:full), none) }
@@ -158,9 +197,15 @@ fn Legend.read_cell(self, row: Sentence, at: Int, column: Column) -> Verdict {
     :hold =>
       hold_of(term, quantity, if column.time_unit is none { @hold_unit } else { column.time_unit })
     :restatement => (:nothing, :description)
-    :other if row.is_list_number(at) => (:pause, none)
+    :other if row.is_list_number(at) => @read_list_number(quantity.amount)
     :other => (:nothing, :unread)
   }
+}
+
+// A number that's out of sequence may be a temperature, as in "50 for 3 hours".
+fn Legend.read_list_number(edit self, number: F64) -> Verdict {
+  is_in_sequence = number == replace(edit @list_number, number) + 1.0
+  (:pause, if is_in_sequence or number < F64(Scale.celsius.room) { none } else { :unread })
 }
 
 fn rate_of(amount: F64) -> Meaning {
@@ -198,24 +243,27 @@ fn read_word(sentence: Sentence, at: Int) -> Verdict {
 }
 
 fn Legend.read_quantity(
-  self,
+  edit self,
   sentence: Sentence,
   at: Int,
   quantity: Quantity,
   is_instruction: Bool,
 ) -> Verdict {
   amount = quantity.amount
+  if sentence.is_second_choice(at) { return (:nothing, :unread) }
   if sentence.is_restatement(at) { return (:nothing, :description) }
   match quantity.unit {
     :per_hour => (rate_of(amount), none)
     :minutes => read_time(sentence, at, amount)
     :cone if sentence.has_target_cue(at) => (:goal(:to(amount)), :cone)
-    :cone => (:nothing, :description)
+    :cone if sentence.restates_as_cone(at, quantity) or @course.is_at(quantity) =>
+      (:nothing, :description)
+    :cone => (:cone(amount), none)
     :bare if amount == full_speed_rate => (rate_of(amount), none)
     :bare | :degrees if sentence.starts_ramp(at) => (:goal(:from(amount)), none)
     :bare | :degrees if sentence.starts_ramp(at - 2) => (:goal(:to(amount)), none)
     :bare | :degrees if sentence.is_unlabeled_rate(at, amount) => (rate_of(amount), :per_hour)
-    :bare if sentence.is_list_number(at) => (:pause, none)
+    :bare if sentence.is_list_number(at) => @read_list_number(amount)
     :bare if sentence.is_bare_hold(at) => hold_of(sentence.terms[at], quantity, @hold_unit)
     :bare | :degrees if is_instruction and goal_at(sentence, at, amount) is some(goal) =>
       (:goal(goal), none)

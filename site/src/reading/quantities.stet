@@ -18,6 +18,10 @@ pub fn Quantity.converts_to(self, other: Quantity) -> Bool {
   could_differ and (cool.amount * 1.8 + 32.0 - hot.amount).abs() <= rounding
 }
 
+pub fn Quantity.reaches(self, cone: Quantity) -> Bool {
+  @converts_to(cone) or (@scale != Scale.celsius and (@amount - cone.amount).abs() <= rounding)
+}
+
 // What a tag after an amount says. If there's none, the span is the empty place where one would go.
 pub data Tag { is_protected: Bool?, span: Span }
 

@@ -13,6 +13,7 @@ pub table Reason         | severity: Severity | message: Str {
   unread                 | :doubt             | "This was left out, since it doesn't read as an instruction."
   repeat                 | :doubt             | "Nothing was repeated. Write out each round."
   no_temperature         | :doubt             | "This was left out, since no temperature goes with it."
+  lost_temperature       | :doubt             | "This was left out, since it may belong to a temperature that was left out."
   no_hold_time           | :doubt             | "No length was found for this hold, so there is none."
   vague_speed            | :doubt             | "No rate was found, so this runs at full speed. Is that safe for the pots?"
   guessed_scale          | :doubt             | "The notes never name a scale, so they're read as Celsius. If they mean Fahrenheit, put an F after the first number."

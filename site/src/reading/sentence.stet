@@ -1,10 +1,10 @@
 // Questions about the shape of one sentence. `at` is always the position of one of its terms.
 import ../rules/scales { Scale }
 import ./headings { TimeUnit, time_unit_in }
-import ./quantities { Term, Unit, scale_named }
+import ./quantities { Quantity, Term, Unit, scale_named }
 import ./vocabulary {
-  direction_of, is_command, is_filler, means_change, means_full_speed, means_hold, means_kiln,
-  means_slowly,
+  direction_of, is_command, is_filler, is_negation, means_cooling, means_vent, means_change,
+  means_full_speed, means_hold, means_kiln, means_slowly,
 }
 
 const largest_list_number = 60.0
@@ -65,10 +65,37 @@ pub fn Sentence.is_instruction(self) -> Bool {
   @terms.any(it => is_command(it.text) or it.quantity?.unit is some(:per_hour | :minutes))
 }
 
+pub fn Sentence.is_negated(self, at: Int) -> Bool {
+  is_negation(
+    @word(
+      @terms[..at].find_last_where(it => is_negation(it.text) or it.text is "," | ")" | "then")
+        else -1
+    )
+  )
+}
+
+// Says whether the "open" at `at` is of the vents or the peepholes.
+pub fn Sentence.opens_vents(self, at: Int) -> Bool {
+  object = @terms[at + 1..].first_where(
+    it => means_vent(it.text) or it.text is "to" | "and" | "or" | "," | "then" | "with"
+  )
+  @word(at) is "open" | "opening" and means_vent(object?.text else "")
+}
+
+// This finds where "slowly cool it to 1100" starts.
+pub fn Sentence.cools_to_target(self, at: Int) -> Bool {
+  verb = if means_slowly(@word(at)) or means_full_speed(@word(at)) { at + 1 } else { at }
+  means_cooling(@word(verb))
+    and any later in verb..@terms.size { @is_temperature(later) and @cue(later) == "to" }
+}
+
+pub fn Sentence.is_small_number(self, at: Int) -> Bool {
+  @terms[at].quantity is some(it) and it.unit == :bare and it.amount <= largest_list_number
+}
+
 pub fn Sentence.is_list_number(self, at: Int) -> Bool {
-  quantity = @terms[at].quantity else return false
-  is_small = quantity.unit == :bare and quantity.amount <= largest_list_number
-  is_small and (@cue(at) is "" | "step" | "segment" | "seg" | "stage" or @word(at + 1) == ":")
+  @is_small_number(at)
+    and (@cue(at) is "" | "step" | "segment" | "seg" | "stage" or @word(at + 1) == ":")
 }
 
 // This finds the second of "1100°C (2012°F)". Of a cone and a temperature, it finds the cone.
@@ -83,6 +110,22 @@ pub fn Sentence.is_restatement(self, at: Int) -> Bool {
     (some(:degrees), some(:bare)) | (some(:bare), some(:degrees)) => @converts(at - 2, at)
     else => false
   }
+}
+
+// This finds the second of "1100°C or 1050°C", which stands where a restatement would.
+pub fn Sentence.is_second_choice(self, at: Int) -> Bool {
+  if not @is_restatement(at) or @unit(at) != Unit.degrees { return false }
+  scales = [at - 2, at].filter_map(it => @terms[it].quantity?.scale)
+  not (@converts(at - 2, at) or (scales.size == 2 and scales[0] != scales[1]))
+}
+
+// As in "1285°C (cone 10)" and "1280, which is cone 10".
+pub fn Sentence.restates_as_cone(self, at: Int, cone: Quantity) -> Bool {
+  is_bracketed = @word(at - 1) == "(" and @is_temperature(at - 2)
+  is_bracketed
+    or @terms.any(
+      it => it.quantity is some(other) and other.unit is :bare | :degrees and other.reaches(cone)
+    )
 }
 
 fn Sentence.converts(self, at: Int, other_at: Int) -> Bool {

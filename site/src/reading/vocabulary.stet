@@ -16,7 +16,9 @@ const sentence_words =
   "the a your my it is are then at for with during after before when than or if not "
     + "few several some slowly overnight temperatures temps rates holds"
 
-const cautioning = "never not don dont avoid if unless open unload above below between because"
+const negating = "never not don dont avoid"
+const cautioning = "if unless open unload above below between because"
+const vents = "vent vents peephole peepholes peep peeps spyhole spyholes spy"
 
 fn is_among(word: Str, words: Str) -> Bool { words.words().any(it => it == word) }
 
@@ -39,7 +41,14 @@ pub fn is_filler(word: Str) -> Bool { is_among(word, filler) }
 pub fn is_sentence_word(word: Str) -> Bool { is_among(word, sentence_words) }
 
 // What follows one of these is advice, as in "never go above 1300".
-pub fn begins_advice(word: Str) -> Bool { is_among(word, cautioning) }
+pub fn begins_advice(word: Str) -> Bool { is_negation(word) or is_among(word, cautioning) }
+pub fn is_negation(word: Str) -> Bool { is_among(word, negating) }
+
+pub fn means_vent(word: Str) -> Bool { is_among(word, vents) }
+
+pub fn means_cooling(word: Str) -> Bool {
+  direction_of(word) == Direction.down or word is "cools" | "cooling" | "drops" | "falls"
+}
 
 pub fn is_command(word: Str) -> Bool {
   direction_of(word) is not none

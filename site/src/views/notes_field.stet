@@ -56,6 +56,6 @@ fn ink_for(phrase: Phrase) -> Ink? {
     :goal(_) => :temperature
     :tempo(_) => :pace
     :hold(_) => :hold
-    :scale | :move | :slowly | :pause | :nothing => none
+    :lost_hold | :cone(_) | :scale | :move | :slowly | :pause | :nothing => none
   }
 }
