@@ -121,3 +121,17 @@ test "a cone in a title is doubted unless the firing goes there" {
 }
 
 expect doubted(List.filled_by(30, i => "{i + 1}. Go 90C/h to 900").join("\n")) == []
+
+const to_growth = to_peak + "Cool fast to 1100 and hold 3 hours. "
+const growth = "{peak}; full speed to 1100°C, hold 3 h"
+
+test "waiting for the kiln to cool isn't a hold" {
+  notes =
+    to_growth + each("Wait 24 hours before opening the kiln.", "Switch off and wait 24 hours.")
+  expect program_for(notes) == growth and doubted(notes) == ["24 hours"]
+}
+
+test "switching off can be a way to reach the next step" {
+  notes = to_peak + "Turn the kiln off and wait until it reaches 1100. Hold 3 hours."
+  expect program_for(notes) == growth and doubted(notes) == []
+}
