@@ -135,3 +135,69 @@ test "switching off can be a way to reach the next step" {
   notes = to_peak + "Turn the kiln off and wait until it reaches 1100. Hold 3 hours."
   expect program_for(notes) == growth and doubted(notes) == []
 }
+
+table Lead       | words: Str                         | is_off: Bool {
+  nothing        | ""                                 | false
+  switch_off     | "Switch off and "                  | true
+  turned_off     | "Turn your kiln off. Go to bed.\n" | true
+  kiln_off       | "Kiln off, "                       | true
+  off_on_arrival | "Switch off at 1100 and "          | true
+  off_then_step  | "Turn off, and wait until it reaches 1100. " | false
+  vent_off       | "Turn the vent off and "           | false
+  fan_off        | "Switch off the fan. "             | false
+  left_on        | "Don't switch off. "               | false
+  burned_off     | "The wax burns off. "              | false
+}
+
+table Verb | words: Str       | is_wait: Bool {
+  wait     | "wait"           | true
+  sit      | "let it sit for" | true
+  rest     | "rest"           | true
+  hold     | "hold"           | false
+  soak     | "sit and soak"   | false
+}
+
+table Sequel | words: Str                   | opens_kiln: Bool {
+  nothing    | ""                           | false
+  opening    | " before opening"            | true
+  open       | ", then open the lid"        | true
+  unloading  | " before unloading the kiln" | true
+  unload     | " and unload"                | true
+  vents      | ", then open the vents"      | false
+  peepholes  | " before opening a peephole" | false
+  ajar       | " with the lid open"         | false
+  next       | ". Open the kiln tomorrow"   | false
+}
+
+test "a wait is a hold just when the firing is still on, or it has its own temperature" {
+  lead = each(Lead.all)
+  for verb in Verb.all {
+    for sequel in Sequel.all {
+      for place in ["", " at 1100"] {
+        notes = "{to_growth}{lead.words}{verb.words} 24 hours{place}{sequel.words}."
+        is_hold = not verb.is_wait or place != "" or not (lead.is_off or sequel.opens_kiln)
+        minutes = read_notes(notes).steps.sum(it => Int(it.hold))
+        expect (notes, minutes) == (notes, 190 + if is_hold { 24 * 60 } else { 0 })
+        expect (notes, doubted(notes)) == (notes, if is_hold { [] } else { ["24 hours"] })
+      }
+    }
+  }
+}
+
+test "a wait has other wordings, and doesn't take a temperature that a hold has had" {
+  rest = each(
+    "Cool fast to 1100 and hold 3 hours, then switch off and leave it 24 hours.",
+    "Cool fast to 1100, hold 3 hours and wait 24 hours before opening.",
+    "Cool fast to 1100, then hold 3 hours. Before opening the kiln, wait 24 hours.",
+    "Hold 3 hours at 1100. Shut the kiln down and rest 24 hours.",
+    "Hold 3 hours at 1100. Switch off, and keep the lid closed for 24 hours.",
+    "Rate | Temp | Hold | Notes\nFULL | 1100 | 3:00 | Then off\nWait 24 hours",
+  )
+  notes = "{to_peak}\n{rest}"
+  expect program_for(notes) == growth and doubted(notes) == ["24 hours"]
+}
+
+test "a hold that may be a wait is kept, and doubted" {
+  rest = each("Cool to 1100 and rest 3 hours before opening.", "Cool to 1100. Off. Stay 3 hours.")
+  expect program_for(to_peak + rest) == growth and doubted(to_peak + rest) == ["3 hours"]
+}
