@@ -80,6 +80,8 @@ None of it has been tried on a real kiln. The sample kilns and schedules are mad
 - A restatement doesn't count as left out. A bare number does if a kiln could be set to it, so "load 24 pots" can cost the next hold. Within a step's own sentence, "never above 1300" and "or 1050C" don't cost its hold.
 - A cone that isn't a target is left out, unless it's within 50°F of a temperature in its sentence or of the last step, or it's a title's and the peak is that close.
 - Opening the vents or peepholes to cool or drop to a temperature is a step. Opening anything else, or opening them to drop by an amount, is advice.
+- A time to wait, sit or rest that has no temperature of its own is no hold if it follows switching off, with no move to a temperature between, or if its sentence goes on to open or unload the kiln. It's left out and pointed to. "Hold" and "soak" still mean a hold.
+- In "cool to 1100 and rest 3 hours before opening", the rest has its own temperature, so it's a hold, with a warning. So is a time to stay or keep, unless it's to keep the kiln closed. "Wait 24 hours. Open the kiln." is a hold with no warning, since those are two sentences.
 
 ### Changes
 

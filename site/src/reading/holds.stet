@@ -1,6 +1,7 @@
-// Leaves out a hold that would keep the kiln at a temperature that the notes didn't mean.
+// Finds the times that read as holds but mustn't be run: one whose temperature was left out, and a
+// wait for the kiln to cool.
 import ../rules/scales { Scale }
-import ./phrases { Phrase }
+import ./phrases { Goal, Phrase, Verdict }
 import ./quantities { Quantity }
 import ./remarks { Reason }
 import ./sentence { Sentence }
@@ -10,21 +11,43 @@ import ./vocabulary { direction_of }
 pub data Passage { sentence: Sentence, phrases: [Phrase] }
 
 // What has happened since the last step, which went to `target`.
-pub type Course { target: Quantity? = none, has_stray: Bool = false }
+pub type Course { target: Quantity? = none, has_stray: Bool = false, is_off: Bool = false }
 
 pub fn Course.new() -> Course { Course {} }
 
 pub fn Course.is_at(self, cone: Quantity) -> Bool { @target is some(it) and it.reaches(cone) }
 
-// Takes note of one phrase. If it's a hold that has to be left out, this says why.
-pub fn Course.follow(edit self, passage: Passage, at: Int) -> Reason? {
+// Takes note of one phrase, and gives a new verdict on a hold that's in doubt.
+pub fn Course.follow(edit self, passage: Passage, at: Int) -> Verdict? {
+  sentence = passage.sentence
   match passage.phrases[at].meaning {
-    :goal(_) => self = Course { target: passage.sentence.terms[at].quantity }
-    :hold(_) if @has_lost_temperature(passage, at) => return :lost_temperature
-    else => if passage.is_stray(at) { @has_stray = true }
+    :goal(_) => self = Course {
+      target: sentence.terms[at].quantity,
+      is_off: sentence.switches_off_at(at),
+    }
+    :hold(_) if @has_lost_temperature(passage, at) => return (:lost_hold, :lost_temperature)
+    :hold(_) if @is_off or sentence.opens_kiln_after(at) => return @judge_wait(passage, at)
+    _ if passage.is_stray(at) => @has_stray = true
+    else => if sentence.switches_off(at) { @is_off = true }
   }
 
   none
+}
+
+// The time at `at` comes after switching off, or before opening the kiln.
+fn Course.judge_wait(self, passage: Passage, at: Int) -> Verdict? {
+  verb = passage.sentence.hold_verb(at)
+  if verb is "hold" | "holding" | "soak" | "soaking" or passage.is_placed(at) { return none }
+
+  goal = if @is_off { none } else { passage.own_goal(at) }
+  if goal is some(:at(_)) { return none }
+  is_wait = verb is "wait" | "sit" | "rest" | ""
+    or passage.sentence.clause_has(at, word => word is "closed" | "shut")
+  if is_wait and goal is none {
+    (:lost_hold, :wait)
+  } else {
+    (passage.phrases[at].meaning, :may_be_wait)
+  }
 }
 
 fn Course.has_lost_temperature(self, passage: Passage, at: Int) -> Bool {
@@ -38,6 +61,16 @@ fn Course.has_lost_temperature(self, passage: Passage, at: Int) -> Bool {
 
 fn Passage.goal_before(self, at: Int) -> Int? {
   @phrases[..at].find_last_where(it => it.meaning is :goal(_))
+}
+
+// This finds the 1100 of "cool to 1100 and rest 3 hours", unless "then" or a hold comes between.
+fn Passage.own_goal(self, at: Int) -> Goal? {
+  start = try @goal_before(at)
+  is_parted = any between in start..at {
+    @sentence.word(between) == "then" or @phrases[between].meaning is :hold(_) | :lost_hold
+  }
+
+  if not is_parted and @phrases[start].meaning is :goal(goal) { goal } else { none }
 }
 
 // As in "hold 3 hours at 1100".

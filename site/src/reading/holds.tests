@@ -201,3 +201,5 @@ test "a hold that may be a wait is kept, and doubted" {
   rest = each("Cool to 1100 and rest 3 hours before opening.", "Cool to 1100. Off. Stay 3 hours.")
   expect program_for(to_peak + rest) == growth and doubted(to_peak + rest) == ["3 hours"]
 }
+
+expect program_for(to_peak + "Cool to 1100. Off. Hold there, for 3 hours.") == growth

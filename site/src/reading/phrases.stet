@@ -45,7 +45,7 @@ pub data Phrase {
 }
 
 // A meaning, and anything that the potter should be told about it.
-type Verdict = (Meaning, Reason?)
+pub type Verdict = (Meaning, Reason?)
 
 // What the notes have said so far about how to read their numbers.
 type Legend {
@@ -133,8 +133,8 @@ fn Legend.read_sentence(edit self, sentence: Sentence) -> List<Phrase> {
   }
 
   for at in 0..phrases.size {
-    if @course.follow(Passage { sentence, phrases }, at) is some(reason) {
-      phrases[at].meaning = :lost_hold
+    if @course.follow(Passage { sentence, phrases }, at) is some((meaning, reason)) {
+      phrases[at].meaning = meaning
       phrases[at].reason = reason
     }
   }

@@ -14,6 +14,8 @@ pub table Reason         | severity: Severity | message: Str {
   repeat                 | :doubt             | "Nothing was repeated. Write out each round."
   no_temperature         | :doubt             | "This was left out, since no temperature goes with it."
   lost_temperature       | :doubt             | "This was left out, since it may belong to a temperature that was left out."
+  wait                   | :doubt             | "This was left out, since it reads as a wait for the kiln to cool."
+  may_be_wait            | :doubt             | "This is read as a hold, with the kiln on. If it's a wait for the kiln to cool, take it out."
   no_hold_time           | :doubt             | "No length was found for this hold, so there is none."
   vague_speed            | :doubt             | "No rate was found, so this runs at full speed. Is that safe for the pots?"
   guessed_scale          | :doubt             | "The notes never name a scale, so they're read as Celsius. If they mean Fahrenheit, put an F after the first number."

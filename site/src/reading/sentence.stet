@@ -3,8 +3,8 @@ import ../rules/scales { Scale }
 import ./headings { TimeUnit, time_unit_in }
 import ./quantities { Quantity, Term, Unit, scale_named }
 import ./vocabulary {
-  direction_of, is_command, is_filler, is_negation, means_cooling, means_vent, means_change,
-  means_full_speed, means_hold, means_kiln, means_slowly,
+  direction_of, is_command, is_filler, is_negation, means_cooling, means_switch, means_vent,
+  means_change, means_full_speed, means_hold, means_kiln, means_slowly,
 }
 
 const largest_list_number = 60.0
@@ -80,6 +80,67 @@ pub fn Sentence.opens_vents(self, at: Int) -> Bool {
     it => means_vent(it.text) or it.text is "to" | "and" | "or" | "," | "then" | "with"
   )
   @word(at) is "open" | "opening" and means_vent(object?.text else "")
+}
+
+// Says whether the kiln is opened or unloaded after `at`, though not "with the lid open".
+pub fn Sentence.opens_kiln_after(self, at: Int) -> Bool {
+  any other in 0..@terms.size {
+    (other > at or @word(other - 1) == "before")
+      and @word(other) is "open" | "opening" | "opened" | "unload" | "unloading" | "unloaded"
+      and not @opens_vents(other)
+      and not means_vent(@word(other - 1))
+      and @word(
+        @look_back(other, word => word is "the" | "lid" | "door" | "kiln" | "it" | "propped")
+      ) is not "with" | "without" | "keep" | "leave"
+  }
+}
+
+// This finds the end of "turn the kiln off", "kiln off" or "shut down", but not of "turn the fan
+// off".
+pub fn Sentence.switches_off(self, at: Int) -> Bool {
+  if @word(at) is not "off" | "down" | "shutdown" | "unplug" or @is_negated(at) { return false }
+  object = if @word(at + 1) == "the" { at + 2 } else { at + 1 }
+  if [at - 1, object].any(it => means_vent(@word(it)) or @word(it) == "fan") { return false }
+  match @word(at) {
+    "off" => @clause_has(at, means_switch)
+      or @word(at - 1) is "" | "," | "and" | "then" | "kiln" | "elements" | "is"
+    "down" => @word(@look_back(at, word => is_filler(word) or means_kiln(word))) is "shut" | "shuts"
+      | "power"
+    else => true
+  }
+}
+
+// This finds the 800 of "switch off at 800", which is reached before the kiln is off.
+pub fn Sentence.switches_off_at(self, at: Int) -> Bool {
+  @switches_off(
+    @look_back(
+      at,
+      word => is_filler(word)
+        or means_kiln(word)
+        or word is "at" | "when" | "once" | "reaches" | "hits",
+    )
+  )
+}
+
+// Gives the positions around `at`, as far as a comma, "and" or "then" on each side.
+fn Sentence.clause(self, at: Int) -> List<Int> {
+  start = (@terms[..at].find_last_where(ends_clause) else -1) + 1
+  end = at + (@terms[at..].find_where(ends_clause) else (@terms.size - at))
+  List.filled_by(end - start, offset => start + offset)
+}
+
+fn ends_clause(term: Term) -> Bool { term.text is "," | "and" | "then" }
+
+pub fn Sentence.clause_has(self, at: Int, is_wanted: fn(Str) -> Bool) -> Bool {
+  @clause(at).any(it => is_wanted(@word(it)))
+}
+
+// Gives the word for a hold that's nearest to a time in its clause. A sentence's only time can
+// have one from any clause. With none, this gives "".
+pub fn Sentence.hold_verb(self, at: Int) -> Str {
+  is_only_time = @terms.count(it => it.quantity?.unit == Unit.minutes) == 1
+  reach = if is_only_time { List.filled_by(@terms.size, it => it) } else { @clause(at) }
+  @word(reach.filter(it => means_hold(@word(it))).min_by(it => (it - at).abs()) else -1)
 }
 
 // This finds where "slowly cool it to 1100" starts.

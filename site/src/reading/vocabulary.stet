@@ -18,6 +18,10 @@ const sentence_words =
 
 const negating = "never not don dont avoid"
 const cautioning = "if unless open unload above below between because"
+
+const switching =
+  "switch switches switched switching turn turns turned turning shut shuts shutting power cut"
+
 const vents = "vent vents peephole peepholes peep peeps spyhole spyholes spy"
 
 fn is_among(word: Str, words: Str) -> Bool { words.words().any(it => it == word) }
@@ -44,6 +48,7 @@ pub fn is_sentence_word(word: Str) -> Bool { is_among(word, sentence_words) }
 pub fn begins_advice(word: Str) -> Bool { is_negation(word) or is_among(word, cautioning) }
 pub fn is_negation(word: Str) -> Bool { is_among(word, negating) }
 
+pub fn means_switch(word: Str) -> Bool { is_among(word, switching) }
 pub fn means_vent(word: Str) -> Bool { is_among(word, vents) }
 
 pub fn means_cooling(word: Str) -> Bool {
