@@ -42,3 +42,9 @@ test "a printout has the card, and none of the controls" {
   tab.set_printing(true)
   expect tab.is_visible("rA 1") and not controls.any(it => tab.is_visible(it))
 }
+
+test "the thirteenth thing that's left out is on the card too" {
+  tab = open_with("150C/h to 1280. " + "Never pass 1300. ".repeat(12) + "Off, and wait 24 hours.")
+  tab.click("Entry card")
+  expect tab.has_text(css(".entry-card .remarks"), "24 hours")
+}
