@@ -196,3 +196,28 @@ test "notes that name both scales say which they mean, or are doubted" {
 }
 
 expect remarked("Glaze F (c) Jo. 300/h to 1000") == [(:guessed_scale, "300/h")]
+
+const loose_words = "to at for , . \n | then and if never ( cone hold wait off open vents cool lower it "
+  + "room temp rate hours °F 20 50 300 1100 1100C 0:30 2h 90/h"
+
+test "in any jumble, each temperature and hold is in a step, or is pointed to" (picks: List<u8>) {
+  words = loose_words.split(' ').list()
+  notes = "to 1200C. " + picks.map(pick => words[Int(pick) % words.size]).join(" ")
+  reading = read_notes(notes)
+  if not reading.is_usable() { return }
+
+  for term in terms_in(tokens_in(notes)) {
+    quantity = term.quantity else continue
+    phrase = reading.phrases.first_where(it => it.span == term.span) else panic("it was read")
+    reasons = reading.remarks.filter(it => it.span == term.span).map(it => it.reason)
+    is_pointed_to = reasons.any(it => it.severity == :doubt)
+    is_used = match phrase.meaning {
+      :hold(_) => reading.tags.has(term.tag)
+      :goal(_) | :tempo(_) => true
+      :pause => false
+      else => reasons.has(:description)
+    }
+
+    expect (notes, is_used or is_pointed_to) == (notes, true)
+  }
+}

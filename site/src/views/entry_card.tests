@@ -48,3 +48,18 @@ test "the thirteenth thing that's left out is on the card too" {
   tab.click("Entry card")
   expect tab.has_text(css(".entry-card .remarks"), "24 hours")
 }
+
+test "all that's left out is marked in the notes and listed on the card, however much there is" {
+  rounds = each(1, 4, 5, 30)
+  var notes = "150C/h to 1280.", left_out = List<Text>()
+  for round in 1..=rounds {
+    notes += " If small, try {900 + round}. Hold {round} min. Cool to 800. Off, wait {round} hours."
+    left_out.extend(["{900 + round}", "{round} min", "{round} hours"])
+  }
+
+  tab = open_with(notes)
+  expect tab.texts(css("mark[data-ink=trouble]")) == left_out
+  tab.click("Entry card")
+  expect tab.texts(css(".entry-card .remarks b")) == left_out.map(it => "“{it}”")
+  expect tab.texts(css(".entry-card .remarks li")).all(it => it.contains("This was left out"))
+}
