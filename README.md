@@ -58,6 +58,8 @@ None of it has been tried on a real kiln. The sample kilns and schedules are mad
 
 ## How the notes are read
 
+Any temperature or time that's left out is marked in the notes and listed on the entry card. The list under the notes stops at 12 remarks.
+
 ### Scales
 
 - A number's own scale wins. One with no scale has the one that was named last, or else the first that's named. If there's none, the notes are Fahrenheit if they go above 1400, and otherwise Celsius, with a warning.

@@ -26,7 +26,7 @@ pub view EntryCard(conversion: Conversion, program: Program) {
         <Walkthrough program={program}/>
       </div>
     </header>
-    <Remarks remarks={@doubts}/>
+    <Remarks remarks={@doubts} most_shown={@doubts.size}/>
     <div class="opening">
       <p>
         "Check that the controller is set to "

@@ -6,7 +6,8 @@ import ../reading/remarks { Remark }
 import ../wording
 import ./notes_field { NotesField }
 
-// Something long that isn't a schedule could have thousands.
+// Something long that isn't a schedule could have thousands. All are marked in the notes, and the
+// entry card lists every doubt.
 const most_remarks_shown = 12
 
 pub view NotesSheet() {
@@ -35,22 +36,22 @@ pub view NotesSheet() {
       </div>
     </header>
     <NotesField/>
-    <Remarks remarks={bench.reading.remarks}/>
+    <Remarks remarks={bench.reading.remarks} most_shown={most_remarks_shown}/>
     <Holds/>
   </section>
 }
 
-pub view Remarks(remarks: [Remark]) {
+pub view Remarks(remarks: [Remark], most_shown: Int) {
   if remarks.is_empty() { return }
   <ul class="remarks">
-    for i, remark in remarks[..min(remarks.size, most_remarks_shown)] key i {
+    for i, remark in remarks[..min(remarks.size, most_shown)] key i {
       <li data-severity={remark.reason.severity}>
         <b>"“{bench.notes[remark.span.start..remark.span.end]}”"</b>
         " {remark.reason.message}"
       </li>
     }
-    if remarks.size > most_remarks_shown {
-      <li>"And {remarks.size - most_remarks_shown} more."</li>
+    if remarks.size > most_shown {
+      <li>"And {remarks.size - most_shown} more."</li>
     }
   </ul>
 }
