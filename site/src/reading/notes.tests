@@ -197,8 +197,9 @@ test "notes that name both scales say which they mean, or are doubted" {
 
 expect remarked("Glaze F (c) Jo. 300/h to 1000") == [(:guessed_scale, "300/h")]
 
-const loose_words = "to at for , . \n | then and if never ( cone hold wait off open vents cool lower it "
-  + "room temp rate hours °F 20 50 300 1100 1100C 0:30 2h 90/h"
+const loose_words =
+  "to at for , . \n | then and if never ( cone hold wait off open vents cool lower it "
+    + "room temp rate hours °F 20 50 300 1100 1100C 0:30 2h 90/h"
 
 test "in any jumble, each temperature and hold is in a step, or is pointed to" (picks: List<u8>) {
   words = loose_words.split(' ').list()
@@ -220,4 +221,9 @@ test "in any jumble, each temperature and hold is in a step, or is pointed to" (
 
     expect (notes, is_used or is_pointed_to) == (notes, true)
   }
+}
+
+test "a tag doesn't turn an abbreviation's dot into a full stop" {
+  expect outline("to 1200C, hold 5 hrs [flexible]. 1:30")
+    == ["full to 1200°C hold 300", "full to 1200°C hold 90!"]
 }
