@@ -107,7 +107,9 @@ fn number_end(notes: Str, start: Int) -> Int {
 fn with_sentences_marked(tokens: [Token], notes: Str) -> List<Token> {
   var marked = List<Token>()
   for index, token in tokens {
-    (before, after) = (text_at(tokens, index - 1), text_at(tokens, index + 1))
+    is_tagged = [protected_tag, flexible_tag].has(text_at(tokens, index - 1))
+    before = text_at(tokens, if is_tagged { index - 2 } else { index - 1 })
+    after = text_at(tokens, index + 1)
     if token.text == "\n" {
       is_in_table = tokens[index..].first_items(2).any(it => it.place.is_ruled())
       if is_in_table or not is_wrapped(before, after) {
