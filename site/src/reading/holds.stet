@@ -1,6 +1,7 @@
 // Finds the times that read as holds but mustn't be run: one whose temperature was left out, and a
 // wait for the kiln to cool.
 import ../rules/scales { Scale }
+import ./handling { opens_kiln_after, switches_off, switches_off_at }
 import ./phrases { Goal, Phrase, Verdict }
 import ./quantities { Quantity }
 import ./remarks { Reason }
@@ -23,12 +24,12 @@ pub fn Course.follow(edit self, passage: Passage, at: Int) -> Verdict? {
   match passage.phrases[at].meaning {
     :goal(_) => self = Course {
       target: sentence.terms[at].quantity,
-      is_off: sentence.switches_off_at(at),
+      is_off: switches_off_at(sentence, at),
     }
     :hold(_) if @has_lost_temperature(passage, at) => return (:lost_hold, :lost_temperature)
-    :hold(_) if @is_off or sentence.opens_kiln_after(at) => return @judge_wait(passage, at)
+    :hold(_) if @is_off or opens_kiln_after(sentence, at) => return @judge_wait(passage, at)
     _ if passage.is_stray(at) => @has_stray = true
-    else => if sentence.switches_off(at) { @is_off = true }
+    else => if switches_off(sentence, at) { @is_off = true }
   }
 
   none
@@ -53,10 +54,9 @@ fn Course.judge_wait(self, passage: Passage, at: Int) -> Verdict? {
 fn Course.has_lost_temperature(self, passage: Passage, at: Int) -> Bool {
   if passage.is_placed(at) { return false }
   goal = passage.goal_before(at) else return @has_stray or passage.has_rival_after(at)
-  is_placed_astray = passage.sentence.word(at + 1) is "at" | "near" | "about" | "between" | "above"
-      | "below"
-    and passage.is_rival(at + 2)
-  is_placed_astray or any between in goal..at { passage.is_rival(between) }
+  next = passage.sentence.word(at + 1)
+  says_where = next is "at" | "near" | "about" | "between" | "above" | "below"
+  (says_where and passage.is_rival(at + 2)) or any between in goal..at { passage.is_rival(between) }
 }
 
 fn Passage.goal_before(self, at: Int) -> Int? {
@@ -101,13 +101,9 @@ fn Passage.is_rival(self, at: Int) -> Bool {
 // As in "hold 3 hours, ideally near 1050", but not "hold 10 minutes, or 20".
 fn Passage.has_rival_after(self, at: Int) -> Bool {
   for later in at + 1..@phrases.size {
-    is_onward = @sentence.word(later) is "then" | "and" | "open" | "unload" | "because"
-    if is_onward
-        or @phrases[later].meaning is :goal(_)
-        or direction_of(@sentence.word(later)) is not none {
-      return false
-    }
-
+    word = @sentence.word(later)
+    is_move = @phrases[later].meaning is :goal(_) or direction_of(word) is not none
+    if is_move or word is "then" | "and" | "open" | "unload" | "because" { break }
     if @is_rival(later) and not @sentence.is_small_number(later) { return true }
   }
 

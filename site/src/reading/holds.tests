@@ -189,6 +189,7 @@ test "a wait has other wordings, and doesn't take a temperature that a hold has 
     "Cool fast to 1100 and hold 3 hours, then switch off and leave it 24 hours.",
     "Cool fast to 1100, hold 3 hours and wait 24 hours before opening.",
     "Cool fast to 1100, then hold 3 hours. Before opening the kiln, wait 24 hours.",
+    "Hold 3 hours at 1100. After the soak, switch off and leave it 24 hours.",
     "Hold 3 hours at 1100. Shut the kiln down and rest 24 hours.",
     "Hold 3 hours at 1100. Switch off, and keep the lid closed for 24 hours.",
     "Rate | Temp | Hold | Notes\nFULL | 1100 | 3:00 | Then off\nWait 24 hours",

@@ -201,7 +201,9 @@ const loose_words =
   "to at for , . \n | then and if never ( cone hold wait off open vents cool lower it "
     + "room temp rate hours °F 20 50 300 1100 1100C 0:30 2h 90/h"
 
-test "in any jumble, each temperature and hold is in a step, or is pointed to" (picks: List<u8>) {
+type Picks = List<u8> where it.size <= 200
+
+test "in any jumble, each temperature and hold is in a step, or is pointed to" (picks: Picks) {
   words = loose_words.split(' ').list()
   notes = "to 1200C. " + picks.map(pick => words[Int(pick) % words.size]).join(" ")
   reading = read_notes(notes)

@@ -1,10 +1,12 @@
 // Decides what each quantity is for, from the words around it in its sentence.
 import ../rules/scales { Scale }
+import ./handling { cools_to_target, opens_vents }
 import ./headings { Column, Heading, TimeUnit, has_number, heading_in, no_heading }
 import ./holds { Course, Passage }
 import ./quantities { Quantity, Tag, Term, clock_minutes, scale_named }
 import ./remarks { Reason }
 import ./sentence { Sentence }
+import ./statements { hold_unit_stated, mentions_both_scales, own_scale, scale_stated }
 import ./tables { columns_by_cell, columns_by_order }
 import ./tokens { Span, flexible_tag, full_stop, protected_tag }
 import ./vocabulary {
@@ -98,17 +100,17 @@ fn Legend.read_prose(edit self, terms: [Term]) -> List<Phrase> {
 }
 
 fn Legend.read_sentence(edit self, sentence: Sentence) -> List<Phrase> {
-  if sentence.hold_unit_stated() is some(unit) { @hold_unit = unit }
+  if hold_unit_stated(sentence) is some(unit) { @hold_unit = unit }
   var phrases = List<Phrase>(), is_instruction = sentence.is_instruction()
   var is_advice = false, is_venting = false
   for at, term in sentence.terms {
     if begins_advice(term.text) {
-      is_venting = not is_advice and sentence.opens_vents(at)
+      is_venting = not is_advice and opens_vents(sentence, at)
       is_advice = true
     }
 
     // "Open the vents" is advice until it goes on "to cool to 1100".
-    if is_venting and sentence.cools_to_target(at) {
+    if is_venting and cools_to_target(sentence, at) {
       is_advice = false
       is_instruction = true
     }
@@ -117,18 +119,18 @@ fn Legend.read_sentence(edit self, sentence: Sentence) -> List<Phrase> {
       is_advice = false
     }
 
-    stated = sentence.scale_stated(at)
+    stated = scale_stated(sentence, at)
     if stated is not none { @scale = stated }
     verdict: Verdict = match term.quantity {
       none if stated is not none =>
-        (:scale, if sentence.mentions_both_scales() { :both_scales } else { none })
+        (:scale, if mentions_both_scales(sentence) { :both_scales } else { none })
       none => if is_advice { (:pause, none) } else { read_word(sentence, at) }
       some(_) if is_advice => (:nothing, :unread)
       some(quantity) => @read_quantity(sentence, at, quantity, is_instruction)
     }
 
     phrases.push(
-      phrase_of(term, verdict, if stated is none { sentence.own_scale(at) } else { stated })
+      phrase_of(term, verdict, if stated is none { own_scale(sentence, at) } else { stated })
     )
   }
 
@@ -239,7 +241,9 @@ fn read_word(sentence: Sentence, at: Int) -> Verdict {
   if direction_of(word) is not none { return (:move, none) }
 
   wants_hold = word is "hold" | "soak" and sentence.cue(at) is not "no" | "without"
-  (:nothing, if wants_hold and not sentence.gives_hold_time(at) { :no_hold_time } else { none })
+  lacks_time =
+    wants_hold and not sentence.gives_hold_time(at) and hold_unit_stated(sentence) is none
+  (:nothing, if lacks_time { :no_hold_time } else { none })
 }
 
 fn Legend.read_quantity(

@@ -1,10 +1,8 @@
 // Questions about the shape of one sentence. `at` is always the position of one of its terms.
-import ../rules/scales { Scale }
-import ./headings { TimeUnit, time_unit_in }
-import ./quantities { Quantity, Term, Unit, scale_named }
+import ./quantities { Quantity, Term, Unit }
 import ./vocabulary {
-  direction_of, is_command, is_filler, is_negation, means_cooling, means_switch, means_vent,
-  means_change, means_full_speed, means_hold, means_kiln, means_slowly,
+  direction_of, is_command, is_filler, is_negation, means_change, means_full_speed, means_hold,
+  means_kiln, means_slowly,
 }
 
 const largest_list_number = 60.0
@@ -28,7 +26,7 @@ pub fn Sentence.cue(self, at: Int) -> Str {
 }
 
 // Gives the position of the last term before `at` that isn't a word to skip, or else -1.
-fn Sentence.look_back(self, at: Int, skips: fn(Str) -> Bool) -> Int {
+pub fn Sentence.look_back(self, at: Int, skips: fn(Str) -> Bool) -> Int {
   @terms[..at].find_last_where(it => it.quantity is not none or not skips(it.text)) else -1
 }
 
@@ -66,88 +64,30 @@ pub fn Sentence.is_instruction(self) -> Bool {
 }
 
 pub fn Sentence.is_negated(self, at: Int) -> Bool {
-  is_negation(
-    @word(
-      @terms[..at].find_last_where(it => is_negation(it.text) or it.text is "," | ")" | "then")
-        else -1
-    )
-  )
-}
-
-// Says whether the "open" at `at` is of the vents or the peepholes.
-pub fn Sentence.opens_vents(self, at: Int) -> Bool {
-  object = @terms[at + 1..].first_where(
-    it => means_vent(it.text) or it.text is "to" | "and" | "or" | "," | "then" | "with"
-  )
-  @word(at) is "open" | "opening" and means_vent(object?.text else "")
-}
-
-// Says whether the kiln is opened or unloaded after `at`, though not "with the lid open".
-pub fn Sentence.opens_kiln_after(self, at: Int) -> Bool {
-  any other in 0..@terms.size {
-    (other > at or @word(other - 1) == "before")
-      and @word(other) is "open" | "opening" | "opened" | "unload" | "unloading" | "unloaded"
-      and not @opens_vents(other)
-      and not means_vent(@word(other - 1))
-      and @word(
-        @look_back(other, word => word is "the" | "lid" | "door" | "kiln" | "it" | "propped")
-      ) is not "with" | "without" | "keep" | "leave"
-  }
-}
-
-// This finds the end of "turn the kiln off", "kiln off" or "shut down", but not of "turn the fan
-// off".
-pub fn Sentence.switches_off(self, at: Int) -> Bool {
-  if @word(at) is not "off" | "down" | "shutdown" | "unplug" or @is_negated(at) { return false }
-  object = if @word(at + 1) == "the" { at + 2 } else { at + 1 }
-  if [at - 1, object].any(it => means_vent(@word(it)) or @word(it) == "fan") { return false }
-  match @word(at) {
-    "off" => @clause_has(at, means_switch)
-      or @word(at - 1) is "" | "," | "and" | "then" | "kiln" | "elements" | "is"
-    "down" => @word(@look_back(at, word => is_filler(word) or means_kiln(word))) is "shut" | "shuts"
-      | "power"
-    else => true
-  }
-}
-
-// This finds the 800 of "switch off at 800", which is reached before the kiln is off.
-pub fn Sentence.switches_off_at(self, at: Int) -> Bool {
-  @switches_off(
-    @look_back(
-      at,
-      word => is_filler(word)
-        or means_kiln(word)
-        or word is "at" | "when" | "once" | "reaches" | "hits",
-    )
-  )
+  start = @terms[..at].find_last_where(it => is_negation(it.text) or it.text is "," | ")" | "then")
+  is_negation(@word(start else -1))
 }
 
 // Gives the positions around `at`, as far as a comma, "and" or "then" on each side.
 fn Sentence.clause(self, at: Int) -> List<Int> {
-  start = (@terms[..at].find_last_where(ends_clause) else -1) + 1
-  end = at + (@terms[at..].find_where(ends_clause) else (@terms.size - at))
+  var start = at, end = at
+  while start > 0 and not @ends_clause(start - 1) { start -= 1 }
+  while end < @terms.size and not @ends_clause(end) { end += 1 }
   List.filled_by(end - start, offset => start + offset)
 }
 
-fn ends_clause(term: Term) -> Bool { term.text is "," | "and" | "then" }
+// "Hold there, for 3 hours" is one clause.
+fn Sentence.ends_clause(self, at: Int) -> Bool {
+  @word(at) is "and" | "then" or (@word(at) == "," and @word(at + 1) is not "for" | "about")
+}
 
 pub fn Sentence.clause_has(self, at: Int, is_wanted: fn(Str) -> Bool) -> Bool {
   @clause(at).any(it => is_wanted(@word(it)))
 }
 
-// Gives the word for a hold that's nearest to a time in its clause. A sentence's only time can
-// have one from any clause. With none, this gives "".
+// Gives the word for a hold that's nearest to a time in its clause, or else "".
 pub fn Sentence.hold_verb(self, at: Int) -> Str {
-  is_only_time = @terms.count(it => it.quantity?.unit == Unit.minutes) == 1
-  reach = if is_only_time { List.filled_by(@terms.size, it => it) } else { @clause(at) }
-  @word(reach.filter(it => means_hold(@word(it))).min_by(it => (it - at).abs()) else -1)
-}
-
-// This finds where "slowly cool it to 1100" starts.
-pub fn Sentence.cools_to_target(self, at: Int) -> Bool {
-  verb = if means_slowly(@word(at)) or means_full_speed(@word(at)) { at + 1 } else { at }
-  means_cooling(@word(verb))
-    and any later in verb..@terms.size { @is_temperature(later) and @cue(later) == "to" }
+  @word(@clause(at).filter(it => means_hold(@word(it))).min_by(it => (it - at).abs()) else -1)
 }
 
 pub fn Sentence.is_small_number(self, at: Int) -> Bool {
@@ -189,43 +129,9 @@ pub fn Sentence.restates_as_cone(self, at: Int, cone: Quantity) -> Bool {
     )
 }
 
-fn Sentence.converts(self, at: Int, other_at: Int) -> Bool {
+pub fn Sentence.converts(self, at: Int, other_at: Int) -> Bool {
   (some(one), some(other)) = (@terms[at].quantity, @terms[other_at].quantity) else return false
   one.converts_to(other)
-}
-
-// Gives a number's own scale, which for "1112F", "1112 in °F" and "1112 (600C)" is Fahrenheit.
-pub fn Sentence.own_scale(self, at: Int) -> Scale? {
-  quantity = try @terms[at].quantity
-  if quantity.scale is not none { return quantity.scale }
-  if @word(at + 1) is "in" | "(" {
-    name_at = if @word(at + 2) == "deg" { at + 3 } else { at + 2 }
-    if @scale_mentioned(name_at) is some(named) { return named }
-  }
-
-  if not (@is_temperature(at) and @is_restatement(at + 2) and @converts(at, at + 2)) { return none }
-  restated = try @terms[at + 2].quantity?.scale
-  if restated == :celsius { :fahrenheit } else { :celsius }
-}
-
-// Finds "°F" or "Fahrenheit" standing by itself, though not a lone F, nor "not in °F".
-fn Sentence.scale_mentioned(self, at: Int) -> Scale? {
-  named = try scale_named(@word(at))
-  is_letter = @word(at).size == 1 and @word(at - 1) != "deg"
-  if is_letter or @scale_cue(at) == "not" { none } else { named }
-}
-
-fn Sentence.scale_cue(self, at: Int) -> Str { @word(@look_back(at, word => word is "deg" | "in")) }
-
-pub fn Sentence.mentions_both_scales(self) -> Bool {
-  Scale.all.all(scale => any at in 0..@terms.size { @scale_mentioned(at) == scale })
-}
-
-// Of two scales, the one in "from °C", "(°C)" or "°C/hr" isn't that of the temperatures.
-pub fn Sentence.scale_stated(self, at: Int) -> Scale? {
-  named = try @scale_mentioned(at)
-  is_aside = @scale_cue(at) is "from" | "than" | "of" | "(" or @word(at + 1) == "per"
-  if is_aside and @mentions_both_scales() { none } else { named }
 }
 
 // This finds the 1100 of "1100 to 1000 over 4 hours".
@@ -253,18 +159,9 @@ pub fn Sentence.is_bare_hold(self, at: Int) -> Bool {
   @unit(at) == :bare and is_cued and @word(at + 1) != "for" and @unit(at + 1) != :minutes
 }
 
-// As in "holds are in hours".
-pub fn Sentence.hold_unit_stated(self) -> TimeUnit? {
-  is_of_holds = @terms.any(it => it.text is "hold" | "holds" | "soak" | "soaks" | "times")
-  if not is_of_holds or @terms.any(it => it.quantity is not none) { return none }
-  time_unit_in(@terms[try @terms.find_where(it => it.text == "in")..].first_items(4))
-}
-
 // A table's heading, which has the word "rate" or "ramp" and no numbers, needs no time.
 pub fn Sentence.gives_hold_time(self, at: Int) -> Bool {
   is_heading =
     @terms.any(it => it.text is "rate" | "ramp") and @terms.all(it => it.quantity is none)
-  is_heading
-    or @hold_unit_stated() is not none
-    or any i in 0..@terms.size { @unit(i) == :minutes or (i > at and @is_bare_hold(i)) }
+  is_heading or any i in 0..@terms.size { @unit(i) == :minutes or (i > at and @is_bare_hold(i)) }
 }

@@ -180,3 +180,10 @@ test "a heading lasts until the next one, and a sentence isn't one" {
     == ["150°C/h to 1280°C", "300°C/h to 1100°C hold 120!", "90°C/h to 900°C hold 5!"]
   expect outline("{between}\n150 1280 5") == ["150°C/h to 1280°C hold 5!"]
 }
+
+test "only a sentence about the holds' unit gives it" {
+  expect outline("Temps in °C, holds in hours. 150/h to 1280, hold 2")
+    == ["150°C/h to 1280°C hold 120!"]
+  aside = each("Ramp times are in hours", "Soak in there for hours")
+  expect outline("{aside}.\n150C/h to 1280, hold 2") == ["150°C/h to 1280°C hold 2!"]
+}
