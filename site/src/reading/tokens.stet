@@ -1,5 +1,6 @@
 // Splits notes into numbers and lowercase words. A symbol is respelled as the word that it stands
 // for, so "150°/h → 600" and "150 deg per h to 600" look the same to everything after this.
+import ./vocabulary { direction_of }
 
 // Offsets in the notes' bytes.
 pub data Span { start: Int, end: Int }
@@ -115,7 +116,8 @@ fn with_sentences_marked(tokens: [Token], notes: Str) -> List<Token> {
       if is_in_table or not is_wrapped(before, after) {
         marked.push(Token { ..token, text: full_stop })
       }
-    } else if not is_abbreviation(before, notes[token.span.start..]) {
+    } else if not is_abbreviation(before, notes[token.span.start..])
+        and not is_inside_change(tokens, index) {
       marked.push(token)
     }
   }
@@ -131,8 +133,16 @@ fn is_wrapped(before: Str, after: Str) -> Bool {
 fn is_abbreviation(word: Str, rest: Str) -> Bool {
   after = rest.strip_prefix(". ") else return false
   word is "deg" | "about"
-    or (word == "temp" and after.trim().get(0) is some('a'..='z' | '0'..='9'))
     or (word is "hour" | "minute" and after.get(0) is some('a'..='z' | '0'..='9'))
+}
+
+// This finds the dot of "lower the temp. 50 degrees".
+fn is_inside_change(tokens: [Token], at: Int) -> Bool {
+  if tokens[at].text != "." or text_at(tokens, at - 1) != "temp" { return false }
+  verb = text_at(tokens, if text_at(tokens, at - 2) == "the" { at - 3 } else { at - 2 })
+  next = text_at(tokens, at + 1)
+  direction_of(verb) is not none
+    and (next is "by" | "to" | "about" | "another" or next.bytes.any(it => it.is_digit()))
 }
 
 // Gives "" beyond either end.
