@@ -73,10 +73,15 @@ fn Passage.own_goal(self, at: Int) -> Goal? {
   if not is_parted and @phrases[start].meaning is :goal(goal) { goal } else { none }
 }
 
-// As in "hold 3 hours at 1100".
+// As in "hold 3 hours at 1100", but not "wait 24 hours before opening at 100".
 fn Passage.is_placed(self, at: Int) -> Bool {
-  next = @phrases[at + 1..].first_where(it => it.meaning is not :nothing | :scale)
-  next?.meaning is some(:goal(:at(_)))
+  for later in at + 1..@phrases.size {
+    if @sentence.word(later) == "before" { break }
+    meaning = @phrases[later].meaning
+    if meaning is not :nothing | :scale { return meaning is :goal(:at(_)) }
+  }
+
+  false
 }
 
 // A stray is a temperature that's left out. A bare number counts if a kiln could be set to it.
@@ -102,8 +107,8 @@ fn Passage.is_rival(self, at: Int) -> Bool {
 fn Passage.has_rival_after(self, at: Int) -> Bool {
   for later in at + 1..@phrases.size {
     word = @sentence.word(later)
-    is_move = @phrases[later].meaning is :goal(_) or direction_of(word) is not none
-    if is_move or word is "then" | "and" | "open" | "unload" | "because" { break }
+    is_next_step = @phrases[later].meaning is :goal(_) | :hold(_) or direction_of(word) is not none
+    if is_next_step or word is "then" | "and" | "open" | "unload" | "because" { break }
     if @is_rival(later) and not @sentence.is_small_number(later) { return true }
   }
 

@@ -204,3 +204,5 @@ test "a hold that may be a wait is kept, and doubted" {
 }
 
 expect program_for(to_peak + "Cool to 1100. Off. Hold there, for 3 hours.") == growth
+
+expect doubted(to_growth + "Wait 24 hours before opening at 100C.") == ["24 hours"]
