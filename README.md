@@ -15,14 +15,12 @@ With Node 22.15 or later:
     stet prove          # proves the claims
     stet release        # writes the site to site/dist
 
-## Open questions
+## How the program is made
 
-The brief leaves these open, and this is what the page does today.
-
-- **What if a protected temperature isn't a whole degree in the controller's scale?** It gets the nearest degree, unless that's above the peak. So a peak of 2350°F, which is 1287.8°C, becomes 1287°C.
-- **What if the protected holds can't all fit?** There's no program, and the page says how many segments they need. Each protected hold takes one, and so does each other visit to the peak.
-- **Which holds are protected?** Those from the peak onward, until the potter says otherwise.
-- **Should a rate be slowed to the kiln's?** It's left as written, and the lag is shown. The kiln's rates do decide which compromises are made.
+- **A protected temperature gets the nearest whole degree** in the controller's scale, unless that's above the peak. So a peak of 2350°F, which is 1287.8°C, becomes 1287°C.
+- **If the protected holds can't all fit, there's no program,** and the page says how many segments they need. Each protected hold takes one, and so does each other visit to the peak.
+- **Holds from the peak onward are protected,** until the potter says otherwise.
+- **A rate that the kiln can't manage is left as written,** and the lag is shown. The kiln's rates do decide which compromises are made.
 
 ## The rules, which are proved
 
@@ -41,7 +39,7 @@ These hold for any steps, kiln and controller, whenever the conversion returns. 
 
 ## What's only tested
 
-- Reading the notes, including which holds are protected.
+- Reading the notes, including which holds are protected, and all of "How the notes are read" below. Generated notes check that a table reads back as the steps it was written from, that a hold stays with its own temperature, and that what's left out is pointed to.
 - The rate that a timed ramp, a merged segment or a fitted one ends up with. Generated schedules check that merging leaves the curve's length and area alone.
 - The predicted curve and its lags. Its length is compared with a model that goes a degree at a time.
 - Which compromises are chosen, and how they're reported. They're picked one at a time by rules of thumb, and may not be the best set.
@@ -58,12 +56,12 @@ None of it has been tried on a real kiln. The sample kilns and schedules are mad
 
 ## How the notes are read
 
-Any temperature or time that's left out is marked in the notes and listed on the entry card. The list under the notes stops at 12 remarks.
+Any temperature or time that's left out is marked in the notes and listed on the entry card. The list under the notes stops at 12 remarks. The reader goes by lists of words, so a wording that isn't given here may be missed.
 
 ### Scales
 
 - A number's own scale wins. One with no scale has the one that was named last, or else the first that's named. If there's none, the notes are Fahrenheit if they go above 1400, and otherwise Celsius, with a warning.
-- °F, °C, Fahrenheit and Celsius name a scale wherever they stand, except after "not". A lone F or C names one only after a number.
+- °F, °C, Fahrenheit and Celsius name a scale wherever they stand, except after "not". A lone F or C names one only after a number or in a heading. The scale of a number that's left out counts only if it's the first that's named.
 - A restatement, as in "1100C (2012F)" or "1100 (2012F)", doesn't change the scale.
 - There's a warning if one sentence names both scales away from a number. There's also one if the notes state a scale, a number then has the other, and a later temperature has none.
 
@@ -81,7 +79,7 @@ Any temperature or time that's left out is marked in the notes and listed on the
 - A hold with no temperature is at the last step's. But if a temperature has been left out since that step, the hold is left out too, and marked as needing a look. So it is if its own temperature is left out later in the sentence, as in "hold 3 hours, ideally near 1050".
 - A restatement doesn't count as left out. A bare number does if a kiln could be set to it, so "load 24 pots" can cost the next hold. Within a step's own sentence, "never above 1300" and "or 1050C" don't cost its hold.
 - A cone that isn't a target is left out, unless it's within 50°F of a temperature in its sentence or of the last step, or it's a title's and the peak is that close.
-- Opening the vents or peepholes to cool or drop to a temperature is a step. Opening anything else, or opening them to drop by an amount, is advice.
+- Opening the vents or peepholes to cool or drop to a temperature is a step. "Open the lid to cool to 1100" and "open the vents to drop 50 degrees" are advice.
 - A time to wait, sit or rest that has no temperature of its own is no hold if it follows switching off, with no move to a temperature between, or if its sentence goes on to open or unload the kiln. It's left out and pointed to. "Hold" and "soak" still mean a hold.
 - In "cool to 1100 and rest 3 hours before opening", the rest has its own temperature, so it's a hold, with a warning. So is a time to stay or keep, unless it's to keep the kiln closed. "Wait 24 hours. Open the kiln." is a hold with no warning, since those are two sentences.
 
