@@ -34,7 +34,7 @@ pub fn heading_in(line: [Term], above: Heading) -> Heading? {
   is_ruled = line[0].place.is_ruled()
   if not is_ruled and (has_number(line) or reads_as_sentence(line)) { return none }
   labels = if is_ruled { line.chunks_by(it => it.place.cell) } else { labels_in(line) }
-  if labels.any(label => has_number(label) and part_of(label) == :temperature) { return none }
+  if labels.any(is_data) { return none }
 
   columns = columns_for(labels)
   named = step_parts.count(part => columns.any(it => it.part == part))
@@ -48,6 +48,12 @@ pub fn heading_in(line: [Term], above: Heading) -> Heading? {
   is_labels = named > 1 or (is_ruled and is_vouched_for)
   if not gives_unit or not is_labels or has_number(line) or reads_as_sentence(line) { return none }
   Heading { ..above, columns: above.columns.map(it => it.with_units_from(columns)) }
+}
+
+// A label may explain itself, as "Rate (9999 = full)" does, but "600" and "Temp: 600" are a step's.
+fn is_data(label: [Term]) -> Bool {
+  is_number_alone = label[0].quantity is some(it) and it.unit != :cone
+  is_number_alone or (has_number(label) and part_of(label) == :temperature)
 }
 
 // The "an hour" of "degrees an hour" is a quantity too.
@@ -105,7 +111,7 @@ fn columns_for(labels: [[Term]]) -> List<Column> {
 
     match columns.first_where(it => it.part == column.part) {
       none => columns.push(column)
-      some(first) if first.scale != column.scale =>
+      some(first) if (first.scale, column.scale) is (some(one), some(other)) and one != other =>
         columns.push(Column { ..column, part: :restatement })
       some(_) => continue
     }

@@ -187,3 +187,10 @@ test "only a sentence about the holds' unit gives it" {
   aside = each("Ramp times are in hours", "Soak in there for hours")
   expect outline("{aside}.\n150C/h to 1280, hold 2") == ["150°C/h to 1280°C hold 2!"]
 }
+
+test "a line of labels and their numbers is a step, and not a heading" {
+  notes = each("Rate\t150\tTemp\t600\tHold\t10", "Rate: 150 | Temp: 600 | Hold: 10")
+  expect outline(notes) == ["150°C/h to 600°C hold 10!"]
+}
+
+expect doubted("Rate | Temp (C) | Hold | Actual temp\n150 | 600 | 0 | 590") == ["590"]

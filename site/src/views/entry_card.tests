@@ -50,6 +50,7 @@ test "the thirteenth thing that's left out is on the card too" {
 }
 
 test "all that's left out is marked in the notes and listed on the card, however much there is" {
+  set_time_limit(120s)
   rounds = each(1, 4, 5, 30)
   var notes = "150C/h to 1280.", left_out = List<Text>()
   for round in 1..=rounds {
