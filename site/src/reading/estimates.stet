@@ -1,0 +1,1 @@
+// Finds the times that only say how long something lasts.
