@@ -1,1 +1,179 @@
-// Finds the times that only say how long something lasts.
+// Finds the times that only say how long something lasts, and the step that each one is about.
+import ./asides { Aside }
+import ./holds { Passage }
+import ./remarks { Reason }
+import ./sentence { Sentence }
+import ./times { is_held, is_ramp_time }
+import ./tokens { Span }
+import ./vocabulary {
+  Direction, begins_advice, direction_of, is_filler, means_cooling, means_hold, means_taking,
+}
+
+// A loose one is just "about 3 hours", which a table's heading can still make a hold. `direction`
+// is that of "the climb takes" or "to cool".
+pub data Estimate {
+  minutes: F64,
+  span: Span,
+  is_total: Bool,
+  is_loose: Bool,
+  direction: Direction?,
+}
+
+pub fn is_total(word: Str) -> Bool { word is "total" | "totals" | "totaling" | "totalling" }
+
+// What "the whole firing takes" is a total too.
+pub fn is_whole(word: Str) -> Bool {
+  word is "whole" | "entire" | "all" | "altogether" | "overall"
+}
+
+// Gives the position of the word that makes a time an estimate: "total", "takes" or "about".
+pub fn marker_of(notes: Sentence, at: Int) -> Int? {
+  if notes.unit(at) != :minutes { return none }
+  if total_before(notes, at) is some(total) { return total }
+  if total_after(notes, at) is some(total) { return total }
+  if takes_before(notes, at) is some(takes) { return takes }
+  about = try about_beside(notes, at)
+  is_placed = notes.word(at + 1) == "at" and notes.is_temperature(at + 2)
+  if is_placed or is_ramp_time(notes, at) or is_held(notes, at) { none } else { about }
+}
+
+// As in "total time to 1280: 9 hours", but not "9 hours total hold 10 min".
+fn total_before(notes: Sentence, at: Int) -> Int? {
+  start = notes.stretch(at).0
+  total = start + try notes.terms[start..at].find_last_where(it => is_total(it.text))
+  between = notes.terms[total + 1..at]
+  has_amount = between.any(it => it.quantity is not none)
+  says_hold = notes.cue(at) == "for" or between.any(it => means_hold(it.text))
+  follows_time = notes.unit(notes.look_back(total, word => word == "in")) == :minutes
+  is_anothers = if follows_time { has_amount or says_hold } else { has_amount and says_hold }
+  if is_anothers { none } else { total }
+}
+
+// As in "14 hours in total" and "14 hours (total)", but not "hold 3 hours, total 14 hours".
+fn total_after(notes: Sentence, at: Int) -> Int? {
+  total = if is_total(notes.word(at + 1)) { at + 1 } else { at + 2 }
+  if not is_total(notes.word(total)) or notes.unit(at + 1) is not none { return none }
+  (start, end) = notes.stretch(total)
+  is_the_nexts = notes.unit(end) == :minutes and total_before(notes, end) == total
+  is_parted = start > at + 1 and (end > total + 1 or notes.word(at + 1) is not "(" | ",")
+  if is_the_nexts or is_parted or notes.terms[at].may_end_sentence { none } else { total }
+}
+
+// As in "it takes me at least 8 hours", but not the order "take 4 hours to 600".
+fn takes_before(notes: Sentence, at: Int) -> Int? {
+  start = notes.stretch(at).0
+  for before in reverse start..at {
+    word = notes.word(before)
+    if notes.unit(before) is not none or word == "for" or means_hold(word) { break }
+    if not means_taking(word) { continue }
+    is_order = word == "take"
+      and (before == start or notes.word(before - 1) is ":" | "-" | "now" | "first" | "next")
+    return if is_order { none } else { before }
+  }
+
+  none
+}
+
+// As in "about 8 hours" and "8 hours, roughly", but not "3 hours around 1100".
+fn about_beside(notes: Sentence, at: Int) -> Int? {
+  before = notes.look_back(at, word => word is "a" | "another" | "further")
+  if notes.word(before) == "about" { return before }
+  after = if notes.word(at + 1) is "," | "(" { at + 2 } else { at + 1 }
+  is_last = notes.word(after + 1) is "" | "." | "," | ")" | "and" | "then"
+  if notes.word(after) == "about" and is_last { after } else { none }
+}
+
+pub fn direction_in(aside: Sentence) -> Direction? {
+  for at, term in aside.terms {
+    if means_cooling(term.text) { return :down }
+    is_limit = term.text == "up" and aside.word(at + 1) == "to"
+    is_rising = direction_of(term.text) == Direction.up or term.text is "climbing" | "heating"
+    if is_rising and not is_limit { return :up }
+  }
+
+  none
+}
+
+// Gives the estimates that could time a ramp, each under the offset of its step's temperature.
+pub fn estimates_by_goal(notes: Passage) -> Map<Int, Estimate> {
+  var estimates = Map<Int, Estimate>()
+  for at, term in notes.sentence.terms {
+    some(:estimate(estimate)) = term.aside else continue
+    if estimate.is_total or notes.phrases[at].reason != Reason.estimate { continue }
+    goal = goal_of(notes, at, estimate) else continue
+    _ = estimates.get_or_insert(notes.phrases[goal].span.start, estimate)
+  }
+
+  estimates
+}
+
+fn goal_of(notes: Passage, at: Int, estimate: Estimate) -> Int? {
+  sentence = notes.sentence
+  before = last_landmark(notes, at)
+  follows_move = before >= 0 and notes.phrases[before].meaning == :move
+  later = goal_after(notes, at, follows_move)
+
+  // "About 4 hours to 600" looks forward, even straight after another step.
+  if later is not none and leads_on(sentence, at) { return later }
+  if is_goal(notes, before) { return before }
+  if later is not none { return later }
+  if sentence.word(before) != "." or not refers_back(sentence, before + 1, estimate) { return none }
+
+  // After a hold, "this takes 14 hours" could be about the hold, or about the whole firing.
+  goal = last_landmark(notes, sentence.look_back(before, word => word == ".") + 1)
+  is_last = is_goal(notes, goal) and every between in goal..before {
+    notes.phrases[between].meaning is not :hold(_) and not means_hold(sentence.word(between))
+  }
+
+  if is_last { goal } else { none }
+}
+
+fn leads_on(notes: Sentence, at: Int) -> Bool {
+  notes.word(at + 1) is "to" | "up" | "down" and notes.terms[at + 1].aside is none
+}
+
+// This finds a sentence that's all about the one before, such as "This takes about 9 hours."
+fn refers_back(notes: Sentence, start: Int, estimate: Estimate) -> Bool {
+  first = notes.word(if notes.word(start) == "(" { start + 1 } else { start })
+  first is "this" | "that" | "it" | "which" | "about" | "should" | "will"
+    or means_taking(first)
+    or estimate.direction is not none
+}
+
+fn is_goal(notes: Passage, at: Int) -> Bool {
+  at >= 0 and notes.phrases[at].meaning is :goal(:to(_) | :at(_) | :change(_))
+}
+
+// A landmark is a step's temperature, or a sign that the notes have gone on to something else.
+fn is_landmark(notes: Passage, at: Int) -> Bool {
+  (term, phrase) = (notes.sentence.terms[at], notes.phrases[at])
+  is_sign = phrase.meaning is :move | :lost_hold | :cone(_)
+    or term.text is "." | "then" | "off"
+    or term.may_end_sentence
+    or begins_advice(term.text)
+  term.aside is none and (is_goal(notes, at) or is_sign or notes.is_stray(at))
+}
+
+// Gives -1 if there's none before `at`.
+fn last_landmark(notes: Passage, at: Int) -> Int {
+  for before in reverse 0..at {
+    if is_landmark(notes, before) { return before }
+  }
+
+  -1
+}
+
+// In "let it cool (about 12 hours), reheat to 800", the 800 is another step's.
+fn goal_after(notes: Passage, at: Int, follows_move: Bool) -> Int? {
+  for later in at + 1..notes.phrases.size {
+    (word, meaning) = (notes.sentence.word(later), notes.phrases[later].meaning)
+    if is_goal(notes, later) { return later }
+    if notes.sentence.terms[later].aside is not none { continue }
+    is_parted = word == "and"
+      or meaning is :tempo(:per_hour(_))
+      or (word == "," and follows_move and not leads_on(notes.sentence, later))
+    if is_parted or (is_landmark(notes, later) and meaning != :move) { break }
+  }
+
+  none
+}

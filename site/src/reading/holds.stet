@@ -85,7 +85,7 @@ fn Passage.is_placed(self, at: Int) -> Bool {
 }
 
 // A stray is a temperature that's left out. A bare number counts if a kiln could be set to it.
-fn Passage.is_stray(self, at: Int) -> Bool {
+pub fn Passage.is_stray(self, at: Int) -> Bool {
   if not @sentence.is_temperature(at) { return false }
   if @phrases[at].meaning is :cone(_) { return true }
   if @phrases[at].reason != Reason.unread or @sentence.word(at + 1) == "%" { return false }

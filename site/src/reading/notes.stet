@@ -91,6 +91,10 @@ fn Reader.add(edit self, draft: Draft) {
     return
   }
 
+  if draft.tempo is none and @estimated_pace(goal, target) is some(estimated) {
+    return @push(Step { target, pace: estimated }, draft.hold, goal)
+  }
+
   lacks_rate = draft.tempo is none or (draft.says_slowly and pace == :full)
   if lacks_rate and target.ticks() != @position().ticks() {
     @remark(if draft.says_slowly or @is_new_high(target) { :vague_speed } else { :no_speed }, goal)
@@ -202,6 +206,18 @@ fn Reader.pace(edit self, phrase: Phrase, scale: Scale) -> Pace {
       :full
     }
   }
+}
+
+// In "fire to 1280 (cooling takes 12 hours)", the estimate isn't of this step.
+fn Reader.estimated_pace(edit self, goal: Phrase, target: Temperature) -> Pace? {
+  estimate = try goal.estimate
+  is_falling = target.ticks() < @position().ticks()
+  if estimate.direction is some(direction) and (direction == :down) != is_falling { return none }
+  for edit remark in @remarks {
+    if remark.span == estimate.span { remark.reason = :timed_by_estimate }
+  }
+
+  :over(@minutes(estimate.minutes, Phrase { ..goal, span: estimate.span }))
 }
 
 fn Reader.minutes(edit self, amount: F64, phrase: Phrase) -> Minutes {

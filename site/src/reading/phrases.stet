@@ -1,5 +1,7 @@
 // Decides what each quantity is for, from the words around it in its sentence.
 import ../rules/scales { Scale }
+import ./asides { Aside, with_asides_found }
+import ./estimates { Estimate, estimates_by_goal }
 import ./handling { cools_to_target, opens_vents }
 import ./headings { Column, Heading, TimeUnit, has_number, heading_in, no_heading }
 import ./holds { Course, Passage }
@@ -8,6 +10,7 @@ import ./remarks { Reason }
 import ./sentence { Sentence }
 import ./statements { hold_unit_stated, mentions_both_scales, own_scale, scale_stated }
 import ./tables { columns_by_cell, columns_by_order }
+import ./times { is_ramp_time }
 import ./tokens { Span, flexible_tag, full_stop, protected_tag }
 import ./vocabulary {
   begins_advice, direction_of, is_filler, means_full_speed, means_hold, means_slowly,
@@ -36,7 +39,8 @@ pub type Meaning =
   | pause
   | nothing
 
-// "Cone 6" and "room temperature" are named, and their scale says nothing about the notes' own.
+// "Cone 6" and "room temperature" are named, and their scale says nothing about the notes' own. A
+// goal may have an `estimate` of the time that it takes to get there.
 pub data Phrase {
   meaning: Meaning,
   scale: Scale?,
@@ -44,6 +48,7 @@ pub data Phrase {
   reason: Reason?,
   span: Span,
   tag: Tag,
+  estimate: Estimate? = none,
 }
 
 // A meaning, and anything that the potter should be told about it.
@@ -58,8 +63,18 @@ type Legend {
   course: Course = Course(),
 }
 
-// The phrases are in the notes' order, except that a row's are in the order of a step.
-pub fn phrases_in(terms: [Term]) -> List<Phrase> {
+// The phrases are in the notes' order, except that a row's are in the order of a step, and an
+// aside's follow their sentence.
+pub fn phrases_in(written: [Term]) -> List<Phrase> {
+  terms = with_asides_found(written)
+  phrases = read_lines(terms)
+  in_order = phrases.sorted_by(it => it.span.start)
+  estimates = estimates_by_goal(Passage { sentence: Sentence { terms }, phrases: in_order })
+  phrases.map(it => Phrase { ..it, estimate: estimates.get(it.span.start) })
+}
+
+// Gives one phrase for each term.
+fn read_lines(terms: [Term]) -> List<Phrase> {
   var phrases = List<Phrase>(), legend = Legend {}, above = no_heading, start = 0, end = 0
   for line in terms.chunks_by(it => it.place.line) {
     heading = heading_in(line, above)
@@ -86,22 +101,38 @@ pub fn phrases_in(terms: [Term]) -> List<Phrase> {
 fn Legend.read_prose(edit self, terms: [Term]) -> List<Phrase> {
   var phrases = List<Phrase>(), start = 0
   for end in 1..=terms.size {
-    if end < terms.size and terms[end - 1].text != full_stop { continue }
+    if end < terms.size and not starts_sentence(Sentence { terms }, end) { continue }
     sentence = Sentence { terms: terms[start..end] }
     start = end
     if columns_by_order(sentence, @heading) is some(columns) {
       phrases.append(@read_row(sentence, columns))
     } else {
-      phrases.append(@read_sentence(sentence))
+      rest = sentence.terms.filter(it => it.aside is none)
+      asides = sentence.terms.filter(it => it.aside is not none)
+      phrases.append(@read_sentence(Sentence { terms: rest }, has_aside: not asides.is_empty()))
+      phrases.append(asides.map(it => phrase_of(it, read_aside(it), it.quantity?.scale)))
     }
   }
 
   phrases
 }
 
-fn Legend.read_sentence(edit self, sentence: Sentence) -> List<Phrase> {
+// The rate in "to 600 about 4 hours 150/h to 1280" mustn't close up with the step before.
+fn starts_sentence(prose: Sentence, at: Int) -> Bool {
+  follows_aside = prose.terms[at - 1].aside is not none and prose.terms[at].aside is none
+  is_rate = prose.unit(at) == :per_hour or (prose.unit(at) == :bare and prose.leads_to_target(at))
+  prose.word(at - 1) == full_stop or (follows_aside and is_rate)
+}
+
+fn read_aside(term: Term) -> Verdict {
+  if term.aside is some(:estimate(_)) { return (:pause, :estimate) }
+  (:pause, if term.quantity is none { none } else { :aside })
+}
+
+// An aside's time makes an instruction of "1100C (about 3 hours)", as any other time would.
+fn Legend.read_sentence(edit self, sentence: Sentence, has_aside: Bool = false) -> List<Phrase> {
   if hold_unit_stated(sentence) is some(unit) { @hold_unit = unit }
-  var phrases = List<Phrase>(), is_instruction = sentence.is_instruction()
+  var phrases = List<Phrase>(), is_instruction = has_aside or sentence.is_instruction()
   var is_advice = false, is_venting = false
   for at, term in sentence.terms {
     if begins_advice(term.text) {
@@ -181,6 +212,7 @@ fn Legend.read_row(edit self, row: Sentence, columns: [Column]) -> List<Phrase> 
 
 fn Legend.read_cell(edit self, row: Sentence, at: Int, column: Column) -> Verdict {
   term = row.terms[at]
+  if term.aside is not none and column.part == :other { return read_aside(term) }
   quantity = term.quantity else {
     if column.part == :rate { return (:tempo(:full), none) }
     return (:pause, if term.text is "repeat" | "twice" { :repeat } else { none })
@@ -281,7 +313,7 @@ fn read_time(sentence: Sentence, at: Int, minutes: F64) -> Verdict {
   has_temperature = any i in 0..sentence.terms.size { sentence.is_temperature(i) }
   says_hold = sentence.terms.any(it => means_hold(it.text))
   if not has_temperature and not says_hold { return (:nothing, :unread) }
-  is_ramp = sentence.cue(at) is "over" | "in" | "within" | "take" | "takes" | "taking"
+  is_ramp = is_ramp_time(sentence, at)
   is_held = any i in at - 2..at { means_hold(sentence.word(i)) }
   if is_ramp or (sentence.leads_to_target(at) and not is_held) {
     return (:tempo(:over(minutes)), none)

@@ -1,5 +1,6 @@
 // Finds the amounts in a run of tokens, with their units. What each is for is decided later.
 import ../rules/scales { Scale }
+import ./asides { Aside }
 import ./cones { cone_fahrenheit }
 import ./tokens { Place, Span, Token, flexible_tag, protected_tag, text_at }
 
@@ -26,7 +27,15 @@ pub fn Quantity.reaches(self, cone: Quantity) -> Bool {
 pub data Tag { is_protected: Bool?, span: Span }
 
 // A word, or a whole quantity, in which case `text` is just its first token.
-pub data Term { text: Text, quantity: Quantity?, span: Span, place: Place, tag: Tag }
+pub data Term {
+  text: Text,
+  quantity: Quantity?,
+  span: Span,
+  place: Place,
+  tag: Tag,
+  may_end_sentence: Bool = false,
+  aside: Aside? = none,
+}
 
 // Each reader here is given the index of its first token, and returns the one after its last.
 pub fn terms_in(tokens: [Token]) -> List<Term> {
@@ -48,6 +57,7 @@ pub fn terms_in(tokens: [Token]) -> List<Term> {
       span,
       place: tokens[at].place,
       tag,
+      may_end_sentence: tokens[next - 1].may_end_sentence,
     })
 
     at = if is_tagged { next + 1 } else { next }
@@ -74,7 +84,7 @@ fn quantity_at(tokens: [Token], at: Int) -> (Quantity, Int)? {
     // In "600-1280 at 150 an hour", the numbers are a ramp's two ends.
     is_ramp = quantity.unit is :bare | :degrees
       and text_at(tokens, at - 1) != "to"
-      and text_at(tokens, next) is "at" | "over" | "in"
+      and text_at(tokens, skip_brackets(tokens, next)) is "at" | "over" | "in"
     if not is_ramp { return (Quantity { ..quantity, is_range: true }, next) }
   }
 
@@ -193,6 +203,7 @@ pub table scale_named(word: Str) -> Scale? {
 fn time_at(amount: F64, tokens: [Token], at: Int) -> (F64, Int)? {
   if text_at(tokens, at) == "minute" { return (amount, at + 1) }
   if text_at(tokens, at) != "hour" { return none }
+  if tokens[at].may_end_sentence { return (amount * 60.0, at + 1) }
 
   after_half = skip(tokens, at + 1, "and a half")
   if after_half > at + 1 { return (amount * 60.0 + 30.0, after_half) }
@@ -217,6 +228,13 @@ fn period_at(degrees: F64, tokens: [Token], at: Int) -> (F64, Int)? {
     "minute" => (count, next + 1)
     else => none
   }
+}
+
+// Steps over a remark in brackets, if one comes next.
+fn skip_brackets(tokens: [Token], at: Int) -> Int {
+  if text_at(tokens, at) != "(" { return at }
+  length = tokens[at + 1..].find_where(it => it.text is "(" | ")" | ".") else return at
+  if tokens[at + 1 + length].text == ")" { at + length + 2 } else { at }
 }
 
 // Steps over the words if they come next, and otherwise stays put.

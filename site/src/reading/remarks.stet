@@ -16,6 +16,9 @@ pub table Reason         | severity: Severity | message: Str {
   lost_temperature       | :doubt             | "This was left out, since it may belong to a temperature that was left out."
   wait                   | :doubt             | "This was left out, since it reads as a wait for the kiln to cool."
   may_be_wait            | :doubt             | "This is read as a hold, with the kiln on. If it's a wait for the kiln to cool, take it out."
+  estimate | :doubt | "This was left out, since it reads as an estimate of how long something takes. If it's a hold, write “hold” in place of “about”, “takes” or “total”."
+  timed_by_estimate | :doubt | "This reads as an estimate, and not as a hold. Its step has no speed, so the ramp is set to take this long."
+  aside | :doubt | "This was left out, since it's part of an aside."
   no_hold_time           | :doubt             | "No length was found for this hold, so there is none."
   vague_speed            | :doubt             | "No rate was found, so this runs at full speed. Is that safe for the pots?"
   guessed_scale          | :doubt             | "The notes never name a scale, so they're read as Celsius. If they mean Fahrenheit, put an F after the first number."

@@ -85,6 +85,21 @@ pub fn Sentence.clause_has(self, at: Int, is_wanted: fn(Str) -> Bool) -> Bool {
   @clause(at).any(it => is_wanted(@word(it)))
 }
 
+// Gives the start and the end of the terms around `at` that no punctuation, "and", "then" or other
+// time parts from it. They stay within a table's cell.
+pub fn Sentence.stretch(self, at: Int) -> (Int, Int) {
+  var start = at, end = at + 1
+  while start > 0 and not @ends_stretch(start - 1, at) { start -= 1 }
+  while end < @terms.size and not @ends_stretch(end, at) { end += 1 }
+  (start, end)
+}
+
+fn Sentence.ends_stretch(self, at: Int, from: Int) -> Bool {
+  @word(at) is "." | "," | "(" | ")" | "and" | "then"
+    or @unit(at) == :minutes
+    or (@terms[from].place.is_ruled() and @terms[at].place != @terms[from].place)
+}
+
 // Gives the word for a hold that's nearest to a time in its clause, or else "".
 pub fn Sentence.hold_verb(self, at: Int) -> Str {
   @word(@clause(at).filter(it => means_hold(@word(it))).min_by(it => (it - at).abs()) else -1)

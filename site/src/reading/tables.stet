@@ -12,13 +12,13 @@ pub fn columns_by_cell(line: [Term], heading: Heading) -> List<Column>? {
   if not line[0].place.is_ruled() or line[0].place.width != heading.width { return none }
   var columns = List.filled(line.size, spare)
   for column in heading.columns {
-    cell = line.filter(it => it.place.cell == column.cell)
+    cell = line.filter(it => is_in(it, column, heading))
     is_worded = column.part == :rate and cell.any(it => means_full_speed(it.text))
     is_plain = cell.all(
       it => is_value(it) or is_punctuation(it.text) or is_filler(it.text) or it.text == "none"
     )
     if not (is_worded or is_plain) or cell.count(is_value) > 1 { return none }
-    if line.find_where(it => it.place.cell == column.cell and is_value(it)) is some(at) {
+    if line.find_where(it => is_in(it, column, heading) and is_value(it)) is some(at) {
       if not fits(line[at], column, heading) { return none }
       columns[at] = column
     }
@@ -31,6 +31,7 @@ pub fn columns_by_cell(line: [Term], heading: Heading) -> List<Column>? {
 pub fn columns_by_order(row: Sentence, heading: Heading) -> List<Column>? {
   var values = List<Int>()
   for at, term in row.terms {
+    if is_passed_over(term, heading) { continue }
     if is_value(term) { values.push(at) } else if not is_punctuation(term.text) { return none }
   }
 
@@ -48,6 +49,19 @@ pub fn columns_by_order(row: Sentence, heading: Heading) -> List<Column>? {
   }
 
   columns
+}
+
+fn is_in(term: Term, column: Column, heading: Heading) -> Bool {
+  term.place.cell == column.cell and not is_passed_over(term, heading)
+}
+
+// An aside is in no column, but under a heading "about 3 hours" is an ordinary value.
+fn is_passed_over(term: Term, heading: Heading) -> Bool {
+  match term.aside {
+    none => false
+    some(:estimate(estimate)) => not estimate.is_loose or heading.width == 0
+    some(_) => true
+  }
 }
 
 fn is_value(term: Term) -> Bool { term.quantity is not none or means_full_speed(term.text) }

@@ -7,7 +7,9 @@ pub data Span { start: Int, end: Int }
 
 // `line` is the offset of the line's first token. Bars and tabs divide it into `width` cells.
 pub data Place { line: Int, cell: Int = 0, width: Int }
-pub data Token { text: Text, span: Span, place: Place }
+
+// `may_end_sentence` is for a unit of time whose dot was dropped as an abbreviation's.
+pub data Token { text: Text, span: Span, place: Place, may_end_sentence: Bool = false }
 
 // One tab could be a list's, but more make a table's line.
 pub fn Place.is_ruled(self) -> Bool { @width > 2 }
@@ -116,8 +118,11 @@ fn with_sentences_marked(tokens: [Token], notes: Str) -> List<Token> {
       if is_in_table or not is_wrapped(before, after) {
         marked.push(Token { ..token, text: full_stop })
       }
-    } else if not is_abbreviation(before, notes[token.span.start..])
-        and not is_inside_change(tokens, index) {
+    } else if is_abbreviation(before, notes[token.span.start..]) {
+      unit_at = if is_tagged { index - 2 } else { index - 1 }
+      marked[marked.size - (index - unit_at)].may_end_sentence =
+        before is "hour" | "minute" and not runs_on(tokens[unit_at], tokens[index + 1..], notes)
+    } else if not is_inside_change(tokens, index) {
       marked.push(token)
     }
   }
@@ -134,6 +139,13 @@ fn is_abbreviation(word: Str, rest: Str) -> Bool {
   after = rest.strip_prefix(". ") else return false
   word is "deg" | "about"
     or (word is "hour" | "minute" and after.get(0) is some('a'..='z' | '0'..='9'))
+}
+
+// As in "1 hr. 30 min" and "4 hrs. to 600". A word that's spelled out has no dot of its own.
+fn runs_on(unit: Token, rest: [Token], notes: Str) -> Bool {
+  is_spelled_out = notes[unit.span.start..unit.span.end].lower_ascii().starts_with(unit.text)
+  goes_on = text_at(rest, 0) is "to" | "at" | "of" | "in" | "and" | "hold" | "soak" | "total"
+  not is_spelled_out and (goes_on or text_at(rest, 1) == "minute")
 }
 
 // This finds the dot of "lower the temp. 50 degrees".

@@ -9,6 +9,9 @@ const slow_speed = "slow slowly gently gradually"
 const changing = "lower drop raise reduce increase decrease"
 const kiln_words = "it its kiln ' ’ s temp temperature"
 const holding = "hold holding soak soaking dwell candle sit stay rest wait keep maintain"
+const staying =
+  "holds held soaks soaked sits sitting stays staying resting leave remain stand pause"
+
 const going = "go ramp take bring return continue peak top target temp temperature then"
 const filler = "about exactly the a of further another : = ( -"
 
@@ -33,7 +36,11 @@ pub fn direction_of(word: Str) -> Direction? {
 pub fn means_full_speed(word: Str) -> Bool { is_among(word, full_speed) }
 pub fn means_slowly(word: Str) -> Bool { is_among(word, slow_speed) }
 pub fn means_hold(word: Str) -> Bool { is_among(word, holding) }
+pub fn means_taking(word: Str) -> Bool { word is "take" | "takes" | "taking" | "took" | "taken" }
 pub fn means_change(word: Str) -> Bool { is_among(word, changing) }
+
+// These show that the time beside them is a hold, though not all of them order one.
+pub fn means_staying(word: Str) -> Bool { means_hold(word) or is_among(word, staying) }
 
 // These make up "the kiln's temperature", and its shorter forms.
 pub fn means_kiln(word: Str) -> Bool { is_among(word, kiln_words) }

@@ -1,0 +1,94 @@
+// Finds the asides in the notes, such as "(the climb takes about 8 hours)". The steps are read from
+// the other terms, so nothing in an aside can become a hold or a step, or part one from the other.
+import ./estimates { Estimate, direction_in, is_total, is_whole, marker_of }
+import ./quantities { Term, scale_named }
+import ./sentence { Sentence }
+import ./tokens { Span, full_stop }
+import ./vocabulary { begins_advice, means_hold, means_taking }
+
+// An aside is built around one time, and the `rest` of its terms go with that.
+pub type Aside = estimate(Estimate) | rest
+
+pub fn with_asides_found(written: [Term]) -> List<Term> {
+  terms = with_stops_restored(written)
+  notes = Sentence { terms }
+  var found = terms.map(it => it)
+  for at, term in terms {
+    quantity = term.quantity else continue
+    marker = marker_of(notes, at) else continue
+    (start, end) = extent_of(notes, at, marker)
+    for other in start..end { found[other].aside = :rest }
+    found[at].aside = :estimate(Estimate {
+      minutes: quantity.amount,
+      span: term.span,
+      is_total: is_total(notes.word(marker)) or terms[start..at].any(it => is_whole(it.text)),
+      is_loose: notes.word(marker) == "about" and notes.word(start) != "(",
+      direction: direction_in(Sentence { terms: terms[start..end] }),
+    })
+  }
+
+  found
+}
+
+// In "this takes 8 hours. cool to 1100", the dot has to keep the estimate from the next step.
+fn with_stops_restored(terms: [Term]) -> List<Term> {
+  var restored = List<Term>()
+  for term in terms {
+    restored.push(term)
+    if term.may_end_sentence and marker_of(Sentence { terms: restored }, restored.size - 1) is some(_) {
+      span = Span { start: term.tag.span.end, end: term.tag.span.end + 1 }
+      restored.push(Term { text: full_stop, quantity: none, span, place: term.place, tag: term.tag })
+    }
+  }
+
+  restored
+}
+
+// An estimate takes in its brackets, or else as many of the words beside it as say nothing else.
+fn extent_of(notes: Sentence, at: Int, marker: Int) -> (Int, Int) {
+  (start, end) = notes.stretch(at)
+  if brackets_around(notes, at) is some((open, close)) {
+    // The temperature in "cone 10 (1285C, about 9 hours)" or "heat (about 4 hours to 600)" is real.
+    is_remark = notes.unit(open - 1) is not none and not notes.is_temperature(open + 1)
+    is_all_aside = every other in open + 1..close {
+      other == at
+        or is_idle(notes, other)
+        or (is_remark and start <= other < end and notes.is_temperature(other))
+    }
+
+    if is_all_aside { return (open, close + 1) }
+  }
+
+  (first, after) = (min(marker, at), max(marker, at) + 1)
+
+  // The verb in "the climb takes 8 hours" is the aside's, but not in "let it cool about 8 hours".
+  has_subject = notes.word(start) is "the" | "this" | "that" | "it" | "a"
+    or is_total(notes.word(marker))
+    or (means_taking(notes.word(marker)) and notes.word(marker) != "taking")
+  takes_start = has_subject and every other in start..first {
+    is_idle(notes, other) and (other == start or notes.word(other) != "which")
+  }
+
+  takes_end = every other in after..end {
+    is_idle(notes, other) or (other == end - 1 and notes.cue(other) == "from")
+  }
+
+  (if takes_start { min(start, first) } else { first }, if takes_end { max(end, after) } else { after })
+}
+
+// Gives the positions of the brackets, if they hold no other time.
+fn brackets_around(notes: Sentence, at: Int) -> (Int, Int)? {
+  open = try notes.terms[..at].find_last_where(is_fence)
+  close = at + 1 + try notes.terms[at + 1..].find_where(is_fence)
+  if notes.word(open) == "(" and notes.word(close) == ")" { (open, close) } else { none }
+}
+
+fn is_fence(term: Term) -> Bool { term.text is "(" | ")" | "." or term.quantity?.unit is some(:minutes) }
+
+// Says whether the steps can do without this term, if it's beside an aside's time.
+fn is_idle(notes: Sentence, at: Int) -> Bool {
+  word = notes.word(at)
+  is_order = word is "and" | "then" | "repeat" | "twice" | "off" | "opening" | "unloading"
+    or (means_hold(word) and notes.word(at - 1) is "" | "." | "," | "(" | "and" | "then")
+  notes.unit(at) is none and not is_order and not begins_advice(word) and scale_named(word) is none
+}

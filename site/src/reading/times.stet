@@ -1,0 +1,75 @@
+// Finds the word that makes a time a hold or a ramp. `at` is always the position of a time.
+import ./sentence { Sentence }
+import ./vocabulary { direction_of, is_filler, means_hold, means_kiln, means_staying }
+
+pub fn is_ramp_time(notes: Sentence, at: Int) -> Bool {
+  notes.cue(at) is "over" | "in" | "within" | "take"
+}
+
+// Says whether the time has "for", or a word for holding that no other time has a better right to.
+pub fn is_held(notes: Sentence, at: Int) -> Bool {
+  lead = notes.look_back(
+    at,
+    word => is_filler(word) or word is "period" | "just" | "only" | "at" | "least",
+  )
+  notes.word(lead) == "for" or follows_hold(notes, at) or precedes_hold(notes, at)
+}
+
+// As in "soak at 1100, about 3 hours". A vaguer word, such as "keep", has to stand closer.
+fn follows_hold(notes: Sentence, at: Int) -> Bool {
+  var is_close = true
+  for before in reverse 0..at {
+    word = notes.word(before)
+    if means_staying(word) {
+      is_plain = word is "hold" | "holding" | "soak" | "soaking" | "dwell" | "candle"
+      is_free = notes.cue(before) is not "no" | "without"
+        and not ends_timed_hold(notes, before)
+        and (notes.cue(at) == word or not is_followed_by_for(notes, at))
+      return (is_plain or is_close) and is_free
+    }
+
+    if ends_search(notes, before) { break }
+    is_place = notes.is_temperature(before) or word is "at" | "there" | "here" | "," | ")"
+    if not (is_place or is_filler(word) or means_kiln(word)) { is_close = false }
+  }
+
+  false
+}
+
+// A word for holding doesn't reach past another time, or into the next move.
+fn ends_search(notes: Sentence, at: Int) -> Bool {
+  word = notes.word(at)
+  is_target = notes.is_temperature(at) and notes.cue(at) is "to" | "reach" | "reaches" | "hits" | ","
+  is_move = direction_of(word) is not none and word is not "lower" | "higher" | "cooler" | "hotter"
+  word is "." | "and" | "then"
+    or notes.unit(at) is some(:minutes | :per_hour)
+    or notes.is_bare_hold(at)
+    or is_target
+    or is_move
+}
+
+// This finds the last word of "a 10 minute hold", but not of "in 9 hours hold".
+fn ends_timed_hold(notes: Sentence, word_at: Int) -> Bool {
+  time = word_at - 1
+  if notes.unit(time) != :minutes or is_ramp_time(notes, time) { return false }
+  notes.word(word_at + 1) is "(" | "," or notes.word(time - 1) != "about"
+}
+
+// As in "hold at 1100 (about 2 hours) for 3 hours".
+fn is_followed_by_for(notes: Sentence, at: Int) -> Bool {
+  for later in at + 1..notes.terms.size {
+    if notes.unit(later) == :minutes { return notes.cue(later) == "for" }
+    if notes.word(later) is "." | "and" | "then" | "or" or notes.unit(later) is not none { break }
+  }
+
+  false
+}
+
+// As in "about 3 hours of soaking", but not "about 9 hours hold 10 min".
+fn precedes_hold(notes: Sentence, at: Int) -> Bool {
+  word_at = if notes.word(at + 1) == "of" { at + 2 } else { at + 1 }
+  if not means_staying(notes.word(word_at)) { return false }
+  end = notes.stretch(word_at).1
+  has_own_time = notes.unit(end) == :minutes or any later in word_at..end { notes.is_bare_hold(later) }
+  not has_own_time or ends_timed_hold(notes, word_at)
+}
