@@ -206,3 +206,9 @@ test "a hold that may be a wait is kept, and doubted" {
 expect program_for(to_peak + "Cool to 1100. Off. Hold there, for 3 hours.") == growth
 
 expect doubted(to_growth + "Wait 24 hours before opening at 100C.") == ["24 hours"]
+
+test "a plain time is a hold, but hours of it at the peak need a look" {
+  notes = "150C/hr to 1280C (8 hours). Cool fast to 1100C (3 hours)."
+  expect program_for(notes) == "150°C/h to 1280°C, hold 8 h; full speed to 1100°C, hold 3 h"
+  expect doubted(notes) == ["8 hours"]
+}
