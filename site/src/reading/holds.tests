@@ -212,3 +212,31 @@ test "a plain time is a hold, but hours of it at the peak need a look" {
   expect program_for(notes) == "150°C/h to 1280°C, hold 8 h; full speed to 1100°C, hold 3 h"
   expect doubted(notes) == ["8 hours"]
 }
+
+// X stands for a temperature, and Y for a time.
+table Timing | words: Str                          | is_plain: Bool {
+  bracketed  | "150C/hr to X (Y)"                  | true
+  comma      | "150C/hr to X, Y"                   | true
+  placed     | "Y at X, at 150C/hr"                | true
+  after_hold | "150C/hr to X, hold 5 min (Y)"      | true
+  held       | "150C/hr to X, hold Y"              | false
+  held_there | "150C/hr to X and hold it there, Y" | false
+  soaked     | "150C/hr to X with a Y soak"        | false
+  with_for   | "150C/hr to X for Y"                | false
+  row        | "150 X Y"                           | false
+  wide_row   | "150C/hr | X | Y | looks good"      | false
+}
+
+test "a hold is doubted just when it's over an hour, at the peak, and nothing calls it one" {
+  timing = each(Timing.all)
+  for minutes in [10, 60, 61, 480] {
+    for (degrees, is_peak) in [("1280C", true), ("2335F", true), ("1270C", false)] {
+      step = timing.words.replace("X", degrees).replace("Y", "{minutes} min")
+      for notes in ["100C/hr to 1280C.\n{step}", "{step}\n100C/hr to 1280C."] {
+        is_doubted = timing.is_plain and is_peak and minutes > 60
+        expect read_notes(notes).steps.any(it => it.hold == minutes)
+        expect (notes, doubted(notes).has("{minutes} min")) == (notes, is_doubted)
+      }
+    }
+  }
+}
