@@ -11,6 +11,9 @@ import ./tokens { flexible_tag, protected_tag, tokens_in }
 const most_steps = 60
 const fastest_rate = 9999
 
+// A longer time at the peak, in minutes, may well be the climb's.
+const longest_usual_peak = 60
+
 // `tags` has one item for each step, which is none if the step has no hold.
 pub data Reading {
   steps: List<Step>,
@@ -27,6 +30,7 @@ type Reader {
   statements: List<Phrase>,
   steps: List<Step> = [],
   tags: List<Tag?> = [],
+  implied_holds: List<(Step, Phrase)> = [],
   has_ended: Bool = false,
   remarks: List<Remark>,
 }
@@ -39,6 +43,7 @@ pub fn read_notes(notes: Str) -> Reading {
   reader.choose_first_scale(phrases)
   for draft in drafts_in(phrases) { reader.add(draft) }
   reader.protect_holds()
+  reader.remark_on_long_peaks()
   reader.remark_on_cones(phrases)
   Reading {
     steps: reader.steps,
@@ -135,6 +140,10 @@ fn Reader.push(edit self, step: Step, hold: Phrase?, source: Phrase) {
   if @steps.size == most_steps { @remark(:too_many_steps, source) }
   @has_ended = false
   @steps.push(Step { ..step, hold: minutes })
+  if hold is some(it) and it.is_implied {
+    @implied_holds.push((Step { ..step, hold: minutes }, it))
+  }
+
   @tags.push(if minutes > 0 { hold?.tag } else { none })
 }
 
@@ -149,6 +158,16 @@ fn Reader.protect_holds(edit self) {
     if @tags[index] is some(tag) {
       @steps[index].is_protected = tag.is_protected else has_peaked
     }
+  }
+}
+
+// Within a degree of the peak is at it, since the two may be in different scales.
+fn Reader.remark_on_long_peaks(edit self) {
+  if @steps.is_empty() { return }
+  peak = peak_of(@steps).ticks()
+  for (step, hold) in copy @implied_holds {
+    is_at_peak = peak - step.target.ticks() < Scale.celsius.ticks
+    if is_at_peak and step.hold > longest_usual_peak { @remark(:long_at_peak, hold) }
   }
 }
 

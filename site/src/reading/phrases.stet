@@ -10,7 +10,7 @@ import ./remarks { Reason }
 import ./sentence { Sentence }
 import ./statements { hold_unit_stated, mentions_both_scales, own_scale, scale_stated }
 import ./tables { columns_by_cell, columns_by_order }
-import ./times { is_ramp_time }
+import ./times { is_held, is_ramp_time }
 import ./tokens { Span, flexible_tag, full_stop, protected_tag }
 import ./vocabulary {
   begins_advice, direction_of, is_filler, means_full_speed, means_hold, means_slowly,
@@ -40,7 +40,8 @@ pub type Meaning =
   | nothing
 
 // "Cone 6" and "room temperature" are named, and their scale says nothing about the notes' own. A
-// goal may have an `estimate` of the time that it takes to get there.
+// goal may have an `estimate` of the time that it takes to get there. A hold `is_implied` if no
+// word or table says that it is one.
 pub data Phrase {
   meaning: Meaning,
   scale: Scale?,
@@ -49,6 +50,7 @@ pub data Phrase {
   span: Span,
   tag: Tag,
   estimate: Estimate? = none,
+  is_implied: Bool = false,
 }
 
 // A meaning, and anything that the potter should be told about it.
@@ -160,9 +162,8 @@ fn Legend.read_sentence(edit self, sentence: Sentence, has_aside: Bool = false) 
       some(quantity) => @read_quantity(sentence, at, quantity, is_instruction)
     }
 
-    phrases.push(
-      phrase_of(term, verdict, if stated is none { own_scale(sentence, at) } else { stated })
-    )
+    phrase = phrase_of(term, verdict, if stated is none { own_scale(sentence, at) } else { stated })
+    phrases.push(Phrase { ..phrase, is_implied: is_implied(sentence, at, phrase.meaning) })
   }
 
   for at in 0..phrases.size {
@@ -173,6 +174,13 @@ fn Legend.read_sentence(edit self, sentence: Sentence, has_aside: Bool = false) 
   }
 
   phrases
+}
+
+fn is_implied(sentence: Sentence, at: Int, meaning: Meaning) -> Bool {
+  meaning is :hold(_)
+    and sentence.unit(at) == :minutes
+    and not sentence.terms[at].place.is_ruled()
+    and not is_held(sentence, at)
 }
 
 fn phrase_of(term: Term, verdict: Verdict, scale: Scale? = none) -> Phrase {
