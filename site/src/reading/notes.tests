@@ -1,4 +1,4 @@
-import ./helpers { outline, program_for, remarked }
+import ./helpers { doubted, outline, program_for, remarked }
 
 test "one schedule reads the same however it's worded" {
   notes = each(
@@ -231,3 +231,15 @@ test "a tag doesn't turn an abbreviation's dot into a full stop" {
 }
 
 expect outline("Go to 1000C top temp. 150/h to 1280") == ["full to 1000°C", "150°C/h to 1280°C"]
+
+test "a ramp time that follows its step's rate is left out, and doesn't slow the next step" {
+  lead = each("in about", "over", "within", "(ready in about")
+  for rest in [". Cool to 1100C.", ", then cool to 1100C.", "\n1100C for 0 min"] {
+    notes = "150C/hr to 1280C {lead} 8 hours{rest}"
+    expect outline(notes) == ["150°C/h to 1280°C", "full to 1100°C"]
+    expect doubted(notes) == ["8 hours"]
+  }
+
+  expect program_for("150C/hr to 1280C {lead} 8 hours, hold 10 min")
+    == "150°C/h to 1280°C, hold 10 min"
+}
