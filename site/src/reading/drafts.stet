@@ -36,7 +36,14 @@ pub fn drafts_in(phrases: [Phrase]) -> List<Draft> {
 fn gather_clause(parts: [Draft]) -> List<Draft> {
   has_one_goal = parts.count(it => it.goal is not none) == 1
   has_number = parts.any(it => it.tempo is not none and not it.is_full_speed())
-  gather(parts.filter(it => not (has_one_goal and has_number and it.is_full_speed())))
+  var drafts = gather(parts.filter(it => not (has_one_goal and has_number and it.is_full_speed())))
+
+  // The time in "150/h to 1280 in 8 hours" is left over, and isn't for the next step.
+  if drafts[..] is [.., before, last] and either(before.goal, before.hold) is not none and last.is_only_ramp_time() {
+    drafts[drafts.size - 1].is_break = true
+  }
+
+  drafts
 }
 
 fn gather(parts: [Draft]) -> List<Draft> {
@@ -77,6 +84,10 @@ fn Draft.joined_with(self, next: Draft) -> Draft {
 
 fn either(first: Phrase?, second: Phrase?) -> Phrase? {
   if first is none { second } else { first }
+}
+
+fn Draft.is_only_ramp_time(self) -> Bool {
+  @tempo?.meaning is some(:tempo(:over(_))) and self == Draft { tempo: @tempo }
 }
 
 pub fn Draft.is_full_speed(self) -> Bool { @tempo?.meaning is some(:tempo(:full)) }

@@ -242,4 +242,6 @@ test "a ramp time that follows its step's rate is left out, and doesn't slow the
 
   expect program_for("150C/hr to 1280C {lead} 8 hours, hold 10 min")
     == "150°C/h to 1280°C, hold 10 min"
+  expect outline("150C/hr to 1280C, hold 10 min {lead} 8 hours. Cool to 1100C")[1..]
+    == ["full to 1100°C"]
 }
