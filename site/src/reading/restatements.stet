@@ -1,0 +1,1 @@
+// Finds an amount that is given again in the other scale.
