@@ -7,6 +7,7 @@ import ./headings { Column, Heading, TimeUnit, has_number, heading_in, no_headin
 import ./holds { Course, Passage }
 import ./quantities { Quantity, Tag, Term, clock_minutes, scale_named }
 import ./remarks { Reason }
+import ./restatements { Restatement }
 import ./sentence { Sentence }
 import ./statements { hold_unit_stated, mentions_both_scales, own_scale, scale_stated }
 import ./tables { columns_by_cell, columns_by_order }
@@ -65,14 +66,37 @@ type Legend {
   course: Course = Course(),
 }
 
-// The phrases are in the notes' order, except that a row's are in the order of a step, and an
-// aside's follow their sentence.
+// The phrases are in the notes' order, except that a row's are in the order of a step, an aside's
+// follow their sentence, and restatements come last.
 pub fn phrases_in(written: [Term]) -> List<Phrase> {
   terms = with_asides_found(written)
   phrases = read_lines(terms)
   in_order = phrases.sorted_by(it => it.span.start)
   estimates = estimates_by_goal(Passage { sentence: Sentence { terms }, phrases: in_order })
-  phrases.map(it => Phrase { ..it, estimate: estimates.get(it.span.start) })
+  var restated = List<Phrase>()
+  for at, term in terms {
+    restated.append(term.restatements.map(it => read_restatement(it, in_order[at])))
+  }
+
+  phrases.map(it => Phrase { ..it, estimate: estimates.get(it.span.start) }) + restated
+}
+
+// A restatement is judged as whatever its `original` turned out to be.
+fn read_restatement(restatement: Restatement, original: Phrase) -> Phrase {
+  reason = match original.meaning {
+    :tempo(:per_hour(_) | :full) => restatement.remark_as_rate()
+    :goal(_) => restatement.remark_as_temperature()
+    else => Reason.unread
+  }
+
+  Phrase {
+    meaning: :nothing,
+    scale: none,
+    is_named: false,
+    reason,
+    span: restatement.span,
+    tag: original.tag,
+  }
 }
 
 // Gives one phrase for each term.

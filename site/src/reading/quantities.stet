@@ -2,6 +2,7 @@
 import ../rules/scales { Scale }
 import ./asides { Aside }
 import ./cones { cone_fahrenheit }
+import ./restatements { Restatement, without_restatements }
 import ./tokens { Place, Span, Token, flexible_tag, protected_tag, text_at }
 
 // A cone's amount is its temperature in Fahrenheit.
@@ -34,11 +35,29 @@ pub data Term {
   place: Place,
   tag: Tag,
   may_end_sentence: Bool = false,
+  restatements: List<Restatement> = [],
   aside: Aside? = none,
 }
 
-// Each reader here is given the index of its first token, and returns the one after its last.
 pub fn terms_in(tokens: [Token]) -> List<Term> {
+  (kept, restatements) = without_restatements(tokens)
+  var terms = plain_terms_in(kept)
+  for restatement in restatements {
+    edit term = terms[terms.partition_point(it => it.span.start < restatement.after) - 1]
+    term.span.end = min(term.span.end, restatement.after)
+    term.restatements.push(restatement)
+    if edit term.quantity is some(quantity)
+        and quantity.scale is none
+        and quantity.unit != :minutes {
+      quantity.scale = restatement.implied_scale()
+    }
+  }
+
+  terms
+}
+
+// Each reader here is given the index of its first token, and returns the one after its last.
+fn plain_terms_in(tokens: [Token]) -> List<Term> {
   var terms = List<Term>(), at = 0
   while at < tokens.size {
     found = quantity_at(tokens, at)
@@ -66,7 +85,7 @@ pub fn terms_in(tokens: [Token]) -> List<Term> {
   terms
 }
 
-fn quantity_at(tokens: [Token], at: Int) -> (Quantity, Int)? {
+pub fn quantity_at(tokens: [Token], at: Int) -> (Quantity, Int)? {
   if text_at(tokens, at) == "cone" {
     degrees = try cone_fahrenheit(text_at(tokens, at + 1))
     return (Quantity { amount: F64(degrees), unit: :cone, scale: :fahrenheit }, at + 2)

@@ -135,3 +135,40 @@ test "the first of two rates is used, and the second is doubted if it's over a t
     expect (notes, doubts) == (notes, if 90 <= second <= 110 { [] } else { ["{second}"] })
   }
 }
+
+test "a step or a row isn't a restatement, though it has brackets or slashes" {
+  (notes, step): (Str, Text) = each(
+    ("Fire to 1280C (150C/hr)", "150°C/h to 1280°C"),
+    ("Heat to 180F (100C/hr)", "100°C/h to 180°F"),
+    ("Preheat by 180F (100C/hr)", "100°C/h to 248°F"),
+    ("1112F (150C/hr)", "150°C/h to 1112°F"),
+    ("150C/hr (1280C)", "150°C/h to 1280°C"),
+    ("150C/hr (2300F)", "150°C/h to 2300°F"),
+    ("Step 1 (60F/hr) to 220F", "60°F/h to 220°F"),
+    ("150/300/10", "150°C/h to 300°C hold 10!"),
+    ("100C/hr / 600F / 10", "100°C/h to 600°F hold 10!"),
+  )
+  expect outline(notes) == [step]
+}
+
+test "ranges, other periods and bare numbers can be restated" {
+  notes = each(
+    "20-1280C (68-2336F) at 120C/hr",
+    "120C/hr from 20 to 1280 (68F to 2336F)",
+    "120-130C (216-234F) per hour to 1280C",
+    "2C/min (3.6F) to 1280C",
+    "30C (54F) every 15 minutes to 1280C",
+    "2C/min (216F/hr) to 1280C",
+    "120 (216F) per hour to 1280",
+    "120 (216) per hour to 1280C (2336)",
+    "Rate | Temp °C (°F) | Hold\n120 (216) | 1280 (2336) | 0",
+    "Rate  Temp °C/°F  Hold\n120  1280C/2336F  0",
+    "Rate  Temp °C/°F  Hold\n120  1280/2336  0",
+  )
+  expect outline(notes) == ["120°C/h to 1280°C"] and doubted(notes) == []
+}
+
+test "a restatement is pointed to if what it restates is left out, or isn't a temperature" {
+  expect doubted("150C/hr to 1280C. Never pass 1300C (2372F).") == ["1300C", "2372F"]
+  expect doubted("Rate | Temp | Hold\n150 | 1280C (1270) | 20 (30)") == ["1270", "30"]
+}

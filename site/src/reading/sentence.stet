@@ -1,11 +1,14 @@
 // Questions about the shape of one sentence. `at` is always the position of one of its terms.
 import ./quantities { Quantity, Term, Unit }
 import ./vocabulary {
-  direction_of, is_command, is_filler, is_negation, means_change, means_full_speed, means_hold,
+  direction_of, is_command, is_filler, is_negation, means_arrival, means_change, means_full_speed, means_hold,
   means_kiln, means_slowly,
 }
 
-const largest_list_number = 60.0
+pub const largest_list_number = 60.0
+
+// A number with no "per hour" is only taken for a rate if it's below this.
+pub const rate_limit = 1000.0
 
 pub data Sentence { terms: [Term] }
 
@@ -45,8 +48,7 @@ pub fn Sentence.is_temperature(self, at: Int) -> Bool {
 }
 
 pub fn Sentence.has_target_cue(self, at: Int) -> Bool {
-  @cue(at) is "to" | "at" | "reach" | "reaches" | "hits" | "peak" | "target" | "temp"
-    | "temperature"
+  means_arrival(@cue(at))
 }
 
 pub fn Sentence.leads_to_target(self, at: Int) -> Bool {
@@ -114,7 +116,8 @@ pub fn Sentence.is_list_number(self, at: Int) -> Bool {
     and (@cue(at) is "" | "step" | "segment" | "seg" | "stage" or @word(at + 1) == ":")
 }
 
-// This finds the second of "1100°C (2012°F)". Of a cone and a temperature, it finds the cone.
+// This finds the second of "1100°C or 2012°F", and any other that's still a term of its own. Of a
+// cone and a temperature, it finds the cone.
 pub fn Sentence.is_restatement(self, at: Int) -> Bool {
   if @unit(at) == :cone {
     return @word(at + 1) is "(" | "=" and @is_temperature(at + 2)
@@ -166,7 +169,7 @@ pub fn Sentence.is_unlabeled_rate(self, at: Int, amount: F64) -> Bool {
   cue = @cue(at)
   follows_target = cue == "at" and @is_temperature(at - 2) and @cue(at - 2) == "to"
   begins_ramp = @leads_to_target(at) and cue is "" | "," | ")" | "at" | "ramp" | "then"
-  amount < 1000.0 and (cue == "rate" or follows_target or begins_ramp)
+  amount < rate_limit and (cue == "rate" or follows_target or begins_ramp)
 }
 
 pub fn Sentence.is_bare_hold(self, at: Int) -> Bool {

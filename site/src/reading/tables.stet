@@ -29,6 +29,15 @@ pub fn columns_by_cell(line: [Term], heading: Heading) -> List<Column>? {
 
 // Any other row, such as "3  150  1100  0:30", has a value for each column, and may be numbered.
 pub fn columns_by_order(row: Sentence, heading: Heading) -> List<Column>? {
+  if match_in_order(row, heading) is some(found) { return found }
+
+  // Under "Temp °F/°C", one term such as "1112F/600C" fills two columns.
+  if row.terms.all(it => it.restatements.is_empty()) { return none }
+  columns = heading.columns.filter(it => it.part != :restatement)
+  match_in_order(row, Heading { ..heading, columns })
+}
+
+fn match_in_order(row: Sentence, heading: Heading) -> List<Column>? {
   var values = List<Int>()
   for at, term in row.terms {
     if is_passed_over(term, heading) { continue }

@@ -42,6 +42,11 @@ pub fn means_change(word: Str) -> Bool { is_among(word, changing) }
 // These show that the time beside them is a hold, though not all of them order one.
 pub fn means_staying(word: Str) -> Bool { means_hold(word) or is_among(word, staying) }
 
+// A temperature after one of these is where the kiln is to go.
+pub fn means_arrival(word: Str) -> Bool {
+  word is "to" | "at" | "reach" | "reaches" | "hits" | "peak" | "target" | "temp" | "temperature"
+}
+
 // These make up "the kiln's temperature", and its shorter forms.
 pub fn means_kiln(word: Str) -> Bool { is_among(word, kiln_words) }
 
