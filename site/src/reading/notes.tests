@@ -245,3 +245,8 @@ test "a ramp time that follows its step's rate is left out, and doesn't slow the
   expect outline("150C/hr to 1280C, hold 10 min {lead} 8 hours. Cool to 1100C")[1..]
     == ["full to 1100°C"]
 }
+
+test "a preheat stays below boiling" {
+  notes = each("Preheat", "Preheat the kiln") + " 194F for 2 hours. 270F/hr to 2300F, hold 10 min."
+  expect program_for(notes) == "full speed to 90°C, hold 2 h; 150°C/h to 1260°C, hold 10 min"
+}
