@@ -250,3 +250,18 @@ test "a preheat stays below boiling" {
   notes = each("Preheat", "Preheat the kiln") + " 194F for 2 hours. 270F/hr to 2300F, hold 10 min."
   expect program_for(notes) == "full speed to 90°C, hold 2 h; 150°C/h to 1260°C, hold 10 min"
 }
+
+type Warmth = Int where 70 <= it <= 400
+
+test "the first step goes to its number, unless it says \"by\"" (amount: Warmth, scale: Scale) {
+  (number, room) = ("{amount}{scale.symbol}", "{scale.room}{scale.symbol}")
+  for before in ["", "Glaze notes\n", "Never pass 1300. ", "Start at {room}. ", "From {room}, "] {
+    for verb in ["Preheat", "Warm it", "Heat the kiln", "Raise the temperature", "Go up"] {
+      start = "{before}{verb}"
+      expect targets("{start} {number} for 1 hour. {verb} {number}") == [amount, 2 * amount]
+      expect targets("{start} by about {number} for 1 hour") == [scale.room + amount]
+    }
+  }
+}
+
+fn targets(notes: Str) -> List<Int> { read_notes(notes).steps.map(it => it.target.degrees) }
