@@ -197,6 +197,8 @@ fn Reader.temperature(edit self, phrase: Phrase) -> Temperature? {
   now = @position()
   (degrees, in_scale) = match goal {
     :to(amount) | :at(amount) | :from(amount) => (amount, scale)
+    // "Preheat 200" has no earlier step to change from.
+    :change(amount) if @steps.is_empty() and phrase.is_implied => (amount.abs(), scale)
     :change(amount) =>
       (F64(now.degrees) + amount * F64(scale.ticks) / F64(now.scale.ticks), now.scale)
   }

@@ -42,7 +42,7 @@ pub type Meaning =
 
 // "Cone 6" and "room temperature" are named, and their scale says nothing about the notes' own. A
 // goal may have an `estimate` of the time that it takes to get there. A hold `is_implied` if no
-// word or table says that it is one.
+// word or table says that it is one, and so is a change that doesn't say "by".
 pub data Phrase {
   meaning: Meaning,
   scale: Scale?,
@@ -201,10 +201,12 @@ fn Legend.read_sentence(edit self, sentence: Sentence, has_aside: Bool = false) 
 }
 
 fn is_implied(sentence: Sentence, at: Int, meaning: Meaning) -> Bool {
-  meaning is :hold(_)
-    and sentence.unit(at) == :minutes
-    and not sentence.terms[at].place.is_ruled()
-    and not is_held(sentence, at)
+  match meaning {
+    :hold(_) if sentence.unit(at) == :minutes =>
+      not sentence.terms[at].place.is_ruled() and not is_held(sentence, at)
+    :goal(:change(_)) => sentence.cue(at) != "by"
+    else => false
+  }
 }
 
 fn phrase_of(term: Term, verdict: Verdict, scale: Scale? = none) -> Phrase {
