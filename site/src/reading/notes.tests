@@ -265,3 +265,9 @@ test "the first step goes to its number, unless it says \"by\"" (amount: Warmth,
 }
 
 fn targets(notes: Str) -> List<Int> { read_notes(notes).steps.map(it => it.target.degrees) }
+
+test "a firing can start from zero" {
+  start = each("0-600C", "0 to 600C", "From 0C to 600C")
+  expect program_for("{start} at 100C/hr") == "100°C/h to 600°C"
+  expect program_for(start) == "full speed to 600°C"
+}
