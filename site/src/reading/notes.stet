@@ -196,6 +196,8 @@ fn Reader.temperature(edit self, phrase: Phrase) -> Temperature? {
 
   now = @position()
   (degrees, in_scale) = match goal {
+    // As the start of the first step, zero means from cold.
+    :from(amount) if amount == 0.0 and @steps.is_empty() => (F64(scale.room), scale)
     :to(amount) | :at(amount) | :from(amount) => (amount, scale)
     // "Preheat 200" has no earlier step to change from.
     :change(amount) if @steps.is_empty() and phrase.is_implied => (amount.abs(), scale)

@@ -284,7 +284,7 @@ table ColdStart | words: Str {
   from          | "100/hr from Z to X"
   from_dashed   | "From Z-X, 100/hr"
   apart         | "From Z, go 100/hr to X"
-  start         | "Start at Z. 100/hr to X"
+  start         | "Start at Z, then 100/hr to X"
 }
 
 test "zero means from cold just at the start of the first step" (target: Target, scale: Scale) {

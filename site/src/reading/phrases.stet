@@ -332,6 +332,10 @@ fn Legend.read_quantity(
     :bare if amount == full_speed_rate => (rate_of(amount), none)
     :bare | :degrees if sentence.starts_ramp(at) => (:goal(:from(amount)), none)
     :bare | :degrees if sentence.starts_ramp(at - 2) => (:goal(:to(amount)), none)
+    :bare | :degrees if is_instruction and sentence.starts_cold(at) => (:goal(:from(amount)), none)
+    :bare | :degrees
+      if is_instruction and sentence.word(at - 1) == "-" and sentence.starts_cold(at - 2) =>
+        (:goal(:to(amount)), none)
     :bare | :degrees if sentence.is_unlabeled_rate(at, amount) => (rate_of(amount), :per_hour)
     :bare if sentence.is_list_number(at) => @read_list_number(amount)
     :bare if sentence.is_bare_hold(at) => hold_of(sentence.terms[at], quantity, @hold_unit)

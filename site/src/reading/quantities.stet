@@ -4,6 +4,7 @@ import ./asides { Aside }
 import ./cones { cone_fahrenheit }
 import ./restatements { Restatement, without_restatements }
 import ./tokens { Place, Span, Token, flexible_tag, protected_tag, text_at }
+import ./vocabulary { means_hold }
 
 // A cone's amount is its temperature in Fahrenheit.
 pub type Unit = bare | degrees | cone | per_hour | minutes
@@ -100,10 +101,13 @@ pub fn quantity_at(tokens: [Token], at: Int) -> (Quantity, Int)? {
   if range_end_at(tokens, after_number) is some((other, after_range)) {
     (quantity, next) = with_unit(min(amount, other), tokens, after_range)
 
-    // In "600-1280 at 150 an hour", the numbers are a ramp's two ends.
-    is_ramp = quantity.unit is :bare | :degrees
-      and text_at(tokens, at - 1) != "to"
-      and text_at(tokens, skip_brackets(tokens, next)) is "at" | "over" | "in"
+    // In "600-1280 at 150 an hour" and "0-600C", the numbers are a ramp's two ends.
+    lead = text_at(tokens, at - 1)
+    has_tempo = text_at(tokens, skip_brackets(tokens, next)) is "at" | "over" | "in"
+    is_from_zero = amount == 0.0
+      and not (lead is "at" | "for" or means_hold(lead))
+      and (quantity.unit == :degrees or not tokens[at].place.is_ruled())
+    is_ramp = quantity.unit is :bare | :degrees and lead != "to" and (has_tempo or is_from_zero)
     if not is_ramp { return (Quantity { ..quantity, is_range: true }, next) }
   }
 

@@ -62,7 +62,7 @@ pub fn Sentence.is_instruction(self) -> Bool {
     return true
   }
 
-  @terms.any(it => is_command(it.text) or it.quantity?.unit is some(:per_hour | :minutes))
+  @starts_cold(0) or @terms.any(it => is_command(it.text) or it.quantity?.unit is some(:per_hour | :minutes))
 }
 
 pub fn Sentence.is_negated(self, at: Int) -> Bool {
@@ -162,6 +162,15 @@ pub fn Sentence.starts_ramp(self, at: Int) -> Bool {
     and @terms[at].span.end < @terms[at + 1].span.start
     and @is_list_number(at)
   has_ends and has_tempo and not is_numbering and @cue(at) != "to"
+}
+
+// This finds the zero of "0 to 600", "0-600" and "start at 0", but not of "hold 0 to 600".
+pub fn Sentence.starts_cold(self, at: Int) -> Bool {
+  if not @is_temperature(at) or @terms[at].quantity?.amount != 0.0 { return false }
+  verb = @look_back(at, word => is_filler(word) or means_kiln(word) or word == "at")
+  if @word(verb) is "start" | "starting" | "begin" | "beginning" { return true }
+  has_end = @leads_to_target(at) or (@word(at + 1) == "-" and @is_temperature(at + 2))
+  has_end and @cue(at) is not "to" | "at" | "for" | "by" | "rate" and not means_hold(@cue(at))
 }
 
 // These are "150 to 600", "to 600 at 150" and "rate: 150".
