@@ -1,4 +1,5 @@
 import ./helpers { doubted, program_for }
+import ./notes { read_notes }
 
 test "another choice of hold isn't a temperature" {
   (other, pots): (Text, Str) = each(("30", "large"), ("5", "small"))
@@ -7,4 +8,49 @@ test "another choice of hold isn't a temperature" {
   expect program_for(notes)
     == "100°C/h to 600°C; 150°C/h to 1280°C, hold 20 min; full speed to 1100°C, hold 3 h"
   expect doubted(notes) == [other]
+}
+
+// X stands for a temperature, Y for minutes, Z for the other choice, and # for where that goes.
+table Holding | words: Str {
+  after       | "Go fast to X, hold Y min#"
+  with_for    | "Go fast to X for Y min#"
+  bare        | "Go fast to X, hold Y#"
+  noun        | "Go fast to X, Y min soak#"
+  for_small   | "Go fast to X and hold Y min for small pots#"
+  placed      | "Hold Y min at X#"
+  alone       | "Go fast to X. Hold Y min#"
+}
+
+table Choice | words: Str {
+  plain      | ", or Z"
+  large      | ", or Z for large pots"
+  bracketed  | " (or Z for a full load)"
+  condition  | ", or even Z if they cool slowly"
+  rough      | ", or about Z"
+  limit      | ", or up to Z to heat them through"
+  repeated   | ", or hold for Z"
+  third      | ", or Z, or Z for platters"
+  clause     | "; or Z for large pots"
+}
+
+type Degrees = Int where 700 <= it <= 1300
+type Other = Int where 1 <= it <= 300
+type Stages = List<(Holding, Degrees, Choice, Other, Bool)> where it.size <= 4
+
+test "another choice of time is marked, and changes no step" (stages: Stages) {
+  var notes = "", wanted = List<(Int, Int)>(), others = List<Text>()
+  for (holding, degrees, choice, number, has_unit) in stages {
+    other = if has_unit { "{number} min" } else { "{number}" }
+    notes += holding.words
+      .replace("X", "{degrees}C")
+      .replace("Y", "20")
+      .replace("#", choice.words.replace("Z", other))
+    notes += ". Hold 2 hours.\n"
+    wanted.extend([(degrees, 20), (degrees, 120)])
+    others.extend(if choice == :third { [other, other][..] } else { [other][..] })
+  }
+
+  steps = read_notes(notes).steps.map(it => (it.target.degrees, Int(it.hold)))
+  expect (notes, steps) == (notes, wanted)
+  expect doubted(notes).filter(it => not it.ends_with("C")) == others
 }
