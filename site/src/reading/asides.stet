@@ -1,5 +1,6 @@
-// Finds the asides in the notes, such as "(the climb takes about 8 hours)". The steps are read from
+// Finds the asides in the notes, such as "(the climb takes 8 hours)" and "or 30 for large pots". The steps are read from
 // the other terms, so nothing in an aside can become a hold or a step, or part one from the other.
+import ./choices { or_before }
 import ./estimates { Estimate, direction_in, is_total, is_whole, marker_of }
 import ./quantities { Term, scale_named }
 import ./sentence { Sentence }
@@ -7,7 +8,7 @@ import ./tokens { Span, full_stop }
 import ./vocabulary { begins_advice, means_hold, means_taking }
 
 // An aside is built around one time, and the `rest` of its terms go with that.
-pub type Aside = estimate(Estimate) | rest
+pub type Aside = estimate(Estimate) | choice | rest
 
 pub fn with_asides_found(written: [Term]) -> List<Term> {
   terms = with_stops_restored(written)
@@ -15,9 +16,16 @@ pub fn with_asides_found(written: [Term]) -> List<Term> {
   var found = terms.map(it => it)
   for at, term in terms {
     quantity = term.quantity else continue
-    marker = marker_of(notes, at) else continue
+    if found[at].aside is not none { continue }
+    link = or_before(Sentence { terms: found }, at)
+    marker = (if link is none { marker_of(notes, at) } else { link }) else continue
     (start, end) = extent_of(notes, at, marker)
     for other in start..end { found[other].aside = :rest }
+    if link is not none {
+      found[at].aside = :choice
+      continue
+    }
+
     found[at].aside = :estimate(Estimate {
       minutes: quantity.amount,
       span: term.span,
@@ -44,7 +52,8 @@ fn with_stops_restored(terms: [Term]) -> List<Term> {
   restored
 }
 
-// An estimate takes in its brackets, or else as many of the words beside it as say nothing else.
+// An aside takes in its brackets, or else the words beside it, if they say nothing else. `marker` is
+// the word that gave it away.
 fn extent_of(notes: Sentence, at: Int, marker: Int) -> (Int, Int) {
   (start, end) = notes.stretch(at)
   if brackets_around(notes, at) is some((open, close)) {
@@ -69,11 +78,25 @@ fn extent_of(notes: Sentence, at: Int, marker: Int) -> (Int, Int) {
     is_idle(notes, other) and (other == start or notes.word(other) != "which")
   }
 
-  takes_end = every other in after..end {
-    is_idle(notes, other) or (other == end - 1 and notes.cue(other) == "from")
+  takes_end = not notes.terms[at].may_end_sentence and every other in after..end {
+    is_idle(notes, other) or (other == end - 1 and is_asides_own(notes, other, marker))
   }
 
   (if takes_start { min(start, first) } else { first }, if takes_end { max(end, after) } else { after })
+}
+
+// These are the temperatures of "8 hours from 20C" and "at 1100, hold 3 hours or 2 at 1120". The one
+// in "hold 3 hours or 4 hours at 1100" is the step's.
+fn is_asides_own(notes: Sentence, at: Int, marker: Int) -> Bool {
+  if not notes.is_temperature(at) { return false }
+  if notes.word(marker) != "or" { return notes.cue(at) == "from" }
+  if notes.word(marker - 1) is "," | "." { return notes.cue(at) == "at" }
+  for before in reverse 0..marker {
+    if notes.word(before) == "." { break }
+    if notes.is_temperature(before) and not notes.is_bare_hold(before) { return notes.cue(at) == "at" }
+  }
+
+  false
 }
 
 // Gives the positions of the brackets, if they hold no other time.

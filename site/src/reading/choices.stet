@@ -1,1 +1,68 @@
 // Finds another choice of time, such as the 30 of "hold 20 min, or 30 for large pots".
+import ./asides { Aside }
+import ./sentence { Sentence }
+import ./vocabulary { direction_of, means_arrival, means_hold }
+
+// In a row, a bare number up to this could be minutes. A larger one is a temperature.
+const longest_bare_hold = 600.0
+
+// Gives the position of the "or" that makes a bare number or a time another choice. The asides
+// before it have been found.
+pub fn or_before(notes: Sentence, at: Int) -> Int? {
+  if notes.unit(at) is not some(:bare | :minutes) or has_own_time(notes, at) { return none }
+
+  // The far end of "takes 8 hours to 10 hours" is no more a hold than the near one.
+  is_far_end = notes.unit(at) == :minutes and notes.word(at - 1) == "to" and at >= 2
+  if is_far_end and notes.terms[at - 2].aside is some(:estimate(_)) { return at - 1 }
+
+  link = try link_before(notes, at)
+  first = try amount_before(notes, link)
+  if is_time(notes, first) { return link }
+
+  // After "hold 3 hours at 1100", 4 is another time, but 1050 is another temperature.
+  is_placed = notes.is_temperature(first) and notes.word(first - 1) == "at" and first >= 2
+  is_short = notes.unit(at) == :minutes or amount_of(notes, at) < amount_of(notes, first) / 2.0
+  if is_placed and is_short and is_time(notes, first - 2) { link } else { none }
+}
+
+// The 1100 of "or 1100 for 3 hours" can only be a temperature.
+fn has_own_time(notes: Sentence, at: Int) -> Bool {
+  is_linked = notes.word(at + 1) == "for" or means_hold(notes.word(at + 1))
+  notes.unit(at) == :bare and is_linked and notes.unit(at + 2) == :minutes
+}
+
+// As in "or even 30", "or up to 30" and "or, for large pots, 30", but not "or so, 30".
+fn link_before(notes: Sentence, at: Int) -> Int? {
+  end = if notes.word(at - 2) == "up" and notes.word(at - 1) == "to" { at - 2 } else { at }
+  link = notes.look_back(end, word => word != "or" and not moves_on(word))
+  if notes.word(link) != "or" { return none }
+  is_hedge = notes.word(link + 1) is "so" | "more" | "less" | "longer" | "thereabouts"
+  is_parted = notes.word(link + 1) != "," and notes.terms[link..end].any(it => it.text == ",")
+  if is_hedge or is_parted { none } else { link }
+}
+
+// Gives the last quantity before the "or", which may open a sentence of its own.
+fn amount_before(notes: Sentence, link: Int) -> Int? {
+  end = if notes.word(link - 1) == "." { link - 1 } else { link }
+  found = try notes.terms[..end].find_last_where(
+    it => it.aside != Aside.rest and (it.quantity is not none or moves_on(it.text))
+  )
+  if notes.unit(found) is none { none } else { found }
+}
+
+fn moves_on(word: Str) -> Bool {
+  word is "." | "and" | "then" or means_arrival(word) or direction_of(word) is not none
+}
+
+fn is_time(notes: Sentence, at: Int) -> Bool {
+  term = notes.terms[at]
+  is_in_row = term.place.is_ruled() or notes.unit(at - 1) is not none
+  notes.unit(at) == :minutes
+    or notes.is_bare_hold(at)
+    or term.aside == Aside.choice
+    or (notes.unit(at) == :bare and is_in_row and amount_of(notes, at) <= longest_bare_hold)
+}
+
+fn amount_of(notes: Sentence, at: Int) -> F64 {
+  notes.terms[at].quantity?.amount else panic("the term is a quantity")
+}

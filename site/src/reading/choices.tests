@@ -1,4 +1,4 @@
-import ./helpers { doubted, program_for }
+import ./helpers { doubted, outline, program_for }
 import ./notes { read_notes }
 
 test "another choice of hold isn't a temperature" {
@@ -53,4 +53,29 @@ test "another choice of time is marked, and changes no step" (stages: Stages) {
   steps = read_notes(notes).steps.map(it => (it.target.degrees, Int(it.hold)))
   expect (notes, steps) == (notes, wanted)
   expect doubted(notes).filter(it => not it.ends_with("C")) == others
+}
+
+test "the first choice is kept, with its own temperature" {
+  (rest, doubts): (Str, List<Text>) = each(
+    ("Cool to 1100C. Hold 3 hours, or 2 hours at 1120C.", ["2 hours", "1120C"]),
+    ("Cool to 1100C, hold 3 hours or 2 hours at 1120C.", ["2 hours", "1120C"]),
+    ("Hold 3 hours or 4 hours at 1100C.", ["4 hours"]),
+    ("Hold 3 hours (or 4) at 1100C.", ["4"]),
+    ("Cool to 1100C. Hold 3 hours or, for large pots, 4.", ["4"]),
+    ("\nRate | Temp | Hold\n9999 | 1100 | 180 or 240", ["240"]),
+    ("\n9999 1100 3:00 or 4:00", ["4:00"]),
+  )
+  notes = "150C/hr to 1280C. {rest}"
+  expect outline(notes)[1..] == ["full to 1100°C hold 180!"] and doubted(notes) == doubts
+}
+
+test "another choice of ramp time or of estimate isn't a hold" {
+  rest =
+    each("over 8 hours, or 10 hours", "(about 8 hours, or 10 hours)", "takes 8 hours to 10 hours")
+  expect outline("Firing to 1280C {rest}. Hold 5 min") == ["480 min to 1280°C hold 5!"]
+}
+
+test "a step after \"or\" isn't a choice of time" {
+  rest = each("or so, 1100 for 3 hours", "or 1100 for 3 hours", "or cool to 1100, hold 3 hours")
+  expect outline("150C/hr to 1280C, hold 20 min {rest}")[1..] == ["full to 1100°C hold 180!"]
 }

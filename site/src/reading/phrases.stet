@@ -151,8 +151,13 @@ fn starts_sentence(prose: Sentence, at: Int) -> Bool {
 }
 
 fn read_aside(term: Term) -> Verdict {
-  if term.aside is some(:estimate(_)) { return (:pause, :estimate) }
-  (:pause, if term.quantity is none { none } else { :aside })
+  reason: Reason? = match term.aside {
+    some(:estimate(_)) => :estimate
+    some(:choice) => :other_choice
+    else => if term.quantity is none { none } else { :aside }
+  }
+
+  (:pause, reason)
 }
 
 // An aside's time makes an instruction of "1100C (about 3 hours)", as any other time would.
