@@ -1,7 +1,7 @@
 // Finds the asides in the notes, such as "(the climb takes 8 hours)" and "or 30 for large pots". The steps are read from
 // the other terms, so nothing in an aside can become a hold or a step, or part one from the other.
 import ./choices { or_before }
-import ./estimates { Estimate, direction_in, is_total, is_whole, marker_of }
+import ./estimates { Estimate, direction_in, is_of_whole, is_total, marker_of }
 import ./quantities { Term, scale_named }
 import ./sentence { Sentence }
 import ./tokens { Span, full_stop }
@@ -26,12 +26,13 @@ pub fn with_asides_found(written: [Term]) -> List<Term> {
       continue
     }
 
+    aside = Sentence { terms: terms[start..end] }
     found[at].aside = :estimate(Estimate {
       minutes: quantity.amount,
       span: term.span,
-      is_total: is_total(notes.word(marker)) or terms[start..at].any(it => is_whole(it.text)),
+      is_total: is_total(notes.word(marker)) or is_of_whole(aside),
       is_loose: notes.word(marker) == "about" and notes.word(start) != "(",
-      direction: direction_in(Sentence { terms: terms[start..end] }),
+      direction: direction_in(aside),
     })
   }
 

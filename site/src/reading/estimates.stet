@@ -21,9 +21,12 @@ pub data Estimate {
 
 pub fn is_total(word: Str) -> Bool { word is "total" | "totals" | "totaling" | "totalling" }
 
-// What "the whole firing takes" is a total too.
-pub fn is_whole(word: Str) -> Bool {
-  word is "whole" | "entire" | "all" | "altogether" | "overall"
+// "The whole firing takes 14 hours" and "about 14 hours in all" are totals too.
+pub fn is_of_whole(aside: Sentence) -> Bool {
+  any at in 0..aside.terms.size {
+    aside.word(at) is "whole" | "entire" | "altogether" | "overall"
+      or (aside.word(at) == "all" and aside.word(at - 1) is "in" | "it" | "this" | "that")
+  }
 }
 
 // Gives the position of the word that makes a time an estimate: "total", "takes" or "about".

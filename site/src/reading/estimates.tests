@@ -52,6 +52,7 @@ table Wording | words: Str                          | is_total: Bool {
   in_total    | ", Y in total"                      | true
   total_of    | ", for a total of Y"                | true
   labeled     | " (total time with the holds: Y)"   | true
+  in_all      | " (about Y in all)"                 | true
   whole       | " (the whole firing takes Y)"       | true
 }
 

@@ -71,5 +71,5 @@ fn precedes_hold(notes: Sentence, at: Int) -> Bool {
   if not means_staying(notes.word(word_at)) { return false }
   end = notes.stretch(word_at).1
   has_own_time = notes.unit(end) == :minutes or any later in word_at..end { notes.is_bare_hold(later) }
-  not has_own_time or ends_timed_hold(notes, word_at)
+  not has_own_time or (ends_timed_hold(notes, word_at) and notes.word(end - 1) == "about")
 }
