@@ -1,6 +1,7 @@
 // Finds another choice of time, such as the 30 of "hold 20 min, or 30 for large pots".
 import ./asides { Aside }
 import ./sentence { Sentence }
+import ./times { is_held }
 import ./vocabulary { direction_of, means_arrival, means_hold }
 
 // In a row, a bare number up to this could be minutes. A larger one is a temperature.
@@ -17,6 +18,7 @@ pub fn or_before(notes: Sentence, at: Int) -> Int? {
 
   link = try link_before(notes, at)
   first = try amount_before(notes, link)
+  if notes.terms[first].aside is some(:estimate(_)) and is_held(notes, at) { return none }
   if is_time(notes, first) { return link }
 
   // After "hold 3 hours at 1100", 4 is another time, but 1050 is another temperature.

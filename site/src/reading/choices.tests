@@ -79,3 +79,6 @@ test "a step after \"or\" isn't a choice of time" {
   rest = each("or so, 1100 for 3 hours", "or 1100 for 3 hours", "or cool to 1100, hold 3 hours")
   expect outline("150C/hr to 1280C, hold 20 min {rest}")[1..] == ["full to 1100°C hold 180!"]
 }
+
+expect outline("150C/hr to 900C (about 7 hours), or 9:30") == ["150°C/h to 900°C"]
+expect outline("150C/hr to 900C (about 7 hours), or hold 30 min") == ["150°C/h to 900°C hold 30!"]

@@ -165,7 +165,7 @@ fn Reader.protect_holds(edit self) {
 fn Reader.remark_on_long_peaks(edit self) {
   if @steps.is_empty() { return }
   peak = peak_of(@steps).ticks()
-  for (step, hold) in copy @implied_holds {
+  for (step, hold) in replace(edit @implied_holds, []) {
     is_at_peak = peak - step.target.ticks() < Scale.celsius.ticks
     if is_at_peak and step.hold > longest_usual_peak { @remark(:long_at_peak, hold) }
   }

@@ -199,7 +199,7 @@ expect remarked("Glaze F (c) Jo. 300/h to 1000") == [(:guessed_scale, "300/h")]
 
 const loose_words =
   "to at for , . \n | then and if never ( cone hold wait off open vents cool lower it "
-    + "room temp rate hours °F 20 50 300 1100 1100C 0:30 2h 90/h"
+    + "room temp rate hours °F 20 50 300 1100 1100C 0:30 2h 90/h ) ) / or about takes total 2012F 50F/h"
 
 type Picks = List<u8> where it.size <= 200
 
@@ -222,7 +222,35 @@ test "in any jumble, each temperature and hold is in a step, or is pointed to" (
     }
 
     expect (notes, is_used or is_pointed_to) == (notes, true)
+    for restatement in term.restatements {
+      remark = reading.remarks.first_where(it => it.span == restatement.span)
+      expect remark is some(it) and (is_used or it.reason.severity == :doubt)
+    }
   }
+
+  // The page marks the phrases in turn, so they mustn't overlap.
+  for index in 1..reading.phrases.size {
+    expect reading.phrases[index - 1].span.end <= reading.phrases[index].span.start
+  }
+}
+
+test "in any jumble, an estimate after a temperature changes no hold" (
+  before: Picks,
+  after: Picks,
+) {
+  words = loose_words.split(' ').list()
+  [start, end] = [before, after].map(
+    picks => picks.first_items(12).map(pick => words[Int(pick) % words.size]).join(" ")
+  ) else panic("there are two")
+  plain = holds_in("to 1200C. {start}. Cool to 900C and {end}")
+  for aside in ["(about 7 hours)", "(7 hours total)", "(the drop takes 7 hours)"] {
+    notes = "to 1200C. {start}. Cool to 900C {aside} and {end}"
+    expect (notes, holds_in(notes)) == (notes, plain) and doubted(notes).has("7 hours")
+  }
+}
+
+fn holds_in(notes: Str) -> List<(Temperature, Int, Bool)> {
+  read_notes(notes).steps.map(it => (it.target, Int(it.hold), it.is_protected))
 }
 
 test "a tag doesn't turn an abbreviation's dot into a full stop" {

@@ -70,15 +70,15 @@ type Legend {
 // follow their sentence, and restatements come last.
 pub fn phrases_in(written: [Term]) -> List<Phrase> {
   terms = with_asides_found(written)
-  phrases = read_lines(terms)
+  var phrases = read_lines(terms)
   in_order = phrases.sorted_by(it => it.span.start)
   estimates = estimates_by_goal(Passage { sentence: Sentence { terms }, phrases: in_order })
-  var restated = List<Phrase>()
+  for edit phrase in phrases { phrase.estimate = estimates.get(phrase.span.start) }
   for at, term in terms {
-    restated.append(term.restatements.map(it => read_restatement(it, in_order[at])))
+    phrases.append(term.restatements.map(it => read_restatement(it, in_order[at])))
   }
 
-  phrases.map(it => Phrase { ..it, estimate: estimates.get(it.span.start) }) + restated
+  phrases
 }
 
 // A restatement is judged as whatever its `original` turned out to be.
@@ -103,7 +103,8 @@ fn read_restatement(restatement: Restatement, original: Phrase) -> Phrase {
 fn read_lines(terms: [Term]) -> List<Phrase> {
   var phrases = List<Phrase>(), legend = Legend {}, above = no_heading, start = 0, end = 0
   for line in terms.chunks_by(it => it.place.line) {
-    heading = heading_in(line, above)
+    labels = line.filter(it => it.aside is none)
+    heading = if labels.is_empty() { none } else { heading_in(labels, above) }
     columns = columns_by_cell(line, legend.heading)
     if heading is not none or columns is not none {
       phrases.append(legend.read_prose(terms[start..end]))

@@ -194,3 +194,6 @@ test "a line of labels and their numbers is a step, and not a heading" {
 }
 
 expect doubted("Rate | Temp (C) | Hold | Actual temp\n150 | 600 | 0 | 590") == ["590"]
+
+expect outline("Temp (C)  Rate  Hold  (14 hours total)\n600  100  5")
+  == ["100°C/h to 600°C hold 5!"]
