@@ -39,7 +39,7 @@ These hold for any steps, kiln and controller, whenever the conversion returns. 
 
 ## What's only tested
 
-- Reading the notes, including which holds are protected, and all of "How the notes are read" below. Generated notes check that a table reads back as the steps it was written from, that a hold stays with its own temperature, and that what's left out is pointed to.
+- Reading the notes, including which holds are protected, and all of "How the notes are read" below. Generated notes check that a table reads back as the steps it was written from, that a hold stays with its own temperature, that an estimate or another choice changes no hold, that the other scale in brackets changes no step, and that what's left out is pointed to.
 - The rate that a timed ramp, a merged segment or a fitted one ends up with. Generated schedules check that merging leaves the curve's length and area alone.
 - The predicted curve and its lags. Its length is compared with a model that goes a degree at a time.
 - Which compromises are chosen, and how they're reported. They're picked one at a time by rules of thumb, and may not be the best set.
@@ -65,6 +65,13 @@ Any temperature or time that's left out is marked in the notes and listed on the
 - A restatement, as in "1100C (2012F)" or "1100 (2012F)", doesn't change the scale.
 - There's a warning if one sentence names both scales away from a number. There's also one if the notes state a scale, a number then has the other, and a later temperature has none.
 
+### Amounts in both scales
+
+- In "270°F (150°C) per hour" or "270°F/150°C per hour", the first number is the rate and the second restates it. The "per hour" can follow either or both, and a cell in a rate's column needs none. Adding the same rate or temperature in the other scale, in round or square brackets, doesn't change the program.
+- If the second rate differs from the first by more than a tenth, compared as rates, the first is used and the second is marked as needing a look.
+- "To 1280C (150C/hr)" and "150C/hr (1280C)" are steps, and "150/300/10" is a row. With "per hour" on just one number, the two are one rate only if one converts to the other, or the other number is below 1000 and its scale or its place shows it to be a rate.
+- The brackets have to follow their number on its line, and hold only the amount. Restate a range whole, as in "1050-1100C (1922-2012F)".
+
 ### Tables
 
 - A row is a rate, a temperature and a hold, and may be numbered. Where a heading names the rate (or ramp), the temperature and the hold, rows follow its order. A heading lasts until the next one.
@@ -82,6 +89,27 @@ Any temperature or time that's left out is marked in the notes and listed on the
 - Opening the vents or peepholes to cool or drop to a temperature is a step. "Open the lid to cool to 1100" and "open the vents to drop 50 degrees" are advice.
 - A time to wait, sit or rest that has no temperature of its own is no hold if it follows switching off, with no move to a temperature between, or if its sentence goes on to open or unload the kiln. It's left out and pointed to. "Hold" and "soak" still mean a hold.
 - In "cool to 1100 and rest 3 hours before opening", the rest has its own temperature, so it's a hold, with a warning. So is a time to stay or keep, unless it's to keep the kiln closed. "Wait 24 hours. Open the kiln." is a hold with no warning, since those are two sentences.
+
+### Estimates
+
+- A time is an estimate if it's a "total", or what something "takes", or if it's "about", "around", "roughly" or "approximately" so long with no word that makes it a hold or a ramp. Such words are hold, soak, rest, leave and the like, for, in, over and within, the order "take 4 hours to 600", the "at" of "about 3 hours at 1100", and a table's heading. A word for holding doesn't count if it has a time of its own.
+- An estimate is never a hold, so "hold 3 hours total" gives none. If its step has no speed and it isn't a total, it's that step's ramp time. Otherwise it's left out. Either way it's marked as needing a look, it never passes to another step, and it costs no hold.
+- "Fast" and "naturally" are speeds, but "slowly" isn't. What "the whole firing" takes, or "about 14 hours in all", is a total. Cooling to room temperature still just ends the firing.
+- An estimate's step is the one in its sentence. A sentence such as "This takes about 9 hours" or "The climb takes 9 hours" goes with the step before, unless a hold has come since. An estimate of cooling doesn't time a climb, nor the other way round.
+- The words around an estimate, as in "(about 8 hours with a full load)", give no speed or step. A temperature among them is left out and marked, and costs no hold.
+- A plain time, as in "1100C (3 hours)", is a hold. It's marked as needing a look if it's more than an hour, within a degree of the peak, with no word for holding and no "for", and not in a table's row.
+- The time in "150C/hr to 1280 in 8 hours" is left out and marked, since its step has a rate.
+
+### Other choices of time
+
+- A bare number or a time that follows a hold's time and "or" is another choice, as in "hold 20 min, or 30 for large pots". The first is kept. The other is left out and marked, and costs no later hold. The same goes after a ramp's time or an estimate.
+- A temperature of the other choice's own, as in "hold 3 hours, or 2 hours at 1120", is left out with it.
+- "Hold 20 or 30 min" is a range. A number with degrees or a time of its own, as in "or 1100 for 3 hours", is a temperature, and so is the last in "hold 3 hours at 1100 or 1050".
+
+### The first step
+
+- The first step has no earlier one to change from, so "Preheat 200F" goes to 200°F. With "by", it moves from room temperature.
+- As the start of the first step, as in "0-600C", "0 to 600C" or "From 0F", zero in either scale means from cold. As a target, a rate or a later step's start, it's a mistake. So is any other start below 20°C, including 32°F.
 
 ### Changes
 

@@ -64,3 +64,19 @@ test "all that's left out is marked in the notes and listed on the card, however
   expect tab.texts(css(".entry-card .remarks b")) == left_out.map(it => "“{it}”")
   expect tab.texts(css(".entry-card .remarks li")).all(it => it.contains("This was left out"))
 }
+
+test "each aside is marked in the notes and listed on the card, and none is keyed in" {
+  tab = open_with(
+    "Preheat at 100°F (38°C) per hour 194F. Fire to 1280C (about 7 hours), hold 20 min, or 30 for "
+      + "large pots. Cool fast to 1100C and hold 3 hours (14 hours total). 90C/h to 1280C (2 hours)."
+  )
+  marked: List<Text> = ["38°C", "7 hours", "30", "14 hours", "2 hours"]
+  expect tab.texts(css("mark[data-ink=trouble]")) == marked
+  expect tab.texts(css("mark[data-ink=pace]")) == ["100°F", "fast", "90C/h"]
+  tab.click("Entry card")
+  expect tab.texts(css(".entry-card .remarks b")) == marked.map(it => "“{it}”")
+  remarks = tab.texts(css(".entry-card .remarks li"))
+  expect remarks.map(it => it.contains("This was left out")) == [true, false, true, true, false]
+  expect tab.texts(css(".value")).join(" ")
+    == "4 56 90 0.00 170 1280 0.20 9999 1100 3.00 90 1280 2.00"
+}
