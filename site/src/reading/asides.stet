@@ -1,5 +1,6 @@
-// Finds the asides in the notes, such as "(the climb takes 8 hours)" and "or 30 for large pots". The steps are read from
-// the other terms, so nothing in an aside can become a hold or a step, or part one from the other.
+// Finds the asides in the notes, such as "(the climb takes 8 hours)" and "or 30 for large pots".
+// The steps are read from the other terms, so nothing in an aside can become a hold or a step, or
+// part one from the other.
 import ./choices { or_before }
 import ./estimates { Estimate, direction_in, is_of_whole, is_total, marker_of }
 import ./quantities { Term, scale_named }
@@ -44,17 +45,17 @@ fn with_stops_restored(terms: [Term]) -> List<Term> {
   var restored = List<Term>()
   for term in terms {
     restored.push(term)
-    if term.may_end_sentence and marker_of(Sentence { terms: restored }, restored.size - 1) is some(_) {
-      span = Span { start: term.tag.span.end, end: term.tag.span.end + 1 }
-      restored.push(Term { text: full_stop, quantity: none, span, place: term.place, tag: term.tag })
-    }
+    if not term.may_end_sentence { continue }
+    if marker_of(Sentence { terms: restored }, restored.size - 1) is none { continue }
+    span = Span { start: term.tag.span.end, end: term.tag.span.end + 1 }
+    restored.push(Term { text: full_stop, quantity: none, span, place: term.place, tag: term.tag })
   }
 
   restored
 }
 
-// An aside takes in its brackets, or else the words beside it, if they say nothing else. `marker` is
-// the word that gave it away.
+// An aside takes in its brackets, or else the words beside it, if they say nothing else. `marker`
+// is the word that gave it away.
 fn extent_of(notes: Sentence, at: Int, marker: Int) -> (Int, Int) {
   (start, end) = notes.stretch(at)
   if brackets_around(notes, at) is some((open, close)) {
@@ -83,18 +84,20 @@ fn extent_of(notes: Sentence, at: Int, marker: Int) -> (Int, Int) {
     is_idle(notes, other) or (other == end - 1 and is_asides_own(notes, other, marker))
   }
 
-  (if takes_start { min(start, first) } else { first }, if takes_end { max(end, after) } else { after })
+  from = if takes_start { min(start, first) } else { first }
+  (from, if takes_end { max(end, after) } else { after })
 }
 
-// These are the temperatures of "8 hours from 20C" and "at 1100, hold 3 hours or 2 at 1120". The one
-// in "hold 3 hours or 4 hours at 1100" is the step's.
+// These are the temperatures of "8 hours from 20C" and "at 1100, hold 3 hours or 2 at 1120". The
+// one in "hold 3 hours or 4 hours at 1100" is the step's.
 fn is_asides_own(notes: Sentence, at: Int, marker: Int) -> Bool {
   if not notes.is_temperature(at) { return false }
   if notes.word(marker) != "or" { return notes.cue(at) == "from" }
-  if notes.word(marker - 1) is "," | "." { return notes.cue(at) == "at" }
+  if notes.cue(at) != "at" { return false }
+  if notes.word(marker - 1) is "," | "." { return true }
   for before in reverse 0..marker {
     if notes.word(before) == "." { break }
-    if notes.is_temperature(before) and not notes.is_bare_hold(before) { return notes.cue(at) == "at" }
+    if notes.is_temperature(before) and not notes.is_bare_hold(before) { return true }
   }
 
   false
@@ -107,7 +110,9 @@ fn brackets_around(notes: Sentence, at: Int) -> (Int, Int)? {
   if notes.word(open) == "(" and notes.word(close) == ")" { (open, close) } else { none }
 }
 
-fn is_fence(term: Term) -> Bool { term.text is "(" | ")" | "." or term.quantity?.unit is some(:minutes) }
+fn is_fence(term: Term) -> Bool {
+  term.text is "(" | ")" | "." or term.quantity?.unit is some(:minutes)
+}
 
 // Says whether the steps can do without this term, if it's beside an aside's time.
 fn is_idle(notes: Sentence, at: Int) -> Bool {

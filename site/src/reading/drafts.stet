@@ -39,9 +39,10 @@ fn gather_clause(parts: [Draft]) -> List<Draft> {
   var drafts = gather(parts.filter(it => not (has_one_goal and has_number and it.is_full_speed())))
 
   // The time in "150/h to 1280 in 8 hours" is left over, and isn't for the next step.
-  if drafts[..] is [.., before, last] and either(before.goal, before.hold) is not none and last.is_only_ramp_time() {
-    drafts[drafts.size - 1].is_break = true
-  }
+  is_left_over = drafts[..] is [.., before, last]
+    and either(before.goal, before.hold) is not none
+    and last.is_only_ramp_time()
+  if is_left_over { drafts[drafts.size - 1].is_break = true }
 
   drafts
 }

@@ -1,8 +1,8 @@
 // Questions about the shape of one sentence. `at` is always the position of one of its terms.
 import ./quantities { Quantity, Term, Unit }
 import ./vocabulary {
-  direction_of, is_command, is_filler, is_negation, means_arrival, means_change, means_full_speed, means_hold,
-  means_kiln, means_slowly,
+  direction_of, is_command, is_filler, is_negation, means_arrival, means_change, means_full_speed,
+  means_hold, means_kiln, means_slowly,
 }
 
 pub const largest_list_number = 60.0
@@ -62,7 +62,8 @@ pub fn Sentence.is_instruction(self) -> Bool {
     return true
   }
 
-  @starts_cold(0) or @terms.any(it => is_command(it.text) or it.quantity?.unit is some(:per_hour | :minutes))
+  @starts_cold(0)
+    or @terms.any(it => is_command(it.text) or it.quantity?.unit is some(:per_hour | :minutes))
 }
 
 pub fn Sentence.is_negated(self, at: Int) -> Bool {

@@ -39,7 +39,8 @@ fn follows_hold(notes: Sentence, at: Int) -> Bool {
 // A word for holding doesn't reach past another time, or into the next move.
 fn ends_search(notes: Sentence, at: Int) -> Bool {
   word = notes.word(at)
-  is_target = notes.is_temperature(at) and notes.cue(at) is "to" | "reach" | "reaches" | "hits" | ","
+  is_target = notes.is_temperature(at)
+    and notes.cue(at) is "to" | "reach" | "reaches" | "hits" | ","
   is_move = direction_of(word) is not none and word is not "lower" | "higher" | "cooler" | "hotter"
   word is "." | "and" | "then"
     or notes.unit(at) is some(:minutes | :per_hour)
@@ -70,6 +71,7 @@ fn precedes_hold(notes: Sentence, at: Int) -> Bool {
   word_at = if notes.word(at + 1) == "of" { at + 2 } else { at + 1 }
   if not means_staying(notes.word(word_at)) { return false }
   end = notes.stretch(word_at).1
-  has_own_time = notes.unit(end) == :minutes or any later in word_at..end { notes.is_bare_hold(later) }
+  has_own_time = notes.unit(end) == :minutes
+    or any later in word_at..end { notes.is_bare_hold(later) }
   not has_own_time or (ends_timed_hold(notes, word_at) and notes.word(end - 1) == "about")
 }
