@@ -200,7 +200,7 @@ expect remarked("Glaze F (c) Jo. 300/h to 1000") == [(:guessed_scale, "300/h")]
 const loose_words =
   "to at for , . \n | then and if never ( cone hold wait off open vents cool lower it "
     + "room temp rate hours °F 20 50 300 1100 1100C 0:30 2h 90/h "
-    + ") ) / or about takes total 2012F 50F/h"
+    + ") ) / or about takes total 2012F 50F/h 1100C(2012F) 90F(32C)/h"
 
 type Picks = List<u8> where it.size <= 200
 

@@ -16,12 +16,12 @@ pub table Reason         | severity: Severity | message: Str {
   lost_temperature       | :doubt             | "This was left out, since it may belong to a temperature that was left out."
   wait                   | :doubt             | "This was left out, since it reads as a wait for the kiln to cool."
   may_be_wait            | :doubt             | "This is read as a hold, with the kiln on. If it's a wait for the kiln to cool, take it out."
-  estimate | :doubt | "This was left out, since it reads as an estimate of how long something takes. If it's a hold, write “hold” in place of “about”, “takes” or “total”."
-  timed_by_estimate | :doubt | "This reads as an estimate, and not as a hold. Its step has no speed, so the ramp is set to take this long."
-  aside | :doubt | "This was left out, since it's part of an aside."
-  long_at_peak | :doubt | "This is read as a hold at the peak, and it's a long one. If it's how long the climb takes, put “about” before it."
-  other_rate | :doubt | "This was left out, and the rate before it is used. The two differ by more than a tenth, so check which is meant."
-  other_choice | :doubt | "This was left out, since it reads as another choice of time, and only the first counts."
+  estimate               | :doubt             | "This was left out, since it reads as an estimate of how long something takes. If it's a hold, write “hold” in place of “about”, “takes” or “total”."
+  timed_by_estimate      | :doubt             | "This reads as an estimate, and not as a hold. Its step has no speed, so the ramp is set to take this long."
+  aside                  | :doubt             | "This was left out, since it's part of an aside."
+  long_at_peak           | :doubt             | "This is read as a hold at the peak, and it's a long one. If it's how long the climb takes, put “about” before it."
+  other_rate             | :doubt             | "This was left out, and the rate before it is used. The two differ by more than a tenth, so check which is meant."
+  other_choice           | :doubt             | "This was left out, since it reads as another choice of time, and only the first counts."
   no_hold_time           | :doubt             | "No length was found for this hold, so there is none."
   vague_speed            | :doubt             | "No rate was found, so this runs at full speed. Is that safe for the pots?"
   guessed_scale          | :doubt             | "The notes never name a scale, so they're read as Celsius. If they mean Fahrenheit, put an F after the first number."

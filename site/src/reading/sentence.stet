@@ -47,9 +47,7 @@ pub fn Sentence.is_temperature(self, at: Int) -> Bool {
   @unit(at) is some(:bare | :degrees | :cone)
 }
 
-pub fn Sentence.has_target_cue(self, at: Int) -> Bool {
-  means_arrival(@cue(at))
-}
+pub fn Sentence.has_target_cue(self, at: Int) -> Bool { means_arrival(@cue(at)) }
 
 pub fn Sentence.leads_to_target(self, at: Int) -> Bool {
   to_at = if @word(at + 1) is "up" | "down" { at + 2 } else { at + 1 }

@@ -39,8 +39,8 @@ fn follows_hold(notes: Sentence, at: Int) -> Bool {
 // A word for holding doesn't reach past another time, or into the next move.
 fn ends_search(notes: Sentence, at: Int) -> Bool {
   word = notes.word(at)
-  is_target = notes.is_temperature(at)
-    and notes.cue(at) is "to" | "reach" | "reaches" | "hits" | ","
+  is_target =
+    notes.is_temperature(at) and notes.cue(at) is "to" | "reach" | "reaches" | "hits" | ","
   is_move = direction_of(word) is not none and word is not "lower" | "higher" | "cooler" | "hotter"
   word is "." | "and" | "then"
     or notes.unit(at) is some(:minutes | :per_hour)

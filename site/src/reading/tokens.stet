@@ -35,8 +35,8 @@ table respelled(text: Str) -> Str {
   "/" or "every" or "each"                 => "per"
   "^" or "Δ" or "∆" or "△"                 => "cone"
   "–" or "—" or "−"                        => "-"
-  "[" => "("
-  "]" => ")"
+  "["                                      => "("
+  "]"                                      => ")"
   "&"                                      => "and"
   "~" or "≈" or "around" or "approx" or "approximately" or "roughly" => "about"
   ";" or "!" or "?"                        => "."

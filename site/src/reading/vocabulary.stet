@@ -9,6 +9,7 @@ const slow_speed = "slow slowly gently gradually"
 const changing = "lower drop raise reduce increase decrease"
 const kiln_words = "it its kiln ' ’ s temp temperature"
 const holding = "hold holding soak soaking dwell candle sit stay rest wait keep maintain"
+
 const staying =
   "holds held soaks soaked sits sitting stays staying resting leave remain stand pause"
 
