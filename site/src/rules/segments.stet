@@ -43,10 +43,13 @@ pub fn from_steps(steps: [Step], room: Int, fastest: PerHour) -> List<Segment> {
       and result[i].is_protected == step.is_protected
   }
 
+  claim every i in 0..steps.size { result[i].first_step == i and result[i].last_step == i }
+  claim can_be_keyed(result, fastest)
+
+  // A step sets out from the one before it, and the first from the room.
   claim every i, step in steps {
-    if step.pace is :rate(rate) {
-      result[i].speed == if rate.per_hour <= fastest { :per_hour(rate.per_hour) } else { :full }
-    }
+    degrees = (step.target.degrees - start_of(result, i, room)).abs()
+    keeps_pace(result[i].speed, step.pace, degrees, fastest)
   }
 
   List.filled_by(steps.size, index => {
@@ -63,6 +66,36 @@ pub fn from_steps(steps: [Step], room: Int, fastest: PerHour) -> List<Segment> {
   })
 }
 
+// Says whether `speed` is the one to key in, for a move of so many degrees at this pace.
+pub spec fn keeps_pace(speed: Speed, pace: Pace, degrees: Int, fastest: Int) -> Bool {
+  match (pace, speed) {
+    (:full, _) => speed == :full
+    (:rate(asked), :per_hour(rate)) => rate == asked.per_hour and rate <= fastest
+    (:rate(asked), :full) => asked.per_hour > fastest
+    (:over(minutes), :per_hour(rate)) =>
+      degrees > 0 and minutes > 0 and rate <= fastest and is_nearest_rate(rate, degrees, minutes)
+    // There's no way to go or no time to take, or the rate would round to more than the fastest.
+    (:over(minutes), :full) => degrees == 0 or 2 * degrees * 60 >= (2 * fastest + 1) * minutes
+  }
+}
+
+// The rate is within half a degree an hour of the exact one, unless that's below 1.
+pub spec fn is_nearest_rate(rate: Int, degrees: Int, minutes: Int) -> Bool {
+  if degrees * 60 < minutes {
+    rate == 1
+  } else {
+    2 * (rate * minutes - degrees * 60).abs() <= minutes
+  }
+}
+
+pub spec fn can_be_keyed(segments: [Segment], fastest: Int) -> Bool {
+  every segment in segments { is_within(segment.speed, fastest) }
+}
+
+pub spec fn is_within(speed: Speed, fastest: Int) -> Bool {
+  if speed is :per_hour(rate) { rate <= fastest } else { true }
+}
+
 fn speed_for(pace: Pace, degrees: Int) -> Speed {
   match pace {
     :full => :full
@@ -75,13 +108,7 @@ fn speed_for(pace: Pace, degrees: Int) -> Speed {
 pub fn speed_to_cover(degrees: Int, minutes: Int) -> Speed {
   require degrees >= 0 and minutes >= 0
   claim (result is :full) == (degrees == 0 or minutes == 0)
-  claim if result is :per_hour(rate) {
-    if degrees * 60 < minutes {
-      rate == 1
-    } else {
-      2 * (rate * minutes - degrees * 60).abs() <= minutes
-    }
-  }
+  claim if result is :per_hour(rate) { is_nearest_rate(rate, degrees, minutes) }
 
   if degrees == 0 or minutes == 0 { return :full }
   :per_hour(max(1, divide_to_nearest(degrees * 60, minutes)))
