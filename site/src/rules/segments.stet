@@ -23,6 +23,21 @@ pub spec fn protected_hold(segment: Segment) -> [(Int, Int)] {
   if segment.is_protected { [(segment.target, Int(segment.hold))] } else { [] }
 }
 
+// Each segment takes up the steps where the one before it left off, starting with the first step.
+pub spec fn is_in_order(segments: [Segment]) -> Bool {
+  every i, segment in segments {
+    segment.first_step == steps_in(segments[..i]) and 0 <= segment.first_step <= segment.last_step
+  }
+}
+
+pub spec fn steps_in(segments: [Segment]) -> Int {
+  if segments.last() is some(last) { last.last_step + 1 } else { 0 }
+}
+
+pub spec fn has_one_step_each(segments: [Segment]) -> Bool {
+  every i, segment in segments { segment.first_step == i and segment.last_step == i }
+}
+
 // Returns the temperature that the segment at `index` sets out from.
 pub fn start_of(segments: [Segment], index: Int, room: Int) -> Int {
   if index == 0 { room } else { segments[index - 1].target }
@@ -43,7 +58,7 @@ pub fn from_steps(steps: [Step], room: Int, fastest: PerHour) -> List<Segment> {
       and result[i].is_protected == step.is_protected
   }
 
-  claim every i in 0..steps.size { result[i].first_step == i and result[i].last_step == i }
+  claim has_one_step_each(result)
   claim can_be_keyed(result, fastest)
 
   // A step sets out from the one before it, and the first from the room.
