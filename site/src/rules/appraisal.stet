@@ -3,7 +3,7 @@
 // The weights are rules of thumb.
 import ./prediction { Ability, Leg, total_minutes, whole }
 import ./scales { PerHour, Scale }
-import ./segments { Segment, Speed, speed_to_cover, start_of }
+import ./segments { Segment, Speed, can_be_keyed, is_within, speed_to_cover, start_of }
 
 // Temperatures in this file's constants are in Celsius.
 const zone_width = 25
@@ -22,6 +22,8 @@ pub data Appraiser { wanted: List<Segment>, ability: Ability, fastest: PerHour }
 pub data Removal { speed: Speed, harm: F64 }
 
 pub fn Appraiser.appraise(self, program: [Segment], index: Int) -> Removal {
+  claim if can_be_keyed(@wanted, @fastest) { is_within(result.speed, @fastest) }
+
   from = start_of(program, index, @ability.scale.room)
   gone = program[index]
   next = program.get(index + 1) else {

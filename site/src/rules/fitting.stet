@@ -1,7 +1,7 @@
 // Makes a program short enough for the controller, by taking out one segment at a time. Which one
 // is a matter of taste, and is left to appraisal.stet. What may never go is decided here.
 import ./appraisal { Appraiser, Removal }
-import ./segments { Segment, protected_holds }
+import ./segments { Segment, can_be_keyed, is_in_order, is_within, protected_holds }
 
 pub fn is_essential(segment: Segment, peak: Int) -> Bool {
   segment.is_protected or segment.target == peak
@@ -19,6 +19,11 @@ pub fn fit(wanted: [Segment], peak: Int, slots: Size, appraiser: Appraiser) -> L
   }
 
   claim if wanted.size <= slots { result is some(program) and program == wanted }
+  claim if result is some(program) and is_in_order(wanted) { is_abridged(wanted, program) }
+
+  spec is_keyable =
+    can_be_keyed(wanted, appraiser.fastest) and can_be_keyed(appraiser.wanted, appraiser.fastest)
+  claim if result is some(program) and is_keyable { can_be_keyed(program, appraiser.fastest) }
 
   var program: List<Segment> = wanted
   while program.size > slots {
@@ -30,6 +35,8 @@ pub fn fit(wanted: [Segment], peak: Int, slots: Size, appraiser: Appraiser) -> L
     invariant holds_at(peak, program) == holds_at(peak, wanted)
     invariant program.any(it => it.target == peak) == wanted.any(it => it.target == peak)
     invariant is_drawn_from(wanted, program)
+    invariant if is_in_order(wanted) { is_abridged(wanted, program) }
+    invariant if is_keyable { can_be_keyed(program, appraiser.fastest) }
 
     (index, removal) = try gentlest_removal(program, peak, appraiser)
     take_out(edit program, index, removal)
@@ -50,11 +57,28 @@ pub spec fn is_drawn_from(wanted: [Segment], program: [Segment]) -> Bool {
   }
 }
 
+// The segments that are kept stay in their order, and each is as it was. Only one that has taken
+// over the steps of those before it may have another speed.
+pub spec fn is_abridged(wanted: [Segment], program: [Segment]) -> Bool {
+  is_in_order(program) and every kept in program {
+    any it in wanted { is_kept_as(it, kept) }
+  }
+}
+
+pub spec fn is_kept_as(wanted: Segment, kept: Segment) -> Bool {
+  if kept.first_step >= wanted.first_step { return kept == wanted }
+  kept == Segment { ..wanted, speed: kept.speed, first_step: kept.first_step }
+}
+
 fn gentlest_removal(program: [Segment], peak: Int, appraiser: Appraiser) -> (Int, Removal)? {
   claim if result is some((index, _)) {
     0 <= index < program.size and not is_essential(program[index], peak)
   } else {
     every segment in program { is_essential(segment, peak) }
+  }
+
+  claim if result is some((_, removal)) and can_be_keyed(appraiser.wanted, appraiser.fastest) {
+    is_within(removal.speed, appraiser.fastest)
   }
 
   var best: (Int, Removal)? = none
