@@ -1,17 +1,24 @@
 // The whole way from a schedule's steps to a controller's program, and the rules that it keeps.
 import ./appraisal { Appraiser }
 import ./controller { Controller }
-import ./fitting { fit, is_essential }
+import ./fitting { fit, is_abridged, is_essential }
 import ./kiln { Kiln }
-import ./merging { merge_redundant }
+import ./merging { course_of, merge_redundant }
 import ./prediction { Ability }
-import ./scales { Scale, Temperature }
-import ./segments { Segment, from_steps, protected_hold, protected_holds }
+import ./scales { Scale, Temperature, ticks_in }
+import ./segments {
+  Segment, Speed, can_be_keyed, from_steps, is_in_order, keeps_pace, protected_hold,
+  protected_holds, steps_in,
+}
 import ./steps { Step, peak_of, setting_for, unify_scales }
 
 // A finished program. Only this file can make one, and an entry card can't be made without one.
 pub type Program { pub readonly segments: List<Segment>, pub readonly controller: Controller }
-  claim @segments.size <= @controller.slots
+  claim 1 <= @segments.size <= @controller.slots
+  claim can_be_keyed(@segments, @controller.panel.fastest)
+  claim every segment in @segments {
+    @controller.scale.room <= segment.target <= @controller.scale.hottest
+  }
 
 // What each stage made, so that the page can show its working. There's no program if the
 // controller has fewer slots than `fewest_slots`.
@@ -51,6 +58,30 @@ pub fn convert(written: [Step], kiln: Kiln, controller: Controller) -> Conversio
     any segment in it.segments { ticks_of(segment.target + 1, controller.scale) > requested }
   }
 
+  // Each step has its own temperature, hold and speed, in the controller's scale, and merging makes
+  // no difference to that firing.
+  claim result.written == written and result.rated.size == written.size
+  claim every i, step in written {
+    result.rated[i].target == setting_at(written, i, controller.scale)
+      and result.rated[i].hold == step.hold
+      and is_speed_of(result.rated[i].speed, written, i, controller)
+  }
+
+  spec room = controller.scale.room
+  claim course_of(result.merged, room) == course_of(result.rated, room)
+
+  // A schedule that fits needs no compromise. Any other keeps some of its segments, in their order.
+  claim result.merged.size <= written.size and steps_in(result.merged) == written.size
+  claim if result.merged.size <= controller.slots { result.program?.segments == result.merged }
+  claim if result.program is some(it) { is_abridged(result.merged, it.segments) }
+
+  // A segment that needed no compromise has the speed that was written for each of its moves.
+  claim if result.program is some(it) {
+    every segment in it.segments {
+      if result.merged.has(segment) { has_written_speed(segment, written, controller) }
+    }
+  }
+
   // A schedule is only refused if its peak and its protected holds don't fit.
   claim (result.program is none) == (result.fewest_slots > controller.slots)
   claim result.fewest_slots
@@ -81,6 +112,40 @@ pub fn convert(written: [Step], kiln: Kiln, controller: Controller) -> Conversio
   program = fitted.map(kept => Program { segments: kept, controller })
   fewest_slots = merged.count(it => is_essential(it, peak.degrees))
   Conversion { written, unified, rated, merged, program, peak, fewest_slots, ability }
+}
+
+// The controller's setting for the step at `index`. Before the first step, that's the room.
+spec fn setting_at(written: [Step], index: Int, scale: Scale) -> Int {
+  step = written.get(index) else return scale.room
+  setting_for(step.target, peak_of(written), scale).degrees
+}
+
+spec fn degrees_moved(written: [Step], index: Int, scale: Scale) -> Int {
+  (setting_at(written, index, scale) - setting_at(written, index - 1, scale)).abs()
+}
+
+spec fn has_written_speed(segment: Segment, written: [Step], controller: Controller) -> Bool {
+  every i in 0..written.size {
+    is_its_own = segment.first_step <= i <= segment.last_step
+    if is_its_own and degrees_moved(written, i, controller.scale) > 0 {
+      is_speed_of(segment.speed, written, i, controller)
+    }
+  }
+}
+
+// A written rate is within half a degree an hour, with no shift between the scales, unless it's too
+// fast to key in.
+spec fn is_speed_of(speed: Speed, written: [Step], index: Int, controller: Controller) -> Bool {
+  step = written.get(index) else return false
+  (scale, fastest) = (controller.scale, controller.panel.fastest)
+  :rate(asked) = step.pace
+    else return keeps_pace(speed, step.pace, degrees_moved(written, index, scale), fastest)
+
+  (wanted, degree) = (ticks_in(asked.per_hour, asked.scale), ticks_in(1, scale))
+  match speed {
+    :per_hour(rate) => 2 * (ticks_in(rate, scale) - wanted).abs() < degree
+    :full => 2 * (wanted - ticks_in(fastest, scale)) > degree
+  }
 }
 
 spec fn holds_to_protect(written: [Step], scale: Scale) -> [(Int, Int)] {

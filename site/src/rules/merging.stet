@@ -24,6 +24,10 @@ pub fn merge_redundant(given: [Segment], room: Int) -> List<Segment> {
     is_in_order(result) and steps_in(result) == given.size and keeps_speeds(given, result, room)
   }
 
+  claim every merged in result {
+    any segment in given { segment.speed == merged.speed }
+  }
+
   claim every i in 1..result.size {
     not is_redundant(start_of(result, i - 1, room), result[i - 1], result[i])
   }

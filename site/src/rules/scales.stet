@@ -69,6 +69,11 @@ pub fn divide_to_nearest(amount: Int, divisor: Int) -> Int {
   (2 * amount + divisor) / (2 * divisor)
 }
 
+// The size of a change of temperature, or of a rate. Neither shifts between the scales.
+pub spec fn ticks_in(degrees: Int, scale: Scale) -> Int {
+  if scale == :celsius { degrees * 9 } else { degrees * 5 }
+}
+
 // The claims about the peak compare ticks, so ticks have to agree with the schoolbook formula.
 pub proof fn ticks_order_by_heat(a: Temperature, b: Temperature) {
   claim if a.scale == b.scale { (a.ticks() <= b.ticks()) == (a.degrees <= b.degrees) }

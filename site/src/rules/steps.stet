@@ -1,5 +1,5 @@
 // A schedule as the notes give it, in any mix of scales, and how it's brought into one scale.
-import ./scales { Rate, Scale, Temperature }
+import ./scales { Rate, Scale, Temperature, ticks_in }
 
 // A controller's display stops at 99 hours and 59 minutes.
 pub const longest_hold = 99 * 60 + 59
@@ -38,7 +38,7 @@ pub fn unify_scales(steps: [Step], scale: Scale) -> List<Step> {
     result[i].target == setting_for(step.target, peak_of(steps), scale)
       and result[i].hold == step.hold
       and result[i].is_protected == step.is_protected
-      and result[i].pace == if step.pace is :rate(rate) { :rate(rate.to(scale)) } else { step.pace }
+      and is_same_pace(result[i].pace, step.pace, scale)
   }
 
   peak = peak_of(steps)
@@ -49,6 +49,16 @@ pub fn unify_scales(steps: [Step], scale: Scale) -> List<Step> {
   })
 }
 
+// A rate becomes the nearest whole one in `scale`, and any other pace stays as it is.
+spec fn is_same_pace(unified: Pace, written: Pace, scale: Scale) -> Bool {
+  :rate(asked) = written else return unified == written
+  :rate(rate) = unified else return false
+  error = ticks_in(rate.per_hour, scale) - ticks_in(asked.per_hour, asked.scale)
+  rate.scale == scale and 2 * error.abs() < ticks_in(1, scale)
+}
+
 fn Pace.to(self, scale: Scale) -> Pace {
+  claim is_same_pace(result, self, scale)
+
   if self is :rate(rate) { :rate(rate.to(scale)) } else { self }
 }
