@@ -2,16 +2,12 @@ import ./controller { Controller, Slots }
 import ./conversion { convert }
 import ./kiln { Typical }
 import ./scales { Rate, Scale, Temperature }
-import ./shorthand { celsius, keyed, plain_kiln, rush }
+import ./shorthand { keyed, plain_kiln, rush, to }
 import ./steps { Minutes, Step }
 
 fn given_up(steps: [Step], slots: Slots) -> List<Compromise> {
   controller = Controller { panel: :number_pad, scale: :celsius, slots }
   compromises_in(convert(steps, plain_kiln(), controller))
-}
-
-fn to(degrees: Int, hold: Minutes = 0, is_protected: Bool = false) -> Step {
-  Step { target: celsius(degrees), pace: :full, hold, is_protected }
 }
 
 test "a lost dip is reported with its hold and the time that it took" {

@@ -3,7 +3,8 @@ import ./appraisal { Appraiser }
 import ./controller { Controller }
 import ./fitting { fit, is_abridged, is_essential }
 import ./kiln { Kiln }
-import ./merging { course_of, merge_redundant }
+import ./merging { course_of, has_needs_of, merge_redundant }
+import ./needs { Stop, slots_needed, stop_for }
 import ./prediction { Ability }
 import ./scales { Scale, Temperature, ticks_in }
 import ./segments {
@@ -86,6 +87,13 @@ pub fn convert(written: [Step], kiln: Kiln, controller: Controller) -> Conversio
   claim (result.program is none) == (result.fewest_slots > controller.slots)
   claim result.fewest_slots
     == result.merged.count(it => it.is_protected or it.target == result.peak.degrees)
+  spec stops = written.map(step => stop_at(step, peak_of(written), controller.scale))
+  claim result.fewest_slots == slots_needed(stops)
+
+  // So there's always a program if each protected hold and each step at the peak has a segment.
+  claim if stops.count(it => it.is_protected or it.is_at_peak) <= controller.slots {
+    result.program is not none
+  }
 
   (scale, fastest) = (controller.scale, controller.panel.fastest)
   ability = Ability(kiln, scale)
@@ -106,6 +114,9 @@ pub fn convert(written: [Step], kiln: Kiln, controller: Controller) -> Conversio
   prove every segment in rated { scale.room <= segment.target <= peak.degrees }
   prove peak.degrees > scale.room or merged[0].target == peak.degrees
   prove any segment in merged { segment.target == peak.degrees }
+
+  prove has_needs_of(rated, merged, peak.degrees)
+  prove rated.map(it => stop_for(it, peak.degrees)) == stops
 
   appraiser = Appraiser { wanted: merged, ability, fastest }
   fitted = fit(merged, peak.degrees, controller.slots, appraiser)
@@ -145,6 +156,14 @@ spec fn is_speed_of(speed: Speed, written: [Step], index: Int, controller: Contr
   match speed {
     :per_hour(rate) => 2 * (ticks_in(rate, scale) - wanted).abs() < degree
     :full => 2 * (wanted - ticks_in(fastest, scale)) > degree
+  }
+}
+
+spec fn stop_at(step: Step, peak: Temperature, scale: Scale) -> Stop {
+  Stop {
+    is_at_peak: setting_for(step.target, peak, scale) == peak.rounded_down_to(scale),
+    minutes: step.hold,
+    is_protected: step.is_protected,
   }
 }
 

@@ -1,4 +1,5 @@
 // Merges segments where that makes no difference to the firing.
+import ./needs { last_run, slots_needed, stop_for }
 import ./segments {
   Segment, Speed, has_one_step_each, is_in_order, protected_holds, start_of, steps_in,
 }
@@ -32,6 +33,10 @@ pub fn merge_redundant(given: [Segment], room: Int) -> List<Segment> {
     not is_redundant(start_of(result, i - 1, room), result[i - 1], result[i])
   }
 
+  claim every peak: Int {
+    if is_ceiling(peak, given, room) { has_needs_of(given, result, peak) }
+  }
+
   var merged = List<Segment>()
   for at, next in given {
     invariant course_of(merged, room) == course_of(given[..at], room)
@@ -40,10 +45,15 @@ pub fn merge_redundant(given: [Segment], room: Int) -> List<Segment> {
       is_in_order(merged) and steps_in(merged) == at and keeps_speeds(given, merged, room)
     }
 
+    invariant every peak: Int {
+      if is_ceiling(peak, given, room) { has_needs_of(given[..at], merged, peak) }
+    }
+
     invariant every i in 1..merged.size {
       not is_redundant(start_of(merged, i - 1, room), merged[i - 1], merged[i])
     }
 
+    spec before = merged
     last = merged.size - 1
     if last >= 0 and joined(start_of(merged, last, room), merged[last], next) is some(both) {
       spec from = start_of(merged, last, room)
@@ -59,6 +69,12 @@ pub fn merge_redundant(given: [Segment], room: Int) -> List<Segment> {
       merged.push(both)
     } else {
       merged.push(next)
+    }
+
+    prove every peak: Int {
+      if is_ceiling(peak, given, room) { has_needs_of(given[..at] + [next], merged, peak) }
+    } by {
+      needs_are_kept(given[..at], before, next, room, peak)
     }
   }
 
@@ -119,6 +135,23 @@ pub spec fn keeps_speeds(given: [Segment], merged: [Segment], room: Int) -> Bool
   }
 }
 
+pub spec fn is_ceiling(peak: Int, given: [Segment], room: Int) -> Bool {
+  room <= peak and every segment in given { segment.target <= peak }
+}
+
+// The merged segments that are protected or at the peak are as many as the steps need.
+pub spec fn has_needs_of(given: [Segment], merged: [Segment], peak: Int) -> Bool {
+  stops = given.map(it => stop_for(it, peak))
+  run = if merged.last() is some(last) and last.target == peak {
+    some(stop_for(last, peak))
+  } else {
+    none
+  }
+
+  merged.count(it => it.is_protected or it.target == peak) == slots_needed(stops)
+    and last_run(stops) == run
+}
+
 // The second segment does nothing, or the first is only a point along the second's ramp.
 spec fn is_redundant(from: Int, first: Segment, second: Segment) -> Bool {
   if first.target == second.target { return is_bare(first) or is_bare(second) }
@@ -127,6 +160,20 @@ spec fn is_redundant(from: Int, first: Segment, second: Segment) -> Bool {
 }
 
 spec fn is_bare(segment: Segment) -> Bool { segment.hold == 0 and not segment.is_protected }
+
+proof fn needs_are_kept(given: [Segment], merged: [Segment], next: Segment, room: Int, peak: Int) {
+  require has_needs_of(given, merged, peak) and is_ceiling(peak, merged + [next], room)
+
+  spec last = merged.size - 1
+  claim if last >= 0 and joined(start_of(merged, last, room), merged[last], next) is some(both) {
+    has_needs_of(given + [next], merged[..last] + [both], peak)
+  } else {
+    has_needs_of(given + [next], merged + [next], peak)
+  }
+
+  prove (given + [next]).map(it => stop_for(it, peak))
+    == given.map(it => stop_for(it, peak)) + [stop_for(next, peak)]
+}
 
 proof fn moves_join(from: Int, middle: Int, to: Int, speed: Speed) {
   require from <= middle <= to or from >= middle >= to

@@ -2,10 +2,14 @@
 import ./kiln { Band, Kiln }
 import ./scales { PerHour, Rate, Temperature }
 import ./segments { Segment, Speed }
-import ./steps { Minutes }
+import ./steps { Minutes, Step }
 
 pub fn celsius(degrees: Int) -> Temperature { Temperature { degrees, scale: :celsius } }
 pub fn fahrenheit(degrees: Int) -> Temperature { Temperature { degrees, scale: :fahrenheit } }
+
+pub fn to(degrees: Int, hold: Minutes = 0, is_protected: Bool = false) -> Step {
+  Step { target: celsius(degrees), pace: :full, hold, is_protected }
+}
 
 pub fn ramp(rate: PerHour, target: Int, hold: Minutes = 0, is_protected: Bool = false) -> Segment {
   Segment { speed: :per_hour(rate), target, hold, is_protected }
