@@ -3,7 +3,7 @@ import ./appraisal { Appraiser }
 import ./controller { Controller }
 import ./fitting { fit, is_abridged, is_essential }
 import ./kiln { Kiln }
-import ./merging { course_of, has_needs_of, merge_redundant }
+import ./merging { course_of, has_needs_of, keeps_speeds, merge_redundant }
 import ./needs { Stop, slots_needed, stop_for }
 import ./prediction { Ability }
 import ./scales { Scale, Temperature, ticks_in }
@@ -23,16 +23,19 @@ pub type Program { pub readonly segments: List<Segment>, pub readonly controller
 
 // What each stage made, so that the page can show its working. There's no program if the
 // controller has fewer slots than `fewest_slots`.
-pub data Conversion {
-  written: List<Step>,
-  unified: List<Step>,
-  rated: List<Segment>,
-  merged: List<Segment>,
-  program: Program?,
-  peak: Temperature,
-  fewest_slots: Int,
-  ability: Ability,
+pub type Conversion {
+  pub readonly written: List<Step>,
+  pub readonly unified: List<Step>,
+  pub readonly rated: List<Segment>,
+  pub readonly merged: List<Segment>,
+  pub readonly program: Program?,
+  pub readonly peak: Temperature,
+  pub readonly fewest_slots: Int,
+  pub readonly ability: Ability,
 }
+  // A program has some of the merged segments, in their order.
+  claim is_in_order(@merged)
+  claim if @program is some(it) { is_abridged(@merged, it.segments) }
 
 pub fn convert(written: [Step], kiln: Kiln, controller: Controller) -> Conversion {
   require not written.is_empty()
@@ -61,20 +64,13 @@ pub fn convert(written: [Step], kiln: Kiln, controller: Controller) -> Conversio
 
   // Each step has its own temperature, hold and speed, in the controller's scale, and merging makes
   // no difference to that firing.
-  claim result.written == written and result.rated.size == written.size
-  claim every i, step in written {
-    result.rated[i].target == setting_at(written, i, controller.scale)
-      and result.rated[i].hold == step.hold
-      and is_speed_of(result.rated[i].speed, written, i, controller)
-  }
-
+  claim result.written == written and follows(written, result.rated, controller)
   spec room = controller.scale.room
   claim course_of(result.merged, room) == course_of(result.rated, room)
 
-  // A schedule that fits needs no compromise. Any other keeps some of its segments, in their order.
+  // A schedule that fits needs no compromise.
   claim result.merged.size <= written.size and steps_in(result.merged) == written.size
   claim if result.merged.size <= controller.slots { result.program?.segments == result.merged }
-  claim if result.program is some(it) { is_abridged(result.merged, it.segments) }
 
   // A segment that needed no compromise has the speed that was written for each of its moves.
   claim if result.program is some(it) {
@@ -87,7 +83,7 @@ pub fn convert(written: [Step], kiln: Kiln, controller: Controller) -> Conversio
   claim (result.program is none) == (result.fewest_slots > controller.slots)
   claim result.fewest_slots
     == result.merged.count(it => it.is_protected or it.target == result.peak.degrees)
-  spec stops = written.map(step => stop_at(step, peak_of(written), controller.scale))
+  spec stops = stops_in(written, controller.scale)
   claim result.fewest_slots == slots_needed(stops)
 
   // So there's always a program if each protected hold and each step at the peak has a segment.
@@ -115,14 +111,25 @@ pub fn convert(written: [Step], kiln: Kiln, controller: Controller) -> Conversio
   prove peak.degrees > scale.room or merged[0].target == peak.degrees
   prove any segment in merged { segment.target == peak.degrees }
 
+  prove follows(written, rated, controller)
   prove has_needs_of(rated, merged, peak.degrees)
-  prove rated.map(it => stop_for(it, peak.degrees)) == stops
+  proof speeds_carry_over(written, rated, merged, controller)
+  proof stops_carry_over(written, rated, controller)
 
   appraiser = Appraiser { wanted: merged, ability, fastest }
   fitted = fit(merged, peak.degrees, controller.slots, appraiser)
   program = fitted.map(kept => Program { segments: kept, controller })
   fewest_slots = merged.count(it => is_essential(it, peak.degrees))
   Conversion { written, unified, rated, merged, program, peak, fewest_slots, ability }
+}
+
+spec fn follows(written: [Step], rated: [Segment], controller: Controller) -> Bool {
+  rated.size == written.size and every i, step in written {
+    rated[i].target == setting_at(written, i, controller.scale)
+      and rated[i].hold == step.hold
+      and rated[i].is_protected == step.is_protected
+      and is_speed_of(rated[i].speed, written, i, controller)
+  }
 }
 
 // The controller's setting for the step at `index`. Before the first step, that's the room.
@@ -159,6 +166,10 @@ spec fn is_speed_of(speed: Speed, written: [Step], index: Int, controller: Contr
   }
 }
 
+spec fn stops_in(written: [Step], scale: Scale) -> [Stop] {
+  written.map(step => stop_at(step, peak_of(written), scale))
+}
+
 spec fn stop_at(step: Step, peak: Temperature, scale: Scale) -> Stop {
   Stop {
     is_at_peak: setting_for(step.target, peak, scale) == peak.rounded_down_to(scale),
@@ -185,4 +196,25 @@ spec fn ticks_of(degrees: Int, scale: Scale) -> Int {
 
 spec fn stays_within(ticks: Int, program: [Segment], scale: Scale) -> Bool {
   every segment in program { ticks_of(segment.target, scale) <= ticks }
+}
+
+proof fn speeds_carry_over(
+  written: [Step],
+  rated: [Segment],
+  merged: [Segment],
+  controller: Controller,
+) {
+  require follows(written, rated, controller) and keeps_speeds(rated, merged, controller.scale.room)
+  claim every segment in merged { has_written_speed(segment, written, controller) }
+}
+
+proof fn stops_carry_over(written: [Step], rated: [Segment], controller: Controller) {
+  require not written.is_empty() and follows(written, rated, controller)
+
+  spec peak = peak_of(written).rounded_down_to(controller.scale)
+  claim rated.map(it => stop_for(it, peak.degrees)) == stops_in(written, controller.scale)
+
+  prove every i, step in written {
+    stop_for(rated[i], peak.degrees) == stop_at(step, peak_of(written), controller.scale)
+  }
 }

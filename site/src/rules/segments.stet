@@ -132,3 +132,21 @@ pub fn speed_to_cover(degrees: Int, minutes: Int) -> Speed {
 pub fn Speed.at_most(self, fastest: PerHour) -> Speed {
   if self is :per_hour(rate) and rate > fastest { :full } else { self }
 }
+
+pub proof fn steps_ascend(segments: [Segment]) {
+  require is_in_order(segments)
+  claim every j, later in segments {
+    every i in 0..j { segments[i].last_step < later.first_step }
+  }
+
+  if segments.size > 0 { steps_ascend(segments[..segments.size - 1]) }
+}
+
+pub proof fn has_segment_for(segments: [Segment], step: Int) {
+  require is_in_order(segments) and 0 <= step < steps_in(segments)
+  claim any it in segments { it.first_step <= step <= it.last_step }
+
+  if step < segments[segments.size - 1].first_step {
+    has_segment_for(segments[..segments.size - 1], step)
+  }
+}
