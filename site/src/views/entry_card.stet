@@ -1,7 +1,6 @@
 import icons { Icon }
 import ../bench
 import ../rules/card { Entry, card_for }
-import ../rules/controller { Panel }
 import ../rules/conversion { Conversion, Program }
 import ../rules/prediction { total_minutes }
 import ../wording
@@ -33,19 +32,15 @@ pub view EntryCard(conversion: Conversion, program: Program) {
         <b>{scale.symbol}</b>
         ", and open a program of your own. Holds are hours.minutes, and {panel.full_speed} is full speed."
       </p>
-      <Prompt entry={@card.count} panel={panel}/>
+      <Prompt entry={@card.count}/>
     </div>
     <ol>
       for index, line in @card.lines key index {
         <li>
           <span class="count">"{index + 1}"</span>
-          <Prompt entry={line.rate} panel={panel}/>
-          <Prompt entry={line.target} panel={panel}/>
-          <Prompt
-            entry={line.hold}
-            panel={panel}
-            is_protected={program.segments[index].is_protected}
-          />
+          <Prompt entry={line.rate}/>
+          <Prompt entry={line.target}/>
+          <Prompt entry={line.hold} is_protected={program.segments[index].is_protected}/>
         </li>
       }
     </ol>
@@ -56,11 +51,11 @@ pub view EntryCard(conversion: Conversion, program: Program) {
   <Findings conversion={conversion} program={program}/>
 }
 
-view Prompt(entry: Entry, panel: Panel, is_protected: Bool = false) {
+view Prompt(entry: Entry, is_protected: Bool = false) {
   <div class="entry" class.protected={is_protected}>
     <span class="prompt">{entry.prompt}</span>
     <b class="value">{entry.value}</b>
-    <Keys keys={entry.keys(panel)}/>
+    <Keys keys={entry.keys}/>
   </div>
 }
 

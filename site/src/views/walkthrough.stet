@@ -43,7 +43,7 @@ pub view Walkthrough(program: Program) {
           if @cues.get(@done) is some(cue) {
             <p class="display"><span>{cue.entry.prompt}</span><b>{cue.entry.value}</b></p>
             <p class="meaning">{cue.meaning}</p>
-            <Keys keys={cue.entry.keys(program.controller.panel)}/>
+            <Keys keys={cue.entry.keys}/>
           } else {
             <p class="display"><b>"rEAdY"</b></p>
             <p class="meaning">
