@@ -1,38 +1,29 @@
 // Finds where a sentence has the potter open the vents, open the kiln or switch it off.
+import ./marks { Marks }
 import ./sentence { Sentence }
+import ./survey { Survey }
 import ./vocabulary {
-  is_filler, means_cooling, means_full_speed, means_kiln, means_slowly, means_switch, means_vent,
+  is_filler, means_cooling, means_full_speed, means_kiln, means_slowly, means_vent,
 }
 
 // Says whether the word at `at` opens the vents or the peepholes.
-pub fn opens_vents(sentence: Sentence, at: Int) -> Bool {
-  if sentence.word(at) is not "open" | "opening" { return false }
-  for term in sentence.terms[at + 1..] {
-    if means_vent(term.text) { return true }
-    if term.text is "to" | "and" | "or" | "," | "then" | "with" { break }
-  }
+pub fn opens_vents(sentence: Sentence, vent_fences: Marks, at: Int) -> Bool {
+  sentence.word(at) is "open" | "opening" and means_vent(sentence.word(vent_fences.first_from(at)))
+}
 
-  false
+pub fn ends_vent_search(word: Str) -> Bool {
+  means_vent(word) or word is "to" | "and" | "or" | "," | "then" | "with"
 }
 
 // This finds where "slowly cool it to 1100" starts.
-pub fn cools_to_target(sentence: Sentence, at: Int) -> Bool {
+pub fn cools_to_target(sentence: Sentence, survey: Survey, at: Int) -> Bool {
   word = sentence.word(at)
   verb = if means_slowly(word) or means_full_speed(word) { at + 1 } else { at }
-  means_cooling(sentence.word(verb)) and any later in verb..sentence.terms.size {
-    sentence.is_temperature(later) and sentence.cue(later) == "to"
-  }
-}
-
-// "Before opening, wait a day" counts too.
-pub fn opens_kiln_after(sentence: Sentence, at: Int) -> Bool {
-  any other in 0..sentence.terms.size {
-    (other > at or sentence.word(other - 1) == "before") and opens_kiln(sentence, other)
-  }
+  means_cooling(sentence.word(verb)) and survey.targets.has_any_in(verb, sentence.terms.size)
 }
 
 // "With the lid open" and "without opening" don't open it.
-fn opens_kiln(sentence: Sentence, at: Int) -> Bool {
+pub fn opens_kiln(sentence: Sentence, vent_fences: Marks, at: Int) -> Bool {
   if sentence.word(at) is not "open" | "opening" | "opened" | "unload" | "unloading" | "unloaded" {
     return false
   }
@@ -40,16 +31,16 @@ fn opens_kiln(sentence: Sentence, at: Int) -> Bool {
   lead = sentence.word(
     sentence.look_back(at, word => word is "the" | "lid" | "door" | "kiln" | "it" | "propped")
   )
-  is_of_vents = opens_vents(sentence, at) or means_vent(lead)
+  is_of_vents = opens_vents(sentence, vent_fences, at) or means_vent(lead)
   not is_of_vents and lead is not "with" | "without" | "keep" | "leave"
 }
 
 // This finds the "off" of "turn the kiln off" or "kiln off", but not of "turn the fan off".
-pub fn switches_off(sentence: Sentence, at: Int) -> Bool {
+pub fn switches_off(sentence: Sentence, survey: Survey, at: Int) -> Bool {
   before = sentence.word(at - 1)
   says_off = match sentence.word(at) {
     "off" => before is "" | "," | "and" | "then" | "kiln" | "elements" | "is"
-      or sentence.clause_has(at, means_switch)
+      or survey.clause_has(at, survey.switching)
     "down" => {
       verb = sentence.look_back(at, word => is_filler(word) or means_kiln(word))
       sentence.word(verb) is "shut" | "shuts" | "power"
@@ -62,14 +53,14 @@ pub fn switches_off(sentence: Sentence, at: Int) -> Bool {
   says_off
     and not is_ventilation(before)
     and not is_ventilation(object)
-    and not sentence.is_negated(at)
+    and not survey.is_negated(sentence, at)
 }
 
 fn is_ventilation(word: Str) -> Bool { means_vent(word) or word == "fan" }
 
 // This finds the 800 of "switch off at 800", which is reached before the kiln is off.
-pub fn switches_off_at(sentence: Sentence, at: Int) -> Bool {
-  switches_off(sentence, sentence.look_back(at, leads_to_arrival))
+pub fn switches_off_at(sentence: Sentence, survey: Survey, at: Int) -> Bool {
+  switches_off(sentence, survey, sentence.look_back(at, leads_to_arrival))
 }
 
 fn leads_to_arrival(word: Str) -> Bool {

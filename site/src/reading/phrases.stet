@@ -9,7 +9,8 @@ import ./quantities { Quantity, Tag, Term, clock_minutes, scale_named }
 import ./remarks { Reason }
 import ./restatements { Restatement }
 import ./sentence { Sentence }
-import ./statements { hold_unit_stated, mentions_both_scales, own_scale, scale_stated }
+import ./statements { hold_unit_stated, own_scale, scale_stated }
+import ./survey { Survey }
 import ./tables { columns_by_cell, columns_by_order }
 import ./times { is_held, is_ramp_time }
 import ./tokens { Span, flexible_tag, full_stop, protected_tag }
@@ -164,16 +165,17 @@ fn read_aside(term: Term) -> Verdict {
 // An aside's time makes an instruction of "1100C (about 3 hours)", as any other time would.
 fn Legend.read_sentence(edit self, sentence: Sentence, has_aside: Bool = false) -> List<Phrase> {
   if hold_unit_stated(sentence) is some(unit) { @hold_unit = unit }
+  survey = Survey(sentence)
   var phrases = List<Phrase>(), is_instruction = has_aside or sentence.is_instruction()
   var is_advice = false, is_venting = false
   for at, term in sentence.terms {
     if begins_advice(term.text) {
-      is_venting = not is_advice and opens_vents(sentence, at)
+      is_venting = not is_advice and opens_vents(sentence, survey.vent_fences, at)
       is_advice = true
     }
 
     // "Open the vents" is advice until it goes on "to cool to 1100".
-    if is_venting and cools_to_target(sentence, at) {
+    if is_venting and cools_to_target(sentence, survey, at) {
       is_advice = false
       is_instruction = true
     }
@@ -182,25 +184,23 @@ fn Legend.read_sentence(edit self, sentence: Sentence, has_aside: Bool = false) 
       is_advice = false
     }
 
-    stated = scale_stated(sentence, at)
+    stated = scale_stated(sentence, at, survey.has_both_scales)
     if stated is not none { @scale = stated }
     verdict: Verdict = match term.quantity {
       none if stated is not none =>
-        (:scale, if mentions_both_scales(sentence) { :both_scales } else { none })
-      none => if is_advice { (:pause, none) } else { read_word(sentence, at) }
+        (:scale, if survey.has_both_scales { :both_scales } else { none })
+      none => if is_advice { (:pause, none) } else { read_word(sentence, survey, at) }
       some(_) if is_advice => (:nothing, :unread)
-      some(quantity) => @read_quantity(sentence, at, quantity, is_instruction)
+      some(quantity) => @read_quantity(sentence, survey, at, quantity, is_instruction)
     }
 
     phrase = phrase_of(term, verdict, if stated is none { own_scale(sentence, at) } else { stated })
     phrases.push(Phrase { ..phrase, is_implied: is_implied(sentence, at, phrase.meaning) })
   }
 
-  for at in 0..phrases.size {
-    if @course.follow(Passage { sentence, phrases }, at) is some((meaning, reason)) {
-      phrases[at].meaning = meaning
-      phrases[at].reason = reason
-    }
+  for (at, (meaning, reason)) in @course.follow(Passage { sentence, phrases }, survey) {
+    phrases[at].meaning = meaning
+    phrases[at].reason = reason
   }
 
   phrases
@@ -246,7 +246,7 @@ fn Legend.read_row(edit self, row: Sentence, columns: [Column]) -> List<Phrase> 
   }
 
   // A row's hold has its temperature beside it, so it's never left out.
-  for at in 0..phrases.size { _ = @course.follow(Passage { sentence: row, phrases }, at) }
+  _ = @course.follow(Passage { sentence: row, phrases }, Survey(row))
   columns.sorted_indexes((a, b) => Int(a.part) < Int(b.part)).map(at => phrases[at])
 }
 
@@ -303,7 +303,7 @@ fn minutes_of(term: Term, quantity: Quantity, unit: TimeUnit?) -> (F64, Reason?)
   (amount, :minutes)
 }
 
-fn read_word(sentence: Sentence, at: Int) -> Verdict {
+fn read_word(sentence: Sentence, survey: Survey, at: Int) -> Verdict {
   word = sentence.word(at)
   if word is "," | "." | "and" | "then" { return (:pause, none) }
   if means_slowly(word) { return (:slowly, none) }
@@ -313,14 +313,14 @@ fn read_word(sentence: Sentence, at: Int) -> Verdict {
   if direction_of(word) is not none { return (:move, none) }
 
   wants_hold = word is "hold" | "soak" and sentence.cue(at) is not "no" | "without"
-  lacks_time =
-    wants_hold and not sentence.gives_hold_time(at) and hold_unit_stated(sentence) is none
+  lacks_time = wants_hold and at >= survey.timed_until
   (:nothing, if lacks_time { :no_hold_time } else { none })
 }
 
 fn Legend.read_quantity(
   edit self,
   sentence: Sentence,
+  survey: Survey,
   at: Int,
   quantity: Quantity,
   is_instruction: Bool,
@@ -330,10 +330,13 @@ fn Legend.read_quantity(
   if sentence.is_restatement(at) { return (:nothing, :description) }
   match quantity.unit {
     :per_hour => (rate_of(amount), none)
+    :minutes if not survey.has_use_for_time => (:nothing, :unread)
     :minutes => read_time(sentence, at, amount)
     :cone if sentence.has_target_cue(at) => (:goal(:to(amount)), :cone)
-    :cone if sentence.restates_as_cone(at, quantity) or @course.is_at(quantity) =>
-      (:nothing, :description)
+    :cone
+      if sentence.is_bracketed_cone(at)
+        or survey.restated_cones.has(quantity)
+        or @course.is_at(quantity) => (:nothing, :description)
     :cone => (:cone(amount), none)
     :bare if amount == full_speed_rate => (rate_of(amount), none)
     :bare | :degrees if sentence.starts_ramp(at) => (:goal(:from(amount)), none)
@@ -345,7 +348,7 @@ fn Legend.read_quantity(
     :bare | :degrees if sentence.is_unlabeled_rate(at, amount) => (rate_of(amount), :per_hour)
     :bare if sentence.is_list_number(at) => @read_list_number(amount)
     :bare if sentence.is_bare_hold(at) => hold_of(sentence.terms[at], quantity, @hold_unit)
-    :bare | :degrees if is_instruction and goal_at(sentence, at, amount) is some(goal) =>
+    :bare | :degrees if is_instruction and goal_at(sentence, survey, at, amount) is some(goal) =>
       (:goal(goal), none)
     // This may have been a temperature, so a hold after it mustn't go to the step before.
     :bare | :degrees if is_instruction and amount > largest_change => (:move, :unread)
@@ -354,9 +357,6 @@ fn Legend.read_quantity(
 }
 
 fn read_time(sentence: Sentence, at: Int, minutes: F64) -> Verdict {
-  has_temperature = any i in 0..sentence.terms.size { sentence.is_temperature(i) }
-  says_hold = sentence.terms.any(it => means_hold(it.text))
-  if not has_temperature and not says_hold { return (:nothing, :unread) }
   is_ramp = is_ramp_time(sentence, at)
   is_held = any i in at - 2..at { means_hold(sentence.word(i)) }
   if is_ramp or (sentence.leads_to_target(at) and not is_held) {
@@ -366,12 +366,12 @@ fn read_time(sentence: Sentence, at: Int, minutes: F64) -> Verdict {
   (:hold(minutes), none)
 }
 
-fn goal_at(sentence: Sentence, at: Int, degrees: F64) -> Goal? {
+fn goal_at(sentence: Sentence, survey: Survey, at: Int, degrees: F64) -> Goal? {
   cue = sentence.cue(at)
   is_compared = sentence.word(at + 1) is "cooler" | "lower" | "hotter" | "higher"
   if degrees <= largest_change and (is_compared or sentence.has_change_cue(at)) {
-    words = sentence.terms[..if is_compared { at + 2 } else { at }]
-    direction = try words.filter_map(it => direction_of(it.text)).last()
+    verb = if is_compared { at + 1 } else { survey.directions.last_before(at) }
+    direction = try direction_of(sentence.word(verb))
     return :change(if direction == :up { degrees } else { -degrees })
   }
 

@@ -1,8 +1,8 @@
 // Questions about the shape of one sentence. `at` is always the position of one of its terms.
-import ./quantities { Quantity, Term, Unit }
+import ./quantities { Term, Unit }
 import ./vocabulary {
-  direction_of, is_command, is_filler, is_negation, means_arrival, means_change, means_full_speed,
-  means_hold, means_kiln, means_slowly,
+  direction_of, is_command, is_filler, means_arrival, means_change, means_full_speed, means_hold,
+  means_kiln, means_slowly,
 }
 
 pub const largest_list_number = 60.0
@@ -64,26 +64,9 @@ pub fn Sentence.is_instruction(self) -> Bool {
     or @terms.any(it => is_command(it.text) or it.quantity?.unit is some(:per_hour | :minutes))
 }
 
-pub fn Sentence.is_negated(self, at: Int) -> Bool {
-  start = @terms[..at].find_last_where(it => is_negation(it.text) or it.text is "," | ")" | "then")
-  is_negation(@word(start else -1))
-}
-
-// Gives the positions around `at`, as far as a comma, "and" or "then" on each side.
-fn Sentence.clause(self, at: Int) -> List<Int> {
-  var start = at, end = at
-  while start > 0 and not @ends_clause(start - 1) { start -= 1 }
-  while end < @terms.size and not @ends_clause(end) { end += 1 }
-  List.filled_by(end - start, offset => start + offset)
-}
-
 // "Hold there, for 3 hours" is one clause.
-fn Sentence.ends_clause(self, at: Int) -> Bool {
+pub fn Sentence.ends_clause(self, at: Int) -> Bool {
   @word(at) is "and" | "then" or (@word(at) == "," and @word(at + 1) is not "for" | "about")
-}
-
-pub fn Sentence.clause_has(self, at: Int, is_wanted: fn(Str) -> Bool) -> Bool {
-  @clause(at).any(it => is_wanted(@word(it)))
 }
 
 // Gives the start and the end of the terms around `at` that no punctuation, "and", "then" or other
@@ -99,11 +82,6 @@ fn Sentence.ends_stretch(self, at: Int, from: Int) -> Bool {
   @word(at) is "." | "," | "(" | ")" | "and" | "then"
     or @unit(at) == :minutes
     or (@terms[from].place.is_ruled() and @terms[at].place != @terms[from].place)
-}
-
-// Gives the word for a hold that's nearest to a time in its clause, or else "".
-pub fn Sentence.hold_verb(self, at: Int) -> Str {
-  @word(@clause(at).filter(it => means_hold(@word(it))).min_by(it => (it - at).abs()) else -1)
 }
 
 pub fn Sentence.is_small_number(self, at: Int) -> Bool {
@@ -137,13 +115,9 @@ pub fn Sentence.is_second_choice(self, at: Int) -> Bool {
   not (@converts(at - 2, at) or (scales.size == 2 and scales[0] != scales[1]))
 }
 
-// As in "1285°C (cone 10)" and "1280, which is cone 10".
-pub fn Sentence.restates_as_cone(self, at: Int, cone: Quantity) -> Bool {
-  is_bracketed = @word(at - 1) == "(" and @is_temperature(at - 2)
-  is_bracketed
-    or @terms.any(
-      it => it.quantity is some(other) and other.unit is :bare | :degrees and other.reaches(cone)
-    )
+// As in "1285°C (cone 10)".
+pub fn Sentence.is_bracketed_cone(self, at: Int) -> Bool {
+  @word(at - 1) == "(" and @is_temperature(at - 2)
 }
 
 pub fn Sentence.converts(self, at: Int, other_at: Int) -> Bool {
@@ -181,13 +155,7 @@ pub fn Sentence.is_unlabeled_rate(self, at: Int, amount: F64) -> Bool {
 }
 
 pub fn Sentence.is_bare_hold(self, at: Int) -> Bool {
+  if @unit(at) != :bare { return false }
   is_cued = means_hold(@cue(at)) or (@cue(at) == "for" and means_hold(@word(at - 2)))
-  @unit(at) == :bare and is_cued and @word(at + 1) != "for" and @unit(at + 1) != :minutes
-}
-
-// A table's heading, which has the word "rate" or "ramp" and no numbers, needs no time.
-pub fn Sentence.gives_hold_time(self, at: Int) -> Bool {
-  is_heading =
-    @terms.any(it => it.text is "rate" | "ramp") and @terms.all(it => it.quantity is none)
-  is_heading or any i in 0..@terms.size { @unit(i) == :minutes or (i > at and @is_bare_hold(i)) }
+  is_cued and @word(at + 1) != "for" and @unit(at + 1) != :minutes
 }

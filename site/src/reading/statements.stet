@@ -20,10 +20,10 @@ pub fn own_scale(sentence: Sentence, at: Int) -> Scale? {
 }
 
 // Of two scales, the one in "from °C", "(°C)" or "°C/hr" isn't that of the temperatures.
-pub fn scale_stated(sentence: Sentence, at: Int) -> Scale? {
+pub fn scale_stated(sentence: Sentence, at: Int, has_both_scales: Bool) -> Scale? {
   named = try scale_mentioned(sentence, at)
   is_aside = lead_in(sentence, at) is "from" | "than" | "of" | "(" or sentence.word(at + 1) == "per"
-  if is_aside and mentions_both_scales(sentence) { none } else { named }
+  if is_aside and has_both_scales { none } else { named }
 }
 
 pub fn mentions_both_scales(sentence: Sentence) -> Bool {

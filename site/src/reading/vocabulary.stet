@@ -2,46 +2,53 @@
 
 pub type Direction = up | down
 
-const rising = "up heat reheat climb raise rise increase warm preheat fire hotter higher"
-const falling = "down cool drop dip fall lower crash descend decrease reduce cooler downfire"
-const full_speed = "afap asap full fast crash quickly rapidly naturally freely freefall flat"
-const slow_speed = "slow slowly gently gradually"
-const changing = "lower drop raise reduce increase decrease"
-const kiln_words = "it its kiln ' ’ s temp temperature"
-const holding = "hold holding soak soaking dwell candle sit stay rest wait keep maintain"
+const rising = set_of("up heat reheat climb raise rise increase warm preheat fire hotter higher")
+
+const falling =
+  set_of("down cool drop dip fall lower crash descend decrease reduce cooler downfire")
+
+const full_speed =
+  set_of("afap asap full fast crash quickly rapidly naturally freely freefall flat")
+
+const slow_speed = set_of("slow slowly gently gradually")
+const changing = set_of("lower drop raise reduce increase decrease")
+const kiln_words = set_of("it its kiln ' ’ s temp temperature")
+const holding = set_of("hold holding soak soaking dwell candle sit stay rest wait keep maintain")
 
 const staying =
-  "holds held soaks soaked sits sitting stays staying resting leave remain stand pause"
+  set_of("holds held soaks soaked sits sitting stays staying resting leave remain stand pause")
 
-const going = "go ramp take bring return continue peak top target temp temperature then"
-const filler = "about exactly the a of further another : = ( -"
+const going = set_of("go ramp take bring return continue peak top target temp temperature then")
+const filler = set_of("about exactly the a of further another : = ( -")
 
-const sentence_words =
+const sentence_words = set_of(
   "the a your my it is are then at for with during after before when than or if not "
     + "few several some slowly overnight temperatures temps rates holds"
+)
 
-const negating = "never not don dont avoid"
-const cautioning = "if unless open unload above below between because"
+const negating = set_of("never not don dont avoid")
+const cautioning = set_of("if unless open unload above below between because")
 
-const switching =
+const switching = set_of(
   "switch switches switched switching turn turns turned turning shut shuts shutting power cut"
+)
 
-const vents = "vent vents peephole peepholes peep peeps spyhole spyholes spy"
+const vents = set_of("vent vents peephole peepholes peep peeps spyhole spyholes spy")
 
-fn is_among(word: Str, words: Str) -> Bool { words.words().any(it => it == word) }
+fn set_of(words: Str) -> Set<Text> { Set.of(words.words().map(it => "{it}")) }
 
 pub fn direction_of(word: Str) -> Direction? {
-  if is_among(word, rising) { :up } else if is_among(word, falling) { :down } else { none }
+  if rising.has(word) { :up } else if falling.has(word) { :down } else { none }
 }
 
-pub fn means_full_speed(word: Str) -> Bool { is_among(word, full_speed) }
-pub fn means_slowly(word: Str) -> Bool { is_among(word, slow_speed) }
-pub fn means_hold(word: Str) -> Bool { is_among(word, holding) }
+pub fn means_full_speed(word: Str) -> Bool { full_speed.has(word) }
+pub fn means_slowly(word: Str) -> Bool { slow_speed.has(word) }
+pub fn means_hold(word: Str) -> Bool { holding.has(word) }
 pub fn means_taking(word: Str) -> Bool { word is "take" | "takes" | "taking" | "took" | "taken" }
-pub fn means_change(word: Str) -> Bool { is_among(word, changing) }
+pub fn means_change(word: Str) -> Bool { changing.has(word) }
 
 // These show that the time beside them is a hold, though not all of them order one.
-pub fn means_staying(word: Str) -> Bool { means_hold(word) or is_among(word, staying) }
+pub fn means_staying(word: Str) -> Bool { means_hold(word) or staying.has(word) }
 
 // A temperature after one of these is where the kiln is to go.
 pub fn means_arrival(word: Str) -> Bool {
@@ -49,28 +56,25 @@ pub fn means_arrival(word: Str) -> Bool {
 }
 
 // These make up "the kiln's temperature", and its shorter forms.
-pub fn means_kiln(word: Str) -> Bool { is_among(word, kiln_words) }
+pub fn means_kiln(word: Str) -> Bool { kiln_words.has(word) }
 
 // These can stand between a number and the word that says what it's for.
-pub fn is_filler(word: Str) -> Bool { is_among(word, filler) }
+pub fn is_filler(word: Str) -> Bool { filler.has(word) }
 
 // A table's heading does without these.
-pub fn is_sentence_word(word: Str) -> Bool { is_among(word, sentence_words) }
+pub fn is_sentence_word(word: Str) -> Bool { sentence_words.has(word) }
 
 // What follows one of these is advice, as in "never go above 1300".
-pub fn begins_advice(word: Str) -> Bool { is_negation(word) or is_among(word, cautioning) }
-pub fn is_negation(word: Str) -> Bool { is_among(word, negating) }
+pub fn begins_advice(word: Str) -> Bool { is_negation(word) or cautioning.has(word) }
+pub fn is_negation(word: Str) -> Bool { negating.has(word) }
 
-pub fn means_switch(word: Str) -> Bool { is_among(word, switching) }
-pub fn means_vent(word: Str) -> Bool { is_among(word, vents) }
+pub fn means_switch(word: Str) -> Bool { switching.has(word) }
+pub fn means_vent(word: Str) -> Bool { vents.has(word) }
 
 pub fn means_cooling(word: Str) -> Bool {
   direction_of(word) == Direction.down or word is "cools" | "cooling" | "drops" | "falls"
 }
 
 pub fn is_command(word: Str) -> Bool {
-  direction_of(word) is not none
-    or means_full_speed(word)
-    or means_hold(word)
-    or is_among(word, going)
+  direction_of(word) is not none or means_full_speed(word) or means_hold(word) or going.has(word)
 }
