@@ -1,6 +1,7 @@
 // Finds the times that only say how long something lasts, and the step that each one is about.
 import ./asides { Aside }
 import ./holds { Passage }
+import ./marks { Marks }
 import ./remarks { Reason }
 import ./sentence { Sentence }
 import ./times { is_held, is_ramp_time }
@@ -97,24 +98,46 @@ pub fn direction_in(aside: Sentence) -> Direction? {
   none
 }
 
+// Where a search for an estimate's step may end. Going back, that's at one of the `landmarks`.
+// Going on, it's at one of the `ends`, or after a move at one of the `commas` too.
+data Signs { landmarks: Marks, ends: Marks, commas: Marks, holds: Marks, words: Marks }
+
+fn signs_in(notes: Passage) -> Signs {
+  (sentence, size) = (notes.sentence, notes.phrases.size)
+  Signs {
+    landmarks: Marks(size, at => is_landmark(notes, at)),
+    ends: Marks(size, at => is_goal(notes, at) or is_parting(notes, at)),
+    commas: Marks(size, at => {
+      sentence.word(at) == "," and sentence.terms[at].aside is none and not leads_on(sentence, at)
+    }),
+    holds: Marks(
+      size,
+      at => notes.phrases[at].meaning is :hold(_) or means_hold(sentence.word(at)),
+    ),
+    words: Marks(size, at => sentence.word(at) != "."),
+  }
+}
+
 // Gives the estimates that could time a ramp, each under the offset of its step's temperature.
 pub fn estimates_by_goal(notes: Passage) -> Map<Int, Estimate> {
   var estimates = Map<Int, Estimate>()
+  if notes.sentence.terms.all(it => it.aside is none) { return estimates }
+  signs = signs_in(notes)
   for at, term in notes.sentence.terms {
     some(:estimate(estimate)) = term.aside else continue
     if estimate.is_total or notes.phrases[at].reason != Reason.estimate { continue }
-    goal = goal_of(notes, at, estimate) else continue
+    goal = goal_of(notes, signs, at, estimate) else continue
     _ = estimates.get_or_insert(notes.phrases[goal].span.start, estimate)
   }
 
   estimates
 }
 
-fn goal_of(notes: Passage, at: Int, estimate: Estimate) -> Int? {
+fn goal_of(notes: Passage, signs: Signs, at: Int, estimate: Estimate) -> Int? {
   sentence = notes.sentence
-  before = last_landmark(notes, at)
+  before = signs.landmarks.last_before(at)
   follows_move = before >= 0 and notes.phrases[before].meaning == :move
-  later = goal_after(notes, at, follows_move)
+  later = goal_after(notes, signs, at, follows_move)
 
   // "About 4 hours to 600" looks forward, even straight after another step.
   if later is not none and leads_on(sentence, at) { return later }
@@ -123,12 +146,8 @@ fn goal_of(notes: Passage, at: Int, estimate: Estimate) -> Int? {
   if sentence.word(before) != "." or not refers_back(sentence, before + 1, estimate) { return none }
 
   // After a hold, "this takes 14 hours" could be about the hold, or about the whole firing.
-  goal = last_landmark(notes, sentence.look_back(before, word => word == ".") + 1)
-  is_last = is_goal(notes, goal) and every between in goal..before {
-    notes.phrases[between].meaning is not :hold(_) and not means_hold(sentence.word(between))
-  }
-
-  if is_last { goal } else { none }
+  goal = signs.landmarks.last_before(signs.words.last_before(before) + 1)
+  if is_goal(notes, goal) and not signs.holds.has_any_in(goal, before) { goal } else { none }
 }
 
 fn leads_on(notes: Sentence, at: Int) -> Bool {
@@ -157,26 +176,20 @@ fn is_landmark(notes: Passage, at: Int) -> Bool {
   term.aside is none and (is_goal(notes, at) or is_sign or notes.is_stray(at))
 }
 
-// Gives -1 if there's none before `at`.
-fn last_landmark(notes: Passage, at: Int) -> Int {
-  for before in reverse 0..at {
-    if is_landmark(notes, before) { return before }
+// In "let it cool (about 12 hours), reheat to 800", the 800 is another step's.
+fn goal_after(notes: Passage, signs: Signs, at: Int, follows_move: Bool) -> Int? {
+  end = signs.ends.first_from(at + 1)
+  if end == notes.phrases.size or (follows_move and signs.commas.has_any_in(at + 1, end)) {
+    return none
   }
 
-  -1
+  if is_goal(notes, end) { end } else { none }
 }
 
-// In "let it cool (about 12 hours), reheat to 800", the 800 is another step's.
-fn goal_after(notes: Passage, at: Int, follows_move: Bool) -> Int? {
-  for later in at + 1..notes.phrases.size {
-    (word, meaning) = (notes.sentence.word(later), notes.phrases[later].meaning)
-    if is_goal(notes, later) { return later }
-    if notes.sentence.terms[later].aside is not none { continue }
-    is_parted = word == "and"
-      or meaning is :tempo(:per_hour(_))
-      or (word == "," and follows_move and not leads_on(notes.sentence, later))
-    if is_parted or (is_landmark(notes, later) and meaning != :move) { break }
-  }
-
-  none
+fn is_parting(notes: Passage, at: Int) -> Bool {
+  meaning = notes.phrases[at].meaning
+  is_sign = notes.sentence.word(at) == "and"
+    or meaning is :tempo(:per_hour(_))
+    or (is_landmark(notes, at) and meaning != :move)
+  is_sign and notes.sentence.terms[at].aside is none
 }

@@ -24,6 +24,9 @@ pub data Column {
 // assumed.
 pub data Heading { columns: List<Column>, width: Int = 0, is_numbered: Bool = false }
 
+// Finding the labels takes far longer as a line grows, and no heading has this many terms.
+const longest_heading = 200
+
 const step_parts: List<Part> = [:rate, :temperature, :hold]
 
 pub const no_heading = Heading { columns: step_parts.map(part => Column { part }) }
@@ -32,7 +35,10 @@ pub const no_heading = Heading { columns: step_parts.map(part => Column { part }
 // heading just `above` it.
 pub fn heading_in(line: [Term], above: Heading) -> Heading? {
   is_ruled = line[0].place.is_ruled()
-  if not is_ruled and (has_number(line) or reads_as_sentence(line)) { return none }
+  if not is_ruled and (line.size > longest_heading or has_number(line) or reads_as_sentence(line)) {
+    return none
+  }
+
   labels = if is_ruled { line.chunks_by(it => it.place.cell) } else { labels_in(line) }
   if labels.any(is_data) { return none }
 

@@ -14,8 +14,16 @@ test "one very long sentence is read in time" {
     "1:30 off",
     "50 1100 1:30",
     "2h to",
+    "about 2h",
+    "takes 1:30",
     "open vents cool",
   )
   reading = read_notes("to 1200C hold 5, " + "{words} ".repeat(40_000))
+  expect reading.steps[0].target.degrees == 1200 and reading.steps[0].hold == 5
+}
+
+test "so is a long line with no numbers, and so are many steps with estimates" {
+  words = each("hold", "x temp", "To 900C (about 2 hours). Drop to 800.")
+  reading = read_notes("to 1200C hold 5.\n" + "{words} ".repeat(15_000))
   expect reading.steps[0].target.degrees == 1200 and reading.steps[0].hold == 5
 }

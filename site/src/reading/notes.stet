@@ -5,7 +5,7 @@ import ./drafts { Draft, drafts_in }
 import ./phrases { Phrase, phrases_in }
 import ./quantities { Quantity, Tag, terms_in }
 import ./remarks { Reason, Remark }
-import ./tokens { flexible_tag, protected_tag, tokens_in }
+import ./tokens { Span, flexible_tag, protected_tag, tokens_in }
 
 // Fitting is redone at each key press, and its work grows faster than the number of steps.
 const most_steps = 60
@@ -32,24 +32,25 @@ type Reader {
   tags: List<Tag?> = [],
   implied_holds: List<(Step, Phrase)> = [],
   has_ended: Bool = false,
-  remarks: List<Remark>,
+  timing_estimates: Set<Span> = Set(),
+  remarks: List<Remark> = [],
 }
 
 pub fn read_notes(notes: Str) -> Reading {
   phrases = phrases_in(terms_in(tokens_in(notes)))
-  remarks = phrases.filter_map(it => it.reason.map(reason => Remark { reason, span: it.span }))
   statements = phrases.filter(it => it.meaning == :scale).reversed()
-  var reader = Reader { scale: :celsius, statements, remarks }
+  var reader = Reader { scale: :celsius, statements }
   reader.choose_first_scale(phrases)
   for draft in drafts_in(phrases) { reader.add(draft) }
   reader.protect_holds()
   reader.remark_on_long_peaks()
   reader.remark_on_cones(phrases)
+  remarks = phrases.filter_map(it => reader.remark_for(it)) + reader.remarks
   Reading {
     steps: reader.steps,
     tags: reader.tags,
     phrases: phrases.sorted_by(it => it.span.start),
-    remarks: reader.remarks.sorted_by(it => (Int(it.reason.severity), it.span.start)),
+    remarks: remarks.sorted_by(it => (Int(it.reason.severity), it.span.start)),
   }
 }
 
@@ -236,10 +237,7 @@ fn Reader.estimated_pace(edit self, goal: Phrase, target: Temperature) -> Pace? 
   estimate = try goal.estimate
   is_falling = target.ticks() < @position().ticks()
   if estimate.direction is some(direction) and (direction == :down) != is_falling { return none }
-  for edit remark in @remarks {
-    if remark.span == estimate.span { remark.reason = :timed_by_estimate }
-  }
-
+  _ = @timing_estimates.add(estimate.span)
   :over(@minutes(estimate.minutes, Phrase { ..goal, span: estimate.span }))
 }
 
@@ -250,6 +248,14 @@ fn Reader.minutes(edit self, amount: F64, phrase: Phrase) -> Minutes {
 
   @remark(:too_long, phrase)
   0
+}
+
+fn Reader.remark_for(self, phrase: Phrase) -> Remark? {
+  reason = try phrase.reason
+  Remark {
+    reason: if @timing_estimates.has(phrase.span) { :timed_by_estimate } else { reason },
+    span: phrase.span,
+  }
 }
 
 fn Reader.is_new_high(self, target: Temperature) -> Bool {
