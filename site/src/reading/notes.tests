@@ -91,8 +91,11 @@ test "any jumble of firing words can be read, and tagging a hold changes nothing
   words = jumble.words().list()
   notes = "to 1200C hold 5 " + picks.map(pick => words[Int(pick) % words.size]).join(" ")
   reading = read_notes(notes)
+
+  // Each try reads the notes again, so beyond the most steps that can be used, only some are tried.
   for index, step in reading.steps {
     tag = reading.tags[index] else continue
+    if index % reading.steps.size.ceil_div(most_steps) != 0 { continue }
     var expected = copy reading.steps
     expected[index].is_protected = not step.is_protected
     expect read_notes(with_protection(notes, tag, not step.is_protected)).steps == expected
