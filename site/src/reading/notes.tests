@@ -43,6 +43,21 @@ test "holds are protected from the peak on, unless a tag says otherwise" {
   expect outline(swapped) == ["full to 90°C hold 60!", "full to 1280°C", "full to 1100°C hold 120"]
 }
 
+test "a tag that isn't on a hold's time is pointed to, since it locks nothing" {
+  step = each(
+    "Hold 1 hour at 600C [protected]",
+    "To 600C (1112F) [protected], hold 1 hour",
+    "100C/h [protected] to 600C, hold 1 hour",
+    "To 600C, [protected] hold 1 hour",
+    "To 600C, hold 1 hour if damp [protected]",
+    "100 | 600C [protected] | 60",
+  )
+  notes = "{step}\n100C/h to 1280"
+  expect remarked(notes).filter(it => it.0 == :stray_tag) == [(:stray_tag, "[protected]")]
+  expect read_notes(notes).steps.map(it => (Int(it.hold), it.is_protected))
+    == [(60, false), (0, false)]
+}
+
 test "a ramp can be given by its two ends" {
   notes =
     each("20-600C at 100/h, 600-1280 over 4 hours", "1 - 600C at 100/h\nRamp 2: 600 -> 1280 in 4h")
@@ -203,7 +218,7 @@ expect remarked("Glaze F (c) Jo. 300/h to 1000") == [(:guessed_scale, "300/h")]
 const loose_words =
   "to at for , . \n | then and if never ( cone hold wait off open vents cool lower it "
     + "room temp rate hours °F 20 50 300 1100 1100C 0:30 2h 90/h "
-    + ") ) / or about takes total 2012F 50F/h 1100C(2012F) 90F(32C)/h"
+    + ") ) / or about takes total 2012F 50F/h 1100C(2012F) 90F(32C)/h [protected]"
 
 type Picks = List<u8> where it.size <= 200
 
@@ -230,6 +245,15 @@ test "in any jumble, each temperature and hold is in a step, or is pointed to" (
       remark = reading.remarks.first_where(it => it.span == restatement.span)
       expect remark is some(it) and (is_used or it.reason.severity == :doubt)
     }
+  }
+
+  for tag in tokens_in(notes).filter(it => it.text == protected_tag) {
+    phrase = reading.phrases.first_where(it => it.tag.span == tag.span or it.span == tag.span)
+    is_pointed_to = reading.remarks.any(
+      it => it.reason.severity == :doubt and (it.span == tag.span or it.span == phrase?.span)
+    )
+    is_used = reading.tags.any(it => it?.span == tag.span)
+    expect (notes, is_used or is_pointed_to) == (notes, true)
   }
 
   // The page marks the phrases in turn, so they mustn't overlap.

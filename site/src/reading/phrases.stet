@@ -68,7 +68,7 @@ type Legend {
 }
 
 // The phrases are in the notes' order, except that a row's are in the order of a step, an aside's
-// follow their sentence, and restatements come last.
+// follow their sentence, and restatements and stray tags come last.
 pub fn phrases_in(written: [Term]) -> List<Phrase> {
   terms = with_asides_found(written)
   var phrases = read_lines(terms)
@@ -77,6 +77,9 @@ pub fn phrases_in(written: [Term]) -> List<Phrase> {
   for edit phrase in phrases { phrase.estimate = estimates.get(phrase.span.start) }
   for at, term in terms {
     phrases.append(term.restatements.map(it => read_restatement(it, in_order[at])))
+    if has_stray_tag(term, in_order[at]) {
+      phrases.push(left_out(term.tag.span, :stray_tag, term.tag))
+    }
   }
 
   phrases
@@ -90,14 +93,17 @@ fn read_restatement(restatement: Restatement, original: Phrase) -> Phrase {
     else => Reason.unread
   }
 
-  Phrase {
-    meaning: :nothing,
-    scale: none,
-    is_named: false,
-    reason,
-    span: restatement.span,
-    tag: original.tag,
-  }
+  left_out(restatement.span, reason, original.tag)
+}
+
+// As in "hold 1 hour at 600 [protected]".
+fn has_stray_tag(term: Term, phrase: Phrase) -> Bool {
+  is_tagged = term.quantity is not none and term.tag.is_protected is not none
+  is_tagged and phrase.meaning is not :hold(_) | :lost_hold
+}
+
+fn left_out(span: Span, reason: Reason, tag: Tag) -> Phrase {
+  Phrase { meaning: :nothing, scale: none, is_named: false, reason, span, tag }
 }
 
 // Gives one phrase for each term.
@@ -217,12 +223,13 @@ fn is_implied(sentence: Sentence, at: Int, meaning: Meaning) -> Bool {
 
 fn phrase_of(term: Term, verdict: Verdict, scale: Scale? = none) -> Phrase {
   (meaning, reason) = verdict
+  is_tag = term.text == protected_tag or term.text == flexible_tag
   as_range: Reason? = if term.quantity?.is_range == true { :range } else { none }
   Phrase {
     meaning,
     scale,
     is_named: term.text is "cone" | "room",
-    reason: if reason is none { as_range } else { reason },
+    reason: if is_tag { :stray_tag } else if reason is none { as_range } else { reason },
     span: term.span,
     tag: term.tag,
   }
@@ -308,7 +315,6 @@ fn read_word(sentence: Sentence, survey: Survey, at: Int) -> Verdict {
   if word is "," | "." | "and" | "then" { return (:pause, none) }
   if means_slowly(word) { return (:slowly, none) }
   if word is "repeat" | "twice" { return (:nothing, :repeat) }
-  if word == protected_tag or word == flexible_tag { return (:nothing, :unread) }
   if means_full_speed(word) { return (:tempo(:full), none) }
   if direction_of(word) is not none { return (:move, none) }
 
