@@ -57,7 +57,10 @@ fn Passage.layout(self, survey: Survey) -> Layout {
     rivals: Marks(size, at => {
       @is_stray(at) and not survey.is_negated(@sentence, at) and not @sentence.is_restatement(at)
     }),
-    partings: Marks(size, at => @sentence.word(at) == "then" or @phrases[at].meaning is :hold(_)),
+    partings: Marks(
+      size,
+      at => @sentence.word(at) == "then" or @phrases[at].meaning is :hold(_) | :lost_hold,
+    ),
   }
 }
 

@@ -110,6 +110,14 @@ test "a hold stays if its temperature was read" {
   expect program_for(to_peak + rest) == "{peak}; full speed to 1100°C, hold 3 h"
 }
 
+test "seconds and days aren't taken for minutes" {
+  (number, unit) =
+    each(("30", " seconds"), ("90", " sec"), ("45", "s"), ("1", " day"), ("2", " days"))
+  notes = "150C/h to 1280, hold {number}{unit}. Cool fast to 1100 and hold 2 hours."
+  expect program_for(notes) == "150°C/h to 1280°C; full speed to 1100°C, hold 2 h"
+  expect doubted(notes) == [number]
+}
+
 test "a rate doesn't outlast a hold that's left out" {
   notes = "{to_peak}At 50/h try 300, hold 1 hour. Go to 900."
   expect outline(notes)[1..] == ["full to 900°C"] and doubted(notes) == ["50/h", "300", "1 hour"]

@@ -15,7 +15,8 @@ import ./tables { columns_by_cell, columns_by_order }
 import ./times { is_held, is_ramp_time }
 import ./tokens { Span, flexible_tag, full_stop, protected_tag }
 import ./vocabulary {
-  begins_advice, direction_of, is_filler, means_full_speed, means_hold, means_slowly,
+  begins_advice, direction_of, is_filler, is_other_time_unit, means_full_speed, means_hold,
+  means_slowly,
 }
 
 // Controllers take this rate to mean as fast as possible.
@@ -353,6 +354,8 @@ fn Legend.read_quantity(
         (:goal(:to(amount)), none)
     :bare | :degrees if sentence.is_unlabeled_rate(at, amount) => (rate_of(amount), :per_hour)
     :bare if sentence.is_list_number(at) => @read_list_number(amount)
+    :bare if sentence.is_bare_hold(at) and is_other_time_unit(sentence.word(at + 1)) =>
+      (:lost_hold, :other_unit)
     :bare if sentence.is_bare_hold(at) => hold_of(sentence.terms[at], quantity, @hold_unit)
     :bare | :degrees if is_instruction and goal_at(sentence, survey, at, amount) is some(goal) =>
       (:goal(goal), none)

@@ -47,6 +47,10 @@ pub fn means_hold(word: Str) -> Bool { holding.has(word) }
 pub fn means_taking(word: Str) -> Bool { word is "take" | "takes" | "taking" | "took" | "taken" }
 pub fn means_change(word: Str) -> Bool { changing.has(word) }
 
+pub fn is_other_time_unit(word: Str) -> Bool {
+  word is "s" | "sec" | "secs" | "second" | "seconds" | "day" | "days"
+}
+
 // These show that the time beside them is a hold, though not all of them order one.
 pub fn means_staying(word: Str) -> Bool { means_hold(word) or staying.has(word) }
 
