@@ -1,6 +1,7 @@
 // Reads a potter's notes as a list of steps.
 import ../rules/scales { Rate, Scale, Temperature }
 import ../rules/steps { Minutes, Pace, Step, peak_of }
+import ./changes { Excess, changed }
 import ./drafts { Draft, drafts_in }
 import ./phrases { Phrase, phrases_in }
 import ./quantities { Quantity, Tag, terms_in }
@@ -24,6 +25,7 @@ pub data Reading {
 
 // `scale` is the one that was named last, which goes for any number that has none. `stated` is the
 // last that was named away from a number, and `statements` has those still to come, last first.
+// `excess` is the part of a degree that was dropped after the last change.
 type Reader {
   scale: Scale,
   stated: Scale? = none,
@@ -32,6 +34,7 @@ type Reader {
   tags: List<Tag?> = [],
   implied_holds: List<(Step, Phrase)> = [],
   has_ended: Bool = false,
+  excess: Excess = 0,
   timing_estimates: Set<Span> = Set(),
   remarks: List<Remark> = [],
 }
@@ -195,25 +198,26 @@ fn Reader.temperature(edit self, phrase: Phrase) -> Temperature? {
     @stated = none
   }
 
-  now = @position()
-  (degrees, in_scale) = match goal {
+  found = match goal {
     // As the start of the first step, zero means from cold.
-    :from(amount) if amount == 0.0 and @steps.is_empty() => (F64(scale.room), scale)
-    :to(amount) | :at(amount) | :from(amount) => (amount, scale)
+    :from(amount) if amount == 0.0 and @steps.is_empty() => outright(F64(scale.room), scale)
+    :to(amount) | :at(amount) | :from(amount) => outright(amount, scale)
     // "Preheat 200" has no earlier step to change from.
-    :change(amount) if @steps.is_empty() and phrase.is_implied => (amount.abs(), scale)
-    :change(amount) =>
-      (F64(now.degrees) + amount * F64(scale.ticks) / F64(now.scale.ticks), now.scale)
+    :change(amount) if @steps.is_empty() and phrase.is_implied => outright(amount.abs(), scale)
+    :change(amount) => changed(@position(), @excess, amount, scale)
   }
 
-  found = if degrees.floor().to_int() is some(whole) {
-    Temperature.checked(whole, in_scale)
-  } else {
-    none
+  (target, excess) = found else {
+    @remark(:impossible_temperature, phrase)
+    return none
   }
 
-  if found is none { @remark(:impossible_temperature, phrase) }
-  found
+  @excess = excess
+  target
+}
+
+fn outright(degrees: F64, scale: Scale) -> (Temperature, Excess)? {
+  (try Temperature.checked(try degrees.floor().to_int(), scale), 0)
 }
 
 fn Reader.pace(edit self, phrase: Phrase, scale: Scale) -> Pace {

@@ -142,6 +142,13 @@ test "a change moves from where the kiln is, and a number after \"to\" is a targ
   expect outline("{start} to 50 degrees")[1..] == ["full to 50°C"]
 }
 
+test "changes in the other scale don't drift" {
+  // Each is 5.56°C, and the nine make 50°C.
+  notes = "150C/h to 1100. " + "Drop 10F. ".repeat(9) + "Hold 1 hour. Raise 100F. Drop 100F."
+  expect targets(notes) == [1100, 1094, 1088, 1083, 1077, 1072, 1066, 1061, 1055, 1050, 1105, 1050]
+  expect targets("To 1100C. Drop 10F. Go to 1000C. Raise 1F") == [1100, 1094, 1000, 1000]
+}
+
 test "naming the kiln or its temperature after the verb changes nothing" {
   object = each("the temperature", "the temp", "the kiln", "it")
   rest =
