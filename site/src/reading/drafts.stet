@@ -12,10 +12,20 @@ pub data Draft {
   says_slowly: Bool = false,
   is_break: Bool = false,
 }
+  where goal?.meaning is none | some(:goal(_))
+    and tempo?.meaning is none | some(:tempo(_))
+    and hold?.meaning is none | some(:hold(_))
 
 pub fn drafts_in(phrases: [Phrase]) -> List<Draft> {
+  claim are_made_of(result, phrases)
+  claim every phrase in phrases { is_kept(phrase, result) }
+
   var clauses = List<Draft>(), parts = List<Draft>()
-  for phrase in phrases {
+  for at, phrase in phrases {
+    invariant are_single(parts)
+    invariant are_made_of(clauses, phrases) and are_made_of(parts, phrases)
+    invariant every done in phrases[..at] { is_kept(done, clauses) or is_kept(done, parts) }
+
     match phrase.meaning {
       :goal(:from(_)) => parts.push(Draft { origin: phrase })
       :goal(_) => parts.push(Draft { goal: phrase })
@@ -34,6 +44,9 @@ pub fn drafts_in(phrases: [Phrase]) -> List<Draft> {
 
 // In "cool quickly to 900 at 300 an hour", the number says what "quickly" means.
 fn gather_clause(parts: [Draft]) -> List<Draft> {
+  proved require are_single(parts)
+  claim is_regrouping(result, parts)
+
   has_one_goal = parts.count(it => it.goal is not none) == 1
   has_number = parts.any(it => it.tempo is not none and not it.is_full_speed())
   var drafts = gather(parts.filter(it => not (has_one_goal and has_number and it.is_full_speed())))
@@ -48,8 +61,12 @@ fn gather_clause(parts: [Draft]) -> List<Draft> {
 }
 
 fn gather(parts: [Draft]) -> List<Draft> {
+  claim is_regrouping(result, parts)
+
   var drafts = List<Draft>()
-  for part in parts {
+  for at, part in parts {
+    invariant is_regrouping(drafts, parts[..at])
+
     if drafts.last() is some(last) and last.can_take(part) {
       drafts[drafts.size - 1] = last.joined_with(part)
     } else {
@@ -95,3 +112,57 @@ pub fn Draft.is_full_speed(self) -> Bool { @tempo?.meaning is some(:tempo(:full)
 
 // Gives where the step's first temperature is in the notes, or else its tempo.
 pub fn Draft.start(self) -> Int? { either(@origin, either(@goal, @tempo))?.span.start }
+
+// Each part of a draft is one of the phrases.
+pub spec fn are_made_of(drafts: [Draft], phrases: [Phrase]) -> Bool {
+  every draft in drafts { is_made_of(draft, phrases) }
+}
+
+pub spec fn is_made_of(draft: Draft, phrases: [Phrase]) -> Bool {
+  is_among(draft.origin, phrases)
+    and is_among(draft.goal, phrases)
+    and is_among(draft.tempo, phrases)
+    and is_among(draft.hold, phrases)
+}
+
+spec fn is_among(part: Phrase?, phrases: [Phrase]) -> Bool {
+  if part is some(phrase) {
+    any it in phrases { identical(it, phrase) }
+  } else {
+    true
+  }
+}
+
+// No target, no number for a pace, and no hold is lost.
+pub spec fn is_kept(phrase: Phrase, drafts: [Draft]) -> Bool {
+  match phrase.meaning {
+    :goal(:from(_)) => true
+    :goal(_) => any draft in drafts { identical(draft.goal, some(phrase)) }
+    :tempo(:per_hour(_) | :over(_)) => any draft in drafts { identical(draft.tempo, some(phrase)) }
+    :hold(_) => any draft in drafts { identical(draft.hold, some(phrase)) }
+    else => true
+  }
+}
+
+spec fn is_regrouping(drafts: [Draft], parts: [Draft]) -> Bool {
+  is_drawn = every draft in drafts {
+    (draft.origin is none or any part in parts { identical(part.origin, draft.origin) })
+      and (draft.goal is none or any part in parts { identical(part.goal, draft.goal) })
+      and (draft.tempo is none or any part in parts { identical(part.tempo, draft.tempo) })
+      and (draft.hold is none or any part in parts { identical(part.hold, draft.hold) })
+  }
+
+  is_drawn and every part in parts {
+    (part.goal is none or any draft in drafts { identical(part.goal, draft.goal) })
+      and (part.tempo is none
+        or part.is_full_speed()
+        or any draft in drafts { identical(part.tempo, draft.tempo) })
+      and (part.hold is none or any draft in drafts { identical(part.hold, draft.hold) })
+  }
+}
+
+spec fn are_single(parts: [Draft]) -> Bool {
+  every part in parts {
+    part.tempo is none or (part.goal is none and part.hold is none)
+  }
+}

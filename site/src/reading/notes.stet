@@ -2,11 +2,17 @@
 import ../rules/scales { Rate, Scale, Temperature }
 import ../rules/steps { Minutes, Pace, Step, peak_of }
 import ./changes { Excess, changed }
-import ./drafts { Draft, drafts_in }
+import ./drafts { Draft, drafts_in, is_kept, is_made_of }
+import ./fidelity {
+  could_be_in, gives_hold, gives_pace, gives_target, has_mistake, is_heeded, is_to_be_protected,
+  is_written, times,
+}
 import ./phrases { Phrase, phrases_in }
 import ./quantities { Quantity, Tag, terms_in }
 import ./remarks { Reason, Remark }
 import ./tokens { Span, flexible_tag, protected_tag, tokens_in }
+
+part proofs/notes
 
 // Fitting is redone at each key press, and its work grows faster than the number of steps.
 const most_steps = 60
@@ -16,12 +22,20 @@ const fastest_rate = 9999
 const longest_usual_peak = 60
 
 // `tags` has one item for each step, which is none if the step has no hold.
-pub data Reading {
-  steps: List<Step>,
-  tags: List<Tag?>,
-  phrases: List<Phrase>,
-  remarks: List<Remark>,
+pub type Reading {
+  pub readonly steps: List<Step>,
+  pub readonly tags: List<Tag?>,
+  pub readonly phrases: List<Phrase>,
+  pub readonly remarks: List<Remark>,
 }
+  claim @tags.size == @steps.size
+  claim every i, step in @steps { step.is_protected == is_to_be_protected(@steps, @tags, i) }
+
+  // Unless a mistake stops the conversion, the steps say just what the phrases do.
+  claim has_mistake(@remarks)
+    or every i in 0..@steps.size { is_written(@steps, @tags, i, @phrases) }
+  claim has_mistake(@remarks) or every it in @phrases { is_heeded(it, @steps, @tags, @remarks) }
+  claim has_mistake(@remarks) or @steps.size <= most_steps
 
 // `scale` is the one that was named last, which goes for any number that has none. `stated` is the
 // last that was named away from a number, and `statements` has those still to come, last first.
@@ -44,20 +58,34 @@ pub fn read_notes(notes: Str) -> Reading {
   statements = phrases.filter(it => it.meaning == :scale).reversed()
   var reader = Reader { scale: :celsius, statements }
   reader.choose_first_scale(phrases)
-  for draft in drafts_in(phrases) { reader.add(draft) }
+  reader.add_all(phrases)
+  spec read = reader
   reader.protect_holds()
   reader.remark_on_long_peaks()
   reader.remark_on_cones(phrases)
+  spec locked = reader.steps
   remarks = phrases.filter_map(it => reader.remark_for(it)) + reader.remarks
+  by_severity = remarks.sorted_by(it => (Int(it.reason.severity), it.span.start))
+  prove every it in read.remarks { by_severity.has(it) }
+  prove every it in phrases {
+    if is_heeded(it, read.steps, read.tags, read.remarks) {
+      is_heeded(it, locked, read.tags, by_severity)
+    }
+  } by {
+    locks_lose_nothing(it, read, locked, by_severity)
+  }
+
   Reading {
     steps: reader.steps,
     tags: reader.tags,
     phrases: phrases.sorted_by(it => it.span.start),
-    remarks: remarks.sorted_by(it => (Int(it.reason.severity), it.span.start)),
+    remarks: by_severity,
   }
 }
 
 pub fn Reading.is_usable(self) -> Bool {
+  claim result == (@steps.size > 0 and not has_mistake(@remarks))
+
   not @steps.is_empty() and @remarks.all(it => it.reason.severity != :mistake)
 }
 
@@ -84,7 +112,27 @@ fn is_too_hot_for_celsius(phrase: Phrase) -> Bool {
   phrase.meaning is :goal(:to(degrees) | :at(degrees)) and degrees > F64(Scale.celsius.hottest)
 }
 
+fn Reader.add_all(edit self, phrases: [Phrase]) {
+  proved require @steps.is_empty() and @tags.is_empty()
+  claim @is_sound(phrases)
+  claim has_mistake(@remarks) or every it in phrases { is_heeded(it, @steps, @tags, @remarks) }
+
+  drafts = drafts_in(phrases)
+  for at, draft in drafts {
+    invariant @is_sound(phrases)
+    invariant every done in drafts[..at] { @has_heeded(done) }
+
+    spec before = self
+    @add(draft)
+    proof stays_sound(before, self, draft, phrases)
+    prove every done in drafts[..at] { @has_heeded(done) } by { stays_heeded(before, self, done) }
+  }
+}
+
 fn Reader.add(edit self, draft: Draft) {
+  proved require @is_aligned()
+  claim @follows(old self, draft) and @has_heeded(draft)
+
   if draft.start() is some(start) { @heed_statements(start) }
   if draft.tempo?.scale is some(named) { @scale = named }
   stated = if @stated == @scale { @stated } else { none }
@@ -121,6 +169,9 @@ fn Reader.heed_statements(edit self, before: Int) {
 
 // "From 1100" needs a step of its own if the kiln is somewhere else. At the start, it's the room.
 fn Reader.set_out_from(edit self, origin: Phrase) {
+  proved require @is_aligned()
+  claim @follows(old self, Draft { origin })
+
   target = @temperature(origin) else return
   is_the_room = @steps.is_empty() and target.to(:celsius).degrees <= 40
   if is_the_room or target == @position().to(target.scale) { return }
@@ -130,6 +181,9 @@ fn Reader.set_out_from(edit self, origin: Phrase) {
 
 // A hold by itself stays where the kiln is. After a move to nowhere, that would be the wrong place.
 fn Reader.add_without_goal(edit self, draft: Draft) {
+  proved require @is_aligned() and draft.goal is none
+  claim @follows(old self, draft) and @has_heeded(draft)
+
   if draft.tempo is some(tempo) and not draft.is_full_speed() { @remark(:no_temperature, tempo) }
   hold = draft.hold else return
   if @steps.is_empty() or @has_ended or draft.says_move or draft.tempo is not none {
@@ -154,10 +208,23 @@ fn Reader.push(edit self, step: Step, hold: Phrase?, source: Phrase) {
 // Unless a tag says otherwise, the holds from the peak onward are protected, since the glaze melts
 // and its crystals grow in those.
 fn Reader.protect_holds(edit self) {
+  proved require @is_aligned()
+  claim @steps.size == (old @steps).size and @tags == old @tags and @remarks == old @remarks
+  claim every i, step in old @steps {
+    @steps[i] == Step { ..step, is_protected: is_to_be_protected(old @steps, @tags, i) }
+  }
+
   if @steps.is_empty() { return }
   peak = peak_of(@steps).ticks()
   var has_peaked = false
   for index in 0..@steps.size {
+    invariant @steps.size == (old @steps).size
+    invariant has_peaked == any at in 0..index { (old @steps)[at].target.ticks() == peak }
+    invariant every i, step in old @steps {
+      @steps[i]
+        == Step { ..step, is_protected: i < index and is_to_be_protected(old @steps, @tags, i) }
+    }
+
     if @steps[index].target.ticks() == peak { has_peaked = true }
     if @tags[index] is some(tag) {
       @steps[index].is_protected = tag.is_protected else has_peaked
@@ -167,6 +234,8 @@ fn Reader.protect_holds(edit self) {
 
 // Within a degree of the peak is at it, since the two may be in different scales.
 fn Reader.remark_on_long_peaks(edit self) {
+  claim @has_only_remarked(old self)
+
   if @steps.is_empty() { return }
   peak = peak_of(@steps).ticks()
   for (step, hold) in replace(edit @implied_holds, []) {
@@ -177,6 +246,8 @@ fn Reader.remark_on_long_peaks(edit self) {
 
 // A cone that's only mentioned is left out, unless it's a title's and the firing goes there.
 fn Reader.remark_on_cones(edit self, phrases: [Phrase]) {
+  claim @has_only_remarked(old self)
+
   first_goal = phrases.find_where(it => it.meaning is :goal(_)) else 0
   peak = if @steps.is_empty() { @position() } else { peak_of(@steps) }
   top = Quantity { amount: F64(peak.degrees), unit: :degrees, scale: peak.scale }
@@ -190,6 +261,13 @@ fn Reader.remark_on_cones(edit self, phrases: [Phrase]) {
 
 // A fraction of a degree is dropped, so that reading can't raise the peak.
 fn Reader.temperature(edit self, phrase: Phrase) -> Temperature? {
+  claim @has_only_remarked(old self)
+  claim if result is some(target) {
+    gives_target(phrase, @steps.last()?.target, target)
+  } else {
+    has_mistake(@remarks)
+  }
+
   :goal(goal) = phrase.meaning else panic("a draft's origin and goal are goals")
   if phrase.scale is some(named) and not phrase.is_named { @scale = named }
   scale = phrase.scale else @scale
@@ -221,6 +299,13 @@ fn outright(degrees: F64, scale: Scale) -> (Temperature, Excess)? {
 }
 
 fn Reader.pace(edit self, phrase: Phrase, scale: Scale) -> Pace {
+  claim @has_only_remarked(old self)
+  claim if phrase.meaning is :tempo(:full) {
+    result == :full
+  } else {
+    has_mistake(@remarks) or gives_pace(phrase, result)
+  }
+
   :tempo(tempo) = phrase.meaning else panic("a draft's tempo is a tempo")
   match tempo {
     :full => :full
@@ -238,6 +323,9 @@ fn Reader.pace(edit self, phrase: Phrase, scale: Scale) -> Pace {
 
 // In "fire to 1280 (cooling takes 12 hours)", the estimate isn't of this step.
 fn Reader.estimated_pace(edit self, goal: Phrase, target: Temperature) -> Pace? {
+  claim @has_only_remarked(old self)
+  claim if result is some(pace) { has_mistake(@remarks) or times(goal, pace) }
+
   estimate = try goal.estimate
   is_falling = target.ticks() < @position().ticks()
   if estimate.direction is some(direction) and (direction == :down) != is_falling { return none }

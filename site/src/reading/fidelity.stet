@@ -1,0 +1,113 @@
+// What it means for steps to be true to the phrases that they were read from. Only claims use this.
+import ../rules/scales { Scale, Temperature }
+import ../rules/steps { Pace, Step }
+import ./changes { size_of }
+import ./phrases { Phrase }
+import ./quantities { Tag }
+import ./remarks { Remark }
+
+// Nothing is invented: the step's temperature, hold and pace each come from a phrase. A hold by
+// itself stays where the kiln is.
+pub spec fn is_written(steps: [Step], tags: [Tag?], index: Int, phrases: [Phrase]) -> Bool {
+  (some(step), some(tag)) = (steps.get(index), tags.get(index)) else return false
+  before = steps.get(index - 1)?.target
+  has_target = before == step.target or any it in phrases { gives_target(it, before, step.target) }
+  has_pace = step.pace == :full
+    or any it in phrases { gives_pace(it, step.pace) or times(it, step.pace) }
+  has_hold = if tag is none {
+    step.hold == 0
+  } else {
+    any it in phrases { gives_hold(it, step, tag) }
+  }
+
+  has_target and has_pace and has_hold
+}
+
+// Nothing is lost: a target, a rate, a ramp's time or a hold is in a step, or else it's pointed to.
+// But the room's temperature may just end the firing, and a hold may round to no minutes.
+pub spec fn is_heeded(phrase: Phrase, steps: [Step], tags: [Tag?], remarks: [Remark]) -> Bool {
+  is_doubted = any it in remarks { it.span == phrase.span and it.reason.severity == :doubt }
+  match phrase.meaning {
+    :goal(:to(degrees) | :at(degrees)) => (any step in steps {
+      is_outright(degrees, phrase, step.target)
+    })
+      or any scale in Scale.all {
+        is_outright(degrees, phrase, Temperature { degrees: scale.room, scale })
+      }
+    :tempo(:per_hour(_) | :over(_)) => is_doubted
+      or any step in steps { gives_pace(phrase, step.pace) }
+    :hold(minutes) => is_doubted
+      or minutes == 0.0
+      or minutes.round().to_int() == 0
+      or any i, step in steps { tags.get(i) is some(tag) and gives_hold(phrase, step, tag) }
+    else => true
+  }
+}
+
+// A hold is protected if its tag says so, or if it has none and the peak has been reached.
+pub spec fn is_to_be_protected(steps: [Step], tags: [Tag?], index: Int) -> Bool {
+  some(some(tag)) = tags.get(index) else return false
+  tag.is_protected else any at, peak in steps {
+    at <= index and every step in steps { step.target.ticks() <= peak.target.ticks() }
+  }
+}
+
+pub spec fn has_mistake(remarks: [Remark]) -> Bool {
+  any it in remarks { it.reason.severity == :mistake }
+}
+
+// `before` is the last step's temperature.
+pub spec fn gives_target(phrase: Phrase, before: Temperature?, target: Temperature) -> Bool {
+  match phrase.meaning {
+    :goal(:from(degrees)) if degrees == 0.0 and before is none =>
+      target.degrees == target.scale.room
+    :goal(:to(degrees) | :at(degrees) | :from(degrees)) => is_outright(degrees, phrase, target)
+    :goal(:change(degrees)) if before is none and phrase.is_implied =>
+      is_outright(degrees.abs(), phrase, target)
+    :goal(:change(degrees)) => {
+      moved = target.ticks() - (before?.ticks() else room_ticks)
+      is_change(degrees, phrase, :celsius, moved) or is_change(degrees, phrase, :fahrenheit, moved)
+    }
+    else => false
+  }
+}
+
+const room_ticks = 20 * 9
+
+// A temperature is never rounded up.
+spec fn is_outright(degrees: F64, phrase: Phrase, target: Temperature) -> Bool {
+  degrees.floor().to_int() == target.degrees and could_be_in(phrase, target.scale)
+}
+
+// A change is met to within a Celsius degree, with no shift between the scales.
+spec fn is_change(degrees: F64, phrase: Phrase, scale: Scale, ticks: Int) -> Bool {
+  could_be_in(phrase, scale)
+    and size_of(degrees, scale) is some(size)
+    and (ticks * 100 - size).abs() < 900
+}
+
+pub spec fn gives_pace(phrase: Phrase, pace: Pace) -> Bool {
+  match (phrase.meaning, pace) {
+    (:tempo(:per_hour(degrees)), :rate(rate)) =>
+      degrees.round().to_int() == Int(rate.per_hour) and could_be_in(phrase, rate.scale)
+    (:tempo(:over(written)), :over(minutes)) => written.round().to_int() == Int(minutes)
+    else => false
+  }
+}
+
+pub spec fn times(goal: Phrase, pace: Pace) -> Bool {
+  (goal.estimate, pace) is (some(estimate), :over(minutes))
+    and estimate.minutes.round().to_int() == Int(minutes)
+}
+
+pub spec fn gives_hold(phrase: Phrase, step: Step, tag: Tag?) -> Bool {
+  phrase.meaning is :hold(minutes)
+    and minutes.round().to_int() == Int(step.hold)
+    and step.hold > 0
+    and tag == phrase.tag
+}
+
+// A number's own scale wins.
+pub spec fn could_be_in(phrase: Phrase, scale: Scale) -> Bool {
+  phrase.scale is none or phrase.scale == scale
+}

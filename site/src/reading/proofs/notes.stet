@@ -1,0 +1,78 @@
+// What a Reader keeps true as it goes, from which the claims on a Reading follow.
+part of notes
+
+spec fn Reader.has_only_remarked(self, before: Reader) -> Bool {
+  @steps == before.steps and @tags == before.tags and before.remarks.is_prefix_of(@remarks)
+}
+
+spec fn Reader.is_aligned(self) -> Bool {
+  @tags.size == @steps.size
+    and (@steps.size <= most_steps or has_mistake(@remarks))
+    and every step in @steps { not step.is_protected }
+}
+
+spec fn Reader.is_sound(self, phrases: [Phrase]) -> Bool {
+  @is_aligned()
+    and (has_mistake(@remarks)
+      or every i in 0..@steps.size { is_written(@steps, @tags, i, phrases) })
+}
+
+spec fn Reader.extends(self, before: Reader) -> Bool {
+  before.steps.is_prefix_of(@steps)
+    and before.tags.is_prefix_of(@tags)
+    and before.remarks.is_prefix_of(@remarks)
+}
+
+// Only the draft's own steps have been added.
+spec fn Reader.follows(self, before: Reader, draft: Draft) -> Bool {
+  @is_aligned()
+    and @extends(before)
+    and (has_mistake(@remarks) or every i in before.steps.size..@steps.size {
+      is_drafted(@steps[i], @tags[i], @steps.get(i - 1)?.target, draft)
+    })
+}
+
+spec fn is_drafted(step: Step, tag: Tag?, before: Temperature?, draft: Draft) -> Bool {
+  has_target = before == step.target
+    or (draft.origin is some(it) and gives_target(it, before, step.target))
+    or (draft.goal is some(it) and gives_target(it, before, step.target))
+  has_pace = step.pace == :full
+    or (draft.tempo is some(it) and gives_pace(it, step.pace))
+    or (draft.goal is some(it) and times(it, step.pace))
+  has_hold = if tag is none {
+    step.hold == 0
+  } else {
+    draft.hold is some(it) and gives_hold(it, step, tag)
+  }
+
+  has_target and has_pace and has_hold
+}
+
+spec fn Reader.has_heeded(self, draft: Draft) -> Bool {
+  has_mistake(@remarks) or (@heeds(draft.goal) and @heeds(draft.tempo) and @heeds(draft.hold))
+}
+
+spec fn Reader.heeds(self, part: Phrase?) -> Bool {
+  if part is some(phrase) { is_heeded(phrase, @steps, @tags, @remarks) } else { true }
+}
+
+proof fn stays_sound(before: Reader, after: Reader, draft: Draft, phrases: [Phrase]) {
+  require before.is_sound(phrases) and after.follows(before, draft) and is_made_of(draft, phrases)
+  claim after.is_sound(phrases)
+}
+
+proof fn stays_heeded(before: Reader, after: Reader, draft: Draft) {
+  require before.has_heeded(draft) and after.extends(before)
+  claim after.has_heeded(draft)
+}
+
+proof fn locks_lose_nothing(phrase: Phrase, read: Reader, steps: [Step], remarks: [Remark]) {
+  require is_heeded(phrase, read.steps, read.tags, read.remarks)
+  require steps.size == read.steps.size
+  require every i, step in read.steps {
+    steps[i] == Step { ..step, is_protected: steps[i].is_protected }
+  }
+
+  require every it in read.remarks { remarks.has(it) }
+  claim is_heeded(phrase, steps, read.tags, remarks)
+}
