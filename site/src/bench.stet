@@ -3,10 +3,10 @@ import json { Json }
 import storage
 import widgets/toasts
 import ./examples { Example }
+import ./firing { conversion_for }
 import ./reading/notes { read_notes, with_protection }
 import ./rules/compromises { compromises_in }
 import ./rules/controller { Controller }
-import ./rules/conversion { Conversion, convert }
 import ./rules/kiln { Kiln, Typical }
 
 data Entries {
@@ -27,12 +27,7 @@ pub live is_kiln_measured = Typical.all.all(it => it.kiln() != @kiln)
 
 pub live reading = read_notes(@notes)
 
-pub live conversion: Conversion? = if @reading.is_usable() {
-  convert(@reading.steps, @kiln, @controller)
-} else {
-  none
-}
-
+pub live conversion = conversion_for(@reading, @kiln, @controller)
 pub live compromises = if @conversion is some(it) { compromises_in(it) } else { [] }
 
 pub fn set_controller(chosen: Controller) { @saved.change(it => it.controller = chosen) }

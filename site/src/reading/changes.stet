@@ -1,29 +1,23 @@
 // Follows a change, such as "drop 100°F", from where the kiln is.
 import ../rules/scales { Scale, Temperature, ticks_in }
 
-// Less than a degree, in hundredths of a tick.
-pub type Excess = Int where 0 <= it < 900
+// A whole temperature, and the part of a degree above it, in hundredths of a tick.
+pub data Exact { whole: Temperature, excess: Int = 0 } where 0 <= excess < whole.scale.ticks * 100
 
-// The answer is rounded down, so that it can't raise the peak. What's dropped is carried to the
-// next change, or a staircase in the other scale would sink a little further at each step.
-pub fn changed(
-  from: Temperature,
-  excess: Excess,
-  degrees: F64,
-  scale: Scale,
-) -> (Temperature, Excess)? {
+// The part of a degree is carried to the next change, or a staircase in the other scale would sink
+// a little further at each step.
+pub fn Exact.changed_by(self, degrees: F64, scale: Scale) -> Exact? {
   // A change converts as a rate does, and no part of it is lost.
-  claim if result is some((to, left)) {
-    to.scale == from.scale
-      and left < ticks_in(100, to.scale)
-      and size_of(degrees, scale) == (to.ticks() * 100 + left) - (from.ticks() * 100 + excess)
+  claim if result is some(to) {
+    to.whole.scale == @whole.scale
+      and size_of(degrees, scale) == (to.whole.ticks() - @whole.ticks()) * 100 + to.excess - @excess
   }
 
   hundredths = try (degrees * 100.0).floor().to_int()
-  exact = from.ticks() * 100 + excess + hundredths * scale.ticks
-  degree = from.scale.ticks * 100
-  to = try Temperature.checked(exact.floor_div(degree) + from.scale.freezing, from.scale)
-  (to, exact.floor_mod(degree))
+  amount = @whole.ticks() * 100 + @excess + hundredths * scale.ticks
+  degree = @whole.scale.ticks * 100
+  whole = try Temperature.checked(amount.floor_div(degree) + @whole.scale.freezing, @whole.scale)
+  Exact { whole, excess: amount.floor_mod(degree) }
 }
 
 // This is in hundredths of a tick.

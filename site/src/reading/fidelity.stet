@@ -1,5 +1,5 @@
 // What it means for steps to be true to the phrases that they were read from. Only claims use this.
-import ../rules/scales { Scale, Temperature }
+import ../rules/scales { Scale, Temperature, ticks_in }
 import ../rules/steps { Pace, Step }
 import ./changes { size_of }
 import ./phrases { Phrase }
@@ -64,26 +64,24 @@ pub spec fn gives_target(phrase: Phrase, before: Temperature?, target: Temperatu
     :goal(:to(degrees) | :at(degrees) | :from(degrees)) => is_outright(degrees, phrase, target)
     :goal(:change(degrees)) if before is none and phrase.is_implied =>
       is_outright(degrees.abs(), phrase, target)
-    :goal(:change(degrees)) => {
-      moved = target.ticks() - (before?.ticks() else room_ticks)
-      is_change(degrees, phrase, :celsius, moved) or is_change(degrees, phrase, :fahrenheit, moved)
+    :goal(:change(degrees)) => any scale in Scale.all {
+      could_be_in(phrase, scale) and is_change(degrees, scale, before, target)
     }
     else => false
   }
 }
-
-const room_ticks = 20 * 9
 
 // A temperature is never rounded up.
 spec fn is_outright(degrees: F64, phrase: Phrase, target: Temperature) -> Bool {
   degrees.floor().to_int() == target.degrees and could_be_in(phrase, target.scale)
 }
 
-// A change is met to within a Celsius degree, with no shift between the scales.
-spec fn is_change(degrees: F64, phrase: Phrase, scale: Scale, ticks: Int) -> Bool {
-  could_be_in(phrase, scale)
-    and size_of(degrees, scale) is some(size)
-    and (ticks * 100 - size).abs() < 900
+// A change is met to within a degree, with no shift between the scales. The first is from the room.
+spec fn is_change(degrees: F64, scale: Scale, before: Temperature?, target: Temperature) -> Bool {
+  from = before else Temperature { degrees: target.scale.room, scale: target.scale }
+  size = size_of(degrees, scale) else return false
+  error = ticks_in(target.degrees - from.degrees, target.scale) * 100 - size
+  target.scale == from.scale and error.abs() < ticks_in(100, target.scale)
 }
 
 pub spec fn gives_pace(phrase: Phrase, pace: Pace) -> Bool {

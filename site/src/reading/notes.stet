@@ -1,7 +1,7 @@
 // Reads a potter's notes as a list of steps.
 import ../rules/scales { Rate, Scale, Temperature }
 import ../rules/steps { Minutes, Pace, Step, peak_of }
-import ./changes { Excess, changed }
+import ./changes { Exact }
 import ./drafts { Draft, drafts_in, is_kept, is_made_of }
 import ./fidelity {
   could_be_in, gives_hold, gives_pace, gives_target, has_mistake, is_heeded, is_to_be_protected,
@@ -39,7 +39,7 @@ pub type Reading {
 
 // `scale` is the one that was named last, which goes for any number that has none. `stated` is the
 // last that was named away from a number, and `statements` has those still to come, last first.
-// `excess` is the part of a degree that was dropped after the last change.
+// `last_read` is the last temperature, before it was rounded down.
 type Reader {
   scale: Scale,
   stated: Scale? = none,
@@ -48,7 +48,7 @@ type Reader {
   tags: List<Tag?> = [],
   implied_holds: List<(Step, Phrase)> = [],
   has_ended: Bool = false,
-  excess: Excess = 0,
+  last_read: Exact? = none,
   timing_estimates: Set<Span> = Set(),
   remarks: List<Remark> = [],
 }
@@ -282,20 +282,16 @@ fn Reader.temperature(edit self, phrase: Phrase) -> Temperature? {
     :to(amount) | :at(amount) | :from(amount) => outright(amount, scale)
     // "Preheat 200" has no earlier step to change from.
     :change(amount) if @steps.is_empty() and phrase.is_implied => outright(amount.abs(), scale)
-    :change(amount) => changed(@position(), @excess, amount, scale)
+    :change(amount) => @exact_position().changed_by(amount, scale)
   }
 
-  (target, excess) = found else {
-    @remark(:impossible_temperature, phrase)
-    return none
-  }
-
-  @excess = excess
-  target
+  if found is none { @remark(:impossible_temperature, phrase) }
+  @last_read = found
+  found?.whole
 }
 
-fn outright(degrees: F64, scale: Scale) -> (Temperature, Excess)? {
-  (try Temperature.checked(try degrees.floor().to_int(), scale), 0)
+fn outright(degrees: F64, scale: Scale) -> Exact? {
+  Exact { whole: try Temperature.checked(try degrees.floor().to_int(), scale) }
 }
 
 fn Reader.pace(edit self, phrase: Phrase, scale: Scale) -> Pace {
@@ -356,6 +352,10 @@ fn Reader.is_new_high(self, target: Temperature) -> Bool {
 
 fn Reader.position(self) -> Temperature {
   @steps.last()?.target else Temperature { degrees: @scale.room, scale: @scale }
+}
+
+fn Reader.exact_position(self) -> Exact {
+  if @last_read is some(it) and it.whole == @position() { it } else { Exact { whole: @position() } }
 }
 
 fn Reader.remark(edit self, reason: Reason, phrase: Phrase) {

@@ -50,12 +50,22 @@ pub fn convert(written: [Step], kiln: Kiln, controller: Controller) -> Conversio
     protected_holds(it.segments) == holds_to_protect(written, controller.scale)
   }
 
+  claim if result.program is some(it) {
+    every step in written {
+      if step.is_protected {
+        any segment in it.segments { holds_as(segment, step, controller.scale) }
+      }
+    }
+  }
+
   // No stage raises the requested peak.
   spec requested = peak_of(written).ticks()
   claim every step in result.unified { step.target.ticks() <= requested }
   claim stays_within(requested, result.rated, controller.scale)
   claim stays_within(requested, result.merged, controller.scale)
   claim if result.program is some(it) { stays_within(requested, it.segments, controller.scale) }
+
+  claim result.peak == peak_of(written).rounded_down_to(controller.scale)
 
   // Nor is the glaze left unmelted: the program comes within a degree of that peak.
   claim if result.program is some(it) {
@@ -118,6 +128,7 @@ pub fn convert(written: [Step], kiln: Kiln, controller: Controller) -> Conversio
 
   appraiser = Appraiser { wanted: merged, ability, fastest }
   fitted = fit(merged, peak.degrees, controller.slots, appraiser)
+  proof holds_are_found(written, fitted else [], scale)
   program = fitted.map(kept => Program { segments: kept, controller })
   fewest_slots = merged.count(it => is_essential(it, peak.degrees))
   Conversion { written, unified, rated, merged, program, peak, fewest_slots, ability }
@@ -178,6 +189,12 @@ spec fn stop_at(step: Step, peak: Temperature, scale: Scale) -> Stop {
   }
 }
 
+pub spec fn holds_as(segment: Segment, step: Step, scale: Scale) -> Bool {
+  segment.is_protected
+    and segment.hold == step.hold
+    and (ticks_of(segment.target, scale) - step.target.ticks()).abs() < ticks_in(1, scale)
+}
+
 spec fn holds_to_protect(written: [Step], scale: Scale) -> [(Int, Int)] {
   written.flat_map(step => hold_to_protect(step, peak_of(written), scale))
 }
@@ -190,7 +207,7 @@ spec fn hold_to_protect(step: Step, peak: Temperature, scale: Scale) -> [(Int, I
   }
 }
 
-spec fn ticks_of(degrees: Int, scale: Scale) -> Int {
+pub spec fn ticks_of(degrees: Int, scale: Scale) -> Int {
   if scale == :celsius { degrees * 9 } else { (degrees - 32) * 5 }
 }
 
@@ -216,5 +233,40 @@ proof fn stops_carry_over(written: [Step], rated: [Segment], controller: Control
 
   prove every i, step in written {
     stop_for(rated[i], peak.degrees) == stop_at(step, peak_of(written), controller.scale)
+  }
+}
+
+proof fn holds_are_found(written: [Step], kept: [Segment], scale: Scale) {
+  require not written.is_empty()
+
+  spec has_holds = protected_holds(kept) == holds_to_protect(written, scale)
+  claim every step in written {
+    if has_holds and step.is_protected {
+      any segment in kept { holds_as(segment, step, scale) }
+    }
+  }
+
+  spec peak = peak_of(written)
+  prove every i, step in written {
+    if has_holds and step.is_protected {
+      any segment in kept { holds_as(segment, step, scale) }
+    }
+  } by {
+    spec hold = (setting_for(step.target, peak, scale).degrees, Int(step.hold))
+    prove written == written[..i] + [step] + written[i + 1..]
+    prove holds_to_protect(written, scale).has(hold)
+    hold_has_segment(kept, hold.0, hold.1)
+  }
+}
+
+proof fn hold_has_segment(segments: [Segment], target: Int, minutes: Int) {
+  claim if protected_holds(segments).has((target, minutes)) {
+    any it in segments {
+      it.is_protected and it.target == target and it.hold == minutes
+    }
+  }
+
+  if segments.size > 0 {
+    hold_has_segment(segments[..segments.size - 1], target, minutes)
   }
 }

@@ -1,0 +1,83 @@
+// Joins the reader to the rules, and states those rules in terms of the phrases that are marked in
+// the notes.
+import ./reading/fidelity { could_be_in, gives_hold, is_written }
+import ./reading/notes { Reading }
+import ./reading/phrases { Phrase }
+import ./reading/quantities { Tag }
+import ./rules/controller { Controller }
+import ./rules/conversion { Conversion, convert, holds_as, ticks_of }
+import ./rules/kiln { Kiln }
+import ./rules/scales { Scale }
+import ./rules/steps { Step }
+
+pub fn conversion_for(reading: Reading, kiln: Kiln, controller: Controller) -> Conversion? {
+  claim (result is not none) == reading.is_usable()
+  claim if result is some(it) { it.written == reading.steps }
+
+  // Unless the notes raise the temperature by some amount, the kiln is never set above a
+  // temperature that they name.
+  claim if result?.program is some(program) and not reading.phrases.any(is_raise) {
+    every segment in program.segments {
+      is_named(ticks_of(segment.target, controller.scale), reading.phrases)
+    }
+  }
+
+  // The kiln is set to within a degree of each target that's written with its scale, or hotter.
+  claim if result?.program is some(program) {
+    every phrase in reading.phrases {
+      if (phrase.meaning, phrase.scale) is (:goal(:to(degrees) | :at(degrees)), some(scale)) {
+        any segment in program.segments {
+          degrees.floor().to_int() is some(whole)
+            and ticks_of(segment.target + 1, controller.scale) > ticks_of(whole, scale)
+        }
+      }
+    }
+  }
+
+  // A protected hold has a segment, within a degree of its temperature, for the minutes written.
+  claim if result?.program is some(program) {
+    every i, step in reading.steps {
+      if step.is_protected {
+        (any phrase in reading.phrases { gives_hold(phrase, step, reading.tags[i]) })
+          and any segment in program.segments { holds_as(segment, step, controller.scale) }
+      }
+    }
+  }
+
+  if not reading.is_usable() { return none }
+  proof steps_are_named(reading.steps, reading.tags, reading.phrases, reading.steps.size)
+  convert(reading.steps, kiln, controller)
+}
+
+spec fn is_raise(phrase: Phrase) -> Bool {
+  phrase.meaning is :goal(:change(degrees)) and not degrees <= 0.0
+}
+
+// The room's temperature needs no phrase. "Preheat 200" reads as a change, but names 200.
+spec fn is_named(ticks: Int, phrases: [Phrase]) -> Bool {
+  ticks <= ticks_of(20, :celsius) or any phrase in phrases {
+    any scale in Scale.all {
+      could_be_in(phrase, scale)
+        and degrees_in(phrase) is some(degrees)
+        and ticks <= ticks_of(degrees, scale)
+    }
+  }
+}
+
+spec fn degrees_in(phrase: Phrase) -> Int? {
+  match phrase.meaning {
+    :goal(:to(degrees) | :at(degrees) | :from(degrees)) => degrees.floor().to_int()
+    :goal(:change(degrees)) if phrase.is_implied => degrees.abs().floor().to_int()
+    else => none
+  }
+}
+
+proof fn steps_are_named(steps: [Step], tags: [Tag?], phrases: [Phrase], count: Int) {
+  require 0 <= count <= steps.size
+  require every i in 0..steps.size { is_written(steps, tags, i, phrases) }
+  claim if not phrases.any(is_raise) {
+    every i in 0..count { is_named(steps[i].target.ticks(), phrases) }
+  }
+
+  if count > 0 { steps_are_named(steps, tags, phrases, count - 1) }
+}
