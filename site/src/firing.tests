@@ -1,0 +1,201 @@
+// Goes the whole way: a schedule is put into words, and the card's keys are pressed on a model of a
+// number pad. The answers are worked out here with the schoolbook formulas, and none of the rules.
+import test_tabs { css }
+import ./reading/notes { read_notes }
+import ./rules/card { card_for }
+import ./rules/controller { Slots }
+import ./rules/kiln { Typical }
+import ./views/helpers { open_with }
+
+type Heat = Int where 0 <= it <= 2340
+type Speed = Int where 1 <= it <= 9998
+type Time = Int where 1 <= it <= 5999
+type Tempo = fast | rate(Speed, Scale) | timed(Time)
+type Lock = unsaid | protected | flexible
+type Style = sentence | hold_first | shorthand | labels
+
+data Stage { heat: Heat, scale: Scale, tempo: Tempo, hold: Time?, lock: Lock, style: Style }
+type Stages = List<Stage> where 1 <= it.size <= 12
+
+// What the controller holds for one segment. A rate of 9999 is full speed.
+data Keyed { rate: Int, target: Int, minutes: Int }
+data Wanted { keyed: Keyed, is_protected: Bool }
+
+fn Stage.degrees(self) -> Int {
+  if @scale == :celsius { 100 + @heat % 1301 } else { 212 + @heat }
+}
+
+fn Stage.degrees_in(self, scale: Scale) -> F64 {
+  match (@scale, scale) {
+    (:celsius, :fahrenheit) => F64(@degrees()) * 9.0 / 5.0 + 32.0
+    (:fahrenheit, :celsius) => (F64(@degrees()) - 32.0) * 5.0 / 9.0
+    else => F64(@degrees())
+  }
+}
+
+fn Stage.words(self) -> Text {
+  target = "{@degrees()}{@scale.symbol}"
+  tempo = match @tempo {
+    :fast => "fast"
+    :rate(speed, scale) => "at {speed}{scale.symbol} an hour"
+    :timed(minutes) => "over {minutes} minutes"
+  }
+
+  minutes = @hold else return "Go to {target} {tempo}."
+  tag = if @lock == :unsaid { "" } else { " [{@lock.name}]" }
+  match @style {
+    :sentence =>
+      "Take it to {target} {tempo}, and soak for {minutes / 60} h {minutes % 60} min{tag}."
+    :hold_first => "Ramp {tempo} to {target}. Hold {minutes} minutes{tag} at that heat."
+    :shorthand => "{tempo} → {target} hold {minutes / 60}:{(minutes % 60).zero_pad(2)}{tag}\n"
+    // A ramp's time on a line of its own is left out and marked, so here it's beside its target.
+    :labels if @tempo is :timed(_) => "Temp: {target} {tempo}\nHold: {minutes} min{tag}\n"
+    :labels => "Ramp: {tempo}\nTemp: {target}\nHold: {minutes} min{tag}\n"
+  }
+}
+
+// Holds that share a temperature have their own tests, so here each stage moves.
+fn moving(drawn: [Stage]) -> List<Stage> {
+  var stages = List<Stage>()
+  for stage in drawn {
+    last = stages.last()?.degrees_in(:celsius) else 20.0
+    if (stage.degrees_in(:celsius) - last).abs() > 2.0 { stages.push(stage) }
+  }
+
+  stages
+}
+
+fn whole(amount: F64) -> Int { (amount + 1e-9).floor().to_int() else panic("it's finite") }
+
+fn wanted_for(stages: [Stage], scale: Scale) -> List<Wanted> {
+  peak = stages.map(it => whole(it.degrees_in(scale) * 45.0)).max() else panic("there's a stage")
+  var wanted = List<Wanted>(), has_peaked = false, was_rising = true
+  var from = if scale == :celsius { 20 } else { 68 }
+  for stage in stages {
+    target = min(whole(stage.degrees_in(scale) + 0.5), peak / 45)
+    exact = match stage.tempo {
+      :fast => 9999.0
+      :rate(speed, own) if own == scale => F64(speed)
+      :rate(speed, own) => if own == :celsius { F64(speed) * 1.8 } else { F64(speed) / 1.8 }
+      :timed(minutes) => F64((target - from).abs()) * 60.0 / F64(minutes)
+    }
+
+    rate = whole(exact + 0.5).clamp(1, 9999)
+    if whole(stage.degrees_in(scale) * 45.0) == peak { has_peaked = true }
+    is_locked = stage.lock == :protected or (stage.lock == :unsaid and has_peaked)
+    is_one_ramp = wanted.last()?.keyed == Keyed { rate, target: from, minutes: 0 }
+    if is_one_ramp and was_rising == (target > from) { _ = wanted.pop() }
+    keyed = Keyed { rate, target, minutes: stage.hold else 0 }
+    wanted.push(Wanted { keyed, is_protected: is_locked and stage.hold is not none })
+    (was_rising, from) = (target > from, target)
+  }
+
+  wanted
+}
+
+// Digits slide in from the right of a display of four, and Enter moves to the next prompt.
+fn pressed(keys: [Text]) -> List<Keyed> {
+  var entered = List<Int>(), display = 0
+  for key in keys {
+    if key == "Enter" {
+      entered.push(replace(edit display, 0))
+    } else {
+      display = (display * 10 + (key.to_int() else panic("a pad has only digits"))) % 10_000
+    }
+  }
+
+  if entered.size != 1 + 3 * entered[0] { panic("the count isn't that of the segments") }
+  entered[1..].chunks(3).map(it => {
+    Keyed { rate: it[0], target: it[1], minutes: it[2] / 100 * 60 + it[2] % 100 }
+  })
+}
+
+fn keyed_in(stages: [Stage], scale: Scale, slots: Slots) -> List<Keyed>? {
+  reading = read_notes(stages.map(it => it.words()).join(" "))
+  if reading.remarks.any(it => it.reason.severity != :guess) { panic("the notes are plain") }
+  controller = Controller { panel: :number_pad, scale, slots }
+  conversion = conversion_for(reading, Typical.studio.kiln(), controller) else panic("it's usable")
+  card = card_for(try conversion.program)
+  pressed(card.count.keys + card.lines.flat_map(it => it.rate.keys + it.target.keys + it.hold.keys))
+}
+
+test "the keys give the schedule that was written, if there's room for it" (
+  drawn: Stages,
+  scale: Scale,
+) {
+  stages = moving(drawn)
+  expect keyed_in(stages, scale, 32) == wanted_for(stages, scale).map(it => it.keyed)
+}
+
+type FewSlots = Int where 1 <= it <= 8
+
+test "with less room, they still give the peak and the protected holds, or there's no card" (
+  drawn: Stages,
+  scale: Scale,
+  slots: FewSlots,
+) {
+  stages = moving(drawn)
+  wanted = wanted_for(stages, scale)
+  peak = wanted.map(it => it.keyed.target).max()
+  needed = wanted.filter(it => it.is_protected or it.keyed.target == peak)
+  found = keyed_in(stages, scale, slots)
+  expect (found is none) == (needed.size > slots)
+
+  keyed = found else return
+  expect keyed.size == min(wanted.size, slots) and keyed.map(it => it.target).max() == peak
+  expect is_in_order(needed.map(it => it.keyed), keyed)
+  expect is_in_order(keyed, wanted.map(it => it.keyed))
+}
+
+// Says whether `all` has each of these temperatures and holds in turn.
+fn is_in_order(these: [Keyed], all: [Keyed]) -> Bool {
+  var found = 0
+  for keyed in all {
+    next = these.get(found) else break
+    if (next.target, next.minutes) == (keyed.target, keyed.minutes) { found += 1 }
+  }
+
+  found == these.size
+}
+
+test "so do the keys that the page draws" with test_tabs {
+  stages = [
+    Stage {
+      heat: 0,
+      scale: :fahrenheit,
+      tempo: :rate(100, :celsius),
+      hold: 61,
+      lock: :protected,
+      style: :labels,
+    },
+    Stage {
+      heat: 2138,
+      scale: :fahrenheit,
+      tempo: :timed(431),
+      hold: 5,
+      lock: :unsaid,
+      style: :sentence,
+    },
+    Stage {
+      heat: 1001,
+      scale: :celsius,
+      tempo: :fast,
+      hold: 600,
+      lock: :flexible,
+      style: :shorthand,
+    },
+    Stage {
+      heat: 700,
+      scale: :celsius,
+      tempo: :rate(100, :fahrenheit),
+      hold: none,
+      lock: :unsaid,
+      style: :sentence,
+    },
+  ]
+  scale = each(Scale.celsius, Scale.fahrenheit)
+  tab = open_with(stages.map(it => it.words()).join(" "))
+  tab.click("Entry card")
+  tab.click(scale.symbol)
+  expect pressed(tab.texts(css(".entry kbd"))) == wanted_for(stages, scale).map(it => it.keyed)
+}
