@@ -37,6 +37,7 @@ test "and 120 degrees an hour" {
 }
 
 expect amounts("forty-five minutes, or .5 hours") == [(45.0, :minutes), (30.0, :minutes)]
+expect amounts("2 hours and a half") == [(150.0, :minutes)]
 expect amounts("2,345°F") == [(2345.0, :degrees)]
 expect amounts("1100°C/2h") == [(1100.0, :degrees), (120.0, :minutes)]
 expect amounts("150,600,10") == [(150.0, :bare), (600.0, :bare), (10.0, :bare)]

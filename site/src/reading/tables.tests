@@ -197,3 +197,5 @@ expect doubted("Rate | Temp (C) | Hold | Actual temp\n150 | 600 | 0 | 590") == [
 
 expect outline("Temp (C)  Rate  Hold  (14 hours total)\n600  100  5")
   == ["100°C/h to 600°C hold 5!"]
+
+expect doubted("Rate | Temp (C) | Hold | Notes\n150 | 600 | 0 | repeat") == ["repeat"]

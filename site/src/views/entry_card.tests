@@ -34,6 +34,14 @@ test "the card is of the fitted program, and carries its compromises and the rea
   expect tab.has_text(css(".entry-card .remarks"), "Nothing was repeated.")
 }
 
+test "a tag that locks nothing, and a hold in seconds, are marked and listed on the card" {
+  tab = open_with("100C/h to 600 [protected], hold 1 hour. 100/h to 1280, hold 30 seconds.")
+  expect tab.texts(css("mark[data-ink=trouble]")) == ["[protected]", "30"]
+  tab.click("Entry card")
+  expect tab.texts(css(".entry-card .remarks b")) == ["“[protected]”", "“30”"]
+  expect tab.texts(css(".value")).join(" ") == "2 100 600 1.00 100 1280 0.00"
+}
+
 test "a printout has the card, and none of the controls" {
   tab = open_with("150C/h to 1280")
   tab.click("Entry card")
