@@ -5,6 +5,8 @@ import ./segments {
 }
 import ./steps { Minutes }
 
+part proofs/merging
+
 pub fn merge_redundant(given: [Segment], room: Int) -> List<Segment> {
   claim result.size <= given.size and result.is_empty() == given.is_empty()
   claim protected_holds(result) == protected_holds(given)
@@ -160,27 +162,3 @@ spec fn is_redundant(from: Int, first: Segment, second: Segment) -> Bool {
 }
 
 spec fn is_bare(segment: Segment) -> Bool { segment.hold == 0 and not segment.is_protected }
-
-proof fn needs_are_kept(given: [Segment], merged: [Segment], next: Segment, room: Int, peak: Int) {
-  require has_needs_of(given, merged, peak) and is_ceiling(peak, merged + [next], room)
-
-  spec last = merged.size - 1
-  claim if last >= 0 and joined(start_of(merged, last, room), merged[last], next) is some(both) {
-    has_needs_of(given + [next], merged[..last] + [both], peak)
-  } else {
-    has_needs_of(given + [next], merged + [next], peak)
-  }
-
-  prove (given + [next]).map(it => stop_for(it, peak))
-    == given.map(it => stop_for(it, peak)) + [stop_for(next, peak)]
-}
-
-proof fn moves_join(from: Int, middle: Int, to: Int, speed: Speed) {
-  require from <= middle <= to or from >= middle >= to
-  claim moves(from, middle, speed) + moves(middle, to, speed) == moves(from, to, speed)
-}
-
-proof fn stays_join(target: Int, first: Int, second: Int) {
-  require first >= 0 and second >= 0
-  claim stays(target, first) + stays(target, second) == stays(target, first + second)
-}

@@ -1,0 +1,58 @@
+// The lemmas behind the claims in conversion.stet.
+part of conversion
+
+proof fn speeds_carry_over(
+  written: [Step],
+  rated: [Segment],
+  merged: [Segment],
+  controller: Controller,
+) {
+  require follows(written, rated, controller) and keeps_speeds(rated, merged, controller.scale.room)
+  claim every segment in merged { has_written_speed(segment, written, controller) }
+}
+
+proof fn stops_carry_over(written: [Step], rated: [Segment], controller: Controller) {
+  require not written.is_empty() and follows(written, rated, controller)
+
+  spec peak = peak_of(written).rounded_down_to(controller.scale)
+  claim rated.map(it => stop_for(it, peak.degrees)) == stops_in(written, controller.scale)
+
+  prove every i, step in written {
+    stop_for(rated[i], peak.degrees) == stop_at(step, peak_of(written), controller.scale)
+  }
+}
+
+proof fn holds_are_found(written: [Step], kept: [Segment], scale: Scale) {
+  require not written.is_empty()
+
+  spec has_holds = protected_holds(kept) == holds_to_protect(written, scale)
+  claim every step in written {
+    if has_holds and step.is_protected {
+      any segment in kept { holds_as(segment, step, scale) }
+    }
+  }
+
+  spec peak = peak_of(written)
+  prove every i, step in written {
+    if has_holds and step.is_protected {
+      any segment in kept { holds_as(segment, step, scale) }
+    }
+  } by {
+    spec hold = (setting_for(step.target, peak, scale).degrees, Int(step.hold))
+    prove written == written[..i] + [step] + written[i + 1..]
+    prove holds_to_protect(written, scale).has(hold)
+    hold_has_segment(kept, hold.0, hold.1)
+  }
+}
+
+proof fn hold_has_segment(segments: [Segment], target: Int, minutes: Int) {
+  claim if protected_holds(segments).has((target, minutes)) {
+    any it in segments {
+      it.is_protected and it.target == target and it.hold == minutes
+    }
+  }
+
+  if segments.size > 0 {
+    hold_has_segment(segments[..segments.size - 1], target, minutes)
+  }
+}
