@@ -22,7 +22,6 @@ pub fn drafts_in(phrases: [Phrase]) -> List<Draft> {
 
   var clauses = List<Draft>(), parts = List<Draft>()
   for at, phrase in phrases {
-    invariant are_single(parts)
     invariant are_made_of(clauses, phrases) and are_made_of(parts, phrases)
     invariant every done in phrases[..at] { is_kept(done, clauses) or is_kept(done, parts) }
 
@@ -64,9 +63,7 @@ fn gather(parts: [Draft]) -> List<Draft> {
   claim is_regrouping(result, parts)
 
   var drafts = List<Draft>()
-  for at, part in parts {
-    invariant is_regrouping(drafts, parts[..at])
-
+  for part in parts {
     if drafts.last() is some(last) and last.can_take(part) {
       drafts[drafts.size - 1] = last.joined_with(part)
     } else {

@@ -66,13 +66,13 @@ pub fn read_notes(notes: Str) -> Reading {
   spec locked = reader.steps
   remarks = phrases.filter_map(it => reader.remark_for(it)) + reader.remarks
   by_severity = remarks.sorted_by(it => (Int(it.reason.severity), it.span.start))
+
+  // Locking the holds and sorting the remarks loses nothing.
   prove every it in read.remarks { by_severity.has(it) }
   prove every it in phrases {
     if is_heeded(it, read.steps, read.tags, read.remarks) {
       is_heeded(it, locked, read.tags, by_severity)
     }
-  } by {
-    locks_lose_nothing(it, read, locked, by_severity)
   }
 
   Reading {
@@ -119,13 +119,11 @@ fn Reader.add_all(edit self, phrases: [Phrase]) {
 
   drafts = drafts_in(phrases)
   for at, draft in drafts {
+    // Nothing has been invented so far, and nothing lost.
     invariant @is_sound(phrases)
     invariant every done in drafts[..at] { @has_heeded(done) }
 
-    spec before = self
     @add(draft)
-    proof stays_sound(before, self, draft, phrases)
-    prove every done in drafts[..at] { @has_heeded(done) } by { stays_heeded(before, self, done) }
   }
 }
 
@@ -218,7 +216,6 @@ fn Reader.protect_holds(edit self) {
   peak = peak_of(@steps).ticks()
   var has_peaked = false
   for index in 0..@steps.size {
-    invariant @steps.size == (old @steps).size
     invariant has_peaked == any at in 0..index { (old @steps)[at].target.ticks() == peak }
     invariant every i, step in old @steps {
       @steps[i]

@@ -107,12 +107,10 @@ proof fn stands_alone_or_in(merged: [Segment], kept: [Segment], index: Int) {
 
   steps_ascend(merged)
   if merged.find(segment) is some(at) {
-    prove merged == merged[..at] + [segment] + merged[at + 1..]
     filter_none(merged[..at], it => segment.first_step <= it.first_step <= segment.last_step)
     filter_none(merged[at + 1..], it => segment.first_step <= it.first_step <= segment.last_step)
   } else if merged.find_where(it => is_kept_as(it, segment)) is some(at) {
-    prove at > 0
-    prove segment.first_step <= merged[at - 1].first_step
-    prove originals.has(merged[at]) and originals.has(merged[at - 1])
+    // It has taken over the steps of the segment before.
+    prove at > 0 and originals.has(merged[at]) and originals.has(merged[at - 1])
   }
 }

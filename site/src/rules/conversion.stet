@@ -124,15 +124,16 @@ pub fn convert(written: [Step], kiln: Kiln, controller: Controller) -> Conversio
   prove any segment in merged { segment.target == peak.degrees }
 
   prove follows(written, rated, controller)
-  prove has_needs_of(rated, merged, peak.degrees)
   proof speeds_carry_over(written, rated, merged, controller)
-  proof stops_carry_over(written, rated, controller)
+  prove has_needs_of(rated, merged, peak.degrees)
+  proof needs_carry_over(written, rated, merged, controller)
 
   appraiser = Appraiser { wanted: merged, ability, fastest }
   fitted = fit(merged, peak.degrees, controller.slots, appraiser)
   proof holds_are_found(written, fitted else [], scale)
   program = fitted.map(kept => Program { segments: kept, controller })
   fewest_slots = merged.count(it => is_essential(it, peak.degrees))
+  prove fewest_slots == slots_needed(stops)
   Conversion { written, unified, rated, merged, program, peak, fewest_slots, ability }
 }
 

@@ -55,24 +55,3 @@ spec fn Reader.has_heeded(self, draft: Draft) -> Bool {
 spec fn Reader.heeds(self, part: Phrase?) -> Bool {
   if part is some(phrase) { is_heeded(phrase, @steps, @tags, @remarks) } else { true }
 }
-
-proof fn stays_sound(before: Reader, after: Reader, draft: Draft, phrases: [Phrase]) {
-  require before.is_sound(phrases) and after.follows(before, draft) and is_made_of(draft, phrases)
-  claim after.is_sound(phrases)
-}
-
-proof fn stays_heeded(before: Reader, after: Reader, draft: Draft) {
-  require before.has_heeded(draft) and after.extends(before)
-  claim after.has_heeded(draft)
-}
-
-proof fn locks_lose_nothing(phrase: Phrase, read: Reader, steps: [Step], remarks: [Remark]) {
-  require is_heeded(phrase, read.steps, read.tags, read.remarks)
-  require steps.size == read.steps.size
-  require every i, step in read.steps {
-    steps[i] == Step { ..step, is_protected: steps[i].is_protected }
-  }
-
-  require every it in read.remarks { remarks.has(it) }
-  claim is_heeded(phrase, steps, read.tags, remarks)
-}

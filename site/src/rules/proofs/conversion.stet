@@ -11,15 +11,22 @@ proof fn speeds_carry_over(
   claim every segment in merged { has_written_speed(segment, written, controller) }
 }
 
-proof fn stops_carry_over(written: [Step], rated: [Segment], controller: Controller) {
+proof fn needs_carry_over(
+  written: [Step],
+  rated: [Segment],
+  merged: [Segment],
+  controller: Controller,
+) {
   require not written.is_empty() and follows(written, rated, controller)
 
-  spec peak = peak_of(written).rounded_down_to(controller.scale)
-  claim rated.map(it => stop_for(it, peak.degrees)) == stops_in(written, controller.scale)
-
-  prove every i, step in written {
-    stop_for(rated[i], peak.degrees) == stop_at(step, peak_of(written), controller.scale)
+  spec peak = peak_of(written).rounded_down_to(controller.scale).degrees
+  claim if has_needs_of(rated, merged, peak) {
+    merged.count(it => it.is_protected or it.target == peak)
+      == slots_needed(stops_in(written, controller.scale))
   }
+
+  // A step is at the peak just when its segment is.
+  prove rated.map(it => stop_for(it, peak)) == stops_in(written, controller.scale)
 }
 
 proof fn holds_are_found(written: [Step], kept: [Segment], scale: Scale) {
@@ -40,7 +47,6 @@ proof fn holds_are_found(written: [Step], kept: [Segment], scale: Scale) {
   } by {
     spec hold = (setting_for(step.target, peak, scale).degrees, Int(step.hold))
     prove written == written[..i] + [step] + written[i + 1..]
-    prove holds_to_protect(written, scale).has(hold)
     hold_has_segment(kept, hold.0, hold.1)
   }
 }

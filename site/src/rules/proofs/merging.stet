@@ -10,9 +10,6 @@ proof fn needs_are_kept(given: [Segment], merged: [Segment], next: Segment, room
   } else {
     has_needs_of(given + [next], merged + [next], peak)
   }
-
-  prove (given + [next]).map(it => stop_for(it, peak))
-    == given.map(it => stop_for(it, peak)) + [stop_for(next, peak)]
 }
 
 proof fn moves_join(from: Int, middle: Int, to: Int, speed: Speed) {
