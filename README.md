@@ -18,32 +18,53 @@ With Node 22.15 or later:
 ## How the program is made
 
 - **A protected temperature gets the nearest whole degree** in the controller's scale, unless that's above the peak. So a peak of 2350°F, which is 1287.8°C, becomes 1287°C.
-- **If the protected holds can't all fit, there's no program,** and the page says how many segments they need. Each protected hold takes one, and so does each other visit to the peak.
+- **If the protected holds can't all fit, there's no program,** and the page says how many segments they need. Each protected hold takes one, and so does each other visit to the peak. At the peak, a flexible hold can't share a protected one's segment, and nor can holds that add up to more than 99 h 59 min.
 - **Holds from the peak onward are protected,** until the potter says otherwise.
 - **A rate that the kiln can't manage is left as written,** and the lag is shown. The kiln's rates do decide which compromises are made.
 
 ## The rules, which are proved
 
-These hold for any steps, kiln and controller, whenever the conversion returns. They begin at the steps that were read from the notes. **Reading the prose is only tested,** so check the steps against the notes.
+These hold for any notes, kiln and controller, whenever the code returns. They begin at the *phrases*, which are the parts that are colored in the notes, and end at the card's keys. **Finding the phrases, and which of them go together in a step, is only tested,** so check the steps against the notes. Files are in site/src.
 
-| Rule | In site/src/rules |
+| From the phrases to the steps, unless a mistake stops the conversion | Claimed in |
 |-|-|
-| Protected holds keep their order, their exact minutes and their temperature. A change of scale moves the temperature by less than a degree. | conversion.stet, steps.stet |
-| No stage goes above the requested peak, and the program comes within a degree of it. | conversion.stet |
-| A finished program never exceeds the controller's segment count. | conversion.stet |
-| Temperatures convert with the 32-degree shift and rates without it, to the nearest degree, apart from rounding down at the peak. | scales.stet, steps.stet |
-| Fitting is refused just when the segments that are protected or at the peak outnumber the controller's. | conversion.stet |
-| Fitting leaves a schedule that fits alone, removes no more segments than it must, and invents no temperature or hold. | fitting.stet |
-| Merging loses no minute of any hold. | merging.stet |
-| Each value on the entry card reads back as its segment's rate, temperature or hold. | card.stet |
+| Each step's temperature, rate, ramp time and hold comes from a phrase, in that phrase's own scale if it has one. A step may also run at full speed, stay where the kiln is, or be timed by an estimate. | reading/notes.stet, reading/fidelity.stet |
+| Each phrase that's a target, a rate, a ramp time or a hold is in some step, or is marked as needing a look. That leaves out room temperature, a hold that rounds to no minutes, a change and a "from". | the same |
+| A written temperature is never rounded up. A change converts as a rate does, and is met to within a degree. | the same, reading/changes.stet |
+| A hold is protected just if its tag says so, or it has none and the peak has been reached. | reading/notes.stet |
+
+| From the steps to the program | Claimed in |
+|-|-|
+| Protected holds keep their order, their exact minutes and their temperature. The controller's scale moves the step's temperature by less than a degree. | rules/conversion.stet |
+| No stage goes above the requested peak, and the program comes within a degree of it. | rules/conversion.stet |
+| A finished program never exceeds the controller's segment count, and has no rate above the fastest that its panel takes. | rules/conversion.stet |
+| Temperatures convert with the 32-degree shift and rates without it, to the nearest degree, apart from rounding down at the peak. | rules/scales.stet, rules/steps.stet |
+| A timed ramp gets the nearest whole rate for its distance from the step before, and at least 1. A step runs at full speed just if it asks to, its rate is too high to key in, or it's timed and has no distance or no time. | rules/segments.stet, rules/conversion.stet |
+| Merging asks for the same firing: each degree at the same speed, and each minute of a hold at the same temperature, in the same order. | rules/merging.stet |
+| A schedule that fits after merging is left alone. Otherwise fitting removes no more segments than it must, and the rest keep their order, temperatures and holds. Only one that takes over a removed segment's ramp can change its speed. | rules/fitting.stet |
+| A segment that needed no compromise has the rate of each move that it stands for. | rules/conversion.stet |
+| Every segment that fitting changed or removed is in the list of compromises, and none that it left alone is listed as changed. | rules/compromises.stet |
+| A schedule is refused just when its steps need more segments than the controller has, counted as above. | rules/conversion.stet, rules/needs.stet |
+
+| The whole way | Claimed in |
+|-|-|
+| Unless the notes raise the temperature by an amount, no segment is hotter than the hottest phrase. A phrase with no scale of its own counts in whichever is hotter. | firing.stet |
+| The program's peak isn't as much as a degree below any target, in whole degrees, that's written with its scale. | firing.stet |
+| Each protected step has a segment within a degree of it, which holds for a phrase's minutes. | firing.stet |
+| Each value on the card reads back as its segment's rate, temperature or hold, under that segment's number and the controller's scale. No rate reads as full speed. On a number pad, the keys are at most four digits and Enter, and give the value beside them. | rules/card.stet |
+
+No rule is left to a check at run time. The proofs would allow a reader that called every schedule a mistake, so tests show that good notes are accepted. They take each panel's fastest rate and the room's temperature from the code's own tables.
 
 ## What's only tested
 
-- Reading the notes, including which holds are protected, and all of "How the notes are read" below. Generated notes check that a table reads back as the steps it was written from, that a hold stays with its own temperature, that an estimate or another choice changes no hold, that the other scale in brackets changes no step, and that what's left out is pointed to.
-- The rate that a timed ramp, a merged segment or a fitted one ends up with. Generated schedules check that merging leaves the curve's length and area alone.
+- Finding the phrases and their tags, grouping and ordering them into steps, choosing the scale of a number that has none, and the cones' temperatures. That's nearly all of "How the notes are read" below. Generated notes check that a table reads back as the steps it was written from, that a hold stays with its own temperature, that an estimate or another choice changes no hold, that the other scale in brackets changes no step, and that what's left out is pointed to.
+- The whole way from words to keys. Generated schedules are written in four styles and both scales, keyed into a model of a number pad, and compared with answers from the schoolbook formulas.
+- That a run of changes doesn't drift. Each one is proved to carry its part of a degree, but handing that to the next is only tested.
+- The speed of a segment that takes over another's ramp, beyond that it can be keyed in.
+- Which compromises are chosen, and the holds, turns and minutes that each reports. They're picked one at a time by rules of thumb, and may not be the best set.
 - The predicted curve and its lags. Its length is compared with a model that goes a degree at a time.
-- Which compromises are chosen, and how they're reported. They're picked one at a time by rules of thumb, and may not be the best set.
-- All that the page draws, including the keys on the card.
+- That a sentence of 40,000 words is read in time.
+- All that the page draws.
 
 None of it has been tried on a real kiln. The sample kilns and schedules are made up, and the card's prompts follow a common style and not one make. The cone temperatures were entered without Orton's chart to hand, so check the one that you use.
 
@@ -51,6 +72,7 @@ None of it has been tried on a real kiln. The sample kilns and schedules are mad
 
 - A firing starts at 20°C. The prediction assumes that the controller waits for the kiln before timing a hold.
 - A move with no rate runs at full speed, and so does a rate that's too high to key in. A range gives its lower end.
+- A fraction of a degree in a temperature is dropped. Rates and times go to the nearest whole degree an hour and minute.
 - Advice, such as "never go above 1300", and "repeat" are pointed out and not followed. Only English is read.
 - Temperatures go from 20°C to 1400°C, holds up to 99 h 59 min, notes up to 60 steps and controllers up to 32 segments.
 
@@ -78,12 +100,14 @@ Any temperature or time that's left out is marked in the notes and listed on the
 - A heading's scale goes for its column, and (F) and (C) count there. A column with none takes the other's, except that a scale which is stated in prose counts first for the temperatures.
 - Under a heading of hours alone, a bare hold is decimal hours, so 0.25 is 15 minutes and 1.30 is 78. Under minutes alone, it's minutes. "Holds are in hours" does the same for the holds after it. Otherwise 1.30 is 90 minutes, and any other bare number is minutes. A colon or a cell's own unit always wins.
 - A ramp's column can be in degrees a minute, or a time. Units can be on the heading's second line.
-- A heading is one line of labels with no temperature in it, and not a sentence. One that doesn't name all three columns gives only its units.
+- A heading is one line of labels with no temperature in it, and not a sentence. Without bars or tabs, it has at most 200 words and signs. One that doesn't name all three columns gives only its units.
 - Blank cells and columns of comments work only if bars or tabs give the row as many cells as the heading. A number in a spare column is left out. A line that doesn't fit the heading is read as prose.
 
 ### Holds
 
 - A hold with no temperature is at the last step's. But if a temperature has been left out since that step, the hold is left out too, and marked as needing a look. So it is if its own temperature is left out later in the sentence, as in "hold 3 hours, ideally near 1050".
+- `[protected]` and `[flexible]` count only straight after a hold's time. Anywhere else, as in "hold 1 hour at 600 [protected]", a tag is left out and marked.
+- A hold in seconds or days is left out and marked.
 - A restatement doesn't count as left out. A bare number does if a kiln could be set to it, so "load 24 pots" can cost the next hold. Within a step's own sentence, "never above 1300" and "or 1050C" don't cost its hold.
 - A cone that isn't a target is left out, unless it's within 50°F of a temperature in its sentence or of the last step, or it's a title's and the peak is that close.
 - Opening the vents or peepholes to cool or drop to a temperature is a step. "Open the lid to cool to 1100" and "open the vents to drop 50 degrees" are advice.
@@ -114,10 +138,11 @@ Any temperature or time that's left out is marked in the notes and listed on the
 ### Changes
 
 - "Lower 50 degrees" moves from the last step's temperature, even if another was left out since. Between a word such as lower, drop or raise and its amount, "the temperature", "the temp", "the kiln" and "it" make no difference. With "to", the number is a target.
+- A change is rounded down to a whole degree of the last step's scale. The rest is carried to the next change, so nine drops of 10°F make 50°C.
 - A change is at most 400 degrees. "Lower it 500 degrees" goes to 500, and "lower it 500" is left out.
 
 ## The code
 
-In site/src, reading/ turns prose into steps, rules/ turns steps into a program, bench.stet has the state, and views/ draws it.
+In site/src, reading/ turns prose into steps, rules/ turns steps into a program, firing.stet joins the two, bench.stet has the state, and views/ draws it. Each proofs/ folder there has what only the prover needs.
 
 The page uses Stet's look, data tables, tabs, menus, dialog, toasts and icons. It leaves extra/code_view's field, whose lines don't wrap as prose needs, and extra/panes, since the page scrolls as one document. The entry card is a numbered list and not a data table, since it's a sequence of key presses.
