@@ -1,4 +1,5 @@
-import ./helpers { doubted, program_for }
+import ./helpers { doubted, outline, program_for }
+import ./notes { read_notes }
 
 test "a hold goes with a temperature that's written after it" {
   hold = each(
@@ -9,4 +10,67 @@ test "a hold goes with a temperature that's written after it" {
   notes = "150C/h to 1280C. {hold}"
   expect program_for(notes) == "150°C/h to 1280°C; full speed to 1100°C, hold 3 h"
   expect doubted(notes) == []
+}
+
+// X stands for a temperature, and Y for a time. A hold that isn't at X is at the step before.
+table Order    | words: Str                             | is_at_x: Bool {
+  at           | "Hold Y at X"                          | true
+  around       | "Hold Y around X"                      | true
+  near         | "Soak for Y near X"                    | true
+  on           | "Then Y on X"                          | true
+  described    | "Hold Y at a temperature of X"         | true
+  named        | "Hold Y at the growing temperature, X" | true
+  bracketed    | "Hold Y (X)"                           | true
+  labeled      | "Hold Y: X"                            | true
+  noun         | "Y hold, X"                            | true
+  once         | "Hold for Y once it reaches X"         | true
+  when         | "Soak Y when the kiln is down to X"    | true
+  after        | "Hold Y after going at 90C/h to X"     | true
+  when_first   | "When it reaches X, hold Y"            | true
+  onward       | "Hold Y, then X"                       | false
+  joined       | "Hold Y and go to X"                   | false
+  comma        | "Hold Y, cool to X"                    | false
+  shorthand    | "Hold Y 90C/h X"                       | false
+  arrow        | "Hold Y → X"                           | false
+  before       | "Hold Y before going to X"             | false
+  before_first | "Before going to X, hold Y"            | false
+  after_which  | "Hold Y, after which go to X"          | false
+  after_that   | "Hold Y after that go to X"            | false
+  when_done    | "Hold Y, when that's over go to X"     | false
+  rate_after   | "Hold Y, X at 90C/h"                   | false
+}
+
+type Growth = Int where 700 <= it <= 1200
+type Stages = List<(Order, Growth)> where it.size <= 6
+
+test "a hold is at the temperature that it's written for, before it or after" (stages: Stages) {
+  var notes = "150C/h to 1280C", wanted = List<(Int, Int)>(), last = 1280
+  for index, (order, degrees) in stages {
+    // No two stages have the same time, so a hold shows which stage it came from.
+    minutes = index + 1
+    notes += ". " + order.words.replace("X", "{degrees}C").replace("Y", "{minutes} min")
+    wanted.push((if order.is_at_x { degrees } else { last }, minutes))
+    last = degrees
+  }
+
+  steps = read_notes(notes).steps
+  holds = steps.filter(it => it.hold > 0).map(it => (it.target.degrees, Int(it.hold)))
+  expect (notes, holds) == (notes, wanted) and steps.last()?.target.degrees == last
+}
+
+test "each hold in a list has the temperature beside it" {
+  rest = each(
+    "Hold 3 hours (1100C), then 1 hour (1050C)",
+    "Hold 3 hours around 1100C, 1 hour around 1050C",
+    "Temp 1100C, hold 3 hours, temp 1050C, hold 1 hour",
+    "Cool to 1100C, hold 3 hours, 1050C for 1 hour",
+  )
+  expect outline("150C/h to 1280C. {rest}")[1..]
+    == ["full to 1100°C hold 180!", "full to 1050°C hold 60!"]
+}
+
+test "a hold is left out if it follows a return to a temperature that has no number" {
+  way = each("Return to the first temperature", "Go back to where it was", "Come back up")
+  notes = "150C/h to 1280C. Dip to 1000C. {way} and hold 1 hour."
+  expect outline(notes)[1..] == ["full to 1000°C"] and doubted(notes) == ["1 hour"]
 }
