@@ -106,6 +106,7 @@ Any temperature or time that's left out is marked in the notes and listed on the
 ### Holds
 
 - A hold with no temperature is at the last step's. But if a temperature has been left out since that step, the hold is left out too, and marked as needing a look. So it is if its own temperature is left out later in the sentence, as in "hold 3 hours, ideally near 1050".
+- A hold's temperature can come after it, as in "hold 3 hours around 1100C", "hold 3 hours (1100C)" or "hold 3 hours once it reaches 1100". After "then", "and", "before" or a word for moving, a temperature is the next step's. "Return" or "back to" with no number is a move to nowhere, so a hold after it is left out and marked.
 - `[protected]` and `[flexible]` count only straight after a hold's time. Anywhere else, as in "hold 1 hour at 600 [protected]", a tag is left out and marked.
 - A hold in seconds or days is left out and marked.
 - A restatement doesn't count as left out. A bare number does if a kiln could be set to it, so "load 24 pots" can cost the next hold. Within a step's own sentence, "never above 1300" and "or 1050C" don't cost its hold.

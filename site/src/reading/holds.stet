@@ -98,7 +98,7 @@ fn Passage.own_goal(self, layout: Layout, at: Int) -> Goal? {
 }
 
 // As in "hold 3 hours at 1100", but not "wait 24 hours before opening at 100".
-fn Passage.is_placed(self, at: Int) -> Bool {
+pub fn Passage.is_placed(self, at: Int) -> Bool {
   for later in at + 1..@phrases.size {
     if @sentence.word(later) == "before" { break }
     meaning = @phrases[later].meaning

@@ -5,6 +5,7 @@ import ./estimates { Estimate, estimates_by_goal }
 import ./handling { cools_to_target, opens_vents }
 import ./headings { Column, Heading, TimeUnit, has_number, heading_in, no_heading }
 import ./holds { Course, Passage }
+import ./placing { with_holds_placed }
 import ./quantities { Quantity, Tag, Term, clock_minutes, scale_named }
 import ./remarks { Reason }
 import ./restatements { Restatement }
@@ -68,8 +69,8 @@ type Legend {
   course: Course = Course(),
 }
 
-// The phrases are in the notes' order, except that a row's are in the order of a step, an aside's
-// follow their sentence, and restatements and stray tags come last.
+// The phrases are in the notes' order, except that a row's are in the order of a step, a hold is
+// with its step, an aside's follow their sentence, and restatements and stray tags come last.
 pub fn phrases_in(written: [Term]) -> List<Phrase> {
   terms = with_asides_found(written)
   var phrases = read_lines(terms)
@@ -210,7 +211,7 @@ fn Legend.read_sentence(edit self, sentence: Sentence, has_aside: Bool = false) 
     phrases[at].reason = reason
   }
 
-  phrases
+  with_holds_placed(Passage { sentence, phrases })
 }
 
 fn is_implied(sentence: Sentence, at: Int, meaning: Meaning) -> Bool {
@@ -317,7 +318,8 @@ fn read_word(sentence: Sentence, survey: Survey, at: Int) -> Verdict {
   if means_slowly(word) { return (:slowly, none) }
   if word is "repeat" | "twice" { return (:nothing, :repeat) }
   if means_full_speed(word) { return (:tempo(:full), none) }
-  if direction_of(word) is not none { return (:move, none) }
+  goes_back = word == "return" or (word == "back" and sentence.word(at + 1) == "to")
+  if goes_back or direction_of(word) is not none { return (:move, none) }
 
   wants_hold = word is "hold" | "soak" and sentence.cue(at) is not "no" | "without"
   lacks_time = wants_hold and at >= survey.timed_until

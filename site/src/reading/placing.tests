@@ -74,3 +74,5 @@ test "a hold is left out if it follows a return to a temperature that has no num
   notes = "150C/h to 1280C. Dip to 1000C. {way} and hold 1 hour."
   expect outline(notes)[1..] == ["full to 1000°C"] and doubted(notes) == ["1 hour"]
 }
+
+expect outline("To 1280C at 90C/h. 20 min hold, 1100C")[1..] == ["full to 1100°C hold 20!"]

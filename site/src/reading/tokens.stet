@@ -123,7 +123,7 @@ fn with_sentences_marked(tokens: [Token], notes: Str) -> List<Token> {
     } else if is_abbreviation(before, notes[token.span.start..]) {
       unit_at = if is_tagged { index - 2 } else { index - 1 }
       marked[marked.size - (index - unit_at)].may_end_sentence =
-        before is "hour" | "minute" and not runs_on(tokens[unit_at], tokens[index + 1..], notes)
+        before is "hour" | "minute" and not runs_on(tokens, unit_at, index + 1, notes)
     } else if not is_inside_change(tokens, index) {
       marked.push(token)
     }
@@ -143,11 +143,14 @@ fn is_abbreviation(word: Str, rest: Str) -> Bool {
     or (word is "hour" | "minute" and after.get(0) is some('a'..='z' | '0'..='9'))
 }
 
-// As in "1 hr. 30 min" and "4 hrs. to 600". A word that's spelled out has no dot of its own.
-fn runs_on(unit: Token, rest: [Token], notes: Str) -> Bool {
+// As in "1 hr. 30 min" and "4 hrs. to 600", but not "90C/hr. 30 min". A word that's spelled out has
+// no dot of its own.
+fn runs_on(tokens: [Token], unit_at: Int, next: Int, notes: Str) -> Bool {
+  unit = tokens[unit_at]
   is_spelled_out = notes[unit.span.start..unit.span.end].lower_ascii().starts_with(unit.text)
-  goes_on = text_at(rest, 0) is "to" | "at" | "of" | "in" | "and" | "hold" | "soak" | "total"
-  not is_spelled_out and (goes_on or text_at(rest, 1) == "minute")
+  goes_on = text_at(tokens, next) is "to" | "at" | "of" | "in" | "and" | "hold" | "soak" | "total"
+  adds_minutes = text_at(tokens, next + 1) == "minute" and text_at(tokens, unit_at - 1) != "per"
+  not is_spelled_out and (goes_on or adds_minutes)
 }
 
 // This finds the dot of "lower the temp. 50 degrees".

@@ -1,0 +1,94 @@
+// A step's hold comes after its temperature, but a sentence may have them the other way round, as
+// "hold 3 hours around 1100" does. Left in that order, the hold would go to the step before.
+import ./holds { Passage }
+import ./phrases { Phrase }
+
+// Gives a sentence's phrases, with each hold moved to the step that it's for.
+pub fn with_holds_placed(passage: Passage) -> List<Phrase> {
+  // The odd places are for holds that move.
+  var places = List.filled_by(passage.phrases.size, at => 2 * at)
+  var has_goal = false, taken: Int? = none
+  for at, phrase in passage.phrases {
+    if phrase.meaning is :hold(_) {
+      taken = goal_after(passage, at, has_goal)
+      if taken is some(goal) { places[at] = 2 * goal + 1 }
+    }
+
+    if phrase.meaning is :goal(_) { has_goal = taken != at }
+    if phrase.meaning is :hold(_) or is_parting(passage, at) { has_goal = false }
+  }
+
+  if hold_before_move(passage) is some(at) and places[at] == 2 * at { places[at] = -1 }
+  places.sorted_indexes((a, b) => a < b).map(at => passage.phrases[at])
+}
+
+// Gives the position of a later temperature that the hold is at. If the hold `has_goal` before it,
+// just a comma or a bracket doesn't give it another.
+fn goal_after(passage: Passage, hold: Int, has_goal: Bool) -> Int? {
+  sentence = passage.sentence
+  lead = if sentence.word(hold + 1) is "hold" | "soak" { hold + 2 } else { hold + 1 }
+  if sentence.word(lead) is "once" | "when" | "after" { return goal_awaited(passage, lead) }
+
+  var has_comma = false
+  for at in lead..passage.phrases.size {
+    (word, meaning) = (sentence.word(at), passage.phrases[at].meaning)
+    if meaning is :goal(:to(_)) {
+      is_stated = sentence.word(lead) is "at" | "about" | "near" | "on" and not has_comma
+      is_beside = sentence.word(at - 1) == "(" or not has_own_timing(passage, at)
+      is_free = not has_goal and not is_parting(passage, hold)
+      return if is_stated or (is_beside and is_free) { at } else { none }
+    }
+
+    moves_on = meaning is :move | :tempo(_) | :slowly or word is "to" | "go" | "reach"
+    if moves_on or ends_step(passage, at) { break }
+    if word == "," { has_comma = true }
+  }
+
+  none
+}
+
+// As in "once it's down to 1100", but not "after that, cool to 1100".
+fn goal_awaited(passage: Passage, lead: Int) -> Int? {
+  for at in lead + 1..passage.phrases.size {
+    if passage.phrases[at].meaning is :goal(:to(_) | :at(_) | :change(_)) { return at }
+    is_of_hold = passage.sentence.word(at) is "," | "which" | "that" | "this" | "done" | "finished"
+    if is_of_hold or ends_step(passage, at) { break }
+  }
+
+  none
+}
+
+// As in "1100C for 2 hours" and "1100C at 90C/h".
+fn has_own_timing(passage: Passage, goal: Int) -> Bool {
+  for at in goal + 1..passage.phrases.size {
+    meaning = passage.phrases[at].meaning
+    if meaning is :hold(_) | :lost_hold | :tempo(_) { return true }
+    if meaning is :goal(_) | :move or is_parting(passage, at) { break }
+  }
+
+  false
+}
+
+// The dot of "90C/h. 2 min" was dropped as an abbreviation's, but it may be a full stop.
+fn is_parting(passage: Passage, at: Int) -> Bool {
+  passage.sentence.word(at) == "then" or passage.sentence.terms[at].may_end_sentence
+}
+
+fn ends_step(passage: Passage, at: Int) -> Bool {
+  passage.phrases[at].meaning is :goal(_) | :hold(_) | :lost_hold
+    or passage.sentence.word(at) is "then" | "and" | "before"
+}
+
+// This finds the hold of "Before cooling to 1100, hold 10 min", which comes first.
+fn hold_before_move(passage: Passage) -> Int? {
+  if passage.sentence.word(0) != "before" { return none }
+  phrases = passage.phrases
+  comma = try passage.sentence.terms.find_where(it => it.text == ",")
+  hold = comma + try phrases[comma..].find_where(it => it.meaning is :goal(_) | :hold(_))
+  has_move = phrases[..comma].any(it => it.meaning is :goal(_))
+  if has_move and phrases[hold].meaning is :hold(_) and not passage.is_placed(hold) {
+    hold
+  } else {
+    none
+  }
+}
