@@ -129,6 +129,8 @@ Any temperature or time that's left out is marked in the notes and listed on the
 
 - A bare number or a time that follows a hold's time and "or" is another choice, as in "hold 20 min, or 30 for large pots". The first is kept. The other is left out and marked, and costs no later hold. The same goes after a ramp's time or an estimate.
 - A temperature of the other choice's own, as in "hold 3 hours, or 2 hours at 1120", is left out with it.
+- The second time is another choice in "hold 2h-3h", "hold 2 hours (120 minutes)" and "hold 2 hours instead of 3 hours". Any other plain time after a step's hold is left out and marked too. It takes a word for holding, or "for", to add a second hold.
+- A time of day, as in "by 6:30" or "6:30 pm", and an interval, as in "look every 30 min", are left out and marked.
 - "Hold 20 or 30 min" is a range. A number with degrees or a time of its own, as in "or 1100 for 3 hours", is a temperature, and so is the last in "hold 3 hours at 1100 or 1050".
 
 ### The first step

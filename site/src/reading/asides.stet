@@ -1,7 +1,7 @@
 // Finds the asides in the notes, such as "(the climb takes 8 hours)" and "or 30 for large pots".
 // The steps are read from the other terms, so nothing in an aside can become a hold or a step, or
 // part one from the other.
-import ./choices { or_before }
+import ./choices { choice_link }
 import ./estimates { Estimate, direction_in, is_of_whole, is_total, marker_of }
 import ./quantities { Term, scale_named }
 import ./sentence { Sentence }
@@ -18,7 +18,7 @@ pub fn with_asides_found(written: [Term]) -> List<Term> {
   for at, term in terms {
     quantity = term.quantity else continue
     if found[at].aside is not none { continue }
-    link = or_before(Sentence { terms: found }, at)
+    link = choice_link(Sentence { terms: found }, at)
     marker = (if link is none { marker_of(notes, at) } else { link }) else continue
     (start, end) = extent_of(notes, at, marker)
     for other in start..end { found[other].aside = :rest }

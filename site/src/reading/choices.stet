@@ -1,21 +1,22 @@
 // Finds another choice of time, such as the 30 of "hold 20 min, or 30 for large pots".
 import ./asides { Aside }
 import ./sentence { Sentence }
-import ./times { is_held }
+import ./times { is_held, is_ramp_time }
 import ./vocabulary { direction_of, means_arrival, means_hold }
 
 // In a row, a bare number up to this could be minutes. A larger one is a temperature.
 const longest_bare_hold = 600.0
 
-// Gives the position of the "or" that makes a bare number or a time another choice. The asides
-// before it have been found.
-pub fn or_before(notes: Sentence, at: Int) -> Int? {
+// Gives the position of the word, such as "or", that makes a bare number or a time another choice.
+// The asides before it have been found.
+pub fn choice_link(notes: Sentence, at: Int) -> Int? {
   if notes.unit(at) is not some(:bare | :minutes) or has_own_time(notes, at) { return none }
 
   // The far end of "takes 8 hours to 10 hours" is no more a hold than the near one.
   is_far_end = notes.unit(at) == :minutes and notes.word(at - 1) == "to" and at >= 2
   if is_far_end and notes.terms[at - 2].aside is some(:estimate(_)) { return at - 1 }
 
+  if link_to_hold(notes, at) is some(link) { return link }
   link = try link_before(notes, at)
   first = try amount_before(notes, link)
   if notes.terms[first].aside is some(:estimate(_)) and is_held(notes, at) { return none }
@@ -25,6 +26,24 @@ pub fn or_before(notes: Sentence, at: Int) -> Int? {
   is_placed = notes.is_temperature(first) and notes.word(first - 1) == "at" and first >= 2
   is_short = notes.unit(at) == :minutes or amount_of(notes, at) < amount_of(notes, first) / 2.0
   if is_placed and is_short and is_time(notes, first - 2) { link } else { none }
+}
+
+// As in "hold 2h-3h", "hold 2 hours (120 minutes)" and "hold 2 hours instead of 3 hours".
+fn link_to_hold(notes: Sentence, at: Int) -> Int? {
+  link = match (notes.word(at - 2), notes.word(at - 1)) {
+    ("instead", "of") | ("rather", "than") => at - 2
+    (_, "-" | "to" | "(" | "=") => at - 1
+    else => return none
+  }
+
+  first = link - 1
+  if notes.unit(at) != :minutes or notes.unit(first) != :minutes { return none }
+  if notes.terms[first].aside is not none or is_ramp_time(notes, first) { return none }
+  if is_held(notes, at) or notes.leads_to_target(at) { return none }
+
+  // Dashes with spaces round them may divide a row, as in "600 - 2:00 - 0:10".
+  is_divider = notes.word(link) == "-" and notes.terms[at].span.start > notes.terms[link].span.end
+  if is_divider and not is_held(notes, first) { none } else { link }
 }
 
 // The 1100 of "or 1100 for 3 hours" can only be a temperature.

@@ -226,7 +226,6 @@ table Timing | words: Str                          | is_plain: Bool {
   bracketed  | "150C/hr to X (Y)"                  | true
   comma      | "150C/hr to X, Y"                   | true
   placed     | "Y at X, at 150C/hr"                | true
-  after_hold | "150C/hr to X, hold 5 min (Y)"      | true
   run_on     | "150C/hr to X Y hold 5 min"         | true
   held       | "150C/hr to X, hold Y"              | false
   held_there | "150C/hr to X and hold it there, Y" | false

@@ -178,6 +178,7 @@ fn Reader.set_out_from(edit self, origin: Phrase) {
 }
 
 // A hold by itself stays where the kiln is. After a move to nowhere, that would be the wrong place.
+// It only adds to another hold if a word calls it one.
 fn Reader.add_without_goal(edit self, draft: Draft) {
   proved require @is_aligned() and draft.goal is none
   claim @follows(old self, draft) and @has_heeded(draft)
@@ -186,6 +187,8 @@ fn Reader.add_without_goal(edit self, draft: Draft) {
   hold = draft.hold else return
   if @steps.is_empty() or @has_ended or draft.says_move or draft.tempo is not none {
     @remark(:no_temperature, hold)
+  } else if hold.is_implied and @steps.last()?.hold != 0 {
+    @remark(:second_time, hold)
   } else {
     @push(Step { target: @position(), pace: :full }, hold, hold)
   }

@@ -289,7 +289,7 @@ fn holds_in(notes: Str) -> List<(Temperature, Int, Bool)> {
 }
 
 test "a tag doesn't turn an abbreviation's dot into a full stop" {
-  expect outline("to 1200C, hold 5 hrs [flexible]. 1:30")
+  expect outline("to 1200C, hold 5 hrs [flexible]. for 1:30")
     == ["full to 1200°C hold 300", "full to 1200°C hold 90!"]
 }
 

@@ -13,7 +13,7 @@ import ./sentence { Sentence }
 import ./statements { hold_unit_stated, own_scale, scale_stated }
 import ./survey { Survey }
 import ./tables { columns_by_cell, columns_by_order }
-import ./times { is_held, is_ramp_time }
+import ./times { is_held, is_moment, is_ramp_time }
 import ./tokens { Span, flexible_tag, full_stop, protected_tag }
 import ./vocabulary {
   begins_advice, direction_of, is_filler, is_other_time_unit, means_full_speed, means_hold,
@@ -339,7 +339,7 @@ fn Legend.read_quantity(
   if sentence.is_restatement(at) { return (:nothing, :description) }
   match quantity.unit {
     :per_hour => (rate_of(amount), none)
-    :minutes if not survey.has_use_for_time => (:nothing, :unread)
+    :minutes if not survey.has_use_for_time or is_moment(sentence, at) => (:nothing, :unread)
     :minutes => read_time(sentence, at, amount)
     :cone if sentence.has_target_cue(at) => (:goal(:to(amount)), :cone)
     :cone

@@ -22,6 +22,7 @@ pub table Reason         | severity: Severity | message: Str {
   long_at_peak           | :doubt             | "This is read as a hold at the peak, and it's a long one. If it's how long the climb takes, put “about” before it."
   other_rate             | :doubt             | "This was left out, and the rate before it is used. The two differ by more than a tenth, so check which is meant."
   other_choice           | :doubt             | "This was left out, since it reads as another choice of time, and only the first counts."
+  second_time            | :doubt             | "This was left out, since its step already has a hold. If it's another one, put “hold” before it."
   other_unit             | :doubt             | "This was left out, since a hold has to be in hours or minutes."
   stray_tag              | :doubt             | "This was left out. To lock or unlock a hold, it has to come straight after the hold's time."
   no_hold_time           | :doubt             | "No length was found for this hold, so there is none."

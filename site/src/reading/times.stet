@@ -49,10 +49,11 @@ fn ends_search(notes: Sentence, at: Int) -> Bool {
     or is_move
 }
 
-// This finds the last word of "a 10 minute hold", but not of "in 9 hours hold".
+// This finds the last word of "a 10 minute hold", but not of "in 9 hours hold" or "hold 1 h hold".
 fn ends_timed_hold(notes: Sentence, word_at: Int) -> Bool {
   time = word_at - 1
   if notes.unit(time) != :minutes or is_ramp_time(notes, time) { return false }
+  if notes.terms[time].may_end_sentence or means_hold(notes.cue(time)) { return false }
   notes.word(word_at + 1) is "(" | "," or notes.word(time - 1) != "about"
 }
 
@@ -74,4 +75,11 @@ fn precedes_hold(notes: Sentence, at: Int) -> Bool {
   has_own_time = notes.unit(end) == :minutes
     or any later in word_at..end { notes.is_bare_hold(later) }
   not has_own_time or (ends_timed_hold(notes, word_at) and notes.word(end - 1) == "about")
+}
+
+// The times in "by 6:30" and "look every 30 min" say when, and not for how long.
+pub fn is_moment(notes: Sentence, at: Int) -> Bool {
+  is_of_day = notes.word(at + 1) is "am" | "pm" or notes.cue(at) is "at" | "by"
+  (notes.word(at).has(':') and is_of_day)
+    or (notes.word(at - 1) == "per" and notes.unit(at - 2) is none)
 }
