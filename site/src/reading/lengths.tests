@@ -1,4 +1,5 @@
 import ./helpers { doubted, program_for }
+import ./notes { read_notes }
 
 test "a hold keeps its minutes when they're written with a fraction or an extra word" {
   (time, held): (Str, Str) = each(
@@ -10,4 +11,77 @@ test "a hold keeps its minutes when they're written with a fraction or an extra 
   notes = "150C/h to 1280C. Drop to 1100 and hold {time}."
   expect program_for(notes) == "150°C/h to 1280°C; full speed to 1100°C, hold {held}"
   expect doubted(notes) == []
+}
+
+// W stands for the whole hours, and M for the minutes. `part` is what's added to the hours.
+table Spelling   | words: Str                  | part: Int | is_read: Bool {
+  plain          | "W hours"                   | 0         | true
+  full           | "W full hours"              | 0         | true
+  additional     | "W additional hours"        | 0         | true
+  plus           | "W+ hours"                  | 0         | true
+  half           | "W 1/2 hours"               | 30        | true
+  dashed         | "W-1/2 hours"               | 30        | true
+  and_sign       | "W and ½ hours"             | 30        | true
+  and_quarter    | "W and a quarter hours"     | 15        | true
+  three_quarters | "W and three quarter hours" | 45        | true
+  quarter_after  | "W hours and a quarter"     | 15        | true
+  fraction_after | "W hours and 3/4"           | 45        | false
+  decimal        | "W.25 hours"                | 15        | true
+  decimal_comma  | "W,75 h"                    | 45        | true
+  with_minutes   | "W hours and 20 minutes"    | 20        | true
+  minutes        | "M minutes"                 | 20        | true
+  comma          | "W hours, 20 minutes"       | 20        | false
+  third          | "W⅓ hours"                  | 20        | false
+  hedged         | "W or so hours"             | 0         | false
+  bracketed      | "W (hours)"                 | 0         | false
+  unknown_word   | "W undisturbed hours"       | 0         | false
+  stopwatch      | "M:00 min"                  | 0         | false
+  weeks          | "W weeks"                   | 0         | false
+}
+
+// Gives the minutes that the kiln is held for after the peak, unless the card warns of something.
+fn minutes_unless_doubted(hold: Str) -> Int? {
+  notes = "150C/h to 1280C. Drop to 1100C and hold {hold}. Cool to 900C."
+  reading = read_notes(notes)
+  if not reading.is_usable() or doubted(notes) != [] { return none }
+  reading.steps.sum(it => if it.target.degrees == 1100 { Int(it.hold) } else { -Int(it.hold) })
+}
+
+type Hours = Int where 1 <= it <= 9
+
+test "however a hold is spelled, it has its exact minutes or else it's pointed to" (hours: Hours) {
+  lead = each("", "for ")
+  for spelling in Spelling.all {
+    minutes = hours * 60 + spelling.part
+    hold = lead + spelling.words.replace("W", "{hours}").replace("M", "{minutes}")
+    wanted = if spelling.is_read { some(minutes) } else { none }
+    expect (hold, minutes_unless_doubted(hold)) == (hold, wanted)
+  }
+}
+
+test "so has one that's all in words" {
+  (hold, wanted): (Str, Int?) = each(
+    ("half of an hour", 30),
+    ("a quarter hour", 15),
+    ("1/4 an hour", 15),
+    ("an hour and 15 minutes", 75),
+    ("another hour and a half", 90),
+    ("one and a quarter hours", 75),
+    ("one hundred twenty minutes", none),
+    ("a hundred and twenty-five minutes", none),
+  )
+  expect minutes_unless_doubted(hold) == wanted
+}
+
+type Growth = Int where 601 <= it <= 1270
+
+test "a temperature after \"hold\" isn't taken for its minutes without a warning" (
+  degrees: Growth,
+) {
+  start = "150C/h to 1280C. Hold {degrees}"
+  for time in [" 2 hours", ", 2 hours", " - 2 hours", " (2 hours)", ": 2 hours", " about 2 hours"] {
+    expect program_for(start + time) == "150°C/h to 1280°C; full speed to {degrees}°C, hold 2 h"
+  }
+
+  expect doubted(start) == ["{degrees}"]
 }
