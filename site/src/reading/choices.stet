@@ -1,11 +1,8 @@
 // Finds another choice of time, such as the 30 of "hold 20 min, or 30 for large pots".
 import ./asides { Aside }
-import ./sentence { Sentence }
+import ./sentence { Sentence, longest_bare_hold }
 import ./times { is_held, is_ramp_time }
 import ./vocabulary { direction_of, means_arrival, means_hold }
-
-// In a row, a bare number up to this could be minutes. A larger one is a temperature.
-const longest_bare_hold = 600.0
 
 // Gives the position of the word, such as "or", that makes a bare number or a time another choice.
 // The asides before it have been found.

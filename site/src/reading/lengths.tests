@@ -85,3 +85,13 @@ test "a temperature after \"hold\" isn't taken for its minutes without a warning
 
   expect doubted(start) == ["{degrees}"]
 }
+
+test "a time with no number that can be read is pointed to" {
+  (words, unit): (Str, Text) = each(
+    ("for a few", "hours"),
+    ("for one hundred twenty", "minutes"),
+    ("over several", "hours"),
+    ("and rest fourteen", "minutes"),
+  )
+  expect doubted("150C/h to 1280C. Drop to 1100C {words} {unit}.") == [unit]
+}

@@ -321,6 +321,12 @@ fn read_word(sentence: Sentence, survey: Survey, at: Int) -> Verdict {
   goes_back = word == "return" or (word == "back" and sentence.word(at + 1) == "to")
   if goes_back or direction_of(word) is not none { return (:move, none) }
 
+  // The time in "1100C for a few hours" has no number. "Hold" has a remark of its own for that.
+  if word is "hour" | "minute" and survey.has_use_for_time and at >= survey.timed_until {
+    is_remarked = sentence.word(survey.holding.last_before(at)) is "hold" | "soak"
+    return (:nothing, if is_remarked { none } else { :unclear_length })
+  }
+
   wants_hold = word is "hold" | "soak" and sentence.cue(at) is not "no" | "without"
   lacks_time = wants_hold and at >= survey.timed_until
   (:nothing, if lacks_time { :no_hold_time } else { none })
@@ -340,6 +346,7 @@ fn Legend.read_quantity(
   match quantity.unit {
     :per_hour => (rate_of(amount), none)
     :minutes if not survey.has_use_for_time or is_moment(sentence, at) => (:nothing, :unread)
+    :minutes if sentence.has_loose_unit(at) => (:lost_hold, :unclear_length)
     :minutes => read_time(sentence, at, amount)
     :cone if sentence.has_target_cue(at) => (:goal(:to(amount)), :cone)
     :cone
@@ -356,15 +363,20 @@ fn Legend.read_quantity(
         (:goal(:to(amount)), none)
     :bare | :degrees if sentence.is_unlabeled_rate(at, amount) => (rate_of(amount), :per_hour)
     :bare if sentence.is_list_number(at) => @read_list_number(amount)
-    :bare if sentence.is_bare_hold(at) and is_other_time_unit(sentence.word(at + 1)) =>
-      (:lost_hold, :other_unit)
-    :bare if sentence.is_bare_hold(at) => hold_of(sentence.terms[at], quantity, @hold_unit)
+    :bare if sentence.is_bare_hold(at) => @read_bare_hold(sentence, at, quantity)
     :bare | :degrees if is_instruction and goal_at(sentence, survey, at, amount) is some(goal) =>
       (:goal(goal), none)
     // This may have been a temperature, so a hold after it mustn't go to the step before.
     :bare | :degrees if is_instruction and amount > largest_change => (:move, :unread)
     :bare | :degrees => (:nothing, :unread)
   }
+}
+
+fn Legend.read_bare_hold(self, sentence: Sentence, at: Int, quantity: Quantity) -> Verdict {
+  if is_other_time_unit(sentence.word(at + 1)) { return (:lost_hold, :other_unit) }
+  if sentence.has_loose_unit(at) { return (:lost_hold, :unclear_length) }
+  (meaning, reason) = hold_of(sentence.terms[at], quantity, @hold_unit)
+  (meaning, if sentence.may_be_temperature(at) { :may_be_temperature } else { reason })
 }
 
 fn read_time(sentence: Sentence, at: Int, minutes: F64) -> Verdict {

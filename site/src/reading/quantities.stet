@@ -118,21 +118,37 @@ pub fn quantity_at(tokens: [Token], at: Int) -> (Quantity, Int)? {
 }
 
 const spelled_times: List<(Text, F64)> = [
-  ("an hour and a half", 90.0),
   ("three quarters of an hour", 45.0),
   ("quarter of an hour", 15.0),
+  ("quarter hour", 15.0),
   ("half an hour", 30.0),
-  ("1/2 an hour", 30.0),
+  ("half of an hour", 30.0),
   ("half hour", 30.0),
   ("half - hour", 30.0),
-  ("an hour", 60.0),
-  ("another hour", 60.0),
 ]
+
+const spelled_parts: List<(Text, F64)> = [
+  ("and a half", 0.5),
+  ("and a quarter", 0.25),
+  ("and three quarters", 0.75),
+  ("and three quarter", 0.75),
+]
+
+// Reads any "and a half" that comes next.
+fn spelled_part_at(tokens: [Token], at: Int) -> (F64, Int)? {
+  (words, part) = try spelled_parts.first_where(it => skip(tokens, at, it.0) > at)
+  (part, skip(tokens, at, words))
+}
 
 fn set_phrase_at(tokens: [Token], at: Int) -> (Quantity, Int)? {
   for (words, amount) in spelled_times {
     next = skip(tokens, at, words)
     if next > at { return (Quantity { amount, unit: :minutes }, next) }
+  }
+
+  if text_at(tokens, at) is "an" | "another" and text_at(tokens, at + 1) == "hour" {
+    (amount, next) = try time_at(1.0, tokens, at + 1)
+    return (Quantity { amount, unit: :minutes }, next)
   }
 
   if text_at(tokens, at) != "room" or not text_at(tokens, at + 1).starts_with("temp") {
@@ -151,6 +167,7 @@ pub fn clock_minutes(text: Str, separator: Ascii) -> F64? {
 
 fn number_at(tokens: [Token], at: Int) -> (F64, Int)? {
   text = text_at(tokens, at)
+  if spelled_number(text) is not none and is_after_hundred(tokens, at) { return none }
   (amount, next) = try if spelled_number(text) is some(tens) {
     ones_at = skip(tokens, at + 1, "-")
     ones = if tens >= 20 { spelled_number(text_at(tokens, ones_at)) } else { none }
@@ -159,12 +176,31 @@ fn number_at(tokens: [Token], at: Int) -> (F64, Int)? {
     numeral(text).map(it => (it, at + 1))
   }
 
-  if fraction(text_at(tokens, next)) is some(part) and tokens[next].place == tokens[at].place {
-    return (amount + part, next + 1)
+  part_at = if links_fraction(amount, tokens, next) { next + 1 } else { next }
+  if fraction(text_at(tokens, part_at)) is some(part)
+      and tokens[part_at].place == tokens[at].place {
+    return (amount + part, part_at + 1)
   }
 
-  after_half = skip(tokens, next, "and a half")
-  (if after_half > next { amount + 0.5 } else { amount }, after_half)
+  (part, end) = spelled_part_at(tokens, next) else (0.0, next)
+  (amount + part, end)
+}
+
+// Hundreds aren't read in words, and the end of "a hundred and twenty-five" is no number by itself.
+fn is_after_hundred(tokens: [Token], at: Int) -> Bool {
+  before = tokens[..at].last_items(4)
+  lead = before.last_where(it => it.text is not "and" | "-" and spelled_number(it.text) is none)
+  lead?.text == "hundred"
+}
+
+// As in "1-1/2 hours" and "1 and 1/2 hours", but not "to 1280 and 1/2 hour there".
+fn links_fraction(whole: F64, tokens: [Token], at: Int) -> Bool {
+  is_link = text_at(tokens, at) == "and" or is_tight_dash(tokens, at)
+  is_link and whole < F64(Scale.celsius.room)
+}
+
+fn is_tight_dash(tokens: [Token], at: Int) -> Bool {
+  text_at(tokens, at) == "-" and tokens[at - 1].span.end == tokens[at].span.start
 }
 
 fn numeral(text: Str) -> F64? {
@@ -195,14 +231,13 @@ fn spelled_number(word: Str) -> Int? {
 fn range_end_at(tokens: [Token], at: Int) -> (F64, Int)? {
   if text_at(tokens, at) is not "-" | "to" | "or" { return none }
   (amount, next) = try number_at(tokens, at + 1)
-  is_tight = tokens[at - 1].span.end == tokens[at].span.start and tokens[at].text == "-"
   is_rising = (numeral(tokens[at - 1].text) else 0.0) < amount
   is_time = text_at(tokens, next) is "hour" | "minute"
-  if (if is_time { is_rising } else { is_tight }) { (amount, next) } else { none }
+  if (if is_time { is_rising } else { is_tight_dash(tokens, at) }) { (amount, next) } else { none }
 }
 
 fn with_unit(amount: F64, tokens: [Token], at: Int) -> (Quantity, Int) {
-  if time_at(amount, tokens, skip(tokens, skip(tokens, at, "-"), "more")) is some((minutes, next)) {
+  if time_at(amount, tokens, time_unit_at(amount, tokens, at)) is some((minutes, next)) {
     return (Quantity { amount: minutes, unit: :minutes }, next)
   }
 
@@ -214,6 +249,18 @@ fn with_unit(amount: F64, tokens: [Token], at: Int) -> (Quantity, Int) {
   }
 
   (Quantity { amount, unit: if after_scale > at { :degrees } else { :bare }, scale }, after_scale)
+}
+
+// Steps over what may come before a unit of time, as in "2 full hours" and "3/4 of an hour".
+fn time_unit_at(amount: F64, tokens: [Token], at: Int) -> Int {
+  if 0.0 < amount < 1.0 and text_at(tokens, skip(tokens, at, "of")) == "an" {
+    return skip(tokens, at, "of") + 1
+  }
+
+  next = skip(tokens, at, "-")
+  is_extra =
+    text_at(tokens, next) is "more" | "full" | "whole" | "further" | "extra" | "additional" | "+"
+  if is_extra { next + 1 } else { next }
 }
 
 pub table scale_named(word: Str) -> Scale? {
@@ -228,8 +275,7 @@ fn time_at(amount: F64, tokens: [Token], at: Int) -> (F64, Int)? {
   if text_at(tokens, at) != "hour" { return none }
   if tokens[at].may_end_sentence { return (amount * 60.0, at + 1) }
 
-  after_half = skip(tokens, at + 1, "and a half")
-  if after_half > at + 1 { return (amount * 60.0 + 30.0, after_half) }
+  if spelled_part_at(tokens, at + 1) is some((part, next)) { return ((amount + part) * 60.0, next) }
   if number_at(tokens, skip(tokens, at + 1, "and")) is some((minutes, next)) {
     is_attached = tokens[at].span.end == tokens[at + 1].span.start  // As in 2h30.
     after_unit = skip(tokens, next, "minute")

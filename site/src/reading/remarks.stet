@@ -24,6 +24,8 @@ pub table Reason         | severity: Severity | message: Str {
   other_choice           | :doubt             | "This was left out, since it reads as another choice of time, and only the first counts."
   second_time            | :doubt             | "This was left out, since its step already has a hold. If it's another one, put “hold” before it."
   other_unit             | :doubt             | "This was left out, since a hold has to be in hours or minutes."
+  unclear_length         | :doubt             | "This was left out, since its length isn't clear. Write it as in “1 h 30 min”."
+  may_be_temperature     | :doubt             | "This is read as a hold of so many minutes. If it's a temperature, put “at” before it."
   stray_tag              | :doubt             | "This was left out. To lock or unlock a hold, it has to come straight after the hold's time."
   no_hold_time           | :doubt             | "No length was found for this hold, so there is none."
   vague_speed            | :doubt             | "No rate was found, so this runs at full speed. Is that safe for the pots?"

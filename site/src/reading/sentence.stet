@@ -10,6 +10,9 @@ pub const largest_list_number = 60.0
 // A number with no "per hour" is only taken for a rate if it's below this.
 pub const rate_limit = 1000.0
 
+// A bare number up to this could be a hold's minutes. A larger one is more likely a temperature.
+pub const longest_bare_hold = 600.0
+
 pub data Sentence { terms: [Term] }
 
 // Gives "" beyond either end of the sentence.
@@ -157,5 +160,36 @@ pub fn Sentence.is_unlabeled_rate(self, at: Int, amount: F64) -> Bool {
 pub fn Sentence.is_bare_hold(self, at: Int) -> Bool {
   if @unit(at) != :bare { return false }
   is_cued = means_hold(@cue(at)) or (@cue(at) == "for" and means_hold(@word(at - 2)))
-  is_cued and @word(at + 1) != "for" and @unit(at + 1) != :minutes
+  is_cued and @word(at + 1) != "for" and @unit(at + 1) != :minutes and not @is_hold_place(at)
+}
+
+// This finds the 1100 of "hold 1100, 2 hours" and "hold 1100 (about 2 hours)".
+fn Sentence.is_hold_place(self, at: Int) -> Bool {
+  if not @may_be_temperature(at) { return false }
+  for next in at + 1..at + 4 {
+    if @unit(next) is not none { return @unit(next) == :minutes }
+    if @word(next) != "," and not is_filler(@word(next)) { break }
+  }
+
+  false
+}
+
+pub fn Sentence.may_be_temperature(self, at: Int) -> Bool {
+  @terms[at].quantity is some(it) and it.amount > longest_bare_hold
+}
+
+// A unit of time that wasn't read with its number, as in "2 or so hours" and "10:00 min", shows
+// that the number isn't what it seems.
+pub fn Sentence.has_loose_unit(self, at: Int) -> Bool {
+  if @word(at).has(':') {
+    return @word(at + 1) == "minute" and not @word(at).starts_with("0")
+  }
+
+  if @unit(at) != :bare { return false }
+  for later in at + 1..at + 4 {
+    if @unit(later) is not none or @word(later) is "." | "," | "and" | "then" { break }
+    if @word(later) == "hour" { return true }
+  }
+
+  false
 }

@@ -90,7 +90,7 @@ fn is_leading_point(notes: Str, at: Int) -> Bool {
     and notes.bytes.skip(at + 1, digits) > at + 1
 }
 
-// A number can have two runs of digits, as 2.5, 1:30, 3/4, 2,345 and 1,5 do.
+// A number can have two runs of digits, as 2.5, 1:30, 3/4, 2,345, 1,5 and 1,25 h do.
 fn number_end(notes: Str, start: Int) -> Int {
   middle = notes.bytes.skip(start, digits)
   separator = notes.get(middle) else return middle
@@ -100,11 +100,16 @@ fn number_end(notes: Str, start: Int) -> Int {
     '.' => after > 0
     ':' => after == 2
     '/' => before == 1 and after == 1
-    ',' => before == 1 and after is 1 | 3
+    ',' => before == 1 and (after is 1 | 3 or (after == 2 and is_hours(notes[end..])))
     else => false
   }
 
   if is_one_number { end } else { middle }
+}
+
+fn is_hours(rest: Str) -> Bool {
+  start = rest.bytes.skip(0, indents)
+  respelled(rest[start..rest.bytes.skip(start, letters)].lower_ascii()) == "hour"
 }
 
 // A line's end is a full stop, unless the sentence was plainly wrapped. An abbreviation's dot

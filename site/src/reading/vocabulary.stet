@@ -48,7 +48,7 @@ pub fn means_taking(word: Str) -> Bool { word is "take" | "takes" | "taking" | "
 pub fn means_change(word: Str) -> Bool { changing.has(word) }
 
 pub fn is_other_time_unit(word: Str) -> Bool {
-  word is "s" | "sec" | "secs" | "second" | "seconds" | "day" | "days"
+  word is "s" | "sec" | "secs" | "second" | "seconds" | "day" | "days" | "week" | "weeks"
 }
 
 // These show that the time beside them is a hold, though not all of them order one.
