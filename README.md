@@ -116,6 +116,12 @@ Any temperature or time that's left out is marked in the notes and listed on the
 - A time to wait, sit or rest that has no temperature of its own is no hold if it follows switching off, with no move to a temperature between, or if its sentence goes on to open or unload the kiln. It's left out and pointed to. "Hold" and "soak" still mean a hold.
 - In "cool to 1100 and rest 3 hours before opening", the rest has its own temperature, so it's a hold, with a warning. So is a time to stay or keep, unless it's to keep the kiln closed. "Wait 24 hours. Open the kiln." is a hold with no warning, since those are two sentences.
 
+### Ramp times
+
+- A time is a ramp's after "over", "in", "within", "across", "take" or "ramp time", even with words such as "the next" or "a period of" between. So is one that leads into a move, as in "a 3 hour cool to 1000" or "3 hours from 1100 to 1000".
+- "Hold for over 3 hours" is a hold of 3 hours. In "1280 10 min cool to 1100" and "after 10 min cool to 1100", the time is a hold too.
+- A ramp's time in a sentence with no temperature, such as "Ramp: over 2 hours" on a line of its own, is left out and marked.
+
 ### Estimates
 
 - A time is an estimate if it's a "total", or what something "takes", or if it's "about", "around", "roughly" or "approximately" so long with no word that makes it a hold or a ramp. Such words are hold, soak, rest, leave and the like, for, in, over and within, the order "take 4 hours to 600", the "at" of "about 3 hours at 1100", and a table's heading. A word for holding doesn't count if it has a time of its own.

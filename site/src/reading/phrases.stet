@@ -13,7 +13,7 @@ import ./sentence { Sentence }
 import ./statements { hold_unit_stated, own_scale, scale_stated }
 import ./survey { Survey }
 import ./tables { columns_by_cell, columns_by_order }
-import ./times { is_held, is_moment, is_ramp_time }
+import ./times { is_held, is_moment, is_ramp_time, leads_into_move }
 import ./tokens { Span, flexible_tag, full_stop, protected_tag }
 import ./vocabulary {
   begins_advice, direction_of, is_filler, is_other_time_unit, means_full_speed, means_hold,
@@ -380,7 +380,7 @@ fn Legend.read_bare_hold(self, sentence: Sentence, at: Int, quantity: Quantity) 
 }
 
 fn read_time(sentence: Sentence, at: Int, minutes: F64) -> Verdict {
-  is_ramp = is_ramp_time(sentence, at)
+  is_ramp = is_ramp_time(sentence, at) or leads_into_move(sentence, at)
   is_held = any i in at - 2..at { means_hold(sentence.word(i)) }
   if is_ramp or (sentence.leads_to_target(at) and not is_held) {
     return (:tempo(:over(minutes)), none)

@@ -1,18 +1,44 @@
 // Finds the word that makes a time a hold or a ramp. `at` is always the position of a time.
 import ./sentence { Sentence }
-import ./vocabulary { direction_of, is_filler, means_hold, means_kiln, means_staying }
+import ./vocabulary {
+  direction_of, is_filler, means_hold, means_kiln, means_moving, means_staying, qualifies_time,
+}
 
 pub fn is_ramp_time(notes: Sentence, at: Int) -> Bool {
-  notes.cue(at) is "over" | "in" | "within" | "take"
+  lead = lead_of(notes, at)
+  match notes.word(lead) {
+    // In "hold for over 3 hours", it means "more than".
+    "over" => {
+      verb = notes.word(notes.look_back(lead, word => word is "just" | "a" | "little" | "well"))
+      verb != "for" and not means_staying(verb)
+    }
+    "in" | "within" | "across" | "take" => true
+    "time" => notes.word(lead - 1) == "ramp"
+    else => false
+  }
+}
+
+// Gives the position of the "over" in "over a period of 3 hours".
+fn lead_of(notes: Sentence, at: Int) -> Int {
+  notes.look_back(at, word => is_filler(word) or qualifies_time(word))
+}
+
+// As in "a 3 hour ramp to 1000" and "3 hours from 1100 to 1000". The time in "1280 10 min cool to
+// 1100" or "after 10 min cool to 1100" is a hold's.
+pub fn leads_into_move(notes: Sentence, at: Int) -> Bool {
+  if notes.is_temperature(at - 1) or notes.cue(at) == "after" or is_held(notes, at) { return false }
+  var next = at + 1
+  while means_moving(notes.word(next)) or notes.word(next) == "to" { next += 1 }
+  if notes.word(next) == "from" {
+    return notes.is_temperature(next + 1) and notes.leads_to_target(next + 1)
+  }
+
+  notes.word(next - 1) is "to" | "reach" and notes.is_temperature(next)
 }
 
 // Says whether the time has "for", or a word for holding that no other time has a better right to.
 pub fn is_held(notes: Sentence, at: Int) -> Bool {
-  lead = notes.look_back(
-    at,
-    word => is_filler(word) or word is "period" | "just" | "only" | "at" | "least",
-  )
-  notes.word(lead) == "for" or follows_hold(notes, at) or precedes_hold(notes, at)
+  notes.word(lead_of(notes, at)) == "for" or follows_hold(notes, at) or precedes_hold(notes, at)
 }
 
 // As in "soak at 1100, about 3 hours". A vaguer word, such as "keep", has to stand closer.

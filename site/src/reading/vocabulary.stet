@@ -21,6 +21,9 @@ const staying =
 const going = set_of("go ramp take bring return continue peak top target temp temperature then")
 const filler = set_of("about exactly the a of further another : = ( -")
 
+const moving = set_of("ramp go get reach cooling heating climbing dropping")
+const qualifiers = set_of("next period course space just only under at least most")
+
 const sentence_words = set_of(
   "the a your my it is are then at for with during after before when than or if not "
     + "few several some slowly overnight temperatures temps rates holds"
@@ -46,6 +49,15 @@ pub fn means_slowly(word: Str) -> Bool { slow_speed.has(word) }
 pub fn means_hold(word: Str) -> Bool { holding.has(word) }
 pub fn means_taking(word: Str) -> Bool { word is "take" | "takes" | "taking" | "took" | "taken" }
 pub fn means_change(word: Str) -> Bool { changing.has(word) }
+
+// A speed such as "crash" isn't one of these, since it leaves no room for a time.
+pub fn means_moving(word: Str) -> Bool {
+  is_verb = direction_of(word) is not none and not means_full_speed(word)
+  is_verb or means_slowly(word) or moving.has(word)
+}
+
+// These can stand between a time and its "over" or "for".
+pub fn qualifies_time(word: Str) -> Bool { qualifiers.has(word) }
 
 pub fn is_other_time_unit(word: Str) -> Bool {
   word is "s" | "sec" | "secs" | "second" | "seconds" | "day" | "days" | "week" | "weeks"
