@@ -5,3 +5,48 @@ test "a speed that's left over at a sentence's end doesn't go to the next step" 
   notes = "150C/h to 1280C{rest}. Cool to 1100C."
   expect outline(notes) == ["150°C/h to 1280°C", "full to 1100°C"] and doubted(notes) == [speed]
 }
+
+// X stands for a temperature, # for the step's own rate, and Z for a speed that it has no use for.
+table Wording | words: Str                              | has_rate: Bool {
+  plain       | "Go to X"                               | false
+  rate_first  | "# to X"                                | true
+  rate_last   | "Go to X, at #"                         | true
+  wrapped     | "Go to 650C at 99C/h, #\nto X"          | true
+  labeled     | "Rate: #\nTemp: X"                      | true
+  second      | "# to X, Z"                             | true
+  choice      | "Go to X at #, or Z for big pots"       | true
+  after_hold  | "Go to X, hold 5 min, Z"                | false
+  with_hold   | "Go to X and hold 5 min at a pace of Z" | false
+  then        | "# to X, Z, then go to 650C"            | true
+}
+
+type Degrees = Int where 700 <= it <= 1300
+type Stages = List<(Wording, Degrees, Bool)> where it.size <= 6
+
+test "each step has its own speed or none, and any other is pointed to" (stages: Stages) {
+  var notes = "", wanted = List<Text>(), spares = List<Text>()
+  for index, (wording, degrees, is_time) in stages {
+    (rate, spare) = ("{100 + index}", if is_time { "{index + 2} hours" } else { "{index + 2}C/h" })
+    notes += wording.words
+      .replace("X", "{degrees}C")
+      .replace("Z", if is_time { "in {spare}" } else { spare })
+      .replace("#", "{rate}C/h")
+    notes += ".\n"
+    wanted.push(if wording.has_rate { "{rate}°C/h to {degrees}°C" } else { "full to {degrees}°C" })
+    if wording.words.has('Z') { spares.push(spare) }
+  }
+
+  steps =
+    outline(notes).map(it => "{it.cut_text(" hold").0}").filter(it => not it.ends_with(" 650°C"))
+  expect (notes, steps) == (notes, wanted) and spares.all(it => doubted(notes).has(it))
+}
+
+test "a word that only looks like full speed doesn't hide a climb with no rate" {
+  words = each("With a full load,", "When the kiln is full", "Keep the shelves flat and")
+  expect doubted("100C/h to 600C. {words} go to 1280C.") == ["1280C"]
+}
+
+test "full speed has many names" {
+  words = each("at full speed", "on full power", "flat out", "full on", "at full", "FULL")
+  expect doubted("100C/h to 600C. Go to 1280C {words}.") == []
+}
