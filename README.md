@@ -116,8 +116,10 @@ Any temperature or time that's left out is marked in the notes and listed on the
 - A time to wait, sit or rest that has no temperature of its own is no hold if it follows switching off, with no move to a temperature between, or if its sentence goes on to open or unload the kiln. It's left out and pointed to. "Hold" and "soak" still mean a hold.
 - In "cool to 1100 and rest 3 hours before opening", the rest has its own temperature, so it's a hold, with a warning. So is a time to stay or keep, unless it's to keep the kiln closed. "Wait 24 hours. Open the kiln." is a hold with no warning, since those are two sentences.
 
-### Ramp times
+### Ramp times and speeds
 
+- A speed that comes after a temperature in its sentence, with no other after it, is that step's. If the step already has a speed or a hold, it's left out and marked. It only passes to the next step after "then" or a word for moving, or if the next line begins with "to".
+- A speed by itself is for the step before, if that has no speed or hold, and otherwise for the next. One that's followed by "Temp:" is for the next, unless the last temperature had that label too.
 - A time is a ramp's after "over", "in", "within", "across", "take" or "ramp time", even with words such as "the next" or "a period of" between. So is one that leads into a move, as in "a 3 hour cool to 1000" or "3 hours from 1100 to 1000".
 - "Hold for over 3 hours" is a hold of 3 hours. In "1280 10 min cool to 1100" and "after 10 min cool to 1100", the time is a hold too.
 - A ramp's time in a sentence with no temperature, such as "Ramp: over 2 hours" on a line of its own, is left out and marked.

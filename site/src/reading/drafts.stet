@@ -1,6 +1,7 @@
 // Groups phrases into steps. They're gathered clause by clause first, so that in "to 600, at 150 an
 // hour to 1000" the rate goes with the 1000.
 import ./phrases { Phrase }
+import ./speeds { Reach }
 
 // The phrases that belong to one step. Any of them may be missing.
 pub data Draft {
@@ -77,6 +78,8 @@ fn gather(parts: [Draft]) -> List<Draft> {
 // A hold ends its step, though "at 1100" may still say where it is.
 fn Draft.can_take(self, next: Draft) -> Bool {
   if @is_break or next.is_break { return false }
+  if @goal is none and @tempo?.reach == Reach.back { return false }
+  if @goal is not none and next.tempo?.reach == Reach.ahead { return false }
   sets_out = next.says_move or next.origin is not none
   if @goal is not none and (next.goal is not none or next.says_move) { return false }
   if @origin is not none and next.origin is not none { return false }

@@ -10,14 +10,14 @@ import ./quantities { Quantity, Tag, Term, clock_minutes, scale_named }
 import ./remarks { Reason }
 import ./restatements { Restatement }
 import ./sentence { Sentence }
+import ./speeds { Reach, reaches_in }
 import ./statements { hold_unit_stated, own_scale, scale_stated }
 import ./survey { Survey }
 import ./tables { columns_by_cell, columns_by_order }
 import ./times { is_held, is_moment, is_ramp_time, leads_into_move }
 import ./tokens { Span, flexible_tag, full_stop, protected_tag }
 import ./vocabulary {
-  begins_advice, direction_of, is_filler, is_other_time_unit, means_full_speed, means_hold,
-  means_slowly,
+  begins_advice, direction_of, is_filler, is_other_time_unit, means_hold, means_slowly,
 }
 
 // Controllers take this rate to mean as fast as possible.
@@ -55,6 +55,7 @@ pub data Phrase {
   tag: Tag,
   estimate: Estimate? = none,
   is_implied: Bool = false,
+  reach: Reach = :either,
 }
 
 // A meaning, and anything that the potter should be told about it.
@@ -75,8 +76,13 @@ pub fn phrases_in(written: [Term]) -> List<Phrase> {
   terms = with_asides_found(written)
   var phrases = read_lines(terms)
   in_order = phrases.sorted_by(it => it.span.start)
-  estimates = estimates_by_goal(Passage { sentence: Sentence { terms }, phrases: in_order })
-  for edit phrase in phrases { phrase.estimate = estimates.get(phrase.span.start) }
+  notes = Passage { sentence: Sentence { terms }, phrases: in_order }
+  (estimates, reaches) = (estimates_by_goal(notes), reaches_in(notes))
+  for edit phrase in phrases {
+    phrase.estimate = estimates.get(phrase.span.start)
+    if reaches.get(phrase.span.start) is some(reach) { phrase.reach = reach }
+  }
+
   for at, term in terms {
     phrases.append(term.restatements.map(it => read_restatement(it, in_order[at])))
     if has_stray_tag(term, in_order[at]) {
@@ -251,7 +257,8 @@ fn Legend.read_row(edit self, row: Sentence, columns: [Column]) -> List<Phrase> 
   for at, term in row.terms {
     own = term.quantity?.scale
     scale = if own is none { @heading.scale_of(columns[at].part, @scale) } else { own }
-    phrases.push(phrase_of(term, @read_cell(row, at, columns[at]), scale))
+    phrase = phrase_of(term, @read_cell(row, at, columns[at]), scale)
+    phrases.push(Phrase { ..phrase, reach: :ahead })
   }
 
   // A row's hold has its temperature beside it, so it's never left out.
@@ -317,7 +324,7 @@ fn read_word(sentence: Sentence, survey: Survey, at: Int) -> Verdict {
   if word is "," | "." | "and" | "then" { return (:pause, none) }
   if means_slowly(word) { return (:slowly, none) }
   if word is "repeat" | "twice" { return (:nothing, :repeat) }
-  if means_full_speed(word) { return (:tempo(:full), none) }
+  if sentence.says_full_speed(at) { return (:tempo(:full), none) }
   goes_back = word == "return" or (word == "back" and sentence.word(at + 1) == "to")
   if goes_back or direction_of(word) is not none { return (:move, none) }
 

@@ -46,6 +46,16 @@ pub fn Sentence.has_change_cue(self, at: Int) -> Bool {
   is_clipped or @cue(at) == "by" or direction_of(@cue(at)) is not none
 }
 
+// "A full load" and "keep the shelves flat" give no speed.
+pub fn Sentence.says_full_speed(self, at: Int) -> Bool {
+  match @word(at) {
+    "full" => @word(at + 1) is "speed" | "power"
+      or (@word(at - 1) is not "a" | "is" | "kiln" and @word(at + 1) is not "load" | "kiln")
+    "flat" => @word(at + 1) == "out"
+    word => means_full_speed(word)
+  }
+}
+
 pub fn Sentence.is_temperature(self, at: Int) -> Bool {
   @unit(at) is some(:bare | :degrees | :cone)
 }

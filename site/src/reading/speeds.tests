@@ -50,3 +50,11 @@ test "full speed has many names" {
   words = each("at full speed", "on full power", "flat out", "full on", "at full", "FULL")
   expect doubted("100C/h to 600C. Go to 1280C {words}.") == []
 }
+
+test "a labeled rate goes with its own label, whichever comes first" {
+  rest = each(
+    "Drop to 1100C.\nRate: 50C/h\nTemp: 1000C",
+    "Temp: 1100C\nRate: FULL\nTemp: 1000C\nRate: 50C/h",
+  )
+  expect outline("150C/h to 1280C. {rest}")[1..] == ["full to 1100°C", "50°C/h to 1000°C"]
+}
