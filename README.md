@@ -152,6 +152,8 @@ Any temperature or time that's left out is marked in the notes and listed on the
 - "Lower 50 degrees" moves from the last step's temperature, even if another was left out since. Between a word such as lower, drop or raise and its amount, "the temperature", "the temp", "the kiln" and "it" make no difference. With "to", the number is a target.
 - A change is rounded down to a whole degree of the last step's scale. The rest is carried to the next change, so nine drops of 10°F make 50°C.
 - A change is at most 400 degrees. "Lower it 500 degrees" goes to 500, and "lower it 500" is left out.
+- If a step has both, as in "drop 50 degrees to 1050", the target counts, and the change is left out and marked. So is an amount that counts from elsewhere, as in "100 degrees below the peak".
+- A number with no "to" or "at" that takes the kiln from 600°C or more down to 400°C or less, as "+50C" does, is marked as needing a look.
 
 ## The code
 

@@ -21,6 +21,10 @@ const fastest_rate = 9999
 // A longer time at the peak, in minutes, may well be the climb's.
 const longest_usual_peak = 60
 
+// Few schedules go from the one down to the other, which are in Celsius.
+const red_heat = 600
+const cold = 400
+
 // `tags` has one item for each step, which is none if the step has no hold.
 pub type Reading {
   pub readonly steps: List<Step>,
@@ -144,6 +148,10 @@ fn Reader.add(edit self, draft: Draft) {
     @has_ended = true
     if draft.hold is some(hold) and hold.meaning != :hold(0.0) { @remark(:no_temperature, hold) }
     return
+  }
+
+  if goal.is_implied and goal.meaning is :goal(:to(_)) and @would_go_cold(target) {
+    @remark(:may_be_change, goal)
   }
 
   if draft.tempo is none and @estimated_pace(goal, target) is some(estimated) {
@@ -348,6 +356,10 @@ fn Reader.remark_for(self, phrase: Phrase) -> Remark? {
 
 fn Reader.is_new_high(self, target: Temperature) -> Bool {
   @steps.all(step => step.target.ticks() < target.ticks())
+}
+
+fn Reader.would_go_cold(self, target: Temperature) -> Bool {
+  @position().to(:celsius).degrees >= red_heat and target.to(:celsius).degrees <= cold
 }
 
 fn Reader.position(self) -> Temperature {

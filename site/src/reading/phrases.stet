@@ -45,7 +45,8 @@ pub type Meaning =
 
 // "Cone 6" and "room temperature" are named, and their scale says nothing about the notes' own. A
 // goal may have an `estimate` of the time that it takes to get there. A hold `is_implied` if no
-// word or table says that it is one, and so is a change that doesn't say "by".
+// word or table says that it is one, and so is a change that doesn't say "by", or a target that
+// doesn't say "to".
 pub data Phrase {
   meaning: Meaning,
   scale: Scale?,
@@ -225,6 +226,7 @@ fn is_implied(sentence: Sentence, at: Int, meaning: Meaning) -> Bool {
     :hold(_) if sentence.unit(at) == :minutes =>
       not sentence.terms[at].place.is_ruled() and not is_held(sentence, at)
     :goal(:change(_)) => sentence.cue(at) != "by"
+    :goal(:to(_)) => not sentence.has_target_cue(at) and not sentence.starts_ramp(at - 2)
     else => false
   }
 }
@@ -325,6 +327,7 @@ fn read_word(sentence: Sentence, survey: Survey, at: Int) -> Verdict {
   if means_slowly(word) { return (:slowly, none) }
   if word is "repeat" | "twice" { return (:nothing, :repeat) }
   if sentence.says_full_speed(at) { return (:tempo(:full), none) }
+  if sentence.describes_step(at) { return (:nothing, none) }
   goes_back = word == "return" or (word == "back" and sentence.word(at + 1) == "to")
   if goes_back or direction_of(word) is not none { return (:move, none) }
 
@@ -348,6 +351,7 @@ fn Legend.read_quantity(
   is_instruction: Bool,
 ) -> Verdict {
   amount = quantity.amount
+  is_small = 0.0 < amount <= largest_change
   if sentence.is_second_choice(at) { return (:nothing, :unread) }
   if sentence.is_restatement(at) { return (:nothing, :description) }
   match quantity.unit {
@@ -362,6 +366,8 @@ fn Legend.read_quantity(
         or @course.is_at(quantity) => (:nothing, :description)
     :cone => (:cone(amount), none)
     :bare if amount == full_speed_rate => (rate_of(amount), none)
+    :bare | :degrees if is_small and sentence.is_beside_target(at) => (:nothing, :beside_target)
+    :bare | :degrees if is_small and sentence.is_offset(at) => (:move, :unread)
     :bare | :degrees if sentence.starts_ramp(at) => (:goal(:from(amount)), none)
     :bare | :degrees if sentence.starts_ramp(at - 2) => (:goal(:to(amount)), none)
     :bare | :degrees if is_instruction and sentence.starts_cold(at) => (:goal(:from(amount)), none)

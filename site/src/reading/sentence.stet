@@ -46,6 +46,27 @@ pub fn Sentence.has_change_cue(self, at: Int) -> Bool {
   is_clipped or @cue(at) == "by" or direction_of(@cue(at)) is not none
 }
 
+// This finds the 50 of "drop 50 degrees to 1050" and of "drop to 1050, a fall of 50 degrees".
+pub fn Sentence.is_beside_target(self, at: Int) -> Bool {
+  leads_on = @leads_to_target(at) or (@word(at + 1) is "," | "(" and @leads_to_target(at + 1))
+  (leads_on or @describes_step(at - 2)) and @has_change_cue(at)
+}
+
+// This finds the "fall" of "drop to 1050, a fall of 50 degrees", which is no move of its own.
+pub fn Sentence.describes_step(self, at: Int) -> Bool {
+  @is_temperature(at - 3)
+    and @word(at - 2) is "," | "("
+    and @word(at - 1) == "a"
+    and @word(at + 1) == "of"
+}
+
+// This finds the 100 of "100 degrees below the peak", which counts from a temperature that isn't
+// known.
+pub fn Sentence.is_offset(self, at: Int) -> Bool {
+  @word(at + 1) is "below" | "above" | "under"
+    or @word(at + 2) == "than" and @word(at + 1) != "rather"
+}
+
 // "A full load" and "keep the shelves flat" give no speed.
 pub fn Sentence.says_full_speed(self, at: Int) -> Bool {
   match @word(at) {
