@@ -142,6 +142,13 @@ Any temperature or time that's left out is marked in the notes and listed on the
 - A time of day, as in "by 6:30" or "6:30 pm", and an interval, as in "look every 30 min", are left out and marked.
 - "Hold 20 or 30 min" is a range. A number with degrees or a time of its own, as in "or 1100 for 3 hours", is a temperature, and so is the last in "hold 3 hours at 1100 or 1050".
 
+### Limits and mentions
+
+- A temperature after "than", "instead of" or "exceeding" is left out and marked. So is one after "max" or "limit", if its sentence already has a target, and whatever follows a word such as "shouldn't" or "cannot".
+- In "to 1260C - 1280C" and "hold at 1050 to 1100", the second temperature is left out and marked, if it's up to 100 degrees hotter and has no speed of its own.
+- The cones in "hold 20 min until cone 6 bends", "to 1200C to reach cone 6" and "to cone 6 or 1200C" aren't targets.
+- A bare number that counts something else, as in "fire 30 pieces" or "increase the rate by 50", is left out and marked.
+
 ### The first step
 
 - The first step has no earlier one to change from, so "Preheat 200F" goes to 200°F. With "by", it moves from room temperature.

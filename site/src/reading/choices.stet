@@ -21,7 +21,7 @@ pub fn choice_link(notes: Sentence, at: Int) -> Int? {
 
   // After "hold 3 hours at 1100", 4 is another time, but 1050 is another temperature.
   is_placed = notes.is_temperature(first) and notes.word(first - 1) == "at" and first >= 2
-  is_short = notes.unit(at) == :minutes or amount_of(notes, at) < amount_of(notes, first) / 2.0
+  is_short = notes.unit(at) == :minutes or notes.amount(at) < notes.amount(first) / 2.0
   if is_placed and is_short and is_time(notes, first - 2) { link } else { none }
 }
 
@@ -78,9 +78,5 @@ fn is_time(notes: Sentence, at: Int) -> Bool {
   notes.unit(at) == :minutes
     or notes.is_bare_hold(at)
     or term.aside == Aside.choice
-    or (notes.unit(at) == :bare and is_in_row and amount_of(notes, at) <= longest_bare_hold)
-}
-
-fn amount_of(notes: Sentence, at: Int) -> F64 {
-  notes.terms[at].quantity?.amount else panic("the term is a quantity")
+    or (notes.unit(at) == :bare and is_in_row and notes.amount(at) <= longest_bare_hold)
 }

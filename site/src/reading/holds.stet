@@ -55,7 +55,8 @@ fn Passage.layout(self, survey: Survey) -> Layout {
   Layout {
     goals: Marks(size, at => @phrases[at].meaning is :goal(_)),
     rivals: Marks(size, at => {
-      @is_stray(at) and not survey.is_negated(@sentence, at) and not @sentence.is_restatement(at)
+      is_limit = @phrases[at].reason == Reason.limit or survey.is_negated(@sentence, at)
+      @is_stray(at) and not is_limit and not @sentence.is_restatement(at)
     }),
     partings: Marks(
       size,
@@ -112,7 +113,10 @@ pub fn Passage.is_placed(self, at: Int) -> Bool {
 pub fn Passage.is_stray(self, at: Int) -> Bool {
   if not @sentence.is_temperature(at) { return false }
   if @phrases[at].meaning is :cone(_) { return true }
-  if @phrases[at].reason != Reason.unread or @sentence.word(at + 1) == "%" { return false }
+  if @phrases[at].reason is not some(:unread | :limit) or @sentence.word(at + 1) == "%" {
+    return false
+  }
+
   quantity = @sentence.terms[at].quantity else panic("a temperature is a quantity")
   is_settable = F64(Scale.celsius.room) <= quantity.amount <= F64(Scale.fahrenheit.hottest)
   is_settable

@@ -81,6 +81,7 @@ test "a count of something else isn't a rise" (excess: Excess) {
 test "a hotter step that is asked for is still a step" {
   rest = each(
     "to a maximum of 1222C",
+    "to no higher than 1222C",
     "max temp 1222C",
     "hold 5 min, then up to cone 6",
     "hold 5 min to cone 6 at 60C/h",

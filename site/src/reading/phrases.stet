@@ -5,11 +5,12 @@ import ./estimates { Estimate, estimates_by_goal }
 import ./handling { cools_to_target, opens_vents }
 import ./headings { Column, Heading, TimeUnit, has_number, heading_in, no_heading }
 import ./holds { Course, Passage }
+import ./mentions { counts_something_else, is_limit, is_outcome, is_top_of_range }
 import ./placing { with_holds_placed }
 import ./quantities { Quantity, Tag, Term, clock_minutes, scale_named }
 import ./remarks { Reason }
 import ./restatements { Restatement }
-import ./sentence { Sentence }
+import ./sentence { Sentence, largest_change }
 import ./speeds { Reach, reaches_in }
 import ./statements { hold_unit_stated, own_scale, scale_stated }
 import ./survey { Survey }
@@ -22,9 +23,6 @@ import ./vocabulary {
 
 // Controllers take this rate to mean as fast as possible.
 const full_speed_rate = 9999.0
-
-// "Down 50" is a change, but "down 1050" is a target.
-const largest_change = 400.0
 
 // These are "to 1100", "at 1100", "from 1100" and "down 50".
 pub type Goal = to(F64) | at(F64) | from(F64) | change(F64)
@@ -327,7 +325,7 @@ fn read_word(sentence: Sentence, survey: Survey, at: Int) -> Verdict {
   if means_slowly(word) { return (:slowly, none) }
   if word is "repeat" | "twice" { return (:nothing, :repeat) }
   if sentence.says_full_speed(at) { return (:tempo(:full), none) }
-  if sentence.describes_step(at) { return (:nothing, none) }
+  if sentence.describes_step(at) or sentence.word(at + 1) == "than" { return (:nothing, none) }
   goes_back = word == "return" or (word == "back" and sentence.word(at + 1) == "to")
   if goes_back or direction_of(word) is not none { return (:move, none) }
 
@@ -359,13 +357,18 @@ fn Legend.read_quantity(
     :minutes if not survey.has_use_for_time or is_moment(sentence, at) => (:nothing, :unread)
     :minutes if sentence.has_loose_unit(at) => (:lost_hold, :unclear_length)
     :minutes => read_time(sentence, at, amount)
-    :cone if sentence.has_target_cue(at) => (:goal(:to(amount)), :cone)
+    :cone if sentence.has_target_cue(at) and not is_outcome(sentence, at) =>
+      (:goal(:to(amount)), :cone)
     :cone
       if sentence.is_bracketed_cone(at)
         or survey.restated_cones.has(quantity)
         or @course.is_at(quantity) => (:nothing, :description)
     :cone => (:cone(amount), none)
     :bare if amount == full_speed_rate => (rate_of(amount), none)
+    :bare | :degrees if is_limit(sentence, survey, at) or is_top_of_range(sentence, at) =>
+      (:nothing, :limit)
+    :bare | :degrees if is_top_of_range(sentence, at + 2) =>
+      (:goal(if sentence.cue(at) == "to" { :to(amount) } else { :at(amount) }), :range)
     :bare | :degrees if is_small and sentence.is_beside_target(at) => (:nothing, :beside_target)
     :bare | :degrees if is_small and sentence.is_offset(at) => (:move, :unread)
     :bare | :degrees if sentence.starts_ramp(at) => (:goal(:from(amount)), none)
@@ -406,6 +409,7 @@ fn goal_at(sentence: Sentence, survey: Survey, at: Int, degrees: F64) -> Goal? {
   cue = sentence.cue(at)
   is_compared = sentence.word(at + 1) is "cooler" | "lower" | "hotter" | "higher"
   if degrees <= largest_change and (is_compared or sentence.has_change_cue(at)) {
+    if counts_something_else(sentence, at) { return none }
     verb = if is_compared { at + 1 } else { survey.directions.last_before(at) }
     direction = try direction_of(sentence.word(verb))
     return :change(if direction == :up { degrees } else { -degrees })

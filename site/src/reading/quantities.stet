@@ -3,6 +3,7 @@ import ../rules/scales { Scale }
 import ./asides { Aside }
 import ./cones { cone_fahrenheit }
 import ./restatements { Restatement, without_restatements }
+import ./sentence { largest_change }
 import ./tokens { Place, Span, Token, flexible_tag, protected_tag, text_at }
 import ./vocabulary { means_hold }
 
@@ -99,7 +100,10 @@ pub fn quantity_at(tokens: [Token], at: Int) -> (Quantity, Int)? {
 
   (amount, after_number) = try number_at(tokens, at)
   if range_end_at(tokens, after_number) is some((other, after_range)) {
-    (quantity, next) = with_unit(min(amount, other), tokens, after_range)
+    // The far end of "1260-80" is 1280.
+    is_shortened = amount > largest_change and F64(Scale.celsius.room) <= other < 100.0
+    low = if is_shortened { amount } else { min(amount, other) }
+    (quantity, next) = with_unit(low, tokens, after_range)
 
     // In "600-1280 at 150 an hour" and "0-600C", the numbers are a ramp's two ends.
     lead = text_at(tokens, at - 1)

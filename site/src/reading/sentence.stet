@@ -13,6 +13,9 @@ pub const rate_limit = 1000.0
 // A bare number up to this could be a hold's minutes. A larger one is more likely a temperature.
 pub const longest_bare_hold = 600.0
 
+// "Down 50" is a change, but "down 1050" is a target.
+pub const largest_change = 400.0
+
 pub data Sentence { terms: [Term] }
 
 // Gives "" beyond either end of the sentence.
@@ -22,6 +25,10 @@ pub fn Sentence.word(self, at: Int) -> Str {
 
 pub fn Sentence.unit(self, at: Int) -> Unit? {
   if 0 <= at < @terms.size { @terms[at].quantity?.unit } else { none }
+}
+
+pub fn Sentence.amount(self, at: Int) -> F64 {
+  @terms[at].quantity?.amount else panic("the term is a quantity")
 }
 
 // Returns the last word before a term that isn't filler. In "lower the kiln 50", that's "lower".
@@ -131,7 +138,7 @@ pub fn Sentence.is_list_number(self, at: Int) -> Bool {
 // cone and a temperature, it finds the cone.
 pub fn Sentence.is_restatement(self, at: Int) -> Bool {
   if @unit(at) == :cone {
-    return @word(at + 1) is "(" | "=" and @is_temperature(at + 2)
+    return (@word(at + 1) is "(" | "=" and @is_temperature(at + 2)) or @names_same_heat(at)
   }
 
   if @word(at - 1) is not "(" | "per" | "or" | "=" { return false }
@@ -140,6 +147,14 @@ pub fn Sentence.is_restatement(self, at: Int) -> Bool {
     (some(:degrees), some(:bare)) | (some(:bare), some(:degrees)) => @converts(at - 2, at)
     else => false
   }
+}
+
+// As in "cone 6 or 1200°C", but not "cone 6, 1200°C for 30 min", which may be two steps.
+fn Sentence.names_same_heat(self, cone_at: Int) -> Bool {
+  at = cone_at + 2
+  if @word(at - 1) is not "or" | "per" | "," or @unit(at) != Unit.degrees { return false }
+  (some(cone), some(other)) = (@terms[cone_at].quantity, @terms[at].quantity) else return false
+  other.reaches(cone) and not (@word(at - 1) == "," and @word(at + 1) == "for")
 }
 
 // This finds the second of "1100°C or 1050°C", which stands where a restatement would.
@@ -205,9 +220,7 @@ fn Sentence.is_hold_place(self, at: Int) -> Bool {
   false
 }
 
-pub fn Sentence.may_be_temperature(self, at: Int) -> Bool {
-  @terms[at].quantity is some(it) and it.amount > longest_bare_hold
-}
+pub fn Sentence.may_be_temperature(self, at: Int) -> Bool { @amount(at) > longest_bare_hold }
 
 // A unit of time that wasn't read with its number, as in "2 or so hours" and "10:00 min", shows
 // that the number isn't what it seems.

@@ -37,6 +37,7 @@ table respelled(text: Str) -> Str {
   "–" or "—" or "−"                        => "-"
   "["                                      => "("
   "]"                                      => ")"
+  "'t" or "’t"                             => "not"
   "&"                                      => "and"
   "~" or "≈" or "around" or "approx" or "approximately" or "roughly" => "about"
   ";" or "!" or "?"                        => "."
@@ -75,6 +76,12 @@ fn is_decoration(text: Str) -> Bool {
 fn token_end(notes: Str, start: Int) -> Int {
   if digits.has(notes[start]) or is_leading_point(notes, start) { return number_end(notes, start) }
   if letters.has(notes[start]) { return notes.bytes.skip(start, letters) }
+  for ending in ["'t", "’t"] {
+    end = start + ending.size
+    is_last = notes[start..].starts_with(ending) and notes.bytes.skip(end, letters) == end
+    if is_last and start > 0 and notes[start - 1] == 'n' { return end }
+  }
+
   for whole in [protected_tag, flexible_tag, "->", "=>"] {
     if notes[start..].first_bytes(whole.size).lower_ascii() == whole { return start + whole.size }
   }

@@ -29,7 +29,7 @@ const sentence_words = set_of(
     + "few several some slowly overnight temperatures temps rates holds"
 )
 
-const negating = set_of("never not don dont avoid")
+const negating = set_of("never not don dont cannot cant shouldnt mustnt avoid")
 const cautioning = set_of("if unless open unload above below between because")
 
 const switching = set_of(
