@@ -43,11 +43,13 @@ pub type Reading {
 
 // `scale` is the one that was named last, which goes for any number that has none. `stated` is the
 // last that was named away from a number, and `statements` has those still to come, last first.
-// `last_read` is the last temperature, before it was rounded down.
+// `last_read` is the last temperature, before it was rounded down. `final_goal` is where the notes
+// have their last.
 type Reader {
   scale: Scale,
   stated: Scale? = none,
   statements: List<Phrase>,
+  final_goal: Span?,
   steps: List<Step> = [],
   tags: List<Tag?> = [],
   implied_holds: List<(Step, Phrase)> = [],
@@ -60,7 +62,8 @@ type Reader {
 pub fn read_notes(notes: Str) -> Reading {
   phrases = phrases_in(terms_in(tokens_in(notes)))
   statements = phrases.filter(it => it.meaning == :scale).reversed()
-  var reader = Reader { scale: :celsius, statements }
+  final_goal = phrases.last_where(it => it.meaning is :goal(_))?.span
+  var reader = Reader { scale: :celsius, statements, final_goal }
   reader.choose_first_scale(phrases)
   reader.add_all(phrases)
   spec read = reader
@@ -143,17 +146,19 @@ fn Reader.add(edit self, draft: Draft) {
   target = @temperature(goal) else return
   pace = if draft.tempo is some(tempo) { @pace(tempo, stated else @scale) } else { Pace.full }
 
-  // "Cool naturally to room temperature" is just the end of the firing.
+  // "Cool naturally to room temperature" is just the end of the firing, unless another follows.
   if target.degrees == target.scale.room and pace == :full {
+    if not @steps.is_empty() and goal.span != @final_goal {
+      @remark(:second_firing, goal)
+      return @push(Step { target, pace }, draft.hold, goal)
+    }
+
     @has_ended = true
     if draft.hold is some(hold) and hold.meaning != :hold(0.0) { @remark(:no_temperature, hold) }
     return
   }
 
-  if goal.is_implied and goal.meaning is :goal(:to(_)) and @would_go_cold(target) {
-    @remark(:may_be_change, goal)
-  }
-
+  @remark_on_move(goal, target)
   if draft.tempo is none and @estimated_pace(goal, target) is some(estimated) {
     return @push(Step { target, pace: estimated }, draft.hold, goal)
   }
@@ -164,6 +169,19 @@ fn Reader.add(edit self, draft: Draft) {
   }
 
   @push(Step { target, pace }, draft.hold, goal)
+}
+
+// A target that's on the wrong side of the kiln, or far below it, has most likely been misread.
+fn Reader.remark_on_move(edit self, goal: Phrase, target: Temperature) {
+  claim @has_only_remarked(old self)
+
+  last = @steps.last() else return
+  (from, to) = (last.target.to(:celsius).degrees, target.to(:celsius).degrees)
+  if goal.direction is some(direction) and to != from and (direction == :up) != (to > from) {
+    @remark(:wrong_way, goal)
+  } else if goal.is_implied and goal.meaning is :goal(:to(_)) and from >= red_heat and to <= cold {
+    @remark(:may_be_change, goal)
+  }
 }
 
 fn Reader.heed_statements(edit self, before: Int) {
@@ -356,10 +374,6 @@ fn Reader.remark_for(self, phrase: Phrase) -> Remark? {
 
 fn Reader.is_new_high(self, target: Temperature) -> Bool {
   @steps.all(step => step.target.ticks() < target.ticks())
-}
-
-fn Reader.would_go_cold(self, target: Temperature) -> Bool {
-  @position().to(:celsius).degrees >= red_heat and target.to(:celsius).degrees <= cold
 }
 
 fn Reader.position(self) -> Temperature {

@@ -18,7 +18,7 @@ import ./tables { columns_by_cell, columns_by_order }
 import ./times { is_held, is_moment, is_ramp_time, leads_into_move }
 import ./tokens { Span, flexible_tag, full_stop, protected_tag }
 import ./vocabulary {
-  begins_advice, direction_of, is_filler, is_other_time_unit, means_hold, means_slowly,
+  Direction, begins_advice, direction_of, is_filler, is_other_time_unit, means_hold, means_slowly,
 }
 
 // Controllers take this rate to mean as fast as possible.
@@ -42,9 +42,9 @@ pub type Meaning =
   | nothing
 
 // "Cone 6" and "room temperature" are named, and their scale says nothing about the notes' own. A
-// goal may have an `estimate` of the time that it takes to get there. A hold `is_implied` if no
-// word or table says that it is one, and so is a change that doesn't say "by", or a target that
-// doesn't say "to".
+// goal may have an `estimate` of the time that it takes to get there, and the `direction` that its
+// verb gives. A hold `is_implied` if no word or table says that it is one, and so is a change that
+// doesn't say "by", or a target that doesn't say "to".
 pub data Phrase {
   meaning: Meaning,
   scale: Scale?,
@@ -55,6 +55,7 @@ pub data Phrase {
   estimate: Estimate? = none,
   is_implied: Bool = false,
   reach: Reach = :either,
+  direction: Direction? = none,
 }
 
 // A meaning, and anything that the potter should be told about it.
@@ -208,7 +209,15 @@ fn Legend.read_sentence(edit self, sentence: Sentence, has_aside: Bool = false) 
     }
 
     phrase = phrase_of(term, verdict, if stated is none { own_scale(sentence, at) } else { stated })
-    phrases.push(Phrase { ..phrase, is_implied: is_implied(sentence, at, phrase.meaning) })
+    phrases.push(Phrase {
+      ..phrase,
+      is_implied: is_implied(sentence, at, phrase.meaning),
+      direction: if phrase.meaning is :goal(:to(_)) {
+        survey.direction_to(sentence, at)
+      } else {
+        none
+      },
+    })
   }
 
   for (at, (meaning, reason)) in @course.follow(Passage { sentence, phrases }, survey) {

@@ -20,6 +20,8 @@ pub table Reason         | severity: Severity | message: Str {
   timed_by_estimate      | :doubt             | "This reads as an estimate, and not as a hold. Its step has no speed, so the ramp is set to take this long."
   aside                  | :doubt             | "This was left out, since it's part of an aside."
   long_at_peak           | :doubt             | "This is read as a hold at the peak, and it's a long one. If it's how long the climb takes, put “about” before it."
+  second_firing          | :doubt             | "The notes go on after this, so the program waits here until the kiln is cold. It may be better run as two firings."
+  wrong_way              | :doubt             | "To get here from the step before, the kiln goes the other way than the notes say. Check the number and its scale."
   limit                  | :doubt             | "This was left out, since it reads as a limit, and not as a temperature to go to."
   beside_target          | :doubt             | "This was left out, since its step has a temperature to go to. If it's a rate, put “an hour” after it."
   may_be_change          | :doubt             | "This is read as a temperature to cool to. If it's how far to move, write the temperature to reach."

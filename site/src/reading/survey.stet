@@ -4,7 +4,9 @@ import ./marks { Marks }
 import ./quantities { Quantity }
 import ./sentence { Sentence }
 import ./statements { hold_unit_stated, mentions_both_scales }
-import ./vocabulary { direction_of, is_negation, means_hold, means_switch }
+import ./vocabulary {
+  Direction, direction_of, is_negation, means_hold, means_switch, plain_direction_of,
+}
 
 // A time is only of use beside a temperature or a word for holding.
 // `timed_until` is the position before which a word for holding has a time. `restated_cones` are
@@ -103,4 +105,18 @@ pub fn Survey.hold_verb(self, sentence: Sentence, at: Int) -> Text {
   (start, end) = @clause(at)
   nearby = [@holding.last_before(at), @holding.first_from(at)].filter(it => start <= it < end)
   sentence.word(nearby.min_by(it => (it - at).abs()) else -1)
+}
+
+// Gives the way that the last verb in a target's clause says to go. In "lower the heat", the heat
+// is no verb.
+pub fn Survey.direction_to(self, sentence: Sentence, at: Int) -> Direction? {
+  verb = @directions.last_before(at)
+  if verb < @clause(at).0 or @targets.has_any_in(verb, at) { return none }
+  is_noun =
+    sentence.word(verb - 1) == "the" or direction_of(sentence.word(verb - 1)) == Direction.down
+  if is_noun and sentence.word(verb) == "heat" {
+    none
+  } else {
+    plain_direction_of(sentence.word(verb))
+  }
 }

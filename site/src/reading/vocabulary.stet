@@ -2,7 +2,8 @@
 
 pub type Direction = up | down
 
-const rising = set_of("up heat reheat climb raise rise increase warm preheat fire hotter higher")
+const rising =
+  set_of("up heat reheat climb raise rise increase warm preheat fire refire hotter higher")
 
 const falling =
   set_of("down cool drop dip fall lower crash descend decrease reduce cooler downfire")
@@ -42,6 +43,15 @@ fn set_of(words: Str) -> Set<Text> { Set.of(words.words().map(it => "{it}")) }
 
 pub fn direction_of(word: Str) -> Direction? {
   if rising.has(word) { :up } else if falling.has(word) { :down } else { none }
+}
+
+// One can fire to a cooler temperature, and reduce or slow down on the way to a hotter one.
+pub fn plain_direction_of(word: Str) -> Direction? {
+  if word is "fire" | "reduce" | "down" | "increase" | "decrease" | "higher" | "lower" {
+    none
+  } else {
+    direction_of(word)
+  }
 }
 
 pub fn means_full_speed(word: Str) -> Bool { full_speed.has(word) }
