@@ -199,3 +199,8 @@ expect outline("Temp (C)  Rate  Hold  (14 hours total)\n600  100  5")
   == ["100°C/h to 600°C hold 5!"]
 
 expect doubted("Rate | Temp (C) | Hold | Notes\n150 | 600 | 0 | repeat") == ["repeat"]
+
+test "a row's number isn't the thousands of its rate" {
+  notes = "Seg,Rate,Temp (C),Hold (min)\n1,100,600,0\n2,150,1280,10"
+  expect program_for(notes) == "100°C/h to 600°C; 150°C/h to 1280°C, hold 10 min"
+}
