@@ -49,6 +49,7 @@ table Layout | edge: Str | divider: Str {
   tabs       | ""        | "\t"
   spaces     | ""        | "  "
   commas     | ""        | ", "
+  csv        | ""        | ","
 }
 
 table Order             | columns: List<Int> {
