@@ -99,6 +99,7 @@ Any temperature or time that's left out is marked in the notes and listed on the
 ### Tables
 
 - A row is a rate, a temperature and a hold, and may be numbered. Where a heading names the rate (or ramp), the temperature and the hold, rows follow its order. A heading lasts until the next one.
+- In a run of numbers with only commas between, such as "2,150,1280,10", every comma divides two cells.
 - A heading's scale goes for its column, and (F) and (C) count there. A column with none takes the other's, except that a scale which is stated in prose counts first for the temperatures.
 - Under a heading of hours alone, a bare hold is decimal hours, so 0.25 is 15 minutes and 1.30 is 78. Under minutes alone, it's minutes. "Holds are in hours" does the same for the holds after it. Otherwise 1.30 is 90 minutes, and any other bare number is minutes. A colon or a cell's own unit always wins.
 - A ramp's column can be in degrees a minute, or a time. Units can be on the heading's second line.

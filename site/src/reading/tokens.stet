@@ -107,11 +107,18 @@ fn number_end(notes: Str, start: Int) -> Int {
     '.' => after > 0
     ':' => after == 2
     '/' => before == 1 and after == 1
+    ',' if joins_digits(notes, start - 1) or joins_digits(notes, end) => false
     ',' => before == 1 and (after is 1 | 3 or (after == 2 and is_hours(notes[end..])))
     else => false
   }
 
   if is_one_number { end } else { middle }
+}
+
+// In "2,150,1280" and "1,0.25,100", no comma is inside a number.
+fn joins_digits(notes: Str, at: Int) -> Bool {
+  notes.get(at) is some(',' | '.' | ':')
+    and [at - 1, at + 1].all(it => notes.get(it) is some(byte) and byte.is_digit())
 }
 
 fn is_hours(rest: Str) -> Bool {
