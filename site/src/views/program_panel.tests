@@ -69,3 +69,20 @@ test "a compromise that hurries cold pots carries a warning" {
   enter(tab, "segments", "1")
   expect tab.has_text(css(".compromises .risky"), "below 600°C it's faster than the notes")
 }
+
+test "a ramp that can't be given its time is listed as a compromise" {
+  (step, compromise): (Str, Text) = each(
+    (
+      "Go to 1100 over 3 hours.",
+      "Step 3. It's to take 3 h, but the kiln is already at 1100°C, so it takes no time. If that's a hold, write “hold” before the time.",
+    ),
+    (
+      "Cool to 1090 over 7 hours.",
+      "Step 3. It's to reach 1090°C in 7 h, but the nearest rate is 1°C/h, which takes 10 h.",
+    ),
+  )
+  tab = open_with("150C/h to 1280. Crash to 1100. {step}")
+  expect tab.texts(css(".compromises li")) == [compromise]
+  tab.click("Entry card")
+  expect tab.texts(css(".compromises li")) == [compromise]
+}
