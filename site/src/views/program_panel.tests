@@ -86,3 +86,31 @@ test "a ramp that can't be given its time is listed as a compromise" {
   tab.click("Entry card")
   expect tab.texts(css(".compromises li")) == [compromise]
 }
+
+type Distance = Int where 0 <= it <= 40
+type Time = Int where 10 <= it <= 900
+
+test "the whole schedule is said to fit just if a ramp takes its time, to within a tenth" (
+  distance: Distance,
+  minutes: Time,
+) {
+  tab = open_with("Go fast to 1100C. Go to {1100 - distance} over {minutes} min.")
+  speeds = tab.texts(css(".segments .speed"))
+  rate = speeds[speeds.size - 1].cut_text("°").0.to_float()
+  taken = rate.map(it => F64(distance) * 60.0 / it) else 0.0
+  is_on_time = (taken - F64(minutes)).abs() <= F64(minutes) / 10.0 + 1e-9
+  expect tab.is_visible("None. The whole schedule fits.") == is_on_time
+}
+
+test "or if a rate can be keyed in" {
+  (step, fits) = each(
+    ("999/h to 600", true),
+    ("1000/h to 600", false),
+    ("Go to 600 in 31 min", true),
+    ("Go to 600 in 30 min", false),
+    ("Crash to 600", true),
+  )
+  tab = open_with("Go fast to 1100C. {step}")
+  tab.click("Arrow keys")
+  expect tab.is_visible("None. The whole schedule fits.") == fits
+}
