@@ -71,7 +71,8 @@ None of it has been tried on a real kiln. The sample kilns and schedules are mad
 ## Other things that you'd notice
 
 - A firing starts at 20°C. The prediction assumes that the controller waits for the kiln before timing a hold.
-- A move with no rate runs at full speed, and so does a rate that's too high to key in. A range gives its lower end.
+- A move with no rate runs at full speed. A range gives its lower end.
+- A rate that's too high to key in becomes full speed, and is listed as a compromise. So is a timed ramp that has no distance to go, or whose nearest whole rate is more than a tenth off its time.
 - A fraction of a degree in a temperature is dropped. Rates and times go to the nearest whole degree an hour and minute.
 - Cooling to room temperature with no rate ends the firing. If the notes go on, as for a second firing, it's a step, with a warning.
 - There's a warning if a step says to heat but its target is cooler than the last, or says to cool but it's hotter.

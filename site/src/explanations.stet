@@ -2,15 +2,29 @@
 import ./rules/appraisal { fragile_below }
 import ./rules/compromises { Compromise }
 import ./rules/prediction { Lag, whole }
+import ./rules/repacing { Repacing }
 import ./rules/scales { Scale, Temperature }
 import ./rules/segments { Speed }
-import ./wording { degrees, duration, rate, rounded_duration, speed, temperature }
+import ./wording { degrees, duration, pace, rate, rounded_duration, speed, temperature }
 
 pub fn explain_lag(lag: Lag, asked: Speed, scale: Scale) -> Text {
   stretch = "from {degrees(lag.from, scale)} to {degrees(lag.to, scale)}"
   moves = if lag.to > lag.from { "heats" } else { "cools" }
   "It asks for {speed(asked, scale)}, but {stretch} your kiln {moves} as slowly as "
     + "{rate(lag.slowest, scale)}. That adds {rounded_duration(lag.minutes_lost)}."
+}
+
+pub fn explain_repacing(it: Repacing, scale: Scale) -> Text {
+  target = degrees(it.target, scale)
+  match (it.asked, it.speed) {
+    (:over(minutes), _) if it.degrees == 0 =>
+      "It's to take {duration(minutes)}, but the kiln is already at {target}, so it takes no time. "
+        + "If that's a hold, write “hold” before the time."
+    (:over(minutes), :per_hour(nearest)) =>
+      "It's to reach {target} in {duration(minutes)}, but the nearest rate is {rate(nearest, scale)}, "
+        + "which takes {rounded_duration(F64(it.degrees * 60) / F64(nearest))}."
+    else => "Its pace to {target} ({pace(it.asked)}) is too fast to key in, so it runs at full speed."
+  }
 }
 
 pub fn compromise_title(compromise: Compromise) -> Text {

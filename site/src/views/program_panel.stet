@@ -1,7 +1,8 @@
 import ../bench
-import ../explanations { compromise_title, explain_compromise, explain_lag }
+import ../explanations { compromise_title, explain_compromise, explain_lag, explain_repacing }
 import ../rules/conversion { Conversion, Program }
 import ../rules/prediction { Ability, Leg, lags_in, total_minutes }
+import ../rules/repacing { repacings_in }
 import ../rules/segments { Segment }
 import ../wording
 import ./segment_table { Line, SegmentTable, lines_for }
@@ -15,7 +16,7 @@ pub view ProgramPanel(conversion: Conversion, program: Program) {
 
 pub view Findings(conversion: Conversion, program: Program) {
   <div class="findings">
-    <div><h3>"Compromises"</h3><Compromises/></div>
+    <div><h3>"Compromises"</h3><Compromises conversion={conversion}/></div>
     <div>
       <h3>"Where your kiln lags"</h3>
       <Lags segments={program.segments} ability={conversion.ability}/>
@@ -32,9 +33,16 @@ fn timed_lines(program: Program, legs: [Leg]) -> List<Line> {
   lines
 }
 
-view Compromises() {
+view Compromises(conversion: Conversion) {
+  live repacings = repacings_in(conversion)
+
   <ul class="compromises">
-    if bench.compromises.is_empty() { <li class="clear">"None. The whole schedule fits."</li> }
+    if bench.compromises.is_empty() and @repacings.is_empty() {
+      <li class="clear">"None. The whole schedule fits."</li>
+    }
+    for repacing in @repacings key repacing.index {
+      <li><b>"Step {repacing.index + 1}."</b>" {explain_repacing(repacing, bench.scale)}"</li>
+    }
     for i, compromise in bench.compromises key i {
       <li class.risky={compromise.is_hurried}>
         <b>"{compromise_title(compromise)}."</b>

@@ -77,6 +77,10 @@ test "a ramp that can't be given its time is listed as a compromise" {
       "Step 3. It's to take 3 h, but the kiln is already at 1100°C, so it takes no time. If that's a hold, write “hold” before the time.",
     ),
     (
+      "Drop to 900 in 1 min.",
+      "Step 3. Its pace to 900°C (over 1 min) is too fast to key in, so it runs at full speed.",
+    ),
+    (
       "Cool to 1090 over 7 hours.",
       "Step 3. It's to reach 1090°C in 7 h, but the nearest rate is 1°C/h, which takes 10 h.",
     ),
