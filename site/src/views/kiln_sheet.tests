@@ -68,3 +68,12 @@ test "measurements can be brought back after a sample has replaced them" {
   tab.click("Undo")
   expect band_shown(tab, 1) == ["600", "145", "55"]
 }
+
+test "a measured range that's removed can be brought back" {
+  tab = open_with("50C/h to 1200")
+  enter(tab, "Heating in range 1", "145")
+  tab.click("Remove range 1")
+  expect tab.is_visible("Undo")
+  tab.click("Undo")
+  expect band_shown(tab, 1) == ["600", "145", "55"] and not tab.is_visible("Undo")
+}

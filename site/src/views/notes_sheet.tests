@@ -79,3 +79,14 @@ test "a table's cells are marked where they stand, and a hold in any column can 
   tab.click("1 h 30 min at 2012°F")
   expect tab.texts(css(".lock[aria-pressed=false]")) == ["1 h 30 min at 2012°F"]
 }
+
+test "Undo doesn't lose what was typed since" {
+  tab = open_tab("/")
+  tab.type("Firing notes", "My own")
+  tab.click("Clear")
+  tab.type("Firing notes", "My second")
+  tab.click("Undo")
+  expect tab.value("Firing notes") == "My own" and tab.is_visible("Undo")
+  tab.click("Undo")
+  expect tab.value("Firing notes") == "My second"
+}
