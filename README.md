@@ -76,6 +76,7 @@ None of it has been tried on a real kiln. The sample kilns and schedules are mad
 - A fraction of a degree in a temperature is dropped. Rates and times go to the nearest whole degree an hour and minute.
 - Cooling to room temperature with no rate ends the firing. If the notes go on, as for a second firing, it's a step, with a warning.
 - There's a warning if a step says to heat but its target is cooler than the last, or says to cool but it's hotter.
+- A button that replaces the notes or takes away measured rates offers Undo for ten seconds, and so does Undo itself.
 - Advice, such as "never go above 1300", and "repeat" are pointed out and not followed. Only English is read.
 - Temperatures go from 20°C to 1400°C, holds up to 99 h 59 min, notes up to 60 steps and controllers up to 32 segments.
 

@@ -39,24 +39,35 @@ pub fn protect_hold(step: Int, is_protected: Bool) {
   set_notes(with_protection(@notes, tag, is_protected))
 }
 
+// Undo replaces whatever has been typed since, so it can be undone in turn.
 pub action replace_notes(text: Text) {
   overlap if running
 
-  before = copy @notes
-  set_notes(text)
-  is_own_work = not before.is_blank() and Example.all.all(it => it.notes != before)
-  if is_own_work and await toasts.show_with_button("Your notes were replaced.", "Undo") {
-    set_notes(before)
+  var next = copy text
+  loop {
+    before = copy @notes
+    set_notes(next)
+    is_lost = before != next and not before.is_blank() and Example.all.all(it => it.notes != before)
+    if not (is_lost and await toasts.show_with_button("Your notes were replaced.", "Undo")) {
+      break
+    }
+
+    next = before
   }
 }
 
-pub action replace_kiln(typical: Typical) {
+pub action replace_kiln(changed: Kiln) {
   overlap if running
 
-  before = copy @kiln
-  was_measured = @is_kiln_measured
-  set_kiln(typical.kiln())
-  if was_measured and await toasts.show_with_button("Your kiln's rates were replaced.", "Undo") {
-    set_kiln(before)
+  var next = copy changed
+  loop {
+    before = copy @kiln
+    is_lost = @is_kiln_measured and not before.bands.all(it => next.bands.has(it))
+    set_kiln(next)
+    if not (is_lost and await toasts.show_with_button("Your kiln's rates were changed.", "Undo")) {
+      break
+    }
+
+    next = before
   }
 }

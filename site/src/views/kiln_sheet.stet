@@ -24,7 +24,9 @@ pub view KilnSheet() {
         <menus.Menu class="ghost small">
           view label() { "Start from" <Icon name={icons.chevron_down}/> }
           for typical in Typical.all {
-            <menus.MenuItem on.click={bench.replace_kiln(typical)}>{typical.label}</menus.MenuItem>
+            <menus.MenuItem on.click={bench.replace_kiln(typical.kiln())}>
+              {typical.label}
+            </menus.MenuItem>
           }
         </menus.Menu>
         <button
@@ -90,7 +92,7 @@ view Bands() {
             class="ghost icon small"
             aria-label="Remove {name}"
             disabled={@rows.size == 1}
-            on.click={keep(bench.kiln.without_band(index))}
+            on.click={remove_band(index)}
           >
             <Icon name={icons.x}/>
           </button>
@@ -123,6 +125,10 @@ fn set_top(index: Int, degrees: Int) {
 }
 
 fn set_band(index: Int, band: Band) { keep(bench.kiln.with_band(index, band)) }
+
+fn remove_band(index: Int) {
+  if bench.kiln.without_band(index) is some(kiln) { bench.replace_kiln(kiln) }
+}
 
 fn keep(changed: Kiln?) {
   match changed {
