@@ -77,3 +77,10 @@ test "a measured range that's removed can be brought back" {
   tab.click("Undo")
   expect band_shown(tab, 1) == ["600", "145", "55"] and not tab.is_visible("Undo")
 }
+
+test "after a range's top is raised past the next, Tab still goes to that range's rate" {
+  tab = open_with("50C/h to 1200")
+  tab.type("Top of range 2", "1200")
+  tab.press("tab")
+  expect band_shown(tab, 3) == ["1200", "190", "140"] and tab.is_focused("Heating in range 3")
+}
