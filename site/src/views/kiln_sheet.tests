@@ -84,3 +84,15 @@ test "after a range's top is raised past the next, Tab still goes to that range'
   tab.press("tab")
   expect band_shown(tab, 3) == ["1200", "190", "140"] and tab.is_focused("Heating in range 3")
 }
+
+test "wherever a new top puts a range, the focus goes with it" {
+  (number, heating) = each((1, "320"), (2, "190"), (3, "130"), (4, "85"))
+  (top, place) = each((500, 1), (800, 2), (1100, 3), (1200, 4), (1350, 5))
+  tab = open_with("50C/h to 1200")
+  tab.type("Top of range {number}", "{top}")
+  tab.press("tab")
+
+  // `place` counts the range's old row, which has gone.
+  field = "Heating in range {if place > number { place - 1 } else { place }}"
+  expect tab.is_focused(field) and tab.value(field) == heating
+}
