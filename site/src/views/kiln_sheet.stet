@@ -78,6 +78,7 @@ view Bands() {
           on.change={set_top(index, value)}
         />
         "heating" => <RateField
+          id="heating-{index}"
           label="Heating in {name}"
           per_hour={row.heating}
           on.measure={set_band(index, Band { ..bench.kiln.bands[index], heating: value })}
@@ -102,7 +103,7 @@ view Bands() {
   </data_table.Table>
 }
 
-view RateField(label: Str, per_hour: Int, on.measure: Rate) {
+view RateField(label: Str, per_hour: Int, on.measure: Rate, ...input) {
   fn measure(amount: Int) {
     if 1 <= amount <= fastest_rate {
       on.measure(Rate { per_hour: amount, scale: bench.scale })
@@ -111,7 +112,7 @@ view RateField(label: Str, per_hour: Int, on.measure: Rate) {
     }
   }
 
-  <input inputmode="numeric" aria-label={label} value={per_hour} on.change={measure(value)}/>
+  <input inputmode="numeric" aria-label={label} value={per_hour} on.change={measure(value)} .../>
 }
 
 fn set_top(index: Int, degrees: Int) {
@@ -121,7 +122,11 @@ fn set_top(index: Int, degrees: Int) {
     kind: :error,
   )
 
-  set_band(index, Band { ..bench.kiln.bands[index], top })
+  band = Band { ..bench.kiln.bands[index], top }
+  set_band(index, band)
+
+  // The ranges are sorted, so the rates that are typed next may now belong in another row.
+  if bench.kiln.bands.find(band) is some(row) and row != index { Window.focus("heating-{row}") }
 }
 
 fn set_band(index: Int, band: Band) { keep(bench.kiln.with_band(index, band)) }
