@@ -47,6 +47,8 @@ pub view KilnSheet() {
 }
 
 view Bands() {
+  var is_moving_on = false
+
   live rows = List.filled_by(bench.kiln.bands.size, index => {
     band = bench.kiln.bands[index]
     BandRow {
@@ -67,6 +69,14 @@ view Bands() {
     page_size: most_bands,
   })
 
+  // The ranges are sorted, so the rates that are typed next may now belong in another row. A click
+  // elsewhere keeps the focus that it took.
+  fn change_top(index: Int, degrees: Int) {
+    row = set_top(index, degrees)
+    if @is_moving_on and row != index { Window.focus("heating-{row}") }
+    @is_moving_on = false
+  }
+
   <data_table.Table table={@table} label="Measured rates" cards={false} class="bands">
     view cell(row, field) {
       (index, name) = (row.index, "range {row.index + 1}")
@@ -75,7 +85,8 @@ view Bands() {
           inputmode="numeric"
           aria-label="Top of {name}"
           value={row.top}
-          on.change={set_top(index, value)}
+          on.keydown={@is_moving_on = event.key is "Tab" | "Enter" and not event.shift}
+          on.change={change_top(index, value)}
         />
         "heating" => <RateField
           id="heating-{index}"
@@ -115,18 +126,20 @@ view RateField(label: Str, per_hour: Int, on.measure: Rate, ...input) {
   <input inputmode="numeric" aria-label={label} value={per_hour} on.change={measure(value)} .../>
 }
 
-fn set_top(index: Int, degrees: Int) {
+// Gives the row that the range is in afterward.
+fn set_top(index: Int, degrees: Int) -> Int {
   scale = bench.scale
-  top = Temperature.checked(degrees, scale) else return toasts.show(
-    "A range has to end from {scale.room} to {wording.degrees(scale.hottest, scale)}.",
-    kind: :error,
-  )
+  top = Temperature.checked(degrees, scale) else {
+    toasts.show(
+      "A range has to end from {scale.room} to {wording.degrees(scale.hottest, scale)}.",
+      kind: :error,
+    )
+    return index
+  }
 
   band = Band { ..bench.kiln.bands[index], top }
   set_band(index, band)
-
-  // The ranges are sorted, so the rates that are typed next may now belong in another row.
-  if bench.kiln.bands.find(band) is some(row) and row != index { Window.focus("heating-{row}") }
+  bench.kiln.bands.find(band) else index
 }
 
 fn set_band(index: Int, band: Band) { keep(bench.kiln.with_band(index, band)) }

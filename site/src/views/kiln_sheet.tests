@@ -96,3 +96,10 @@ test "wherever a new top puts a range, the focus goes with it" {
   field = "Heating in range {if place > number { place - 1 } else { place }}"
   expect tab.is_focused(field) and tab.value(field) == heating
 }
+
+test "but not if the top was left by a click elsewhere" {
+  tab = open_with("50C/h to 1200")
+  tab.type("Top of range 2", "1200")
+  tab.click("Firing notes")
+  expect band_shown(tab, 3)[0] == "1200" and tab.is_focused("Firing notes")
+}
