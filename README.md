@@ -111,7 +111,7 @@ Any temperature or time that's left out is marked in the notes and listed on the
 ### Holds
 
 - A hold with no temperature is at the last step's. But if a temperature has been left out since that step, the hold is left out too, and marked as needing a look. So it is if its own temperature is left out later in the sentence, as in "hold 3 hours, ideally near 1050".
-- A hold's temperature can come after it, as in "hold 3 hours around 1100C", "hold 3 hours (1100C)" or "hold 3 hours once it reaches 1100". After "then", "and", "before" or a word for moving, a temperature is the next step's. "Return" or "back to" with no number is a move to nowhere, so a hold after it is left out and marked.
+- A hold's temperature can come after it, as in "hold 3 hours around 1100C", "hold 3 hours (1100C)" or "hold 3 hours once it reaches 1100". With just a comma or a dash between, there's a warning. After "then", "and", "before" or a word for moving, a temperature is the next step's. "Return" or "back to" with no number is a move to nowhere, so a hold after it is left out and marked.
 - `[protected]` and `[flexible]` count only straight after a hold's time. Anywhere else, as in "hold 1 hour at 600 [protected]", a tag is left out and marked.
 - A hold in seconds, days or weeks is left out and marked. So is one whose unit stands apart from its number, as in "2 or so hours", and "10:00 min", which may be minutes and seconds. A time with no number, as in "for a few hours", is marked if its sentence has no other.
 - A bare number above 600 after "hold" is a temperature if a time follows, as in "hold 1100, 2 hours". Otherwise it's minutes, with a warning.

@@ -17,6 +17,12 @@ test "one very long sentence is read in time" {
     "about 2h",
     "takes 1:30",
     "open vents cool",
+    "2h when",
+    "2h-3h",
+    "2h cool",
+    "hours",
+    "max 1300",
+    "90/h, temp",
   )
   reading = read_notes("to 1200C hold 5, " + "{words} ".repeat(40_000))
   expect reading.steps[0].target.degrees == 1200 and reading.steps[0].hold == 5

@@ -7,11 +7,14 @@ import ./phrases { Phrase }
 pub fn with_holds_placed(passage: Passage) -> List<Phrase> {
   // The odd places are for holds that move.
   var places = List.filled_by(passage.phrases.size, at => 2 * at)
-  var has_goal = false, taken: Int? = none
+  var phrases: List<Phrase> = passage.phrases, has_goal = false, taken: Int? = none
   for at, phrase in passage.phrases {
     if phrase.meaning is :hold(_) {
       taken = goal_after(passage, at, has_goal)
-      if taken is some(goal) { places[at] = 2 * goal + 1 }
+      if taken is some(goal) {
+        places[at] = 2 * goal + 1
+        if is_guess(passage, at, goal) { phrases[at].reason = :placed_by_guess }
+      }
     }
 
     if phrase.meaning is :goal(_) { has_goal = taken != at }
@@ -19,7 +22,7 @@ pub fn with_holds_placed(passage: Passage) -> List<Phrase> {
   }
 
   if hold_before_move(passage) is some(at) and places[at] == 2 * at { places[at] = -1 }
-  places.sorted_indexes((a, b) => a < b).map(at => passage.phrases[at])
+  places.sorted_indexes((a, b) => a < b).map(at => phrases[at])
 }
 
 // Gives the position of a later temperature that the hold is at. If the hold `has_goal` before it,
@@ -45,6 +48,15 @@ fn goal_after(passage: Passage, hold: Int, has_goal: Bool) -> Int? {
   }
 
   none
+}
+
+// After just a comma, the 1100 of "hold 10 min, 1100C" could be the next step's.
+fn is_guess(passage: Passage, hold: Int, goal: Int) -> Bool {
+  between = passage.sentence.terms[hold + 1..goal]
+  between.any(it => it.text == ",")
+    or between.all(
+      it => it.text is not "at" | "about" | "near" | "on" | "once" | "when" | "after" | "(" | ":"
+    )
 }
 
 // As in "once it's down to 1100", but not "after that, cool to 1100".

@@ -76,3 +76,14 @@ test "a hold is left out if it follows a return to a temperature that has no num
 }
 
 expect outline("To 1280C at 90C/h. 20 min hold, 1100C")[1..] == ["full to 1100°C hold 20!"]
+
+test "a hold is marked if only a comma or a dash joins it to the temperature after it" {
+  (link, doubts): (Str, List<Text>) = each(
+    (", 1100C", ["10 min"]),
+    (" - 1100C", ["10 min"]),
+    (": 1100C", []),
+    (" (1100C)", []),
+    (", then 1100C", []),
+  )
+  expect doubted("150C/h to 1280C. Hold 10 min{link}") == doubts
+}

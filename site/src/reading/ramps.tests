@@ -58,6 +58,7 @@ test "a time is a ramp's or a hold's, as its words say" (degrees: Degrees, minut
 }
 
 test "in shorthand, a time straight after a temperature is still its hold" {
-  expect outline("150C/h to 1280C 10 min cool to 1100C")
+  time = each(" 10 min", " - 10 min", ", 10 mins.")
+  expect outline("150C/h to 1280C{time} cool to 1100C")
     == ["150°C/h to 1280°C hold 10!", "full to 1100°C"]
 }

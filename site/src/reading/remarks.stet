@@ -27,6 +27,7 @@ pub table Reason         | severity: Severity | message: Str {
   may_be_change          | :doubt             | "This is read as a temperature to cool to. If it's how far to move, write the temperature to reach."
   other_rate             | :doubt             | "This was left out, and the rate before it is used. The two differ by more than a tenth, so check which is meant."
   other_choice           | :doubt             | "This was left out, since it reads as another choice of time, and only the first counts."
+  placed_by_guess        | :doubt             | "This is read as a hold at the temperature after it. If it's at the one before, put “then” between them."
   second_time            | :doubt             | "This was left out, since its step already has a hold. If it's another one, put “hold” before it."
   other_unit             | :doubt             | "This was left out, since a hold has to be in hours or minutes."
   unclear_length         | :doubt             | "This was left out, since its length isn't clear. Write it as in “1 h 30 min”."

@@ -26,7 +26,9 @@ fn lead_of(notes: Sentence, at: Int) -> Int {
 // As in "a 3 hour ramp to 1000" and "3 hours from 1100 to 1000". The time in "1280 10 min cool to
 // 1100" or "after 10 min cool to 1100" is a hold's.
 pub fn leads_into_move(notes: Sentence, at: Int) -> Bool {
-  if notes.is_temperature(at - 1) or notes.cue(at) == "after" or is_held(notes, at) { return false }
+  lead = notes.look_back(at, is_filler)
+  is_hold = notes.is_temperature(lead) or notes.word(lead) == "after" or is_held(notes, at)
+  if is_hold or notes.terms[at].may_end_sentence { return false }
   var next = at + 1
   while means_moving(notes.word(next)) or notes.word(next) == "to" { next += 1 }
   if notes.word(next) == "from" {
