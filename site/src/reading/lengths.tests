@@ -95,3 +95,8 @@ test "a time with no number that can be read is pointed to" {
   )
   expect doubted("150C/h to 1280C. Drop to 1100C {words} {unit}.") == [unit]
 }
+
+test "a fraction on a line of its own isn't passed over as a list's number" {
+  number: Text = each("1/2", "1.5")
+  expect doubted("150C/h to 1280C\n{number}") == [number]
+}
