@@ -99,6 +99,7 @@ test "whatever is left out is pointed to" {
 }
 
 const jumble = "to at for over from by hold cool up fast , . ( cone 6 0 50 1100 2300 1:30 hours min C F /h - never [flexible]"
+  + " when around than ) an full 1/2 and pm"
 
 test "any jumble of firing words can be read, and tagging a hold changes nothing else" (
   picks: List<u8>,
@@ -225,7 +226,8 @@ expect remarked("Glaze F (c) Jo. 300/h to 1000") == [(:guessed_scale, "300/h")]
 const loose_words =
   "to at for , . \n | then and if never ( cone hold wait off open vents cool lower it "
     + "room temp rate hours °F 20 50 300 1100 1100C 0:30 2h 90/h "
-    + ") ) / or about takes total 2012F 50F/h 1100C(2012F) 90F(32C)/h [protected]"
+    + ") ) / or about takes total 2012F 50F/h 1100C(2012F) 90F(32C)/h [protected] "
+    + "when after before than - full ramp time return max of a 1/2 1150C by below"
 
 type Picks = List<u8> where it.size <= 200
 
