@@ -100,3 +100,5 @@ test "a fraction on a line of its own isn't passed over as a list's number" {
   number: Text = each("1/2", "1.5")
   expect doubted("150C/h to 1280C\n{number}") == [number]
 }
+
+expect doubted("150C/h to 1280C. 1/2 1/2") == ["1/2", "1/2"]

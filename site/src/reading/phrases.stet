@@ -304,7 +304,8 @@ fn Legend.read_cell(edit self, row: Sentence, at: Int, column: Column) -> Verdic
 // A number that's out of sequence may be a temperature, as in "50 for 3 hours".
 fn Legend.read_list_number(edit self, number: F64) -> Verdict {
   is_in_sequence = number == replace(edit @list_number, number) + 1.0
-  (:pause, if is_in_sequence or number < F64(Scale.celsius.room) { none } else { :unread })
+  is_numbering = number == number.floor() and (is_in_sequence or number < F64(Scale.celsius.room))
+  (:pause, if is_numbering { none } else { :unread })
 }
 
 fn rate_of(amount: F64) -> Meaning {

@@ -180,6 +180,9 @@ fn number_at(tokens: [Token], at: Int) -> (F64, Int)? {
     numeral(text).map(it => (it, at + 1))
   }
 
+  // Only a whole number can have a fraction after it.
+  if amount != amount.floor() { return (amount, next) }
+
   part_at = if links_fraction(amount, tokens, next) { next + 1 } else { next }
   if fraction(text_at(tokens, part_at)) is some(part)
       and tokens[part_at].place == tokens[at].place {
