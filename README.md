@@ -15,6 +15,23 @@ With Node 22.15 or later:
     stet prove          # proves the claims
     stet release        # writes the site to site/dist
 
+## Open questions
+
+Each of these can give a wrong firing that the entry card doesn't warn of. The first four follow rules that were settled earlier.
+
+1. **Should a wait before a new sentence about opening be marked?** "Wait 24 hours. Open the kiln." is a protected 24-hour hold. So is "soak the pots in vinegar for 24 hours".
+2. **Should a bare hold with one decimal be hours?** With no heading of hours, "hold 1.5" is 2 minutes.
+3. **Should a rate or a change set the scale of later temperatures?** In "To 1280C. Drop 100F. Cool to 1100", the last is 1100°F. Unless the notes state a scale, there's a warning only if that turns a step the wrong way.
+4. **Should a heading of seconds count?** Under "Hold (sec)", 600 is 600 minutes, and under "Hold (mm:ss)", so is 10:00.
+5. **Should a dip between two holds at one temperature be kept at any cost?** Fitting may drop it, so that two protected holds run together. That's listed only as a lost ring.
+6. **Where does "hold at 1100 for 2 hours and 30 minutes at 1050" divide?** It's read as 150 minutes at 1100.
+
+These are safe, but could be kinder.
+
+7. **May a flexible hold at the peak be dropped?** Beside a protected one it takes a segment of its own, and can cause a refusal.
+8. **Which step is "Ramp: over 2 hours" for, on a line of its own?** It could be the one above or below, so it's left out and marked.
+9. **Should a title such as "Fire to cone 10" or "Peak temperature: 1280C" be a step?** It is, at full speed, and is marked only as having no rate.
+
 ## How the program is made
 
 - **A protected temperature gets the nearest whole degree** in the controller's scale, unless that's above the peak. So a peak of 2350°F, which is 1287.8°C, becomes 1287°C.
@@ -29,7 +46,7 @@ These hold for any notes, kiln and controller, whenever the code returns. They b
 | From the phrases to the steps, unless a mistake stops the conversion | Claimed in |
 |-|-|
 | Each step's temperature, rate, ramp time and hold comes from a phrase, in that phrase's own scale if it has one. A step may also run at full speed, stay where the kiln is, or be timed by an estimate. | reading/notes.stet, reading/fidelity.stet |
-| Each phrase that's a target, a rate, a ramp time or a hold is in some step, or is marked as needing a look. That leaves out room temperature, a hold that rounds to no minutes, a change and a "from". | the same |
+| Each phrase that's a target, a rate, a ramp time or a hold is in some step, or is marked as needing a look. It isn't proved to be the right step. That leaves out room temperature, a hold that rounds to no minutes, a change and a "from". | the same |
 | A written temperature is never rounded up. A change converts as a rate does, and is met to within a degree. | the same, reading/changes.stet |
 | A hold is protected just if its tag says so, or it has none and the peak has been reached. | reading/notes.stet |
 
@@ -57,13 +74,15 @@ No rule is left to a check at run time. The proofs would allow a reader that cal
 
 ## What's only tested
 
-- Finding the phrases and their tags, grouping and ordering them into steps, choosing the scale of a number that has none, and the cones' temperatures. That's nearly all of "How the notes are read" below. Generated notes check that a table reads back as the steps it was written from, that a hold stays with its own temperature, that an estimate or another choice changes no hold, that the other scale in brackets changes no step, and that what's left out is pointed to.
+- Finding the phrases and their tags, grouping and ordering them into steps, choosing the scale of a number that has none, and the cones' temperatures. That's nearly all of "How the notes are read" below. Generated notes check that a table reads back as the steps it was written from, that a hold stays with its own temperature, that an estimate or another choice changes no hold, that the other scale in brackets changes no step, and that what's left out is pointed to. Others check that a hold has its exact minutes however they're spelled, that a time is a ramp's or a hold's as its words say, that each step has its own speed, and that a limit or the size of a change doesn't become a target unmarked. Each of those tries a list of wordings, and no others.
+- That cooling to room temperature is kept when the firing goes on.
 - The whole way from words to keys. Generated schedules are written in four styles and both scales, keyed into a model of a number pad, and compared with answers from the schoolbook formulas.
 - That a run of changes doesn't drift. Each one is proved to carry its part of a degree, but handing that to the next is only tested.
 - The speed of a segment that takes over another's ramp, beyond that it can be keyed in.
 - Which compromises are chosen, and the holds, turns and minutes that each reports. They're picked one at a time by rules of thumb, and may not be the best set.
+- That a step is listed as a compromise if its rate is too high to key in, or its ramp can't be given its time. The proofs alone would let such a ramp take any time.
 - The predicted curve and its lags. Its length is compared with a model that goes a degree at a time.
-- That a sentence of 40,000 words is read in time.
+- That a sentence of 40,000 words is read in time. A chain of thousands of "or 50" isn't: its work grows with the square of its length.
 - All that the page draws.
 
 None of it has been tried on a real kiln. The sample kilns and schedules are made up, and the card's prompts follow a common style and not one make. The cone temperatures were entered without Orton's chart to hand, so check the one that you use.

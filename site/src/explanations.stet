@@ -20,8 +20,11 @@ pub fn explain_repacing(it: Repacing, scale: Scale) -> Text {
     (:over(minutes), _) if it.degrees == 0 =>
       "It's to take {duration(minutes)}, but the kiln is already at {target}, so it takes no time. "
         + "If that's a hold, write “hold” before the time."
-    (:over(minutes), :per_hour(nearest)) => "It's to reach {target} in {duration(minutes)}, but the nearest rate is {rate(nearest, scale)}, "
-      + "which takes {rounded_duration(F64(it.degrees * 60) / F64(nearest))}."
+    (:over(minutes), :per_hour(nearest)) => {
+      taken = rounded_duration(F64(it.degrees * 60) / F64(nearest))
+      "It's to reach {target} in {duration(minutes)}, "
+        + "but the nearest rate is {rate(nearest, scale)}, which takes {taken}."
+    }
     else =>
       "Its pace to {target} ({pace(it.asked)}) is too fast to key in, so it runs at full speed."
   }

@@ -21,7 +21,7 @@ const fastest_rate = 9999
 // A longer time at the peak, in minutes, may well be the climb's.
 const longest_usual_peak = 60
 
-// Few schedules go from the one down to the other, which are in Celsius.
+// Few schedules drop from red heat to cold in one step. These are in Celsius.
 const red_heat = 600
 const cold = 400
 

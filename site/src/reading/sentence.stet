@@ -71,7 +71,7 @@ pub fn Sentence.describes_step(self, at: Int) -> Bool {
 // known.
 pub fn Sentence.is_offset(self, at: Int) -> Bool {
   @word(at + 1) is "below" | "above" | "under"
-    or @word(at + 2) == "than" and @word(at + 1) != "rather"
+    or (@word(at + 2) == "than" and @word(at + 1) != "rather")
 }
 
 // "A full load" and "keep the shelves flat" give no speed.
