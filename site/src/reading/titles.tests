@@ -1,4 +1,6 @@
+import ../rules/scales { Scale }
 import ./helpers { doubted, outline, program_for }
+import ./notes { read_notes }
 
 const climb = "150C/hr to 1280C, hold 10 min."
 
@@ -16,4 +18,92 @@ test "a first step stays if the next one cools, or is hotter" {
   expect outline("Fire to 1280C. Cool to 1100C, hold 2 hours. Reheat to 1260C.")
     == ["full to 1280°C", "full to 1100°C hold 120!", "full to 1260°C"]
   expect outline("Fire to 1260C, then 60C/hr to 1280C.") == ["full to 1260°C", "60°C/h to 1280°C"]
+}
+
+// X stands for a temperature, and ° gets the letter of the notes' scale.
+table Opening | words: Str {
+  rate        | "100/hr to X"
+  fast        | "Go fast to X"
+  no_speed    | "Heat to X"
+  rate_clause | "At 100/hr, heat to X"
+  time_clause | "Over 4 hours, heat to X"
+  hold_clause | "For 2 hours, stay at X"
+  wrapped     | "100/hr\nto X"
+  labeled     | "Rate: 100\nTemp: X\nHold: 5 min"
+  row         | "Rate | Temp (°) | Hold\n100 | X | 5"
+  numbered    | "1. 100/hr to X"
+  held        | "Candle at X for 2 hours"
+  estimated   | "It takes 4 hours to reach X"
+  preheat     | "Preheat 200° for 2 hours. 100/hr to X"
+  raise       | "Raise by 100°. 100/hr to X"
+  zero        | "0-X at 100/hr"
+  origin      | "From 150°, go 100/hr to X"
+  room        | "Start at room temperature. 100/hr to X"
+  cool_name   | "Slow cool crystals\n100/hr to X"
+  fast_name   | "Full schedule:\n100/hr to X"
+  then_cool   | "100/hr to X, then let it cool naturally"
+}
+
+type Degrees = Int where 300 <= it <= 1300
+type Later = List<Degrees> where it.size <= 4
+
+test "saying what its peak is never changes a schedule" (
+  first: Degrees,
+  later: Later,
+  scale: Scale,
+  is_line: Bool,
+) {
+  peak = "{(later + [first]).max() else first}{scale.symbol}"
+  for opening in Opening.all {
+    var schedule = opening.words.replace("X", "{first}°").replace("°", scale.symbol) + ".\n"
+    for degrees in later { schedule += "90/hr to {degrees}, hold 5 min.\n" }
+    notes = "Fire to {peak}{if is_line { "\n" } else { ". " }}{schedule}"
+    expect (notes, read_notes(notes).steps) == (notes, read_notes(schedule).steps)
+    expect read_notes(notes).is_usable() and doubted(notes).first() == peak
+  }
+}
+
+// X stands for a temperature.
+table First | words: Str                          | is_bare: Bool {
+  fire      | "Fire to X"                         | true
+  label     | "Peak temperature: X"               | true
+  slowly    | "Fire slowly to X"                  | true
+  estimated | "Fire to X (about 9 hours)"         | true
+  rate      | "Fire to X at 90F/hr"               | false
+  fast      | "Fire fast to X"                    | false
+  timed     | "Fire to X in 9 hours"              | false
+  rate_next | "Fire to X. Rate: 90F/hr"           | false
+  fast_next | "Fire to X. As fast as possible"    | false
+  held      | "Fire to X, hold 5 min"             | false
+  held_next | "Fire to X. Hold 5 min"             | false
+  held_late | "Fire to X, hold 9 sec. Hold 5 min" | false
+}
+
+table Next | words: Str                         | cools: Bool {
+  rate     | "99F/hr to X"                      | false
+  held     | "Hold 2 hours at X"                | false
+  heat     | "Lower the lid and heat fast to X" | false
+  cool     | "Cool to X"                        | true
+  lower    | "Lower the heat to X"              | true
+  down     | "99F/hr down to X"                 | true
+  crash    | "Crash to X"                       | true
+  clause   | "Let it cool, then hold 1h at X"   | true
+  trailing | "Go to X, cooling at 99F/hr"       | true
+}
+
+test "the first step is left out and marked just if it's a title, and no other step is" {
+  (first, next) = (each(First.all), each(Next.all))
+  for second in [1500, 1949, 1950, 2000, 2001] {
+    for third in [1949, 1950, 2050, 2051] {
+      notes = [first.words.replace("X", "2000F"), next.words.replace("X", "{second}F")].join(". ")
+        + ". 60F/hr to {third}F."
+      comes_close = [second, third].any(it => (it - 2000).abs() <= 50)
+      is_title = first.is_bare and second <= 2000 and not next.cools and comes_close
+      steps = read_notes(notes).steps
+      targets = steps.map(it => it.target.degrees)
+      expect (notes, targets.last_items(2)) == (notes, [second, third][..])
+      expect (notes, targets.size == 2) == (notes, is_title)
+      expect not is_title or doubted(notes).has("2000F")
+    }
+  }
 }
