@@ -30,7 +30,6 @@ These are safe, but could be kinder.
 
 7. **May a flexible hold at the peak be dropped?** Beside a protected one it takes a segment of its own, and can cause a refusal.
 8. **Which step is "Ramp: over 2 hours" for, on a line of its own?** It could be the one above or below, so it's left out and marked.
-9. **Should a title such as "Fire to cone 10" or "Peak temperature: 1280C" be a step?** It is, at full speed, and is marked only as having no rate.
 
 ## How the program is made
 
@@ -172,6 +171,14 @@ Any temperature or time that's left out is marked in the notes and listed on the
 - In "to 1260C - 1280C" and "hold at 1050 to 1100", the second temperature is left out and marked, if it's up to 100 degrees hotter and has no speed of its own.
 - The cones in "hold 20 min until cone 6 bends", "to 1200C to reach cone 6" and "to cone 6 or 1200C" aren't targets.
 - A bare number that counts something else, as in "fire 30 pieces" or "increase the rate by 50", is left out and marked.
+
+### Titles
+
+- The first step is a title, as "Fire to cone 10" or "Peak temperature: 1280C" may be, if it has no speed or hold, the next step is no hotter and doesn't say to cool, and that or a later step comes within 50°F of it. A title is left out and marked, and costs no hold. Any other first step stays.
+- The rest is read as if the title weren't there, so the next step may be a title too. Before a rise, such as "Preheat 200F", it's the rest's peak that has to come within 50°F.
+- "Slowly" and an estimate aren't speeds. A speed or a hold that stands by itself after the first step is that step's, so "Fire to 1280C. Hold 2 hours." is never a title. The rate in "At 100C/hr, heat to 600C" is its own sentence's.
+- A step says to cool if the last word for a direction, in its own sentence, is one such as cool, drop, lower or down.
+- A line that begins with a unit, such as "An hour at 90C", continues the number on the line above, so a title above it needs a full stop.
 
 ### The first step
 

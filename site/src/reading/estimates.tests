@@ -72,6 +72,13 @@ test "an estimate is marked, and changes nothing but the pace of its own step" (
   is_lowercase: Bool,
 ) {
   var notes = "", wanted = List<(Int, Pace, Int)>(), estimates = List<Text>()
+
+  // The first stage could be a title if the second is no hotter, so then another step leads.
+  if stages[..] is [first, second, ..] and second.1 <= first.1 {
+    notes = "Go fast to 50C. "
+    wanted.push((50, :full, 0))
+  }
+
   for index, (move, degrees, wording, holding) in stages {
     (hours, minutes) = (index + 2, index + 10)
     notes += move.words.replace("X", "{degrees}C") + wording.words.replace("Y", "{hours} hours")

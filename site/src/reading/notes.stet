@@ -10,12 +10,13 @@ import ./fidelity {
 import ./phrases { Phrase, phrases_in }
 import ./quantities { Quantity, Tag, terms_in }
 import ./remarks { Reason, Remark }
+import ./titles { with_titles_left_out }
 import ./tokens { Span, flexible_tag, protected_tag, tokens_in }
 
 part proofs/notes
 
 // Fitting is redone at each key press, and its work grows faster than the number of steps.
-const most_steps = 60
+pub const most_steps = 60
 const fastest_rate = 9999
 
 // A longer time at the peak, in minutes, may well be the climb's.
@@ -45,7 +46,7 @@ pub type Reading {
 // last that was named away from a number, and `statements` has those still to come, last first.
 // `last_read` is the last temperature, before it was rounded down. `final_goal` is where the notes
 // have their last.
-type Reader {
+pub type Reader {
   scale: Scale,
   stated: Scale? = none,
   statements: List<Phrase>,
@@ -60,11 +61,13 @@ type Reader {
 }
 
 pub fn read_notes(notes: Str) -> Reading {
-  phrases = phrases_in(terms_in(tokens_in(notes)))
-  statements = phrases.filter(it => it.meaning == :scale).reversed()
-  final_goal = phrases.last_where(it => it.meaning is :goal(_))?.span
+  terms = terms_in(tokens_in(notes))
+  written = phrases_in(terms)
+  statements = written.filter(it => it.meaning == :scale).reversed()
+  final_goal = written.last_where(it => it.meaning is :goal(_))?.span
   var reader = Reader { scale: :celsius, statements, final_goal }
-  reader.choose_first_scale(phrases)
+  reader.choose_first_scale(written)
+  phrases = with_titles_left_out(written, terms, reader)
   reader.add_all(phrases)
   spec read = reader
   reader.protect_holds()
@@ -117,6 +120,13 @@ fn Reader.choose_first_scale(edit self, phrases: [Phrase]) {
 
 fn is_too_hot_for_celsius(phrase: Phrase) -> Bool {
   phrase.meaning is :goal(:to(degrees) | :at(degrees)) and degrees > F64(Scale.celsius.hottest)
+}
+
+// Gives the temperatures that the phrases would go to, if they were all that the notes said.
+pub fn Reader.targets_of(self, phrases: [Phrase]) -> List<Temperature> {
+  var trial = Reader { ..self, steps: [], tags: [] }
+  trial.add_all(phrases)
+  trial.steps.map(it => it.target)
 }
 
 fn Reader.add_all(edit self, phrases: [Phrase]) {

@@ -12,6 +12,7 @@ pub table Reason         | severity: Severity | message: Str {
   too_many_steps         | :mistake           | "A schedule can have up to 60 steps."
   unread                 | :doubt             | "This was left out, since it doesn't read as an instruction."
   repeat                 | :doubt             | "Nothing was repeated. Write out each round."
+  title                  | :doubt             | "This was left out, since it reads as a title. If it's a step, give it a speed."
   no_temperature         | :doubt             | "This was left out, since no temperature goes with it."
   lost_temperature       | :doubt             | "This was left out, since it may belong to a temperature that was left out."
   wait                   | :doubt             | "This was left out, since it reads as a wait for the kiln to cool."

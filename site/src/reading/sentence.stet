@@ -84,6 +84,11 @@ pub fn Sentence.says_full_speed(self, at: Int) -> Bool {
   }
 }
 
+// In "lower the heat", the heat is no verb.
+pub fn Sentence.is_the_heat(self, at: Int) -> Bool {
+  @word(at) == "heat" and (@word(at - 1) == "the" or direction_of(@word(at - 1)) is some(:down))
+}
+
 pub fn Sentence.is_temperature(self, at: Int) -> Bool {
   @unit(at) is some(:bare | :degrees | :cone)
 }

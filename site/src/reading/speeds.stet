@@ -42,7 +42,7 @@ fn precedes_label(notes: Sentence, at: Int) -> Bool {
 }
 
 // A line may be wrapped between a rate and its "to".
-fn ends_step(notes: Sentence, at: Int) -> Bool {
+pub fn ends_step(notes: Sentence, at: Int) -> Bool {
   is_stop = notes.word(at) == "." or notes.terms[at].may_end_sentence
   notes.word(at) == "then" or (is_stop and notes.word(at + 1) != "to")
 }

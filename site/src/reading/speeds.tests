@@ -25,6 +25,13 @@ type Stages = List<(Wording, Degrees, Bool)> where it.size <= 6
 
 test "each step has its own speed or none, and any other is pointed to" (stages: Stages) {
   var notes = "", wanted = List<Text>(), spares = List<Text>()
+
+  // A first stage with no speed could be a title, so another step leads it.
+  if stages[..] is [(:plain, first, _), (next, second, _), ..] and (second <= first or next == :wrapped) {
+    notes = "Go fast to 50C.\n"
+    wanted.push("full to 50°C")
+  }
+
   for index, (wording, degrees, is_time) in stages {
     (rate, spare) = ("{100 + index}", if is_time { "{index + 2} hours" } else { "{index + 2}C/h" })
     notes += wording.words

@@ -107,16 +107,9 @@ pub fn Survey.hold_verb(self, sentence: Sentence, at: Int) -> Text {
   sentence.word(nearby.min_by(it => (it - at).abs()) else -1)
 }
 
-// Gives the way that the last verb in a target's clause says to go. In "lower the heat", the heat
-// is no verb.
+// Gives the way that the last verb in a target's clause says to go.
 pub fn Survey.direction_to(self, sentence: Sentence, at: Int) -> Direction? {
   verb = @directions.last_before(at)
   if verb < @clause(at).0 or @targets.has_any_in(verb, at) { return none }
-  is_noun =
-    sentence.word(verb - 1) == "the" or direction_of(sentence.word(verb - 1)) == Direction.down
-  if is_noun and sentence.word(verb) == "heat" {
-    none
-  } else {
-    plain_direction_of(sentence.word(verb))
-  }
+  if sentence.is_the_heat(verb) { none } else { plain_direction_of(sentence.word(verb)) }
 }

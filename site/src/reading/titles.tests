@@ -107,3 +107,36 @@ test "the first step is left out and marked just if it's a title, and no other s
     }
   }
 }
+
+test "notes can have two titles, in either order" {
+  titles = each("Fire to cone 10\nPeak temperature: 1280C", "Fire to 1280C\nFire to cone 10")
+  notes = "{titles}\n0-600C at 100C/hr. {climb}"
+  expect outline(notes) == ["100°C/h to 600°C", "150°C/h to 1280°C hold 10!"]
+  expect doubted(notes).sorted() == ["1280C", "cone 10"]
+}
+
+test "a title's restatement is marked with it" {
+  expect doubted("Fire to 1280C (2336F). {climb}") == ["1280C", "2336F"]
+}
+
+test "a title's scale counts only if it's the first that's named" {
+  expect outline("Fire to 1300F. 100/hr to 1300") == ["100°F/h to 1300°F"]
+  expect outline("All in °F. Fire to 700C. 100/hr to 1290") == ["100°F/h to 1290°F"]
+}
+
+expect outline("Fire to 1222C. 150C/hr to cone 6") == ["150°C/h to 2232°F"]
+
+test "a first step stays if the notes go on from it" {
+  (notes, targets): (Str, List<Int>) = each(
+    ("Fire to 1200C. Raise 50 degrees. Cool to 1190C.", [1200, 1250, 1190]),
+    ("Fire to 1200C. Raise 10 degrees. 60C/hr to 1190C.", [1200, 1210, 1190]),
+    ("Heat to 100C. Raise 100 degrees. {climb}", [100, 200, 1280]),
+    ("Preheat 200F. Raise 200F.", [200, 400]),
+    ("Fire to 1280C. Drop 180 degrees. {climb}", [1280, 1100, 1280]),
+    ("Go to 600C. 600-1280C at 150C/hr.", [600, 1280]),
+    ("From 600C, fire to 1280C. Go to 1100C. {climb}", [600, 1280, 1100, 1280]),
+    ("Heat to 600C. Heat to 1280C. Go to 1100C. {climb}", [600, 1280, 1100, 1280]),
+    ("Fire to 1260C. Fire to 1280C. Go to 1100C. {climb}", [1260, 1280, 1100, 1280]),
+  )
+  expect read_notes(notes).steps.map(it => it.target.degrees) == targets
+}
