@@ -205,3 +205,11 @@ test "a row's number isn't the thousands of its rate" {
   notes = "Seg,Rate,Temp (C),Hold (min)\n1,100,600,0\n2,150,1280,10"
   expect program_for(notes) == "100°C/h to 600°C; 150°C/h to 1280°C, hold 10 min"
 }
+
+test "a hold under a heading of seconds isn't taken for minutes" {
+  (label, cell): (Str, Text) = each(("Hold (sec)", "600"), ("Hold (mm:ss)", "10:00"))
+  start = "Rate | Temp (°C) | {label}\n150 | 1280 | "
+  expect program_for(start + cell) == "150°C/h to 1280°C" and doubted(start + cell) == [cell]
+  expect program_for(start + "10 min") == "150°C/h to 1280°C, hold 10 min"
+  expect doubted(start + "10 min") == [] and doubted(start + "0") == []
+}
