@@ -213,3 +213,65 @@ test "a hold under a heading of seconds isn't taken for minutes" {
   expect program_for(start + "10 min") == "150°C/h to 1280°C, hold 10 min"
   expect doubted(start + "10 min") == [] and doubted(start + "0") == []
 }
+
+const seconds_labels: List<Text> = [
+  "Hold (sec)", "Hold (s)", "Hold(s)", "Soak time in seconds", "Hold secs", "Hold sec.", "Seconds",
+  "Hold (second)", "Hold (mm:ss)", "Hold (min:sec)", "Hold (m:s)", "Hold (min/sec)", "Time (mm.ss)",
+]
+
+// N stands for a number.
+table Cell  | words: Str | minutes: Int | is_left_out: Bool {
+  bare      | "N"        | 0            | true
+  clock     | "N:00"     | 0            | true
+  dotted    | "N.30"     | 0            | true
+  decimal   | "N.5"      | 0            | true
+  zero      | "0"        | 0            | false
+  zero_time | "0:00"     | 0            | false
+  in_min    | "7 min"    | 7            | false
+  in_hours  | "2 h"      | 120          | false
+}
+
+type Cells = List<(Cell, Climb)> where 1 <= it.size <= 4
+
+test "under any heading of seconds, a hold has its own unit or is left out and marked" (
+  cells: Cells,
+  style: Style,
+) {
+  for label in seconds_labels {
+    var notes = style.line("Seg.", ["Rate", "Temp (°C)", label]), wanted = List<(Int, Int)>()
+    var left_out = List<Text>()
+    for index, (cell, number) in cells {
+      hold = cell.words.replace("N", "{number}")
+      notes += style.line("{index + 1}", ["150", "{900 + index}", hold])
+      wanted.push((900 + index, cell.minutes))
+      if cell.is_left_out { left_out.push(hold) }
+    }
+
+    steps = read_notes(notes).steps.map(it => (it.target.degrees, Int(it.hold)))
+    expect (notes, steps, doubted(notes)) == (notes, wanted, left_out)
+  }
+}
+
+test "seconds can be given in other places" {
+  (notes, hold): (Str, Text) = each(
+    ("Rate | Temp | Hold\n°C/hr | °C | s\n150 | 1280 | 600", "600"),
+    ("Rate  Temp  Hold\n°C/hr  °C  mm:ss\n150  1280  10:00", "10:00"),
+    ("Rate | Temp | Hold (mm:ss)\n150C/hr | 1280C | 10:00 | to melt", "10:00"),
+    ("Rate | Temp | Hold (sec)\n150C/hr | 1280C | hold 600", "600"),
+    ("Holds are in seconds. 150C/hr to 1280, hold 600", "600"),
+    ("Holds are in minutes and seconds. 150C/hr to 1280, hold 10:00", "10:00"),
+  )
+  expect outline(notes) == ["150°C/h to 1280°C"] and doubted(notes) == [hold]
+}
+
+test "a word that only looks like seconds leaves the holds alone" {
+  heading = each(
+    "Rate | Temp (C) | Hold (minute(s))",
+    "Rate | Temp (C) | Hold (min's)",
+    "Rate | Temp (C) | Second hold",
+    "Rate(s) | Temp(s) (C) | Hold",
+    "Second firing: Rate  Kiln's temp (C)  Hold",
+    "Hold 0, and it cools in seconds. It's in °C.",
+  )
+  expect outline("{heading}\n150 | 1280 | 20") == ["150°C/h to 1280°C hold 20!"]
+}
