@@ -1,13 +1,14 @@
 // Reads a table's heading: which column is which, and what units their numbers are in.
 import ../rules/scales { Scale }
 import ./quantities { Term, scale_named }
-import ./vocabulary { is_sentence_word, means_hold }
+import ./sentence { Sentence }
+import ./vocabulary { is_other_time_unit, is_sentence_word, means_hold }
 
 // The first three are in the order of a step. A restatement repeats a column in the other scale.
 pub type Part = rate | temperature | hold | restatement | other
 
-// "Hold (h:mm)" is a clock.
-pub type TimeUnit = hours | minutes | clock
+// "Hold (h:mm)" is a clock, and "Hold (mm:ss)" is in seconds.
+pub type TimeUnit = hours | minutes | clock | seconds
 
 // These are "Rate (°C/hr)", "Rate (°C/min)" and "Ramp (hours)".
 pub type RampUnit = per_hour | per_minute | time
@@ -70,7 +71,7 @@ pub fn has_number(terms: [Term]) -> Bool {
 // The line's end is a full stop too, so one that was written comes just before it.
 fn reads_as_sentence(line: [Term]) -> Bool {
   words = line.map(it => it.text)
-  has_full_stop = words[..] is [.., last, ".", "."] and last is not "hour" | "minute" | "temp" | ")"
+  has_full_stop = words[..] is [.., last, ".", "."] and last is not "hour" | "minute" | "sec" | "secs" | "temp" | ")"
   has_full_stop or words.any(word => is_sentence_word(word))
 }
 
@@ -92,6 +93,10 @@ fn starts_label(terms: [Term], at: Int) -> Bool {
   (label, word) = (terms[..at], terms[at].text)
   part = part_of([terms[at]])
   if part == :other or is_period(terms, at) { return false }
+  if is_other_time_unit(word) and (terms[at - 1].text == "per" or not names_seconds(terms, at)) {
+    return false
+  }
+
   match (part_of(label), part) {
     (:other, _) => false
     (_, :temperature) if scale_named(word) is not none => scale_in(label) is not none
@@ -127,7 +132,8 @@ fn columns_for(labels: [[Term]]) -> List<Column> {
 }
 
 fn column_for(label: [Term]) -> Column {
-  time_unit = time_unit_in(label)
+  part = part_of(label)
+  time_unit = if part == :hold { hold_unit_in(label) } else { time_unit_in(label) }
   is_of_degrees =
     label.any(it => it.text is "rate" | "speed" | "deg") or scale_in(label) is not none
   ramp_unit: RampUnit = if has_period(label) {
@@ -139,7 +145,7 @@ fn column_for(label: [Term]) -> Column {
   }
 
   Column {
-    part: part_of(label),
+    part,
     cell: label[0].place.cell,
     scale: scale_in(label),
     time_unit,
@@ -153,7 +159,8 @@ fn part_of(label: [Term]) -> Part {
   says_degrees = says_target or scale_in(label) is not none or label.any(it => it.text == "deg")
   if label.any(it => it.text is "start" | "from" | "total") { return :other }
   if says_hold(label) {
-    return if says_degrees and not says_time(label) { :temperature } else { :hold }
+    is_timed = says_time(label) or says_seconds(label)
+    return if says_degrees and not is_timed { :temperature } else { :hold }
   }
 
   if has_period(label) or label.any(it => it.text is "rate" | "speed") { return :rate }
@@ -162,7 +169,7 @@ fn part_of(label: [Term]) -> Part {
   }
 
   if says_ramp and not says_target { return :rate }
-  if says_degrees { :temperature } else { :other }
+  if says_degrees { :temperature } else if says_seconds(label) { :hold } else { :other }
 }
 
 fn names_temperature(word: Str) -> Bool { word is "temp" | "temperature" | "target" | "setpoint" }
@@ -187,7 +194,30 @@ fn is_period(terms: [Term], at: Int) -> Bool {
 
 fn scale_in(label: [Term]) -> Scale? { label.filter_map(it => scale_named(it.text)).first() }
 
-pub fn time_unit_in(terms: [Term]) -> TimeUnit? {
+// The 1:30 under "Hold (h:mm:ss)" is still on a clock.
+pub fn hold_unit_in(terms: [Term]) -> TimeUnit? {
+  unit = time_unit_in(terms)
+  if unit is none | some(:minutes) and says_seconds(terms) { :seconds } else { unit }
+}
+
+fn says_seconds(terms: [Term]) -> Bool { any at in 0..terms.size { names_seconds(terms, at) } }
+
+// "Second hold", "kiln's" and "minute(s)" don't name them.
+pub fn names_seconds(terms: [Term], at: Int) -> Bool {
+  label = Sentence { terms }
+  match label.word(at) {
+    "sec" | "secs" | "seconds" | "ss" => true
+    "second" => label.word(at + 1) is "" | "." | ")"
+    "s" if label.word(at - 1) == "(" and at >= 2 => {
+      is_plural = terms[at - 2].span.end == terms[at - 1].span.start
+      not is_plural or means_hold(label.word(at - 2)) or label.word(at - 2) == "time"
+    }
+    "s" => label.word(at - 1) is not "'" | "’"
+    else => false
+  }
+}
+
+fn time_unit_in(terms: [Term]) -> TimeUnit? {
   match (terms.any(it => it.text is "hour" | "hh"), terms.any(it => it.text is "minute" | "mm")) {
     (true, true) => :clock
     (true, false) => :hours
@@ -216,4 +246,8 @@ pub fn Heading.scale_of(self, part: Part, stated: Scale?) -> Scale? {
     (:temperature, some(neighbors), none) => stated else neighbors
     else => none
   }
+}
+
+pub fn Heading.is_in_seconds(self) -> Bool {
+  @columns.any(it => it.part == :hold and it.time_unit == TimeUnit.seconds)
 }

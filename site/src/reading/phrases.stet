@@ -7,7 +7,7 @@ import ./headings { Column, Heading, TimeUnit, has_number, heading_in, no_headin
 import ./holds { Course, Passage }
 import ./mentions { counts_something_else, is_limit, is_outcome, is_top_of_range }
 import ./placing { with_holds_placed }
-import ./quantities { Quantity, Tag, Term, clock_minutes, scale_named }
+import ./quantities { Quantity, Tag, Term, Unit, clock_minutes, scale_named }
 import ./remarks { Reason }
 import ./restatements { Restatement }
 import ./sentence { Sentence, largest_change }
@@ -313,8 +313,18 @@ fn rate_of(amount: F64) -> Meaning {
 }
 
 fn hold_of(term: Term, quantity: Quantity, unit: TimeUnit?) -> Verdict {
+  if unit == TimeUnit.seconds and quantity.amount != 0.0 and not has_time_unit(term) {
+    return (:lost_hold, :other_unit)
+  }
+
   (minutes, reason) = minutes_of(term, quantity, unit)
   (:hold(minutes), reason)
+}
+
+// "10:00" has none, but "10:00 h" does.
+fn has_time_unit(term: Term) -> Bool {
+  is_just_clock = term.text.has(':') and term.span.end - term.span.start == term.text.size
+  term.quantity?.unit == Unit.minutes and not is_just_clock
 }
 
 // `unit` is the one that the notes have given for a bare number.
@@ -366,7 +376,7 @@ fn Legend.read_quantity(
     :per_hour => (rate_of(amount), none)
     :minutes if not survey.has_use_for_time or is_moment(sentence, at) => (:nothing, :unread)
     :minutes if sentence.has_loose_unit(at) => (:lost_hold, :unclear_length)
-    :minutes => read_time(sentence, at, amount)
+    :minutes => @read_time(sentence, at, quantity)
     :cone if sentence.has_target_cue(at) and not is_outcome(sentence, at) =>
       (:goal(:to(amount)), :cone)
     :cone
@@ -401,18 +411,25 @@ fn Legend.read_quantity(
 fn Legend.read_bare_hold(self, sentence: Sentence, at: Int, quantity: Quantity) -> Verdict {
   if is_other_time_unit(sentence.word(at + 1)) { return (:lost_hold, :other_unit) }
   if sentence.has_loose_unit(at) { return (:lost_hold, :unclear_length) }
-  (meaning, reason) = hold_of(sentence.terms[at], quantity, @hold_unit)
-  (meaning, if sentence.may_be_temperature(at) { :may_be_temperature } else { reason })
+  (meaning, reason) = @read_hold(sentence.terms[at], quantity)
+  may_be_temperature = meaning is :hold(_) and sentence.may_be_temperature(at)
+  (meaning, if may_be_temperature { :may_be_temperature } else { reason })
 }
 
-fn read_time(sentence: Sentence, at: Int, minutes: F64) -> Verdict {
+fn Legend.read_time(self, sentence: Sentence, at: Int, quantity: Quantity) -> Verdict {
   is_ramp = is_ramp_time(sentence, at) or leads_into_move(sentence, at)
   is_held = any i in at - 2..at { means_hold(sentence.word(i)) }
   if is_ramp or (sentence.leads_to_target(at) and not is_held) {
-    return (:tempo(:over(minutes)), none)
+    return (:tempo(:over(quantity.amount)), none)
   }
 
-  (:hold(minutes), none)
+  @read_hold(sentence.terms[at], quantity)
+}
+
+// A row that doesn't fit its heading is read as prose, but its hold is still in seconds.
+fn Legend.read_hold(self, term: Term, quantity: Quantity) -> Verdict {
+  is_in_seconds = term.place.is_ruled() and @heading.is_in_seconds()
+  hold_of(term, quantity, if is_in_seconds { :seconds } else { @hold_unit })
 }
 
 fn goal_at(sentence: Sentence, survey: Survey, at: Int, degrees: F64) -> Goal? {

@@ -1,6 +1,6 @@
 // Finds where a sentence says what scale or unit its numbers are in.
 import ../rules/scales { Scale }
-import ./headings { TimeUnit, time_unit_in }
+import ./headings { TimeUnit, hold_unit_in, names_seconds }
 import ./quantities { scale_named }
 import ./sentence { Sentence }
 
@@ -48,7 +48,9 @@ pub fn hold_unit_stated(sentence: Sentence) -> TimeUnit? {
   terms = sentence.terms
   subject = try terms.find_where(it => it.text is "hold" | "holds" | "soak" | "soaks" | "times")
   unit_at = subject + 1 + try terms[subject..].find_where(it => it.text == "in")
-  is_unit = sentence.word(unit_at) is "hour" | "minute" | "decimal"
+  is_in_seconds =
+    names_seconds(terms, unit_at) and terms[subject..unit_at].all(it => it.quantity is none)
+  is_unit = sentence.word(unit_at) is "hour" | "minute" | "decimal" or is_in_seconds
   if not is_unit or sentence.word(subject - 1) == "ramp" { return none }
-  time_unit_in(terms[unit_at..].first_items(3))
+  hold_unit_in(terms[unit_at..].first_items(3))
 }

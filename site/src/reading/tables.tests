@@ -227,8 +227,8 @@ table Cell  | words: Str | minutes: Int | is_left_out: Bool {
   decimal   | "N.5"      | 0            | true
   zero      | "0"        | 0            | false
   zero_time | "0:00"     | 0            | false
-  in_min    | "7 min"    | 7            | false
-  in_hours  | "2 h"      | 120          | false
+  in_min    | "17 min"   | 17           | false
+  in_hours  | "1.5 h"    | 90           | false
 }
 
 type Cells = List<(Cell, Climb)> where 1 <= it.size <= 4
