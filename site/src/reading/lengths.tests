@@ -102,3 +102,12 @@ test "a fraction on a line of its own isn't passed over as a list's number" {
 }
 
 expect doubted("150C/h to 1280C. 1/2 1/2") == ["1/2", "1/2"]
+
+test "\"hold 1.5\" is an hour and a half" {
+  notes = "150C/hr to 1280C, hold 10 min. Cool fast to 1100C, hold 1.5. "
+    + "Cool fast to 1050C, hold 0.5. Cool fast to 1000C, hold 1.30."
+  expect read_notes(notes).steps.map(it => Int(it.hold)) == [10, 90, 30, 90]
+  expect doubted(notes) == ["1.5", "0.5"]
+  expect program_for("Rate | Temp (C) | Hold (min)\n150 | 1280 | 1.5")
+    == "150°C/h to 1280°C, hold 2 min"
+}
