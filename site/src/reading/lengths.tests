@@ -111,3 +111,36 @@ test "\"hold 1.5\" is an hour and a half" {
   expect program_for("Rate | Temp (C) | Hold (min)\n150 | 1280 | 1.5")
     == "150°C/h to 1280°C, hold 2 min"
 }
+
+// Y stands for a bare number. A tenth is worth `tenth` seconds there.
+table Setting | words: Str                                    | tenth: Int | is_settled: Bool {
+  prose       | "Go fast to 900C, hold Y."                    | 360        | false
+  placed      | "Soak for Y at 900C."                         | 360        | false
+  row         | "9999 900C Y"                                 | 360        | false
+  no_unit     | "Rate | Temp (C) | Hold\n99 | 900 | Y"        | 360        | false
+  clock       | "Rate | Temp (C) | Hold (h:mm)\n99 | 900 | Y" | 360        | false
+  hours       | "Rate | Temp (C) | Hold (h)\n99 | 900 | Y"    | 360        | true
+  minutes     | "Rate | Temp (C) | Hold (min)\n99 | 900 | Y"  | 6          | true
+  stated      | "Holds are in minutes. 99C/h to 900, hold Y"  | 6          | true
+}
+
+type Tenths = Int where 0 <= it <= 120
+
+test "a bare hold in tenths is hours and is marked, unless the notes give its unit" (
+  tenths: Tenths,
+) {
+  (whole, part) = (tenths / 10, tenths % 10)
+  var numbers: List<Text> = ["{whole}.{part}"]
+  if whole < 10 { numbers.push("{whole},{part}") }
+  if whole == 0 { numbers.push(".{part}") }
+  for setting in Setting.all {
+    for number in numbers {
+      notes = "150C/h to 1280C.\n" + setting.words.replace("Y", number)
+      minutes = read_notes(notes).steps.map(it => Int(it.hold))
+      expect (notes, minutes[..]) == (notes, [0, (tenths * setting.tenth + 30) / 60][..])
+      expect doubted(notes) == if setting.is_settled or tenths == 0 { [] } else { [number] }
+    }
+  }
+}
+
+expect program_for("Ramp time | Temp (C) | Hold\n90.5 | 111 | 0") == "60°C/h to 111°C"
