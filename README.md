@@ -20,7 +20,6 @@ With Node 22.15 or later:
 Each of these can give a wrong firing that the entry card doesn't warn of. The first four follow rules that were settled earlier.
 
 1. **Should a wait before a new sentence about opening be marked?** "Wait 24 hours. Open the kiln." is a protected 24-hour hold. So is "soak the pots in vinegar for 24 hours".
-2. **Should a bare hold with one decimal be hours?** With no heading of hours, "hold 1.5" is 2 minutes.
 3. **Should a rate or a change set the scale of later temperatures?** In "To 1280C. Drop 100F. Cool to 1100", the last is 1100°F. Unless the notes state a scale, there's a warning only if that turns a step the wrong way.
 5. **Should a dip between two holds at one temperature be kept at any cost?** Fitting may drop it, so that two protected holds run together. That's listed only as a lost ring.
 6. **Where does "hold at 1100 for 2 hours and 30 minutes at 1050" divide?** It's read as 150 minutes at 1100.
@@ -120,7 +119,7 @@ Any temperature or time that's left out is marked in the notes and listed on the
 - A row is a rate, a temperature and a hold, and may be numbered. Where a heading names the rate (or ramp), the temperature and the hold, rows follow its order. A heading lasts until the next one.
 - In a run of numbers with only commas between, such as "2,150,1280,10", every comma divides two cells. A unit ends the run, so the row "1,7 min,900,150" begins with 1.7 minutes.
 - A heading's scale goes for its column, and (F) and (C) count there. A column with none takes the other's, except that a scale which is stated in prose counts first for the temperatures.
-- Under a heading of hours alone, a bare hold is decimal hours, so 0.25 is 15 minutes and 1.30 is 78. Under minutes alone, it's minutes. "Holds are in hours" does the same for the holds after it. Otherwise 1.30 is 90 minutes, and any other bare number is minutes. A colon or a cell's own unit wins.
+- Under a heading of hours alone, a bare hold is decimal hours, so 0.25 is 15 minutes and 1.30 is 78. Under minutes alone, it's minutes. "Holds are in hours" does the same for the holds after it. Otherwise a hold with one decimal place, such as 1.5, is decimal hours, and is marked unless it's zero. 1.30 is 90 minutes, and any other bare number is minutes, even 1½. A colon or a cell's own unit wins.
 - Under a heading of seconds, or of minutes and seconds, as "Hold (s)" and "Hold (mm:ss)" are, a hold that isn't zero is left out and marked, even with a colon. So it is after "Holds are in seconds". A cell's own unit still wins.
 - A ramp's column can be in degrees a minute, or a time. Units can be on the heading's second line.
 - A heading is one line of labels with no temperature in it, and not a sentence. Without bars or tabs, it has at most 200 words and signs. One that doesn't name all three columns gives only its units.

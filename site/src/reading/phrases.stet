@@ -7,7 +7,7 @@ import ./headings { Column, Heading, TimeUnit, has_number, heading_in, no_headin
 import ./holds { Course, Passage }
 import ./mentions { counts_something_else, is_limit, is_outcome, is_top_of_range }
 import ./placing { with_holds_placed }
-import ./quantities { Quantity, Tag, Term, Unit, clock_minutes, scale_named }
+import ./quantities { Quantity, Tag, Term, Unit, clock_minutes, decimal_places, scale_named }
 import ./remarks { Reason }
 import ./restatements { Restatement }
 import ./sentence { Sentence, largest_change }
@@ -315,6 +315,11 @@ fn rate_of(amount: F64) -> Meaning {
 fn hold_of(term: Term, quantity: Quantity, unit: TimeUnit?) -> Verdict {
   if unit == TimeUnit.seconds and quantity.amount != 0.0 and not has_time_unit(term) {
     return (:lost_hold, :other_unit)
+  }
+
+  is_in_tenths = quantity.unit == :bare and quantity.amount != 0.0 and decimal_places(term.text) == 1
+  if is_in_tenths and unit is none | some(:clock) {
+    return (:hold(quantity.amount * 60.0), :decimal_hours)
   }
 
   (minutes, reason) = minutes_of(term, quantity, unit)

@@ -213,9 +213,15 @@ fn is_tight_dash(tokens: [Token], at: Int) -> Bool {
 fn numeral(text: Str) -> F64? {
   if not text.bytes.any(byte => byte.is_digit()) { return none }
   if text.has('/') { return fraction(text) }
-  is_thousands = text.size == "2,345".size
-  "0{text.replace(",", if is_thousands { "" } else { "." })}".to_float()
+  "0{with_point(text)}".to_float()
 }
+
+// A comma may be a decimal point, or divide the thousands.
+fn with_point(number: Str) -> Text {
+  number.replace(",", if number.size == "2,345".size { "" } else { "." })
+}
+
+pub fn decimal_places(number: Str) -> Int { with_point(number).cut('.').1?.size else 0 }
 
 fn fraction(text: Str) -> F64? {
   (above, some(below)) = text.cut('/') else return none

@@ -33,6 +33,7 @@ pub table Reason         | severity: Severity | message: Str {
   other_unit             | :doubt             | "This was left out, since a hold has to be in hours or minutes."
   unclear_length         | :doubt             | "This was left out, since its length isn't clear. Write it as in “1 h 30 min”."
   may_be_temperature     | :doubt             | "This is read as a hold of so many minutes. If it's a temperature, put “at” before it."
+  decimal_hours          | :doubt             | "This is read as hours, so 1.5 is an hour and a half. If it's minutes, put “min” after it."
   stray_tag              | :doubt             | "This was left out. To lock or unlock a hold, it has to come straight after the hold's time."
   no_hold_time           | :doubt             | "No length was found for this hold, so there is none."
   vague_speed            | :doubt             | "No rate was found, so this runs at full speed. Is that safe for the pots?"
