@@ -149,7 +149,8 @@ Any temperature or time that's left out is marked in the notes and listed on the
 ### Estimates
 
 - A time is an estimate if it's a "total", or what something "takes", or if it's "about", "around", "roughly" or "approximately" so long with no word that makes it a hold or a ramp. Such words are hold, soak, rest, leave and the like, for, in, over and within, the order "take 4 hours to 600", the "at" of "about 3 hours at 1100", and a table's heading. A word for holding doesn't count if it has a time of its own.
-- An estimate is never a hold, so "hold 3 hours total" gives none. If its step has no speed and it isn't a total, it's that step's ramp time. Otherwise it's left out. Either way it's marked as needing a look, it never passes to another step, and it costs no hold.
+- A total is no estimate, but a hold, if it's the only time of a word for holding, with no comma, bracket or dash between them. So "hold 3 hours total" is a hold, and "hold briefly, 9 hours total" and "total time with the holds: 9 hours" aren't. "Total hold time: 6 hours" is a hold too, with a warning if the holds before it come to half of that or more.
+- An estimate is never a hold. If its step has no speed and it isn't a total, it's that step's ramp time. Otherwise it's left out. Either way it's marked as needing a look, it never passes to another step, and it costs no hold.
 - "Fast" and "naturally" are speeds, but "slowly" isn't. What "the whole firing" takes, or "about 14 hours in all", is a total. Cooling to room temperature still just ends the firing.
 - An estimate's step is the one in its sentence. A sentence such as "This takes about 9 hours" or "The climb takes 9 hours" goes with the step before, unless a hold has come since. An estimate of cooling doesn't time a climb, nor the other way round.
 - The words around an estimate, as in "(about 8 hours with a full load)", give no speed or step. A temperature among them is left out and marked, and costs no hold.

@@ -33,12 +33,17 @@ pub fn is_of_whole(aside: Sentence) -> Bool {
 // Gives the position of the word that makes a time an estimate: "total", "takes" or "about".
 pub fn marker_of(notes: Sentence, at: Int) -> Int? {
   if notes.unit(at) != :minutes { return none }
-  if total_before(notes, at) is some(total) { return total }
-  if total_after(notes, at) is some(total) { return total }
+  if total_of(notes, at) is some(total) { return total }
   if takes_before(notes, at) is some(takes) { return takes }
   about = try about_beside(notes, at)
   is_placed = notes.word(at + 1) == "at" and notes.is_temperature(at + 2)
   if is_placed or is_ramp_time(notes, at) or is_held(notes, at) { none } else { about }
+}
+
+// Gives the position of the word that makes a time a total.
+pub fn total_of(notes: Sentence, at: Int) -> Int? {
+  if notes.unit(at) != :minutes { return none }
+  if total_before(notes, at) is some(total) { total } else { total_after(notes, at) }
 }
 
 // As in "total time to 1280: 9 hours", but not "9 hours total hold 10 min".

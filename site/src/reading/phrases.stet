@@ -17,6 +17,7 @@ import ./survey { Survey }
 import ./tables { columns_by_cell, columns_by_order }
 import ./times { is_held, is_moment, is_ramp_time, leads_into_move }
 import ./tokens { Span, flexible_tag, full_stop, protected_tag }
+import ./totals { sums_in, with_held_totals_plain }
 import ./vocabulary {
   Direction, begins_advice, direction_of, is_filler, is_other_time_unit, means_hold, means_slowly,
 }
@@ -73,14 +74,15 @@ type Legend {
 // The phrases are in the notes' order, except that a row's are in the order of a step, a hold is
 // with its step, an aside's follow their sentence, and restatements and stray tags come last.
 pub fn phrases_in(written: [Term]) -> List<Phrase> {
-  terms = with_asides_found(written)
+  terms = with_asides_found(with_held_totals_plain(written))
   var phrases = read_lines(terms)
   in_order = phrases.sorted_by(it => it.span.start)
   notes = Passage { sentence: Sentence { terms }, phrases: in_order }
-  (estimates, reaches) = (estimates_by_goal(notes), reaches_in(notes))
+  (estimates, reaches, sums) = (estimates_by_goal(notes), reaches_in(notes), sums_in(notes))
   for edit phrase in phrases {
     phrase.estimate = estimates.get(phrase.span.start)
     if reaches.get(phrase.span.start) is some(reach) { phrase.reach = reach }
+    if sums.has(phrase.span.start) { phrase.reason = :may_be_sum }
   }
 
   for at, term in terms {

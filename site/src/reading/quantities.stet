@@ -29,7 +29,8 @@ pub fn Quantity.reaches(self, cone: Quantity) -> Bool {
 // What a tag after an amount says. If there's none, the span is the empty place where one would go.
 pub data Tag { is_protected: Bool?, span: Span }
 
-// A word, or a whole quantity, in which case `text` is just its first token.
+// A word, or a whole quantity, in which case `text` is just its first token. The time in "total
+// hold time: 6 hours" `may_be_sum` of other holds.
 pub data Term {
   text: Text,
   quantity: Quantity?,
@@ -37,6 +38,7 @@ pub data Term {
   place: Place,
   tag: Tag,
   may_end_sentence: Bool = false,
+  may_be_sum: Bool = false,
   restatements: List<Restatement> = [],
   aside: Aside? = none,
 }

@@ -19,6 +19,7 @@ pub table Reason         | severity: Severity | message: Str {
   may_be_wait            | :doubt             | "This is read as a hold, with the kiln on. If it's a wait for the kiln to cool, take it out."
   estimate               | :doubt             | "This was left out, since it reads as an estimate of how long something takes. If it's a hold, write “hold” in place of “about”, “takes” or “total”."
   timed_by_estimate      | :doubt             | "This reads as an estimate, and not as a hold. Its step has no speed, so the ramp is set to take this long."
+  may_be_sum             | :doubt             | "This is read as a hold of its own. If it only adds up the holds before it, take it out."
   aside                  | :doubt             | "This was left out, since it's part of an aside."
   long_at_peak           | :doubt             | "This is read as a hold at the peak, and it's a long one. If it's how long the climb takes, put “about” before it."
   second_firing          | :doubt             | "The notes go on after this, so the program waits here until the kiln is cold. It may be better run as two firings."

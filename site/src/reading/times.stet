@@ -1,7 +1,7 @@
 // Finds the word that makes a time a hold or a ramp. `at` is always the position of a time.
 import ./sentence { Sentence }
 import ./vocabulary {
-  direction_of, is_filler, means_hold, means_kiln, means_moving, means_staying, qualifies_time,
+  direction_of, is_filler, means_hold, means_kiln, means_moving, means_plain_hold, means_staying, qualifies_time,
 }
 
 pub fn is_ramp_time(notes: Sentence, at: Int) -> Bool {
@@ -49,23 +49,28 @@ fn follows_hold(notes: Sentence, at: Int) -> Bool {
   for before in reverse 0..at {
     word = notes.word(before)
     if means_staying(word) {
-      is_plain = word is "hold" | "holding" | "soak" | "soaking" | "dwell" | "candle"
       is_free = notes.cue(before) is not "no" | "without"
         and not ends_timed_hold(notes, before)
         and (notes.cue(at) == word or not is_followed_by_for(notes, at))
-      return (is_plain or is_close) and is_free
+      return (means_plain_hold(word) or is_close) and is_free
     }
 
     if ends_search(notes, before) { break }
-    is_place = notes.is_temperature(before) or word is "at" | "there" | "here" | "," | ")"
-    if not (is_place or is_filler(word) or means_kiln(word)) { is_close = false }
+    if not is_place_word(notes, before) { is_close = false }
   }
 
   false
 }
 
+// These only say where a hold is, so a time after them is still close to its word.
+pub fn is_place_word(notes: Sentence, at: Int) -> Bool {
+  word = notes.word(at)
+  is_place = notes.is_temperature(at) or word is "at" | "there" | "here" | "," | ")"
+  is_place or is_filler(word) or means_kiln(word)
+}
+
 // A word for holding doesn't reach past another time, or into the next move.
-fn ends_search(notes: Sentence, at: Int) -> Bool {
+pub fn ends_search(notes: Sentence, at: Int) -> Bool {
   word = notes.word(at)
   is_target =
     notes.is_temperature(at) and notes.cue(at) is "to" | "reach" | "reaches" | "hits" | ","
@@ -78,7 +83,7 @@ fn ends_search(notes: Sentence, at: Int) -> Bool {
 }
 
 // This finds the last word of "a 10 minute hold", but not of "in 9 hours hold" or "hold 1 h hold".
-fn ends_timed_hold(notes: Sentence, word_at: Int) -> Bool {
+pub fn ends_timed_hold(notes: Sentence, word_at: Int) -> Bool {
   time = word_at - 1
   if notes.unit(time) != :minutes or is_ramp_time(notes, time) { return false }
   if notes.terms[time].may_end_sentence or means_hold(notes.cue(time)) { return false }
@@ -86,7 +91,7 @@ fn ends_timed_hold(notes: Sentence, word_at: Int) -> Bool {
 }
 
 // As in "hold at 1100 (about 2 hours) for 3 hours".
-fn is_followed_by_for(notes: Sentence, at: Int) -> Bool {
+pub fn is_followed_by_for(notes: Sentence, at: Int) -> Bool {
   for later in at + 1..notes.terms.size {
     if notes.unit(later) == :minutes { return notes.cue(later) == "for" }
     if notes.word(later) is "." | "and" | "then" | "or" or notes.unit(later) is not none { break }

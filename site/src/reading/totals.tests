@@ -8,13 +8,13 @@ test "a hold's only time is its own, even if it's called a total" {
     ("Hold 3 hours total.", "full to 1100°C hold 180!", []),
     ("Hold for a total of 3 hours.", "full to 1100°C hold 180!", []),
     ("Hold 3 hours (14 hours total).", "full to 1100°C hold 180!", ["14 hours"]),
-    ("Hold briefly, 9 hours total.", "full to 1100°C", ["9 hours"]),
+    ("Hold briefly, 9 hours total.", "full to 1100°C", ["Hold", "9 hours"]),
   )
   expect outline(to_growth + sentence)[1..] == [step] and doubted(to_growth + sentence) == doubts
 }
 
 // Y stands for a time.
-const holds: List<Text> = [
+const wordings: List<Text> = [
   "Hold Y.",
   "Soak for Y, then cool to 900C.",
   "Hold at 1050C for Y.",
@@ -37,7 +37,7 @@ type Time = Int where 1 <= it <= 720
 
 test "calling a hold's only time a total changes nothing, locked or not" (minutes: Time) {
   time = "{minutes} minutes"
-  for hold in holds {
+  for hold in wordings {
     plain = to_growth + hold.replace("Y", time)
     for total in totals {
       if total.has('(') and hold.contains("Y of") { continue }  // The bracket would part them.

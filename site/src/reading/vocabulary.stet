@@ -73,6 +73,11 @@ pub fn is_other_time_unit(word: Str) -> Bool {
   word is "s" | "sec" | "secs" | "second" | "seconds" | "day" | "days" | "week" | "weeks"
 }
 
+// Unlike "keep" or "rest", these can hardly be about anything else.
+pub fn means_plain_hold(word: Str) -> Bool {
+  word is "hold" | "holding" | "soak" | "soaking" | "dwell" | "candle"
+}
+
 // These show that the time beside them is a hold, though not all of them order one.
 pub fn means_staying(word: Str) -> Bool { means_hold(word) or staying.has(word) }
 
