@@ -1,5 +1,5 @@
 import ./helpers { doubted, program_for }
-import ./notes { read_notes }
+import ./notes { read_notes, with_protection }
 
 test "a hold keeps its minutes when they're written with a fraction or an extra word" {
   (time, held): (Str, Str) = each(
@@ -144,3 +144,24 @@ test "a bare hold in tenths is hours and is marked, unless the notes give its un
 }
 
 expect program_for("Ramp time | Temp (C) | Hold\n90.5 | 111 | 0") == "60°C/h to 111°C"
+
+const to_growth = "150C/hr to 1280C, hold 10 min. Cool fast to 1100C. "
+
+// Gives each step's temperature and hold.
+fn holds_in(notes: Str) -> List<(Int, Int)> {
+  read_notes(notes).steps.map(it => (it.target.degrees, Int(it.hold)))
+}
+
+fn unlocked(notes: Str, step: Int) -> Text {
+  with_protection(notes, read_notes(notes).tags[step] else panic("the step has a hold"), false)
+}
+
+test "a comma doesn't cost a hold its minutes" {
+  notes = to_growth + "Hold 2 hours, 30 minutes."
+  for it in [notes, unlocked(notes, 1)] {
+    expect holds_in(it) == [(1280, 10), (1100, 150)] and doubted(it) == []
+  }
+
+  choice = to_growth + "Hold 1 hour, 30 minutes for small pots."
+  expect holds_in(choice) == [(1280, 10), (1100, 60)] and doubted(choice) == ["30 minutes"]
+}
