@@ -30,7 +30,7 @@ table Spelling   | words: Str                  | part: Int | is_read: Bool {
   decimal_comma  | "W,75 h"                    | 45        | true
   with_minutes   | "W hours and 20 minutes"    | 20        | true
   minutes        | "M minutes"                 | 20        | true
-  comma          | "W hours, 20 minutes"       | 20        | false
+  comma          | "W hours, 20 minutes"       | 20        | true
   third          | "W⅓ hours"                  | 20        | false
   hedged         | "W or so hours"             | 0         | false
   bracketed      | "W (hours)"                 | 0         | false
@@ -164,4 +164,57 @@ test "a comma doesn't cost a hold its minutes" {
 
   choice = to_growth + "Hold 1 hour, 30 minutes for small pots."
   expect holds_in(choice) == [(1280, 10), (1100, 60)] and doubted(choice) == ["30 minutes"]
+}
+
+// Y stands for the hours and the minutes.
+const leads: List<Text> = [
+  "Hold Y",
+  "Soak for about Y",
+  "Hold for a total of Y",
+  "Hold at 1100C for Y",
+  "\n9999 | 1100 | Y",
+]
+
+table Ending | words: Str                  | adds_up: Bool {
+  nothing    | ""                          | true
+  stop       | ". Cool to 900C."           | true
+  lowercase  | ". cool to 900C."           | true
+  semicolon  | "; cool to 900C."           | true
+  line       | "\nCool to 900C."           | true
+  wrapped    | "\nFor a matt finish, cool" | true
+  then       | " then cool to 900C."       | true
+  comma_then | ", then cool to 900C."      | true
+  purpose    | " for small pots."          | false
+  clipped    | ". for small pots."         | false
+  condition  | " if they're small."        | false
+  comma      | ", if they're small."       | false
+}
+
+type Rest = Int where 1 <= it <= 90
+
+test "minutes after hours and a comma add up just if they end the hold, locked or not" (
+  hours: Hours,
+  rest: Rest,
+) {
+  for lead in leads {
+    for ending in Ending.all {
+      notes = to_growth + lead.replace("Y", "{hours} hours, {rest} mins") + ending.words
+      adds_up = ending.adds_up and rest < 60
+      wanted = [(1280, 10), (1100, hours * 60 + if adds_up { rest } else { 0 })]
+      step = read_notes(notes).steps.find_last_where(it => it.hold > 0) else panic("one is held")
+      for it in [notes, unlocked(notes, step)] {
+        expect (it, holds_in(it).filter(held => held.1 > 0)[..]) == (it, wanted[..])
+        expect (it, doubted(it).has("{rest} mins")) == (it, not adds_up)
+      }
+    }
+  }
+}
+
+test "minutes after a ramp's hours or an estimate's are still the hold" {
+  notes = each(
+    "Go to 900C over 2 hours, 30 minutes.",
+    "Go to 900C, which takes 2 hours, 30 minutes.",
+    "Temp (C), Ramp time, Hold\n900, 2 hours, 30 minutes",
+  )
+  expect holds_in(notes) == [(900, 30)]
 }
