@@ -131,6 +131,7 @@ Any temperature or time that's left out is marked in the notes and listed on the
 - A hold's temperature can come after it, as in "hold 3 hours around 1100C", "hold 3 hours (1100C)" or "hold 3 hours once it reaches 1100". With just a comma or a dash between, there's a warning. After "then", "and", "before" or a word for moving, a temperature is the next step's. "Return" or "back to" with no number is a move to nowhere, so a hold after it is left out and marked.
 - `[protected]` and `[flexible]` count only straight after a hold's time. Anywhere else, as in "hold 1 hour at 600 [protected]", a tag is left out and marked.
 - A hold in seconds, days or weeks is left out and marked. So is one whose unit stands apart from its number, as in "2 or so hours", and "10:00 min", which may be minutes and seconds. A time with no number, as in "for a few hours", is marked if its sentence has no other.
+- A hold's hours, a comma and fewer than 60 minutes add up, if the minutes end their sentence or line, or "then" is the next word. In "hold 1 hour, 30 minutes for small pots", they're left out and marked. After a ramp's hours or an estimate's, as in "to 600C in 4 hours, 10 min", they're the hold.
 - A bare number above 600 after "hold" is a temperature if a time follows, as in "hold 1100, 2 hours". Otherwise it's minutes, with a warning.
 - A restatement doesn't count as left out. A bare number does if a kiln could be set to it, so "load 24 pots" can cost the next hold. Within a step's own sentence, "never above 1300" and "or 1050C" don't cost its hold.
 - A cone that isn't a target is left out, unless it's within 50°F of a temperature in its sentence or of the last step, or it's a title's and the peak is that close.

@@ -7,6 +7,7 @@ import ./fidelity {
   could_be_in, gives_hold, gives_pace, gives_target, has_mistake, is_heeded, is_to_be_protected,
   is_written, times,
 }
+import ./joining { with_minutes_joined }
 import ./phrases { Phrase, phrases_in }
 import ./quantities { Quantity, Tag, terms_in }
 import ./remarks { Reason, Remark }
@@ -61,7 +62,7 @@ pub type Reader {
 }
 
 pub fn read_notes(notes: Str) -> Reading {
-  terms = terms_in(tokens_in(notes))
+  terms = with_minutes_joined(terms_in(tokens_in(notes)))
   written = phrases_in(terms)
   statements = written.filter(it => it.meaning == :scale).reversed()
   final_goal = written.last_where(it => it.meaning is :goal(_))?.span

@@ -237,7 +237,7 @@ test "in any jumble, each temperature and hold is in a step, or is pointed to" (
   reading = read_notes(notes)
   if not reading.is_usable() { return }
 
-  for term in terms_in(tokens_in(notes)) {
+  for term in with_minutes_joined(terms_in(tokens_in(notes))) {
     quantity = term.quantity else continue
     phrase = reading.phrases.first_where(it => it.span == term.span) else panic("it was read")
     reasons = reading.remarks.filter(it => it.span == term.span).map(it => it.reason)

@@ -10,7 +10,14 @@ import ./vocabulary { means_hold }
 // A cone's amount is its temperature in Fahrenheit.
 pub type Unit = bare | degrees | cone | per_hour | minutes
 
-pub data Quantity { amount: F64, unit: Unit, scale: Scale? = none, is_range: Bool = false }
+// If a time `has_parted_minutes`, it's in hours, and may be one with the minutes two terms later.
+pub data Quantity {
+  amount: F64,
+  unit: Unit,
+  scale: Scale? = none,
+  is_range: Bool = false,
+  has_parted_minutes: Bool = false,
+}
 
 // Potters round what they convert, and a cone has no exact temperature. This is in °F.
 const rounding = 50.0
@@ -153,8 +160,7 @@ fn set_phrase_at(tokens: [Token], at: Int) -> (Quantity, Int)? {
   }
 
   if text_at(tokens, at) is "an" | "another" and text_at(tokens, at + 1) == "hour" {
-    (amount, next) = try time_at(1.0, tokens, at + 1)
-    return (Quantity { amount, unit: :minutes }, next)
+    return time_at(1.0, tokens, at + 1)
   }
 
   if text_at(tokens, at) != "room" or not text_at(tokens, at + 1).starts_with("temp") {
@@ -252,9 +258,7 @@ fn range_end_at(tokens: [Token], at: Int) -> (F64, Int)? {
 }
 
 fn with_unit(amount: F64, tokens: [Token], at: Int) -> (Quantity, Int) {
-  if time_at(amount, tokens, time_unit_at(amount, tokens, at)) is some((minutes, next)) {
-    return (Quantity { amount: minutes, unit: :minutes }, next)
-  }
+  if time_at(amount, tokens, time_unit_at(amount, tokens, at)) is some(found) { return found }
 
   after_sign = skip(tokens, at, "deg")
   scale = scale_named(text_at(tokens, after_sign))
@@ -285,19 +289,47 @@ pub table scale_named(word: Str) -> Scale? {
 }
 
 // Reads the unit after an amount of time, and any minutes that follow its hours.
-fn time_at(amount: F64, tokens: [Token], at: Int) -> (F64, Int)? {
-  if text_at(tokens, at) == "minute" { return (amount, at + 1) }
+fn time_at(amount: F64, tokens: [Token], at: Int) -> (Quantity, Int)? {
+  if text_at(tokens, at) == "minute" { return (time_of(amount), at + 1) }
   if text_at(tokens, at) != "hour" { return none }
-  if tokens[at].may_end_sentence { return (amount * 60.0, at + 1) }
+  hours = time_of(amount * 60.0)
+  if tokens[at].may_end_sentence { return (hours, at + 1) }
+  if are_parted_minutes(tokens, at + 1) {
+    return (Quantity { ..hours, has_parted_minutes: true }, at + 1)
+  }
 
-  if spelled_part_at(tokens, at + 1) is some((part, next)) { return ((amount + part) * 60.0, next) }
+  if spelled_part_at(tokens, at + 1) is some((part, next)) {
+    return (time_of((amount + part) * 60.0), next)
+  }
+
   if number_at(tokens, skip(tokens, at + 1, "and")) is some((minutes, next)) {
     is_attached = tokens[at].span.end == tokens[at + 1].span.start  // As in 2h30.
     after_unit = skip(tokens, next, "minute")
-    if is_attached or after_unit > next { return (amount * 60.0 + minutes, after_unit) }
+    if is_attached or after_unit > next { return (time_of(hours.amount + minutes), after_unit) }
   }
 
-  (amount * 60.0, at + 1)
+  (hours, at + 1)
+}
+
+fn time_of(minutes: F64) -> Quantity { Quantity { amount: minutes, unit: :minutes } }
+
+// Finds the ", 30 minutes" of "2 hours, 30 minutes", but not of "1 hour, 30 minutes for small pots".
+fn are_parted_minutes(tokens: [Token], link: Int) -> Bool {
+  if text_at(tokens, link) != "," { return false }
+  (minutes, unit_at) = number_at(tokens, link + 1) else return false
+  if text_at(tokens, unit_at) != "minute" { return false }
+  next = skip(tokens, skip(tokens, unit_at + 1, protected_tag), flexible_tag)
+  minutes < 60.0 and ends_hold(tokens[unit_at], tokens[next..])
+}
+
+// Says whether a unit ends its sentence or its line, or "then" is the next word.
+fn ends_hold(unit: Token, rest: [Token]) -> Bool {
+  next = rest.first_where(it => it.text is not "," | ")" | "-") else return true
+  is_shortened = unit.span.end - unit.span.start < unit.text.size
+  goes_on = is_shortened and next.text is "for" | "if" | "when" | "with" | "on" | "or"
+  next.text is "." | "then"
+    or next.place.line != unit.place.line
+    or (unit.may_end_sentence and not goes_on)
 }
 
 // Reads the "per hour" or "every 15 minutes" of a rate, as minutes.
