@@ -87,3 +87,11 @@ test "a hold is marked if only a comma or a dash joins it to the temperature aft
   )
   expect doubted("150C/h to 1280C. Hold 10 min{link}") == doubts
 }
+
+test "two holds that \"and\" joins aren't one" {
+  climb = "150C/hr to 1280C, hold 10 min. "
+  expect outline(climb + "Hold at 1100C for 2 hours and 30 minutes at 1050C.")[1..]
+    == ["full to 1100°C hold 120!", "full to 1050°C hold 30!"]
+  expect outline(climb + "Hold 2 hours and 30 minutes at 1050C.")[1..]
+    == ["full to 1050°C hold 150!"]
+}
