@@ -1,5 +1,5 @@
 import ./helpers { doubted, outline, program_for }
-import ./notes { read_notes }
+import ./notes { read_notes, with_protection }
 
 test "a hold goes with a temperature that's written after it" {
   hold = each(
@@ -94,4 +94,61 @@ test "two holds that \"and\" joins aren't one" {
     == ["full to 1100°C hold 120!", "full to 1050°C hold 30!"]
   expect outline(climb + "Hold 2 hours and 30 minutes at 1050C.")[1..]
     == ["full to 1050°C hold 150!"]
+}
+
+// X stands for a temperature, and Y for the hours.
+table Lead  | words: Str                       | is_at_x: Bool {
+  at_first  | "Hold at X for Y"                | true
+  at_comma  | "At X, soak Y"                   | true
+  move      | "Cool fast to X for Y"           | true
+  move_and  | "Cool to X and hold Y"           | true
+  timed     | "Cool to X over 1 hour, hold Y"  | true
+  shorthand | "X Y"                            | true
+  total     | "Hold at X for a total of Y"     | true
+  no_place  | "Hold Y"                         | false
+  numbered  | "\n3) Hold Y"                    | false
+  sentence  | "Cool to X. Hold Y"              | false
+  then      | "Cool to X, then hold Y"         | false
+  taken     | "Hold 61 min at X and Y"         | false
+  held      | "Cool to X, hold 61 min, soak Y" | false
+  advice    | "Never go above X, and hold Y"   | false
+}
+
+type Hours = Int where 2 <= it <= 9
+type Rest = Int where 11 <= it <= 59
+
+test "hours and minutes are two holds just if each has a temperature, locked or not" (
+  hours: Hours,
+  rest: Rest,
+  first: Growth,
+  second: Growth,
+) {
+  for lead in Lead.all {
+    for place in ["at {second}C", "at about {second}", "at a temperature of {second}C"] {
+      hold = lead.words.replace("X", "{first}C").replace("Y", "{hours} hours")
+      notes = "150C/h to 1280C. {hold} and {rest} minutes {place}."
+      wanted: List<(Int, Int)> = if lead.is_at_x {
+        [(first, hours * 60), (second, rest)]
+      } else {
+        [(second, hours * 60 + rest)]
+      }
+
+      unlocked =
+        read_notes(notes).tags.filter_map(it => it).map(it => with_protection(notes, it, false))
+      for text in unlocked + [notes] {
+        steps = read_notes(text).steps.filter(it => it.hold is not 0 | 61)
+        expect (text, steps.map(it => (it.target.degrees, Int(it.hold)))) == (text, wanted)
+      }
+    }
+  }
+}
+
+test "they're one time if the minutes have no temperature, or the hours are a ramp's" {
+  (step, wanted): (Str, Text) = each(
+    ("Hold at 1100C for 2 hours and 30 minutes at least.", "full to 1100°C hold 150!"),
+    ("Go to 1100C for 2 hours and 30 minutes at that heat.", "full to 1100°C hold 150!"),
+    ("Go to 1100C over 2 hours and 30 minutes at most.", "150 min to 1100°C"),
+    ("Go to 1100C, which takes 2 hours and 30 minutes at best.", "150 min to 1100°C"),
+  )
+  expect outline("150C/h to 1280C. {step}")[1..] == [wanted]
 }
