@@ -22,7 +22,6 @@ Each of these can give a wrong firing that the entry card doesn't warn of. The f
 1. **Should a wait before a new sentence about opening be marked?** "Wait 24 hours. Open the kiln." is a protected 24-hour hold. So is "soak the pots in vinegar for 24 hours".
 3. **Should a rate or a change set the scale of later temperatures?** In "To 1280C. Drop 100F. Cool to 1100", the last is 1100°F. Unless the notes state a scale, there's a warning only if that turns a step the wrong way.
 5. **Should a dip between two holds at one temperature be kept at any cost?** Fitting may drop it, so that two protected holds run together. That's listed only as a lost ring.
-6. **Where does "hold at 1100 for 2 hours and 30 minutes at 1050" divide?** It's read as 150 minutes at 1100.
 
 These are safe, but could be kinder.
 
@@ -132,6 +131,7 @@ Any temperature or time that's left out is marked in the notes and listed on the
 - `[protected]` and `[flexible]` count only straight after a hold's time. Anywhere else, as in "hold 1 hour at 600 [protected]", a tag is left out and marked.
 - A hold in seconds, days or weeks is left out and marked. So is one whose unit stands apart from its number, as in "2 or so hours", and "10:00 min", which may be minutes and seconds. A time with no number, as in "for a few hours", is marked if its sentence has no other.
 - A hold's hours, a comma and fewer than 60 minutes add up, if the minutes end their sentence or line, or "then" is the next word. In "hold 1 hour, 30 minutes for small pots", they're left out and marked. After a ramp's hours or an estimate's, as in "to 600C in 4 hours, 10 min", they're the hold.
+- "Hold at 1100C for 2 hours and 30 minutes at 1050C" is two holds, since the hours already have a temperature in their sentence, and the minutes have "at" and their own. If "then" or another hold comes between the hours and the temperature before them, it isn't theirs, and there's one hold of 150 minutes at 1050°C.
 - A bare number above 600 after "hold" is a temperature if a time follows, as in "hold 1100, 2 hours". Otherwise it's minutes, with a warning.
 - A restatement doesn't count as left out. A bare number does if a kiln could be set to it, so "load 24 pots" can cost the next hold. Within a step's own sentence, "never above 1300" and "or 1050C" don't cost its hold.
 - A cone that isn't a target is left out, unless it's within 50°F of a temperature in its sentence or of the last step, or it's a title's and the peak is that close.

@@ -313,12 +313,14 @@ fn time_at(amount: F64, tokens: [Token], at: Int) -> (Quantity, Int)? {
 
 fn time_of(minutes: F64) -> Quantity { Quantity { amount: minutes, unit: :minutes } }
 
-// Finds the ", 30 minutes" of "2 hours, 30 minutes", but not of "1 hour, 30 minutes for small pots".
+// Finds the minutes of "2 hours, 30 minutes" and "2 hours and 30 minutes at 1050", but not of "1
+// hour, 30 minutes for small pots".
 fn are_parted_minutes(tokens: [Token], link: Int) -> Bool {
-  if text_at(tokens, link) != "," { return false }
+  if text_at(tokens, link) is not "," | "and" { return false }
   (minutes, unit_at) = number_at(tokens, link + 1) else return false
   if text_at(tokens, unit_at) != "minute" { return false }
   next = skip(tokens, skip(tokens, unit_at + 1, protected_tag), flexible_tag)
+  if tokens[link].text == "and" { return text_at(tokens, next) == "at" }
   minutes < 60.0 and ends_hold(tokens[unit_at], tokens[next..])
 }
 

@@ -1,5 +1,6 @@
 // Questions about the shape of one sentence. `at` is always the position of one of its terms.
 import ./quantities { Term, Unit }
+import ./tokens { Span }
 import ./vocabulary {
   direction_of, is_command, is_filler, means_arrival, means_change, means_full_speed, means_hold,
   means_kiln, means_slowly,
@@ -25,6 +26,11 @@ pub fn Sentence.word(self, at: Int) -> Str {
 
 pub fn Sentence.unit(self, at: Int) -> Unit? {
   if 0 <= at < @terms.size { @terms[at].quantity?.unit } else { none }
+}
+
+// Gives the position of the term that starts where `span` does.
+pub fn Sentence.position_of(self, span: Span) -> Int {
+  @terms.partition_point(it => it.span.start < span.start)
 }
 
 pub fn Sentence.amount(self, at: Int) -> F64 {

@@ -24,7 +24,7 @@ pub fn with_titles_left_out(phrases: [Phrase], terms: [Term], start: Reader) -> 
   var left_out = Set<Int>()
   for title in openers[..count] {
     _ = left_out.add(title.goal.span.start)
-    for it in terms[index_of(notes, title.goal)].restatements { _ = left_out.add(it.span.start) }
+    for it in terms[notes.position_of(title.goal.span)].restatements { _ = left_out.add(it.span.start) }
   }
 
   phrases.map(it => if left_out.has(it.span.start) {
@@ -128,12 +128,12 @@ fn is_bare(step: Draft, others: [Draft], notes: Sentence, start: Reader) -> Bool
 
 // Says whether "then" or the end of a sentence comes between two phrases.
 fn are_parted(first: Phrase, second: Phrase, notes: Sentence) -> Bool {
-  any at in index_of(notes, first)..index_of(notes, second) { ends_step(notes, at) }
+  any at in notes.position_of(first.span)..notes.position_of(second.span) { ends_step(notes, at) }
 }
 
 // As in "Full schedule:".
 fn is_adjective(speed: Phrase, notes: Sentence) -> Bool {
-  notes.word(index_of(notes, speed) + 1) is "schedule" | "firing" | "program" | "glaze"
+  notes.word(notes.position_of(speed.span) + 1) is "schedule" | "firing" | "program" | "glaze"
 }
 
 // The last word for a direction decides, in the step's own sentence and after the step `before`.
@@ -141,9 +141,9 @@ fn says_to_cool(step: Draft, before: Phrase, notes: Sentence) -> Bool {
   goal = goal_of(step)
   if goal.meaning is :goal(:change(_)) { return true }
   last = if step.tempo is some(it) and it.span.start > goal.span.start { it } else { goal }
-  for at in reverse index_of(notes, before) + 1..=index_of(notes, last) {
+  for at in reverse notes.position_of(before.span) + 1..=notes.position_of(last.span) {
     word = notes.word(at)
-    if at < index_of(notes, goal) and (word == "." or notes.terms[at].may_end_sentence) { break }
+    if at < notes.position_of(goal.span) and (word == "." or notes.terms[at].may_end_sentence) { break }
     if means_cooling(word) { return true }
     if direction_of(word) is not none and not notes.is_the_heat(at) { break }
   }
@@ -155,8 +155,4 @@ fn has_goal(draft: Draft) -> Bool { draft.goal is not none }
 fn goal_of(draft: Draft) -> Phrase { draft.goal else panic("the draft has a goal") }
 fn is_rise(draft: Draft) -> Bool { draft.goal?.meaning is some(:goal(:change(it))) and it > 0.0 }
 
-fn index_of(notes: Sentence, phrase: Phrase) -> Int {
-  notes.terms.partition_point(it => it.span.start < phrase.span.start)
-}
-
-fn line_of(notes: Sentence, phrase: Phrase) -> Int { notes.terms[index_of(notes, phrase)].place.line }
+fn line_of(notes: Sentence, phrase: Phrase) -> Int { notes.terms[notes.position_of(phrase.span)].place.line }
