@@ -57,3 +57,10 @@ test "a word that's about something else gives no direction" {
   step = each("Fire to 1100", "Lower the heat to 1100", "Heat to 1290 50/h to 1100")
   expect doubted("150C/h to 1280C. {step}").all(it => it != "1100")
 }
+
+test "a rate doesn't switch a temperature's scale unseen" {
+  climb = "150C/hr to 1280C, hold 10 min. "
+  expect program_for(climb + "Cool at 200F/hr to 1100.").ends_with("111°C/h to 593°C")
+  expect doubted(climb + "Cool at 200F/hr to 1100.") == ["1100"]
+  expect doubted(climb + "Cool at 200F/hr to 1100C. Hold 12 hours.") == []
+}
