@@ -20,7 +20,6 @@ With Node 22.15 or later:
 Each of these can give a wrong firing that the entry card doesn't warn of. The first four follow rules that were settled earlier.
 
 1. **Should a wait before a new sentence about opening be marked?** "Wait 24 hours. Open the kiln." is a protected 24-hour hold. So is "soak the pots in vinegar for 24 hours".
-3. **Should a rate or a change set the scale of later temperatures?** In "To 1280C. Drop 100F. Cool to 1100", the last is 1100°F. Unless the notes state a scale, there's a warning only if that turns a step the wrong way.
 5. **Should a dip between two holds at one temperature be kept at any cost?** Fitting may drop it, so that two protected holds run together. That's listed only as a lost ring.
 
 These are safe, but could be kinder.
@@ -104,6 +103,7 @@ Any temperature or time that's left out is marked in the notes and listed on the
 - A number's own scale wins. One with no scale has the one that was named last, or else the first that's named. If there's none, the notes are Fahrenheit if they go above 1400, and otherwise Celsius, with a warning.
 - °F, °C, Fahrenheit and Celsius name a scale wherever they stand, except after "not". A lone F or C names one only after a number or in a heading. The scale of a number that's left out counts only if it's the first that's named.
 - A restatement, as in "1100C (2012F)" or "1100 (2012F)", doesn't change the scale.
+- A temperature that takes its scale from a rate or a change is marked, if the last temperature to name a scale named the other. So "150C/hr to 1280C. Cool at 200F/hr to 1100" goes to 1100°F, with a warning. The same goes for a column that takes the rates' scale, but not if the notes have since stated that scale.
 - There's a warning if one sentence names both scales away from a number. There's also one if the notes state a scale, a number then has the other, and a later temperature has none.
 
 ### Amounts in both scales

@@ -248,6 +248,11 @@ pub fn Heading.scale_of(self, part: Part, stated: Scale?) -> Scale? {
   }
 }
 
+// Says whether any scale that the temperatures get is the rates'.
+pub fn Heading.lends_rates_scale(self, stated: Scale?) -> Bool {
+  stated is none and @columns.first_where(it => it.part == :temperature)?.scale is none
+}
+
 pub fn Heading.is_in_seconds(self) -> Bool {
   @columns.any(it => it.part == :hold and it.time_unit == TimeUnit.seconds)
 }

@@ -45,11 +45,13 @@ pub type Reading {
 
 // `scale` is the one that was named last, which goes for any number that has none. `stated` is the
 // last that was named away from a number, and `statements` has those still to come, last first.
+// `temperature_scale` is the last that a temperature named, unless the other has been stated since.
 // `last_read` is the last temperature, before it was rounded down. `final_goal` is where the notes
 // have their last.
 pub type Reader {
   scale: Scale,
   stated: Scale? = none,
+  temperature_scale: Scale? = none,
   statements: List<Phrase>,
   final_goal: Span?,
   steps: List<Step> = [],
@@ -109,8 +111,11 @@ pub fn with_protection(notes: Str, tag: Tag, is_protected: Bool) -> Text {
 
 fn Reader.choose_first_scale(edit self, phrases: [Phrase]) {
   worded = phrases.filter(it => not it.is_named)
-  if worded.filter_map(it => it.scale).first() is some(named) {
+  if worded.first_where(it => it.scale is not none) is some(first) and first.scale is some(named) {
     @scale = named
+    if not first.has_rates_scale and first.meaning is not :scale | :goal(:change(_)) {
+      @temperature_scale = named
+    }
   } else if worded.first_where(is_too_hot_for_celsius) is some(hot) {
     @scale = :fahrenheit
     @remark(:fahrenheit, hot)
@@ -183,10 +188,12 @@ fn Reader.add(edit self, draft: Draft) {
 }
 
 // A target that's on the wrong side of the kiln, or far below it, has most likely been misread.
+// One whose scale was switched has been pointed to already.
 fn Reader.remark_on_move(edit self, goal: Phrase, target: Temperature) {
   claim @has_only_remarked(old self)
 
   last = @steps.last() else return
+  if @remarks.last() == Remark { reason: :switched_scale, span: goal.span } { return }
   (from, to) = (last.target.to(:celsius).degrees, target.to(:celsius).degrees)
   if goal.direction is some(direction) and to != from and (direction == :up) != (to > from) {
     @remark(:wrong_way, goal)
@@ -197,8 +204,10 @@ fn Reader.remark_on_move(edit self, goal: Phrase, target: Temperature) {
 
 fn Reader.heed_statements(edit self, before: Int) {
   while @statements.last() is some(next) and next.span.start < before {
-    @stated = @statements.pop()?.scale
+    statement = @statements.pop() else panic("there's one to come")
+    @stated = statement.scale
     @scale = @stated else panic("a statement names a scale")
+    if not statement.has_rates_scale and @temperature_scale != @stated { @temperature_scale = none }
   }
 }
 
@@ -308,11 +317,7 @@ fn Reader.temperature(edit self, phrase: Phrase) -> Temperature? {
   :goal(goal) = phrase.meaning else panic("a draft's origin and goal are goals")
   if phrase.scale is some(named) and not phrase.is_named { @scale = named }
   scale = phrase.scale else @scale
-  if phrase.scale is none and @stated is some(stated) and stated != scale {
-    @remark(:both_scales, phrase)
-    @stated = none
-  }
-
+  @remark_on_scale(phrase)
   found = match goal {
     // As the start of the first step, zero means from cold.
     :from(amount) if amount == 0.0 and @steps.is_empty() => outright(F64(scale.room), scale)
@@ -325,6 +330,24 @@ fn Reader.temperature(edit self, phrase: Phrase) -> Temperature? {
   if found is none { @remark(:impossible_temperature, phrase) }
   @last_read = found
   found?.whole
+}
+
+// The notes can't settle a scale that comes from a rate or a change, if the temperatures before it
+// had the other.
+fn Reader.remark_on_scale(edit self, phrase: Phrase) {
+  claim @has_only_remarked(old self)
+
+  is_change = phrase.meaning is :goal(:change(_)) and not (@steps.is_empty() and phrase.is_implied)
+  if phrase.scale is none and @stated is some(stated) and stated != @scale {
+    @remark(:both_scales, phrase)
+    @stated = none
+  } else if is_change or phrase.is_named {
+    return
+  } else if phrase.scale is not none and not phrase.has_rates_scale {
+    @temperature_scale = phrase.scale
+  } else if @temperature_scale is some(named) and named != @scale {
+    @remark(:switched_scale, phrase)
+  }
 }
 
 fn outright(degrees: F64, scale: Scale) -> Exact? {

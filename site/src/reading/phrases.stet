@@ -45,7 +45,8 @@ pub type Meaning =
 // "Cone 6" and "room temperature" are named, and their scale says nothing about the notes' own. A
 // goal may have an `estimate` of the time that it takes to get there, and the `direction` that its
 // verb gives. A hold `is_implied` if no word or table says that it is one, and so is a change that
-// doesn't say "by", or a target that doesn't say "to".
+// doesn't say "by", or a target that doesn't say "to". A phrase `has_rates_scale` if its scale is
+// written on a rate, or on the heading of the rates beside it.
 pub data Phrase {
   meaning: Meaning,
   scale: Scale?,
@@ -55,6 +56,7 @@ pub data Phrase {
   tag: Tag,
   estimate: Estimate? = none,
   is_implied: Bool = false,
+  has_rates_scale: Bool = false,
   reach: Reach = :either,
   direction: Direction? = none,
 }
@@ -248,6 +250,7 @@ fn phrase_of(term: Term, verdict: Verdict, scale: Scale? = none) -> Phrase {
     meaning,
     scale,
     is_named: term.text is "cone" | "room",
+    has_rates_scale: term.quantity?.unit == Unit.per_hour or meaning is :tempo(_),
     reason: if is_tag { :stray_tag } else if reason is none { as_range } else { reason },
     span: term.span,
     tag: term.tag,
@@ -258,7 +261,10 @@ fn phrase_of(term: Term, verdict: Verdict, scale: Scale? = none) -> Phrase {
 fn Legend.read_heading(self, line: [Term]) -> List<Phrase> {
   scale = @heading.scale_of(:temperature, @scale)
   line.map(term => match (scale, scale_named(term.text)) {
-    (some(_), some(_)) => phrase_of(term, (:scale, none), scale)
+    (some(_), some(_)) => Phrase {
+      ..phrase_of(term, (:scale, none), scale),
+      has_rates_scale: @heading.lends_rates_scale(@scale),
+    }
     else => phrase_of(term, (:pause, if has_number([term]) { :unread } else { none }))
   })
 }
@@ -269,7 +275,8 @@ fn Legend.read_row(edit self, row: Sentence, columns: [Column]) -> List<Phrase> 
     own = term.quantity?.scale
     scale = if own is none { @heading.scale_of(columns[at].part, @scale) } else { own }
     phrase = phrase_of(term, @read_cell(row, at, columns[at]), scale)
-    phrases.push(Phrase { ..phrase, reach: :ahead })
+    is_lent = own is none and @heading.lends_rates_scale(@scale)
+    phrases.push(Phrase { ..phrase, reach: :ahead, has_rates_scale: phrase.has_rates_scale or is_lent })
   }
 
   // A row's hold has its temperature beside it, so it's never left out.

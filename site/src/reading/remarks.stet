@@ -40,6 +40,7 @@ pub table Reason         | severity: Severity | message: Str {
   vague_speed            | :doubt             | "No rate was found, so this runs at full speed. Is that safe for the pots?"
   guessed_scale          | :doubt             | "The notes never name a scale, so they're read as Celsius. If they mean Fahrenheit, put an F after the first number."
   both_scales            | :doubt             | "The notes name both scales, so check the steps from here. A °C or °F on each number settles it."
+  switched_scale         | :doubt             | "This takes its scale from a rate or a change, but the temperatures before it are in the other scale. Put a °C or °F on it."
   no_speed               | :guess             | "No rate was given, so this runs at full speed."
   fahrenheit             | :guess             | "This is too hot for Celsius, so the notes are read as Fahrenheit."
   range                  | :guess             | "The lower end of this range is used."
