@@ -248,3 +248,11 @@ test "a hold is doubted just when it's over an hour, at the peak, and nothing ca
     }
   }
 }
+
+test "a hold of a whole day is kept, but with a warning" {
+  climb = "150C/hr to 1280C, hold 10 min. "
+  notes = climb + "Cool at 200F/hr to 1100. Hold 3 hours. Wait 24 hours. Open the kiln."
+  expect outline(notes)[1..] == ["200°F/h to 1100°F hold 180!", "full to 1100°F hold 1440!"]
+  expect doubted(notes) == ["1100", "24 hours"]
+  expect doubted(climb + "Soak the pots in vinegar for 24 hours.") == ["24 hours"]
+}
