@@ -44,6 +44,15 @@ pub spec fn is_heeded(phrase: Phrase, steps: [Step], tags: [Tag?], remarks: [Rem
   }
 }
 
+// A hold of more than 12 hours is pointed to, however it's worded.
+pub spec fn is_warned_if_long(phrase: Phrase, remarks: [Remark]) -> Bool {
+  if phrase.meaning is :hold(minutes) and minutes > 720.0 {
+    any it in remarks { it.span == phrase.span and it.reason.severity == :doubt }
+  } else {
+    true
+  }
+}
+
 // A hold is protected if its tag says so, or if it has none and the peak has been reached.
 pub spec fn is_to_be_protected(steps: [Step], tags: [Tag?], index: Int) -> Bool {
   some(some(tag)) = tags.get(index) else return false

@@ -256,3 +256,39 @@ test "a hold of a whole day is kept, but with a warning" {
   expect doubted(notes) == ["1100", "24 hours"]
   expect doubted(climb + "Soak the pots in vinegar for 24 hours.") == ["24 hours"]
 }
+
+// Y stands for a time.
+const long_wordings: List<Text> = [
+  "Hold Y", "Wait Y. Open the kiln", "Soak the pots for Y", "Hold Y [flexible] at 900C", "900C (Y)",
+  "Hold Y total", "Hold about Y", "Off. Stay Y", "Hold Y, 900C", "\n9999 900 Y", "Candle Y at 90C",
+]
+
+type Length = Int where 660 <= it <= 5999
+
+test "a hold is said to be long, or to be in doubt, just if it's over 12 hours" (drawn: Length) {
+  for minutes in [720, 721, drawn] {
+    (hours, rest) = (minutes / 60, minutes % 60)
+    for time in ["{minutes} min", "{hours}:{rest.zero_pad(2)}", "{hours} hours and {rest} min"] {
+      for wording in long_wordings {
+        notes = to_growth + wording.replace("Y", time)
+        usual = doubted(to_growth + wording.replace("Y", "5 min")).filter(it => it == "5 min")
+        expect (notes, read_notes(notes).steps.last()?.hold == minutes) == (notes, true)
+        expect (notes, doubted(notes).has(time)) == (notes, minutes > 720 or usual != [])
+      }
+    }
+  }
+}
+
+test "so is one that has no unit, or is a range, or has a part of a minute" {
+  (words, hold): (Str, Text) = each(
+    ("Hold #", "13.00"),
+    ("Hold #", "13.5"),
+    ("Hold #", "800"),
+    ("Hold #", "13-14 hours"),
+    ("Hold #", "720.2 min"),
+    ("Hold #", "12 hours, 1 minute"),
+    ("Holds are in hours. Hold #", "13"),
+    ("\nRate | Temp | Hold (h)\n90 | 900 | #", "24"),
+  )
+  expect doubted(to_growth + words.replace("#", hold)) == [hold]
+}

@@ -5,7 +5,7 @@ import ./changes { Exact }
 import ./drafts { Draft, drafts_in, is_kept, is_made_of }
 import ./fidelity {
   could_be_in, gives_hold, gives_pace, gives_target, has_mistake, is_heeded, is_to_be_protected,
-  is_written, times,
+  is_warned_if_long, is_written, times,
 }
 import ./joining { with_minutes_joined }
 import ./phrases { Phrase, phrases_in }
@@ -42,6 +42,9 @@ pub type Reading {
     or every i in 0..@steps.size { is_written(@steps, @tags, i, @phrases) }
   claim has_mistake(@remarks) or every it in @phrases { is_heeded(it, @steps, @tags, @remarks) }
   claim has_mistake(@remarks) or @steps.size <= most_steps
+
+  // The kiln is never held for more than 12 hours without a warning.
+  claim has_mistake(@remarks) or every it in @phrases { is_warned_if_long(it, @remarks) }
 
 // `scale` is the one that was named last, which goes for any number that has none. `stated` is the
 // last that was named away from a number, and `statements` has those still to come, last first.
