@@ -71,7 +71,8 @@ pub fn has_number(terms: [Term]) -> Bool {
 // The line's end is a full stop too, so one that was written comes just before it.
 fn reads_as_sentence(line: [Term]) -> Bool {
   words = line.map(it => it.text)
-  has_full_stop = words[..] is [.., last, ".", "."] and last is not "hour" | "minute" | "sec" | "secs" | "temp" | ")"
+  has_full_stop = words[..] is [.., last, ".", "."]
+    and last is not "hour" | "minute" | "sec" | "secs" | "temp" | ")"
   has_full_stop or words.any(word => is_sentence_word(word))
 }
 
@@ -144,13 +145,7 @@ fn column_for(label: [Term]) -> Column {
     :per_hour
   }
 
-  Column {
-    part,
-    cell: label[0].place.cell,
-    scale: scale_in(label),
-    time_unit,
-    ramp_unit,
-  }
+  Column { part, cell: label[0].place.cell, scale: scale_in(label), time_unit, ramp_unit }
 }
 
 fn part_of(label: [Term]) -> Part {
@@ -200,7 +195,9 @@ pub fn hold_unit_in(terms: [Term]) -> TimeUnit? {
   if unit is none | some(:minutes) and says_seconds(terms) { :seconds } else { unit }
 }
 
-fn says_seconds(terms: [Term]) -> Bool { any at in 0..terms.size { names_seconds(terms, at) } }
+fn says_seconds(terms: [Term]) -> Bool {
+  any at in 0..terms.size { names_seconds(terms, at) }
+}
 
 // "Second hold", "kiln's" and "minute(s)" don't name them.
 pub fn names_seconds(terms: [Term], at: Int) -> Bool {

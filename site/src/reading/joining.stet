@@ -19,7 +19,8 @@ pub fn with_minutes_joined(terms: [Term]) -> List<Term> {
         not (placed.has(hours) and placed.has(minutes))
       } else {
         // In "to 600 in 4 hours, 10 min", the minutes are a hold and the hours aren't.
-        meanings.get(hours) is some(:hold(_) | :lost_hold) and meanings.get(minutes) is not some(:tempo(_))
+        meanings.get(hours) is some(:hold(_) | :lost_hold)
+          and meanings.get(minutes) is not some(:tempo(_))
       }
     }
 

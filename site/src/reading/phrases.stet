@@ -276,7 +276,11 @@ fn Legend.read_row(edit self, row: Sentence, columns: [Column]) -> List<Phrase> 
     scale = if own is none { @heading.scale_of(columns[at].part, @scale) } else { own }
     phrase = phrase_of(term, @read_cell(row, at, columns[at]), scale)
     is_lent = own is none and @heading.lends_rates_scale(@scale)
-    phrases.push(Phrase { ..phrase, reach: :ahead, has_rates_scale: phrase.has_rates_scale or is_lent })
+    phrases.push(Phrase {
+      ..phrase,
+      reach: :ahead,
+      has_rates_scale: phrase.has_rates_scale or is_lent,
+    })
   }
 
   // A row's hold has its temperature beside it, so it's never left out.
@@ -326,7 +330,8 @@ fn hold_of(term: Term, quantity: Quantity, unit: TimeUnit?) -> Verdict {
     return (:lost_hold, :other_unit)
   }
 
-  is_in_tenths = quantity.unit == :bare and quantity.amount != 0.0 and decimal_places(term.text) == 1
+  is_in_tenths =
+    quantity.unit == :bare and quantity.amount != 0.0 and decimal_places(term.text) == 1
   if is_in_tenths and unit is none | some(:clock) {
     return (:hold(quantity.amount * 60.0), :decimal_hours)
   }

@@ -125,7 +125,8 @@ test "hours and minutes are two holds just if each has a temperature, locked or 
 ) {
   for lead in Lead.all {
     for place in ["at {second}C", "at about {second}", "at a temperature of {second}C"] {
-      // After a temperature that's left out, only a plain "at" saves a hold from being left out too.
+      // After a temperature that's left out, only a plain "at" saves a hold from being left out
+      // too.
       if lead == :advice and place.contains("temperature") { continue }
       hold = lead.words.replace("X", "{first}C").replace("Y", "{hours} hours")
       notes = "150C/h to 1280C. {hold} and {rest} minutes {place}."

@@ -27,7 +27,8 @@ test "each step has its own speed or none, and any other is pointed to" (stages:
   var notes = "", wanted = List<Text>(), spares = List<Text>()
 
   // A first stage with no speed could be a title, so another step leads it.
-  if stages[..] is [(:plain, first, _), (next, second, _), ..] and (second <= first or next == :wrapped) {
+  if stages[..] is [(:plain, first, _), (next, second, _), ..]
+      and (second <= first or next == :wrapped) {
     notes = "Go fast to 50C.\n"
     wanted.push("full to 50°C")
   }

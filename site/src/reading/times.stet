@@ -1,7 +1,8 @@
 // Finds the word that makes a time a hold or a ramp. `at` is always the position of a time.
 import ./sentence { Sentence }
 import ./vocabulary {
-  direction_of, is_filler, means_hold, means_kiln, means_moving, means_plain_hold, means_staying, qualifies_time,
+  direction_of, is_filler, means_hold, means_kiln, means_moving, means_plain_hold, means_staying,
+  qualifies_time,
 }
 
 pub fn is_ramp_time(notes: Sentence, at: Int) -> Bool {

@@ -24,7 +24,9 @@ pub fn with_titles_left_out(phrases: [Phrase], terms: [Term], start: Reader) -> 
   var left_out = Set<Int>()
   for title in openers[..count] {
     _ = left_out.add(title.goal.span.start)
-    for it in terms[notes.position_of(title.goal.span)].restatements { _ = left_out.add(it.span.start) }
+    for it in terms[notes.position_of(title.goal.span)].restatements {
+      _ = left_out.add(it.span.start)
+    }
   }
 
   phrases.map(it => if left_out.has(it.span.start) {
@@ -39,7 +41,8 @@ pub fn with_titles_left_out(phrases: [Phrase], terms: [Term], start: Reader) -> 
 fn count_titles(openers: [Opener]) -> Int {
   for count in reverse 1..=openers.size {
     last = openers[count - 1]
-    if last.is_title() and openers[..count - 1].all(it => it.is_title() or it.is_peak_of(last.later)) {
+    if last.is_title()
+        and openers[..count - 1].all(it => it.is_title() or it.is_peak_of(last.later)) {
       return count
     }
   }
@@ -107,7 +110,8 @@ fn openers_in(phrases: [Phrase], notes: Sentence, start: Reader) -> List<Opener>
 fn is_bare(step: Draft, others: [Draft], notes: Sentence, start: Reader) -> Bool {
   next_at = others.find_where(has_goal) else return false
   (goal, next) = (goal_of(step), others[next_at])
-  loose_holds = others[..next_at].filter_map(it => it.hold).filter(it => it.span.start > goal.span.start)
+  loose_holds =
+    others[..next_at].filter_map(it => it.hold).filter(it => it.span.start > goal.span.start)
   for part in [step.origin, step.tempo, step.hold].filter_map(it => it) + loose_holds {
     is_later = are_parted(goal, part, notes) or line_of(notes, part) > line_of(notes, goal)
     is_own = match part.meaning {
@@ -143,7 +147,10 @@ fn says_to_cool(step: Draft, before: Phrase, notes: Sentence) -> Bool {
   last = if step.tempo is some(it) and it.span.start > goal.span.start { it } else { goal }
   for at in reverse notes.position_of(before.span) + 1..=notes.position_of(last.span) {
     word = notes.word(at)
-    if at < notes.position_of(goal.span) and (word == "." or notes.terms[at].may_end_sentence) { break }
+    if at < notes.position_of(goal.span) and (word == "." or notes.terms[at].may_end_sentence) {
+      break
+    }
+
     if means_cooling(word) { return true }
     if direction_of(word) is not none and not notes.is_the_heat(at) { break }
   }
@@ -155,4 +162,6 @@ fn has_goal(draft: Draft) -> Bool { draft.goal is not none }
 fn goal_of(draft: Draft) -> Phrase { draft.goal else panic("the draft has a goal") }
 fn is_rise(draft: Draft) -> Bool { draft.goal?.meaning is some(:goal(:change(it))) and it > 0.0 }
 
-fn line_of(notes: Sentence, phrase: Phrase) -> Int { notes.terms[notes.position_of(phrase.span)].place.line }
+fn line_of(notes: Sentence, phrase: Phrase) -> Int {
+  notes.terms[notes.position_of(phrase.span)].place.line
+}

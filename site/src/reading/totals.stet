@@ -92,7 +92,10 @@ pub fn sums_in(notes: Passage) -> Set<Int> {
   var sums = Set<Int>(), held = 0.0
   for at, phrase in notes.phrases {
     :hold(minutes) = phrase.meaning else continue
-    if notes.sentence.terms[at].may_be_sum and 2.0 * held >= minutes { _ = sums.add(phrase.span.start) }
+    if notes.sentence.terms[at].may_be_sum and 2.0 * held >= minutes {
+      _ = sums.add(phrase.span.start)
+    }
+
     held += minutes
   }
 
