@@ -19,7 +19,6 @@ With Node 22.15 or later:
 
 Each of these can give a wrong firing that the entry card doesn't warn of. The first four follow rules that were settled earlier.
 
-1. **Should a wait before a new sentence about opening be marked?** "Wait 24 hours. Open the kiln." is a protected 24-hour hold. So is "soak the pots in vinegar for 24 hours".
 5. **Should a dip between two holds at one temperature be kept at any cost?** Fitting may drop it, so that two protected holds run together. That's listed only as a lost ring.
 
 These are safe, but could be kinder.
@@ -43,6 +42,7 @@ These hold for any notes, kiln and controller, whenever the code returns. They b
 | Each step's temperature, rate, ramp time and hold comes from a phrase, in that phrase's own scale if it has one. A step may also run at full speed, stay where the kiln is, or be timed by an estimate. | reading/notes.stet, reading/fidelity.stet |
 | Each phrase that's a target, a rate, a ramp time or a hold is in some step, or is marked as needing a look. It isn't proved to be the right step. That leaves out room temperature, a hold that rounds to no minutes, a change and a "from". | the same |
 | A written temperature is never rounded up. A change converts as a rate does, and is met to within a degree. | the same, reading/changes.stet |
+| Each phrase that's a hold of more than 12 hours is marked as needing a look. | reading/notes.stet |
 | A hold is protected just if its tag says so, or it has none and the peak has been reached. | reading/notes.stet |
 
 | From the steps to the program | Claimed in |
@@ -137,7 +137,8 @@ Any temperature or time that's left out is marked in the notes and listed on the
 - A cone that isn't a target is left out, unless it's within 50°F of a temperature in its sentence or of the last step, or it's a title's and the peak is that close.
 - Opening the vents or peepholes to cool or drop to a temperature is a step. "Open the lid to cool to 1100" and "open the vents to drop 50 degrees" are advice.
 - A time to wait, sit or rest that has no temperature of its own is no hold if it follows switching off, with no move to a temperature between, or if its sentence goes on to open or unload the kiln. It's left out and pointed to. "Hold" and "soak" still mean a hold.
-- In "cool to 1100 and rest 3 hours before opening", the rest has its own temperature, so it's a hold, with a warning. So is a time to stay or keep, unless it's to keep the kiln closed. "Wait 24 hours. Open the kiln." is a hold with no warning, since those are two sentences.
+- In "cool to 1100 and rest 3 hours before opening", the rest has its own temperature, so it's a hold, with a warning. So is a time to stay or keep, unless it's to keep the kiln closed. "Wait 24 hours. Open the kiln." is a hold, since those are two sentences, and so is "soak the pots in vinegar for 24 hours".
+- Every hold of more than 12 hours is marked, whatever its wording. That goes by each hold as it's written, so two of 8 hours at one temperature aren't marked, and nor is the range "10-14 hours".
 
 ### Ramp times and speeds
 

@@ -2,6 +2,7 @@
 // number pad. The answers are worked out here with the schoolbook formulas, and none of the rules.
 import test_tabs { css }
 import ./reading/notes { read_notes }
+import ./reading/remarks { Reason }
 import ./rules/card { card_for }
 import ./rules/controller { Slots }
 import ./rules/kiln { Typical }
@@ -112,7 +113,9 @@ fn pressed(keys: [Text]) -> List<Keyed> {
 
 fn keyed_in(stages: [Stage], scale: Scale, slots: Slots) -> List<Keyed>? {
   reading = read_notes(stages.map(it => it.words()).join(" "))
-  if reading.remarks.any(it => it.reason.severity != :guess) { panic("the notes are plain") }
+  warnings = reading.remarks.map(it => it.reason).filter(it => it.severity != :guess)
+  long_holds = stages.count(it => it.hold is some(minutes) and minutes > 12 * 60)
+  if warnings != List.filled(long_holds, Reason.long_hold) { panic("only long holds need a look") }
   controller = Controller { panel: :number_pad, scale, slots }
   conversion = conversion_for(reading, Typical.studio.kiln(), controller) else panic("it's usable")
   card = card_for(try conversion.program)

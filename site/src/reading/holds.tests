@@ -1,4 +1,4 @@
-import ./helpers { doubted, outline, program_for }
+import ./helpers { doubted, outline, program_for, remarked }
 import ./notes { read_notes }
 
 const to_peak = "150C/hr to 1280, hold 10 min. "
@@ -186,7 +186,8 @@ test "a wait is a hold just when the firing is still on, or it has its own tempe
         is_hold = not verb.is_wait or place != "" or not (lead.is_off or sequel.opens_kiln)
         minutes = read_notes(notes).steps.sum(it => Int(it.hold))
         expect (notes, minutes) == (notes, 190 + if is_hold { 24 * 60 } else { 0 })
-        expect (notes, doubted(notes)) == (notes, if is_hold { [] } else { ["24 hours"] })
+        expect (notes, doubted(notes)) == (notes, ["24 hours"])
+        expect (notes, remarked(notes).has((:long_hold, "24 hours"))) == (notes, is_hold)
       }
     }
   }

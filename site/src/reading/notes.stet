@@ -23,6 +23,9 @@ const fastest_rate = 9999
 // A longer time at the peak, in minutes, may well be the climb's.
 const longest_usual_peak = 60
 
+// A longer hold anywhere, in minutes, may well be a wait, or not be about the firing at all.
+const longest_usual_hold = 12.0 * 60.0
+
 // Few schedules drop from red heat to cold in one step. These are in Celsius.
 const red_heat = 600
 const cold = 400
@@ -80,7 +83,10 @@ pub fn read_notes(notes: Str) -> Reading {
   reader.remark_on_long_peaks()
   reader.remark_on_cones(phrases)
   spec locked = reader.steps
-  remarks = phrases.filter_map(it => reader.remark_for(it)) + reader.remarks
+  remarks = with_long_holds_marked(
+    phrases.filter_map(it => reader.remark_for(it)) + reader.remarks,
+    phrases,
+  )
   by_severity = remarks.sorted_by(it => (Int(it.reason.severity), it.span.start))
 
   // Locking the holds and sorting the remarks loses nothing.
@@ -291,6 +297,36 @@ fn Reader.remark_on_long_peaks(edit self) {
     is_at_peak = peak - step.target.ticks() < Scale.celsius.ticks
     if is_at_peak and step.hold > longest_usual_peak { @remark(:long_at_peak, hold) }
   }
+}
+
+// A hold needs no second warning if it's left out, or its length is already in doubt.
+fn with_long_holds_marked(remarks: [Remark], phrases: [Phrase]) -> List<Remark> {
+  claim every it in remarks { result.has(it) }
+  claim has_mistake(result) or every it in phrases { is_warned_if_long(it, result) }
+
+  var warned = Set<Span>()
+  for remark in remarks {
+    invariant every span in warned {
+      any it in remarks { it.span == span and it.reason.severity != :guess }
+    }
+
+    if remark.reason.severity != :guess and remark.reason != :placed_by_guess {
+      _ = warned.add(remark.span)
+    }
+  }
+
+  var marked: List<Remark> = remarks
+  for at, phrase in phrases {
+    invariant remarks.is_prefix_of(marked)
+    invariant has_mistake(remarks) or every it in phrases[..at] { is_warned_if_long(it, marked) }
+
+    is_long = phrase.meaning is :hold(minutes) and minutes > longest_usual_hold
+    if is_long and not warned.has(phrase.span) {
+      marked.push(Remark { reason: :long_hold, span: phrase.span })
+    }
+  }
+
+  marked
 }
 
 // A cone that's only mentioned is left out, unless it's a title's and the firing goes there.

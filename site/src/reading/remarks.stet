@@ -22,6 +22,7 @@ pub table Reason         | severity: Severity | message: Str {
   may_be_sum             | :doubt             | "This is read as a hold of its own. If it only adds up the holds before it, take it out."
   aside                  | :doubt             | "This was left out, since it's part of an aside."
   long_at_peak           | :doubt             | "This is read as a hold at the peak, and it's a long one. If it's how long the climb takes, put “about” before it."
+  long_hold              | :doubt             | "This is read as a hold of more than 12 hours, with the kiln on. If it's a wait, or isn't part of the firing, take it out."
   second_firing          | :doubt             | "The notes go on after this, so the program waits here until the kiln is cold. It may be better run as two firings."
   wrong_way              | :doubt             | "To get here from the step before, the kiln goes the other way than the notes say. Check the number and its scale."
   limit                  | :doubt             | "This was left out, since it reads as a limit, and not as a temperature to go to."
