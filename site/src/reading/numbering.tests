@@ -7,3 +7,50 @@ test "a hold's label isn't its minutes" {
     == ["150°C/h to 1280°C hold 10!", "full to 1100°C hold 120!", "full to 1050°C hold 60!"]
   expect doubted(notes) == []
 }
+
+// @ stands for a label.
+const labeled: List<Text> = [
+  "Hold @ at 1100C for 2 hours.",
+  "Hold @: 1100C, 2 hours.",
+  "Soak @ for 30 at 1100C.",
+  "Hold @ - 3 hours at 1100C.",
+  "Hold @ 1/2 hour.",
+  "Hold @ an hour.",
+  "Drop @ to 1100C.",
+  "Ramp @ 90 to 1100.",
+  "\n@ 90C/h to 1100.",
+  "\n@ 90 1100 30\n",
+  "\nSeg | Rate | Temp | Hold\n@ | 90 | 1100 | 30\n",
+  "Use glaze @. Hold 3 hours.",
+  "Go to 1100C. Same as in pot @\n3 hours at 1000C.",
+]
+
+type Label = Int where 0 <= it <= 3000
+
+test "a label changes no step, and needs no look" (number: Label) {
+  for words in labeled {
+    plain = "150C/h to 1280C. " + words.replace("@", "")
+    notes = "150C/h to 1280C. " + words.replace("@", "#{number}")
+    expect (notes, outline(notes), doubted(notes)) == (notes, outline(plain), doubted(plain))
+  }
+}
+
+test "it may have a space, and it joins nothing together" {
+  (rest, steps): (Str, List<Text>) = each(
+    ("Hold # 1 at 1100C for 2 hours", ["full to 1100°C hold 120!"]),
+    ("As in #2\n3 hours at 1100C", ["full to 1100°C hold 180!"]),
+    ("#1 1100C 2 hours #2 30 min at 900C", ["full to 1100°C hold 120!", "full to 900°C hold 30!"]),
+  )
+  expect outline("150C/h to 1280C. {rest}")[1..] == steps
+}
+
+test "a cone's number, an amount with its unit and a Markdown heading aren't labels" {
+  (notes, step): (Str, Text) = each(
+    ("150C/h to cone #6", "150°C/h to 2232°F"),
+    ("#150C/h to 600C", "150°C/h to 600°C"),
+    ("#150/h to 600C", "150°C/h to 600°C"),
+    ("## 150 to 600C", "150°C/h to 600°C"),
+    ("Seg | Rate | Temp (C) | Hold\n# | 150 | 600 | 0", "150°C/h to 600°C"),
+  )
+  expect outline(notes) == [step]
+}
