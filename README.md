@@ -182,6 +182,10 @@ Any temperature or time that's left out is marked in the notes and listed on the
 - A step says to cool if the last word for a direction, in its own sentence, is one such as cool, drop, lower or down.
 - A line that begins with a unit, such as "An hour at 90C", continues the number on the line above, so a title above it needs a full stop.
 
+### Numbering
+
+- A number after "#" is only a label, as in "Hold #1 at 1100C", and isn't marked. That doesn't go for "cone #6", for a number with its unit, as in "#150C/h", or after the "# " that begins a Markdown heading.
+
 ### The first step
 
 - The first step has no earlier one to change from, so "Preheat 200F" goes to 200°F. With "by", it moves from room temperature.

@@ -61,7 +61,7 @@ pub fn tokens_in(notes: Str) -> List<Token> {
     start = max(end, place.line)
   }
 
-  with_sentences_marked(tokens, notes)
+  without_labels(with_sentences_marked(tokens, notes), notes)
 }
 
 fn line_from(notes: Str, start: Int) -> Place {
@@ -177,8 +177,43 @@ fn is_inside_change(tokens: [Token], at: Int) -> Bool {
   if tokens[at].text != "." or text_at(tokens, at - 1) != "temp" { return false }
   verb = text_at(tokens, if text_at(tokens, at - 2) == "the" { at - 3 } else { at - 2 })
   next = text_at(tokens, at + 1)
-  direction_of(verb) is not none
-    and (next is "by" | "to" | "about" | "another" or next.bytes.any(it => it.is_digit()))
+  direction_of(verb) is not none and (next is "by" | "to" | "about" | "another" or has_digit(next))
+}
+
+// A label after an amount becomes the bracket of "2)", so that the amount doesn't run on past it.
+fn without_labels(tokens: [Token], notes: Str) -> List<Token> {
+  var kept = List<Token>()
+  for at, token in tokens {
+    if not is_label(tokens, at, notes) {
+      kept.push(token)
+    } else if text_at(tokens, at - 1) == "hour" or has_digit(text_at(tokens, at - 1)) {
+      kept.push(Token { ..token, text: ")" })
+    }
+  }
+
+  kept
+}
+
+// This finds the 1 of "hold #1", but not the number of "cone #6" or "#150C/h", nor one after the #
+// of a Markdown heading.
+fn is_label(tokens: [Token], at: Int, notes: Str) -> Bool {
+  token = tokens[at]
+  if not has_digit(token.text) or text_at(tokens, at - 1) == "cone" { return false }
+  sign = notes.bytes[..token.span.start].find_last_where(it => it != ' ') else return false
+  is_heading = starts_line(tokens, at) and sign + 1 < token.span.start
+  if notes[sign] != '#' or is_heading { return false }
+
+  next = tokens.get(at + 1) else return true
+  is_attached = next.span.start == token.span.end
+  has_unit = next.text is "deg" | "c" | "f" | "celsius" | "fahrenheit"
+    or (is_attached and next.text is "hour" | "minute" | "per" | "dph")
+  not has_unit
+}
+
+fn has_digit(text: Str) -> Bool { text.bytes.any(it => it.is_digit()) }
+
+pub fn starts_line(tokens: [Token], at: Int) -> Bool {
+  at == 0 or tokens[at - 1].place.line != tokens[at].place.line
 }
 
 // Gives "" beyond either end.
