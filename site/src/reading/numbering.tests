@@ -54,3 +54,7 @@ test "a cone's number, an amount with its unit and a Markdown heading aren't lab
   )
   expect outline(notes) == [step]
 }
+
+test "a list's number that runs into a rate is pointed to" {
+  expect doubted("1.100C/h to 600C\n2.150C/h to 1280C") == ["1.100C/h", "2.150C/h"]
+}
