@@ -58,3 +58,43 @@ test "a cone's number, an amount with its unit and a Markdown heading aren't lab
 test "a list's number that runs into a rate is pointed to" {
   expect doubted("1.100C/h to 600C\n2.150C/h to 1280C") == ["1.100C/h", "2.150C/h"]
 }
+
+// Z stands for a rate's number, and U for the part of the line that's the rate.
+table Line | rate: Str           | words: Str {
+  unit     | "ZC/h"              | "U to 600C"
+  spelled  | "Z degrees an hour" | "U to 600C"
+  bare     | "Z"                 | "U to 600C"
+  indented | "ZC/h"              | "  * U to 600C"
+  row      | "Z"                 | "U 600C 0"
+  ruled    | "Z"                 | "Rate | Temp (C) | Hold\n| U | 600 | 0"
+}
+
+type Number = Int where 1 <= it <= 60
+type Speed = Int where 10 <= it <= 9999
+
+test "a numbered line has the rate that was meant, or else its rate is pointed to" (
+  number: Number,
+  speed: Speed,
+) {
+  for line in Line.all {
+    rate = line.rate.replace("Z", "{number}.{speed}")
+    notes = "Go fast to 90C.\n" + line.words.replace("U", rate)
+    expect (notes, doubted(notes)) == (notes, [rate])
+  }
+
+  spaced = "{number}. {speed % 989 + 10}C/h to 600C"
+  expect outline(spaced) == ["{speed % 989 + 10}°C/h to 600°C"]
+}
+
+test "other decimal rates need no look" {
+  notes = each(
+    "82.5C/h to 600C",
+    "1,100C/h to 600C",
+    "Climb at 82.25C/h to 600C",
+    "1. 82.25C/h to 600C",
+    "1.25C/min to 600C",
+    "Rate (°C/min) | Temp | Hold\n1.25 | 600 | 0",
+    "1.25 hours to 600C",
+  )
+  expect outline(notes).size == 1 and doubted(notes) == []
+}
