@@ -185,6 +185,7 @@ Any temperature or time that's left out is marked in the notes and listed on the
 ### Numbering
 
 - A number after "#" is only a label, as in "Hold #1 at 1100C", and isn't marked. That doesn't go for "cone #6", for a number with its unit, as in "#150C/h", or after the "# " that begins a Markdown heading.
+- An hourly rate that begins a line and has two or more decimal places is marked, since it may begin with a list's number. "1.100C/h" is still read as 1°C/h.
 
 ### The first step
 

@@ -304,7 +304,7 @@ fn Legend.read_cell(edit self, row: Sentence, at: Int, column: Column) -> Verdic
     }
     :rate if is_by_heading and column.ramp_unit == :per_minute =>
       (rate_of(quantity.amount * 60.0), none)
-    :rate => (rate_of(quantity.amount), none)
+    :rate => hourly_rate_of(term, quantity.amount)
     :temperature => (:goal(:to(quantity.amount)), if quantity.unit == :cone { :cone } else { none })
     :hold =>
       hold_of(term, quantity, if column.time_unit is none { @hold_unit } else { column.time_unit })
@@ -323,6 +323,10 @@ fn Legend.read_list_number(edit self, number: F64) -> Verdict {
 
 fn rate_of(amount: F64) -> Meaning {
   :tempo(if amount == full_speed_rate { :full } else { :per_hour(amount) })
+}
+
+fn hourly_rate_of(term: Term, amount: F64, guess: Reason? = none) -> Verdict {
+  (rate_of(amount), if term.may_be_numbered { :may_be_numbered } else { guess })
 }
 
 fn hold_of(term: Term, quantity: Quantity, unit: TimeUnit?) -> Verdict {
@@ -392,7 +396,7 @@ fn Legend.read_quantity(
   if sentence.is_second_choice(at) { return (:nothing, :unread) }
   if sentence.is_restatement(at) { return (:nothing, :description) }
   match quantity.unit {
-    :per_hour => (rate_of(amount), none)
+    :per_hour => hourly_rate_of(sentence.terms[at], amount)
     :minutes if not survey.has_use_for_time or is_moment(sentence, at) => (:nothing, :unread)
     :minutes if sentence.has_loose_unit(at) => (:lost_hold, :unclear_length)
     :minutes => @read_time(sentence, at, quantity)
@@ -416,7 +420,8 @@ fn Legend.read_quantity(
     :bare | :degrees
       if is_instruction and sentence.word(at - 1) == "-" and sentence.starts_cold(at - 2) =>
         (:goal(:to(amount)), none)
-    :bare | :degrees if sentence.is_unlabeled_rate(at, amount) => (rate_of(amount), :per_hour)
+    :bare | :degrees if sentence.is_unlabeled_rate(at, amount) =>
+      hourly_rate_of(sentence.terms[at], amount, guess: :per_hour)
     :bare if sentence.is_list_number(at) => @read_list_number(amount)
     :bare if sentence.is_bare_hold(at) => @read_bare_hold(sentence, at, quantity)
     :bare | :degrees if is_instruction and goal_at(sentence, survey, at, amount) is some(goal) =>

@@ -4,7 +4,7 @@ import ./asides { Aside }
 import ./cones { cone_fahrenheit }
 import ./restatements { Restatement, without_restatements }
 import ./sentence { largest_change }
-import ./tokens { Place, Span, Token, flexible_tag, protected_tag, text_at }
+import ./tokens { Place, Span, Token, flexible_tag, protected_tag, starts_line, text_at }
 import ./vocabulary { means_hold }
 
 // A cone's amount is its temperature in Fahrenheit.
@@ -37,7 +37,8 @@ pub fn Quantity.reaches(self, cone: Quantity) -> Bool {
 pub data Tag { is_protected: Bool?, span: Span }
 
 // A word, or a whole quantity, in which case `text` is just its first token. The time in "total
-// hold time: 6 hours" `may_be_sum` of other holds.
+// hold time: 6 hours" `may_be_sum` of other holds, and a line's opening "1.100C/h"
+// `may_be_numbered`.
 pub data Term {
   text: Text,
   quantity: Quantity?,
@@ -46,6 +47,7 @@ pub data Term {
   tag: Tag,
   may_end_sentence: Bool = false,
   may_be_sum: Bool = false,
+  may_be_numbered: Bool = false,
   restatements: List<Restatement> = [],
   aside: Aside? = none,
 }
@@ -88,6 +90,9 @@ fn plain_terms_in(tokens: [Token]) -> List<Term> {
       place: tokens[at].place,
       tag,
       may_end_sentence: tokens[next - 1].may_end_sentence,
+      may_be_numbered: starts_line(tokens, at)
+        and decimal_places(tokens[at].text) >= 2
+        and tokens[next - 1].text != "minute",
     })
 
     at = if is_tagged { next + 1 } else { next }

@@ -29,6 +29,7 @@ pub table Reason         | severity: Severity | message: Str {
   beside_target          | :doubt             | "This was left out, since its step has a temperature to go to. If it's a rate, put “an hour” after it."
   may_be_change          | :doubt             | "This is read as a temperature to cool to. If it's how far to move, write the temperature to reach."
   other_rate             | :doubt             | "This was left out, and the rate before it is used. The two differ by more than a tenth, so check which is meant."
+  may_be_numbered        | :doubt             | "This is read as a rate with a decimal point. If it begins with the number of a list, put a space after the dot."
   other_choice           | :doubt             | "This was left out, since it reads as another choice of time, and only the first counts."
   placed_by_guess        | :doubt             | "This is read as a hold at the temperature after it. If it's at the one before, put “then” between them."
   second_time            | :doubt             | "This was left out, since its step already has a hold. If it's another one, put “hold” before it."
