@@ -27,7 +27,7 @@ const longest_usual_peak = 60
 const longest_usual_hold = 12.0 * 60.0
 
 // Few schedules drop from red heat to cold in one step. These are in Celsius.
-const red_heat = 600
+pub const red_heat = 600
 const cold = 400
 
 // `tags` has one item for each step, which is none if the step has no hold.

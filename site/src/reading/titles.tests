@@ -41,6 +41,13 @@ table Opening | words: Str {
   room        | "Start at room temperature. 100/hr to X"
   cool_name   | "Slow cool crystals\n100/hr to X"
   fast_name   | "Full schedule:\n100/hr to X"
+  rate_line   | "Ramp 100/hr\nHeat to X"
+  an_hour     | "An hour at X"
+  lid_down    | "With the lid down, 100/hr to X"
+  cool_kiln   | "Load a cool kiln and go 100/hr to X"
+  cool_held   | "Slow cool\nHold at X for 1 hour"
+  candle      | "Candle for 2 hours. 100/hr to X"
+  nowhere     | "Warm up and hold 2 hours. 100/hr to X"
   then_cool   | "100/hr to X, then let it cool naturally"
 }
 
@@ -88,6 +95,10 @@ table Next | words: Str                         | cools: Bool {
   down     | "99F/hr down to X"                 | true
   crash    | "Crash to X"                       | true
   clause   | "Let it cool, then hold 1h at X"   | true
+  cooled   | "Once it has cooled to X, hold 1h" | true
+  dropping | "Keep dropping to X"               | true
+  after    | "Hold 1h at X after cooling"       | true
+  off      | "Switch off and wait until X"      | true
   trailing | "Go to X, cooling at 99F/hr"       | true
 }
 
@@ -98,7 +109,10 @@ test "the first step is left out and marked just if it's a title, and no other s
       notes = [first.words.replace("X", "2000F"), next.words.replace("X", "{second}F")].join(". ")
         + ". 60F/hr to {third}F."
       comes_close = [second, third].any(it => (it - 2000).abs() <= 50)
-      is_title = first.is_bare and second <= 2000 and not next.cools and comes_close
+
+      // The lone speed may be the next step's, and then the first sentence only names the peak.
+      names_peak = first is :rate_next | :fast_next and next == :held and max(second, third) == 2000
+      is_title = (first.is_bare or names_peak) and second <= 2000 and not next.cools and comes_close
       steps = read_notes(notes).steps
       targets = steps.map(it => it.target.degrees)
       expect (notes, targets.last_items(2)) == (notes, [second, third][..])
@@ -133,6 +147,9 @@ test "a first step stays if the notes go on from it" {
     ("Heat to 100C. Raise 100 degrees. {climb}", [100, 200, 1280]),
     ("Preheat 200F. Raise 200F.", [200, 400]),
     ("Fire to 1280C. Drop 180 degrees. {climb}", [1280, 1100, 1280]),
+    ("Fire to 1290C. Let it cool. At 1100C, hold 2 hours. {climb}", [1290, 1100, 1280]),
+    ("Fire to 1290C. 150C/hr. Hold 2 hours at 1100C. {climb}", [1290, 1100, 1280]),
+    ("Temp: 1280C\nRate: 90\nTemp: 1100\nRate: 80\nTemp: 1280\nRate: 70", [1280, 1100, 1280]),
     ("Go to 600C. 600-1280C at 150C/hr.", [600, 1280]),
     ("From 600C, fire to 1280C. Go to 1100C. {climb}", [600, 1280, 1100, 1280]),
     ("Heat to 600C. Heat to 1280C. Go to 1100C. {climb}", [600, 1280, 1100, 1280]),
@@ -140,3 +157,11 @@ test "a first step stays if the notes go on from it" {
   )
   expect read_notes(notes).steps.map(it => it.target.degrees) == targets
 }
+
+test "a title doesn't take the first rate of a labeled schedule" {
+  notes = "Peak temperature: 1280C\nRate: 100\nTemp: 600\nRate: 150\nTemp: 1280"
+  expect outline(notes) == ["100°C/h to 600°C", "150°C/h to 1280°C"] and doubted(notes) == ["1280C"]
+}
+
+expect doubted("Fire to cone 10\nSlow cool\nCandle at 90C for 1 hour. {climb}")
+  == ["cone 10", "90C"]

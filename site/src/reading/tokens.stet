@@ -136,7 +136,7 @@ fn with_sentences_marked(tokens: [Token], notes: Str) -> List<Token> {
     after = text_at(tokens, index + 1)
     if token.text == "\n" {
       is_in_table = tokens[index..].first_items(2).any(it => it.place.is_ruled())
-      if is_in_table or not is_wrapped(before, after) {
+      if is_in_table or not is_wrapped(before, after) or ends_at_target(tokens, index, notes) {
         marked.push(Token { ..token, text: full_stop })
       }
     } else if is_abbreviation(before, notes[token.span.start..]) {
@@ -155,6 +155,16 @@ fn is_wrapped(before: Str, after: Str) -> Bool {
   before is "to" | "at" | "for" | "over" | "in" | "of" | "by" | "from" | "per" | "an" | "cone"
     or after is "hour" | "minute" | "deg" | "per" | "an" | "for"
 }
+
+// "Fire to 1280C" isn't made a rate by a line that begins "An hour" or "°C/hr".
+fn ends_at_target(tokens: [Token], at: Int, notes: Str) -> Bool {
+  next = tokens.get(at + 1) else return false
+  if next.text == "for" or notes[next.span.start] is 'a'..='z' { return false }
+  words = tokens[..at].last_items(4).map(it => it.text).filter(it => not is_degrees_unit(it))
+  words[..] is [.., "to", number] and has_digit(number)
+}
+
+fn is_degrees_unit(word: Str) -> Bool { word is "deg" | "c" | "f" | "celsius" | "fahrenheit" }
 
 fn is_abbreviation(word: Str, rest: Str) -> Bool {
   after = rest.strip_prefix(". ") else return false
@@ -205,8 +215,8 @@ fn is_label(tokens: [Token], at: Int, notes: Str) -> Bool {
 
   next = tokens.get(at + 1) else return true
   is_attached = next.span.start == token.span.end
-  has_unit = next.text is "deg" | "c" | "f" | "celsius" | "fahrenheit"
-    or (is_attached and next.text is "hour" | "minute" | "per" | "dph")
+  has_unit =
+    is_degrees_unit(next.text) or (is_attached and next.text is "hour" | "minute" | "per" | "dph")
   not has_unit
 }
 

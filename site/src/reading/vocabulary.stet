@@ -37,6 +37,9 @@ const switching = set_of(
   "switch switches switched switching turn turns turned turning shut shuts shutting power cut"
 )
 
+const cooling_signs =
+  set_of("cooled dropped dropping fallen falling lowering crashing descending freefall naturally")
+
 const vents = set_of("vent vents peephole peepholes peep peeps spyhole spyholes spy")
 
 fn set_of(words: Str) -> Set<Text> { Set.of(words.words().map(it => "{it}")) }
@@ -105,6 +108,9 @@ pub fn means_vent(word: Str) -> Bool { vents.has(word) }
 pub fn means_cooling(word: Str) -> Bool {
   direction_of(word) == Direction.down or word is "cools" | "cooling" | "drops" | "falls"
 }
+
+// These show that the kiln cools, though they don't order it to.
+pub fn shows_cooling(word: Str) -> Bool { cooling_signs.has(word) }
 
 pub fn is_command(word: Str) -> Bool {
   direction_of(word) is not none or means_full_speed(word) or means_hold(word) or going.has(word)
