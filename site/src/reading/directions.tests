@@ -101,7 +101,7 @@ test "a scale that's stated settles it, and one that's left out counts only if i
     ("150C/h to 1280C. Never pass 2400F. 200F/h to 1100.", ["2400F", "1100"]),
     ("270F/h to 2300F. Never pass 1300C. 200F/h to 1100.", ["1300C"]),
     ("Crystals like 1100C. 200F/h to 1100.", ["1100C", "1100"]),
-    ("Never pass 150C/h. 200F/h to 1100.", ["150C/h"]),
+    ("Never pass 150C/h. Go 200F/h to 1100.", ["150C/h"]),
     ("Preheat 200F. 150C/h to 1280.", ["200F", "1280"]),
     ("Rate | Temp (C) | Hold\n150 | 1280 | 0\nGo 200F/h to 1100.", ["1100"]),
     ("150C/h to 1280C.\nRate (°F/h) | Temp | Hold\n200 | 1100 | 0", ["1100"]),

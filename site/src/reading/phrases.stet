@@ -234,8 +234,11 @@ fn Legend.read_sentence(edit self, sentence: Sentence, has_aside: Bool = false) 
 
 fn is_implied(sentence: Sentence, at: Int, meaning: Meaning) -> Bool {
   match meaning {
-    :hold(_) if sentence.unit(at) == :minutes =>
-      not sentence.terms[at].place.is_ruled() and not is_held(sentence, at)
+    :hold(_) if sentence.unit(at) == :minutes => {
+      place = sentence.terms[at].place
+      is_second = sentence.unit(at - 2) == :minutes and sentence.terms[at - 2].place == place
+      (is_second or not place.is_ruled()) and not is_held(sentence, at)
+    }
     :goal(:change(_)) => sentence.cue(at) != "by"
     :goal(:to(_)) => not sentence.has_target_cue(at) and not sentence.starts_ramp(at - 2)
     else => false
