@@ -40,6 +40,9 @@ test "it may have a space, and it joins nothing together" {
     ("Hold # 1 at 1100C for 2 hours", ["full to 1100°C hold 120!"]),
     ("As in #2\n3 hours at 1100C", ["full to 1100°C hold 180!"]),
     ("#1 1100C 2 hours #2 30 min at 900C", ["full to 1100°C hold 120!", "full to 900°C hold 30!"]),
+    ("To 900C hold 5 [protected] #2 hold 9", ["full to 900°C hold 5!", "full to 900°C hold 9!"]),
+    ("To 900C hold 5 [protected] #2 1:30", ["full to 900°C hold 5!"]),
+    ("#1 to 900C #2 an hour there", ["full to 900°C hold 60!"]),
   )
   expect outline("150C/h to 1280C. {rest}")[1..] == steps
 }

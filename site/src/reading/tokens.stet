@@ -196,12 +196,17 @@ fn without_labels(tokens: [Token], notes: Str) -> List<Token> {
   for at, token in tokens {
     if not is_label(tokens, at, notes) {
       kept.push(token)
-    } else if text_at(tokens, at - 1) == "hour" or has_digit(text_at(tokens, at - 1)) {
+    } else if follows_amount(tokens, at) {
       kept.push(Token { ..token, text: ")" })
     }
   }
 
   kept
+}
+
+fn follows_amount(tokens: [Token], at: Int) -> Bool {
+  last = tokens[..at].last_where(it => not is_degrees_unit(it.text)) else return false
+  has_digit(last.text) or ["hour", "minute", protected_tag, flexible_tag].has(last.text)
 }
 
 // This finds the 1 of "hold #1", but not the number of "cone #6" or "#150C/h", nor one after the #
