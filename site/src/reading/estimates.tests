@@ -73,8 +73,8 @@ test "an estimate is marked, and changes nothing but the pace of its own step" (
 ) {
   var notes = "", wanted = List<(Int, Pace, Int)>(), estimates = List<Text>()
 
-  // The first stage could be a title if the second is no hotter, so then another step leads.
-  if stages[..] is [first, second, ..] and second.1 <= first.1 {
+  // The first stage could be a title if a later one is no hotter, so then another step leads.
+  if stages.first() is some(first) and stages[1..].any(it => it.1 <= first.1) {
     notes = "Go fast to 50C. "
     wanted.push((50, :full, 0))
   }

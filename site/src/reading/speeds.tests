@@ -27,8 +27,8 @@ test "each step has its own speed or none, and any other is pointed to" (stages:
   var notes = "", wanted = List<Text>(), spares = List<Text>()
 
   // A first stage with no speed could be a title, so another step leads it.
-  if stages[..] is [(:plain, first, _), (next, second, _), ..]
-      and (second <= first or next == :wrapped) {
+  if stages.first() is some((:plain, first, _))
+      and stages[1..].any(it => it.1 <= first or it.0 == :wrapped) {
     notes = "Go fast to 50C.\n"
     wanted.push("full to 50°C")
   }
