@@ -23,6 +23,11 @@ test "one very long sentence is read in time" {
     "hours",
     "max 1300",
     "90/h, temp",
+    "hold 2h total",
+    "total 2h of",
+    "2h, 5 min then",
+    "2h and 5 min at 900",
+    "#1",
   )
   reading = read_notes("to 1200C hold 5, " + "{words} ".repeat(40_000))
   expect reading.steps[0].target.degrees == 1200 and reading.steps[0].hold == 5
@@ -32,4 +37,10 @@ test "so is a long line with no numbers, and so are many steps with estimates" {
   words = each("hold", "x temp", "To 900C (about 2 hours). Drop to 800.")
   reading = read_notes("to 1200C hold 5.\n" + "{words} ".repeat(15_000))
   expect reading.steps[0].target.degrees == 1200 and reading.steps[0].hold == 5
+}
+
+test "so are notes with as many titles as there can be" {
+  reading =
+    read_notes("Fire to 1200C. ".repeat(119) + "Hold 5 min. " + "Look, wait. ".repeat(5_000))
+  expect reading.steps.size == 1 and reading.steps[0].hold == 5
 }

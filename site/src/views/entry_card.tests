@@ -88,3 +88,17 @@ test "each aside is marked in the notes and listed on the card, and none is keye
   expect tab.texts(css(".value")).join(" ")
     == "4 56 90 0.00 170 1280 0.20 9999 1100 3.00 90 1280 2.00"
 }
+
+test "the card warns of a title, and of each reading that may be wrong" {
+  tab = open_with(
+    "Fire to cone 10\n1.100C/h to 600C. 150C/hr to 1280C. Hold #1 at 1100C for 2 hours, 30 minutes. "
+      + "Cool fast to 1050C, hold 1.5. Cool at 200F/hr to 1100. Wait 24 hours. Open the kiln.\n"
+      + "Rate | Temp (°C) | Hold (sec)\n50 | 500 | 600"
+  )
+  marked: List<Text> = ["cone 10", "1.100C/h", "1.5", "1100", "24 hours", "600"]
+  expect tab.texts(css("mark[data-ink=trouble]")) == marked
+  tab.click("Entry card")
+  expect tab.texts(css(".entry-card .remarks b")) == marked.map(it => "“{it}”")
+  expect tab.texts(css(".value")).join(" ")
+    == "6 1 600 0.00 150 1280 0.00 9999 1100 2.30 9999 1050 1.30 111 593 24.00 50 500 0.00"
+}
