@@ -15,21 +15,11 @@ With Node 22.15 or later:
     stet prove          # proves the claims
     stet release        # writes the site to site/dist
 
-## Open questions
-
-Each of these can give a wrong firing that the entry card doesn't warn of. The first four follow rules that were settled earlier.
-
-5. **Should a dip between two holds at one temperature be kept at any cost?** Fitting may drop it, so that two protected holds run together. That's listed only as a lost ring.
-
-These are safe, but could be kinder.
-
-7. **May a flexible hold at the peak be dropped?** Beside a protected one it takes a segment of its own, and can cause a refusal.
-8. **Which step is "Ramp: over 2 hours" for, on a line of its own?** It could be the one above or below, so it's left out and marked.
-
 ## How the program is made
 
 - **A protected temperature gets the nearest whole degree** in the controller's scale, unless that's above the peak. So a peak of 2350°F, which is 1287.8°C, becomes 1287°C.
-- **If the protected holds can't all fit, there's no program,** and the page says how many segments they need. Each protected hold takes one, and so does each other visit to the peak. At the peak, a flexible hold can't share a protected one's segment, and nor can holds that add up to more than 99 h 59 min.
+- **If the protected holds can't all fit, there's no program,** and the page says how many segments they need. Each protected hold takes one, and so does each other visit to the peak. At the peak, a flexible hold is never dropped and can't share a protected one's segment, so it can cause a refusal. Nor can holds that add up to more than 99 h 59 min share one.
+- **Fitting may drop a dip between two holds at one temperature,** even protected ones, which then run together. That's listed as a compromise, with its lost ring.
 - **Holds from the peak onward are protected,** until the potter says otherwise.
 - **A rate that the kiln can't manage is left as written,** and the lag is shown. The kiln's rates do decide which compromises are made.
 
@@ -42,7 +32,7 @@ These hold for any notes, kiln and controller, whenever the code returns. They b
 | Each step's temperature, rate, ramp time and hold comes from a phrase, in that phrase's own scale if it has one. A step may also run at full speed, stay where the kiln is, or be timed by an estimate. | reading/notes.stet, reading/fidelity.stet |
 | Each phrase that's a target, a rate, a ramp time or a hold is in some step, or is marked as needing a look. It isn't proved to be the right step. That leaves out room temperature, a hold that rounds to no minutes, a change and a "from". | the same |
 | A written temperature is never rounded up. A change converts as a rate does, and is met to within a degree. | the same, reading/changes.stet |
-| Each phrase that's a hold of more than 12 hours is marked as needing a look. | reading/notes.stet |
+| Each phrase that's a hold of more than 12 hours is marked as needing a look. That the card lists each mark is only tested. | reading/notes.stet |
 | A hold is protected just if its tag says so, or it has none and the peak has been reached. | reading/notes.stet |
 
 | From the steps to the program | Claimed in |
@@ -69,7 +59,7 @@ No rule is left to a check at run time. The proofs would allow a reader that cal
 
 ## What's only tested
 
-- Finding the phrases and their tags, grouping and ordering them into steps, choosing the scale of a number that has none, and the cones' temperatures. That's nearly all of "How the notes are read" below. Generated notes check that a table reads back as the steps it was written from, that a hold stays with its own temperature, that an estimate or another choice changes no hold, that the other scale in brackets changes no step, and that what's left out is pointed to. Others check that a hold has its exact minutes however they're spelled, that a time is a ramp's or a hold's as its words say, that each step has its own speed, and that a limit or the size of a change doesn't become a target unmarked. Each of those tries a list of wordings, and no others.
+- Finding the phrases and their tags, grouping and ordering them into steps, choosing the scale of a number that has none, and the cones' temperatures. That's nearly all of "How the notes are read" below. Generated notes check that a table reads back as the steps it was written from, that a hold stays with its own temperature, that an estimate or another choice changes no hold, that the other scale in brackets changes no step, and that what's left out is pointed to. Others check that a hold has its exact minutes however they're spelled, that a time is a ramp's or a hold's as its words say, that each step has its own speed, and that a limit or the size of a change doesn't become a target unmarked. Others again check that naming its peak in a title changes no schedule, that a label or the word "total" changes no hold, that seconds never run as minutes, and that a switch of scale is marked. Each of those tries a list of wordings, and no others.
 - That cooling to room temperature is kept when the firing goes on.
 - The whole way from words to keys. Generated schedules are written in four styles and both scales, keyed into a model of a number pad, and compared with answers from the schoolbook formulas.
 - That a run of changes doesn't drift. Each one is proved to carry its part of a degree, but handing that to the next is only tested.
@@ -77,7 +67,7 @@ No rule is left to a check at run time. The proofs would allow a reader that cal
 - Which compromises are chosen, and the holds, turns and minutes that each reports. They're picked one at a time by rules of thumb, and may not be the best set.
 - That a step is listed as a compromise if its rate is too high to key in, or its ramp can't be given its time. The proofs alone would let such a ramp take any time.
 - The predicted curve and its lags. Its length is compared with a model that goes a degree at a time.
-- That a sentence of 40,000 words is read in time. A chain of thousands of "or 50" isn't: its work grows with the square of its length.
+- That a sentence of 40,000 words is read in time. A chain of thousands of "or 50" may be slow: its work grows with the square of its length.
 - All that the page draws.
 
 None of it has been tried on a real kiln. The sample kilns and schedules are made up, and the card's prompts follow a common style and not one make. The cone temperatures were entered without Orton's chart to hand, so check the one that you use.
@@ -120,7 +110,7 @@ Any temperature or time that's left out is marked in the notes and listed on the
 - A heading's scale goes for its column, and (F) and (C) count there. A column with none takes the other's, except that a scale which is stated in prose counts first for the temperatures.
 - Under a heading of hours alone, a bare hold is decimal hours, so 0.25 is 15 minutes and 1.30 is 78. Under minutes alone, it's minutes. "Holds are in hours" does the same for the holds after it. Otherwise a hold with one decimal place, such as 1.5, is decimal hours, and is marked unless it's zero. 1.30 is 90 minutes, and any other bare number is minutes, even 1½. A colon or a cell's own unit wins.
 - Under a heading of seconds, or of minutes and seconds, as "Hold (s)" and "Hold (mm:ss)" are, a hold that isn't zero is left out and marked, even with a colon. So it is after "Holds are in seconds". A cell's own unit still wins.
-- A ramp's column can be in degrees a minute, or a time. Units can be on the heading's second line.
+- A ramp's column can be in degrees a minute, or a time. It can't be in seconds, so "Ramp (mm:ss)" is read as hours and minutes. Units can be on the heading's second line.
 - A heading is one line of labels with no temperature in it, and not a sentence. Without bars or tabs, it has at most 200 words and signs. One that doesn't name all three columns gives only its units.
 - Blank cells and columns of comments work only if bars or tabs give the row as many cells as the heading. A number in a spare column is left out. A line that doesn't fit the heading is read as prose.
 
@@ -132,6 +122,7 @@ Any temperature or time that's left out is marked in the notes and listed on the
 - A hold in seconds, days or weeks is left out and marked. So is one whose unit stands apart from its number, as in "2 or so hours", and "10:00 min", which may be minutes and seconds. A time with no number, as in "for a few hours", is marked if its sentence has no other.
 - A hold's hours, a comma and fewer than 60 minutes add up, if the minutes end their sentence or line, or "then" is the next word. In "hold 1 hour, 30 minutes for small pots", they're left out and marked. After a ramp's hours or an estimate's, as in "to 600C in 4 hours, 10 min", they're the hold.
 - "Hold at 1100C for 2 hours and 30 minutes at 1050C" is two holds, since the hours already have a temperature in their sentence, and the minutes have "at" and their own. If "then" or another hold comes between the hours and the temperature before them, it isn't theirs, and there's one hold of 150 minutes at 1050°C.
+- A bare range goes by its first number, so "hold 1.5-2" is 90 minutes, but "hold 1-1.5" is 1 minute.
 - A bare number above 600 after "hold" is a temperature if a time follows, as in "hold 1100, 2 hours". Otherwise it's minutes, with a warning.
 - A restatement doesn't count as left out. A bare number does if a kiln could be set to it, so "load 24 pots" can cost the next hold. Within a step's own sentence, "never above 1300" and "or 1050C" don't cost its hold.
 - A cone that isn't a target is left out, unless it's within 50°F of a temperature in its sentence or of the last step, or it's a title's and the peak is that close.
