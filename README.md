@@ -171,7 +171,7 @@ Any temperature or time that's left out is marked in the notes and listed on the
 - The rest is read as if the title weren't there, so the next step may be a title too. Before a rise, such as "Preheat 200F", it's the rest's peak that has to come within 50°F.
 - "Slowly" and an estimate aren't speeds. The rate in "At 100C/hr, heat to 600C" is its own sentence's. A hold that stands by itself after the first step is that step's, unless it's to candle, so "Fire to 1280C. Hold 2 hours." is never a title.
 - A step says to cool if the last word for a direction in its sentence is one such as cool, drop, lower, down or "switch off".
-- A speed that stands by itself after the first step could be the next step's, and a sentence such as "Let it cool." could be about the next step. Then the first step is a title only if it's within a degree of the rest's peak.
+- A speed that stands by itself after the first step could be the next step's, a lone "fast" could be about anything, and a sentence such as "Let it cool." could be about the next step. Then the first step is a title only if it's within a degree of the rest's peak.
 
 ### Numbering
 

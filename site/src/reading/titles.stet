@@ -125,7 +125,7 @@ fn opener_from(trial: Trial, notes: Sentence, start: Reader) -> Opener? {
   var is_unsure = false
   if step.tempo is some(speed) and not is_of_next_sentence(speed, goal, next, notes) {
     passes_on = is_apart(goal, speed, notes)
-      and next.tempo?.span == speed.span
+      and (next.tempo?.span == speed.span or step.is_full_speed())
       and trial.after.count(is_stray_speed) <= trial.before.count(is_stray_speed)
     if not passes_on and not is_adjective(speed, goal, notes) { return none }
     is_unsure = not is_adjective(speed, goal, notes)
@@ -227,7 +227,11 @@ fn is_cooling(notes: Sentence, at: Int) -> Bool {
 }
 
 fn is_step(goal: Phrase, start: Reader) -> Bool { not start.targets_of([goal]).is_empty() }
-fn is_stray_speed(draft: Draft) -> Bool { draft.goal is none and draft.tempo is not none }
+
+fn is_stray_speed(draft: Draft) -> Bool {
+  draft.goal is none and draft.tempo is not none and not draft.is_full_speed()
+}
+
 fn has_goal(draft: Draft) -> Bool { draft.goal is not none }
 fn goal_of(draft: Draft) -> Phrase { draft.goal else panic("the draft has a goal") }
 fn is_rise(draft: Draft) -> Bool { draft.goal?.meaning is some(:goal(:change(it))) and it > 0.0 }

@@ -48,6 +48,7 @@ table Opening | words: Str {
   cool_held   | "Slow cool\nHold at X for 1 hour"
   candle      | "Candle for 2 hours. 100/hr to X"
   nowhere     | "Warm up and hold 2 hours. 100/hr to X"
+  fast_word   | "Fast and simple\n100/hr to X"
   then_cool   | "100/hr to X, then let it cool naturally"
 }
 
@@ -110,8 +111,9 @@ test "the first step is left out and marked just if it's a title, and no other s
         + ". 60F/hr to {third}F."
       comes_close = [second, third].any(it => (it - 2000).abs() <= 50)
 
-      // The lone speed may be the next step's, and then the first sentence only names the peak.
-      names_peak = first is :rate_next | :fast_next and next == :held and max(second, third) == 2000
+      // A lone speed may be part of the rest, and then the first sentence only names the peak.
+      is_loose = first == :fast_next or (first == :rate_next and next == :held)
+      names_peak = is_loose and max(second, third) == 2000
       is_title = (first.is_bare or names_peak) and second <= 2000 and not next.cools and comes_close
       steps = read_notes(notes).steps
       targets = steps.map(it => it.target.degrees)
