@@ -25,7 +25,7 @@ With Node 22.15 or later:
 
 ## The rules, which are proved
 
-These hold for any notes, kiln and controller, whenever the code returns. They begin at the *phrases*, which are the parts that are colored in the notes, and end at the card's keys. **Finding the phrases, and which of them go together in a step, is only tested,** so check the steps against the notes. Files are in site/src.
+These hold for any notes, kiln and controller, whenever the code returns. They begin at the *phrases*, which are the parts that are colored in the notes, and end at the card's keys. **Finding the phrases, which of them go together in a step, and which is only a title, is only tested,** so check the steps against the notes. Files are in site/src.
 
 | From the phrases to the steps, unless a mistake stops the conversion | Claimed in |
 |-|-|
