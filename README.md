@@ -3,7 +3,7 @@
 A web page that turns a potter's firing schedule, written as prose, into segments for her own kiln and controller. It has no server, and keeps what's entered in the browser. It's written in Stet, whose pages are experimental.
 
 1. **Paste the notes.** Sentences, shorthand and tables work, in any mix of °C, °F and cones. Each part is colored as it's read, and guesses and doubts are listed under it.
-2. **Enter the kiln's measured rates,** and the controller's scale and number of segments.
+2. **Enter the kiln's measured rates,** and the controller's scale, its number of segments, and how many of its programs you can spare.
 3. **Lock the holds that matter.** That writes `[protected]` or `[flexible]` into the notes.
 4. **Check the curve,** the lags and the compromises. *Step by step* shows each stage's work.
 5. **Print the entry card,** or press *Key it in* to go through it one prompt at a time.
@@ -22,6 +22,18 @@ With Node 22.15 or later:
 - **Fitting may drop a dip between two holds at one temperature,** even protected ones, which then run together. That's listed as a compromise, with its lost ring.
 - **Holds from the peak onward are protected,** until the potter says otherwise.
 - **A rate that the kiln can't manage is left as written,** and the lag is shown. The kiln's rates do decide which compromises are made.
+
+## Several programs
+
+A firing can be spread over up to four programs, each with the controller's number of segments. Each next one is *linked*, so that the controller goes straight on, or is started *by hand*. The settings begin as one program, by hand. A schedule that fits in one program always gets just one.
+
+- **Linked,** the firing is fitted or refused as for one controller with all those segments. Each program is then filled in turn.
+- **By hand,** the kiln is off between programs, so each later one begins with a *fall*. That's a segment, after merging, that cools at full speed, or no slower than the kiln does all the way down. Its *window* is the time that the kiln takes to get down, to the nearest minute, and is at least 10 minutes. The schedule's last segment is no fall if it has no hold.
+- **Each program by hand is fitted by itself.** Its fall is kept as it is, and the segment before that fall is never dropped, so both count with the protected holds and the visits to the peak. The schedule is refused only if no way to cut it has room for all of those.
+- **The cuts** are those that lose the fewest segments, then use the fewest programs, then have the longest shortest window, and then come latest, beginning with the first.
+- **Whenever segments are lost or the schedule is refused,** the page gives the fewest programs that would run it whole, linked and by hand, or says that four wouldn't.
+- **Segments count from 1 in each program,** and times run on from the first Start. The curve marks each join.
+- **The entry card** has a part for each program, to be keyed in before starting. Between two parts it says to link them, or gives the hand-over: when and at what temperature the program ends, the temperature by which to start the next, and the window.
 
 ## The rules, which are proved
 
