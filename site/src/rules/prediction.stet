@@ -58,7 +58,7 @@ fn Ability.waypoints(self, from: Int, to: Int) -> List<Int> {
 }
 
 fn Ability.ramp_leg(self, segment: Int, from: Int, to: Int, speed: Speed) -> Leg {
-  limit = @limits.first_where(it => max(from, to) <= it.top) else @limits[@limits.size - 1]
+  limit = @limit_at(max(from, to))
   possible = if to > from { limit.heating } else { limit.cooling }
   asked = if speed is :per_hour(rate) { rate } else { possible }
   degrees = F64((to - from).abs())
@@ -69,6 +69,13 @@ fn Ability.ramp_leg(self, segment: Int, from: Int, to: Int, speed: Speed) -> Leg
     minutes: degrees * 60.0 / F64(min(asked, possible)),
     asked_minutes: degrees * 60.0 / F64(asked),
   }
+}
+
+// How fast the kiln cools by itself, from `degrees` to one degree less.
+pub fn Ability.cooling_at(self, degrees: Int) -> PerHour { @limit_at(degrees).cooling }
+
+fn Ability.limit_at(self, degrees: Int) -> Limit {
+  @limits.first_where(it => degrees <= it.top) else @limits[@limits.size - 1]
 }
 
 pub fn Leg.is_hold(self) -> Bool { @from == @to }

@@ -42,3 +42,22 @@ pub fn plain_kiln() -> Kiln {
 pub fn numbered(segments: [Segment]) -> List<Segment> {
   List.filled_by(segments.size, i => Segment { ..segments[i], first_step: i, last_step: i })
 }
+
+// A schedule with four dips. In the studio kiln, its falls have the indexes 3, 4, 6, 8 and 10.
+pub fn rings() -> List<Segment> {
+  numbered([
+    ramp(100, 600),
+    ramp(150, 1150),
+    ramp(80, 1280, 10, true),
+    rush(1100, 120, true),
+    rush(1000),
+    ramp(120, 1080, 60, true),
+    rush(940),
+    ramp(120, 1060, 45, true),
+    rush(980),
+    ramp(120, 1040, 30, true),
+    rush(960),
+    ramp(120, 1020, 20, true),
+    ramp(60, 800),
+  ])
+}
