@@ -1,7 +1,7 @@
 // The whole way from a schedule's steps to a controller's program, and the rules that it keeps.
 import ./appraisal { Appraiser }
 import ./controller { Controller }
-import ./fitting { fit, is_abridged, is_essential }
+import ./fitting { Anchors, fit, is_abridged, is_essential }
 import ./kiln { Kiln }
 import ./merging { course_of, has_needs_of, keeps_speeds, merge_redundant }
 import ./needs { Stop, slots_needed, stop_for }
@@ -129,10 +129,11 @@ pub fn convert(written: [Step], kiln: Kiln, controller: Controller) -> Conversio
   proof needs_carry_over(written, rated, merged, controller)
 
   appraiser = Appraiser { wanted: merged, ability, fastest }
-  fitted = fit(merged, peak.degrees, controller.slots, appraiser)
+  anchors = Anchors { peak: peak.degrees }
+  fitted = fit(merged, anchors, controller.slots, appraiser)
   proof holds_are_found(written, fitted else [], scale)
   program = fitted.map(kept => Program { segments: kept, controller })
-  fewest_slots = merged.count(it => is_essential(it, peak.degrees))
+  fewest_slots = merged.count(it => is_essential(it, anchors))
   prove fewest_slots == slots_needed(stops)
   Conversion { written, unified, rated, merged, program, peak, fewest_slots, ability }
 }

@@ -3,13 +3,27 @@
 import ./appraisal { Appraiser, Removal }
 import ./segments { Segment, can_be_keyed, is_in_order, is_within, protected_holds }
 
-pub fn is_essential(segment: Segment, peak: Int) -> Bool {
-  segment.is_protected or segment.target == peak
+// What has to stay, besides the protected holds. A program that's started by hand keeps its
+// `opening` segment, and the program before it keeps its `closing` one. Each is known by its last
+// step, which fitting never changes.
+pub data Anchors { peak: Int, opening: Int? = none, closing: Int? = none }
+
+pub fn is_essential(segment: Segment, anchors: Anchors) -> Bool {
+  segment.is_protected
+    or segment.target == anchors.peak
+    or segment.last_step == anchors.opening
+    or segment.last_step == anchors.closing
 }
 
-// Returns none if the protected holds and the peak need more segments than there are.
-pub fn fit(wanted: [Segment], peak: Int, slots: Size, appraiser: Appraiser) -> List<Segment>? {
-  claim (result is none) == (wanted.count(it => is_essential(it, peak)) > slots)
+// Returns none if the essential segments are more than there's room for.
+pub fn fit(
+  wanted: [Segment],
+  anchors: Anchors,
+  slots: Size,
+  appraiser: Appraiser,
+) -> List<Segment>? {
+  spec peak = anchors.peak
+  claim (result is none) == (wanted.count(it => is_essential(it, anchors)) > slots)
   claim if result is some(program) {
     program.size == min(wanted.size, slots)
       and protected_holds(program) == protected_holds(wanted)
@@ -29,8 +43,8 @@ pub fn fit(wanted: [Segment], peak: Int, slots: Size, appraiser: Appraiser) -> L
   while program.size > slots {
     invariant min(wanted.size, slots) <= program.size <= wanted.size
     invariant if wanted.size <= slots { program == wanted }
-    invariant program.count(it => is_essential(it, peak))
-      == wanted.count(it => is_essential(it, peak))
+    invariant program.count(it => is_essential(it, anchors))
+      == wanted.count(it => is_essential(it, anchors))
     invariant protected_holds(program) == protected_holds(wanted)
     invariant holds_at(peak, program) == holds_at(peak, wanted)
     invariant program.any(it => it.target == peak) == wanted.any(it => it.target == peak)
@@ -38,7 +52,7 @@ pub fn fit(wanted: [Segment], peak: Int, slots: Size, appraiser: Appraiser) -> L
     invariant if is_in_order(wanted) { is_abridged(wanted, program) }
     invariant if is_keyable { can_be_keyed(program, appraiser.fastest) }
 
-    (index, removal) = try gentlest_removal(program, peak, appraiser)
+    (index, removal) = try gentlest_removal(program, anchors, appraiser)
     take_out(edit program, index, removal)
   }
 
@@ -70,11 +84,11 @@ pub spec fn is_kept_as(wanted: Segment, kept: Segment) -> Bool {
   kept == Segment { ..wanted, speed: kept.speed, first_step: kept.first_step }
 }
 
-fn gentlest_removal(program: [Segment], peak: Int, appraiser: Appraiser) -> (Int, Removal)? {
+fn gentlest_removal(program: [Segment], anchors: Anchors, appraiser: Appraiser) -> (Int, Removal)? {
   claim if result is some((index, _)) {
-    0 <= index < program.size and not is_essential(program[index], peak)
+    0 <= index < program.size and not is_essential(program[index], anchors)
   } else {
-    every segment in program { is_essential(segment, peak) }
+    every segment in program { is_essential(segment, anchors) }
   }
 
   claim if result is some((_, removal)) and can_be_keyed(appraiser.wanted, appraiser.fastest) {
@@ -83,7 +97,7 @@ fn gentlest_removal(program: [Segment], peak: Int, appraiser: Appraiser) -> (Int
 
   var best: (Int, Removal)? = none
   for index, segment in program {
-    if is_essential(segment, peak) { continue }
+    if is_essential(segment, anchors) { continue }
     removal = appraiser.appraise(program, index)
     if best is some((_, other)) and other.harm <= removal.harm { continue }
     best = (index, removal)

@@ -2,10 +2,14 @@ import ./prediction { Ability }
 import ./segments { Speed }
 import ./shorthand { keyed, numbered, plain_kiln, ramp, rush }
 
-fn fitted(segments: [Segment], slots: Size) -> List<(Speed, Int, Int)>? {
+fn fitted(
+  segments: [Segment],
+  slots: Size,
+  anchors: Anchors = Anchors { peak: 1280 },
+) -> List<(Speed, Int, Int)>? {
   wanted = numbered(segments)
   appraiser = Appraiser { wanted, ability: Ability(plain_kiln(), :celsius), fastest: 999 }
-  keyed(try fit(wanted, 1280, slots, appraiser))
+  keyed(try fit(wanted, anchors, slots, appraiser))
 }
 
 test "two climbs take the slower rate, so that cold pots aren't hurried" {
@@ -39,4 +43,21 @@ test "there's no program if the peak and the protected holds don't fit" {
   wanted = [rush(1280), rush(1100, 60, true), rush(1050, 45, true)]
   expect fitted(wanted, 3) == keyed(wanted)
   expect fitted(wanted, 2) is none
+}
+
+test "a program that opens with a fall keeps it as it is" {
+  wanted = [rush(940), ramp(170, 900), ramp(120, 1060, 45, true)]
+  anchors = Anchors { peak: 1280, opening: 0 }
+  expect fitted(wanted, 2, anchors: anchors) == keyed([wanted[0], wanted[2]])
+  expect fitted(wanted, 1, anchors: anchors) is none
+}
+
+test "a program that hands over keeps its last segment" {
+  wanted = [rush(1280), rush(1100, hold: 90), ramp(200, 800)]
+  expect fitted(wanted, 2) == keyed(wanted[..2])
+
+  anchors = Anchors { peak: 1280, closing: 2 }
+  kept = fitted(wanted, 2, anchors: anchors) else panic("two segments fit")
+  expect kept.map(it => it.1) == [1280, 800]
+  expect fitted(wanted, 1, anchors: anchors) is none
 }
