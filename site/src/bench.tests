@@ -40,3 +40,21 @@ test "any button that takes away what was typed can be undone, even Undo" (acts:
     expect notes_and_rates(tab) == before
   }
 }
+
+test "entries that were saved before there were several programs lose nothing" {
+  tab = open_tab("/")
+  band = `{"top": {"degrees": 1290, "scale": "celsius"}, `
+    + `"heating": {"per_hour": 777, "scale": "celsius"}, `
+    + `"cooling": {"per_hour": 88, "scale": "celsius"}}`
+  tab.store(
+    :local,
+    "firing",
+    `{"notes": "150C/h to 1280", "kiln": {"bands": [`
+      + band
+      + `]}, `
+      + `"controller": {"panel": "arrow_keys", "scale": "celsius", "slots": 5}}`,
+  )
+  tab.reload()
+  expect notes_and_rates(tab) == ("150C/h to 1280", ["777"]) and tab.value("segments") == "5"
+  expect tab.attribute("Arrow keys", "aria-pressed") == "true"
+}

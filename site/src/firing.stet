@@ -16,17 +16,17 @@ pub fn conversion_for(reading: Reading, kiln: Kiln, controller: Controller) -> C
 
   // Unless the notes raise the temperature by some amount, the kiln is never set above a
   // temperature that they name.
-  claim if result?.program is some(program) and not reading.phrases.any(is_raise) {
-    every segment in program.segments {
+  claim if result?.plan is some(plan) and not reading.phrases.any(is_raise) {
+    every segment in plan.segments {
       is_named(ticks_of(segment.target, controller.scale), reading.phrases)
     }
   }
 
   // The kiln is set to within a degree of each target that's written with its scale, or hotter.
-  claim if result?.program is some(program) {
+  claim if result?.plan is some(plan) {
     every phrase in reading.phrases {
       if (phrase.meaning, phrase.scale) is (:goal(:to(degrees) | :at(degrees)), some(scale)) {
-        any segment in program.segments {
+        any segment in plan.segments {
           degrees.floor().to_int() is some(whole)
             and ticks_of(segment.target + 1, controller.scale) > ticks_of(whole, scale)
         }
@@ -35,11 +35,11 @@ pub fn conversion_for(reading: Reading, kiln: Kiln, controller: Controller) -> C
   }
 
   // A protected hold has a segment, within a degree of its temperature, for the minutes written.
-  claim if result?.program is some(program) {
+  claim if result?.plan is some(plan) {
     every i, step in reading.steps {
       if step.is_protected {
         (any phrase in reading.phrases { gives_hold(phrase, step, reading.tags[i]) })
-          and any segment in program.segments { holds_as(segment, step, controller.scale) }
+          and any segment in plan.segments { holds_as(segment, step, controller.scale) }
       }
     }
   }

@@ -118,7 +118,7 @@ fn keyed_in(stages: [Stage], scale: Scale, slots: Slots) -> List<Keyed>? {
   if warnings != List.filled(long_holds, Reason.long_hold) { panic("only long holds need a look") }
   controller = Controller { panel: :number_pad, scale, slots }
   conversion = conversion_for(reading, Typical.studio.kiln(), controller) else panic("it's usable")
-  card = card_for(try conversion.program)
+  card = card_for((try conversion.plan).programs[0])
   pressed(card.count.keys + card.lines.flat_map(it => it.rate.keys + it.target.keys + it.hold.keys))
 }
 

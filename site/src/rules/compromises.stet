@@ -20,21 +20,21 @@ pub data Compromise {
 
 pub fn compromises_in(conversion: Conversion) -> List<Compromise> {
   // Each segment is just as it was merged, or else it's listed, and only then.
-  claim if conversion.program is some(program) {
-    every i, segment in program.segments {
+  claim if conversion.plan is some(plan) {
+    every i, segment in plan.segments {
       conversion.merged.has(segment) != result.any(it => it.index == i)
     }
   }
 
   // Whatever was merged is in the program as it was, or else it's listed as replaced.
-  claim if conversion.program is some(program) {
+  claim if conversion.plan is some(plan) {
     every wanted in conversion.merged {
-      program.segments.has(wanted) or result.any(it => it.replaced.has(wanted))
+      plan.segments.has(wanted) or result.any(it => it.replaced.has(wanted))
     }
   }
 
-  program = conversion.program else return []
-  (ability, kept) = (conversion.ability, program.segments)
+  plan = conversion.plan else return []
+  (ability, kept) = (conversion.ability, plan.segments)
   var found = List<Compromise>()
   for index, segment in kept {
     invariant every it in found { it.index is some(i) and i < index }

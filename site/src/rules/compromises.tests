@@ -42,15 +42,14 @@ test "every step and every minute of a hold is in the program or in a compromise
   })
 
   conversion = convert(steps, typical.kiln(), Controller { panel: :arrow_keys, scale, slots })
-  program = conversion.program else return
+  plan = conversion.plan else return
   found = compromises_in(conversion)
   lost = found.flat_map(it => it.lost_holds)
-  expect (program.segments + lost).sum(it => Int(it.hold)) == steps.sum(it => Int(it.hold))
-  expect program.segments.all(it => it.speed.at_most(999) == it.speed)
+  expect (plan.segments + lost).sum(it => Int(it.hold)) == steps.sum(it => Int(it.hold))
+  expect plan.segments.all(it => it.speed.at_most(999) == it.speed)
 
   var next_step = 0
-  for segment in program.segments
-      + found.filter(it => it.index is none).flat_map(it => it.replaced) {
+  for segment in plan.segments + found.filter(it => it.index is none).flat_map(it => it.replaced) {
     expect segment.first_step == next_step
     next_step = segment.last_step + 1
   }

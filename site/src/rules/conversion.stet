@@ -1,7 +1,7 @@
-// The whole way from a schedule's steps to a controller's program, and the rules that it keeps.
+// The whole way from a schedule's steps to a controller's programs, and the rules that it keeps.
 import ./appraisal { Appraiser }
 import ./controller { Controller }
-import ./fitting { Anchors, fit, is_abridged, is_essential }
+import ./fitting { Anchors, is_abridged, is_essential }
 import ./kiln { Kiln }
 import ./merging { course_of, has_needs_of, keeps_speeds, merge_redundant }
 import ./needs { Stop, slots_needed, stop_for }
@@ -11,6 +11,7 @@ import ./segments {
   Segment, Speed, can_be_keyed, from_steps, is_in_order, keeps_pace, protected_hold,
   protected_holds, steps_in,
 }
+import ./spreading { spread }
 import ./steps { Step, peak_of, setting_for, unify_scales }
 
 part proofs/conversion
@@ -23,36 +24,49 @@ pub type Program { pub readonly segments: List<Segment>, pub readonly controller
     @controller.scale.room <= segment.target <= @controller.scale.hottest
   }
 
-// What each stage made, so that the page can show its working. There's no program if the
-// controller has fewer slots than `fewest_slots`.
+// A finished firing. `segments` has those of all its programs, in the order that they run.
+pub type Plan {
+  pub readonly programs: List<Program>,
+  pub readonly segments: List<Segment>,
+  pub readonly controller: Controller,
+}
+  claim 1 <= @programs.size <= @controller.programs
+  claim every program in @programs { program.controller == @controller }
+  claim @segments == @programs.flat_map(it => it.segments)
+
+// What each stage made, so that the page can show its working. There's no plan if the programs
+// have fewer slots between them than `fewest_slots`, or if they can't be started by hand.
 pub type Conversion {
   pub readonly written: List<Step>,
   pub readonly unified: List<Step>,
   pub readonly rated: List<Segment>,
   pub readonly merged: List<Segment>,
-  pub readonly program: Program?,
+  pub readonly plan: Plan?,
   pub readonly peak: Temperature,
   pub readonly fewest_slots: Int,
   pub readonly ability: Ability,
 }
-  // A program has some of the merged segments, in their order.
+  // A plan has some of the merged segments, in their order.
   claim is_in_order(@merged)
-  claim if @program is some(it) { is_abridged(@merged, it.segments) }
+  claim if @plan is some(it) { is_abridged(@merged, it.segments) }
 
 pub fn convert(written: [Step], kiln: Kiln, controller: Controller) -> Conversion {
   require not written.is_empty()
 
-  // A finished program never exceeds the controller's segment count.
-  claim if result.program is some(it) {
-    it.controller == controller and it.segments.size <= controller.slots
+  // A finished program never exceeds the controller's segment count, and there are never more
+  // programs than can be spared.
+  claim if result.plan is some(it) {
+    it.controller == controller
+      and it.programs.size <= controller.programs
+      and every program in it.programs { program.segments.size <= controller.slots }
   }
 
   // Protected holds keep their order, their exact minutes and their temperature.
-  claim if result.program is some(it) {
+  claim if result.plan is some(it) {
     protected_holds(it.segments) == holds_to_protect(written, controller.scale)
   }
 
-  claim if result.program is some(it) {
+  claim if result.plan is some(it) {
     every step in written {
       if step.is_protected {
         any segment in it.segments { holds_as(segment, step, controller.scale) }
@@ -65,12 +79,12 @@ pub fn convert(written: [Step], kiln: Kiln, controller: Controller) -> Conversio
   claim every step in result.unified { step.target.ticks() <= requested }
   claim stays_within(requested, result.rated, controller.scale)
   claim stays_within(requested, result.merged, controller.scale)
-  claim if result.program is some(it) { stays_within(requested, it.segments, controller.scale) }
+  claim if result.plan is some(it) { stays_within(requested, it.segments, controller.scale) }
 
   claim result.peak == peak_of(written).rounded_down_to(controller.scale)
 
   // Nor is the glaze left unmelted: the program comes within a degree of that peak.
-  claim if result.program is some(it) {
+  claim if result.plan is some(it) {
     any segment in it.segments { ticks_of(segment.target + 1, controller.scale) > requested }
   }
 
@@ -82,17 +96,21 @@ pub fn convert(written: [Step], kiln: Kiln, controller: Controller) -> Conversio
 
   // A schedule that fits needs no compromise.
   claim result.merged.size <= written.size and steps_in(result.merged) == written.size
-  claim if result.merged.size <= controller.slots { result.program?.segments == result.merged }
+  claim if result.merged.size <= controller.slots { result.plan?.segments == result.merged }
 
   // A segment that needed no compromise has the speed that was written for each of its moves.
-  claim if result.program is some(it) {
+  claim if result.plan is some(it) {
     every segment in it.segments {
       if result.merged.has(segment) { has_written_speed(segment, written, controller) }
     }
   }
 
-  // A schedule is only refused if its peak and its protected holds don't fit.
-  claim (result.program is none) == (result.fewest_slots > controller.slots)
+  // Unless it has to be started by hand, a schedule is only refused if its peak and its protected
+  // holds don't fit.
+  claim if controller.join == :linked or controller.programs == 1 {
+    (result.plan is none) == (result.fewest_slots > controller.all_slots())
+  }
+
   claim result.fewest_slots
     == result.merged.count(it => it.is_protected or it.target == result.peak.degrees)
   spec stops = stops_in(written, controller.scale)
@@ -100,7 +118,7 @@ pub fn convert(written: [Step], kiln: Kiln, controller: Controller) -> Conversio
 
   // So there's always a program if each protected hold and each step at the peak has a segment.
   claim if stops.count(it => it.is_protected or it.is_at_peak) <= controller.slots {
-    result.program is not none
+    result.plan is not none
   }
 
   (scale, fastest) = (controller.scale, controller.panel.fastest)
@@ -129,13 +147,16 @@ pub fn convert(written: [Step], kiln: Kiln, controller: Controller) -> Conversio
   proof needs_carry_over(written, rated, merged, controller)
 
   appraiser = Appraiser { wanted: merged, ability, fastest }
-  anchors = Anchors { peak: peak.degrees }
-  fitted = fit(merged, anchors, controller.slots, appraiser)
-  proof holds_are_found(written, fitted else [], scale)
-  program = fitted.map(kept => Program { segments: kept, controller })
-  fewest_slots = merged.count(it => is_essential(it, anchors))
+  plan = spread(merged, peak.degrees, controller, appraiser).map(it => plan_of(it, controller))
+  proof holds_are_found(written, plan?.segments else [], scale)
+  fewest_slots = merged.count(it => is_essential(it, Anchors { peak: peak.degrees }))
   prove fewest_slots == slots_needed(stops)
-  Conversion { written, unified, rated, merged, program, peak, fewest_slots, ability }
+  Conversion { written, unified, rated, merged, plan, peak, fewest_slots, ability }
+}
+
+fn plan_of(parts: [List<Segment>], controller: Controller) -> Plan {
+  programs = parts.map(segments => Program { segments, controller })
+  Plan { programs, segments: programs.flat_map(it => it.segments), controller }
 }
 
 spec fn follows(written: [Step], rated: [Segment], controller: Controller) -> Bool {

@@ -2,11 +2,17 @@
 // fall that begins a program. What a program loses can be counted without fitting it, and there
 // are at most three cuts, so every way is tried.
 import ./controller { Slots }
+import ./falls { windows_in }
 import ./fitting { Anchors, is_essential }
+import ./prediction { Ability }
 import ./segments { Segment }
 
 // `windows` has each segment's window, or none if it isn't a fall.
 pub data Cutter { merged: List<Segment>, windows: List<Int?>, peak: Int, slots: Slots }
+
+pub fn Cutter.new(merged: [Segment], peak: Int, slots: Slots, ability: Ability) -> Cutter {
+  Cutter { merged, windows: windows_in(merged, ability), peak, slots }
+}
 
 // Returns none if no way has room for the essential segments.
 pub fn Cutter.best_cuts(self, programs: Int) -> List<Int>? { @best_after([], programs) }

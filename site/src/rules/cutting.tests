@@ -1,11 +1,8 @@
-import ./falls { windows_in }
 import ./kiln { Typical }
-import ./prediction { Ability }
 import ./shorthand { numbered, rings, rush }
 
 fn cuts_in_rings(programs: Int, slots: Slots) -> List<Int>? {
-  windows = windows_in(rings(), Ability(Typical.studio.kiln(), :celsius))
-  Cutter { merged: rings(), windows, peak: 1280, slots }.best_cuts(programs)
+  Cutter(rings(), 1280, slots, Ability(Typical.studio.kiln(), :celsius)).best_cuts(programs)
 }
 
 test "the rings are cut at their longest windows, and no more often than they need" {

@@ -1,14 +1,14 @@
 // The dark panel that has the firing's main figures and its curve.
 import ../plot { as_asked, from_peak }
-import ../rules/conversion { Conversion, Program }
+import ../rules/conversion { Conversion, Plan }
 import ../rules/prediction { lags_in, total_minutes }
 import ../wording
 import ./curve { Curve }
 
-pub view Chamber(conversion: Conversion, program: Program) {
+pub view Chamber(conversion: Conversion, plan: Plan) {
   var wants_zoom = false
 
-  live predicted = conversion.ability.predict(program.segments)
+  live predicted = conversion.ability.predict(plan.segments)
   live asked = as_asked(conversion.ability.predict(conversion.rated))
   live after_peak = from_peak(@predicted, conversion.peak.degrees)
   live is_zoomed = @wants_zoom and not @after_peak.is_empty()
@@ -23,7 +23,7 @@ pub view Chamber(conversion: Conversion, program: Program) {
         </div>
         <div><dt>"Of which lag"</dt><dd>{wording.rounded_duration(@minutes_lost)}</dd></div>
         <div>
-          <dt>"Segments"</dt><dd>"{program.segments.size} of {program.controller.slots}"</dd>
+          <dt>"Segments"</dt><dd>"{plan.segments.size} of {plan.controller.slots}"</dd>
         </div>
       </dl>
       <div class="segmented" role="group" aria-label="How much of the curve to show">
@@ -43,7 +43,7 @@ pub view Chamber(conversion: Conversion, program: Program) {
     <Curve
       predicted={if @is_zoomed { @after_peak } else { @predicted }}
       asked={if @is_zoomed { from_peak(@asked, conversion.peak.degrees) } else { @asked }}
-      program={program}
+      plan={plan}
     />
     <ul class="legend">
       <li class="predicted">"Your kiln"</li>

@@ -1,6 +1,6 @@
 // The lines are SVG that stretches to any size. The labels are HTML over it, so they don't stretch.
 import ../plot { Frame, Spot, spot_at, timeline }
-import ../rules/conversion { Program }
+import ../rules/conversion { Plan }
 import ../rules/prediction { Leg, total_minutes }
 import ../rules/scales { Scale, Temperature }
 import ../wording
@@ -16,11 +16,11 @@ table Glow | celsius: Int | color: Literal {
   dark     | 20           | "#2a1612"
 }
 
-pub view Curve(predicted: List<Leg>, asked: List<Leg>, program: Program) {
+pub view Curve(predicted: List<Leg>, asked: List<Leg>, plan: Plan) {
   var pointed_minute: F64? = none
 
   frame = Frame.around(predicted, asked) else return
-  scale = program.controller.scale
+  scale = plan.controller.scale
   fn move_by(minutes: F64) {
     @pointed_minute = ((@pointed_minute else 0.0) + minutes).clamp(0.0, total_minutes(predicted))
   }
@@ -37,7 +37,7 @@ pub view Curve(predicted: List<Leg>, asked: List<Leg>, program: Program) {
     on.keydown.left={move_by(-minutes_per_key)}
   >
     <Axes frame={frame} scale={scale}/>
-    <Lines frame={frame} predicted={predicted} asked={asked} program={program}/>
+    <Lines frame={frame} predicted={predicted} asked={asked} plan={plan}/>
     <SegmentNumbers frame={frame} legs={predicted}/>
     <div role="status">
       if @pointed_minute is some(minute) and spot_at(predicted, minute) is some(spot) {
@@ -60,9 +60,9 @@ view Axes(frame: Frame, scale: Scale) {
   }
 }
 
-view Lines(frame: Frame, predicted: [Leg], asked: [Leg], program: Program) {
+view Lines(frame: Frame, predicted: [Leg], asked: [Leg], plan: Plan) {
   <svg viewBox="0 0 100 100" preserveAspectRatio="none" aria-hidden="true">
-    <GlowGradient frame={frame} scale={program.controller.scale}/>
+    <GlowGradient frame={frame} scale={plan.controller.scale}/>
     <polygon
       class="glow"
       fill="url(#glow)"
@@ -72,7 +72,7 @@ view Lines(frame: Frame, predicted: [Leg], asked: [Leg], program: Program) {
     <polyline class="predicted" points={frame.points(predicted)}/>
     for i, stretch in timeline(predicted) key i {
       leg = stretch.leg
-      is_protected = leg.is_hold() and program.segments[leg.segment].is_protected
+      is_protected = leg.is_hold() and plan.segments[leg.segment].is_protected
       if not is_protected and not leg.is_lagging() { continue }
       <line
         class={if is_protected { "protected" } else { "lagging" }}

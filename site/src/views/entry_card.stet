@@ -1,19 +1,19 @@
 import icons { Icon }
 import ../bench
 import ../rules/card { Entry, card_for }
-import ../rules/conversion { Conversion, Program }
+import ../rules/conversion { Conversion, Plan }
 import ../rules/prediction { total_minutes }
 import ../wording
 import ./notes_sheet { Remarks }
 import ./program_panel { Findings }
 import ./walkthrough { Walkthrough }
 
-pub view EntryCard(conversion: Conversion, program: Program) {
-  live card = card_for(program)
-  live minutes = total_minutes(conversion.ability.predict(program.segments))
+pub view EntryCard(conversion: Conversion, plan: Plan) {
+  live card = card_for(plan.programs[0])
+  live minutes = total_minutes(conversion.ability.predict(plan.segments))
   live doubts = bench.reading.remarks.filter(it => it.reason.severity == :doubt)
 
-  (panel, scale) = (program.controller.panel, program.controller.scale)
+  (panel, scale) = (plan.controller.panel, plan.controller.scale)
 
   <div class="entry-card">
     <header class="title-bar">
@@ -22,7 +22,7 @@ pub view EntryCard(conversion: Conversion, program: Program) {
       </h2>
       <div class="row screen-only">
         <button on.click={Window.print()}><Icon name={icons.printer}/>"Print"</button>
-        <Walkthrough program={program}/>
+        <Walkthrough plan={plan}/>
       </div>
     </header>
     <Remarks remarks={@doubts} most_shown={@doubts.size}/>
@@ -40,7 +40,7 @@ pub view EntryCard(conversion: Conversion, program: Program) {
           <span class="count">"{index + 1}"</span>
           <Prompt entry={line.rate}/>
           <Prompt entry={line.target}/>
-          <Prompt entry={line.hold} is_protected={program.segments[index].is_protected}/>
+          <Prompt entry={line.hold} is_protected={plan.segments[index].is_protected}/>
         </li>
       }
     </ol>
@@ -48,7 +48,7 @@ pub view EntryCard(conversion: Conversion, program: Program) {
       "Review every segment on the display, and then press Start. Prompts differ from make to make, so go by your manual where it disagrees."
     </p>
   </div>
-  <Findings conversion={conversion} program={program}/>
+  <Findings conversion={conversion} plan={plan}/>
 }
 
 view Prompt(entry: Entry, is_protected: Bool = false) {

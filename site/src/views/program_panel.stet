@@ -1,31 +1,31 @@
 import ../bench
 import ../explanations { compromise_title, explain_compromise, explain_lag, explain_repacing }
-import ../rules/conversion { Conversion, Program }
+import ../rules/conversion { Conversion, Plan }
 import ../rules/prediction { Ability, Leg, lags_in, total_minutes }
 import ../rules/repacing { repacings_in }
 import ../rules/segments { Segment }
 import ../wording
 import ./segment_table { Line, SegmentTable, lines_for }
 
-pub view ProgramPanel(conversion: Conversion, program: Program) {
-  live lines = timed_lines(program, conversion.ability.predict(program.segments))
+pub view ProgramPanel(conversion: Conversion, plan: Plan) {
+  live lines = timed_lines(plan, conversion.ability.predict(plan.segments))
 
   <SegmentTable lines={@lines} label="Program" number_title="Seg." note_title="Ends after"/>
-  <Findings conversion={conversion} program={program}/>
+  <Findings conversion={conversion} plan={plan}/>
 }
 
-pub view Findings(conversion: Conversion, program: Program) {
+pub view Findings(conversion: Conversion, plan: Plan) {
   <div class="findings">
     <div><h3>"Compromises"</h3><Compromises conversion={conversion}/></div>
     <div>
       <h3>"Where your kiln lags"</h3>
-      <Lags segments={program.segments} ability={conversion.ability}/>
+      <Lags segments={plan.segments} ability={conversion.ability}/>
     </div>
   </div>
 }
 
-fn timed_lines(program: Program, legs: [Leg]) -> List<Line> {
-  var lines = lines_for(program.segments, program.controller.scale)
+fn timed_lines(plan: Plan, legs: [Leg]) -> List<Line> {
+  var lines = lines_for(plan.segments, plan.controller.scale)
   for index, edit line in lines {
     line.note = wording.rounded_duration(total_minutes(legs.filter(leg => leg.segment <= index)))
   }

@@ -17,8 +17,8 @@ pub view Results() {
   var report = Report.program
 
   match bench.conversion {
-    some(conversion) if conversion.program is some(program) => {
-      <Chamber conversion={conversion} program={program}/>
+    some(conversion) if conversion.plan is some(plan) => {
+      <Chamber conversion={conversion} plan={plan}/>
       <section class="sheet" aria-label="Result">
         <tabs.Tabs
           id="report"
@@ -32,9 +32,9 @@ pub view Results() {
         </tabs.Tabs>
         <tabs.Panel id="report" class="report">
           match @report {
-            :program => <ProgramPanel conversion={conversion} program={program}/>
-            :working => <WorkingPanel conversion={conversion} program={program}/>
-            :card => <EntryCard conversion={conversion} program={program}/>
+            :program => <ProgramPanel conversion={conversion} plan={plan}/>
+            :working => <WorkingPanel conversion={conversion} plan={plan}/>
+            :card => <EntryCard conversion={conversion} plan={plan}/>
           }
         </tabs.Panel>
       </section>

@@ -2,17 +2,17 @@
 import icons { Icon }
 import widgets/dialog
 import ../rules/card { Entry, card_for }
-import ../rules/conversion { Program }
+import ../rules/conversion { Plan }
 import ../wording
 import ./entry_card { Keys }
 
 data Cue { entry: Entry, meaning: Text }
 
-pub view Walkthrough(program: Program) {
+pub view Walkthrough(plan: Plan) {
   var is_open = false
   var done = 0
 
-  live cues = cues_for(program)
+  live cues = cues_for(plan)
   live is_finished = @done >= @cues.size
 
   // The place is kept if the dialog is closed partway, but it means nothing in another program.
@@ -67,15 +67,15 @@ pub view Walkthrough(program: Program) {
   }
 }
 
-fn cues_for(program: Program) -> List<Cue> {
-  (card, scale) = (card_for(program), program.controller.scale)
+fn cues_for(plan: Plan) -> List<Cue> {
+  (card, scale) = (card_for(plan.programs[0]), plan.controller.scale)
   var cues: List<Cue> = [
     Cue {
       entry: card.count,
       meaning: "The program has {card.lines.size.with_noun("segment", "segments")}.",
     },
   ]
-  for index, segment in program.segments {
+  for index, segment in plan.segments {
     (line, name) = (card.lines[index], "Segment {index + 1}")
     hold = if segment.hold == 0 {
       "has no hold"

@@ -1,5 +1,5 @@
 // Shows the schedule after each stage of the conversion, and what that stage changed.
-import ../rules/conversion { Conversion, Program }
+import ../rules/conversion { Conversion, Plan }
 import ../rules/prediction { lags_in }
 import ../rules/segments { Segment }
 import ../rules/steps { Step }
@@ -15,7 +15,7 @@ table Stage | title: Str  | summary: Str {
   fitted    | "Fit"       | "Until the program fits, the segment whose loss looks gentlest goes. The peak and the protected holds never do."
 }
 
-pub view WorkingPanel(conversion: Conversion, program: Program) {
+pub view WorkingPanel(conversion: Conversion, plan: Plan) {
   var stage = Stage.written
 
   <div class="working">
@@ -28,7 +28,7 @@ pub view WorkingPanel(conversion: Conversion, program: Program) {
     </div>
     <p class="muted">{@stage.summary}</p>
     <SegmentTable
-      lines={lines_at(@stage, conversion, program)}
+      lines={lines_at(@stage, conversion, plan)}
       label={@stage.title}
       number_title={if @stage is :written | :unified | :rated { "Step" } else { "Seg." }}
       note_title="What changed"
@@ -36,12 +36,12 @@ pub view WorkingPanel(conversion: Conversion, program: Program) {
   </div>
 }
 
-fn lines_at(stage: Stage, conversion: Conversion, program: Program) -> List<Line> {
-  scale = program.controller.scale
+fn lines_at(stage: Stage, conversion: Conversion, plan: Plan) -> List<Line> {
+  scale = plan.controller.scale
   var lines = match stage {
     :written | :unified | :rated => lines_for(conversion.rated, scale)
     :merged | :lagging => lines_for(conversion.merged, scale)
-    :fitted => lines_for(program.segments, scale)
+    :fitted => lines_for(plan.segments, scale)
   }
 
   for index, edit line in lines {
@@ -56,7 +56,7 @@ fn lines_at(stage: Stage, conversion: Conversion, program: Program) -> List<Line
       :rated => was(wording.pace(conversion.unified[index].pace), line.speed)
       :merged => steps_note(conversion.merged[index])
       :lagging => lag_note(conversion, index)
-      :fitted => fitting_note(program.segments[index], conversion.merged)
+      :fitted => fitting_note(plan.segments[index], conversion.merged)
     }
   }
 
