@@ -1,11 +1,25 @@
 // Puts lags and compromises into sentences, for the page and for the entry card.
 import ./rules/appraisal { fragile_below }
 import ./rules/compromises { Compromise }
+import ./rules/conversion { Plan }
+import ./rules/places { place_of, program_for_step }
 import ./rules/prediction { Lag, whole }
 import ./rules/repacing { Repacing }
 import ./rules/scales { Scale, Temperature }
 import ./rules/segments { Speed }
 import ./wording { degrees, duration, pace, rate, rounded_duration, speed, temperature }
+
+// Names the segment at `index`, among all of the plan's.
+pub fn segment_title(plan: Plan, index: Int) -> Text {
+  if plan.programs.size == 1 { return "Segment {index + 1}" }
+  place = place_of(plan, index)
+  "Program {place.program + 1}, segment {place.segment + 1}"
+}
+
+pub fn step_title(plan: Plan, step: Int) -> Text {
+  if plan.programs.size == 1 { return "Step {step + 1}" }
+  "Step {step + 1}, in program {program_for_step(plan, step) + 1}"
+}
 
 pub fn explain_lag(lag: Lag, asked: Speed, scale: Scale) -> Text {
   stretch = "from {degrees(lag.from, scale)} to {degrees(lag.to, scale)}"
@@ -30,8 +44,9 @@ pub fn explain_repacing(it: Repacing, scale: Scale) -> Text {
   }
 }
 
-pub fn compromise_title(compromise: Compromise) -> Text {
-  if compromise.index is some(index) { "Segment {index + 1}" } else { "The ending" }
+pub fn compromise_title(plan: Plan, compromise: Compromise) -> Text {
+  if compromise.index is some(index) { return segment_title(plan, index) }
+  if plan.programs.size == 1 { "The ending" } else { "The ending of program {plan.programs.size}" }
 }
 
 pub fn explain_compromise(compromise: Compromise, scale: Scale) -> Text {

@@ -3,3 +3,6 @@ h2 { margin-inline-end: auto; }
 .memory { display: flex; align-items: center; gap: 0.3rem; }
 .memory input { width: 3.2rem; font-weight: 600; text-align: center; }
 .memory label { margin-inline-start: 0.2rem; }
+.programs { display: flex; flex: 1 0 100%; flex-wrap: wrap; justify-content: end; gap: 0.6rem 1.5rem; }
+.setting { display: flex; flex-wrap: wrap; align-items: center; gap: 0.3rem 0.6rem; }
+.setting span, .memory span { font-size: 0.9rem; }

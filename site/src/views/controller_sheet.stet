@@ -1,6 +1,6 @@
 import icons { Icon }
 import ../bench
-import ../rules/controller { Controller, Panel, Slots, most_slots }
+import ../rules/controller { Controller, Join, Panel, Slots, most_programs, most_slots }
 import ../rules/scales { Scale }
 
 pub view ControllerSheet() {
@@ -27,7 +27,40 @@ pub view ControllerSheet() {
       }
     </div>
     <Memory slots={bench.controller.slots}/>
+    <Programs/>
   </section>
+}
+
+view Programs() {
+  <div class="programs">
+    <div class="setting">
+      <span id="spare">"Programs to spare"</span>
+      <div class="segmented" role="group" aria-labelledby="spare">
+        for programs in 1..=most_programs {
+          <button
+            aria-label={programs.with_noun("program", "programs")}
+            aria-pressed={programs == bench.controller.programs}
+            on.click={bench.set_controller(Controller { ..bench.controller, programs })}
+          >
+            "{programs}"
+          </button>
+        }
+      </div>
+    </div>
+    <div class="setting">
+      <span id="join">"Starting the next"</span>
+      <div class="segmented" role="group" aria-labelledby="join">
+        for join in Join.all {
+          <button
+            aria-pressed={join == bench.controller.join}
+            on.click={bench.set_controller(Controller { ..bench.controller, join })}
+          >
+            {join.label}
+          </button>
+        }
+      </div>
+    </div>
+  </div>
 }
 
 view Memory(slots: Slots) {
@@ -50,6 +83,7 @@ view Memory(slots: Slots) {
       <Icon name={icons.plus}/>
     </button>
     <label for="slots">"segments"</label>
+    if bench.controller.programs > 1 { <span>"each"</span> }
   </div>
 }
 

@@ -24,3 +24,19 @@ pub fn enter(tab: BrowserTab, field: Str, text: Str) {
 pub fn table_rows(tab: BrowserTab) -> List<Text> {
   tab.texts(css(".segments td")).chunks(5).map(cells => cells.join(" | "))
 }
+
+// These make 13 segments. The 4th, 5th, 7th, 9th and 11th are falls, of 31, 23, 44, 22 and 26 min.
+pub const ring_notes = "100C/hr to 600C. 150C/hr to 1150C. 80C/hr to 1280C, hold 10 min. "
+  + "Cool fast to 1100C, hold 2 hours. Cool fast to 1000C. 120C/hr to 1080C, hold 1 hour. "
+  + "Cool fast to 940C. 120C/hr to 1060C, hold 45 min. Cool fast to 980C. "
+  + "120C/hr to 1040C, hold 30 min. Cool fast to 960C. 120C/hr to 1020C, hold 20 min. "
+  + "Cool at 60C/hr to 800C."
+
+// `join` is "Linked" or "By hand".
+pub fn open_spread(notes: Str, programs: Int, slots: Int, join: Str) -> BrowserTab {
+  tab = open_with(notes)
+  enter(tab, "segments", "{slots}")
+  tab.click(programs.with_noun("program", "programs"))
+  tab.click(join)
+  tab
+}

@@ -1,25 +1,32 @@
 import ../bench
-import ../explanations { compromise_title, explain_compromise, explain_lag, explain_repacing }
+import ../explanations {
+  compromise_title, explain_compromise, explain_lag, explain_repacing, segment_title, step_title,
+}
 import ../rules/conversion { Conversion, Plan }
 import ../rules/prediction { Ability, Leg, lags_in, total_minutes }
 import ../rules/repacing { repacings_in }
-import ../rules/segments { Segment }
 import ../wording
-import ./segment_table { Line, SegmentTable, lines_for }
+import ./segment_table { Line, ProgramTables, lines_for }
 
 pub view ProgramPanel(conversion: Conversion, plan: Plan) {
   live lines = timed_lines(plan, conversion.ability.predict(plan.segments))
 
-  <SegmentTable lines={@lines} label="Program" number_title="Seg." note_title="Ends after"/>
+  <ProgramTables
+    plan={plan}
+    segments={plan.segments}
+    lines={@lines}
+    label="Program"
+    note_title="Ends after"
+  />
   <Findings conversion={conversion} plan={plan}/>
 }
 
 pub view Findings(conversion: Conversion, plan: Plan) {
   <div class="findings">
-    <div><h3>"Compromises"</h3><Compromises conversion={conversion}/></div>
+    <div><h3>"Compromises"</h3><Compromises conversion={conversion} plan={plan}/></div>
     <div>
       <h3>"Where your kiln lags"</h3>
-      <Lags segments={plan.segments} ability={conversion.ability}/>
+      <Lags plan={plan} ability={conversion.ability}/>
     </div>
   </div>
 }
@@ -33,7 +40,7 @@ fn timed_lines(plan: Plan, legs: [Leg]) -> List<Line> {
   lines
 }
 
-view Compromises(conversion: Conversion) {
+view Compromises(conversion: Conversion, plan: Plan) {
   live repacings = repacings_in(conversion)
 
   <ul class="compromises">
@@ -41,23 +48,25 @@ view Compromises(conversion: Conversion) {
       <li class="clear">"None. The whole schedule fits."</li>
     }
     for repacing in @repacings key repacing.index {
-      <li><b>"Step {repacing.index + 1}."</b>" {explain_repacing(repacing, bench.scale)}"</li>
+      <li>
+        <b>"{step_title(plan, repacing.index)}."</b>" {explain_repacing(repacing, bench.scale)}"
+      </li>
     }
     for i, compromise in bench.compromises key i {
       <li class.risky={compromise.is_hurried}>
-        <b>"{compromise_title(compromise)}."</b>
+        <b>"{compromise_title(plan, compromise)}."</b>
         " {explain_compromise(compromise, bench.scale)}"
       </li>
     }
   </ul>
 }
 
-view Lags(segments: [Segment], ability: Ability) {
-  live lags = lags_in(ability.predict(segments))
+view Lags(plan: Plan, ability: Ability) {
+  live lags = lags_in(ability.predict(plan.segments))
   live measured_to = bench.kiln.hottest_measured().to(ability.scale)
 
   <ul class="lags">
-    if segments.any(it => it.target > @measured_to.degrees) {
+    if plan.segments.any(it => it.target > @measured_to.degrees) {
       <li class="risky">
         "Your kiln's rates stop at {wording.temperature(@measured_to)}. Above that it may be slower, or never reach the peak."
       </li>
@@ -66,8 +75,8 @@ view Lags(segments: [Segment], ability: Ability) {
     }
     for i, lag in @lags key i {
       <li>
-        <b>"Segment {lag.segment + 1}."</b>
-        " {explain_lag(lag, segments[lag.segment].speed, ability.scale)}"
+        <b>"{segment_title(plan, lag.segment)}."</b>
+        " {explain_lag(lag, plan.segments[lag.segment].speed, ability.scale)}"
       </li>
     }
   </ul>

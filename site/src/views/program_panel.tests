@@ -1,5 +1,5 @@
 import test_tabs { css }
-import ./helpers { enter, open_with, sample_notes, table_rows }
+import ./helpers { enter, open_spread, open_with, ring_notes, sample_notes, table_rows }
 
 with test_tabs
 
@@ -117,4 +117,42 @@ test "or if a rate can be keyed in" {
   tab = open_with("Go fast to 1100C. {step}")
   tab.click("Arrow keys")
   expect tab.is_visible("None. The whole schedule fits.") == fits
+}
+
+test "each program has a table, whose segments count from 1 while the times run on" {
+  tab = open_spread(ring_notes, 2, 8, "By hand")
+  expect tab.texts(css(".programs h3")) == ["Program 1", "Program 2"]
+  rows = table_rows(tab)
+  expect rows.map(it => it.cut(' ').0).join(" ") == "1 2 3 4 5 6 1 2 3 4 5 6 7"
+  expect rows[5..7]
+    == ["6 | 120°C/h | 1080°C | 1 h | 15 h 59 min", "1 | full speed | 940°C | – | 16 h 43 min"]
+  expect rows[12] == "7 | 60°C/h | 800°C | – | 24 h 47 min"
+  expect tab.count(css(".falls")) == 6
+  expect tab.texts(css(".compromises li")) == ["None. The whole schedule fits."]
+}
+
+test "a schedule that fits in one program doesn't name it" {
+  tab = open_spread(ring_notes, 4, 13, each("Linked", "By hand"))
+  expect table_rows(tab).size == 13 and tab.count(css(".programs h3")) == 0
+  expect tab.texts(css(".lags b")) == ["Segment 2."]
+}
+
+test "the lags and the compromises say which program they're in" {
+  tab = open_spread(ring_notes, 2, 6, "By hand")
+  expect tab.texts(css(".lags b")) == ["Program 1, segment 2."]
+  expect tab.texts(css(".compromises b")) == ["The ending of program 2."]
+
+  tab.click("One segment fewer")
+  expect tab.texts(css(".compromises b"))
+    == ["Program 1, segment 2.", "Program 2, segment 5.", "The ending of program 2."]
+  expect tab.has_text(css(".compromises"), "no longer turns back at 960°C")
+
+  tab.type(
+    "Firing notes",
+    "150C/h to 1280. 1000/h to 1100, hold 1 hour. 500/h to 1200, hold 5 min. Cool fast to 900.",
+  )
+  enter(tab, "segments", "1")
+  for target in ["3 programs", "Linked", "Arrow keys"] { tab.click(target) }
+  expect tab.texts(css(".lags b")) == ["Program 1, segment 1.", "Program 3, segment 1."]
+  expect tab.texts(css(".compromises b")) == ["Step 2, in program 2.", "The ending of program 3."]
 }

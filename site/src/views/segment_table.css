@@ -1,3 +1,4 @@
+.programs { display: grid; grid-template-columns: minmax(0, 1fr); gap: 1rem; }
 .segments { font-variant-numeric: tabular-nums; }
 .speed, .protected, .lock-icon { display: inline-flex; align-items: center; gap: 0.35rem; vertical-align: top; }
 .speed :global(svg) { color: var(--primary-text); }
@@ -9,6 +10,11 @@
   background: var(--celadon);
   color: var(--celadon-ink);
   font-weight: 600;
+}
+
+/* The columns line up from one program's table to the next. */
+@media (min-width: 36rem) {
+  .spread :global(table) { table-layout: fixed; }
 }
 
 @media (max-width: 36rem) {

@@ -1,6 +1,8 @@
 import fields
 import icons { Icon }
 import extra/data_table
+import ../rules/conversion { Plan }
+import ../rules/places { program_for_step }
 import ../rules/scales { Scale }
 import ../rules/segments { Segment, start_of }
 import ../wording
@@ -29,6 +31,43 @@ pub fn lines_for(segments: [Segment], scale: Scale) -> List<Line> {
       is_protected: segment.is_protected,
     }
   })
+}
+
+// Draws a table for each program. There's a line for each of the `segments`, fitted or not.
+pub view ProgramTables(
+  plan: Plan,
+  segments: [Segment],
+  lines: List<Line>,
+  label: Str,
+  note_title: Str,
+) {
+  is_spread = plan.programs.size > 1
+
+  <div class="programs" class.spread={is_spread}>
+    for program in 0..plan.programs.size {
+      title = "Program {program + 1}"
+      <div>
+        if is_spread { <h3>{title}</h3> }
+        <SegmentTable
+          lines={lines_in(program, plan, segments, lines)}
+          label={if is_spread { title } else { label }}
+          number_title="Seg."
+          note_title={note_title}
+        />
+      </div>
+    }
+  </div>
+}
+
+// Picks out one program's lines, and counts them from 1.
+fn lines_in(program: Int, plan: Plan, segments: [Segment], lines: [Line]) -> List<Line> {
+  var own = List<Line>()
+  for index, line in lines {
+    if program_for_step(plan, segments[index].first_step) != program { continue }
+    own.push(Line { ..line, number: "{own.size + 1}" })
+  }
+
+  own
 }
 
 // A firing's order is its meaning, so none of the columns sort.

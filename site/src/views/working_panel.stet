@@ -1,10 +1,11 @@
 // Shows the schedule after each stage of the conversion, and what that stage changed.
+import ../rules/controller { Join }
 import ../rules/conversion { Conversion, Plan }
 import ../rules/prediction { lags_in }
 import ../rules/segments { Segment }
 import ../rules/steps { Step }
 import ../wording
-import ./segment_table { Line, SegmentTable, lines_for }
+import ./segment_table { Line, ProgramTables, SegmentTable, lines_for }
 
 table Stage | title: Str  | summary: Str {
   written   | "Read"      | "These are the steps that were found in the notes, in their own units."
@@ -18,6 +19,8 @@ table Stage | title: Str  | summary: Str {
 pub view WorkingPanel(conversion: Conversion, plan: Plan) {
   var stage = Stage.written
 
+  live lines = lines_at(@stage, conversion, plan)
+
   <div class="working">
     <div class="stages" role="group" aria-label="Stage">
       for choice in Stage.all {
@@ -26,14 +29,32 @@ pub view WorkingPanel(conversion: Conversion, plan: Plan) {
         </button>
       }
     </div>
-    <p class="muted">{@stage.summary}</p>
-    <SegmentTable
-      lines={lines_at(@stage, conversion, plan)}
-      label={@stage.title}
-      number_title={if @stage is :written | :unified | :rated { "Step" } else { "Seg." }}
-      note_title="What changed"
-    />
+    <p class="muted">
+      {@stage.summary}
+      if @stage == :fitted and plan.programs.size > 1 { " {how_it_is_cut(plan.controller.join)}" }
+    </p>
+    if @stage is :written | :unified | :rated {
+      <SegmentTable
+        lines={@lines}
+        label={@stage.title}
+        number_title="Step"
+        note_title="What changed"
+      />
+    } else {
+      <ProgramTables
+        plan={plan}
+        segments={if @stage == :fitted { plan.segments } else { conversion.merged }}
+        lines={@lines}
+        label={@stage.title}
+        note_title="What changed"
+      />
+    }
   </div>
+}
+
+table how_it_is_cut(join: Join) -> Str {
+  :linked  => "Linked programs are fitted as one, and then filled in turn."
+  :by_hand => "Each program is fitted by itself, and keeps the segments beside a hand-over."
 }
 
 fn lines_at(stage: Stage, conversion: Conversion, plan: Plan) -> List<Line> {

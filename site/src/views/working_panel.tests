@@ -1,5 +1,5 @@
-import test_tabs
-import ./helpers { enter, open_with, sample_notes, table_rows }
+import test_tabs { css }
+import ./helpers { enter, open_spread, open_with, ring_notes, sample_notes, table_rows }
 
 with test_tabs
 
@@ -32,4 +32,21 @@ test "each stage shows its schedule, and what it changed" {
     "2 | full speed | 1100°C | 2 h | ",
     "3 | 100°C/h | 1050°C | 45 min | replaces 2 segments",
   ]
+}
+
+test "from merging on, segments are listed under the program that they end up in" {
+  tab = open_spread(ring_notes, 2, 6, "Linked")
+  tab.click("Step by step")
+  for (stage, titles, numbers) in [
+    ("Rates", 0, "1 2 3 4 5 6 7 8 9 10 11 12 13"),
+    ("Merge", 2, "1 2 3 4 5 6 7 1 2 3 4 5 6"),
+    ("Lag", 2, "1 2 3 4 5 6 7 1 2 3 4 5 6"),
+    ("Fit", 2, "1 2 3 4 5 6 1 2 3 4 5 6"),
+  ] {
+    tab.click(stage)
+    expect tab.count(css(".working h3")) == titles
+    expect table_rows(tab).map(it => it.cut(' ').0).join(" ") == numbers
+  }
+
+  expect table_rows(tab)[1] == "2 | 150°C/h | 1280°C | 10 min | replaces 2 segments"
 }
