@@ -31,6 +31,13 @@ pub fn from_peak(legs: [Leg], peak: Int) -> List<Leg> {
   legs[(legs.find_where(leg => leg.from == peak) else legs.size)..]
 }
 
+// Gives the minute of the `shown` legs at which a segment starts, or none if it starts before
+// them. They're the last of `all` the legs.
+pub fn minute_of(segment: Int, shown: [Leg], all: [Leg]) -> F64? {
+  if all[..all.size - shown.size].any(leg => leg.segment >= segment) { return none }
+  total_minutes(shown.filter(leg => leg.segment < segment))
+}
+
 // After the firing's end, this stays at its last moment.
 pub fn spot_at(legs: [Leg], minutes: F64) -> Spot? {
   stretch = try timeline(legs).last_where(it => it.start <= max(0.0, minutes))

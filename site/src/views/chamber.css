@@ -4,6 +4,7 @@
   --asked: #c4b2a5;
   --lagging: #ff6f9c;
   --protected: #7fe8d2;
+  --join: #9cccf5;
 
   display: grid;
   grid-template-columns: minmax(0, 1fr);
@@ -26,3 +27,4 @@ dd { margin: 0; font: 1.45rem/1.2 var(--font-heading); }
 .asked::before { border-top: 2px dashed var(--asked); }
 .lagging::before { border-top: 4px solid var(--lagging); }
 .protected::before { border-top: 6px solid var(--protected); }
+.legend .join::before { width: 0; height: 1rem; border-left: 2px dotted var(--join); }

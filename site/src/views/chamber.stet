@@ -22,9 +22,13 @@ pub view Chamber(conversion: Conversion, plan: Plan) {
           <dt>"In your kiln"</dt><dd>{wording.rounded_duration(total_minutes(@predicted))}</dd>
         </div>
         <div><dt>"Of which lag"</dt><dd>{wording.rounded_duration(@minutes_lost)}</dd></div>
-        <div>
-          <dt>"Segments"</dt><dd>"{plan.segments.size} of {plan.controller.slots}"</dd>
-        </div>
+        if plan.programs.size == 1 {
+          <div><dt>"Segments"</dt><dd>"{plan.segments.size} of {plan.controller.slots}"</dd></div>
+        } else {
+          sizes = plan.programs.map(it => "{it.segments.size}")
+          <div><dt>"Programs"</dt><dd>"{sizes.size} of {plan.controller.programs}"</dd></div>
+          <div><dt>"Segments"</dt><dd>{sizes.join(" + ")}</dd></div>
+        }
       </dl>
       <div class="segmented" role="group" aria-label="How much of the curve to show">
         <button class="small" aria-pressed={not @is_zoomed} on.click={@wants_zoom = false}>
@@ -41,6 +45,7 @@ pub view Chamber(conversion: Conversion, plan: Plan) {
       </div>
     </header>
     <Curve
+      whole={@predicted}
       predicted={if @is_zoomed { @after_peak } else { @predicted }}
       asked={if @is_zoomed { from_peak(@asked, conversion.peak.degrees) } else { @asked }}
       plan={plan}
@@ -50,6 +55,11 @@ pub view Chamber(conversion: Conversion, plan: Plan) {
       <li class="asked">"As written"</li>
       <li class="lagging">"Can't keep up"</li>
       <li class="protected">"Protected hold"</li>
+      if plan.programs.size > 1 {
+        <li class="join">
+          if plan.controller.join == :linked { "Link" } else { "Hand-over" }
+        </li>
+      }
     </ul>
   </section>
 }

@@ -1,5 +1,5 @@
 import test_tabs { BrowserTab, css }
-import ./helpers { enter, open_with, sample_notes }
+import ./helpers { enter, open_spread, open_with, ring_notes, sample_notes }
 
 with test_tabs
 
@@ -56,4 +56,38 @@ test "the whole firing comes back if nothing follows the peak" {
   expect tab.is_disabled("From the peak") and tab.texts(css(".hour-mark")) == ["0 h", "1 h", "2 h"]
   tab.type("Firing notes", "290C/h to 20")
   expect tab.texts(css(".figures dd")) == ["20°C", "0 min", "0 min", "1 of 8"]
+}
+
+test "the figures count each program's segments, and time them all" {
+  tab = open_spread(ring_notes, 4, 8, "Linked")
+  expect tab.texts(css(".figures dd")) == ["1280°C", "24 h 47 min", "9 min", "2 of 4", "8 + 5"]
+  tab.click("By hand")
+  expect tab.texts(css(".figures dd")) == ["1280°C", "24 h 47 min", "9 min", "2 of 4", "6 + 7"]
+  expect tab.count(css(".plot .join")) == 1 and tab.texts(css(".legend .join")) == ["Hand-over"]
+  enter(tab, "segments", "13")
+  expect tab.texts(css(".figures dd")) == ["1280°C", "24 h 47 min", "9 min", "13 of 13"]
+  expect tab.count(css(".join")) == 0
+}
+
+test "one curve runs through all the programs, with each join marked" {
+  tab = open_spread(even_notes, 2, 2, "Linked")
+  expect tab.attribute(css("polyline.predicted"), "points")
+    == "0,98.2 20,46.09 40,11.95 60,11.95 100,37.11"
+  expect tab.attribute(css(".plot .join"), "style") == "left: 60%;"
+  expect tab.texts(css(".segment-span")) == ["1", "2", "1"]
+  expect tab.texts(css(".program-span")) == ["Program 1", "Program 2"]
+  expect tab.attribute(css(".program-span", text: "Program 2"), "style") == "left: 60%; width: 40%;"
+
+  for _ in 0..28 { tab.press_in(css(".plot"), "right") }
+  expect tab.texts(css(".readout > *"))
+    == ["910°C at 7 h", "Program 2, segment 1, cooling at 70°C/h"]
+}
+
+test "from the peak, the joins before it are left out" {
+  tab = open_spread(even_notes, 3, 1, "Linked")
+  expect tab.count(css(".plot .join")) == 2
+  tab.click("From the peak")
+  expect tab.attribute(css(".plot .join"), "style") == "left: 33.33%;"
+  expect tab.attribute(css(".program-span", text: "Program 2"), "style")
+    == "left: 0%; width: 33.33%;"
 }

@@ -8,7 +8,7 @@
   touch-action: pan-y;
 }
 
-svg, .degree-mark, .degree-mark span, .hour-mark, .segment-span, .cursor, .cursor > * { position: absolute; }
+svg, .degree-mark, .degree-mark span, .hour-mark, .segment-span, .program-span, .join, .cursor, .cursor > * { position: absolute; }
 svg { width: 100%; height: 100%; overflow: visible; }
 
 polyline, line { fill: none; stroke-linecap: round; stroke-linejoin: round; vector-effect: non-scaling-stroke; }
@@ -22,7 +22,7 @@ polyline, line { fill: none; stroke-linecap: round; stroke-linejoin: round; vect
 .degree-mark span { right: 100%; padding-right: 0.5rem; color: var(--asked); translate: 0 -50%; }
 .hour-mark { top: calc(100% + 1.85rem); color: var(--asked); white-space: nowrap; translate: -50%; }
 
-.segment-span {
+.segment-span, .program-span {
   top: calc(100% + 0.25rem);
   height: 1.3rem;
   border-radius: 5px;
@@ -33,8 +33,17 @@ polyline, line { fill: none; stroke-linecap: round; stroke-linejoin: round; vect
   container-type: inline-size;
 }
 
+.program-span { top: calc(100% + 1.6rem); background: #2c4256; }
+.join { top: 0; bottom: -2.9rem; border-left: 2px dotted var(--join); translate: -1px; pointer-events: none; }
+.plot.spread { margin-bottom: 4.35rem; }
+.spread .hour-mark { top: calc(100% + 3.2rem); }
+
+@container (max-width: 4.5rem) {
+  .word { display: none; }
+}
+
 @container (max-width: 0.6rem) {
-  .segment-span span { display: none; }
+  :is(.segment-span, .program-span) span { display: none; }
 }
 
 .cursor { inset-block: 0; border-left: 1px solid #ffffff59; pointer-events: none; }

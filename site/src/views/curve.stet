@@ -1,6 +1,8 @@
 // The lines are SVG that stretches to any size. The labels are HTML over it, so they don't stretch.
-import ../plot { Frame, Spot, spot_at, timeline }
+import ../explanations { segment_title }
+import ../plot { Frame, Spot, minute_of, spot_at, timeline }
 import ../rules/conversion { Plan }
+import ../rules/places { first_index, place_of }
 import ../rules/prediction { Leg, total_minutes }
 import ../rules/scales { Scale, Temperature }
 import ../wording
@@ -16,7 +18,8 @@ table Glow | celsius: Int | color: Literal {
   dark     | 20           | "#2a1612"
 }
 
-pub view Curve(predicted: List<Leg>, asked: List<Leg>, plan: Plan) {
+// `predicted` is the part of the `whole` firing that's drawn.
+pub view Curve(whole: List<Leg>, predicted: List<Leg>, asked: List<Leg>, plan: Plan) {
   var pointed_minute: F64? = none
 
   frame = Frame.around(predicted, asked) else return
@@ -27,6 +30,7 @@ pub view Curve(predicted: List<Leg>, asked: List<Leg>, plan: Plan) {
 
   <div
     class="plot"
+    class.spread={plan.programs.size > 1}
     tabindex="0"
     role="group"
     aria-label="Temperature over time. The left and right arrow keys read along the curve."
@@ -38,10 +42,11 @@ pub view Curve(predicted: List<Leg>, asked: List<Leg>, plan: Plan) {
   >
     <Axes frame={frame} scale={scale}/>
     <Lines frame={frame} predicted={predicted} asked={asked} plan={plan}/>
-    <SegmentNumbers frame={frame} legs={predicted}/>
+    <SegmentNumbers frame={frame} legs={predicted} plan={plan}/>
+    if plan.programs.size > 1 { <Programs frame={frame} shown={predicted} whole={whole} plan={plan}/> }
     <div role="status">
       if @pointed_minute is some(minute) and spot_at(predicted, minute) is some(spot) {
-        <Readout frame={frame} spot={spot} scale={scale}/>
+        <Readout frame={frame} spot={spot} plan={plan}/>
       }
     </div>
   </div>
@@ -104,7 +109,7 @@ view GlowGradient(frame: Frame, scale: Scale) {
 }
 
 // A strip along the bottom shows which segment is running.
-view SegmentNumbers(frame: Frame, legs: [Leg]) {
+view SegmentNumbers(frame: Frame, legs: [Leg], plan: Plan) {
   for index in Set.of(legs.map(leg => leg.segment)) {
     start = total_minutes(legs.filter(leg => leg.segment < index))
     length = total_minutes(legs.filter(leg => leg.segment == index))
@@ -114,13 +119,32 @@ view SegmentNumbers(frame: Frame, legs: [Leg]) {
       style.left="{frame.x(start)}%"
       style.width="{frame.x(length)}%"
     >
-      <span>"{index + 1}"</span>
+      <span>"{place_of(plan, index).segment + 1}"</span>
     </div>
   }
 }
 
-view Readout(frame: Frame, spot: Spot, scale: Scale) {
-  (x, leg) = (frame.x(spot.minutes), spot.leg)
+// A second strip shows which program is running, and a line marks each join.
+view Programs(frame: Frame, shown: [Leg], whole: [Leg], plan: Plan) {
+  for program in 0..plan.programs.size {
+    start = minute_of(first_index(plan, program), shown, whole)
+    end = minute_of(first_index(plan, program + 1), shown, whole) else continue
+    if program > 0 and start is some(minute) {
+      <div class="join" aria-hidden="true" style.left="{frame.x(minute)}%"></div>
+    }
+    <div
+      class="program-span"
+      aria-hidden="true"
+      style.left="{frame.x(start else 0.0)}%"
+      style.width="{frame.x(end - (start else 0.0))}%"
+    >
+      <span><span class="word">"Program "</span>"{program + 1}"</span>
+    </div>
+  }
+}
+
+view Readout(frame: Frame, spot: Spot, plan: Plan) {
+  (x, leg, scale) = (frame.x(spot.minutes), spot.leg, plan.controller.scale)
   verb = if leg.to > leg.from { "heating" } else { "cooling" }
   doing = if leg.is_hold() { "holding" } else { "{verb} at {wording.rate(leg.per_hour(), scale)}" }
 
@@ -128,7 +152,7 @@ view Readout(frame: Frame, spot: Spot, scale: Scale) {
     <i style.top="{frame.y(spot.degrees)}%"></i>
     <p class="readout">
       <b>"{wording.degrees(spot.degrees, scale)} at {wording.rounded_duration(spot.minutes)}"</b>
-      <span>"Segment {leg.segment + 1}, {doing}"</span>
+      <span>"{segment_title(plan, leg.segment)}, {doing}"</span>
     </p>
   </div>
 }
