@@ -1,5 +1,22 @@
 .entry-card { display: grid; grid-template-columns: minmax(0, 1fr); gap: 0.75rem; container-type: inline-size; }
-.opening { display: grid; grid-template-columns: 1fr calc((100% - 2.8rem) / 3); align-items: center; gap: 1rem; }
+.opening { display: grid; grid-template-columns: 1fr calc((100% - 2.8rem) / 3); align-items: center; gap: 1rem; break-inside: avoid; break-after: avoid; }
+.opening + ol { margin-top: 0.75rem; }
+
+/* A printer may leave out backgrounds, so it's the border that has to stand out. */
+.hand-over {
+  display: grid;
+  gap: 0.25rem;
+  margin-block: 0.4rem;
+  padding: 0.7rem 1rem;
+  border: 4px solid var(--primary);
+  border-radius: 10px;
+  background: var(--heat);
+  break-inside: avoid;
+}
+
+.hand-over b { font-size: 1.1em; white-space: nowrap; }
+.hand-over h3, .linking { display: flex; align-items: center; gap: 0.5rem; }
+.linking { margin-block: 0.4rem; padding: 0.6rem 1rem; border: 1px dashed var(--input); border-radius: 10px; font-weight: 600; }
 
 ol { display: grid; gap: 0.4rem; margin: 0; padding: 0; list-style: none; }
 li { display: grid; grid-template-columns: 1.6rem repeat(3, minmax(0, 1fr)); gap: 0.4rem; margin: 0; break-inside: avoid; }

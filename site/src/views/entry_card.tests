@@ -1,5 +1,5 @@
 import test_tabs { css }
-import ./helpers { enter, open_with, sample_notes }
+import ./helpers { enter, open_spread, open_with, ring_notes, sample_notes }
 
 with test_tabs
 
@@ -101,4 +101,59 @@ test "the card warns of a title, and of each reading that may be wrong" {
   expect tab.texts(css(".entry-card .remarks b")) == marked.map(it => "“{it}”")
   expect tab.texts(css(".value")).join(" ")
     == "6 1 600 0.00 150 1280 0.00 9999 1100 2.30 9999 1050 1.30 111 593 24.00 50 500 0.00"
+}
+
+test "linked programs have a part each, with its own count and prompts" {
+  tab = open_spread(ring_notes, each(2, 4), 8, "Linked")
+  tab.click("Entry card")
+  expect tab.texts(css(".entry-card h2")) == ["To 1280°C, about 24 h 47 min in all"]
+  expect tab.is_visible("Key in all 2 programs before you start.")
+  expect tab.texts(css(".part h3, .linking, .hand-over"))
+    == ["Program 1 of 2", "Link program 1 to program 2, as your manual says.", "Program 2 of 2"]
+  expect tab.texts(css(".opening .value")) == ["8", "5"]
+  expect tab.texts(css(".linking + .part :is(.prompt, .value)"))[..8]
+    == ["SEGS", "5", "rA 1", "9999", "°C 1", "980", "HLd 1", "0.00"]
+  expect tab.texts(css(".linking + .part .protected .value")) == ["0.30", "0.20"]
+}
+
+test "a hand-over says when the program ends, and how soon to start the next" {
+  tab = open_spread(ring_notes, 2, 8, "By hand")
+  tab.click("Entry card")
+  expect tab.texts(css(".opening .value")) == ["6", "7"] and tab.count(css(".linking")) == 0
+  expect tab.texts(css(".hand-over p")) == [
+    "Program 1 ends 15 h 59 min after the first Start, at 1080°C. Let it finish.",
+    "Then start program 2 by the time the kiln has fallen to 940°C. You have a window of 44 min.",
+  ]
+
+  tab.click("°F")
+  expect tab.texts(css(".opening .value")) == ["6", "7"]
+  expect tab.texts(css(".hand-over b")) == ["15 h 59 min", "1976°F", "1724°F", "44 min"]
+}
+
+test "each hand-over has its own figures, which are printed too" {
+  tab = open_spread(ring_notes, 4, 4, "By hand")
+  tab.click("Entry card")
+  tab.set_printing(true)
+  expect tab.texts(css(".opening .value")) == ["3", "3", "4", "3"]
+  expect tab.texts(css(".hand-over b")).chunks(4).map(it => it.join(", ")) == [
+    "11 h 25 min, 1280°C, 1100°C, 31 min",
+    "15 h 59 min, 1080°C, 940°C, 44 min",
+    "19 h 50 min, 1040°C, 960°C, 26 min",
+  ]
+}
+
+test "sixty segments are handed over three times" {
+  set_time_limit(120s)
+  dips = "Cool fast to 1000C. 120C/hr to 1100C, hold 10 min. ".repeat(29)
+  tab = open_spread(
+    "150C/hr to 1280C, hold 10 min. {dips}Cool at 60C/hr to 800C.",
+    4,
+    16,
+    "By hand",
+  )
+  tab.click("Entry card")
+  expect tab.texts(css(".opening .value")) == ["15", "16", "16", "13"]
+  expect tab.texts(css(".hand-over p:last-child b:last-child")) == ["23 min", "23 min", "23 min"]
+  tab.click("Linked")
+  expect tab.texts(css(".opening .value")) == ["16", "16", "16", "12"]
 }

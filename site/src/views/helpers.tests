@@ -34,7 +34,9 @@ pub const ring_notes = "100C/hr to 600C. 150C/hr to 1150C. 80C/hr to 1280C, hold
 
 // `join` is "Linked" or "By hand".
 pub fn open_spread(notes: Str, programs: Int, slots: Int, join: Str) -> BrowserTab {
-  tab = open_with(notes)
+  tab = open_tab("/")
+  tab.click("Clear")
+  tab.paste("Firing notes", notes)
   enter(tab, "segments", "{slots}")
   tab.click(programs.with_noun("program", "programs"))
   tab.click(join)

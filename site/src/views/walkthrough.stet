@@ -1,8 +1,10 @@
 // Goes through the card one prompt at a time, large enough to read while standing at the kiln.
 import icons { Icon }
 import widgets/dialog
+import ../explanations { segment_title }
 import ../rules/card { Entry, card_for }
 import ../rules/conversion { Plan }
+import ../rules/places { first_index }
 import ../wording
 import ./entry_card { Keys }
 
@@ -46,9 +48,7 @@ pub view Walkthrough(plan: Plan) {
             <Keys keys={cue.entry.keys}/>
           } else {
             <p class="display"><b>"rEAdY"</b></p>
-            <p class="meaning">
-              "That's all. Review each segment on the display, and then press Start."
-            </p>
+            <p class="meaning">"That's all. {how_to_start(plan)}"</p>
           }
         </div>
         <progress aria-label="Entries made" max={@cues.size} value={@done}></progress>
@@ -67,16 +67,49 @@ pub view Walkthrough(plan: Plan) {
   }
 }
 
+fn how_to_start(plan: Plan) -> Text {
+  review = "Review each segment on the display"
+  if plan.programs.size == 1 { return "{review}, and then press Start." }
+  match plan.controller.join {
+    :linked => "{review}, check the links, and then start program 1."
+    :by_hand => "{review}, and then start program 1. The card says when to start the next."
+  }
+}
+
 fn cues_for(plan: Plan) -> List<Cue> {
-  (card, scale) = (card_for(plan.programs[0]), plan.controller.scale)
+  if plan.programs.size == 1 { return program_cues(plan, 0, "The program") }
+  var cues = List<Cue>()
+  for program in 0..plan.programs.size {
+    entry = Entry { prompt: "Program", value: "{program + 1}", keys: [] }
+    cues.push(Cue { entry, meaning: how_to_open(plan, program) })
+    cues.append(program_cues(plan, program, "Program {program + 1}"))
+  }
+
+  cues
+}
+
+fn how_to_open(plan: Plan, program: Int) -> Text {
+  if program == 0 {
+    return "Open the first program. Key in all {plan.programs.size} before you start."
+  }
+
+  opening = "Program {program} is keyed in, but don't start it. Open the next program"
+  match plan.controller.join {
+    :linked => "{opening}, and link the two as your manual says."
+    :by_hand => "{opening}."
+  }
+}
+
+fn program_cues(plan: Plan, program: Int, title: Str) -> List<Cue> {
+  (card, scale) = (card_for(plan.programs[program]), plan.controller.scale)
   var cues: List<Cue> = [
     Cue {
       entry: card.count,
-      meaning: "The program has {card.lines.size.with_noun("segment", "segments")}.",
+      meaning: "{title} has {card.lines.size.with_noun("segment", "segments")}.",
     },
   ]
-  for index, segment in plan.segments {
-    (line, name) = (card.lines[index], "Segment {index + 1}")
+  for index, segment in plan.programs[program].segments {
+    (line, name) = (card.lines[index], segment_title(plan, first_index(plan, program) + index))
     hold = if segment.hold == 0 {
       "has no hold"
     } else {
