@@ -7,6 +7,7 @@ import ./rules/prediction { Lag, whole }
 import ./rules/repacing { Repacing }
 import ./rules/scales { Scale, Temperature }
 import ./rules/segments { Speed }
+import ./rules/whole_run { WholeRun }
 import ./wording { degrees, duration, pace, rate, rounded_duration, speed, temperature }
 
 // Names the segment at `index`, among all of the plan's.
@@ -42,6 +43,13 @@ pub fn explain_repacing(it: Repacing, scale: Scale) -> Text {
     else =>
       "Its pace to {target} ({pace(it.asked)}) is too fast to key in, so it runs at full speed."
   }
+}
+
+pub fn explain_whole_run(it: WholeRun) -> Text {
+  linked = it.linked else return "Even four programs wouldn't run it whole, linked or by hand."
+  if it.by_hand == linked { return "{linked} programs would run it whole, linked or by hand." }
+  by_hand = if it.by_hand is some(count) { "it would take {count}" } else { "even four wouldn't" }
+  "{linked} linked programs would run it whole. By hand, {by_hand}."
 }
 
 pub fn compromise_title(plan: Plan, compromise: Compromise) -> Text {

@@ -1,7 +1,10 @@
 import icons { Icon }
 import widgets/tabs
 import ../bench
+import ../explanations { explain_whole_run }
 import ../rules/conversion { Conversion }
+import ../rules/falls { shortest_window }
+import ../rules/whole_run { whole_run }
 import ./chamber { Chamber }
 import ./entry_card { EntryCard }
 import ./program_panel { ProgramPanel }
@@ -20,6 +23,12 @@ pub view Results() {
     some(conversion) if conversion.plan is some(plan) => {
       <Chamber conversion={conversion} plan={plan}/>
       <section class="sheet" aria-label="Result">
+        if plan.segments.size < conversion.merged.size {
+          <p class="shortfall screen-only">
+            "Of {conversion.merged.size} segments, {plan.segments.size} fit. "
+            <WholeRun conversion={conversion}/>
+          </p>
+        }
         <tabs.Tabs
           id="report"
           class="screen-only"
@@ -39,6 +48,9 @@ pub view Results() {
         </tabs.Panel>
       </section>
     }
+    some(conversion) if conversion.fewest_slots <= bench.controller.all_slots() => {
+      <NoFalls conversion={conversion}/>
+    }
     some(conversion) => <TooLong conversion={conversion}/>
     none if bench.reading.remarks.any(it => it.reason.severity == :mistake) => {
       <NoProgram title="The notes need a fix">
@@ -55,15 +67,37 @@ pub view Results() {
 
 view TooLong(conversion: Conversion) {
   can_unlock = conversion.merged.any(it => it.is_protected and it.target != conversion.peak.degrees)
+  (programs, slots) = (bench.controller.programs, bench.controller.all_slots())
+  available = if programs == 1 {
+    "the controller has {slots}"
+  } else {
+    "your {programs} programs have {slots} in all"
+  }
 
   <NoProgram title="This won't fit">
-    "The peak and the protected holds need {conversion.fewest_slots} segments, and the controller has {bench.controller.slots}. "
+    "The peak and the protected holds need {conversion.fewest_slots} segments, and {available}. "
     if can_unlock {
       "Unlock a hold below the peak that you could do without."
     } else {
       "Take a visit to the peak out of the notes."
     }
+    <WholeRun conversion={conversion}/>
   </NoProgram>
+}
+
+view NoFalls(conversion: Conversion) {
+  <NoProgram title="This can't be started by hand">
+    "It would fit if your programs were linked, but it lacks falls in the right places. "
+    "The kiln is off until you start the next program, so that has to begin with a fall: "
+    "a drop at full speed, or no slower than your kiln cools, that takes at least {shortest_window} minutes."
+    <WholeRun conversion={conversion}/>
+  </NoProgram>
+}
+
+view WholeRun(conversion: Conversion) {
+  live needed = whole_run(conversion, bench.controller.slots)
+
+  <b class="whole-run">{explain_whole_run(@needed)}</b>
 }
 
 view NoProgram(title: Str, children: view()) {
