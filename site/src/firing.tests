@@ -4,8 +4,10 @@ import test_tabs { css }
 import ./reading/notes { read_notes }
 import ./reading/remarks { Reason }
 import ./rules/card { card_for }
-import ./rules/controller { Slots }
+import ./rules/controller { Join, ProgramCount, Slots }
+import ./rules/hand_overs { hand_over_to }
 import ./rules/kiln { Typical }
+import ./rules/whole_run { whole_run }
 import ./views/helpers { open_with }
 
 type Heat = Int where 0 <= it <= 2340
@@ -111,15 +113,28 @@ fn pressed(keys: [Text]) -> List<Keyed> {
   })
 }
 
-fn keyed_in(stages: [Stage], scale: Scale, slots: Slots) -> List<Keyed>? {
+fn converted(stages: [Stage], controller: Controller) -> Conversion {
   reading = read_notes(stages.map(it => it.words()).join(" "))
   warnings = reading.remarks.map(it => it.reason).filter(it => it.severity != :guess)
   long_holds = stages.count(it => it.hold is some(minutes) and minutes > 12 * 60)
   if warnings != List.filled(long_holds, Reason.long_hold) { panic("only long holds need a look") }
-  controller = Controller { panel: :number_pad, scale, slots }
-  conversion = conversion_for(reading, Typical.studio.kiln(), controller) else panic("it's usable")
-  card = card_for((try conversion.plan).programs[0])
-  pressed(card.count.keys + card.lines.flat_map(it => it.rate.keys + it.target.keys + it.hold.keys))
+  conversion_for(reading, Typical.studio.kiln(), controller) else panic("it's usable")
+}
+
+// Gives what each program holds once its card is keyed in. A refusal has no programs.
+fn programs_in(conversion: Conversion) -> List<List<Keyed>> {
+  plan = conversion.plan else return []
+  plan.programs.map(card_for).map(card => {
+    pressed(
+      card.count.keys + card.lines.flat_map(it => it.rate.keys + it.target.keys + it.hold.keys)
+    )
+  })
+}
+
+fn keyed_in(stages: [Stage], scale: Scale, slots: Slots) -> List<Keyed>? {
+  programs = programs_in(converted(stages, Controller { panel: :number_pad, scale, slots }))
+  if programs.size > 1 { panic("only one program can be spared") }
+  programs.first()
 }
 
 test "the keys give the schedule that was written, if there's room for it" (
@@ -201,4 +216,114 @@ test "so do the keys that the page draws" with test_tabs {
   tab.click("Entry card")
   tab.click(scale.symbol)
   expect pressed(tab.texts(css(".entry kbd"))) == wanted_for(stages, scale).map(it => it.keyed)
+}
+
+fn controller_with(programs: ProgramCount, slots: Slots, join: Join, scale: Scale) -> Controller {
+  Controller { panel: :number_pad, scale, slots, programs, join }
+}
+
+test "linked programs are one long program, cut where each is full" (drawn: Stages, scale: Scale) {
+  stages = moving(drawn)
+  for slots in 1..=4 {
+    for programs in 1..=4 {
+      found = programs_in(converted(stages, controller_with(programs, slots, :linked, scale)))
+      long = keyed_in(stages, scale, programs * slots) else []
+      expect found.flat_map(it => it) == long
+      expect found.map(it => Int(it.size)) == long.chunks(slots).map(it => Int(it.size))
+    }
+  }
+}
+
+// Lets the studio kiln cool a degree at a time. Returns none if `fall` needs its power on.
+fn minutes_off(from: Int, fall: Keyed, scale: Scale) -> F64? {
+  if fall.target >= from { return none }
+  bands: List<(Int, Int)> = match scale {
+    :celsius => [(600, 55), (1000, 140), (1150, 260), (1400, 400)]
+    :fahrenheit => [(1112, 99), (1832, 252), (2102, 468), (2552, 720)]
+  }
+
+  var minutes = 0.0
+  for degrees in fall.target + 1..=from {
+    (_, own) = bands.first_where(it => degrees <= it.0) else panic("no kiln is that hot")
+    if fall.rate < own { return none }
+    minutes += 60.0 / F64(own)
+  }
+
+  minutes
+}
+
+fn window_at(wanted: [Keyed], index: Int, scale: Scale) -> Int? {
+  if index == wanted.size - 1 and wanted[index].minutes == 0 { return none }
+  window = whole((try minutes_off(wanted[index - 1].target, wanted[index], scale)) + 0.5)
+  if window >= 10 { window } else { none }
+}
+
+// Gives the most segments that can be kept from `start` on, or none if something needed can't be.
+fn most_kept(wanted: [Wanted], start: Int, programs: Int, slots: Int, scale: Scale) -> Int? {
+  if start == wanted.size { return 0 }
+  if programs == 0 { return none }
+  all = wanted.map(it => it.keyed)
+  peak = all.map(it => it.target).max()
+  var counts = List<Int>()
+  for end in start + 1..=all.size {
+    if end < all.size and window_at(all, end, scale) is none { continue }
+    var needed = 0
+    for i in start..end {
+      is_at_join = (i == start and start > 0) or (i + 1 == end and end < all.size)
+      if is_at_join or wanted[i].is_protected or all[i].target == peak { needed += 1 }
+    }
+
+    if needed <= slots and most_kept(wanted, end, programs - 1, slots, scale) is some(rest) {
+      counts.push(min(end - start, slots) + rest)
+    }
+  }
+
+  counts.max()
+}
+
+test "by hand, the kiln is only off where it would fall anyway, and all that can be kept is" (
+  drawn: Stages,
+  scale: Scale,
+) {
+  stages = moving(drawn)
+  wanted = wanted_for(stages, scale)
+  all = wanted.map(it => it.keyed)
+  peak = all.map(it => it.target).max()
+  needed = wanted.filter(it => it.is_protected or it.keyed.target == peak).map(it => it.keyed)
+  for slots in 1..=4 {
+    for programs in 1..=4 {
+      conversion = converted(stages, controller_with(programs, slots, :by_hand, scale))
+      found = programs_in(conversion)
+      keyed = found.flat_map(it => it)
+      expect keyed.size == (most_kept(wanted, 0, programs, slots, scale) else 0)
+      plan = conversion.plan else continue
+      expect found.size <= programs and found.all(it => it.size <= slots)
+      expect is_in_order(needed, keyed) and is_in_order(keyed, all)
+
+      for next in 1..found.size {
+        (last, fall) = (found[next - 1][found[next - 1].size - 1], found[next][0])
+        told = hand_over_to(next, plan, conversion.ability)
+        expect (told.ends_at, told.start_by) == (last.target, fall.target)
+        expect any i in 1..all.size {
+          all[i] == fall
+            and (all[i - 1].target, all[i - 1].minutes) == (last.target, last.minutes)
+            and window_at(all, i, scale) == told.window
+        }
+      }
+    }
+  }
+}
+
+test "the programs that are advised lose nothing, and fewer would" (drawn: Stages, scale: Scale) {
+  stages = moving(drawn)
+  all = wanted_for(stages, scale).map(it => it.keyed)
+  for slots in 1..=4 {
+    advice = whole_run(converted(stages, controller_with(1, slots, :by_hand, scale)), slots)
+    for (join, advised) in [(Join.linked, advice.linked), (Join.by_hand, advice.by_hand)] {
+      for programs in 1..=4 {
+        found = programs_in(converted(stages, controller_with(programs, slots, join, scale)))
+        expect (found.flat_map(it => it) == all) == (advised is some(it) and programs >= it)
+      }
+    }
+  }
 }
