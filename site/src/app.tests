@@ -1,4 +1,5 @@
 import test_tabs { css, open_tab }
+import ./views/helpers { open_spread, ring_notes }
 
 with test_tabs
 
@@ -7,6 +8,15 @@ test "nothing is cut off on a phone" {
   tab.resize(390, 800)
   for box in ["html", ".bands", ".segments"] { expect not tab.overflows_horizontally(css(box)) }
   for report in ["Step by step", "Entry card"] {
+    tab.click(report)
+    expect not tab.overflows_horizontally(css("html"))
+  }
+}
+
+test "nor with four programs" {
+  tab = open_spread(ring_notes, 4, 4, "By hand")
+  tab.resize(390, 800)
+  for report in ["Program", "Step by step", "Entry card"] {
     tab.click(report)
     expect not tab.overflows_horizontally(css("html"))
   }
@@ -37,4 +47,15 @@ test "the longest schedule is fitted, and a long paste that isn't one is survive
   tab.click("Clear")
   tab.paste("Firing notes", "hold 25 of frit 3110, ".repeat(500))
   expect tab.is_visible("The kiln is cold") and tab.count(css(".remarks li")) == 13
+}
+
+test "the longest schedule is cut, though every segment after the first is a fall" {
+  set_time_limit(120s)
+  targets = List.filled_by(59, i => if i < 10 { 1200 - 70 * i } else { 660 - 10 * i })
+  falls = targets.map(it => "Cool fast to {it}C, hold 5 min [flexible].")
+  tab = open_spread("150C/h to 1280. {falls.join("\n")}", 3, 16, "By hand")
+  expect tab.is_visible("16 + 16 + 16")
+  expect tab.is_visible("4 programs would run it whole, linked or by hand.")
+  tab.click("4 programs")
+  expect tab.is_visible("16 + 16 + 16 + 12")
 }

@@ -26,13 +26,13 @@ pub view ControllerSheet() {
         </button>
       }
     </div>
-    <Memory slots={bench.controller.slots}/>
     <Programs/>
   </section>
 }
 
 view Programs() {
   <div class="programs">
+    <Memory slots={bench.controller.slots}/>
     <div class="setting">
       <span id="spare">"Programs to spare"</span>
       <div class="segmented" role="group" aria-labelledby="spare">
@@ -48,7 +48,7 @@ view Programs() {
       </div>
     </div>
     <div class="setting">
-      <span id="join">"Starting the next"</span>
+      <span id="join">"Start the next"</span>
       <div class="segmented" role="group" aria-labelledby="join">
         for join in Join.all {
           <button
@@ -82,8 +82,7 @@ view Memory(slots: Slots) {
     >
       <Icon name={icons.plus}/>
     </button>
-    <label for="slots">"segments"</label>
-    if bench.controller.programs > 1 { <span>"each"</span> }
+    <span><label for="slots">"segments"</label>" per program"</span>
   </div>
 }
 
