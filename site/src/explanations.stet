@@ -47,7 +47,10 @@ pub fn explain_repacing(it: Repacing, scale: Scale) -> Text {
 
 pub fn explain_whole_run(it: WholeRun) -> Text {
   linked = it.linked else return "Even four programs wouldn't run it whole, linked or by hand."
-  if it.by_hand == linked { return "{linked} programs would run it whole, linked or by hand." }
+  if it.by_hand == linked {
+    return "{linked} programs would run it whole, linked or by hand."
+  }
+
   by_hand = if it.by_hand is some(count) { "it would take {count}" } else { "even four wouldn't" }
   "{linked} linked programs would run it whole. By hand, {by_hand}."
 }

@@ -1,6 +1,7 @@
 // The whole way from a schedule's steps to a controller's programs, and the rules that it keeps.
 import ./appraisal { Appraiser }
 import ./controller { Controller }
+import ./cutting { Cutter }
 import ./fitting { Anchors, is_abridged, is_essential }
 import ./kiln { Kiln }
 import ./merging { course_of, has_needs_of, keeps_speeds, merge_redundant }
@@ -11,7 +12,7 @@ import ./segments {
   Segment, Speed, can_be_keyed, from_steps, is_in_order, keeps_pace, protected_hold,
   protected_holds, steps_in,
 }
-import ./spreading { spread }
+import ./spreading { in_turn, is_best_cut, meet_at_fall, spread }
 import ./steps { Step, peak_of, setting_for, unify_scales }
 
 part proofs/conversion
@@ -48,7 +49,9 @@ pub type Conversion {
 }
   // A plan has some of the merged segments, in their order.
   claim is_in_order(@merged)
-  claim if @plan is some(it) { is_abridged(@merged, it.segments) }
+  claim if @plan is some(it) {
+    is_in_order(it.segments) and is_abridged(@merged, it.segments)
+  }
 
 pub fn convert(written: [Step], kiln: Kiln, controller: Controller) -> Conversion {
   require not written.is_empty()
@@ -96,7 +99,9 @@ pub fn convert(written: [Step], kiln: Kiln, controller: Controller) -> Conversio
 
   // A schedule that fits needs no compromise.
   claim result.merged.size <= written.size and steps_in(result.merged) == written.size
-  claim if result.merged.size <= controller.slots { result.plan?.segments == result.merged }
+  claim if result.merged.size <= controller.slots {
+    result.plan is some(it) and it.programs.size == 1 and it.segments == result.merged
+  }
 
   // A segment that needed no compromise has the speed that was written for each of its moves.
   claim if result.plan is some(it) {
@@ -115,6 +120,36 @@ pub fn convert(written: [Step], kiln: Kiln, controller: Controller) -> Conversio
     == result.merged.count(it => it.is_protected or it.target == result.peak.degrees)
   spec stops = stops_in(written, controller.scale)
   claim result.fewest_slots == slots_needed(stops)
+
+  // Linked programs are filled in turn, and lose no more segments than one long program would.
+  claim if result.plan is some(it) and controller.join == :linked {
+    it.segments.size == min(result.merged.size, controller.all_slots())
+      and every i in 0..it.programs.size - 1 { it.programs[i].segments.size == controller.slots }
+  }
+
+  // By hand, the kiln is only off where it would be falling by itself, and nothing is lost or
+  // changed there.
+  claim result.ability == Ability(kiln, controller.scale)
+  claim if result.plan is some(it) and controller.join == :by_hand {
+    every i in 1..it.programs.size {
+      meet_at_fall(
+        it.programs[i - 1].segments,
+        it.programs[i].segments,
+        result.merged,
+        result.ability,
+      )
+    }
+  }
+
+  // The cuts are the best, and the schedule is only refused if there's no way to cut it.
+  spec cutter = Cutter(result.merged, result.peak.degrees, controller.slots, result.ability)
+  claim if controller.join == :by_hand {
+    is_best_cut(
+      result.plan.map(plan => plan.programs.map(it => it.segments)),
+      cutter,
+      controller.programs,
+    )
+  }
 
   // So there's always a program if each protected hold and each step at the peak has a segment.
   claim if stops.count(it => it.is_protected or it.is_at_peak) <= controller.slots {
@@ -155,6 +190,16 @@ pub fn convert(written: [Step], kiln: Kiln, controller: Controller) -> Conversio
 }
 
 fn plan_of(parts: [List<Segment>], controller: Controller) -> Plan {
+  proved require 1 <= parts.size <= controller.programs
+  proved require every part in parts { 1 <= part.size <= controller.slots }
+  proved require can_be_keyed(in_turn(parts), controller.panel.fastest)
+  proved require every segment in in_turn(parts) {
+    controller.scale.room <= segment.target <= controller.scale.hottest
+  }
+
+  claim result.controller == controller and result.segments == in_turn(parts)
+  claim result.programs.map(it => it.segments) == parts
+
   programs = parts.map(segments => Program { segments, controller })
   Plan { programs, segments: programs.flat_map(it => it.segments), controller }
 }

@@ -1,7 +1,7 @@
 // Makes a program short enough for the controller, by taking out one segment at a time. Which one
 // is a matter of taste, and is left to appraisal.stet. What may never go is decided here.
 import ./appraisal { Appraiser, Removal }
-import ./segments { Segment, can_be_keyed, is_in_order, is_within, protected_holds }
+import ./segments { Segment, can_be_keyed, is_unbroken, is_within, protected_holds }
 
 // What has to stay, besides the protected holds. A program that's started by hand keeps its
 // `opening` segment, and the program before it keeps its `closing` one. Each is known by its last
@@ -33,7 +33,8 @@ pub fn fit(
   }
 
   claim if wanted.size <= slots { result is some(program) and program == wanted }
-  claim if result is some(program) and is_in_order(wanted) { is_abridged(wanted, program) }
+  claim if result is some(program) and is_unbroken(wanted) { is_abridged(wanted, program) }
+  claim if result is some(program) { keeps_ends(wanted, program, anchors) }
 
   spec is_keyable =
     can_be_keyed(wanted, appraiser.fastest) and can_be_keyed(appraiser.wanted, appraiser.fastest)
@@ -49,7 +50,8 @@ pub fn fit(
     invariant holds_at(peak, program) == holds_at(peak, wanted)
     invariant program.any(it => it.target == peak) == wanted.any(it => it.target == peak)
     invariant is_drawn_from(wanted, program)
-    invariant if is_in_order(wanted) { is_abridged(wanted, program) }
+    invariant if is_unbroken(wanted) { is_abridged(wanted, program) }
+    invariant keeps_ends(wanted, program, anchors)
     invariant if is_keyable { can_be_keyed(program, appraiser.fastest) }
 
     (index, removal) = try gentlest_removal(program, anchors, appraiser)
@@ -64,6 +66,18 @@ pub spec fn holds_at(target: Int, segments: [Segment]) -> [Int] {
   segments.flat_map(it => if it.target == target { [Int(it.hold)] } else { [] })
 }
 
+// The opening segment stays first, just as it is. The closing one stays last, though it may take
+// over another's ramp.
+pub spec fn keeps_ends(wanted: [Segment], program: [Segment], anchors: Anchors) -> Bool {
+  (some(first), some(last)) = (wanted.first(), wanted.last()) else return true
+  (first.last_step != anchors.opening or program.first() == first)
+    and (last.last_step != anchors.closing or program.last() is some(kept) and ends_as(last, kept))
+}
+
+pub spec fn ends_as(wanted: Segment, kept: Segment) -> Bool {
+  kept == Segment { ..wanted, speed: kept.speed, first_step: kept.first_step }
+}
+
 // No temperature or hold is invented or altered.
 pub spec fn is_drawn_from(wanted: [Segment], program: [Segment]) -> Bool {
   every kept in program {
@@ -74,14 +88,16 @@ pub spec fn is_drawn_from(wanted: [Segment], program: [Segment]) -> Bool {
 // The segments that are kept stay in their order, and each is as it was. Only one that has taken
 // over the steps of those before it may have another speed.
 pub spec fn is_abridged(wanted: [Segment], program: [Segment]) -> Bool {
-  is_in_order(program) and every kept in program {
-    any it in wanted { is_kept_as(it, kept) }
-  }
+  is_unbroken(program)
+    and (program.is_empty() or program[0].first_step == wanted.first()?.first_step)
+    and every kept in program {
+      any it in wanted { is_kept_as(it, kept) }
+    }
 }
 
 pub spec fn is_kept_as(wanted: Segment, kept: Segment) -> Bool {
   if kept.first_step >= wanted.first_step { return kept == wanted }
-  kept == Segment { ..wanted, speed: kept.speed, first_step: kept.first_step }
+  ends_as(wanted, kept)
 }
 
 fn gentlest_removal(program: [Segment], anchors: Anchors, appraiser: Appraiser) -> (Int, Removal)? {

@@ -30,6 +30,14 @@ pub spec fn is_in_order(segments: [Segment]) -> Bool {
   }
 }
 
+// The same for a stretch of a firing, which may start with any step.
+pub spec fn is_unbroken(segments: [Segment]) -> Bool {
+  every i, segment in segments {
+    0 <= segment.first_step <= segment.last_step
+      and (i == 0 or segment.first_step == segments[i - 1].last_step + 1)
+  }
+}
+
 pub spec fn steps_in(segments: [Segment]) -> Int {
   if segments.last() is some(last) { last.last_step + 1 } else { 0 }
 }

@@ -43,7 +43,9 @@ pub view Curve(whole: List<Leg>, predicted: List<Leg>, asked: List<Leg>, plan: P
     <Axes frame={frame} scale={scale}/>
     <Lines frame={frame} predicted={predicted} asked={asked} plan={plan}/>
     <SegmentNumbers frame={frame} legs={predicted} plan={plan}/>
-    if plan.programs.size > 1 { <Programs frame={frame} shown={predicted} whole={whole} plan={plan}/> }
+    if plan.programs.size > 1 {
+      <Programs frame={frame} shown={predicted} whole={whole} plan={plan}/>
+    }
     <div role="status">
       if @pointed_minute is some(minute) and spot_at(predicted, minute) is some(spot) {
         <Readout frame={frame} spot={spot} plan={plan}/>
