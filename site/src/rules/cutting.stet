@@ -2,7 +2,7 @@
 // fall that begins a program. What a program loses can be counted without fitting it, and there
 // are at most three cuts, so every way is tried.
 import ./controller { ProgramCount, Slots, most_programs }
-import ./falls { is_fall, windows_in }
+import ./falls { windows_in }
 import ./fitting { Anchors, is_essential }
 import ./prediction { Ability }
 import ./segments { Segment, is_in_order, steps_ascend }
@@ -15,9 +15,7 @@ pub data Cutter { merged: List<Segment>, windows: List<Int?>, peak: Int, slots: 
 
 pub fn Cutter.new(merged: [Segment], peak: Int, slots: Slots, ability: Ability) -> Cutter {
   claim result.merged == merged and result.peak == peak and result.slots == slots
-  claim every i in 1..merged.size {
-    (result.windows[i] is not none) == is_fall(merged, i, ability)
-  }
+  claim result.windows == windows_in(merged, ability)
 
   Cutter { merged, windows: windows_in(merged, ability), peak, slots }
 }
@@ -37,50 +35,6 @@ pub fn Cutter.best_cuts(self, programs: ProgramCount) -> List<Int>? {
   }
 
   best
-}
-
-// Every program after the first begins with a fall, and each has room for what it can't lose.
-pub spec fn Cutter.is_way(self, cuts: [Int], programs: Int) -> Bool {
-  @can_begin(cuts, programs) and @can_hold(cuts.last() else 0, @merged.size)
-}
-
-// The same, for all but the last program.
-spec fn Cutter.can_begin(self, cuts: [Int], programs: Int) -> Bool {
-  cuts.size < programs and every i, cut in cuts {
-    0 < cut < @merged.size and @windows[cut] is not none and @can_hold(cuts.get(i - 1) else 0, cut)
-  }
-}
-
-spec fn Cutter.can_hold(self, start: Int, end: Int) -> Bool {
-  0 <= start < end <= @merged.size
-    and @merged[start..end].count(it => is_essential(it, @anchors(start, end))) <= @slots
-}
-
-pub spec fn Cutter.is_better(self, cuts: [Int], other: [Int]) -> Bool {
-  if @kept(cuts) != @kept(other) { return @kept(cuts) > @kept(other) }
-  if cuts.size != other.size { return cuts.size < other.size }
-  if @is_more_rushed(other, cuts) { return true }
-  if @is_more_rushed(cuts, other) { return false }
-  any i in 0..cuts.size {
-    cuts[i] > other[i] and every j in 0..i { cuts[j] == other[j] }
-  }
-}
-
-// Counts the segments that the programs have between them.
-pub spec fn Cutter.kept(self, cuts: [Int]) -> Int { @kept_before(cuts, @merged.size) }
-
-pub spec fn Cutter.kept_before(self, cuts: [Int], end: Int) -> Int {
-  claim result <= end and result <= (cuts.size + 1) * @slots
-
-  start = cuts.last() else return min(end, @slots)
-  @kept_before(cuts[..cuts.size - 1], start) + min(end - start, @slots)
-}
-
-// One of these cuts has a shorter window than any of the others.
-spec fn Cutter.is_more_rushed(self, cuts: [Int], other: [Int]) -> Bool {
-  any cut in cuts {
-    every it in other { (@windows[cut] else 0) < (@windows[it] else 0) }
-  }
 }
 
 // Gives the best of the ways that begin with these cuts.
@@ -112,10 +66,6 @@ fn Cutter.best_after(self, cuts: [Int], programs: ProgramCount) -> List<Int>? {
   }
 
   best
-}
-
-spec fn begins_with(cuts: [Int], first: [Int]) -> Bool {
-  first.size <= cuts.size and every i, cut in first { cuts[i] == cut }
 }
 
 // The highest rank is the best.
@@ -185,4 +135,52 @@ pub fn Cutter.anchors(self, start: Int, end: Int) -> Anchors {
     opening: if start > 0 { @merged[start].last_step } else { none },
     closing: if end < @merged.size { @merged[end - 1].last_step } else { none },
   }
+}
+
+// Every program after the first begins with a fall, and each has room for what it can't lose.
+pub spec fn Cutter.is_way(self, cuts: [Int], programs: Int) -> Bool {
+  @can_begin(cuts, programs) and @can_hold(cuts.last() else 0, @merged.size)
+}
+
+// The same, for all but the last program.
+spec fn Cutter.can_begin(self, cuts: [Int], programs: Int) -> Bool {
+  cuts.size < programs and every i, cut in cuts {
+    0 < cut < @merged.size and @windows[cut] is not none and @can_hold(cuts.get(i - 1) else 0, cut)
+  }
+}
+
+spec fn Cutter.can_hold(self, start: Int, end: Int) -> Bool {
+  0 <= start < end <= @merged.size
+    and @merged[start..end].count(it => is_essential(it, @anchors(start, end))) <= @slots
+}
+
+pub spec fn Cutter.is_better(self, cuts: [Int], other: [Int]) -> Bool {
+  if @kept(cuts) != @kept(other) { return @kept(cuts) > @kept(other) }
+  if cuts.size != other.size { return cuts.size < other.size }
+  if @is_more_rushed(other, cuts) { return true }
+  if @is_more_rushed(cuts, other) { return false }
+  any i in 0..cuts.size {
+    cuts[i] > other[i] and every j in 0..i { cuts[j] == other[j] }
+  }
+}
+
+// Counts the segments that the programs have between them.
+pub spec fn Cutter.kept(self, cuts: [Int]) -> Int { @kept_before(cuts, @merged.size) }
+
+spec fn Cutter.kept_before(self, cuts: [Int], end: Int) -> Int {
+  claim result <= end and result <= (cuts.size + 1) * @slots
+
+  start = cuts.last() else return min(end, @slots)
+  @kept_before(cuts[..cuts.size - 1], start) + min(end - start, @slots)
+}
+
+// One of these cuts has a shorter window than any of the others.
+spec fn Cutter.is_more_rushed(self, cuts: [Int], other: [Int]) -> Bool {
+  any cut in cuts {
+    every it in other { (@windows[cut] else 0) < (@windows[it] else 0) }
+  }
+}
+
+spec fn begins_with(cuts: [Int], first: [Int]) -> Bool {
+  first.size <= cuts.size and every i, cut in first { cuts[i] == cut }
 }

@@ -3,7 +3,7 @@ import ./appraisal { Appraiser }
 import ./controller { Controller, Slots }
 import ./cutting { Cutter }
 import ./falls { is_fall }
-import ./fitting { Anchors, ends_as, fit, holds_at, is_abridged, is_drawn_from, is_essential }
+import ./fitting { Anchors, ends_as, fit, holds_at, is_abridged, is_drawn_from }
 import ./prediction { Ability }
 import ./segments { Segment, can_be_keyed, is_in_order, protected_holds, steps_in }
 

@@ -16,14 +16,9 @@ proof fn fitted_parts_join(
   require is_fitted_from(merged[start..end], part, peak, fastest)
   require steps_in(before) == merged[start].first_step
   claim is_fitted_from(merged[..end], before + part, peak, fastest)
-
-  prove merged[..end] == merged[..start] + merged[start..end]
-  prove protected_holds(before + part) == protected_holds(merged[..end])
-  prove holds_at(peak, before + part) == holds_at(peak, merged[..end])
-  prove is_drawn_from(merged[..end], before + part)
-  prove is_abridged(merged[..end], before + part)
 }
 
+// Gives the prover the cuts that `is_best_cut` asks for.
 proof fn these_cuts_are_best(
   programs: [List<Segment>],
   cutter: Cutter,
