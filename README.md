@@ -35,6 +35,14 @@ A firing can be spread over up to four programs, each with the controller's numb
 - **Segments count from 1 in each program,** and times run on from the first Start. The curve marks each join.
 - **The entry card** has a part for each program, to be keyed in before starting. Between two parts it says to link them, or gives the hand-over: when and at what temperature the program ends, the temperature by which to start the next, and the window.
 
+Some things follow that you might not expect:
+
+- Falls and windows go by the kiln's rates as the curve does, in whole degrees of the controller's scale. So a rate within a degree an hour of the kiln's may be a fall in one scale and not in the other. A window is only as good as the cooling rates that were entered.
+- Only the schedule's own last segment needs a hold to be a fall. If all that follows a fall is lost, the last program can be just that fall, with no hold.
+- In *Step by step*, Merge and Lag list each segment under the program that it ends up in. That's before fitting, so a program can show more segments there than it will have.
+- The programs are numbered from 1, whichever of the controller's they're keyed into.
+- *From the peak* still counts the curve's hours from the peak.
+
 ## The rules, which are proved
 
 These hold for any notes, kiln and controller, whenever the code returns. They begin at the *phrases*, which are the parts that are colored in the notes, and end at the card's keys. **Finding the phrases, which of them go together in a step, and which is only a title, is only tested,** so check the steps against the notes. Files are in site/src.
@@ -47,25 +55,33 @@ These hold for any notes, kiln and controller, whenever the code returns. They b
 | Each phrase that's a hold of more than 12 hours is marked as needing a look. That the card lists each mark is only tested. | reading/notes.stet |
 | A hold is protected just if its tag says so, or it has none and the peak has been reached. | reading/notes.stet |
 
-| From the steps to the program | Claimed in |
+| From the steps to the program, which here means all of the programs, run in order | Claimed in |
 |-|-|
 | Protected holds keep their order, their exact minutes and their temperature. The controller's scale moves the step's temperature by less than a degree. | rules/conversion.stet |
 | No stage goes above the requested peak, and the program comes within a degree of it. | rules/conversion.stet |
-| A finished program never exceeds the controller's segment count, and has no rate above the fastest that its panel takes. | rules/conversion.stet |
+| A finished program never exceeds the controller's segment count, and has no rate above the fastest that its panel takes. There are never more programs than can be spared. | rules/conversion.stet |
 | Temperatures convert with the 32-degree shift and rates without it, to the nearest degree, apart from rounding down at the peak. | rules/scales.stet, rules/steps.stet |
 | A timed ramp gets the nearest whole rate for its distance from the step before, and at least 1. A step runs at full speed just if it asks to, its rate is too high to key in, or it's timed and has no distance or no time. | rules/segments.stet, rules/conversion.stet |
 | Merging asks for the same firing: each degree at the same speed, and each minute of a hold at the same temperature, in the same order. | rules/merging.stet |
-| A schedule that fits after merging is left alone. Otherwise fitting removes no more segments than it must, and the rest keep their order, temperatures and holds. Only one that takes over a removed segment's ramp can change its speed. | rules/fitting.stet |
+| A schedule that fits in one program after merging is left alone. Otherwise fitting removes no more segments than it must, and the rest keep their order, temperatures and holds. Only one that takes over a removed segment's ramp can change its speed. | rules/fitting.stet |
 | A segment that needed no compromise has the rate of each move that it stands for. | rules/conversion.stet |
 | Every segment that fitting changed or removed is in the list of compromises, and none that it left alone is listed as changed. | rules/compromises.stet |
-| A schedule is refused just when its steps need more segments than the controller has, counted as above. | rules/conversion.stet, rules/needs.stet |
+| With one program, or linked ones, a schedule is refused just when its steps need more segments than those have between them, counted as above. | rules/conversion.stet, rules/needs.stet |
+
+| Where there are several programs | Claimed in |
+|-|-|
+| The segments that the curve is predicted from are those of the programs, one after another, with none lost or doubled. | rules/conversion.stet |
+| Linked programs keep as many segments as they have room for, and all but the last are full. | the same |
+| By hand, each later program begins with a fall, just as it was merged. The one before ends with the segment before that fall, at its own temperature and with its own hold. Looking up the kiln's cooling rate, and working out a window's minutes, are only tested. | the same, rules/falls.stet |
+| By hand, no other way to cut the firing is better, by the order given above, and a schedule is refused just when there's no way. | rules/conversion.stet, rules/cutting.stet |
+| The programs that are advised are the fewest that have room for every segment, linked and by hand. None is advised just if four wouldn't do. | rules/whole_run.stet |
 
 | The whole way | Claimed in |
 |-|-|
 | Unless the notes raise the temperature by an amount, no segment is hotter than the hottest phrase. A phrase with no scale of its own counts in whichever is hotter. | firing.stet |
 | The program's peak isn't as much as a degree below any target, in whole degrees, that's written with its scale. | firing.stet |
 | Each protected step has a segment within a degree of it, which holds for a phrase's minutes. | firing.stet |
-| Each value on the card reads back as its segment's rate, temperature or hold, under that segment's number and the controller's scale. No rate reads as full speed. On a number pad, the keys are at most four digits and Enter, and give the value beside them. | rules/card.stet |
+| Each value on a program's part of the card reads back as its segment's rate, temperature or hold, under that segment's number and the controller's scale. No rate reads as full speed. On a number pad, the keys are at most four digits and Enter, and give the value beside them. | rules/card.stet |
 
 No rule is left to a check at run time. The proofs would allow a reader that called every schedule a mistake, so tests show that good notes are accepted. They take each panel's fastest rate and the room's temperature from the code's own tables.
 
@@ -78,6 +94,8 @@ No rule is left to a check at run time. The proofs would allow a reader that cal
 - The speed of a segment that takes over another's ramp, beyond that it can be keyed in.
 - Which compromises are chosen, and the holds, turns and minutes that each reports. They're picked one at a time by rules of thumb, and may not be the best set.
 - That a step is listed as a compromise if its rate is too high to key in, or its ramp can't be given its time. The proofs alone would let such a ramp take any time.
+- The figures in a hand-over, and which program a segment is said to be in. Generated schedules are keyed into several programs, and their cuts and windows are compared with a model of a kiln that cools a degree at a time.
+- That linked programs make the same compromises as one long program.
 - The predicted curve and its lags. Its length is compared with a model that goes a degree at a time.
 - That a sentence of 40,000 words is read in time. A chain of thousands of "or 50" may be slow: its work grows with the square of its length.
 - All that the page draws.
@@ -94,7 +112,7 @@ None of it has been tried on a real kiln. The sample kilns and schedules are mad
 - There's a warning if a step says to heat but its target is cooler than the last, or says to cool but it's hotter.
 - A button that replaces the notes or takes away measured rates offers Undo for ten seconds, and so does Undo itself.
 - Advice, such as "never go above 1300", and "repeat" are pointed out and not followed. Only English is read.
-- Temperatures go from 20°C to 1400°C, holds up to 99 h 59 min, notes up to 60 steps and controllers up to 32 segments.
+- Temperatures go from 20°C to 1400°C, holds up to 99 h 59 min, notes up to 60 steps and controllers up to four programs of 32 segments.
 
 ## How the notes are read
 
@@ -205,6 +223,6 @@ Any temperature or time that's left out is marked in the notes and listed on the
 
 ## The code
 
-In site/src, reading/ turns prose into steps, rules/ turns steps into a program, firing.stet joins the two, bench.stet has the state, and views/ draws it. Each proofs/ folder there has what only the prover needs.
+In site/src, reading/ turns prose into steps, rules/ turns steps into a plan of one or more programs, firing.stet joins the two, bench.stet has the state, and views/ draws it. Each proofs/ folder there has what only the prover needs.
 
 The page uses Stet's look, data tables, tabs, menus, dialog, toasts and icons. It leaves extra/code_view's field, whose lines don't wrap as prose needs, and extra/panes, since the page scrolls as one document. The entry card is a numbered list and not a data table, since it's a sequence of key presses.
