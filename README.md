@@ -3,7 +3,7 @@
 A web page that turns a potter's firing schedule, written as prose, into segments for her own kiln and controller. It has no server, and keeps what's entered in the browser. It's written in Stet, whose pages are experimental.
 
 1. **Paste the notes.** Sentences, shorthand and tables work, in any mix of °C, °F and cones. Each part is colored as it's read, and guesses and doubts are listed under it.
-2. **Enter the kiln's measured rates,** and the controller's scale, its number of segments, and how many of its programs you can spare.
+2. **Enter the kiln's measured rates** and any limit, and the controller's scale, its number of segments, and how many of its programs you can spare.
 3. **Lock the holds that matter.** That writes `[protected]` or `[flexible]` into the notes.
 4. **Check the curve,** the lags and the compromises. *Step by step* shows each stage's work.
 5. **Print the entry card,** or press *Key it in* to go through it one prompt at a time.
@@ -22,6 +22,22 @@ With Node 22.15 or later:
 - **Fitting may drop a dip between two holds at one temperature,** even protected ones, which then run together. That's listed as a compromise, with its lost ring.
 - **Holds from the peak onward are protected,** until the potter says otherwise.
 - **A rate that the kiln can't manage is left as written,** and the lag is shown. The kiln's rates do decide which compromises are made.
+
+## The kiln's limit
+
+*Your kiln* has a saved *limit*, which begins blank. Blank means none. It's typed in whole degrees of the controller's scale, from 600°C to 1400°C, or 1112°F to 2552°F. Anything else is turned down, and the old limit stays. It's kept as typed, and in the other scale it shows, and counts, as the hottest whole degree that isn't above it. *Start from* and Undo leave it alone.
+
+- **Each step that would be set above the limit goes to the limit,** before merging and fitting, and the limit is then the peak. The step keeps its rate and its hold. A timed ramp to or from it keeps its time, and so gets a new rate. All other steps keep their temperatures, even one that's written as a change.
+- **Each lowered step is listed as a compromise,** with both temperatures, and *Step by step* shows it under Limit. The curve's "As written" line still goes as high as the notes do.
+- **A protected hold is never lowered.** If one would be set above the limit, there's no program, and the page names the hold. Once it's unlocked, it's lowered like any other step, with all its minutes. A hold at the notes' peak begins locked, so this is common.
+
+Some things follow that you might not expect:
+
+- Which holds begin locked still goes by the notes' own peak.
+- Every step at the limit is a visit to the peak, which fitting never drops. A lowered step also shortens the fall after it. So a limit can change the cuts, or cause a refusal.
+- A timed ramp whose ends are both at the limit has no distance left, so it takes no time. That's listed as a compromise too.
+- It's the step's whole degree on the controller that counts. In °C, 2301°F is set as 1261°C, which is above a limit of 2301°F, unless it's the notes' peak and so is rounded down.
+- Nothing is added to make up for the lost heat, so the glaze may not melt as it would have.
 
 ## Several programs
 
