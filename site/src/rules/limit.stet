@@ -1,0 +1,48 @@
+// The hottest that the potter will have her kiln set to, and how a schedule is brought down to it.
+import ./scales { Scale, Temperature }
+import ./steps { Step }
+
+pub const lowest_limit = Temperature { degrees: 600, scale: :celsius }
+
+// It stays in the scale that it was typed in, so switching scales back and forth never changes it.
+pub type Limit = Temperature where it.ticks() >= lowest_limit.ticks()
+
+// The step at `index` would have been set to `from`.
+pub data Lowering { index: Int, from: Temperature, to: Temperature }
+
+// Returns none for anything but whole degrees that a limit can have.
+pub fn read_limit(typed: Str, scale: Scale) -> Limit? {
+  spec low = if scale == :celsius { 600 } else { 1112 }
+  spec high = if scale == :celsius { 1400 } else { 2552 }
+  claim (result is not none) == (typed.trim().to_int() is some(degrees) and low <= degrees <= high)
+  claim if result is some(it) { it.scale == scale and typed.trim().to_int() == it.degrees }
+
+  Limit.of(try Temperature.checked(try typed.trim().to_int(), scale))
+}
+
+// Gives `setting`, or if that's above the limit, the hottest whole degree of its scale that isn't.
+pub fn kept_under(setting: Temperature, limit: Limit?) -> Temperature {
+  claim result.scale == setting.scale
+  claim if limit is some(most) and setting.ticks() > most.ticks() {
+    result.ticks() <= most.ticks() < result.ticks() + setting.scale.ticks
+  } else {
+    result == setting
+  }
+
+  most = limit else return setting
+  if setting.ticks() > most.ticks() { most.rounded_down_to(setting.scale) } else { setting }
+}
+
+// The steps have to be in the controller's scale already, since rounding can take one past the
+// limit.
+pub fn lower_steps(steps: [Step], limit: Limit?) -> List<Step> {
+  steps.map(step => Step { ..step, target: kept_under(step.target, limit) })
+}
+
+pub fn lowerings_in(steps: [Step], limit: Limit?) -> List<Lowering> {
+  all = List.filled_by(steps.size, index => {
+    Lowering { index, from: steps[index].target, to: kept_under(steps[index].target, limit) }
+  })
+
+  all.filter(it => it.to != it.from)
+}
