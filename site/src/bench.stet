@@ -27,7 +27,7 @@ pub live is_kiln_measured = Typical.all.all(it => it.kiln() != @kiln)
 
 pub live reading = read_notes(@notes)
 
-pub live conversion = conversion_for(@reading, @kiln, @controller)
+pub live conversion = conversion_for(@reading, @kiln, @controller, none)
 pub live compromises = if @conversion is some(it) { compromises_in(it) } else { [] }
 
 pub fn set_controller(chosen: Controller) { @saved.change(it => it.controller = chosen) }

@@ -5,14 +5,29 @@ import ./reading/notes { Reading }
 import ./reading/phrases { Phrase }
 import ./reading/quantities { Tag }
 import ./rules/controller { Controller }
-import ./rules/conversion { Conversion, convert, holds_as, ticks_of }
+import ./rules/conversion { Conversion, at_most, convert, holds_as, ticks_of }
 import ./rules/kiln { Kiln }
+import ./rules/limit { Limit }
 import ./rules/scales { Scale }
 import ./rules/steps { Step }
 
-pub fn conversion_for(reading: Reading, kiln: Kiln, controller: Controller) -> Conversion? {
+pub fn conversion_for(
+  reading: Reading,
+  kiln: Kiln,
+  controller: Controller,
+  limit: Limit?,
+) -> Conversion? {
   claim (result is not none) == reading.is_usable()
   claim if result is some(it) { it.written == reading.steps }
+
+  // No program sets the kiln above its limit.
+  claim if result?.plan is some(plan) and limit is some(most) {
+    every program in plan.programs {
+      every segment in program.segments {
+        ticks_of(segment.target, controller.scale) <= most.ticks()
+      }
+    }
+  }
 
   // Unless the notes raise the temperature by some amount, the kiln is never set above a
   // temperature that they name.
@@ -22,13 +37,15 @@ pub fn conversion_for(reading: Reading, kiln: Kiln, controller: Controller) -> C
     }
   }
 
-  // The kiln is set to within a degree of each target that's written with its scale, or hotter.
+  // The kiln is set to within a degree of each target that's written with its scale, or hotter,
+  // as far as its limit allows.
   claim if result?.plan is some(plan) {
     every phrase in reading.phrases {
       if (phrase.meaning, phrase.scale) is (:goal(:to(degrees) | :at(degrees)), some(scale)) {
         any segment in plan.segments {
           degrees.floor().to_int() is some(whole)
-            and ticks_of(segment.target + 1, controller.scale) > ticks_of(whole, scale)
+            and ticks_of(segment.target + 1, controller.scale)
+              > at_most(limit, ticks_of(whole, scale))
         }
       }
     }
@@ -46,7 +63,7 @@ pub fn conversion_for(reading: Reading, kiln: Kiln, controller: Controller) -> C
 
   if not reading.is_usable() { return none }
   proof steps_are_named(reading.steps, reading.tags, reading.phrases, reading.steps.size)
-  convert(reading.steps, kiln, controller)
+  convert(reading.steps, kiln, controller, limit)
 }
 
 spec fn is_raise(phrase: Phrase) -> Bool {

@@ -118,7 +118,7 @@ fn converted(stages: [Stage], controller: Controller) -> Conversion {
   warnings = reading.remarks.map(it => it.reason).filter(it => it.severity != :guess)
   long_holds = stages.count(it => it.hold is some(minutes) and minutes > 12 * 60)
   if warnings != List.filled(long_holds, Reason.long_hold) { panic("only long holds need a look") }
-  conversion_for(reading, Typical.studio.kiln(), controller) else panic("it's usable")
+  conversion_for(reading, Typical.studio.kiln(), controller, none) else panic("it's usable")
 }
 
 // Gives what each program holds once its card is keyed in. A refusal has no programs.

@@ -7,7 +7,7 @@ import ./steps { Minutes, Step }
 
 fn given_up(steps: [Step], slots: Slots) -> List<Compromise> {
   controller = Controller { panel: :number_pad, scale: :celsius, slots }
-  compromises_in(convert(steps, plain_kiln(), controller))
+  compromises_in(convert(steps, plain_kiln(), controller, none))
 }
 
 test "a lost dip is reported with its hold and the time that it took" {
@@ -41,7 +41,7 @@ test "every step and every minute of a hold is in the program or in a compromise
     Step { target, pace: :rate(Rate { per_hour, scale }), hold, is_protected }
   })
 
-  conversion = convert(steps, typical.kiln(), Controller { panel: :arrow_keys, scale, slots })
+  conversion = convert(steps, typical.kiln(), Controller { panel: :arrow_keys, scale, slots }, none)
   plan = conversion.plan else return
   found = compromises_in(conversion)
   lost = found.flat_map(it => it.lost_holds)

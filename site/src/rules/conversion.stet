@@ -4,6 +4,7 @@ import ./controller { Controller }
 import ./cutting { Cutter }
 import ./fitting { Anchors, is_abridged, is_essential }
 import ./kiln { Kiln }
+import ./limit { Limit, Lowering, kept_under, lower_steps, lowerings_in }
 import ./merging { course_of, has_needs_of, keeps_speeds, merge_redundant }
 import ./needs { Stop, slots_needed, stop_for }
 import ./prediction { Ability }
@@ -36,10 +37,14 @@ pub type Plan {
   claim @segments == @programs.flat_map(it => it.segments)
 
 // What each stage made, so that the page can show its working. There's no plan if the programs
-// have fewer slots between them than `fewest_slots`, or if they can't be started by hand.
+// have fewer slots between them than `fewest_slots`, or if they can't be started by hand. Nor is
+// there if any steps are `too_hot`: they have a protected hold, and would be set above the limit.
 pub type Conversion {
   pub readonly written: List<Step>,
   pub readonly unified: List<Step>,
+  pub readonly limited: List<Step>,
+  pub readonly lowered: List<Lowering>,
+  pub readonly too_hot: List<Step>,
   pub readonly rated: List<Segment>,
   pub readonly merged: List<Segment>,
   pub readonly plan: Plan?,
@@ -53,8 +58,38 @@ pub type Conversion {
     is_in_order(it.segments) and is_abridged(@merged, it.segments)
   }
 
-pub fn convert(written: [Step], kiln: Kiln, controller: Controller) -> Conversion {
+pub fn convert(written: [Step], kiln: Kiln, controller: Controller, limit: Limit?) -> Conversion {
   require not written.is_empty()
+
+  // No program sets the kiln above its limit, whichever scale each is in.
+  claim if result.plan is some(it) and limit is some(most) {
+    stays_within(most.ticks(), it.segments, controller.scale)
+  }
+
+  // A step is listed, with both temperatures, just if the limit changes its setting.
+  claim every i, step in written {
+    from = setting_for(step.target, peak_of(written), controller.scale)
+    if result.rated[i].target != from.degrees {
+      any it in result.lowered {
+        it.index == i and it.from == from and it.to.degrees == result.rated[i].target
+      }
+    }
+  }
+
+  claim every it in result.lowered {
+    0 <= it.index < written.size and is_above(limit, written[it.index], written, controller.scale)
+  }
+
+  // A limit at or above the peak changes no step.
+  claim if limit is none or limit is some(most) and most.ticks() >= peak_of(written).ticks() {
+    result.limited == result.unified and result.lowered.is_empty() and result.too_hot.is_empty()
+  }
+
+  // A protected hold can't be lowered, so one above the limit leaves no program.
+  claim result.too_hot
+    == written.filter(it => it.is_protected and is_above(limit, it, written, controller.scale))
+  spec is_allowed = result.too_hot.is_empty()
+  claim is_allowed or result.plan is none
 
   // A finished program never exceeds the controller's segment count, and there are never more
   // programs than can be spared.
@@ -84,41 +119,44 @@ pub fn convert(written: [Step], kiln: Kiln, controller: Controller) -> Conversio
   claim stays_within(requested, result.merged, controller.scale)
   claim if result.plan is some(it) { stays_within(requested, it.segments, controller.scale) }
 
-  claim result.peak == peak_of(written).rounded_down_to(controller.scale)
+  claim result.peak == peak_under(limit, written, controller.scale)
 
-  // Nor is the glaze left unmelted: the program comes within a degree of that peak.
+  // Nor is the glaze left unmelted: the program comes within a degree of that peak, or of the
+  // limit.
   claim if result.plan is some(it) {
-    any segment in it.segments { ticks_of(segment.target + 1, controller.scale) > requested }
+    any segment in it.segments {
+      ticks_of(segment.target + 1, controller.scale) > at_most(limit, requested)
+    }
   }
 
-  // Each step has its own temperature, hold and speed, in the controller's scale, and merging makes
-  // no difference to that firing.
-  claim result.written == written and follows(written, result.rated, controller)
+  // Each step has its own temperature or the limit, and its own hold and speed, in the controller's
+  // scale. Merging makes no difference to that firing.
+  claim result.written == written and follows(written, result.rated, controller, limit)
   spec room = controller.scale.room
   claim course_of(result.merged, room) == course_of(result.rated, room)
 
   // A schedule that fits needs no compromise.
   claim result.merged.size <= written.size and steps_in(result.merged) == written.size
-  claim if result.merged.size <= controller.slots {
+  claim if is_allowed and result.merged.size <= controller.slots {
     result.plan is some(it) and it.programs.size == 1 and it.segments == result.merged
   }
 
   // A segment that needed no compromise has the speed that was written for each of its moves.
   claim if result.plan is some(it) {
     every segment in it.segments {
-      if result.merged.has(segment) { has_written_speed(segment, written, controller) }
+      if result.merged.has(segment) { has_written_speed(segment, written, controller, limit) }
     }
   }
 
   // Unless it has to be started by hand, a schedule is only refused if its peak and its protected
   // holds don't fit.
-  claim if controller.join == :linked or controller.programs == 1 {
+  claim if is_allowed and (controller.join == :linked or controller.programs == 1) {
     (result.plan is none) == (result.fewest_slots > controller.all_slots())
   }
 
   claim result.fewest_slots
     == result.merged.count(it => it.is_protected or it.target == result.peak.degrees)
-  spec stops = stops_in(written, controller.scale)
+  spec stops = stops_in(written, controller.scale, limit)
   claim result.fewest_slots == slots_needed(stops)
 
   // Linked programs are filled in turn, and lose no more segments than one long program would.
@@ -143,7 +181,7 @@ pub fn convert(written: [Step], kiln: Kiln, controller: Controller) -> Conversio
 
   // The cuts are the best, and the schedule is only refused if there's no way to cut it.
   spec cutter = Cutter(result.merged, result.peak.degrees, controller.slots, result.ability)
-  claim if controller.join == :by_hand {
+  claim if is_allowed and controller.join == :by_hand {
     is_best_cut(
       result.plan.map(plan => plan.programs.map(it => it.segments)),
       cutter,
@@ -152,41 +190,63 @@ pub fn convert(written: [Step], kiln: Kiln, controller: Controller) -> Conversio
   }
 
   // So there's always a program if each protected hold and each step at the peak has a segment.
-  claim if stops.count(it => it.is_protected or it.is_at_peak) <= controller.slots {
+  claim if is_allowed and stops.count(it => it.is_protected or it.is_at_peak) <= controller.slots {
     result.plan is not none
   }
 
   (scale, fastest) = (controller.scale, controller.panel.fastest)
   ability = Ability(kiln, scale)
-  peak = peak_of(written).rounded_down_to(scale)
+  peak = kept_under(peak_of(written).rounded_down_to(scale), limit)
   unified = unify_scales(written, scale)
-  rated = from_steps(unified, scale.room, fastest)
+  (limited, lowered) = (lower_steps(unified, limit), lowerings_in(unified, limit))
+  too_hot = lowered.map(it => written[it.index]).filter(it => it.is_protected)
+  rated = from_steps(limited, scale.room, fastest)
   merged = merge_redundant(rated, scale.room)
-  proof flat_map_same(
-    rated,
-    protected_hold,
-    written,
-    it => hold_to_protect(it, peak_of(written), scale),
-  )
+  proof if too_hot.is_empty() {
+    flat_map_same(
+      rated,
+      protected_hold,
+      written,
+      it => hold_to_protect(it, peak_of(written), scale),
+    )
+  }
 
   // The peak is still there after each stage, even in a schedule that never leaves the room.
-  prove any step in unified { step.target == peak }
+  prove any step in limited { step.target == peak }
   prove any segment in rated { segment.target == peak.degrees }
   prove every segment in rated { scale.room <= segment.target <= peak.degrees }
   prove peak.degrees > scale.room or merged[0].target == peak.degrees
   prove any segment in merged { segment.target == peak.degrees }
 
-  prove follows(written, rated, controller)
-  proof speeds_carry_over(written, rated, merged, controller)
+  prove follows(written, rated, controller, limit)
+  proof speeds_carry_over(written, rated, merged, controller, limit)
   prove has_needs_of(rated, merged, peak.degrees)
-  proof needs_carry_over(written, rated, merged, controller)
+  proof needs_carry_over(written, rated, merged, controller, limit)
 
   appraiser = Appraiser { wanted: merged, ability, fastest }
-  plan = spread(merged, peak.degrees, controller, appraiser).map(it => plan_of(it, controller))
+  parts = if too_hot.is_empty() {
+    spread(merged, peak.degrees, controller, appraiser)
+  } else {
+    none
+  }
+
+  plan = parts.map(it => plan_of(it, controller))
   proof holds_are_found(written, plan?.segments else [], scale)
   fewest_slots = merged.count(it => is_essential(it, Anchors { peak: peak.degrees }))
   prove fewest_slots == slots_needed(stops)
-  Conversion { written, unified, rated, merged, plan, peak, fewest_slots, ability }
+  Conversion {
+    written,
+    unified,
+    limited,
+    lowered,
+    too_hot,
+    rated,
+    merged,
+    plan,
+    peak,
+    fewest_slots,
+    ability,
+  }
 }
 
 fn plan_of(parts: [List<Segment>], controller: Controller) -> Plan {
@@ -204,41 +264,65 @@ fn plan_of(parts: [List<Segment>], controller: Controller) -> Plan {
   Plan { programs, segments: programs.flat_map(it => it.segments), controller }
 }
 
-spec fn follows(written: [Step], rated: [Segment], controller: Controller) -> Bool {
+spec fn follows(written: [Step], rated: [Segment], controller: Controller, limit: Limit?) -> Bool {
   rated.size == written.size and every i, step in written {
-    rated[i].target == setting_at(written, i, controller.scale)
+    rated[i].target == setting_at(written, i, controller.scale, limit)
       and rated[i].hold == step.hold
       and rated[i].is_protected == step.is_protected
-      and is_speed_of(rated[i].speed, written, i, controller)
+      and is_speed_of(rated[i].speed, written, i, controller, limit)
   }
 }
 
 // The controller's setting for the step at `index`. Before the first step, that's the room.
-spec fn setting_at(written: [Step], index: Int, scale: Scale) -> Int {
+spec fn setting_at(written: [Step], index: Int, scale: Scale, limit: Limit?) -> Int {
   step = written.get(index) else return scale.room
-  setting_for(step.target, peak_of(written), scale).degrees
+  kept_under(setting_for(step.target, peak_of(written), scale), limit).degrees
 }
 
-spec fn degrees_moved(written: [Step], index: Int, scale: Scale) -> Int {
-  (setting_at(written, index, scale) - setting_at(written, index - 1, scale)).abs()
+// Left to itself, this one of the `written` steps would be set above the limit.
+spec fn is_above(limit: Limit?, step: Step, written: [Step], scale: Scale) -> Bool {
+  limit is some(most) and setting_for(step.target, peak_of(written), scale).ticks() > most.ticks()
 }
 
-spec fn has_written_speed(segment: Segment, written: [Step], controller: Controller) -> Bool {
+spec fn peak_under(limit: Limit?, written: [Step], scale: Scale) -> Temperature {
+  kept_under(peak_of(written).rounded_down_to(scale), limit)
+}
+
+pub spec fn at_most(limit: Limit?, ticks: Int) -> Int {
+  if limit is some(most) { min(ticks, most.ticks()) } else { ticks }
+}
+
+spec fn degrees_moved(written: [Step], index: Int, scale: Scale, limit: Limit?) -> Int {
+  (setting_at(written, index, scale, limit) - setting_at(written, index - 1, scale, limit)).abs()
+}
+
+spec fn has_written_speed(
+  segment: Segment,
+  written: [Step],
+  controller: Controller,
+  limit: Limit?,
+) -> Bool {
   every i in 0..written.size {
     is_its_own = segment.first_step <= i <= segment.last_step
-    if is_its_own and degrees_moved(written, i, controller.scale) > 0 {
-      is_speed_of(segment.speed, written, i, controller)
+    if is_its_own and degrees_moved(written, i, controller.scale, limit) > 0 {
+      is_speed_of(segment.speed, written, i, controller, limit)
     }
   }
 }
 
 // A written rate is within half a degree an hour, with no shift between the scales, unless it's too
 // fast to key in.
-spec fn is_speed_of(speed: Speed, written: [Step], index: Int, controller: Controller) -> Bool {
+spec fn is_speed_of(
+  speed: Speed,
+  written: [Step],
+  index: Int,
+  controller: Controller,
+  limit: Limit?,
+) -> Bool {
   step = written.get(index) else return false
   (scale, fastest) = (controller.scale, controller.panel.fastest)
   :rate(asked) = step.pace
-    else return keeps_pace(speed, step.pace, degrees_moved(written, index, scale), fastest)
+    else return keeps_pace(speed, step.pace, degrees_moved(written, index, scale, limit), fastest)
 
   (wanted, degree) = (ticks_in(asked.per_hour, asked.scale), ticks_in(1, scale))
   match speed {
@@ -247,13 +331,14 @@ spec fn is_speed_of(speed: Speed, written: [Step], index: Int, controller: Contr
   }
 }
 
-spec fn stops_in(written: [Step], scale: Scale) -> [Stop] {
-  written.map(step => stop_at(step, peak_of(written), scale))
+spec fn stops_in(written: [Step], scale: Scale, limit: Limit?) -> [Stop] {
+  written.map(step => stop_at(step, peak_of(written), scale, limit))
 }
 
-spec fn stop_at(step: Step, peak: Temperature, scale: Scale) -> Stop {
+spec fn stop_at(step: Step, peak: Temperature, scale: Scale, limit: Limit?) -> Stop {
   Stop {
-    is_at_peak: setting_for(step.target, peak, scale) == peak.rounded_down_to(scale),
+    is_at_peak: kept_under(setting_for(step.target, peak, scale), limit)
+      == kept_under(peak.rounded_down_to(scale), limit),
     minutes: step.hold,
     is_protected: step.is_protected,
   }

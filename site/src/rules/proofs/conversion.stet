@@ -6,9 +6,11 @@ proof fn speeds_carry_over(
   rated: [Segment],
   merged: [Segment],
   controller: Controller,
+  limit: Limit?,
 ) {
-  require follows(written, rated, controller) and keeps_speeds(rated, merged, controller.scale.room)
-  claim every segment in merged { has_written_speed(segment, written, controller) }
+  require follows(written, rated, controller, limit)
+    and keeps_speeds(rated, merged, controller.scale.room)
+  claim every segment in merged { has_written_speed(segment, written, controller, limit) }
 }
 
 proof fn needs_carry_over(
@@ -16,17 +18,18 @@ proof fn needs_carry_over(
   rated: [Segment],
   merged: [Segment],
   controller: Controller,
+  limit: Limit?,
 ) {
-  require not written.is_empty() and follows(written, rated, controller)
+  require not written.is_empty() and follows(written, rated, controller, limit)
 
-  spec peak = peak_of(written).rounded_down_to(controller.scale).degrees
+  spec peak = peak_under(limit, written, controller.scale).degrees
   claim if has_needs_of(rated, merged, peak) {
     merged.count(it => it.is_protected or it.target == peak)
-      == slots_needed(stops_in(written, controller.scale))
+      == slots_needed(stops_in(written, controller.scale, limit))
   }
 
   // A step is at the peak just when its segment is.
-  prove rated.map(it => stop_for(it, peak)) == stops_in(written, controller.scale)
+  prove rated.map(it => stop_for(it, peak)) == stops_in(written, controller.scale, limit)
 }
 
 proof fn holds_are_found(written: [Step], kept: [Segment], scale: Scale) {
