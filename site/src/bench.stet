@@ -8,11 +8,13 @@ import ./reading/notes { read_notes, with_protection }
 import ./rules/compromises { compromises_in }
 import ./rules/controller { Controller }
 import ./rules/kiln { Kiln, Typical }
+import ./rules/limit { Limit }
 
 data Entries {
   notes: Text = Example.halos.notes,
   kiln: Kiln = Typical.studio.kiln(),
   controller: Controller = Controller { panel: :number_pad, scale: :celsius, slots: 8 },
+  limit: Limit? = none,
 }
 
 Entries is Json
@@ -22,16 +24,18 @@ live saved = storage.slot("firing", Entries {})
 pub live notes = @saved.value.notes
 pub live kiln = @saved.value.kiln
 pub live controller = @saved.value.controller
+pub live limit = @saved.value.limit
 pub live scale = @controller.scale
 pub live is_kiln_measured = Typical.all.all(it => it.kiln() != @kiln)
 
 pub live reading = read_notes(@notes)
 
-pub live conversion = conversion_for(@reading, @kiln, @controller, none)
+pub live conversion = conversion_for(@reading, @kiln, @controller, @limit)
 pub live compromises = if @conversion is some(it) { compromises_in(it) } else { [] }
 
 pub fn set_controller(chosen: Controller) { @saved.change(it => it.controller = chosen) }
 pub fn set_kiln(changed: Kiln) { @saved.change(it => it.kiln = changed) }
+pub fn set_limit(typed: Limit?) { @saved.change(it => it.limit = typed) }
 pub fn set_notes(text: Str) { @saved.change(it => it.notes = text) }
 
 pub fn protect_hold(step: Int, is_protected: Bool) {

@@ -57,4 +57,5 @@ test "entries that were saved before there were several programs lose nothing" {
   tab.reload()
   expect notes_and_rates(tab) == ("150C/h to 1280", ["777"]) and tab.value("segments") == "5"
   expect tab.attribute("Arrow keys", "aria-pressed") == "true"
+  expect tab.value("Limit") == "" and tab.is_visible("None. The whole schedule fits.")
 }

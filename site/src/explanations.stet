@@ -2,6 +2,7 @@
 import ./rules/appraisal { fragile_below }
 import ./rules/compromises { Compromise }
 import ./rules/conversion { Plan }
+import ./rules/limit { Lowering }
 import ./rules/places { place_of, program_for_step }
 import ./rules/prediction { Lag, whole }
 import ./rules/repacing { Repacing }
@@ -27,6 +28,10 @@ pub fn explain_lag(lag: Lag, asked: Speed, scale: Scale) -> Text {
   moves = if lag.to > lag.from { "heats" } else { "cools" }
   "It asks for {speed(asked, scale)}, but {stretch} your kiln {moves} as slowly as "
     + "{rate(lag.slowest, scale)}. That adds {rounded_duration(lag.minutes_lost)}."
+}
+
+pub fn explain_lowering(it: Lowering) -> Text {
+  "It's lowered from {temperature(it.from)} to your kiln's limit of {temperature(it.to)}."
 }
 
 pub fn explain_repacing(it: Repacing, scale: Scale) -> Text {

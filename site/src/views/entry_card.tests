@@ -1,5 +1,8 @@
 import test_tabs { css }
-import ./helpers { enter, open_spread, open_with, ring_notes, sample_notes }
+import ./helpers {
+  enter, open_limited, open_spread, open_with, ring_notes, sample_notes, segments_shown,
+  short_notes,
+}
 
 with test_tabs
 
@@ -156,4 +159,28 @@ test "sixty segments are handed over three times" {
   expect tab.texts(css(".hand-over p:last-child b:last-child")) == ["23 min", "23 min", "23 min"]
   tab.click("Linked")
   expect tab.texts(css(".opening .value")) == ["16", "16", "16", "12"]
+}
+
+test "under a limit, the card has the temperatures really set, and prints what was lowered" {
+  tab = open_limited(short_notes, "1260")
+  lowered: List<Text> = ["Step 2. It's lowered from 1280°C to your kiln's limit of 1260°C."]
+  expect segments_shown(tab)
+    == ["100°C/h | 600°C | –", "150°C/h | 1260°C | –", "full speed | 1100°C | 2 h"]
+  expect tab.texts(css(".compromises li")) == lowered
+
+  tab.click("Entry card")
+  tab.set_printing(true)
+  expect tab.texts(css(".entry-card h2")) == ["To 1260°C, about 13 h 23 min in all"]
+  expect tab.texts(css(".value")).join(" ") == "3 100 600 0.00 150 1260 0.00 9999 1100 2.00"
+  expect tab.texts(css(".compromises li")) == lowered
+}
+
+test "so does a hand-over" {
+  tab = open_spread("{short_notes} Cool at 60C/hr to 1000C, hold 1 hour.", 2, 2, "By hand")
+  tab.click("Entry card")
+  expect tab.texts(css(".hand-over b")).last() == "31 min"
+  enter(tab, "Limit", "1240")
+  expect tab.texts(css(".opening .value")) == ["2", "2"]
+  expect tab.texts(css(".hand-over b")) == ["10 h 41 min", "1240°C", "1100°C", "25 min"]
+  expect tab.texts(css(".compromises b")) == ["Step 2, in program 1."]
 }

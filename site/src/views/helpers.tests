@@ -42,3 +42,16 @@ pub fn open_spread(notes: Str, programs: Int, slots: Int, join: Str) -> BrowserT
   tab.click(join)
   tab
 }
+
+pub const short_notes = "100C/hr to 600C. 150C/hr to 1280C. Cool fast to 1100C, hold 2 hours."
+
+pub fn open_limited(notes: Str, limit: Str) -> BrowserTab {
+  tab = open_with(notes)
+  enter(tab, "Limit", limit)
+  tab
+}
+
+// Gives each segment's speed, temperature and hold.
+pub fn segments_shown(tab: BrowserTab) -> List<Text> {
+  tab.texts(css(".segments td")).chunks(5).map(cells => cells[1..4].join(" | "))
+}

@@ -5,6 +5,7 @@ import widgets/menus
 import widgets/toasts
 import ../bench
 import ../rules/kiln { Band, Kiln, Typical }
+import ../rules/limit { lowest_limit, read_limit }
 import ../rules/scales { Rate, Temperature }
 import ../wording
 
@@ -43,7 +44,43 @@ pub view KilnSheet() {
       if not bench.is_kiln_measured { <b>"These are sample figures."</b> }
       " Time a loaded kiln through each range at full power, and again as it cools with the power off."
     </p>
+    <LimitField/>
   </section>
+}
+
+// The field holds text, so that a word is turned down with the range as a wrong number is.
+view LimitField() {
+  live shown: Text = if bench.limit is some(it) {
+    "{it.rounded_down_to(bench.scale).degrees}"
+  } else {
+    ""
+  }
+
+  <div class="limit">
+    <label for="limit">"Limit"</label>
+    <input
+      id="limit"
+      inputmode="numeric"
+      placeholder="None"
+      aria-describedby="limit-scale limit-hint"
+      value={@shown}
+      on.change={set_limit(value)}
+    />
+    <span id="limit-scale">{bench.scale.symbol}</span>
+    <p id="limit-hint" class="hint">"Hotter steps are lowered to this."</p>
+  </div>
+}
+
+fn set_limit(typed: Str) {
+  scale = bench.scale
+  limit = read_limit(typed, scale)
+  if limit is not none or typed.is_blank() {
+    bench.set_limit(limit)
+  } else {
+    (low, high) =
+      (wording.temperature(lowest_limit.to(scale)), wording.degrees(scale.hottest, scale))
+    toasts.show("A limit has to be whole degrees from {low} to {high}, or blank.", kind: :error)
+  }
 }
 
 view Bands() {

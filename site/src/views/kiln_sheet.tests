@@ -1,5 +1,5 @@
 import test_tabs { BrowserTab, css }
-import ./helpers { enter, open_with }
+import ./helpers { enter, open_limited, open_with, segments_shown, short_notes }
 
 with test_tabs
 
@@ -102,4 +102,57 @@ test "but not if the top was left by a click elsewhere" {
   tab.type("Top of range 2", "1200")
   tab.click("Firing notes")
   expect band_shown(tab, 3)[0] == "1200" and tab.is_focused("Firing notes")
+}
+
+fn peak_shown(tab: BrowserTab) -> Text { tab.texts(css(".figures dd"))[0] }
+
+test "the limit is kept as typed, and rounded down in the other scale" {
+  tab = open_limited(short_notes, "1262")
+  tab.click("°F")
+  expect tab.value("Limit") == "2303"
+  expect segments_shown(tab)
+    == ["180°F/h | 1112°F | –", "270°F/h | 2303°F | –", "full speed | 2012°F | 2 h"]
+  tab.click("°C")
+  expect tab.value("Limit") == "1262" and peak_shown(tab) == "1262°C"
+
+  tab.click("°F")
+  enter(tab, "Limit", "2301")
+  tab.click("°C")
+  expect tab.value("Limit") == "1260" and peak_shown(tab) == "1260°C"
+  tab.click("°F")
+  expect tab.value("Limit") == "2301" and peak_shown(tab) == "2301°F"
+}
+
+test "a limit that makes no sense is turned down with the range, and the old one stays" {
+  tab = open_limited(short_notes, "1260")
+  enter(tab, "Limit", each("599", "1401", "1250.5", "hot"))
+  expect tab.is_visible("A limit has to be whole degrees from 600°C to 1400°C, or blank.")
+  expect tab.value("Limit") == "1260" and peak_shown(tab) == "1260°C"
+
+  tab.click("°F")
+  enter(tab, "Limit", "1111")
+  expect tab.is_visible("A limit has to be whole degrees from 1112°F to 2552°F, or blank.")
+  expect tab.value("Limit") == "2300"
+}
+
+test "both ends of the range are taken" {
+  limit = each("600", "1400")
+  tab = open_limited(short_notes, limit)
+  tab.reload()
+  expect tab.value("Limit") == limit
+}
+
+test "the limit outlasts Start from, Undo and a reload" {
+  tab = open_limited(short_notes, "1250")
+  expect tab.is_visible("These are sample figures.")
+  enter(tab, "Heating in range 1", "145")
+  tab.click("Start from")
+  tab.click("Worn elements")
+  expect tab.value("Limit") == "1250"
+
+  enter(tab, "Limit", "1260")
+  tab.click("Undo")
+  expect tab.value("Heating in range 1") == "145" and tab.value("Limit") == "1260"
+  tab.reload()
+  expect tab.value("Limit") == "1260" and peak_shown(tab) == "1260°C"
 }

@@ -1,6 +1,7 @@
 import ../bench
 import ../explanations {
-  compromise_title, explain_compromise, explain_lag, explain_repacing, segment_title, step_title,
+  compromise_title, explain_compromise, explain_lag, explain_lowering, explain_repacing,
+  segment_title, step_title,
 }
 import ../rules/conversion { Conversion, Plan }
 import ../rules/prediction { Ability, Leg, lags_in, total_minutes }
@@ -44,8 +45,11 @@ view Compromises(conversion: Conversion, plan: Plan) {
   live repacings = repacings_in(conversion)
 
   <ul class="compromises">
-    if bench.compromises.is_empty() and @repacings.is_empty() {
+    if conversion.lowered.is_empty() and bench.compromises.is_empty() and @repacings.is_empty() {
       <li class="clear">"None. The whole schedule fits."</li>
+    }
+    for lowering in conversion.lowered key lowering.index {
+      <li><b>"{step_title(plan, lowering.index)}."</b>" {explain_lowering(lowering)}"</li>
     }
     for repacing in @repacings key repacing.index {
       <li>

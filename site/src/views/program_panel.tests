@@ -1,5 +1,8 @@
 import test_tabs { css }
-import ./helpers { enter, open_spread, open_with, ring_notes, sample_notes, table_rows }
+import ./helpers {
+  enter, open_limited, open_spread, open_with, ring_notes, sample_notes, segments_shown,
+  short_notes, table_rows,
+}
 
 with test_tabs
 
@@ -155,4 +158,49 @@ test "the lags and the compromises say which program they're in" {
   for target in ["3 programs", "Linked", "Arrow keys"] { tab.click(target) }
   expect tab.texts(css(".lags b")) == ["Program 1, segment 1.", "Program 3, segment 1."]
   expect tab.texts(css(".compromises b")) == ["Step 2, in program 2.", "The ending of program 3."]
+}
+
+test "each step above the limit is lowered to it, and listed" {
+  tab = open_limited(
+    "150C/hr to 1200C. 150C/hr to 1270C. 60C/hr to 1290C. Cool fast to 1100C, hold 2 hours.",
+    "1250",
+  )
+  expect segments_shown(tab) == ["150°C/h | 1250°C | –", "full speed | 1100°C | 2 h"]
+  expect tab.texts(css(".compromises li")) == [
+    "Step 2. It's lowered from 1270°C to your kiln's limit of 1250°C.",
+    "Step 3. It's lowered from 1290°C to your kiln's limit of 1250°C.",
+  ]
+}
+
+test "a timed ramp to or from a lowered step keeps its time" {
+  tab = open_with(
+    "150C/hr to 1160C. Go to 1280C over 2 hours. Cool to 1100C over 1 hour, hold 3 hours."
+  )
+  expect tab.texts(css(".figures dd"))[..2] == ["1280°C", "13 h 48 min"]
+  enter(tab, "Limit", "1260")
+  expect tab.texts(css(".figures dd"))[..2] == ["1260°C", "13 h 48 min"]
+  expect segments_shown(tab)
+    == ["150°C/h | 1160°C | –", "50°C/h | 1260°C | –", "160°C/h | 1100°C | 3 h"]
+}
+
+test "a change still counts from the temperature in the notes" {
+  tab = open_limited("150C/hr to 1280C. Drop 180 degrees at 200C/hr, hold 1 hour.", "1250")
+  expect segments_shown(tab) == ["150°C/h | 1250°C | –", "200°C/h | 1100°C | 1 h"]
+}
+
+test "a lowered step keeps its hold" {
+  tab = open_limited(
+    "150C/hr to 1265C, hold 15 min. 60C/hr to 1280C. Cool fast to 1100C, hold 2 hours.",
+    "1260",
+  )
+  expect segments_shown(tab) == ["150°C/h | 1260°C | 15 min", "full speed | 1100°C | 2 h"]
+}
+
+test "a limit a degree below the peak lowers it, and one at the peak or none doesn't" {
+  tab = open_limited(short_notes, "1279")
+  expect segments_shown(tab)[1] == "150°C/h | 1279°C | –"
+  enter(tab, "Limit", each("1280", "", " "))
+  expect table_rows(tab)[1..]
+    == ["2 | 150°C/h | 1280°C | – | 11 h 9 min", "3 | full speed | 1100°C | 2 h | 13 h 40 min"]
+  expect tab.texts(css(".compromises li")) == ["None. The whole schedule fits."]
 }

@@ -5,6 +5,7 @@ import ../explanations { explain_whole_run }
 import ../rules/conversion { Conversion }
 import ../rules/falls { shortest_window }
 import ../rules/whole_run { whole_run }
+import ../wording
 import ./chamber { Chamber }
 import ./entry_card { EntryCard }
 import ./program_panel { ProgramPanel }
@@ -48,6 +49,7 @@ pub view Results() {
         </tabs.Panel>
       </section>
     }
+    some(conversion) if not conversion.too_hot.is_empty() => <TooHot conversion={conversion}/>
     some(conversion) if conversion.fewest_slots <= bench.controller.all_slots() => {
       <NoFalls conversion={conversion}/>
     }
@@ -63,6 +65,18 @@ pub view Results() {
       </NoProgram>
     }
   }
+}
+
+// Each hold is named as its lock is, under the notes.
+view TooHot(conversion: Conversion) {
+  holds =
+    conversion.too_hot.map(it => "{wording.duration(it.hold)} at {wording.temperature(it.target)}")
+
+  <NoProgram title="A protected hold is above your kiln's limit">
+    "A locked hold keeps its temperature, so it can't be lowered to {wording.temperature(conversion.peak)}, with any number of programs. "
+    <b class="too-hot">"Unlock {holds.join(" and ")}"</b>
+    " under the notes, and it will be lowered with all its minutes."
+  </NoProgram>
 }
 
 view TooLong(conversion: Conversion) {

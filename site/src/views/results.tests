@@ -1,5 +1,5 @@
 import test_tabs { BrowserTab, css }
-import ./helpers { enter, open_spread, ring_notes, table_rows }
+import ./helpers { enter, open_limited, open_spread, ring_notes, segments_shown, table_rows }
 
 with test_tabs
 
@@ -72,4 +72,21 @@ test "a last drop with no hold is listed as a compromise" {
   tab = open_spread(notes, 2, 2, "By hand")
   expect tab.texts(css(".segments .speed")) == ["100°C/h", "150°C/h"]
   expect tab.texts(css(".compromises b")) == ["The ending."]
+}
+
+test "a protected hold above the limit is refused by name, and lowered once it's unlocked" {
+  tab = open_limited("150C/hr to 2336F, hold 10 min. Cool fast to 1100C, hold 2 hours.", "1260")
+  expect tab.is_visible("A protected hold is above your kiln's limit") and table_rows(tab) == []
+  expect tab.has_text(css(".no-program"), "can't be lowered to 1260°C") and advice(tab) == ""
+  expect tab.texts(css(".too-hot")) == ["Unlock 10 min at 2336°F"]
+
+  tab.click("10 min at 2336°F")
+  expect segments_shown(tab) == ["150°C/h | 1260°C | 10 min", "full speed | 1100°C | 2 h"]
+  expect tab.texts(css(".compromises li"))
+    == ["Step 1. It's lowered from 1280°C to your kiln's limit of 1260°C."]
+}
+
+test "each such hold is named, and no other" {
+  expect open_limited(ring_notes, "1080").texts(css(".too-hot"))
+    == ["Unlock 10 min at 1280°C and 2 h at 1100°C"]
 }
