@@ -28,7 +28,7 @@ With Node 22.15 or later:
 *Your kiln* has a saved *limit*, which begins blank. Blank means none. It's typed in whole degrees of the controller's scale, from 600°C to 1400°C, or 1112°F to 2552°F. Anything else is turned down, and the old limit stays. It's kept as typed, and in the other scale it shows, and counts, as the hottest whole degree that isn't above it. *Start from* and Undo leave it alone.
 
 - **Each step that would be set above the limit goes to the limit,** before merging and fitting, and the limit is then the peak. The step keeps its rate and its hold. A timed ramp to or from it keeps its time, and so gets a new rate. All other steps keep their temperatures, even one that's written as a change.
-- **Each lowered step is listed as a compromise,** with both temperatures, and *Step by step* shows it under Limit. The curve's "As written" line still goes as high as the notes do.
+- **Each lowered step is listed as a compromise,** with both temperatures, and *Step by step* shows it under Lower. The curve's "As written" line still goes as high as the notes do.
 - **A protected hold is never lowered.** If one would be set above the limit, there's no program, and the page names the hold. Once it's unlocked, it's lowered like any other step, with all its minutes. A hold at the notes' peak begins locked, so this is common.
 
 Some things follow that you might not expect:

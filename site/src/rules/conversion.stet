@@ -39,9 +39,11 @@ pub type Plan {
 // What each stage made, so that the page can show its working. There's no plan if the programs
 // have fewer slots between them than `fewest_slots`, or if they can't be started by hand. Nor is
 // there if any steps are `too_hot`: they have a protected hold, and would be set above the limit.
+// `as_written` is what `rated` would be with no limit.
 pub type Conversion {
   pub readonly written: List<Step>,
   pub readonly unified: List<Step>,
+  pub readonly as_written: List<Segment>,
   pub readonly limited: List<Step>,
   pub readonly lowered: List<Lowering>,
   pub readonly too_hot: List<Step>,
@@ -82,7 +84,7 @@ pub fn convert(written: [Step], kiln: Kiln, controller: Controller, limit: Limit
 
   // A limit at or above the peak changes no step.
   claim if limit is none or limit is some(most) and most.ticks() >= peak_of(written).ticks() {
-    result.limited == result.unified and result.lowered.is_empty() and result.too_hot.is_empty()
+    result.rated == result.as_written and result.lowered.is_empty() and result.too_hot.is_empty()
   }
 
   // A protected hold can't be lowered, so one above the limit leaves no program.
@@ -198,6 +200,7 @@ pub fn convert(written: [Step], kiln: Kiln, controller: Controller, limit: Limit
   ability = Ability(kiln, scale)
   peak = kept_under(peak_of(written).rounded_down_to(scale), limit)
   unified = unify_scales(written, scale)
+  as_written = from_steps(unified, scale.room, fastest)
   (limited, lowered) = (lower_steps(unified, limit), lowerings_in(unified, limit))
   too_hot = lowered.map(it => written[it.index]).filter(it => it.is_protected)
   rated = from_steps(limited, scale.room, fastest)
@@ -237,6 +240,7 @@ pub fn convert(written: [Step], kiln: Kiln, controller: Controller, limit: Limit
   Conversion {
     written,
     unified,
+    as_written,
     limited,
     lowered,
     too_hot,

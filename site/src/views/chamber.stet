@@ -9,7 +9,7 @@ pub view Chamber(conversion: Conversion, plan: Plan) {
   var wants_zoom = false
 
   live predicted = conversion.ability.predict(plan.segments)
-  live asked = as_asked(conversion.ability.predict(conversion.rated))
+  live asked = as_asked(conversion.ability.predict(conversion.as_written))
   live after_peak = from_peak(@predicted, conversion.peak.degrees)
   live is_zoomed = @wants_zoom and not @after_peak.is_empty()
   live minutes_lost = lags_in(@predicted).sum(lag => lag.minutes_lost)
@@ -47,7 +47,7 @@ pub view Chamber(conversion: Conversion, plan: Plan) {
     <Curve
       whole={@predicted}
       predicted={if @is_zoomed { @after_peak } else { @predicted }}
-      asked={if @is_zoomed { from_peak(@asked, conversion.peak.degrees) } else { @asked }}
+      asked={if @is_zoomed { from_peak(@asked, written_for_peak(conversion)) } else { @asked }}
       plan={plan}
     />
     <ul class="legend">
@@ -62,4 +62,12 @@ pub view Chamber(conversion: Conversion, plan: Plan) {
       }
     </ul>
   </section>
+}
+
+// Gives the notes' temperature for the step that first reaches the peak, so that both curves start
+// with the same step even if it was lowered.
+fn written_for_peak(conversion: Conversion) -> Int {
+  first = conversion.as_written.first_where(it => it.target >= conversion.peak.degrees)
+    else panic("the notes go at least as high as the peak")
+  first.target
 }

@@ -1,5 +1,5 @@
 import test_tabs { BrowserTab, css }
-import ./helpers { enter, open_spread, open_with, ring_notes, sample_notes }
+import ./helpers { enter, open_limited, open_spread, open_with, ring_notes, sample_notes }
 
 with test_tabs
 
@@ -90,4 +90,24 @@ test "from the peak, the joins before it are left out" {
   expect tab.attribute(css(".plot .join"), "style") == "left: 33.33%;"
   expect tab.attribute(css(".program-span", text: "Program 2"), "style")
     == "left: 0%; width: 33.33%;"
+}
+
+test "under a limit, the notes' curve is as it was, and the kiln's stops short" {
+  tab = open_limited(even_notes.replace("hours", "hours [flexible]"), "790")
+  expect tab.texts(css(".figures dd")) == ["790°C", "6 h 17 min", "30 min", "3 of 8"]
+  expect tab.attribute(css("polyline.predicted"), "points")
+    == "0,98.2 22.22,46.09 33.33,29.02 55.56,29.02 69.84,37.11"
+
+  // The chart is 9 hours wide now, since the notes take longer than the kiln.
+  expect tab.attribute(css("polyline.asked"), "points")
+    == "0,98.2 22.22,46.09 33.33,11.95 55.56,11.95 100,37.11"
+}
+
+test "from a lowered peak, both curves start with the same step" {
+  tab = open_limited("290C/h to 900, hold 1 hour. 80/h to 980.", "880")
+  tab.click("From the peak")
+
+  // The chart is 2 hours wide, from 880 - 13 to 980 + 13 degrees.
+  expect tab.attribute(css("polyline.predicted"), "points") == "0,89.68 50,89.68"
+  expect tab.attribute(css("polyline.asked"), "points") == "0,73.81 50,73.81 100,10.32"
 }

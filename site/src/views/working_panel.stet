@@ -10,6 +10,7 @@ import ./segment_table { Line, ProgramTables, SegmentTable, lines_for }
 table Stage | title: Str  | summary: Str {
   written   | "Read"      | "These are the steps that were found in the notes, in their own units."
   unified   | "One scale" | "Temperatures shift by 32 degrees between scales, and rates don't. Nothing is rounded up past the peak."
+  limited   | "Lower"     | "If your kiln has a limit, each step above it is lowered to it, and keeps its speed or time and its hold."
   rated     | "Rates"     | "A timed climb or drop becomes degrees an hour. One that's too fast to key in becomes full speed."
   merged    | "Merge"     | "Steps share a segment wherever that makes no difference to the firing."
   lagging   | "Lag"       | "Each rate is compared with your kiln's. It stays as written, and the kiln follows as closely as it can."
@@ -33,7 +34,7 @@ pub view WorkingPanel(conversion: Conversion, plan: Plan) {
       {@stage.summary}
       if @stage == :fitted and plan.programs.size > 1 { " {how_it_is_cut(plan.controller.join)}" }
     </p>
-    if @stage is :written | :unified | :rated {
+    if @stage is :written | :unified | :limited | :rated {
       <SegmentTable
         lines={@lines}
         label={@stage.title}
@@ -60,20 +61,21 @@ table how_it_is_cut(join: Join) -> Str {
 fn lines_at(stage: Stage, conversion: Conversion, plan: Plan) -> List<Line> {
   scale = plan.controller.scale
   var lines = match stage {
-    :written | :unified | :rated => lines_for(conversion.rated, scale)
+    :written | :unified => lines_for(conversion.as_written, scale)
+    :limited | :rated => lines_for(conversion.rated, scale)
     :merged | :lagging => lines_for(conversion.merged, scale)
     :fitted => lines_for(plan.segments, scale)
   }
 
   for index, edit line in lines {
-    if stage is :written | :unified {
-      step = if stage == :written { conversion.written[index] } else { conversion.unified[index] }
+    if step_at(stage, conversion, index) is some(step) {
       (line.speed, line.target) = (wording.pace(step.pace), wording.temperature(step.target))
     }
 
     line.note = match stage {
       :written => ""
       :unified => conversion_note(conversion.written[index], conversion.unified[index])
+      :limited => conversion_note(conversion.unified[index], conversion.limited[index])
       :rated => was(wording.pace(conversion.unified[index].pace), line.speed)
       :merged => steps_note(conversion.merged[index])
       :lagging => lag_note(conversion, index)
@@ -82,6 +84,16 @@ fn lines_at(stage: Stage, conversion: Conversion, plan: Plan) -> List<Line> {
   }
 
   lines
+}
+
+// From Rates on, a stage has segments and not steps.
+fn step_at(stage: Stage, conversion: Conversion, index: Int) -> Step? {
+  match stage {
+    :written => conversion.written.get(index)
+    :unified => conversion.unified.get(index)
+    :limited => conversion.limited.get(index)
+    else => none
+  }
 }
 
 fn was(before: Str, now: Str) -> Text {

@@ -1,5 +1,7 @@
 import test_tabs { css }
-import ./helpers { enter, open_spread, open_with, ring_notes, sample_notes, table_rows }
+import ./helpers {
+  enter, open_limited, open_spread, open_with, ring_notes, sample_notes, table_rows,
+}
 
 with test_tabs
 
@@ -49,4 +51,19 @@ test "from merging on, segments are listed under the program that they end up in
   }
 
   expect table_rows(tab)[1] == "2 | 150°C/h | 1280°C | 10 min | replaces 2 segments"
+}
+
+test "steps are lowered in a stage of their own, before they're given rates" {
+  tab = open_limited("150C/hr to 1160C. Go to 2354F over 2 hours. 60C/hr to 1270C.", "1260")
+  tab.click("Step by step")
+  for (stage, second, third, falls) in [
+    ("Read", "over 2 h | 2354°F | – | ", "60°C/h | 1270°C | – | ", 1),
+    ("One scale", "over 2 h | 1290°C | – | was 2354°F", "60°C/h | 1270°C | – | ", 1),
+    ("Lower", "over 2 h | 1260°C | – | was 1290°C", "60°C/h | 1260°C | – | was 1270°C", 0),
+    ("Rates", "50°C/h | 1260°C | – | was over 2 h", "60°C/h | 1260°C | – | ", 0),
+  ] {
+    tab.click(stage)
+    expect table_rows(tab) == ["1 | 150°C/h | 1160°C | – | ", "2 | {second}", "3 | {third}"]
+    expect tab.count(css(".falls")) == falls
+  }
 }
