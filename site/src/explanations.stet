@@ -37,6 +37,9 @@ pub fn explain_lowering(it: Lowering) -> Text {
 pub fn explain_repacing(it: Repacing, scale: Scale) -> Text {
   target = degrees(it.target, scale)
   match (it.asked, it.speed) {
+    (:over(minutes), _) if it.is_leveled =>
+      "It's to take {duration(minutes)}, but both its ends are now at the limit of {target}, "
+        + "so it takes no time."
     (:over(minutes), _) if it.degrees == 0 =>
       "It's to take {duration(minutes)}, but the kiln is already at {target}, so it takes no time. "
         + "If that's a hold, write “hold” before the time."

@@ -4,15 +4,32 @@ import ./segments { Speed, start_of }
 import ./steps { Pace }
 
 // The step at `index` asked for one pace, and moves so many `degrees` to `target` at another.
-pub data Repacing { index: Int, asked: Pace, speed: Speed, degrees: Int, target: Int }
+// `is_leveled` says that it had a distance to go until it was brought under the limit.
+pub data Repacing {
+  index: Int,
+  asked: Pace,
+  speed: Speed,
+  degrees: Int,
+  target: Int,
+  is_leveled: Bool,
+}
 
 pub fn repacings_in(conversion: Conversion) -> List<Repacing> {
+  (written, room) = (conversion.as_written, conversion.ability.scale.room)
   var found = List<Repacing>()
   for index, segment in conversion.rated {
-    from = start_of(conversion.rated, index, conversion.ability.scale.room)
+    from = start_of(conversion.rated, index, room)
     (asked, degrees) = (conversion.unified[index].pace, (segment.target - from).abs())
     if is_far_off(asked, segment.speed, degrees) {
-      found.push(Repacing { index, asked, speed: segment.speed, degrees, target: segment.target })
+      is_leveled = degrees == 0 and written[index].target != start_of(written, index, room)
+      found.push(Repacing {
+        index,
+        asked,
+        speed: segment.speed,
+        degrees,
+        target: segment.target,
+        is_leveled,
+      })
     }
   }
 

@@ -204,3 +204,12 @@ test "a limit a degree below the peak lowers it, and one at the peak or none doe
     == ["2 | 150°C/h | 1280°C | – | 11 h 9 min", "3 | full speed | 1100°C | 2 h | 13 h 40 min"]
   expect tab.texts(css(".compromises li")) == ["None. The whole schedule fits."]
 }
+
+test "a timed ramp that the limit leaves no distance is listed, and isn't taken for a hold" {
+  tab = open_limited("150C/hr to 1260C. Go to 1280C over 1 hour. Cool fast to 1100C.", "1260")
+  expect segments_shown(tab) == ["150°C/h | 1260°C | –", "full speed | 1100°C | –"]
+  expect tab.texts(css(".compromises li")) == [
+    "Step 2. It's lowered from 1280°C to your kiln's limit of 1260°C.",
+    "Step 2. It's to take 1 h, but both its ends are now at the limit of 1260°C, so it takes no time.",
+  ]
+}

@@ -95,6 +95,7 @@ view TooLong(conversion: Conversion) {
     } else {
       "Take a visit to the peak out of the notes."
     }
+    <LoweredPeak conversion={conversion}/>
     <WholeRun conversion={conversion}/>
   </NoProgram>
 }
@@ -104,8 +105,15 @@ view NoFalls(conversion: Conversion) {
     "It would fit if your programs were linked, but it lacks falls in the right places. "
     "The kiln is off until you start the next program, so that has to begin with a fall: "
     "a drop at full speed, or no slower than your kiln cools, that takes at least {shortest_window} minutes."
+    <LoweredPeak conversion={conversion}/>
     <WholeRun conversion={conversion}/>
   </NoProgram>
+}
+
+// The limit can be the cause of a refusal, and there's no list of compromises then to show it.
+view LoweredPeak(conversion: Conversion) {
+  if conversion.lowered.is_empty() { return }
+  " Your kiln's limit makes {wording.temperature(conversion.peak)} the peak, and every hotter step is lowered to it."
 }
 
 view WholeRun(conversion: Conversion) {

@@ -90,3 +90,19 @@ test "each such hold is named, and no other" {
   expect open_limited(ring_notes, "1080").texts(css(".too-hot"))
     == ["Unlock 10 min at 1280°C and 2 h at 1100°C"]
 }
+
+test "a refusal says so if the limit has added a visit to the peak" {
+  tab = open_spread("150C/hr to 1280C. Cool fast to 1100C. 100C/hr to 1270C.", 1, 1, "Linked")
+  expect table_rows(tab).size == 1
+  enter(tab, "Limit", "1260")
+  expect tab.has_text(css(".no-program"), "need 2 segments, and the controller has 1.")
+  expect tab.has_text(css(".no-program"), "Your kiln's limit makes 1260°C the peak")
+}
+
+test "or taken away a fall" {
+  tab = open_spread("150C/hr to 1280C. Cool fast to 1200C, hold 1 hour.", 2, 1, "By hand")
+  expect table_rows(tab).size == 2
+  enter(tab, "Limit", "1260")
+  expect tab.has_text(css(".no-program"), "lacks falls in the right places")
+  expect tab.has_text(css(".no-program"), "Your kiln's limit makes 1260°C the peak")
+}
