@@ -1,4 +1,6 @@
 // Shows the schedule after each stage of the conversion, and what that stage changed.
+import ../bench
+import ../explanations { explain_compromise }
 import ../rules/controller { Join }
 import ../rules/conversion { Conversion, Plan }
 import ../rules/prediction { lags_in }
@@ -49,6 +51,11 @@ pub view WorkingPanel(conversion: Conversion, plan: Plan) {
         label={@stage.title}
         note_title="What changed"
       />
+    }
+    if @stage == :fitted and bench.compromises.first_where(it => it.index is none) is some(ending) {
+      <p class="ending">
+        <b>"The ending was dropped."</b>" {explain_compromise(ending, plan.controller.scale)}"
+      </p>
     }
   </div>
 }

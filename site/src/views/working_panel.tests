@@ -67,3 +67,22 @@ test "steps are lowered in a stage of their own, before they're given rates" {
     expect tab.count(css(".falls")) == falls
   }
 }
+
+test "Fit says when the ending was dropped, and only then" {
+  tab = open_with("150C/h to 1280, hold 10 min. Cool fast to 1180.")
+  for target in ["Step by step", "Fit"] { tab.click(target) }
+  expect tab.count(css(".ending")) == 0
+
+  enter(tab, "segments", "1")
+  expect tab.texts(css(".ending")) == [
+    "The ending was dropped. The kiln switches off at 1280°C, in place of full speed to 1180°C. It takes the same time.",
+  ]
+
+  tab.click("Merge")
+  expect tab.count(css(".ending")) == 0
+
+  // Here it's a segment before the end that's lost.
+  tab.type("Firing notes", "100C/h to 600. 150C/h to 1280, hold 10 min.")
+  tab.click("Fit")
+  expect table_rows(tab).size == 1 and tab.count(css(".ending")) == 0
+}
