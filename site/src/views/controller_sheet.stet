@@ -33,31 +33,33 @@ pub view ControllerSheet() {
 view Programs() {
   <div class="programs">
     <Memory slots={bench.controller.slots}/>
-    <div class="setting">
-      <span id="spare">"Programs to spare"</span>
-      <div class="segmented" role="group" aria-labelledby="spare">
-        for programs in 1..=most_programs {
-          <button
-            aria-label={programs.with_noun("program", "programs")}
-            aria-pressed={programs == bench.controller.programs}
-            on.click={bench.set_controller(Controller { ..bench.controller, programs })}
-          >
-            "{programs}"
-          </button>
-        }
+    <div class="settings">
+      <div class="setting">
+        <span id="spare">"Programs to spare"</span>
+        <div class="segmented" role="group" aria-labelledby="spare">
+          for programs in 1..=most_programs {
+            <button
+              aria-label={programs.with_noun("program", "programs")}
+              aria-pressed={programs == bench.controller.programs}
+              on.click={bench.set_controller(Controller { ..bench.controller, programs })}
+            >
+              "{programs}"
+            </button>
+          }
+        </div>
       </div>
-    </div>
-    <div class="setting">
-      <span id="join">"Start the next"</span>
-      <div class="segmented" role="group" aria-labelledby="join">
-        for join in Join.all {
-          <button
-            aria-pressed={join == bench.controller.join}
-            on.click={bench.set_controller(Controller { ..bench.controller, join })}
-          >
-            {join.label}
-          </button>
-        }
+      <div class="setting">
+        <span id="join">"Start the next"</span>
+        <div class="segmented" role="group" aria-labelledby="join">
+          for join in Join.all {
+            <button
+              aria-pressed={join == bench.controller.join}
+              on.click={bench.set_controller(Controller { ..bench.controller, join })}
+            >
+              {join.label}
+            </button>
+          }
+        </div>
       </div>
     </div>
   </div>

@@ -22,3 +22,12 @@ test "both settings are still there after a reload" {
   tab.reload()
   expect chosen(tab) == ["4", "Linked"]
 }
+
+test "the two settings stand side by side, on any screen wider than a phone" {
+  tab = open_tab("/")
+  for width in [600, 768, 1100, 1280, 1600] {
+    tab.resize(width, 800)
+    (spare, join) = (tab.bounding_box(css("#spare")), tab.bounding_box(css("#join")))
+    expect spare.y == join.y and spare.x < join.x
+  }
+}
