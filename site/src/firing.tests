@@ -7,6 +7,7 @@ import ./rules/card { card_for }
 import ./rules/controller { Join, ProgramCount, Slots }
 import ./rules/hand_overs { hand_over_to }
 import ./rules/kiln { Typical }
+import ./rules/scales { Temperature }
 import ./rules/whole_run { whole_run }
 import ./views/helpers { open_with }
 
@@ -70,30 +71,59 @@ fn moving(drawn: [Stage]) -> List<Stage> {
 
 fn whole(amount: F64) -> Int { (amount + 1e-9).floor().to_int() else panic("it's finite") }
 
-fn wanted_for(stages: [Stage], scale: Scale) -> List<Wanted> {
-  peak = stages.map(it => whole(it.degrees_in(scale) * 45.0)).max() else panic("there's a stage")
+// Gives the peak in 45ths of a degree, which are whole in both scales.
+fn peak_in(stages: [Stage], scale: Scale) -> Int {
+  stages.map(it => whole(it.degrees_in(scale) * 45.0)).max() else panic("there's a stage")
+}
+
+fn settings_for(stages: [Stage], scale: Scale) -> List<Int> {
+  stages.map(it => min(whole(it.degrees_in(scale) + 0.5), peak_in(stages, scale) / 45))
+}
+
+// `ceiling` is the kiln's limit, in whole degrees of `scale`.
+fn wanted_for(stages: [Stage], scale: Scale, ceiling: Int = 9999) -> List<Wanted> {
+  (peak, settings) = (peak_in(stages, scale), settings_for(stages, scale))
   var wanted = List<Wanted>(), has_peaked = false, was_rising = true
   var from = if scale == :celsius { 20 } else { 68 }
-  for stage in stages {
-    target = min(whole(stage.degrees_in(scale) + 0.5), peak / 45)
+  for index, stage in stages {
+    target = min(settings[index], ceiling)
     exact = match stage.tempo {
       :fast => 9999.0
       :rate(speed, own) if own == scale => F64(speed)
       :rate(speed, own) => if own == :celsius { F64(speed) * 1.8 } else { F64(speed) / 1.8 }
+      :timed(_) if target == from => 9999.0
       :timed(minutes) => F64((target - from).abs()) * 60.0 / F64(minutes)
     }
 
     rate = whole(exact + 0.5).clamp(1, 9999)
     if whole(stage.degrees_in(scale) * 45.0) == peak { has_peaked = true }
     is_locked = stage.lock == :protected or (stage.lock == :unsaid and has_peaked)
+    keyed = Keyed { rate, target, minutes: stage.hold else 0 }
+    next = Wanted { keyed, is_protected: is_locked and stage.hold is not none }
+    if target == from {
+      stay_at_limit(edit wanted, next)
+      continue
+    }
+
     is_one_ramp = wanted.last()?.keyed == Keyed { rate, target: from, minutes: 0 }
     if is_one_ramp and was_rising == (target > from) { _ = wanted.pop() }
-    keyed = Keyed { rate, target, minutes: stage.hold else 0 }
-    wanted.push(Wanted { keyed, is_protected: is_locked and stage.hold is not none })
+    wanted.push(next)
     (was_rising, from) = (target > from, target)
   }
 
   wanted
+}
+
+// Two steps at the limit share a segment, unless that changes a protected hold or is too long.
+fn stay_at_limit(edit wanted: List<Wanted>, next: Wanted) {
+  last = copy wanted[wanted.size - 1]
+  minutes = last.keyed.minutes + next.keyed.minutes
+  if minutes > 5999 or [last, next].any(it => it.is_protected and it.keyed.minutes != minutes) {
+    wanted.push(next)
+  } else {
+    is_protected = last.is_protected or next.is_protected
+    wanted[wanted.size - 1] = Wanted { keyed: Keyed { ..last.keyed, minutes }, is_protected }
+  }
 }
 
 // Digits slide in from the right of a display of four, and Enter moves to the next prompt.
@@ -113,12 +143,12 @@ fn pressed(keys: [Text]) -> List<Keyed> {
   })
 }
 
-fn converted(stages: [Stage], controller: Controller) -> Conversion {
+fn converted(stages: [Stage], controller: Controller, limit: Limit? = none) -> Conversion {
   reading = read_notes(stages.map(it => it.words()).join(" "))
   warnings = reading.remarks.map(it => it.reason).filter(it => it.severity != :guess)
   long_holds = stages.count(it => it.hold is some(minutes) and minutes > 12 * 60)
   if warnings != List.filled(long_holds, Reason.long_hold) { panic("only long holds need a look") }
-  conversion_for(reading, Typical.studio.kiln(), controller, none) else panic("it's usable")
+  conversion_for(reading, Typical.studio.kiln(), controller, limit) else panic("it's usable")
 }
 
 // Gives what each program holds once its card is keyed in. A refusal has no programs.
@@ -326,4 +356,103 @@ test "the programs that are advised lose nothing, and fewer would" (drawn: Stage
       }
     }
   }
+}
+
+type Nudge = Int where -2 <= it <= 2
+
+// The limit is near one of the stages, where a slip in rounding would show.
+data Cap { near: Heat, nudge: Nudge, scale: Scale }
+
+fn Cap.limit_for(self, stages: [Stage]) -> Limit {
+  degrees = whole(stages[@near % stages.size].degrees_in(@scale)) + @nudge
+  (low, high) = if @scale == :celsius { (600, 1400) } else { (1112, 2552) }
+  Temperature { degrees: degrees.clamp(low, high), scale: @scale }
+}
+
+fn ceiling_of(limit: Limit, scale: Scale) -> Int {
+  match (limit.scale, scale) {
+    (:celsius, :fahrenheit) => whole(F64(limit.degrees) * 1.8 + 32.0)
+    (:fahrenheit, :celsius) => whole((F64(limit.degrees) - 32.0) / 1.8)
+    else => limit.degrees
+  }
+}
+
+// Small numbers are drawn most, and those would be cooler than any limit.
+fn scattered(drawn: [Stage]) -> List<Stage> {
+  moving(List.filled_by(drawn.size, i => Stage {
+    ..drawn[i],
+    heat: (drawn[i].heat * 397 + 1000 * i + 900) % 2341,
+  }))
+}
+
+fn unlocked_above(ceiling: Int, stages: [Stage], scale: Scale) -> List<Stage> {
+  settings = settings_for(stages, scale)
+  List.filled_by(stages.size, i => {
+    if settings[i] > ceiling { Stage { ..stages[i], lock: :flexible } } else { stages[i] }
+  })
+}
+
+test "under a limit, the keys give the lowered schedule, and each lowered step is listed" (
+  drawn: Stages,
+  cap: Cap,
+  scale: Scale,
+) {
+  limit = cap.limit_for(scattered(drawn))
+  ceiling = ceiling_of(limit, scale)
+  stages = unlocked_above(ceiling, scattered(drawn), scale)
+  conversion = converted(stages, controller_with(1, 32, :by_hand, scale), limit: limit)
+  expect programs_in(conversion)
+    == [wanted_for(stages, scale, ceiling: ceiling).map(it => it.keyed)]
+
+  settings = settings_for(stages, scale)
+  expect conversion.lowered.map(it => (it.index, it.from.degrees, it.to.degrees))
+    == List.filled_by(stages.size, i => (Int(i), settings[i], ceiling)).filter(it => it.1 > ceiling)
+}
+
+test "there's no card just if a protected hold is above the limit, given room for the rest" (
+  drawn: Stages,
+  cap: Cap,
+  scale: Scale,
+) {
+  stages = scattered(drawn)
+  limit = cap.limit_for(stages)
+  is_too_hot = wanted_for(stages, scale).any(it => {
+    it.is_protected and it.keyed.target > ceiling_of(limit, scale)
+  })
+
+  expect (converted(stages, controller_with(4, 32, :linked, scale), limit: limit).plan is none)
+    == is_too_hot
+}
+
+test "with less room, it's the lowered schedule that's fitted and cut" (
+  drawn: Stages,
+  cap: Cap,
+  scale: Scale,
+) {
+  limit = cap.limit_for(scattered(drawn))
+  ceiling = ceiling_of(limit, scale)
+  stages = unlocked_above(ceiling, scattered(drawn), scale)
+  wanted = wanted_for(stages, scale, ceiling: ceiling)
+  needed = wanted.filter(it => it.is_protected or it.keyed.target == ceiling).map(it => it.keyed)
+  for slots in 1..=4 {
+    for programs in 1..=4 {
+      controller = controller_with(programs, slots, :by_hand, scale)
+      keyed = programs_in(converted(stages, controller, limit: limit)).flat_map(it => it)
+      expect keyed.size == (most_kept(wanted, 0, programs, slots, scale) else 0)
+      expect keyed.is_empty() or is_in_order(needed, keyed)
+      expect is_in_order(keyed, wanted.map(it => it.keyed))
+    }
+  }
+}
+
+test "a limit at or above the peak changes no program" (
+  drawn: Stages,
+  controller: Controller,
+  limit_scale: Scale,
+) {
+  stages = scattered(drawn)
+  degrees =
+    max(peak_in(stages, limit_scale).ceil_div(45), if limit_scale == :celsius { 600 } else { 1112 })
+  limit = Temperature { degrees, scale: limit_scale }
+  expect converted(stages, controller, limit: limit) == converted(stages, controller)
 }
