@@ -3,4 +3,4 @@ input { width: 100%; min-width: 3.5rem; font-variant-numeric: tabular-nums; text
 .limit { display: flex; flex-wrap: wrap; align-items: center; gap: 0.3rem 0.5rem; }
 .limit label { margin: 0; }
 .limit input { width: 5rem; }
-.limit .hint { margin-inline-start: 0.4rem; }
+.limit span { margin-inline-end: 0.4rem; }

@@ -73,9 +73,9 @@ view TooHot(conversion: Conversion) {
     conversion.too_hot.map(it => "{wording.duration(it.hold)} at {wording.temperature(it.target)}")
 
   <NoProgram title="A protected hold is above your kiln's limit">
-    "A locked hold keeps its temperature, so it can't be lowered to {wording.temperature(conversion.peak)}, with any number of programs. "
+    "A locked hold keeps its temperature, so it can't be lowered to {wording.temperature(conversion.peak)}, and more programs wouldn't help. "
     <b class="too-hot">"Unlock {holds.join(" and ")}"</b>
-    " under the notes, and it will be lowered with all its minutes."
+    " under the notes. An unlocked hold is lowered, and keeps its minutes."
   </NoProgram>
 }
 

@@ -4,7 +4,7 @@
 
 /* Each button is an arrow that points to the next stage. */
 .stages button {
-  flex: 1 0 6rem;
+  flex: 1 0 5rem;
   border-radius: 0;
   outline-offset: -4px;
   clip-path: polygon(0 0, calc(100% - 9px) 0, 100% 50%, calc(100% - 9px) 100%, 0 100%, 9px 50%);
