@@ -11,7 +11,7 @@ import ./prediction { Ability }
 import ./scales { Scale, Temperature, ticks_in }
 import ./segments {
   Segment, Speed, can_be_keyed, from_steps, is_in_order, keeps_pace, protected_hold,
-  protected_holds, steps_in,
+  protected_holds, start_of, steps_in,
 }
 import ./spreading { in_turn, is_best_cut, meet_at_fall, spread }
 import ./steps { Step, peak_of, setting_for, unify_scales }
@@ -69,21 +69,10 @@ pub fn convert(written: [Step], kiln: Kiln, controller: Controller, limit: Limit
   }
 
   // A step is listed, with both temperatures, just if the limit changes its setting.
-  claim every i, step in written {
-    from = setting_for(step.target, peak_of(written), controller.scale)
-    if result.rated[i].target != from.degrees {
-      any it in result.lowered {
-        it.index == i and it.from == from and it.to.degrees == result.rated[i].target
-      }
-    }
-  }
-
-  claim every it in result.lowered {
-    0 <= it.index < written.size and is_above(limit, written[it.index], written, controller.scale)
-  }
+  claim tells_changes(result.lowered, written, result.rated, controller.scale)
 
   // A limit at or above the peak changes no step.
-  claim if limit is none or limit is some(most) and most.ticks() >= peak_of(written).ticks() {
+  claim if at_most(limit, peak_of(written).ticks()) == peak_of(written).ticks() {
     result.rated == result.as_written and result.lowered.is_empty() and result.too_hot.is_empty()
   }
 
@@ -202,9 +191,13 @@ pub fn convert(written: [Step], kiln: Kiln, controller: Controller, limit: Limit
   unified = unify_scales(written, scale)
   as_written = from_steps(unified, scale.room, fastest)
   (limited, lowered) = (lower_steps(unified, limit), lowerings_in(unified, limit))
-  too_hot = lowered.map(it => written[it.index]).filter(it => it.is_protected)
+  too_hot = holds_above(limit, written, scale)
   rated = from_steps(limited, scale.room, fastest)
   merged = merge_redundant(rated, scale.room)
+  proof rated_follow(written, controller, limit)
+  proof stay_under_peak(written, rated, controller, limit)
+  proof lowerings_are_told(written, rated, controller, limit)
+  proof high_limit_is_idle(written, scale, limit)
   proof if too_hot.is_empty() {
     flat_map_same(
       rated,
@@ -215,11 +208,10 @@ pub fn convert(written: [Step], kiln: Kiln, controller: Controller, limit: Limit
   }
 
   // The peak is still there after each stage, even in a schedule that never leaves the room.
-  prove any step in limited { step.target == peak }
-  prove any segment in rated { segment.target == peak.degrees }
   prove every segment in rated { scale.room <= segment.target <= peak.degrees }
   prove peak.degrees > scale.room or merged[0].target == peak.degrees
   prove any segment in merged { segment.target == peak.degrees }
+  prove every segment in merged { scale.room <= segment.target <= peak.degrees }
 
   prove follows(written, rated, controller, limit)
   proof speeds_carry_over(written, rated, merged, controller, limit)
@@ -233,7 +225,16 @@ pub fn convert(written: [Step], kiln: Kiln, controller: Controller, limit: Limit
     none
   }
 
+  prove if parts is some(it) {
+    every segment in in_turn(it) { scale.room <= segment.target <= peak.degrees }
+  }
+
   plan = parts.map(it => plan_of(it, controller))
+  prove plan.map(it => it.programs.map(program => program.segments)) == parts
+  prove if plan is some(it) {
+    every segment in it.segments { segment.target <= peak.degrees }
+  }
+
   proof holds_are_found(written, plan?.segments else [], scale)
   fewest_slots = merged.count(it => is_essential(it, Anchors { peak: peak.degrees }))
   prove fewest_slots == slots_needed(stops)
@@ -251,6 +252,17 @@ pub fn convert(written: [Step], kiln: Kiln, controller: Controller, limit: Limit
     fewest_slots,
     ability,
   }
+}
+
+fn holds_above(limit: Limit?, written: [Step], scale: Scale) -> List<Step> {
+  require not written.is_empty()
+  claim result == written.filter(it => it.is_protected and is_above(limit, it, written, scale))
+
+  peak = peak_of(written)
+  written.filter(step => {
+    setting = setting_for(step.target, peak, scale)
+    step.is_protected and kept_under(setting, limit) != setting
+  })
 }
 
 fn plan_of(parts: [List<Segment>], controller: Controller) -> Plan {
@@ -286,6 +298,25 @@ spec fn setting_at(written: [Step], index: Int, scale: Scale, limit: Limit?) -> 
 // Left to itself, this one of the `written` steps would be set above the limit.
 spec fn is_above(limit: Limit?, step: Step, written: [Step], scale: Scale) -> Bool {
   limit is some(most) and setting_for(step.target, peak_of(written), scale).ticks() > most.ticks()
+}
+
+// `lowered` has each step whose segment isn't at its own setting, and no other.
+spec fn tells_changes(
+  lowered: [Lowering],
+  written: [Step],
+  rated: [Segment],
+  scale: Scale,
+) -> Bool {
+  (every it in lowered {
+    0 <= it.index < written.size
+      and it.from == setting_for(written[it.index].target, peak_of(written), scale)
+      and it.to.scale == scale
+      and it.to.degrees == rated[it.index].target < it.from.degrees
+  })
+    and every i, step in written {
+      rated[i].target == setting_for(step.target, peak_of(written), scale).degrees
+        or any it in lowered { it.index == i }
+    }
 }
 
 spec fn peak_under(limit: Limit?, written: [Step], scale: Scale) -> Temperature {

@@ -36,13 +36,42 @@ pub fn kept_under(setting: Temperature, limit: Limit?) -> Temperature {
 // The steps have to be in the controller's scale already, since rounding can take one past the
 // limit.
 pub fn lower_steps(steps: [Step], limit: Limit?) -> List<Step> {
+  claim result.size == steps.size
+  claim every i, step in steps {
+    result[i].target == kept_under(step.target, limit)
+      and result[i].pace == step.pace
+      and result[i].hold == step.hold
+      and result[i].is_protected == step.is_protected
+  }
+
   steps.map(step => Step { ..step, target: kept_under(step.target, limit) })
 }
 
 pub fn lowerings_in(steps: [Step], limit: Limit?) -> List<Lowering> {
-  all = List.filled_by(steps.size, index => {
-    Lowering { index, from: steps[index].target, to: kept_under(steps[index].target, limit) }
-  })
+  claim lists_lowerings(result, steps, steps.size, limit)
 
-  all.filter(it => it.to != it.from)
+  var found = List<Lowering>()
+  for index, step in steps {
+    invariant lists_lowerings(found, steps, index, limit)
+
+    to = kept_under(step.target, limit)
+    if to != step.target { found.push(Lowering { index, from: step.target, to }) }
+  }
+
+  found
+}
+
+// Of the first `count` steps, `found` has just those that the limit changes.
+pub spec fn lists_lowerings(found: [Lowering], steps: [Step], count: Int, limit: Limit?) -> Bool {
+  (every it in found {
+    steps.get(it.index) is some(step)
+      and it.from == step.target
+      and it.to == kept_under(it.from, limit)
+      and it.to != it.from
+  })
+    and every i, step in steps {
+      if i < count and kept_under(step.target, limit) != step.target {
+        any it in found { it.index == i }
+      }
+    }
 }

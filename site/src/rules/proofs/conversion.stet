@@ -1,6 +1,56 @@
 // The lemmas behind the claims in conversion.stet.
 part of conversion
 
+proof fn rated_follow(written: [Step], controller: Controller, limit: Limit?) {
+  require not written.is_empty()
+
+  spec limited = lower_steps(unify_scales(written, controller.scale), limit)
+  spec rated = from_steps(limited, controller.scale.room, controller.panel.fastest)
+  claim follows(written, rated, controller, limit)
+
+  prove every i in 0..written.size {
+    rated[i].target == setting_at(written, i, controller.scale, limit)
+  }
+
+  prove every i in 0..written.size {
+    start_of(rated, i, controller.scale.room) == setting_at(written, i - 1, controller.scale, limit)
+  }
+}
+
+proof fn stay_under_peak(written: [Step], rated: [Segment], controller: Controller, limit: Limit?) {
+  require not written.is_empty() and follows(written, rated, controller, limit)
+
+  spec scale = controller.scale
+  spec peak = peak_under(limit, written, scale).degrees
+  spec most = at_most(limit, peak_of(written).ticks())
+  claim any segment in rated { segment.target == peak }
+  claim every segment in rated { scale.room <= segment.target <= peak }
+  claim ticks_of(peak, scale) <= most < ticks_of(peak + 1, scale)
+}
+
+proof fn lowerings_are_told(
+  written: [Step],
+  rated: [Segment],
+  controller: Controller,
+  limit: Limit?,
+) {
+  require not written.is_empty() and follows(written, rated, controller, limit)
+
+  spec lowered = lowerings_in(unify_scales(written, controller.scale), limit)
+  claim tells_changes(lowered, written, rated, controller.scale)
+}
+
+proof fn high_limit_is_idle(written: [Step], scale: Scale, limit: Limit?) {
+  require not written.is_empty()
+
+  spec unified = unify_scales(written, scale)
+  claim if at_most(limit, peak_of(written).ticks()) == peak_of(written).ticks() {
+    lower_steps(unified, limit) == unified
+      and lowerings_in(unified, limit).is_empty()
+      and holds_above(limit, written, scale).is_empty()
+  }
+}
+
 proof fn speeds_carry_over(
   written: [Step],
   rated: [Segment],
