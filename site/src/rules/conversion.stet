@@ -72,6 +72,7 @@ pub fn convert(written: [Step], kiln: Kiln, controller: Controller, limit: Limit
   claim tells_changes(result.lowered, written, result.rated, controller.scale)
 
   // A limit at or above the peak changes no step.
+  claim follows(written, result.as_written, controller, none)
   claim if at_most(limit, peak_of(written).ticks()) == peak_of(written).ticks() {
     result.rated == result.as_written and result.lowered.is_empty() and result.too_hot.is_empty()
   }
@@ -198,6 +199,8 @@ pub fn convert(written: [Step], kiln: Kiln, controller: Controller, limit: Limit
   proof stay_under_peak(written, rated, controller, limit)
   proof lowerings_are_told(written, rated, controller, limit)
   proof high_limit_is_idle(written, scale, limit)
+  proof high_limit_is_idle(written, scale, none)
+  proof rated_follow(written, controller, none)
   proof if too_hot.is_empty() {
     flat_map_same(
       rated,
@@ -252,6 +255,23 @@ pub fn convert(written: [Step], kiln: Kiln, controller: Controller, limit: Limit
     fewest_slots,
     ability,
   }
+}
+
+// A limit at or above the peak gives the same programs as no limit.
+pub proof fn high_limit_changes_no_program(
+  written: [Step],
+  kiln: Kiln,
+  controller: Controller,
+  limit: Limit,
+) {
+  require not written.is_empty() and limit.ticks() >= peak_of(written).ticks()
+  claim if convert(written, kiln, controller, limit) returns under
+      and convert(written, kiln, controller, none) returns free {
+    under.plan == free.plan
+  }
+
+  high_limit_is_idle(written, controller.scale, limit)
+  high_limit_is_idle(written, controller.scale, none)
 }
 
 fn holds_above(limit: Limit?, written: [Step], scale: Scale) -> List<Step> {
