@@ -11,7 +11,7 @@ import ./prediction { Ability }
 import ./scales { Scale, Temperature, ticks_in }
 import ./segments {
   Segment, Speed, can_be_keyed, from_steps, is_in_order, keeps_pace, protected_hold,
-  protected_holds, start_of, steps_in,
+  protected_holds, steps_in,
 }
 import ./spreading { in_turn, is_best_cut, meet_at_fall, spread }
 import ./steps { Step, peak_of, setting_for, unify_scales }

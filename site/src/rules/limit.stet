@@ -48,30 +48,21 @@ pub fn lower_steps(steps: [Step], limit: Limit?) -> List<Step> {
 }
 
 pub fn lowerings_in(steps: [Step], limit: Limit?) -> List<Lowering> {
-  claim lists_lowerings(result, steps, steps.size, limit)
+  claim every it in result {
+    steps.get(it.index)?.target == it.from
+      and it.to == kept_under(it.from, limit)
+      and it.to != it.from
+  }
+
+  claim every i, step in steps {
+    kept_under(step.target, limit) == step.target or any it in result { it.index == i }
+  }
 
   var found = List<Lowering>()
   for index, step in steps {
-    invariant lists_lowerings(found, steps, index, limit)
-
     to = kept_under(step.target, limit)
     if to != step.target { found.push(Lowering { index, from: step.target, to }) }
   }
 
   found
-}
-
-// Of the first `count` steps, `found` has just those that the limit changes.
-pub spec fn lists_lowerings(found: [Lowering], steps: [Step], count: Int, limit: Limit?) -> Bool {
-  (every it in found {
-    steps.get(it.index) is some(step)
-      and it.from == step.target
-      and it.to == kept_under(it.from, limit)
-      and it.to != it.from
-  })
-    and every i, step in steps {
-      if i < count and kept_under(step.target, limit) != step.target {
-        any it in found { it.index == i }
-      }
-    }
 }

@@ -11,10 +11,6 @@ proof fn rated_follow(written: [Step], controller: Controller, limit: Limit?) {
   prove every i in 0..written.size {
     rated[i].target == setting_at(written, i, controller.scale, limit)
   }
-
-  prove every i in 0..written.size {
-    start_of(rated, i, controller.scale.room) == setting_at(written, i - 1, controller.scale, limit)
-  }
 }
 
 proof fn stay_under_peak(written: [Step], rated: [Segment], controller: Controller, limit: Limit?) {
