@@ -29,14 +29,14 @@ With Node 22.15 or later:
 
 - **Each step that would be set above the limit goes to the limit,** before merging and fitting, and the limit is then the peak. The step keeps its rate and its hold. A timed ramp to or from it keeps its time, and so gets a new rate. All other steps keep their temperatures, even one that's written as a change.
 - **Each lowered step is listed as a compromise,** with both temperatures, and *Step by step* shows it under Lower. The curve's "As written" line still goes as high as the notes do.
-- **A protected hold is never lowered.** If one would be set above the limit, there's no program, and the page names the hold. Once it's unlocked, it's lowered like any other step, with all its minutes. A hold at the notes' peak begins locked, so this is common.
+- **A protected hold keeps its temperature.** If the limit would take it down by a degree or more, there's no program, however many can be spared, and the page names the hold. Once it's unlocked, it's lowered like any other step, with all its minutes. A hold at the notes' peak begins locked, so this is common.
 
 Some things follow that you might not expect:
 
 - Which holds begin locked still goes by the notes' own peak.
 - Every step at the limit is a visit to the peak, which fitting never drops. A lowered step also shortens the fall after it. So a limit can change the cuts, or cause a refusal.
 - A timed ramp whose ends are both at the limit has no distance left, so it takes no time. That's listed as a compromise too.
-- It's the step's whole degree on the controller that counts. In °C, 2301°F is set as 1261°C, which is above a limit of 2301°F, unless it's the notes' peak and so is rounded down.
+- It's the step's whole degree on the controller that counts. In °C, 2301°F is set as 1261°C, which is above a limit of 2301°F, so it's listed as lowered to 1260°C, unless it's the notes' peak and is rounded down already. That's less than a degree, so it's done even to a protected hold.
 - Nothing is added to make up for the lost heat, so the glaze may not melt as it would have.
 
 ## Several programs

@@ -386,9 +386,8 @@ fn scattered(drawn: [Stage]) -> List<Stage> {
 }
 
 fn unlocked_above(ceiling: Int, stages: [Stage], scale: Scale) -> List<Stage> {
-  settings = settings_for(stages, scale)
-  List.filled_by(stages.size, i => {
-    if settings[i] > ceiling { Stage { ..stages[i], lock: :flexible } } else { stages[i] }
+  stages.map(it => {
+    if whole(it.degrees_in(scale)) > ceiling { Stage { ..it, lock: :flexible } } else { it }
   })
 }
 
@@ -409,16 +408,21 @@ test "under a limit, the keys give the lowered schedule, and each lowered step i
     == List.filled_by(stages.size, i => (Int(i), settings[i], ceiling)).filter(it => it.1 > ceiling)
 }
 
-test "there's no card just if a protected hold is above the limit, given room for the rest" (
+test "there's no card just if a protected hold is a degree above the limit, given room" (
   drawn: Stages,
   cap: Cap,
   scale: Scale,
 ) {
   stages = scattered(drawn)
   limit = cap.limit_for(stages)
-  is_too_hot = wanted_for(stages, scale).any(it => {
-    it.is_protected and it.keyed.target > ceiling_of(limit, scale)
-  })
+  peak = peak_in(stages, scale)
+  is_too_hot = any i, stage in stages {
+    has_peaked = stages[..i + 1].any(it => whole(it.degrees_in(scale) * 45.0) == peak)
+    is_locked = stage.lock == :protected or (stage.lock == :unsaid and has_peaked)
+    is_locked
+      and stage.hold is not none
+      and whole(stage.degrees_in(scale)) > ceiling_of(limit, scale)
+  }
 
   expect (converted(stages, controller_with(4, 32, :linked, scale), limit: limit).plan is none)
     == is_too_hot

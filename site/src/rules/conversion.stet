@@ -4,7 +4,9 @@ import ./controller { Controller }
 import ./cutting { Cutter }
 import ./fitting { Anchors, is_abridged, is_essential }
 import ./kiln { Kiln }
-import ./limit { Limit, Lowering, kept_under, lower_steps, lowerings_in }
+import ./limit {
+  Limit, Lowering, holds_above, is_out_of_reach, kept_under, lower_steps, lowerings_in,
+}
 import ./merging { course_of, has_needs_of, keeps_speeds, merge_redundant }
 import ./needs { Stop, slots_needed, stop_for }
 import ./prediction { Ability }
@@ -38,7 +40,7 @@ pub type Plan {
 
 // What each stage made, so that the page can show its working. There's no plan if the programs
 // have fewer slots between them than `fewest_slots`, or if they can't be started by hand. Nor is
-// there if any steps are `too_hot`: they have a protected hold, and would be set above the limit.
+// there if any steps are `too_hot`: they have a protected hold, a degree or more above the limit.
 // `as_written` is what `rated` would be with no limit.
 pub type Conversion {
   pub readonly written: List<Step>,
@@ -77,9 +79,9 @@ pub fn convert(written: [Step], kiln: Kiln, controller: Controller, limit: Limit
     result.rated == result.as_written and result.lowered.is_empty() and result.too_hot.is_empty()
   }
 
-  // A protected hold can't be lowered, so one above the limit leaves no program.
+  // A protected hold can't be lowered, so one that's out of reach leaves no program.
   claim result.too_hot
-    == written.filter(it => it.is_protected and is_above(limit, it, written, controller.scale))
+    == written.filter(it => it.is_protected and is_out_of_reach(it.target, limit, controller.scale))
   spec is_allowed = result.too_hot.is_empty()
   claim is_allowed or result.plan is none
 
@@ -93,7 +95,7 @@ pub fn convert(written: [Step], kiln: Kiln, controller: Controller, limit: Limit
 
   // Protected holds keep their order, their exact minutes and their temperature.
   claim if result.plan is some(it) {
-    protected_holds(it.segments) == holds_to_protect(written, controller.scale)
+    protected_holds(it.segments) == holds_to_protect(written, controller.scale, limit)
   }
 
   claim if result.plan is some(it) {
@@ -201,14 +203,12 @@ pub fn convert(written: [Step], kiln: Kiln, controller: Controller, limit: Limit
   proof high_limit_is_idle(written, scale, limit)
   proof high_limit_is_idle(written, scale, none)
   proof rated_follow(written, controller, none)
-  proof if too_hot.is_empty() {
-    flat_map_same(
-      rated,
-      protected_hold,
-      written,
-      it => hold_to_protect(it, peak_of(written), scale),
-    )
-  }
+  proof flat_map_same(
+    rated,
+    protected_hold,
+    written,
+    it => hold_to_protect(it, peak_of(written), scale, limit),
+  )
 
   // The peak is still there after each stage, even in a schedule that never leaves the room.
   prove every segment in rated { scale.room <= segment.target <= peak.degrees }
@@ -238,7 +238,12 @@ pub fn convert(written: [Step], kiln: Kiln, controller: Controller, limit: Limit
     every segment in it.segments { segment.target <= peak.degrees }
   }
 
-  proof holds_are_found(written, plan?.segments else [], scale)
+  // A plan starts with the first step, since the merged segments do.
+  prove if plan is some(it) {
+    is_abridged(merged, it.segments) and is_in_order(it.segments)
+  }
+
+  proof holds_are_found(written, plan?.segments else [], scale, limit)
   fewest_slots = merged.count(it => is_essential(it, Anchors { peak: peak.degrees }))
   prove fewest_slots == slots_needed(stops)
   Conversion {
@@ -274,17 +279,6 @@ pub proof fn high_limit_changes_no_program(
   high_limit_is_idle(written, controller.scale, none)
 }
 
-fn holds_above(limit: Limit?, written: [Step], scale: Scale) -> List<Step> {
-  require not written.is_empty()
-  claim result == written.filter(it => it.is_protected and is_above(limit, it, written, scale))
-
-  peak = peak_of(written)
-  written.filter(step => {
-    setting = setting_for(step.target, peak, scale)
-    step.is_protected and kept_under(setting, limit) != setting
-  })
-}
-
 fn plan_of(parts: [List<Segment>], controller: Controller) -> Plan {
   proved require 1 <= parts.size <= controller.programs
   proved require every part in parts { 1 <= part.size <= controller.slots }
@@ -313,11 +307,6 @@ spec fn follows(written: [Step], rated: [Segment], controller: Controller, limit
 spec fn setting_at(written: [Step], index: Int, scale: Scale, limit: Limit?) -> Int {
   step = written.get(index) else return scale.room
   kept_under(setting_for(step.target, peak_of(written), scale), limit).degrees
-}
-
-// Left to itself, this one of the `written` steps would be set above the limit.
-spec fn is_above(limit: Limit?, step: Step, written: [Step], scale: Scale) -> Bool {
-  limit is some(most) and setting_for(step.target, peak_of(written), scale).ticks() > most.ticks()
 }
 
 // `lowered` has each step whose segment isn't at its own setting, and no other.
@@ -405,13 +394,18 @@ pub spec fn holds_as(segment: Segment, step: Step, scale: Scale) -> Bool {
     and (ticks_of(segment.target, scale) - step.target.ticks()).abs() < ticks_in(1, scale)
 }
 
-spec fn holds_to_protect(written: [Step], scale: Scale) -> [(Int, Int)] {
-  written.flat_map(step => hold_to_protect(step, peak_of(written), scale))
+spec fn holds_to_protect(written: [Step], scale: Scale, limit: Limit?) -> [(Int, Int)] {
+  written.flat_map(step => hold_to_protect(step, peak_of(written), scale, limit))
 }
 
-spec fn hold_to_protect(step: Step, peak: Temperature, scale: Scale) -> [(Int, Int)] {
+spec fn hold_to_protect(
+  step: Step,
+  peak: Temperature,
+  scale: Scale,
+  limit: Limit?,
+) -> [(Int, Int)] {
   if step.is_protected {
-    [(setting_for(step.target, peak, scale).degrees, Int(step.hold))]
+    [(kept_under(setting_for(step.target, peak, scale), limit).degrees, Int(step.hold))]
   } else {
     []
   }

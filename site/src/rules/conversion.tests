@@ -57,3 +57,11 @@ test "a protected hold above the limit leaves no program, but one at the limit i
   expect under(celsius(1261), steps).plan.map(it => keyed(it.segments))
     == keyed([rush(1261, hold: 10), rush(1100, hold: 60)])
 }
+
+test "a protected hold within a degree of the limit is rounded down to it, as at any peak" {
+  hold = Step { ..to(1260, 10, true), target: fahrenheit(2301) }
+  conversion = under(fahrenheit(2301), [to(1280), hold])
+  expect conversion.plan.map(it => keyed(it.segments)) == keyed([rush(1260, hold: 10)])
+  expect conversion.lowered.map(it => it.from.degrees) == [1280, 1261]
+  expect under(fahrenheit(2301), [to(1280), Step { ..hold, target: fahrenheit(2302) }]).plan is none
+}

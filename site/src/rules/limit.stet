@@ -66,3 +66,17 @@ pub fn lowerings_in(steps: [Step], limit: Limit?) -> List<Lowering> {
 
   found
 }
+
+// Finds the protected holds that can't keep their temperature. One that only has to be rounded
+// down can, as it does at any peak.
+pub fn holds_above(limit: Limit?, steps: [Step], scale: Scale) -> List<Step> {
+  claim result == steps.filter(it => it.is_protected and is_out_of_reach(it.target, limit, scale))
+
+  most = limit else return []
+  steps.filter(it => it.is_protected and it.target.rounded_down_to(scale).ticks() > most.ticks())
+}
+
+// The hottest that the controller may be set to falls short of `wanted` by a degree or more.
+pub spec fn is_out_of_reach(wanted: Temperature, limit: Limit?, scale: Scale) -> Bool {
+  limit is some(most) and wanted.ticks() - most.rounded_down_to(scale).ticks() >= scale.ticks
+}

@@ -78,10 +78,11 @@ proof fn needs_carry_over(
   prove rated.map(it => stop_for(it, peak)) == stops_in(written, controller.scale, limit)
 }
 
-proof fn holds_are_found(written: [Step], kept: [Segment], scale: Scale) {
+proof fn holds_are_found(written: [Step], kept: [Segment], scale: Scale, limit: Limit?) {
   require not written.is_empty()
 
-  spec has_holds = protected_holds(kept) == holds_to_protect(written, scale)
+  spec has_holds = protected_holds(kept) == holds_to_protect(written, scale, limit)
+    and holds_above(limit, written, scale).is_empty()
   claim every step in written {
     if has_holds and step.is_protected {
       any segment in kept { holds_as(segment, step, scale) }
@@ -94,7 +95,7 @@ proof fn holds_are_found(written: [Step], kept: [Segment], scale: Scale) {
       any segment in kept { holds_as(segment, step, scale) }
     }
   } by {
-    spec hold = (setting_for(step.target, peak, scale).degrees, Int(step.hold))
+    spec hold = (kept_under(setting_for(step.target, peak, scale), limit).degrees, Int(step.hold))
     prove written == written[..i] + [step] + written[i + 1..]
     hold_has_segment(kept, hold.0, hold.1)
   }
