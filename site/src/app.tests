@@ -1,5 +1,5 @@
 import test_tabs { css, open_tab }
-import ./views/helpers { open_spread, ring_notes }
+import ./views/helpers { enter, open_spread, ring_notes }
 
 with test_tabs
 
@@ -58,4 +58,15 @@ test "the longest schedule is cut, though every segment after the first is a fal
   expect tab.is_visible("4 programs would run it whole, linked or by hand.")
   tab.click("4 programs")
   expect tab.is_visible("16 + 16 + 16 + 12")
+}
+
+test "the longest schedule is lowered, though every step is above the limit" {
+  set_time_limit(120s)
+  steps = List.filled_by(60, i => "150C/h to {1400 - 10 * i}C, hold 5 min [flexible].")
+  tab = open_spread(steps.join("\n"), 4, 16, "By hand")
+  enter(tab, "Limit", "600")
+  expect tab.texts(css(".segments td"))[..4] == ["1", "150°C/h", "600°C", "5 h"]
+  expect tab.count(css(".compromises li")) == 60
+  tab.resize(390, 800)
+  expect not tab.overflows_horizontally(css("html"))
 }
