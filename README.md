@@ -17,7 +17,7 @@ With Node 22.15 or later:
 
 ## How the program is made
 
-- **A protected temperature gets the nearest whole degree** in the controller's scale, unless that's above the peak. So a peak of 2350°F, which is 1287.8°C, becomes 1287°C.
+- **A protected temperature gets the nearest whole degree** in the controller's scale, unless that's above the peak. So a peak of 2350°F, which is 1287.8°C, becomes 1287°C. The kiln's limit, if it's lower, is the peak.
 - **If the protected holds can't all fit, there's no program,** and the page says how many segments they need. Each protected hold takes one, and so does each other visit to the peak. At the peak, a flexible hold is never dropped and can't share a protected one's segment, so it can cause a refusal. Nor can holds that add up to more than 99 h 59 min share one.
 - **Fitting may drop a dip between two holds at one temperature,** even protected ones, which then run together. That's listed as a compromise, with its lost ring.
 - **Holds from the peak onward are protected,** until the potter says otherwise.
@@ -35,6 +35,7 @@ Some things follow that you might not expect:
 
 - Which holds begin locked still goes by the notes' own peak.
 - Every step at the limit is a visit to the peak, which fitting never drops. A lowered step also shortens the fall after it. So a limit can change the cuts, or cause a refusal.
+- Holds that end up next to each other at the limit run together, even if one is protected.
 - A timed ramp whose ends are both at the limit has no distance left, so it takes no time. That's listed as a compromise too.
 - It's the step's whole degree on the controller that counts. In °C, 2301°F is set as 1261°C, which is above a limit of 2301°F, so it's listed as lowered to 1260°C, unless it's the notes' peak and is rounded down already. That's less than a degree, so it's done even to a protected hold.
 - Nothing is added to make up for the lost heat, so the glaze may not melt as it would have.
@@ -74,28 +75,37 @@ These hold for any notes, kiln and controller, whenever the code returns. They b
 | From the steps to the program, which here means all of the programs, run in order | Claimed in |
 |-|-|
 | Protected holds keep their order, their exact minutes and their temperature. The controller's scale moves the step's temperature by less than a degree. | rules/conversion.stet |
-| No stage goes above the requested peak, and the program comes within a degree of it. | rules/conversion.stet |
+| No stage goes above the requested peak, and the program comes within a degree of it, or of the kiln's limit if that's lower. | rules/conversion.stet |
 | A finished program never exceeds the controller's segment count, and has no rate above the fastest that its panel takes. There are never more programs than can be spared. | rules/conversion.stet |
-| Temperatures convert with the 32-degree shift and rates without it, to the nearest degree, apart from rounding down at the peak. | rules/scales.stet, rules/steps.stet |
-| A timed ramp gets the nearest whole rate for its distance from the step before, and at least 1. A step runs at full speed just if it asks to, its rate is too high to key in, or it's timed and has no distance or no time. | rules/segments.stet, rules/conversion.stet |
+| Temperatures convert with the 32-degree shift and rates without it, to the nearest degree, apart from rounding down at the peak or the limit. | rules/scales.stet, rules/steps.stet |
+| A timed ramp gets the nearest whole rate for its distance from the step before, after any lowering, and at least 1. A step runs at full speed just if it asks to, its rate is too high to key in, or it's timed and has no distance or no time. | rules/segments.stet, rules/conversion.stet |
 | Merging asks for the same firing: each degree at the same speed, and each minute of a hold at the same temperature, in the same order. | rules/merging.stet |
-| A schedule that fits in one program after merging is left alone. Otherwise fitting removes no more segments than it must, and the rest keep their order, temperatures and holds. Only one that takes over a removed segment's ramp can change its speed. | rules/fitting.stet |
+| A schedule that fits in one program after lowering and merging is left alone. Otherwise fitting removes no more segments than it must, and the rest keep their order, temperatures and holds. Only one that takes over a removed segment's ramp can change its speed. | rules/fitting.stet |
 | A segment that needed no compromise has the rate of each move that it stands for. | rules/conversion.stet |
 | Every segment that fitting changed or removed is in the list of compromises, and none that it left alone is listed as changed. | rules/compromises.stet |
-| With one program, or linked ones, a schedule is refused just when its steps need more segments than those have between them, counted as above. | rules/conversion.stet, rules/needs.stet |
+| With one program, or linked ones, a schedule is refused just when its steps need more segments than those have between them, counted as above, or a protected hold is too hot for the limit. | rules/conversion.stet, rules/needs.stet |
+
+| Where the kiln has a limit | Claimed in |
+|-|-|
+| No segment of any program is above the limit, whichever scale each is in. | firing.stet, rules/conversion.stet |
+| A step that would be set above the limit gets the hottest whole degree that isn't, and keeps its hold and its rate. Every other step keeps its temperature. | rules/conversion.stet, rules/limit.stet |
+| The list of lowered steps has each one, with both its temperatures, and no other. That the page and the card show the list is only tested. | rules/conversion.stet |
+| If the limit would take a protected hold down by a degree or more, there's no program. | rules/conversion.stet, rules/limit.stet |
+| A limit at or above the peak lowers no step, and gives the same programs as no limit. | rules/conversion.stet |
+| What's typed is taken as a limit just if it's a whole number in the range. That the old limit stays, and that it's saved, are only tested. | rules/limit.stet |
 
 | Where there are several programs | Claimed in |
 |-|-|
 | The segments that the curve is predicted from are those of the programs, one after another, with none lost or doubled. | rules/conversion.stet |
 | Linked programs keep as many segments as they have room for, and all but the last are full. | the same |
 | By hand, each later program begins with a fall, just as it was merged. The one before ends with the segment before that fall, at its own temperature and with its own hold. Looking up the kiln's cooling rate, and working out a window's minutes, are only tested. | the same, rules/falls.stet |
-| By hand, no other way to cut the firing is better, by the order given above, and a schedule is refused just when there's no way. | rules/conversion.stet, rules/cutting.stet |
+| By hand, no other way to cut the firing is better, by the order given above, and a schedule is refused just when there's no way, or a protected hold is too hot for the limit. | rules/conversion.stet, rules/cutting.stet |
 | The programs that are advised are the fewest that have room for every segment, linked and by hand. None is advised just if four wouldn't do. | rules/whole_run.stet |
 
 | The whole way | Claimed in |
 |-|-|
 | Unless the notes raise the temperature by an amount, no segment is hotter than the hottest phrase. A phrase with no scale of its own counts in whichever is hotter. | firing.stet |
-| The program's peak isn't as much as a degree below any target, in whole degrees, that's written with its scale. | firing.stet |
+| The program's peak isn't as much as a degree below any target, in whole degrees, that's written with its scale, or else it's within a degree of the kiln's limit. | firing.stet |
 | Each protected step has a segment within a degree of it, which holds for a phrase's minutes. | firing.stet |
 | Each value on a program's part of the card reads back as its segment's rate, temperature or hold, under that segment's number and the controller's scale. No rate reads as full speed. On a number pad, the keys are at most four digits and Enter, and give the value beside them. | rules/card.stet |
 
@@ -111,6 +121,7 @@ No rule is left to a check at run time. The proofs would allow a reader that cal
 - Which compromises are chosen, and the holds, turns and minutes that each reports. They're picked one at a time by rules of thumb, and may not be the best set.
 - That a step is listed as a compromise if its rate is too high to key in, or its ramp can't be given its time. The proofs alone would let such a ramp take any time.
 - The figures in a hand-over, and which program a segment is said to be in. Generated schedules are keyed into several programs, and their cuts and windows are compared with a model of a kiln that cools a degree at a time.
+- The whole way under a limit. Generated schedules get a limit near one of their steps, in either scale, and their keys, cuts and refusals are compared with the same models.
 - That linked programs make the same compromises as one long program.
 - The predicted curve and its lags. Its length is compared with a model that goes a degree at a time.
 - That a sentence of 40,000 words is read in time. A chain of thousands of "or 50" may be slow: its work grows with the square of its length.
@@ -125,6 +136,7 @@ None of it has been tried on a real kiln. The sample kilns and schedules are mad
 - A rate that's too high to key in becomes full speed, and is listed as a compromise. So is a timed ramp that has no distance to go, or whose nearest whole rate is more than a tenth off its time.
 - A fraction of a degree in a temperature is dropped. Rates and times go to the nearest whole degree an hour and minute.
 - Cooling to room temperature with no rate ends the firing. If the notes go on, as for a second firing, it's a step, with a warning.
+- In *Step by step*, Fit says under its table if the ending was dropped.
 - There's a warning if a step says to heat but its target is cooler than the last, or says to cool but it's hotter.
 - A button that replaces the notes or takes away measured rates offers Undo for ten seconds, and so does Undo itself.
 - Advice, such as "never go above 1300", and "repeat" are pointed out and not followed. Only English is read.
