@@ -62,34 +62,38 @@ Some things follow that you might not expect:
 
 ## The rules, which are proved
 
-These hold for any notes, kiln and controller, whenever the code returns. They begin at the *phrases*, which are the parts that are colored in the notes, and end at the card's keys. **Finding the phrases, which of them go together in a step, and which is only a title, is only tested,** so check the steps against the notes. Files are in site/src.
+These hold for any notes, kiln and controller. They begin at the *phrases*, which are the parts that are colored in the notes, and end at the card's keys. Files are in site/src.
+
+**It isn't proved that the notes are understood.** Finding the phrases, reading their numbers, telling a rate from a temperature or a hold, and putting them into steps are only tested. So the peak and the holds below are the ones that the page read, and a misreading may have no warning. Check the steps against the notes.
+
+It's also only tested that the page hands your settings and limit to these rules, and shows their answers and lists.
 
 | From the phrases to the steps, unless a mistake stops the conversion | Claimed in |
 |-|-|
 | Each step's temperature, rate, ramp time and hold comes from a phrase, in that phrase's own scale if it has one. A step may also run at full speed, stay where the kiln is, or be timed by an estimate. | reading/notes.stet, reading/fidelity.stet |
-| Each phrase that's a target, a rate, a ramp time or a hold is in some step, or is marked as needing a look. It isn't proved to be the right step. That leaves out room temperature, a hold that rounds to no minutes, a change and a "from". | the same |
-| A written temperature is never rounded up. A change converts as a rate does, and is met to within a degree. | the same, reading/changes.stet |
-| Each phrase that's a hold of more than 12 hours is marked as needing a look. That the card lists each mark is only tested. | reading/notes.stet |
-| A hold is protected just if its tag says so, or it has none and the peak has been reached. | reading/notes.stet |
+| Each phrase that's read as a target, a rate, a ramp time or a hold is in some step, or is marked as needing a look. This doesn't cover room temperature, a hold that rounds to no minutes, "drop 50" or "from 600". | the same |
+| Reading never rounds a temperature up. A change, such as "drop 50", converts as a rate does, and is met to within a degree. | the same, reading/changes.stet |
+| Each phrase that's read as a hold of more than 12 hours is marked as needing a look. | reading/notes.stet |
+| A hold is protected or flexible as its tag says. With no tag, it's protected from the peak onward, and not before. | reading/notes.stet |
 
 | From the steps to the program, which here means all of the programs, run in order | Claimed in |
 |-|-|
-| Protected holds keep their order, their exact minutes and their temperature. The controller's scale moves the step's temperature by less than a degree. | rules/conversion.stet |
-| No stage goes above the requested peak, and the program comes within a degree of it, or of the kiln's limit if that's lower. | rules/conversion.stet |
+| Protected holds keep their order, their exact minutes and, to within a degree, their temperature. The kiln can still stay there longer, if another hold at that temperature ends up next to one. | rules/conversion.stet |
+| No stage goes above the peak, which is the hottest step. The program comes within a degree of it, or of the kiln's limit if that's lower. | rules/conversion.stet |
 | A finished program never exceeds the controller's segment count, and has no rate above the fastest that its panel takes. There are never more programs than can be spared. | rules/conversion.stet |
 | Temperatures convert with the 32-degree shift and rates without it, to the nearest degree, apart from rounding down at the peak or the limit. | rules/scales.stet, rules/steps.stet |
-| A timed ramp gets the nearest whole rate for its distance from the step before, after any lowering, and at least 1. A step runs at full speed just if it asks to, its rate is too high to key in, or it's timed and has no distance or no time. | rules/segments.stet, rules/conversion.stet |
-| Merging asks for the same firing: each degree at the same speed, and each minute of a hold at the same temperature, in the same order. | rules/merging.stet |
+| Before fitting, a timed ramp gets the nearest whole rate for its distance after any lowering, and at least 1. A step gets full speed just if it asks for it, no speed was found for it, its rate is too high to key in, or it's timed and has no distance or no time. | rules/segments.stet, rules/conversion.stet |
+| Merging doesn't change the firing: each degree at the same speed, and each minute of a hold at the same temperature, in the same order. | rules/merging.stet |
 | A schedule that fits in one program after lowering and merging is left alone. Otherwise fitting removes no more segments than it must, and the rest keep their order, temperatures and holds. Only one that takes over a removed segment's ramp can change its speed. | rules/fitting.stet |
-| A segment that needed no compromise has the rate of each move that it stands for. | rules/conversion.stet |
+| A segment that fitting left alone runs at the speed of each climb or drop that was merged into it. | rules/conversion.stet |
 | Every segment that fitting changed or removed is in the list of compromises, and none that it left alone is listed as changed. | rules/compromises.stet |
-| With one program, or linked ones, a schedule is refused just when its steps need more segments than those have between them, counted as above, or a protected hold is too hot for the limit. | rules/conversion.stet, rules/needs.stet |
+| With one program, or linked ones, a schedule is refused just when its protected holds and visits to the peak need more segments than there are, or a protected hold is too hot for the limit. | rules/conversion.stet, rules/needs.stet |
 
 | Where the kiln has a limit | Claimed in |
 |-|-|
 | No segment of any program is above the limit, whichever scale each is in. | firing.stet, rules/conversion.stet |
-| A step that would be set above the limit gets the hottest whole degree that isn't, and keeps its hold and its rate. Every other step keeps its temperature. | rules/conversion.stet, rules/limit.stet |
-| The list of lowered steps has each one, with both its temperatures, and no other. That the page and the card show the list is only tested. | rules/conversion.stet |
+| Before fitting, a step that would be set above the limit gets the hottest whole degree that isn't. It keeps its hold, and its rate unless it's a timed ramp. Every other step keeps its temperature. | rules/conversion.stet, rules/limit.stet |
+| The list of lowered steps has each one, with both its temperatures, and no other. | rules/conversion.stet |
 | If the limit would take a protected hold down by a degree or more, there's no program. | rules/conversion.stet, rules/limit.stet |
 | A limit at or above the peak lowers no step, and gives the same programs as no limit. | rules/conversion.stet |
 | What's typed is taken as a limit just if it's a whole number in the range. That the old limit stays, and that it's saved, are only tested. | rules/limit.stet |
@@ -104,12 +108,12 @@ These hold for any notes, kiln and controller, whenever the code returns. They b
 
 | The whole way | Claimed in |
 |-|-|
-| Unless the notes raise the temperature by an amount, no segment is hotter than the hottest phrase. A phrase with no scale of its own counts in whichever is hotter. | firing.stet |
-| The program's peak isn't as much as a degree below any target, in whole degrees, that's written with its scale, or else it's within a degree of the kiln's limit. | firing.stet |
-| Each protected step has a segment within a degree of it, which holds for a phrase's minutes. | firing.stet |
-| Each value on a program's part of the card reads back as its segment's rate, temperature or hold, under that segment's number and the controller's scale. No rate reads as full speed. On a number pad, the keys are at most four digits and Enter, and give the value beside them. | rules/card.stet |
+| No segment is hotter than the hottest temperature that was read in the notes. One with no scale of its own counts here in whichever scale makes it hotter. This doesn't cover notes that go up by an amount, as "raise 50" does, or that begin like "Preheat 200F". | firing.stet |
+| The program gets to within a degree of the hottest target that has its own scale, or hotter, as far as the kiln's limit allows. | firing.stet |
+| Each protected hold has a segment within a degree of its step's temperature, for the minutes that were read in the notes. | firing.stet |
+| The card has each segment's rate, temperature and hold, under that segment's number and the controller's scale. No rate can be mistaken for the number that means full speed. On a number pad, the keys are at most four digits and Enter, and give the value beside them. | rules/card.stet |
 
-No rule is left to a check at run time. The proofs would allow a reader that called every schedule a mistake, so tests show that good notes are accepted. They take each panel's fastest rate and the room's temperature from the code's own tables.
+No rule is left to a check at run time. The proofs don't show that the page always gives an answer: they'd allow it to stop with an error, or to call every schedule a mistake. Only tests show that good notes are accepted. The proofs take each panel's fastest rate and the room's temperature from the code's own tables.
 
 ## What's only tested
 
