@@ -5,6 +5,9 @@ import ../wording
 import ./notes { read_notes }
 import ./remarks { Reason }
 
+pub const climb = "150C/hr to 1280C. "
+pub const schedule = climb + "Cool fast to 1100C, hold 3 hours. "
+
 // Writes the whole program for a controller in °C, with a number pad and 8 segments.
 pub fn program_for(notes: Str) -> Text {
   controller = Controller { panel: :number_pad, scale: :celsius, slots: 8 }
