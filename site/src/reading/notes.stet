@@ -353,6 +353,11 @@ fn Reader.temperature(edit self, phrase: Phrase) -> Temperature? {
     has_mistake(@remarks)
   }
 
+  // Going down by an amount never makes the kiln hotter.
+  claim if result is some(target) and phrase.meaning is :goal(:change(amount)) and amount < 0.0 {
+    target.ticks() <= @position().ticks()
+  }
+
   :goal(goal) = phrase.meaning else panic("a draft's origin and goal are goals")
   if phrase.scale is some(named) and not phrase.is_named { @scale = named }
   scale = phrase.scale else @scale
