@@ -73,6 +73,7 @@ It's also only tested that the page hands your settings and limit to these rules
 | Each step's temperature, rate, ramp time and hold comes from a phrase, in that phrase's own scale if it has one. A step may also run at full speed, stay where the kiln is, or be timed by an estimate. | reading/notes.stet, reading/fidelity.stet |
 | Each phrase that's read as a target, a rate, a ramp time or a hold is in some step, or is marked as needing a look. This doesn't cover room temperature, a hold that rounds to no minutes, "drop 50" or "from 600". | the same |
 | Reading never rounds a temperature up. A change, such as "drop 50", converts as a rate does, and is met to within a degree. | the same, reading/changes.stet |
+| A phrase that's read as going down by an amount never gives a temperature above the one that the kiln is at. Which way the words say to go is only tested. | reading/notes.stet |
 | Each phrase that's read as a hold of more than 12 hours is marked as needing a look. | reading/notes.stet |
 | A hold is protected or flexible as its tag says. With no tag, it's protected from the peak onward, and not before. | reading/notes.stet |
 
@@ -117,7 +118,7 @@ No rule is left to a check at run time. The proofs don't show that the page alwa
 
 ## What's only tested
 
-- Finding the phrases and their tags, grouping and ordering them into steps, choosing the scale of a number that has none, and the cones' temperatures. That's nearly all of "How the notes are read" below. Generated notes check that a table reads back as the steps it was written from, that a hold stays with its own temperature, that an estimate or another choice changes no hold, that the other scale in brackets changes no step, and that what's left out is pointed to. Others check that a hold has its exact minutes however they're spelled, that a time is a ramp's or a hold's as its words say, that each step has its own speed, and that a limit or the size of a change doesn't become a target unmarked. Others again check that naming its peak in a title changes no schedule, that a label or the word "total" changes no hold, that seconds never run as minutes, and that a switch of scale is marked. Each of those tries a list of wordings, and no others.
+- Finding the phrases and their tags, grouping and ordering them into steps, choosing the scale of a number that has none, and the cones' temperatures. That's nearly all of "How the notes are read" below. Generated notes check that a table reads back as the steps it was written from, that a hold stays with its own temperature, that an estimate or another choice changes no hold, that the other scale in brackets changes no step, and that what's left out is pointed to. Others check that a hold has its exact minutes however they're spelled, that a time is a ramp's or a hold's as its words say, that each step has its own speed, and that a limit or the size of a change doesn't become a target unmarked. Others again check that naming its peak in a title changes no schedule, that a label or the word "total" changes no hold, that seconds never run as minutes, that a switch of scale is marked, and that an order to go down is followed or marked. Each of those tries a list of wordings, and no others.
 - That cooling to room temperature is kept when the firing goes on.
 - The whole way from words to keys. Generated schedules are written in four styles and both scales, keyed into a model of a number pad, and compared with answers from the schoolbook formulas.
 - That a run of changes doesn't drift. Each one is proved to carry its part of a degree, but handing that to the next is only tested.
@@ -242,12 +243,13 @@ Any temperature or time that's left out is marked in the notes and listed on the
 
 ### The first step
 
-- The first step has no earlier one to change from, so "Preheat 200F" goes to 200°F. With "by", it moves from room temperature.
+- The first step has no earlier one to change from, so "Preheat 200F" goes to 200°F. With "by", it moves from room temperature. So does a drop, which is then a mistake.
 - As the start of the first step, as in "0-600C", "0 to 600C" or "From 0F", zero in either scale means from cold. As a target, a rate or a later step's start, it's a mistake. So is any other start below 20°C, including 32°F.
 
 ### Changes
 
 - "Lower 50 degrees" moves from the last step's temperature, even if another was left out since. Between a word such as lower, drop or raise and its amount, "the temperature", "the temp", "the kiln" and "it" make no difference. With "to", the number is a target.
+- With "heat" or "the heat" before an amount, lower, reduce, decrease, drop and cut go down. A rise has to be plain. So the amount is left out and marked in "ease the heat by 100", "heat to 1280, then back off by 100" and "turn the heat 100 degrees down".
 - A change is rounded down to a whole degree of the last step's scale. The rest is carried to the next change, so nine drops of 10°F make 50°C.
 - A change is at most 400 degrees. "Lower it 500 degrees" goes to 500, and "lower it 500" is left out.
 - If a step has both, as in "drop 50 degrees to 1050", the target counts, and the change is left out and marked. So is an amount that counts from elsewhere, as in "100 degrees below the peak".

@@ -367,7 +367,8 @@ fn Reader.temperature(edit self, phrase: Phrase) -> Temperature? {
     :from(amount) if amount == 0.0 and @steps.is_empty() => outright(F64(scale.room), scale)
     :to(amount) | :at(amount) | :from(amount) => outright(amount, scale)
     // "Preheat 200" has no earlier step to change from.
-    :change(amount) if @steps.is_empty() and phrase.is_implied => outright(amount.abs(), scale)
+    :change(amount) if @steps.is_empty() and phrase.is_implied and amount >= 0.0 =>
+      outright(amount, scale)
     :change(amount) => @exact_position().changed_by(amount, scale)
   }
 

@@ -1,6 +1,7 @@
 // Decides what each quantity is for, from the words around it in its sentence.
 import ../rules/scales { Scale }
 import ./asides { Aside, with_asides_found }
+import ./drops { direction_of_change }
 import ./estimates { Estimate, estimates_by_goal }
 import ./handling { cools_to_target, opens_vents }
 import ./headings { Column, Heading, TimeUnit, has_number, heading_in, no_heading }
@@ -464,8 +465,12 @@ fn goal_at(sentence: Sentence, survey: Survey, at: Int, degrees: F64) -> Goal? {
   is_compared = sentence.word(at + 1) is "cooler" | "lower" | "hotter" | "higher"
   if degrees <= largest_change and (is_compared or sentence.has_change_cue(at)) {
     if counts_something_else(sentence, at) { return none }
-    verb = if is_compared { at + 1 } else { survey.directions.last_before(at) }
-    direction = try direction_of(sentence.word(verb))
+    direction = try if is_compared {
+      direction_of(sentence.word(at + 1))
+    } else {
+      direction_of_change(sentence, survey, at)
+    }
+
     return :change(if direction == :up { degrees } else { -degrees })
   }
 

@@ -3,7 +3,7 @@ import ./quantities { Term, Unit }
 import ./tokens { Span }
 import ./vocabulary {
   direction_of, is_command, is_filler, means_arrival, means_change, means_full_speed, means_hold,
-  means_kiln, means_slowly,
+  means_kiln, means_lowering, means_slowly,
 }
 
 pub const largest_list_number = 60.0
@@ -55,7 +55,7 @@ pub fn Sentence.has_change_cue(self, at: Int) -> Bool {
     at,
     word => is_filler(word) or means_kiln(word) or means_slowly(word) or means_full_speed(word),
   )
-  is_clipped = means_change(@word(verb)) and @word(at - 1) != ":"
+  is_clipped = (means_change(@word(verb)) or @is_lowered_heat(verb)) and @word(at - 1) != ":"
   is_clipped or @cue(at) == "by" or direction_of(@cue(at)) is not none
 }
 
@@ -94,6 +94,20 @@ pub fn Sentence.says_full_speed(self, at: Int) -> Bool {
 pub fn Sentence.is_the_heat(self, at: Int) -> Bool {
   @word(at) == "heat" and (@word(at - 1) == "the" or direction_of(@word(at - 1)) is some(:down))
 }
+
+// This finds the heat of "cut the kiln's heat", but not of "after the dip heat 50 degrees".
+pub fn Sentence.is_lowered_heat(self, at: Int) -> Bool {
+  if @word(at) is not "heat" | "fire" { return false }
+  verb = @verb_before(at)
+  means_lowering(@word(verb)) and not @follows_article(verb)
+}
+
+// Gives the position of the "raise" in "raise the kiln's heat".
+pub fn Sentence.verb_before(self, at: Int) -> Int {
+  @look_back(at, word => word is "the" | "your" or means_kiln(word))
+}
+
+pub fn Sentence.follows_article(self, at: Int) -> Bool { @word(at - 1) is "the" | "a" }
 
 pub fn Sentence.is_temperature(self, at: Int) -> Bool {
   @unit(at) is some(:bare | :degrees | :cone)

@@ -5,7 +5,7 @@ import ./quantities { Quantity }
 import ./sentence { Sentence }
 import ./statements { hold_unit_stated, mentions_both_scales }
 import ./vocabulary {
-  Direction, direction_of, is_negation, means_hold, means_switch, plain_direction_of,
+  Direction, direction_of, hints_at_fall, is_negation, means_hold, means_switch, plain_direction_of,
 }
 
 // A time is only of use beside a temperature or a word for holding.
@@ -20,6 +20,7 @@ pub data Survey {
   negation_fences: Marks,
   vent_fences: Marks,
   directions: Marks,
+  falls: Marks,
   targets: Marks,
   holding: Marks,
   switching: Marks,
@@ -43,6 +44,7 @@ pub fn Survey.new(sentence: Sentence) -> Survey {
       at => is_negation(sentence.word(at)) or sentence.word(at) is "," | ")" | "then",
     ),
     directions: Marks(size, at => direction_of(sentence.word(at)) is not none),
+    falls: Marks(size, at => hints_at_fall(sentence.word(at)) and not sentence.follows_article(at)),
     targets: Marks(size, at => sentence.is_temperature(at) and sentence.cue(at) == "to"),
     holding,
     switching: Marks(size, at => means_switch(sentence.word(at))),
@@ -91,7 +93,7 @@ pub fn Survey.is_negated(self, sentence: Sentence, at: Int) -> Bool {
 }
 
 // Gives the start and the end of the terms around `at`, as far as a comma, "and" or "then".
-fn Survey.clause(self, at: Int) -> (Int, Int) {
+pub fn Survey.clause(self, at: Int) -> (Int, Int) {
   (@clause_ends.last_before(at) + 1, @clause_ends.first_from(at))
 }
 

@@ -8,6 +8,10 @@ const rising =
 const falling =
   set_of("down cool drop dip fall lower crash descend decrease reduce cooler downfire")
 
+// These only give a direction with "the heat" after them.
+const raising = set_of("boost bump lift push raising increasing")
+const lowering = set_of("cut cutting lowering reducing decreasing dropping")
+
 const full_speed =
   set_of("afap asap full fast crash quickly rapidly naturally freely freefall flat")
 
@@ -55,6 +59,17 @@ pub fn plain_direction_of(word: Str) -> Direction? {
   } else {
     direction_of(word)
   }
+}
+
+pub fn means_raising(word: Str) -> Bool { rising.has(word) or raising.has(word) }
+pub fn means_lowering(word: Str) -> Bool { falling.has(word) or lowering.has(word) }
+
+// Any of these is reason to doubt a rise.
+pub fn hints_at_fall(word: Str) -> Bool {
+  means_lowering(word)
+    or means_cooling(word)
+    or shows_cooling(word)
+    or word is "ease" | "off" | "less" | "lessen"
 }
 
 pub fn means_full_speed(word: Str) -> Bool { full_speed.has(word) }
