@@ -4,7 +4,8 @@ import ../rules/steps { Pace, Step }
 import ./changes { size_of }
 import ./phrases { Phrase }
 import ./quantities { Tag }
-import ./remarks { Remark }
+import ./remarks { Reason, Remark, Source }
+import ./tokens { Span }
 
 // Nothing is invented: the step's temperature, hold and pace each come from a phrase. A hold by
 // itself stays where the kiln is.
@@ -50,6 +51,36 @@ pub spec fn is_warned_if_long(phrase: Phrase, remarks: [Remark]) -> Bool {
     any it in remarks { it.span == phrase.span and it.reason.severity == :doubt }
   } else {
     true
+  }
+}
+
+// A step that could spoil the firing is pointed to, however it's worded.
+pub spec fn is_warned_if_risky(steps: [Step], index: Int, source: Source, remarks: [Remark]) -> Bool {
+  (not returns_to_peak(steps, index) or warns_of(:return_to_peak, source.target, remarks))
+    and (not doubles_hold(steps, index) or warns_of(:doubled_hold, source.hold, remarks))
+}
+
+spec fn warns_of(reason: Reason, span: Span, remarks: [Remark]) -> Bool {
+  reason.severity == :doubt and remarks.has(Remark { reason, span })
+}
+
+// The step starts more than 50°F below the hottest before it, and ends within 50°F of that or
+// hotter.
+pub spec fn returns_to_peak(steps: [Step], index: Int) -> Bool {
+  0 < index < steps.size and any hottest in steps[..index] {
+    edge = hottest.target.ticks() - ticks_in(50, :fahrenheit)
+    (every it in steps[..index] { it.target.ticks() <= hottest.target.ticks() })
+      and steps[index - 1].target.ticks() < edge
+      and steps[index].target.ticks() >= edge
+  }
+}
+
+// The kiln has been within a degree of this hold's temperature since an earlier hold.
+pub spec fn doubles_hold(steps: [Step], index: Int) -> Bool {
+  0 <= index < steps.size and steps[index].hold > 0 and any earlier in 0..index {
+    steps[earlier].hold > 0 and every at in earlier..index {
+      (steps[at].target.ticks() - steps[index].target.ticks()).abs() <= ticks_in(1, :celsius)
+    }
   }
 }
 

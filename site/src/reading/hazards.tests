@@ -1,4 +1,6 @@
 import ./helpers { doubted, outline, schedule }
+import ./notes { read_notes }
+import ./remarks { Reason }
 
 test "a remark that reheats to the peak is kept, and marked" {
   (remark, target): (Str, Text) = each(
@@ -30,3 +32,72 @@ test "a remark that adds a hold is kept, and marked" {
 }
 
 expect doubted(schedule + "Dip fast to 1000C. Reheat fast to 1100C, hold 1 hour.") == []
+
+// Each is at the edge of a rule, for a peak of 2300°F, which is 1260°C.
+table Level  | words: Str | tenths_fahrenheit: Int {
+  above      | "1290C"    | 23540
+  peak       | "2300F"    | 23000
+  peak_too   | "1260C"    | 23000
+  degree_off | "1259C"    | 22982
+  two_off    | "2298F"    | 22980
+  close      | "2250F"    | 22500
+  below      | "1232C"    | 22496
+  growth     | "1100C"    | 20120
+  growth_too | "2013F"    | 20130
+}
+
+// X stands for a temperature, and Y for a time.
+table Wording | words: Str                        | moves: Bool | holds: Bool {
+  order       | "Go 90C/h to X, hold Y."          | true        | true
+  placed      | "Soak Y at X."                    | true        | true
+  row         | "90 | X | Y"                      | true        | true
+  memory      | "Last time I went to X at 90C/h." | true        | false
+  label       | "Temperature: X."                 | true        | false
+  remark      | "My Y hold gives big crystals."   | false       | true
+}
+
+type Minutes = Int where 55 <= it <= 65
+type Stages = List<(Wording, Level, Minutes)> where it.size <= 8
+
+test "a step is marked just if it's a hazard, on its own words, however it's worded" (
+  stages: Stages,
+) {
+  var lines: List<Text> = ["270F/h to 2300F."], wanted = List<(Int, Text, Reason)>()
+  var kiln = Level.peak.tenths_fahrenheit, hottest = kiln
+
+  // These are the last hold's temperature, and all that the kiln has gone to since.
+  var since_hold = List<Int>()
+  for (wording, level, minutes) in stages {
+    (line, hold) = (lines.size, "{minutes} min")
+    lines.push(wording.words.replace("X", level.words).replace("Y", hold))
+    if wording.moves {
+      if kiln < hottest - 500 <= level.tenths_fahrenheit {
+        wanted.push((line, level.words, :return_to_peak))
+      }
+
+      kiln = level.tenths_fahrenheit
+      hottest = max(hottest, kiln)
+      if not since_hold.is_empty() { since_hold.push(kiln) }
+    }
+
+    if wording.holds {
+      if not since_hold.is_empty() and since_hold.all(it => (it - kiln).abs() <= 18) {
+        wanted.push((line, hold, :doubled_hold))
+      }
+
+      since_hold = [kiln]
+    }
+  }
+
+  notes = lines.join("\n")
+  found = read_notes(notes).remarks
+    .filter(it => it.reason is :return_to_peak | :doubled_hold)
+    .map(
+      it => (
+        notes.bytes[..it.span.start].count(byte => byte == '\n'),
+        "{notes[it.span.start..it.span.end]}",
+        it.reason,
+      )
+    )
+  expect found.size == wanted.size and wanted.all(it => found.has(it))
+}

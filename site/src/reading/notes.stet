@@ -5,12 +5,12 @@ import ./changes { Exact }
 import ./drafts { Draft, drafts_in, is_kept, is_made_of }
 import ./fidelity {
   could_be_in, gives_hold, gives_pace, gives_target, has_mistake, is_heeded, is_to_be_protected,
-  is_warned_if_long, is_written, times,
+  is_warned_if_long, is_warned_if_risky, is_written, times,
 }
 import ./joining { with_minutes_joined }
 import ./phrases { Phrase, phrases_in }
 import ./quantities { Quantity, Tag, terms_in }
-import ./remarks { Reason, Remark }
+import ./remarks { Reason, Remark, Source }
 import ./titles { with_titles_left_out }
 import ./tokens { Span, flexible_tag, protected_tag, tokens_in }
 
@@ -30,14 +30,15 @@ const longest_usual_hold = 12.0 * 60.0
 pub const red_heat = 600
 const cold = 400
 
-// `tags` has one item for each step, which is none if the step has no hold.
+// `tags` and `sources` have one item for each step. Its tag is none if it has no hold.
 pub type Reading {
   pub readonly steps: List<Step>,
   pub readonly tags: List<Tag?>,
+  sources: List<Source>,
   pub readonly phrases: List<Phrase>,
   pub readonly remarks: List<Remark>,
 }
-  claim @tags.size == @steps.size
+  claim @tags.size == @steps.size and @sources.size == @steps.size
   claim every i, step in @steps { step.is_protected == is_to_be_protected(@steps, @tags, i) }
 
   // Unless a mistake stops the conversion, the steps say just what the phrases do.
@@ -48,6 +49,9 @@ pub type Reading {
 
   // The kiln is never held for more than 12 hours without a warning.
   claim has_mistake(@remarks) or every it in @phrases { is_warned_if_long(it, @remarks) }
+
+  // Nor does it go back to the peak, or from one hold straight into another.
+  claim every i, source in @sources { is_warned_if_risky(@steps, i, source, @remarks) }
 
 // `scale` is the one that was named last, which goes for any number that has none. `stated` is the
 // last that was named away from a number, and `statements` has those still to come, last first.
@@ -62,6 +66,7 @@ pub type Reader {
   final_goal: Span?,
   steps: List<Step> = [],
   tags: List<Tag?> = [],
+  sources: List<Source> = [],
   implied_holds: List<(Step, Phrase)> = [],
   has_ended: Bool = false,
   last_read: Exact? = none,
@@ -100,6 +105,7 @@ pub fn read_notes(notes: Str) -> Reading {
   Reading {
     steps: reader.steps,
     tags: reader.tags,
+    sources: reader.sources,
     phrases: phrases.sorted_by(it => it.span.start),
     remarks: by_severity,
   }
@@ -139,13 +145,13 @@ fn is_too_hot_for_celsius(phrase: Phrase) -> Bool {
 
 // Gives the temperatures that the phrases would go to, if they were all that the notes said.
 pub fn Reader.targets_of(self, phrases: [Phrase]) -> List<Temperature> {
-  var trial = Reader { ..self, steps: [], tags: [] }
+  var trial = Reader { ..self, steps: [], tags: [], sources: [] }
   trial.add_all(phrases)
   trial.steps.map(it => it.target)
 }
 
 fn Reader.add_all(edit self, phrases: [Phrase]) {
-  proved require @steps.is_empty() and @tags.is_empty()
+  proved require @steps.is_empty() and @tags.is_empty() and @sources.is_empty()
   claim @is_sound(phrases)
   claim has_mistake(@remarks) or every it in phrases { is_heeded(it, @steps, @tags, @remarks) }
 
@@ -258,6 +264,7 @@ fn Reader.push(edit self, step: Step, hold: Phrase?, source: Phrase) {
     @implied_holds.push((Step { ..step, hold: minutes }, it))
   }
 
+  @sources.push(Source { target: source.span, hold: hold?.span else source.span })
   @tags.push(if minutes > 0 { hold?.tag } else { none })
 }
 
@@ -266,6 +273,7 @@ fn Reader.push(edit self, step: Step, hold: Phrase?, source: Phrase) {
 fn Reader.protect_holds(edit self) {
   proved require @is_aligned()
   claim @steps.size == (old @steps).size and @tags == old @tags and @remarks == old @remarks
+  claim @sources == old @sources
   claim every i, step in old @steps {
     @steps[i] == Step { ..step, is_protected: is_to_be_protected(old @steps, @tags, i) }
   }

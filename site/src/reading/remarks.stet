@@ -23,6 +23,8 @@ pub table Reason         | severity: Severity | message: Str {
   aside                  | :doubt             | "This was left out, since it's part of an aside."
   long_at_peak           | :doubt             | "This is read as a hold at the peak, and it's a long one. If it's how long the climb takes, put “about” before it."
   long_hold              | :doubt             | "This is read as a hold of more than 12 hours, with the kiln on. If it's a wait, or isn't part of the firing, take it out."
+  return_to_peak | :doubt | "This is read as a return to the peak, which could melt the crystals. If it's only a remark, take it out."
+  doubled_hold | :doubt | "This is read as another hold, straight after one at the same temperature. If it's only a remark, take it out."
   second_firing          | :doubt             | "The notes go on after this, so the program waits here until the kiln is cold. It may be better run as two firings."
   wrong_way              | :doubt             | "To get here from the step before, the kiln goes the other way than the notes say. Check the number and its scale."
   limit                  | :doubt             | "This was left out, since it reads as a limit, and not as a temperature to go to."
@@ -54,3 +56,6 @@ pub table Reason         | severity: Severity | message: Str {
 }
 
 pub data Remark { reason: Reason, span: Span }
+
+// Where the notes give a step's temperature and its hold. If they give just one, it stands for both.
+pub data Source { target: Span, hold: Span }

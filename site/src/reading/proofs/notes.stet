@@ -2,11 +2,12 @@
 part of notes
 
 spec fn Reader.has_only_remarked(self, before: Reader) -> Bool {
-  @steps == before.steps and @tags == before.tags and before.remarks.is_prefix_of(@remarks)
+  @steps == before.steps and @tags == before.tags and @sources == before.sources and before.remarks.is_prefix_of(@remarks)
 }
 
 spec fn Reader.is_aligned(self) -> Bool {
   @tags.size == @steps.size
+    and @sources.size == @steps.size
     and (@steps.size <= most_steps or has_mistake(@remarks))
     and every step in @steps { not step.is_protected }
 }
