@@ -75,6 +75,7 @@ It's also only tested that the page hands your settings and limit to these rules
 | Reading never rounds a temperature up. A change, such as "drop 50", converts as a rate does, and is met to within a degree. | the same, reading/changes.stet |
 | A phrase that's read as going down by an amount never gives a temperature above the one that the kiln is at. Which way the words say to go is only tested. | reading/notes.stet |
 | Each phrase that's read as a hold of more than 12 hours is marked as needing a look. | reading/notes.stet |
+| Each return to the peak and each doubled hold is marked as needing a look, whatever its wording. "Risky steps" below says what those are. That the mark is on the step's own words, and that no other step gets one, are only tested. | reading/notes.stet, reading/hazards.stet |
 | A hold is protected or flexible as its tag says. With no tag, it's protected from the peak onward, and not before. | reading/notes.stet |
 
 | From the steps to the program, which here means all of the programs, run in order | Claimed in |
@@ -150,6 +151,15 @@ None of it has been tried on a real kiln. The sample kilns and schedules are mad
 ## How the notes are read
 
 Any temperature or time that's left out is marked in the notes and listed on the entry card. The list under the notes stops at 12 remarks. The reader goes by lists of words, so a wording that isn't given here may be missed.
+
+### Risky steps
+
+Words can't always tell a remark from an order, so "Last time I went to 1300C" is read as a step. These are kept, and marked whatever their wording:
+
+- **A return to the peak** is a step that starts more than 50°F below the hottest step before it, and ends within 50°F of that or hotter.
+- **A doubled hold** comes straight after another, within a degree of its temperature. A step that stays within that degree doesn't part them.
+
+A degree here is up to 1°C, in either scale. They go by the steps as written, before any limit or fitting. Words that are in doubt for two reasons are listed twice.
 
 ### Scales
 

@@ -1,6 +1,7 @@
 // Goes the whole way: a schedule is put into words, and the card's keys are pressed on a model of a
 // number pad. The answers are worked out here with the schoolbook formulas, and none of the rules.
 import test_tabs { css }
+import ./reading/helpers as reading_helpers { is_hazard }
 import ./reading/notes { read_notes }
 import ./reading/remarks { Reason }
 import ./rules/card { card_for }
@@ -145,9 +146,13 @@ fn pressed(keys: [Text]) -> List<Keyed> {
 
 fn converted(stages: [Stage], controller: Controller, limit: Limit? = none) -> Conversion {
   reading = read_notes(stages.map(it => it.words()).join(" "))
-  warnings = reading.remarks.map(it => it.reason).filter(it => it.severity != :guess)
+  warnings =
+    reading.remarks.map(it => it.reason).filter(it => it.severity != :guess and not is_hazard(it))
   long_holds = stages.count(it => it.hold is some(minutes) and minutes > 12 * 60)
-  if warnings != List.filled(long_holds, Reason.long_hold) { panic("only long holds need a look") }
+  if warnings != List.filled(long_holds, Reason.long_hold) {
+    panic("only long holds and hazards need a look")
+  }
+
   conversion_for(reading, Typical.studio.kiln(), controller, limit) else panic("it's usable")
 }
 

@@ -1,4 +1,4 @@
-import ./helpers { doubted, outline, program_for }
+import ./helpers { doubted, doubted_wording, outline, program_for }
 import ./notes { read_notes }
 
 test "another choice of hold isn't a temperature" {
@@ -52,7 +52,7 @@ test "another choice of time is marked, and changes no step" (stages: Stages) {
 
   steps = read_notes(notes).steps.map(it => (it.target.degrees, Int(it.hold)))
   expect (notes, steps) == (notes, wanted)
-  expect doubted(notes).filter(it => not it.ends_with("C")) == others
+  expect doubted_wording(notes).filter(it => not it.ends_with("C")) == others
 }
 
 test "the first choice is kept, with its own temperature" {

@@ -1,5 +1,5 @@
 import ../rules/scales { Scale }
-import ./helpers { doubted, program_for }
+import ./helpers { doubted, doubted_wording, program_for }
 import ./notes { read_notes }
 
 test "cooling to room temperature isn't skipped if the firing goes on" {
@@ -43,7 +43,7 @@ test "the kiln goes cold when it's told to, and a step that goes the wrong way i
   // As the last step, it's just the end of the firing.
   notes += " Cool to room temperature."
   expect (notes, read_notes(notes).steps.map(it => it.target.degrees)) == (notes, wanted)
-  expect (notes, doubted(notes)) == (notes, doubts)
+  expect (notes, doubted_wording(notes)) == (notes, doubts)
 }
 
 test "a number that's read in the wrong scale is pointed to if it turns a step round" {
@@ -91,7 +91,8 @@ test "a temperature is marked just if it's read in another scale than the last t
 
   steps = read_notes(notes).steps
   switched = plain.filter(((step, scale)) => steps[step].target.scale != scale)
-  expect (notes, doubted(notes)) == (notes, switched.map(it => "{steps[it.0].target.degrees}"))
+  expect (notes, doubted_wording(notes))
+    == (notes, switched.map(it => "{steps[it.0].target.degrees}"))
 }
 
 test "a scale that's stated settles it, and one that's left out counts only if it's the first" {

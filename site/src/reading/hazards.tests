@@ -1,4 +1,4 @@
-import ./helpers { doubted, outline, schedule }
+import ./helpers { doubted, is_hazard, outline, schedule }
 import ./notes { read_notes }
 import ./remarks { Reason }
 
@@ -91,7 +91,7 @@ test "a step is marked just if it's a hazard, on its own words, however it's wor
 
   notes = lines.join("\n")
   found = read_notes(notes).remarks
-    .filter(it => it.reason is :return_to_peak | :doubled_hold)
+    .filter(it => is_hazard(it.reason))
     .map(
       it => (
         notes.bytes[..it.span.start].count(byte => byte == '\n'),

@@ -28,6 +28,14 @@ pub fn doubted(notes: Str) -> List<Text> {
   doubts.map(it => "{notes[it.span.start..it.span.end]}")
 }
 
+// These go by what the steps do, and hazards.tests says just where they're given.
+pub fn is_hazard(reason: Reason) -> Bool { reason is :return_to_peak | :doubled_hold }
+
+// Gives the other doubts, which are about how the words were read.
+pub fn doubted_wording(notes: Str) -> List<Text> {
+  remarked(notes).filter(it => it.0.severity == :doubt and not is_hazard(it.0)).map(it => it.1)
+}
+
 // Writes each step briefly, with a ! after a protected hold.
 pub fn outline(notes: Str) -> List<Text> {
   read_notes(notes).steps.map(step => {

@@ -1,4 +1,4 @@
-import ./helpers { doubted, outline, program_for, remarked }
+import ./helpers { doubted, doubted_wording, outline, program_for, remarked }
 import ./notes { read_notes }
 
 const to_peak = "150C/hr to 1280, hold 10 min. "
@@ -186,7 +186,7 @@ test "a wait is a hold just when the firing is still on, or it has its own tempe
         is_hold = not verb.is_wait or place != "" or not (lead.is_off or sequel.opens_kiln)
         minutes = read_notes(notes).steps.sum(it => Int(it.hold))
         expect (notes, minutes) == (notes, 190 + if is_hold { 24 * 60 } else { 0 })
-        expect (notes, doubted(notes)) == (notes, ["24 hours"])
+        expect (notes, doubted_wording(notes)) == (notes, ["24 hours"])
         expect (notes, remarked(notes).has((:long_hold, "24 hours"))) == (notes, is_hold)
       }
     }
@@ -254,8 +254,8 @@ test "a hold of a whole day is kept, but with a warning" {
   climb = "150C/hr to 1280C, hold 10 min. "
   notes = climb + "Cool at 200F/hr to 1100. Hold 3 hours. Wait 24 hours. Open the kiln."
   expect outline(notes)[1..] == ["200°F/h to 1100°F hold 180!", "full to 1100°F hold 1440!"]
-  expect doubted(notes) == ["1100", "24 hours"]
-  expect doubted(climb + "Soak the pots in vinegar for 24 hours.") == ["24 hours"]
+  expect doubted_wording(notes) == ["1100", "24 hours"]
+  expect doubted_wording(climb + "Soak the pots in vinegar for 24 hours.") == ["24 hours"]
 }
 
 // Y stands for a time.
@@ -272,9 +272,10 @@ test "a hold is said to be long, or to be in doubt, just if it's over 12 hours" 
     for time in ["{minutes} min", "{hours}:{rest.zero_pad(2)}", "{hours} hours and {rest} min"] {
       for wording in long_wordings {
         notes = to_growth + wording.replace("Y", time)
-        usual = doubted(to_growth + wording.replace("Y", "5 min")).filter(it => it == "5 min")
+        usual =
+          doubted_wording(to_growth + wording.replace("Y", "5 min")).filter(it => it == "5 min")
         expect (notes, read_notes(notes).steps.last()?.hold == minutes) == (notes, true)
-        expect (notes, doubted(notes).has(time)) == (notes, minutes > 720 or usual != [])
+        expect (notes, doubted_wording(notes).has(time)) == (notes, minutes > 720 or usual != [])
       }
     }
   }
@@ -291,5 +292,5 @@ test "so is one that has no unit, or is a range, or has a part of a minute" {
     ("Holds are in hours. Hold #", "13"),
     ("\nRate | Temp | Hold (h)\n90 | 900 | #", "24"),
   )
-  expect doubted(to_growth + words.replace("#", hold)) == [hold]
+  expect doubted_wording(to_growth + words.replace("#", hold)) == [hold]
 }

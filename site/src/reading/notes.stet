@@ -7,6 +7,7 @@ import ./fidelity {
   could_be_in, gives_hold, gives_pace, gives_target, has_mistake, is_heeded, is_to_be_protected,
   is_warned_if_long, is_warned_if_risky, is_written, times,
 }
+import ./hazards { hazards_in }
 import ./joining { with_minutes_joined }
 import ./phrases { Phrase, phrases_in }
 import ./quantities { Quantity, Tag, terms_in }
@@ -92,7 +93,8 @@ pub fn read_notes(notes: Str) -> Reading {
     phrases.filter_map(it => reader.remark_for(it)) + reader.remarks,
     phrases,
   )
-  by_severity = remarks.sorted_by(it => (Int(it.reason.severity), it.span.start))
+  hazards = hazards_in(reader.steps, reader.sources)
+  by_severity = (remarks + hazards).sorted_by(it => (Int(it.reason.severity), it.span.start))
 
   // Locking the holds and sorting the remarks loses nothing.
   prove every it in read.remarks { by_severity.has(it) }

@@ -1,4 +1,4 @@
-import ./helpers { doubted, program_for }
+import ./helpers { doubted, program_for, remarked }
 import ./notes { read_notes }
 
 test "a second time doesn't add to a hold" {
@@ -75,7 +75,8 @@ test "a time of day, or how often to look, isn't a hold even if it comes first" 
 test "a second hold is kept if it's called one" {
   second = each(". Hold 1 hour", ". hold 1 hour", " hold 1 hour", ", then soak 1h")
   notes = "150C/h to 1280C. Drop to 1100 and hold 2 hours{second}"
-  expect read_notes(notes).steps.map(it => Int(it.hold)) == [0, 120, 60] and doubted(notes) == []
+  expect read_notes(notes).steps.map(it => Int(it.hold)) == [0, 120, 60]
+  expect remarked(notes).map(it => it.0).filter(it => it.severity == :doubt) == [:doubled_hold]
 }
 
 test "nor does a second time part a hold from a temperature that follows" {

@@ -1,6 +1,6 @@
 import ../rules/scales { Rate, Scale, Temperature }
 import ../rules/steps { Pace }
-import ./helpers { doubted, outline, program_for, remarked }
+import ./helpers { doubted, doubted_wording, is_hazard, outline, program_for, remarked }
 import ./notes { read_notes }
 
 test "a heading gives its columns' scale" {
@@ -102,7 +102,7 @@ test "a table is read back as the steps that it was written from" (
       row.hold * 15,
     )
   )
-  expect remarked(notes) == []
+  expect remarked(notes).filter(it => not is_hazard(it.0)) == []
 }
 
 test "a hold's own unit or colon beats the heading's, and a heading of both reads as a clock" {
@@ -248,7 +248,7 @@ test "under any heading of seconds, a hold has its own unit or is left out and m
     }
 
     steps = read_notes(notes).steps.map(it => (it.target.degrees, Int(it.hold)))
-    expect (notes, steps, doubted(notes)) == (notes, wanted, left_out)
+    expect (notes, steps, doubted_wording(notes)) == (notes, wanted, left_out)
   }
 }
 

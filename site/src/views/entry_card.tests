@@ -81,15 +81,28 @@ test "each aside is marked in the notes and listed on the card, and none is keye
     "Preheat at 100°F (38°C) per hour 194F. Fire to 1280C (about 7 hours), hold 20 min, or 30 for "
       + "large pots. Cool fast to 1100C and hold 3 hours (14 hours total). 90C/h to 1280C (2 hours)."
   )
-  marked: List<Text> = ["38°C", "7 hours", "30", "14 hours", "2 hours"]
+  marked: List<Text> = ["38°C", "7 hours", "30", "14 hours", "1280C", "2 hours"]
   expect tab.texts(css("mark[data-ink=trouble]")) == marked
   expect tab.texts(css("mark[data-ink=pace]")) == ["100°F", "fast", "90C/h"]
   tab.click("Entry card")
   expect tab.texts(css(".entry-card .remarks b")) == marked.map(it => "“{it}”")
   remarks = tab.texts(css(".entry-card .remarks li"))
-  expect remarks.map(it => it.contains("This was left out")) == [true, false, true, true, false]
+  expect remarks.map(it => it.contains("This was left out"))
+    == [true, false, true, true, false, false]
   expect tab.texts(css(".value")).join(" ")
     == "4 56 90 0.00 170 1280 0.20 9999 1100 3.00 90 1280 2.00"
+}
+
+test "the card warns of a doubled hold and a return to the peak, and keys both in" {
+  tab = open_with(
+    short_notes + " A 5 hour hold gives bigger crystals. Last time I went to 1300C at 200C/hr."
+  )
+  expect tab.texts(css("mark[data-ink=trouble]")) == ["5 hour", "1300C"]
+  tab.click("Entry card")
+  [hold, step] = tab.texts(css(".entry-card .remarks li")) else panic("there are two warnings")
+  expect hold.starts_with("“5 hour” This is read as another hold")
+  expect step.starts_with("“1300C” This is read as a return to the peak")
+  expect tab.texts(css(".value")).join(" ").ends_with("9999 1100 7.00 200 1300 0.00")
 }
 
 test "the card warns of a title, and of each reading that may be wrong" {

@@ -2,7 +2,10 @@
 part of notes
 
 spec fn Reader.has_only_remarked(self, before: Reader) -> Bool {
-  @steps == before.steps and @tags == before.tags and @sources == before.sources and before.remarks.is_prefix_of(@remarks)
+  @steps == before.steps
+    and @tags == before.tags
+    and @sources == before.sources
+    and before.remarks.is_prefix_of(@remarks)
 }
 
 spec fn Reader.is_aligned(self) -> Bool {
