@@ -1,4 +1,4 @@
-import ./helpers { doubted, is_hazard, outline, schedule }
+import ./helpers { climb, doubted, is_hazard, outline, schedule }
 import ./notes { read_notes }
 import ./remarks { Reason }
 
@@ -32,6 +32,29 @@ test "a remark that adds a hold is kept, and marked" {
 }
 
 expect doubted(schedule + "Dip fast to 1000C. Reheat fast to 1100C, hold 1 hour.") == []
+
+test "a long hold that lands on the peak is kept there, and marked" {
+  (rest, hold, steps): (Str, Text, List<Text>) = each(
+    (
+      "Growth hold: 3 hours. Growth temperature: 1100C.",
+      "3 hours",
+      ["150°C/h to 1280°C hold 180!", "full to 1100°C"],
+    ),
+    (
+      "Hold 3 hours following a crash cool to 1100C.",
+      "3 hours",
+      ["150°C/h to 1280°C hold 180!", "full to 1100°C"],
+    ),
+    ("Wait 8 hours. Open the kiln.", "8 hours", ["150°C/h to 1280°C hold 480!"]),
+  )
+  expect outline(climb + rest) == steps and doubted(climb + rest) == [hold]
+}
+
+test "so is any hold of more than an hour there" {
+  expect doubted("Rate | Temp (°C) | Hold (min)\n150 | 1280 | 10:00") == ["10:00"]
+  expect doubted("150C/hr to 1280C, hold 61 min.") == ["61 min"]
+  expect doubted("150C/hr to 1280C, hold 60 min.") == []
+}
 
 // Each is at the edge of a rule, for a peak of 2300°F, which is 1260°C.
 table Level  | words: Str | tenths_fahrenheit: Int {

@@ -1,4 +1,4 @@
-import ./helpers { doubted, outline, program_for }
+import ./helpers { climb, doubted, outline, program_for }
 import ./notes { read_notes, with_protection }
 
 test "a hold goes with a temperature that's written after it" {
@@ -10,6 +10,15 @@ test "a hold goes with a temperature that's written after it" {
   notes = "150C/h to 1280C. {hold}"
   expect program_for(notes) == "150°C/h to 1280°C; full speed to 1100°C, hold 3 h"
   expect doubted(notes) == []
+}
+
+test "a hold on the way down is at its own temperature, and one before going down isn't" {
+  notes = "{climb}Hold 3 hours on the way down{each(",", "")} at 1100C."
+  expect outline(notes) == ["150°C/h to 1280°C", "full to 1100°C hold 180!"]
+  expect doubted(notes) == []
+  before = climb + "Hold 10 min before going down fast to 1100C."
+  expect outline(before) == ["150°C/h to 1280°C hold 10!", "full to 1100°C"]
+  expect doubted(before) == []
 }
 
 // X stands for a temperature, and Y for a time. A hold that isn't at X is at the step before.
@@ -89,10 +98,10 @@ test "a hold is marked if only a comma or a dash joins it to the temperature aft
 }
 
 test "two holds that \"and\" joins aren't one" {
-  climb = "150C/hr to 1280C, hold 10 min. "
-  expect outline(climb + "Hold at 1100C for 2 hours and 30 minutes at 1050C.")[1..]
+  soaked = "150C/hr to 1280C, hold 10 min. "
+  expect outline(soaked + "Hold at 1100C for 2 hours and 30 minutes at 1050C.")[1..]
     == ["full to 1100°C hold 120!", "full to 1050°C hold 30!"]
-  expect outline(climb + "Hold 2 hours and 30 minutes at 1050C.")[1..]
+  expect outline(soaked + "Hold 2 hours and 30 minutes at 1050C.")[1..]
     == ["full to 1050°C hold 150!"]
 }
 
