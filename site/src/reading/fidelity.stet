@@ -58,6 +58,7 @@ pub spec fn is_warned_if_long(phrase: Phrase, remarks: [Remark]) -> Bool {
 pub spec fn is_warned_if_risky(steps: [Step], index: Int, source: Source, remarks: [Remark]) -> Bool {
   (not returns_to_peak(steps, index) or warns_of(:return_to_peak, source.target, remarks))
     and (not doubles_hold(steps, index) or warns_of(:doubled_hold, source.hold, remarks))
+    and (not lingers_at_peak(steps, index) or warns_of(:long_at_peak, source.hold, remarks))
 }
 
 spec fn warns_of(reason: Reason, span: Span, remarks: [Remark]) -> Bool {
@@ -66,7 +67,7 @@ spec fn warns_of(reason: Reason, span: Span, remarks: [Remark]) -> Bool {
 
 // The step starts more than 50°F below the hottest before it, and ends within 50°F of that or
 // hotter.
-pub spec fn returns_to_peak(steps: [Step], index: Int) -> Bool {
+spec fn returns_to_peak(steps: [Step], index: Int) -> Bool {
   0 < index < steps.size and any hottest in steps[..index] {
     edge = hottest.target.ticks() - ticks_in(50, :fahrenheit)
     (every it in steps[..index] { it.target.ticks() <= hottest.target.ticks() })
@@ -76,11 +77,18 @@ pub spec fn returns_to_peak(steps: [Step], index: Int) -> Bool {
 }
 
 // The kiln has been within a degree of this hold's temperature since an earlier hold.
-pub spec fn doubles_hold(steps: [Step], index: Int) -> Bool {
+spec fn doubles_hold(steps: [Step], index: Int) -> Bool {
   0 <= index < steps.size and steps[index].hold > 0 and any earlier in 0..index {
     steps[earlier].hold > 0 and every at in earlier..index {
       (steps[at].target.ticks() - steps[index].target.ticks()).abs() <= ticks_in(1, :celsius)
     }
+  }
+}
+
+// The hold is of more than an hour, and no step is more than a degree hotter.
+spec fn lingers_at_peak(steps: [Step], index: Int) -> Bool {
+  0 <= index < steps.size and steps[index].hold > 60 and every it in steps {
+    it.target.ticks() <= steps[index].target.ticks() + ticks_in(1, :celsius)
   }
 }
 

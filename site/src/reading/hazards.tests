@@ -89,7 +89,7 @@ test "a step is marked just if it's a hazard, on its own words, however it's wor
   var kiln = Level.peak.tenths_fahrenheit, hottest = kiln
 
   // These are the last hold's temperature, and all that the kiln has gone to since.
-  var since_hold = List<Int>()
+  var since_hold = List<Int>(), long_holds = List<(Int, Text, Int)>()
   for (wording, level, minutes) in stages {
     (line, hold) = (lines.size, "{minutes} min")
     lines.push(wording.words.replace("X", level.words).replace("Y", hold))
@@ -109,7 +109,12 @@ test "a step is marked just if it's a hazard, on its own words, however it's wor
       }
 
       since_hold = [kiln]
+      if minutes > 60 { long_holds.push((line, hold, kiln)) }
     }
+  }
+
+  for (line, hold, level) in long_holds {
+    if hottest - level <= 18 { wanted.push((line, hold, :long_at_peak)) }
   }
 
   notes = lines.join("\n")

@@ -51,7 +51,7 @@ pub type Reading {
   // The kiln is never held for more than 12 hours without a warning.
   claim has_mistake(@remarks) or every it in @phrases { is_warned_if_long(it, @remarks) }
 
-  // Nor does it go back to the peak, or from one hold straight into another.
+  // Nor does it go back to the peak, stay there over an hour, or go from one hold straight into another.
   claim every i, source in @sources { is_warned_if_risky(@steps, i, source, @remarks) }
 
 // `scale` is the one that was named last, which goes for any number that has none. `stated` is the

@@ -22,31 +22,38 @@ test "a hold on the way down is at its own temperature, and one before going dow
 }
 
 // X stands for a temperature, and Y for a time. A hold that isn't at X is at the step before.
-table Order    | words: Str                             | is_at_x: Bool {
-  at           | "Hold Y at X"                          | true
-  around       | "Hold Y around X"                      | true
-  near         | "Soak for Y near X"                    | true
-  on           | "Then Y on X"                          | true
-  described    | "Hold Y at a temperature of X"         | true
-  named        | "Hold Y at the growing temperature, X" | true
-  bracketed    | "Hold Y (X)"                           | true
-  labeled      | "Hold Y: X"                            | true
-  noun         | "Y hold, X"                            | true
-  once         | "Hold for Y once it reaches X"         | true
-  when         | "Soak Y when the kiln is down to X"    | true
-  after        | "Hold Y after going at 90C/h to X"     | true
-  when_first   | "When it reaches X, hold Y"            | true
-  onward       | "Hold Y, then X"                       | false
-  joined       | "Hold Y and go to X"                   | false
-  comma        | "Hold Y, cool to X"                    | false
-  shorthand    | "Hold Y 90C/h X"                       | false
-  arrow        | "Hold Y → X"                           | false
-  before       | "Hold Y before going to X"             | false
-  before_first | "Before going to X, hold Y"            | false
-  after_which  | "Hold Y, after which go to X"          | false
-  after_that   | "Hold Y after that go to X"            | false
-  when_done    | "Hold Y, when that's over go to X"     | false
-  rate_after   | "Hold Y, X at 90C/h"                   | false
+table Order    | words: Str                               | is_at_x: Bool {
+  at           | "Hold Y at X"                            | true
+  around       | "Hold Y around X"                        | true
+  near         | "Soak for Y near X"                      | true
+  on           | "Then Y on X"                            | true
+  described    | "Hold Y at a temperature of X"           | true
+  named        | "Hold Y at the growing temperature, X"   | true
+  bracketed    | "Hold Y (X)"                             | true
+  labeled      | "Hold Y: X"                              | true
+  noun         | "Y hold, X"                              | true
+  once         | "Hold for Y once it reaches X"           | true
+  when         | "Soak Y when the kiln is down to X"      | true
+  after        | "Hold Y after going at 90C/h to X"       | true
+  when_first   | "When it reaches X, hold Y"              | true
+  way_down     | "Hold Y on the way down at X"            | true
+  way_comma    | "Hold Y on the way down, at X"           | true
+  way_aside    | "Soak Y, on its way back down, around X" | true
+  way_noun     | "A Y hold (on the way up) at X"          | true
+  way_first    | "On the way down, hold Y at X"           | true
+  way_onward   | "Hold Y on the way down to X"            | false
+  way_rate     | "Hold Y on the way down at 90C/h to X"   | false
+  onward       | "Hold Y, then X"                         | false
+  joined       | "Hold Y and go to X"                     | false
+  comma        | "Hold Y, cool to X"                      | false
+  shorthand    | "Hold Y 90C/h X"                         | false
+  arrow        | "Hold Y → X"                             | false
+  before       | "Hold Y before going to X"               | false
+  before_first | "Before going to X, hold Y"              | false
+  after_which  | "Hold Y, after which go to X"            | false
+  after_that   | "Hold Y after that go to X"              | false
+  when_done    | "Hold Y, when that's over go to X"       | false
+  rate_after   | "Hold Y, X at 90C/h"                     | false
 }
 
 type Growth = Int where 700 <= it <= 1200
