@@ -75,7 +75,7 @@ It's also only tested that the page hands your settings and limit to these rules
 | Reading never rounds a temperature up. A change, such as "drop 50", converts as a rate does, and is met to within a degree. | the same, reading/changes.stet |
 | A phrase that's read as going down by an amount never gives a temperature above the one that the kiln is at. Which way the words say to go is only tested. | reading/notes.stet |
 | Each phrase that's read as a hold of more than 12 hours is marked as needing a look. | reading/notes.stet |
-| Each return to the peak and each doubled hold is marked as needing a look, whatever its wording. "Risky steps" below says what those are. That the mark is on the step's own words, and that no other step gets one, are only tested. | reading/notes.stet, reading/hazards.stet |
+| Each return to the peak, doubled hold and long hold at the peak is marked as needing a look, whatever its wording. "Risky steps" below says what those are. That the mark is on the step's own words, and that no other step gets one, are only tested. | reading/notes.stet, reading/hazards.stet |
 | A hold is protected or flexible as its tag says. With no tag, it's protected from the peak onward, and not before. | reading/notes.stet |
 
 | From the steps to the program, which here means all of the programs, run in order | Claimed in |
@@ -158,6 +158,7 @@ Words can't always tell a remark from an order, so "Last time I went to 1300C" i
 
 - **A return to the peak** is a step that starts more than 50°F below the hottest step before it, and ends within 50°F of that or hotter.
 - **A doubled hold** comes straight after another, within a degree of its temperature. A step that stays within that degree doesn't part them.
+- **A long hold at the peak** is one of more than an hour, within a degree of the notes' peak, in prose or a table.
 
 A degree here is up to 1°C, in either scale. They go by the steps as written, before any limit or fitting. Words that are in doubt for two reasons are listed twice.
 
@@ -190,7 +191,7 @@ A degree here is up to 1°C, in either scale. They go by the steps as written, b
 ### Holds
 
 - A hold with no temperature is at the last step's. But if a temperature has been left out since that step, the hold is left out too, and marked as needing a look. So it is if its own temperature is left out later in the sentence, as in "hold 3 hours, ideally near 1050".
-- A hold's temperature can come after it, as in "hold 3 hours around 1100C", "hold 3 hours (1100C)" or "hold 3 hours once it reaches 1100". With just a comma or a dash between, there's a warning. After "then", "and", "before" or a word for moving, a temperature is the next step's. "Return" or "back to" with no number is a move to nowhere, so a hold after it is left out and marked.
+- A hold's temperature can come after it, as in "hold 3 hours around 1100C", "hold 3 hours (1100C)" or "hold 3 hours once it reaches 1100". So it can in "hold 3 hours on the way down, at 1100C", or on the way up. Otherwise, with just a comma or a dash between, there's a warning. After "then", "and", "before" or a word for moving, a temperature is the next step's. "Return" or "back to" with no number is a move to nowhere, so a hold after it is left out and marked.
 - `[protected]` and `[flexible]` count only straight after a hold's time. Anywhere else, as in "hold 1 hour at 600 [protected]", a tag is left out and marked.
 - A hold in seconds, days or weeks is left out and marked. So is one whose unit stands apart from its number, as in "2 or so hours", and "10:00 min", which may be minutes and seconds. A time with no number, as in "for a few hours", is marked if its sentence has no other.
 - A hold's hours, a comma and fewer than 60 minutes add up, if the minutes end their sentence or line, or "then" is the next word. In "hold 1 hour, 30 minutes for small pots", they're left out and marked. After a ramp's hours or an estimate's, as in "to 600C in 4 hours, 10 min", they're the hold.
@@ -220,7 +221,7 @@ A degree here is up to 1°C, in either scale. They go by the steps as written, b
 - "Fast" and "naturally" are speeds, but "slowly" isn't. What "the whole firing" takes, or "about 14 hours in all", is a total. Cooling to room temperature still just ends the firing.
 - An estimate's step is the one in its sentence. A sentence such as "This takes about 9 hours" or "The climb takes 9 hours" goes with the step before, unless a hold has come since. An estimate of cooling doesn't time a climb, nor the other way round.
 - The words around an estimate, as in "(about 8 hours with a full load)", give no speed or step. A temperature among them is left out and marked, and costs no hold.
-- A plain time, as in "1100C (3 hours)", is a hold. It's marked as needing a look if it's more than an hour, within a degree of the peak, with no word for holding and no "for", and not in a table's row.
+- A plain time, as in "1100C (3 hours)", is a hold.
 - The time in "150C/hr to 1280 in 8 hours" is left out and marked, since its step has a rate.
 
 ### Other choices of time

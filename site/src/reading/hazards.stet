@@ -1,17 +1,22 @@
 // Finds the steps that could spoil a firing. Words can't always tell a remark from an order, so
 // this goes by the steps alone.
-import ../rules/scales { Scale }
-import ../rules/steps { Step }
+import ../rules/scales { Scale, Temperature }
+import ../rules/steps { Step, peak_of }
 import ./fidelity { is_warned_if_risky }
 import ./remarks { Remark, Source }
 
 // This is 50°F, in ticks.
 const near_peak = 50 * Scale.fahrenheit.ticks
 
+// A longer hold at the peak, in minutes, can run the glaze off.
+const longest_usual_peak = 60
+
 pub fn hazards_in(steps: [Step], sources: [Source]) -> List<Remark> {
   proved require sources.size == steps.size
   claim every i, source in sources { is_warned_if_risky(steps, i, source, result) }
 
+  if steps.is_empty() { return [] }
+  peak = peak_of(steps)
   var remarks = List<Remark>(), hottest = 0
   for at, step in steps {
     invariant every it in steps[..at] { it.target.ticks() <= hottest }
@@ -22,8 +27,12 @@ pub fn hazards_in(steps: [Step], sources: [Source]) -> List<Remark> {
       remarks.push(Remark { reason: :return_to_peak, span: sources[at].target })
     }
 
-    if step.hold > 0 and follows_hold(steps[..at], step) {
+    if step.hold > 0 and follows_hold(steps[..at], step.target) {
       remarks.push(Remark { reason: :doubled_hold, span: sources[at].hold })
+    }
+
+    if step.hold > longest_usual_peak and is_level(step.target, peak) {
+      remarks.push(Remark { reason: :long_at_peak, span: sources[at].hold })
     }
 
     hottest = max(hottest, step.target.ticks())
@@ -33,12 +42,12 @@ pub fn hazards_in(steps: [Step], sources: [Source]) -> List<Remark> {
 }
 
 // A step that goes nowhere doesn't part two holds.
-fn follows_hold(before: [Step], step: Step) -> Bool {
-  last = before.last_where(it => it.hold > 0 or not is_level(it, step)) else return false
-  is_level(last, step)
+fn follows_hold(before: [Step], target: Temperature) -> Bool {
+  last = before.last_where(it => it.hold > 0 or not is_level(it.target, target)) else return false
+  is_level(last.target, target)
 }
 
 // Within a degree is level, since the two may be in different scales.
-fn is_level(one: Step, other: Step) -> Bool {
-  (one.target.ticks() - other.target.ticks()).abs() <= Scale.celsius.ticks
+fn is_level(one: Temperature, other: Temperature) -> Bool {
+  (one.ticks() - other.ticks()).abs() <= Scale.celsius.ticks
 }

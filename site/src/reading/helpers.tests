@@ -29,7 +29,9 @@ pub fn doubted(notes: Str) -> List<Text> {
 }
 
 // These go by what the steps do, and hazards.tests says just where they're given.
-pub fn is_hazard(reason: Reason) -> Bool { reason is :return_to_peak | :doubled_hold | :long_at_peak }
+pub fn is_hazard(reason: Reason) -> Bool {
+  reason is :return_to_peak | :doubled_hold | :long_at_peak
+}
 
 // Gives the other doubts, which are about how the words were read.
 pub fn doubted_wording(notes: Str) -> List<Text> {

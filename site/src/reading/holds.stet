@@ -4,6 +4,7 @@ import ../rules/scales { Scale }
 import ./handling { switches_off, switches_off_at }
 import ./marks { Marks }
 import ./phrases { Goal, Phrase, Verdict }
+import ./placing { goal_on_the_way }
 import ./quantities { Quantity }
 import ./remarks { Reason }
 import ./sentence { Sentence }
@@ -100,6 +101,7 @@ fn Passage.own_goal(self, layout: Layout, at: Int) -> Goal? {
 
 // As in "hold 3 hours at 1100", but not "wait 24 hours before opening at 100".
 pub fn Passage.is_placed(self, at: Int) -> Bool {
+  if goal_on_the_way(self, at) is not none { return true }
   for later in at + 1..@phrases.size {
     if @sentence.word(later) == "before" { break }
     meaning = @phrases[later].meaning

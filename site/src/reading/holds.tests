@@ -125,7 +125,7 @@ test "a rate doesn't outlast a hold that's left out" {
 
 test "a cone in a title is doubted unless the firing goes there" {
   expect doubted("Cone 10 crystals\n150C/h to 1280") == []
-  expect doubted("Fire cone 10. Drop fast to 1100C and hold 3 hours.") == ["cone 10"]
+  expect doubted("Fire cone 10. Drop fast to 1100C and hold 3 hours.") == ["cone 10", "3 hours"]
 }
 
 expect doubted(List.filled_by(30, i => "{i + 1}. Go 90C/h to 900").join("\n")) == []
@@ -223,26 +223,26 @@ test "a plain time is a hold, but hours of it at the peak need a look" {
 }
 
 // X stands for a temperature, and Y for a time.
-table Timing | words: Str                          | is_plain: Bool {
-  bracketed  | "150C/hr to X (Y)"                  | true
-  comma      | "150C/hr to X, Y"                   | true
-  placed     | "Y at X, at 150C/hr"                | true
-  run_on     | "150C/hr to X Y hold 5 min"         | true
-  held       | "150C/hr to X, hold Y"              | false
-  held_there | "150C/hr to X and hold it there, Y" | false
-  soaked     | "150C/hr to X with a Y soak"        | false
-  with_for   | "150C/hr to X for Y"                | false
-  row        | "150 X Y"                           | false
-  wide_row   | "150C/hr | X | Y | looks good"      | false
+table Timing | words: Str {
+  bracketed  | "150C/hr to X (Y)"
+  comma      | "150C/hr to X, Y"
+  placed     | "Y at X, at 150C/hr"
+  run_on     | "150C/hr to X Y hold 5 min"
+  held       | "150C/hr to X, hold Y"
+  held_there | "150C/hr to X and hold it there, Y"
+  soaked     | "150C/hr to X with a Y soak"
+  with_for   | "150C/hr to X for Y"
+  row        | "150 X Y"
+  wide_row   | "150C/hr | X | Y | looks good"
 }
 
-test "a hold is doubted just when it's over an hour, at the peak, and nothing calls it one" {
+test "a hold is doubted just when it's over an hour and at the peak, whatever calls it one" {
   timing = each(Timing.all)
   for minutes in [10, 60, 61, 480] {
     for (degrees, is_peak) in [("1280C", true), ("2335F", true), ("1270C", false)] {
       step = timing.words.replace("X", degrees).replace("Y", "{minutes} min")
       for notes in ["100C/hr to 1280C.\n{step}", "{step}\n100C/hr to 1280C."] {
-        is_doubted = timing.is_plain and is_peak and minutes > 60
+        is_doubted = is_peak and minutes > 60
         expect read_notes(notes).steps.any(it => it.hold == minutes)
         expect (notes, doubted(notes).has("{minutes} min")) == (notes, is_doubted)
       }

@@ -1,4 +1,4 @@
-import ./helpers { doubted, program_for }
+import ./helpers { doubted, doubted_wording, program_for }
 import ./notes { read_notes, with_protection }
 
 test "a hold keeps its minutes when they're written with a fraction or an extra word" {
@@ -83,7 +83,7 @@ test "a temperature after \"hold\" isn't taken for its minutes without a warning
     expect program_for(start + time) == "150°C/h to 1280°C; full speed to {degrees}°C, hold 2 h"
   }
 
-  expect doubted(start) == ["{degrees}"]
+  expect doubted_wording(start) == ["{degrees}"]
 }
 
 test "a time with no number that can be read is pointed to" {

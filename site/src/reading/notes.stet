@@ -21,9 +21,6 @@ part proofs/notes
 pub const most_steps = 60
 const fastest_rate = 9999
 
-// A longer time at the peak, in minutes, may well be the climb's.
-const longest_usual_peak = 60
-
 // A longer hold anywhere, in minutes, may well be a wait, or not be about the firing at all.
 const longest_usual_hold = 12.0 * 60.0
 
@@ -51,7 +48,8 @@ pub type Reading {
   // The kiln is never held for more than 12 hours without a warning.
   claim has_mistake(@remarks) or every it in @phrases { is_warned_if_long(it, @remarks) }
 
-  // Nor does it go back to the peak, stay there over an hour, or go from one hold straight into another.
+  // Nor does it go back to the peak, stay there over an hour, or go from one hold straight into
+  // another.
   claim every i, source in @sources { is_warned_if_risky(@steps, i, source, @remarks) }
 
 // `scale` is the one that was named last, which goes for any number that has none. `stated` is the
@@ -68,7 +66,6 @@ pub type Reader {
   steps: List<Step> = [],
   tags: List<Tag?> = [],
   sources: List<Source> = [],
-  implied_holds: List<(Step, Phrase)> = [],
   has_ended: Bool = false,
   last_read: Exact? = none,
   timing_estimates: Set<Span> = Set(),
@@ -86,7 +83,6 @@ pub fn read_notes(notes: Str) -> Reading {
   reader.add_all(phrases)
   spec read = reader
   reader.protect_holds()
-  reader.remark_on_long_peaks()
   reader.remark_on_cones(phrases)
   spec locked = reader.steps
   remarks = with_long_holds_marked(
@@ -262,10 +258,6 @@ fn Reader.push(edit self, step: Step, hold: Phrase?, source: Phrase) {
   if @steps.size == most_steps { @remark(:too_many_steps, source) }
   @has_ended = false
   @steps.push(Step { ..step, hold: minutes })
-  if hold is some(it) and it.is_implied {
-    @implied_holds.push((Step { ..step, hold: minutes }, it))
-  }
-
   @sources.push(Source { target: source.span, hold: hold?.span else source.span })
   @tags.push(if minutes > 0 { hold?.tag } else { none })
 }
@@ -294,18 +286,6 @@ fn Reader.protect_holds(edit self) {
     if @tags[index] is some(tag) {
       @steps[index].is_protected = tag.is_protected else has_peaked
     }
-  }
-}
-
-// Within a degree of the peak is at it, since the two may be in different scales.
-fn Reader.remark_on_long_peaks(edit self) {
-  claim @has_only_remarked(old self)
-
-  if @steps.is_empty() { return }
-  peak = peak_of(@steps).ticks()
-  for (step, hold) in replace(edit @implied_holds, []) {
-    is_at_peak = peak - step.target.ticks() < Scale.celsius.ticks
-    if is_at_peak and step.hold > longest_usual_peak { @remark(:long_at_peak, hold) }
   }
 }
 

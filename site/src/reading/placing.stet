@@ -28,6 +28,7 @@ pub fn with_holds_placed(passage: Passage) -> List<Phrase> {
 // Gives the position of a later temperature that the hold is at. If the hold `has_goal` before it,
 // just a comma or a bracket doesn't give it another.
 fn goal_after(passage: Passage, hold: Int, has_goal: Bool) -> Int? {
+  if goal_on_the_way(passage, hold) is some(goal) { return goal }
   sentence = passage.sentence
   lead = if sentence.word(hold + 1) is "hold" | "soak" { hold + 2 } else { hold + 1 }
   if sentence.word(lead) is "once" | "when" | "after" { return goal_awaited(passage, lead) }
@@ -50,8 +51,27 @@ fn goal_after(passage: Passage, hold: Int, has_goal: Bool) -> Int? {
   none
 }
 
+// Gives the position of the 1100 in "hold 3 hours on the way down, at 1100", where "down" starts no
+// move. After a comma, those words may begin the next step.
+pub fn goal_on_the_way(passage: Passage, hold: Int) -> Int? {
+  sentence = passage.sentence
+  var on = hold + 1
+  while sentence.word(on) is "hold" | "soak" | "," | "(" | "-" { on += 1 }
+  if sentence.word(on) != "on" or sentence.word(on + 2) != "way" { return none }
+  var at = on + 3
+  while sentence.word(at) is "back" | "down" | "up" | "," | ")" | "-" { at += 1 }
+  if sentence.word(at) is not "at" | "about" | "near" { return none }
+
+  goal = at + try passage.phrases[at..].find_where(it => it.meaning is not :nothing | :scale)
+  is_place = passage.phrases[goal].meaning is :goal(:at(_) | :to(_)) and sentence.cue(goal) != "to"
+  is_next_step = (sentence.word(on - 1) is "," | "-" or is_parting(passage, hold))
+    and has_own_timing(passage, goal)
+  if is_place and not is_next_step { goal } else { none }
+}
+
 // After just a comma, the 1100 of "hold 10 min, 1100C" could be the next step's.
 fn is_guess(passage: Passage, hold: Int, goal: Int) -> Bool {
+  if goal_on_the_way(passage, hold) == goal { return false }
   between = passage.sentence.terms[hold + 1..goal]
   between.any(it => it.text == ",")
     or between.all(

@@ -74,6 +74,13 @@ test "a hold is at the temperature that it's written for, before it or after" (s
   expect (notes, holds) == (notes, wanted) and steps.last()?.target.degrees == last
 }
 
+test "a hold on the way down survives a temperature that's left out, and takes no other's" {
+  expect outline(climb + "Never pass 1300. Hold 3 hours on the way down, at 1100C.")[1..]
+    == ["full to 1100°C hold 180!"]
+  expect outline(climb + "Hold 10 min, on the way down at 1100C hold 3 hours.")
+    == ["150°C/h to 1280°C hold 10!", "full to 1100°C hold 180!"]
+}
+
 test "each hold in a list has the temperature beside it" {
   rest = each(
     "Hold 3 hours (1100C), then 1 hour (1050C)",

@@ -21,7 +21,7 @@ pub table Reason         | severity: Severity | message: Str {
   timed_by_estimate      | :doubt             | "This reads as an estimate, and not as a hold. Its step has no speed, so the ramp is set to take this long."
   may_be_sum             | :doubt             | "This is read as a hold of its own. If it only adds up the holds before it, take it out."
   aside                  | :doubt             | "This was left out, since it's part of an aside."
-  long_at_peak           | :doubt             | "This is read as a hold at the peak, and it's a long one. If it's how long the climb takes, put “about” before it."
+  long_at_peak           | :doubt             | "This is read as a hold at the peak, and it's a long one. If it's for another temperature, put that before it. If it's a wait, take it out. If it's how long the climb takes, write it as in “(about 8 hours)”."
   long_hold              | :doubt             | "This is read as a hold of more than 12 hours, with the kiln on. If it's a wait, or isn't part of the firing, take it out."
   return_to_peak | :doubt | "This is read as a return to the peak, which could melt the crystals. If it's only a remark, take it out."
   doubled_hold | :doubt | "This is read as another hold, straight after one at the same temperature. If it's only a remark, take it out."

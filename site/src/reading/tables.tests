@@ -152,7 +152,8 @@ test "headings come in many shapes" {
     "Holds are in hours, and the scale is °F.\nRate Temp Hold\n60 1112 2",
     "Hold times are in hours, and the scale is °F. 60/h to 1112, hold 2",
   )
-  expect outline(notes) == ["60°F/h to 1112°F hold 120!"] and doubted(notes) == []
+  expect outline(notes) == ["60°F/h to 1112°F hold 120!"]
+  expect remarked(notes).filter(it => it.0.severity == :doubt) == [(:long_at_peak, "2")]
 }
 
 expect outline("Ramp (hours) | Temp (C) | Hold\n2.5 | 600 | 0\n1:30 | 900 | 0")

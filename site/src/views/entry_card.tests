@@ -105,6 +105,15 @@ test "the card warns of a doubled hold and a return to the peak, and keys both i
   expect tab.texts(css(".value")).join(" ").ends_with("9999 1100 7.00 200 1300 0.00")
 }
 
+test "the card warns of a long hold at the peak, but not of one on the way down" {
+  tab = open_with("150C/hr to 1280C, hold 61 min. Hold 3 hours on the way down, at 1100C.")
+  expect tab.texts(css("mark[data-ink=trouble]")) == ["61 min"]
+  tab.click("Entry card")
+  [warning] = tab.texts(css(".entry-card .remarks li")) else panic("there's one warning")
+  expect warning.starts_with("“61 min” This is read as a hold at the peak")
+  expect tab.texts(css(".value")).join(" ") == "2 150 1280 1.01 9999 1100 3.00"
+}
+
 test "the card warns of a title, and of each reading that may be wrong" {
   tab = open_with(
     "Fire to cone 10\n1.100C/h to 600C. 150C/hr to 1280C. Hold #1 at 1100C for 2 hours, 30 minutes. "
