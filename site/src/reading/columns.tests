@@ -1,4 +1,7 @@
-import ./helpers { doubted, outline, program_for, remarked }
+import ../rules/scales { Rate }
+import ../rules/steps { Pace }
+import ./helpers { doubted, doubted_wording, outline, program_for, remarked }
+import ./notes { read_notes }
 
 test "a table of From and To gives ramps, and no holds" {
   timed = "From (°C) | To (°C) | Time (h)\n20 | 600 | 6\n600 | 1280 | 4\n1280 | 1100 | 1"
@@ -26,4 +29,130 @@ test "a row's number is no rate" {
   notes = "Seg | Temp (°C) | Hold (min)\n1 | 600 | 0\n2 | 1280 | 10"
   expect outline(notes) == ["full to 600°C", "full to 1280°C hold 10!"]
   expect remarked(notes) == [(:vague_speed, "600"), (:vague_speed, "1280")]
+}
+
+// Each column has its own numbers, counted up from `first`, so a step shows where its own came
+// from.
+table Label | words: Str | unit: Str | first: Int {
+  seg       | "Seg"      | ""        | 1
+  from      | "From"     | "°C"      | 500
+  to        | "To"       | "°C"      | 900
+  temp      | "Temp"     | "°C"      | 900
+  rate      | "Rate"     | "°C/h"    | 100
+  time      | "Time"     | "min"     | 200
+  duration  | "Duration" | "min"     | 200
+  hold      | "Hold"     | "min"     | 30
+  total     | "Total"    | "min"     | 300
+  unknown   | "Shelf"    | ""        | 400
+}
+
+table Ruling | edge: Str | divider: Str {
+  bars       | ""        | " | "
+  bordered   | "|"       | "|"
+  tabs       | ""        | "\t"
+}
+
+type Units = in_label | on_second_line | in_cells
+type Rows = Int where 1 <= it <= 3
+type Picks = List<Label> where it.size <= 8
+data Sheet { picks: Picks, ruling: Ruling, units: Units, rows: Rows }
+
+// There's one target and at least one other column. A row's number comes first.
+fn Sheet.labels(self) -> List<Label> {
+  var labels = List<Label>()
+  for pick in @picks + [Label.to] {
+    if labels.all(it => it.first != pick.first) { labels.push(pick) }
+  }
+
+  if labels.count(it => it != :unknown) < 2 { labels.push(:hold) }
+  labels.sorted_by(it => it != :seg)
+}
+
+fn Sheet.line(self, cells: [Text]) -> Text {
+  "{@ruling.edge}{cells.join(@ruling.divider)}{@ruling.edge}\n"
+}
+
+fn Sheet.heading(self) -> Text {
+  is_labeled = @units == :in_label
+  words = @labels()
+    .map(it => if is_labeled and it.unit != "" { "{it.words} ({it.unit})" } else { "{it.words}" })
+  @line(words)
+    + if @units == :on_second_line { @line(@labels().map(it => "{it.unit}")) } else { "" }
+}
+
+fn Sheet.cell(self, label: Label, row: Int) -> Text {
+  "{label.first + row}{if @units == :in_cells { label.unit } else { "" }}"
+}
+
+// Gives the columns of the rate, the ramp's time and the hold, by the ticket's rules.
+fn uses_of(labels: [Label]) -> (Label?, Label?, Label?) {
+  timing = labels.first_where(it => it is :time | :duration)
+  (rate, hold) = (labels.first_where(it => it == :rate), labels.first_where(it => it == :hold))
+  if rate is not none {
+    (rate, none, if hold is none and timing == Label.time { timing } else { hold })
+  } else {
+    (none, if labels.has(:from) or hold is not none { timing } else { none }, hold)
+  }
+}
+
+fn step_for(labels: [Label], row: Int) -> (Int, Pace, Int) {
+  (rate, ramp, hold) = uses_of(labels)
+  pace: Pace = match (rate, ramp) {
+    (some(it), _) => :rate(Rate { per_hour: it.first + row, scale: :celsius })
+    (_, some(it)) => :over(it.first + row)
+    else => :full
+  }
+
+  (Label.to.first + row, pace, hold.map(it => it.first + row) else 0)
+}
+
+fn steps_in(notes: Str) -> List<(Int, Pace, Int)> {
+  read_notes(notes).steps.map(it => (it.target.degrees, it.pace, Int(it.hold)))
+}
+
+test "each number is used as its heading says, or else is left out and marked" (sheet: Sheet) {
+  labels = sheet.labels()
+  (rate, ramp, hold) = uses_of(labels)
+  var notes = sheet.heading(), left_out = List<Text>()
+  for row in 0..sheet.rows {
+    notes += sheet.line(labels.map(it => sheet.cell(it, row)))
+    spare = labels.filter(it => it is not :seg | :to | :temp and not [rate, ramp, hold].has(it))
+    left_out.append(spare.map(it => sheet.cell(it, row)))
+  }
+
+  expect (notes, steps_in(notes)) == (notes, List.filled_by(sheet.rows, it => step_for(labels, it)))
+
+  // A climb with no rate is marked too.
+  expect (notes, doubted_wording(notes).filter(it => not it.starts_with("9"))) == (notes, left_out)
+}
+
+type Damage = blank | missing | worded | commented | divided
+
+test "a row that doesn't fit is never keyed in against its heading" (
+  sheet: Sheet,
+  damage: Damage,
+  pick: u8,
+) {
+  labels = sheet.labels()
+  var cells = labels.map(it => sheet.cell(it, 0))
+  at = Int(pick) % cells.size
+  match damage {
+    :blank => cells[at] = ""
+    :missing => _ = cells.pop()
+    :worded => cells[at] += " or so"
+    :commented => cells.push("keep an eye on it")
+    :divided => cells.push("")
+  }
+
+  notes = sheet.heading() + sheet.line(cells)
+  (target, pace, hold) = step_for(labels, 0)
+  for step in steps_in(notes) {
+    expect (notes, step.0) == (notes, target)
+    expect (notes, step.1 == :full or step.1 == pace) == (notes, true)
+    expect (notes, step.2 == 0 or step.2 == hold) == (notes, true)
+  }
+
+  is_whole = steps_in(notes) == [(target, pace, hold)]
+  has_lost_cell = damage is :blank | :missing
+  expect (notes, is_whole or has_lost_cell or doubted_wording(notes) != []) == (notes, true)
 }
