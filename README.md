@@ -119,7 +119,7 @@ No rule is left to a check at run time. The proofs don't show that the page alwa
 
 ## What's only tested
 
-- Finding the phrases and their tags, grouping and ordering them into steps, choosing the scale of a number that has none, and the cones' temperatures. That's nearly all of "How the notes are read" below. Generated notes check that a table reads back as the steps it was written from, that a hold stays with its own temperature, that an estimate or another choice changes no hold, that the other scale in brackets changes no step, and that what's left out is pointed to. Others check that a hold has its exact minutes however they're spelled, that a time is a ramp's or a hold's as its words say, that each step has its own speed, and that a limit or the size of a change doesn't become a target unmarked. Others again check that naming its peak in a title changes no schedule, that a label or the word "total" changes no hold, that seconds never run as minutes, that a switch of scale is marked, and that an order to go down is followed or marked. Each of those tries a list of wordings, and no others.
+- Finding the phrases and their tags, grouping and ordering them into steps, choosing the scale of a number that has none, and the cones' temperatures. That's nearly all of "How the notes are read" below. Generated notes check that a table reads back as the steps it was written from, that no number is used against its heading, even in a damaged row, that a hold stays with its own temperature, that an estimate or another choice changes no hold, that the other scale in brackets changes no step, and that what's left out is pointed to. Others check that a hold has its exact minutes however they're spelled, that a time is a ramp's or a hold's as its words say, that each step has its own speed, and that a limit or the size of a change doesn't become a target unmarked. Others again check that naming its peak in a title changes no schedule, that a label or the word "total" changes no hold, that seconds never run as minutes, that a switch of scale is marked, and that an order to go down is followed or marked. Each of those tries a list of wordings, and no others.
 - That cooling to room temperature is kept when the firing goes on.
 - The whole way from words to keys. Generated schedules are written in four styles and both scales, keyed into a model of a number pad, and compared with answers from the schoolbook formulas.
 - That a run of changes doesn't drift. Each one is proved to carry its part of a degree, but handing that to the next is only tested.
@@ -180,13 +180,17 @@ A degree here is up to 1°C, in either scale. They go by the steps as written, b
 ### Tables
 
 - A row is a rate, a temperature and a hold, and may be numbered. Where a heading names the rate (or ramp), the temperature and the hold, rows follow its order. A heading lasts until the next one.
+- Where bars or tabs divide the cells, rows follow the heading whatever it names, even with just two columns. Where it doesn't settle a number's use, the number is left out and marked.
+  - "To" is the target. "From", "Seg" and "Step" never give a rate, a target or a hold. A "From" is marked if it isn't the last step's temperature, or at first a room's.
+  - With no rate column, "Time" or "Duration" is the ramp's time, if there's a "From" or a hold column. So a row from 1100 to 1100 is no hold, but a ramp with no distance, which is listed as a compromise.
+  - Beside a rate column, "Time" is the hold unless there's a hold column, and "Duration" is left out and marked. So is a time of something else, such as "Elapsed time".
 - In a run of numbers with only commas between, such as "2,150,1280,10", every comma divides two cells. A unit ends the run, so the row "1,7 min,900,150" begins with 1.7 minutes.
 - A heading's scale goes for its column, and (F) and (C) count there. A column with none takes the other's, except that a scale which is stated in prose counts first for the temperatures.
 - Under a heading of hours alone, a bare hold is decimal hours, so 0.25 is 15 minutes and 1.30 is 78. Under minutes alone, it's minutes. "Holds are in hours" does the same for the holds after it. Otherwise a hold with one decimal place, such as 1.5, is decimal hours, and is marked unless it's zero. 1.30 is 90 minutes, and any other bare number is minutes, even 1½. A colon or a cell's own unit wins.
 - Under a heading of seconds, or of minutes and seconds, as "Hold (s)" and "Hold (mm:ss)" are, a hold that isn't zero is left out and marked, even with a colon. So it is after "Holds are in seconds". A cell's own unit still wins.
-- A ramp's column can be in degrees a minute, or a time. It can't be in seconds, so "Ramp (mm:ss)" is read as hours and minutes. Units can be on the heading's second line.
-- A heading is one line of labels with no temperature in it, and not a sentence. Without bars or tabs, it has at most 200 words and signs. One that doesn't name all three columns gives only its units.
-- Blank cells and columns of comments work only if bars or tabs give the row as many cells as the heading. A number in a spare column is left out. A line that doesn't fit the heading is read as prose.
+- A ramp's column can be in degrees a minute, or a time. A bare time with no unit there is minutes. It can't be in seconds: between bars or tabs, a time under "Ramp (mm:ss)" is left out and marked, and otherwise it's read as hours and minutes. Units can be on the heading's second line.
+- A heading is one line of labels with no temperature in it, and not a sentence. Without bars or tabs, it has at most 200 words and signs, and gives only its units unless it names all three columns.
+- Blank cells and columns of comments work only if bars or tabs give the row as many cells as the heading. A number in a spare column is left out. A line that doesn't fit the heading is read as prose. But if it's in cells, and that would use a number as the heading rules out, the whole line is left out and marked.
 
 ### Holds
 

@@ -12,6 +12,7 @@ pub fn Exact.changed_by(self, degrees: F64, scale: Scale) -> Exact? {
     to.whole.scale == @whole.scale
       and size_of(degrees, scale) == (to.whole.ticks() - @whole.ticks()) * 100 + to.excess - @excess
   }
+
   claim if result is some(to) and degrees < 0.0 { to.whole.ticks() <= @whole.ticks() }
 
   hundredths = try (degrees * 100.0).floor().to_int()

@@ -156,3 +156,54 @@ test "a row that doesn't fit is never keyed in against its heading" (
   has_lost_cell = damage is :blank | :missing
   expect (notes, is_whole or has_lost_cell or doubted_wording(notes) != []) == (notes, true)
 }
+
+test "a heading of From and To comes in many shapes" {
+  notes = each(
+    "| From | To | Time |\n|-|-|-|\n| °C | °C | h |\n| 20 | 600 | 6 |\n| 600 | 900 | 2 |",
+    "Seg\tFrom\tTo\tTime\n\t°C\t°C\th\n1\t20\t600\t6\n2\t600\t900\t2",
+    "From (°C) | To | Duration\nRoom | 600 | 6:00\n600 | 900 | 2 h",
+    "Start (°C) | End | Hours\n0 | 600 | 6 |\n600 900 2",
+    "Initial temp | Final temp (C) | Ramp duration (h) | Notes for the firer\n25 | 600 | 6 |\n600 | 900 | 2 | Watch it",
+  )
+  expect outline(notes) == ["360 min to 600°C", "120 min to 900°C"] and doubted(notes) == []
+}
+
+test "a From is marked if the kiln isn't there, and gives no step" {
+  notes = "From (°C) | To (°C) | Time (h)\n100 | 600 | 6\n700 | 900 | 2"
+  expect outline(notes) == ["360 min to 600°C", "120 min to 900°C"]
+  expect doubted(notes) == ["100", "700"]
+}
+
+test "a time that isn't the hold's is never held" {
+  label = each("Duration (min)", "Elapsed time", "Start time", "Total time", "Notes")
+  notes = "Rate | Temp (C) | {label}\n150 | 1280 | 10"
+  expect outline(notes) == ["150°C/h to 1280°C"] and doubted(notes) == ["10"]
+}
+
+test "a ramp's time in seconds is left out, and one in hours doesn't take the next cell's minutes" {
+  seconds = "Rate | Temp (C) | Hold\n150 | 1280 | 0\n{each("Time (s)", "Ramp (mm:ss)")} | Temp | Hold\n30 | 1100 | 5"
+  expect outline(seconds)[1..] == ["full to 1100°C hold 5!"] and doubted(seconds) == ["30"]
+  expect outline("Temp (°C) | Time | Hold\n600 | 2 h | 30 min") == ["120 min to 600°C hold 30!"]
+}
+
+test "a table is still read if its labels are unusual, or its rows are out of line" {
+  notes = each(
+    "Rate | Temp (C) | Time at temp\n150 | 1280 | 10",
+    "Rate | Temp (C) | Hold duration\n150 | 1280 | 10",
+    "Seg | rA | °C | HLd\n1 | 150 | 1280 | 10",
+    "Heating | Up to (C) | For\n150 | 1280 | 10",
+    "Rate\t\tTemp (C)\tHold\n150\t1280\t10",
+    "Seg | Rate | Temp (C) | Hold\n150 | 1280 | 10",
+    "Rate | Temp (C) | Hold\n1 | 150 | 1280 | 10",
+    "Rate | Temp (C) | Hold (h)\n150C/h | 1280C | hold 0.17",
+    "Step | What to do | Notes\n1 | Heat at 150C/h to 1280C, hold 10 min | Melts",
+    "Temp (C)\tHold\n1.\n150C/h to 1280, hold 10 min",
+  )
+  expect outline(notes) == ["150°C/h to 1280°C hold 10!"] and doubted(notes) == []
+}
+
+test "a row with no temperature is left out, and costs a later hold its place" {
+  notes =
+    "| Seg | Rate | Temp (C) | Hold |\n| 1 | 150 | 1280 | 0 |\n| 2 | 150 | | 100 |\nHold 5 min."
+  expect outline(notes) == ["150°C/h to 1280°C"] and doubted(notes) == ["2", "150", "100", "5 min"]
+}

@@ -55,7 +55,12 @@ pub spec fn is_warned_if_long(phrase: Phrase, remarks: [Remark]) -> Bool {
 }
 
 // A step that could spoil the firing is pointed to, however it's worded.
-pub spec fn is_warned_if_risky(steps: [Step], index: Int, source: Source, remarks: [Remark]) -> Bool {
+pub spec fn is_warned_if_risky(
+  steps: [Step],
+  index: Int,
+  source: Source,
+  remarks: [Remark],
+) -> Bool {
   (not returns_to_peak(steps, index) or warns_of(:return_to_peak, source.target, remarks))
     and (not doubles_hold(steps, index) or warns_of(:doubled_hold, source.hold, remarks))
     and (not lingers_at_peak(steps, index) or warns_of(:long_at_peak, source.hold, remarks))

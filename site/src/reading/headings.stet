@@ -1,11 +1,14 @@
 // Reads a table's heading: which column is which, and what units their numbers are in.
 import ../rules/scales { Scale }
+import ./cells { heading_by_cell }
 import ./quantities { Term, scale_named }
 import ./sentence { Sentence }
 import ./vocabulary { is_other_time_unit, is_sentence_word, means_hold }
 
 // The first three are in the order of a step. A restatement repeats a column in the other scale.
-pub type Part = rate | temperature | hold | restatement | other
+// `start` is "From", and `number` is the row's. No step may take a number from those, or from an
+// `unused` column. The heading says nothing of an `other` one.
+pub type Part = rate | temperature | hold | restatement | start | number | unused | other
 
 // "Hold (h:mm)" is a clock, and "Hold (mm:ss)" is in seconds.
 pub type TimeUnit = hours | minutes | clock | seconds
@@ -21,19 +24,24 @@ pub data Column {
   ramp_unit: RampUnit = :per_hour,
 }
 
-// `columns` leaves out the other ones. `width` counts all the cells, and is 0 if the order is
-// assumed.
-pub data Heading { columns: List<Column>, width: Int = 0, is_numbered: Bool = false }
+// `width` counts all the cells, and is 0 if the order is assumed. If bars or tabs divide the
+// heading, it keeps its `terms` and has a column for each label. Otherwise it has just a step's.
+pub data Heading {
+  columns: List<Column>,
+  width: Int = 0,
+  is_numbered: Bool = false,
+  terms: List<Term> = [],
+}
 
 // Finding the labels takes far longer as a line grows, and no heading has this many terms.
 const longest_heading = 200
 
-const step_parts: List<Part> = [:rate, :temperature, :hold]
+pub const step_parts: List<Part> = [:rate, :temperature, :hold]
 
 pub const no_heading = Heading { columns: step_parts.map(part => Column { part }) }
 
-// A line that doesn't name all three parts can still give their units. It keeps the order of the
-// heading just `above` it.
+// With no cells to go by, a line that doesn't name all three parts can still give their units. It
+// keeps the order of the heading just `above` it.
 pub fn heading_in(line: [Term], above: Heading) -> Heading? {
   is_ruled = line[0].place.is_ruled()
   if not is_ruled and (line.size > longest_heading or has_number(line) or reads_as_sentence(line)) {
@@ -45,9 +53,10 @@ pub fn heading_in(line: [Term], above: Heading) -> Heading? {
 
   columns = columns_for(labels)
   named = step_parts.count(part => columns.any(it => it.part == part))
+  has_cells = is_ruled or (line[0].place.width == 2 and named < step_parts.size)
+  if has_cells and heading_by_cell(line, above) is some(found) { return found }
   if named == step_parts.size {
-    is_numbered = line[0].text is "seg" | "segment" | "step" | "stage"
-    return Heading { columns, width: line[0].place.width, is_numbered }
+    return Heading { columns, width: line[0].place.width, is_numbered: is_numbering(line[0].text) }
   }
 
   gives_unit = columns.any(it => it.scale is not none or it.time_unit is not none)
@@ -56,6 +65,8 @@ pub fn heading_in(line: [Term], above: Heading) -> Heading? {
   if not gives_unit or not is_labels or has_number(line) or reads_as_sentence(line) { return none }
   Heading { ..above, columns: above.columns.map(it => it.with_units_from(columns)) }
 }
+
+pub fn is_numbering(word: Str) -> Bool { word is "seg" | "segment" | "step" | "stage" }
 
 // A label may explain itself, as "Rate (9999 = full)" does, but "600" and "Temp: 600" are a step's.
 fn is_data(label: [Term]) -> Bool {
@@ -69,7 +80,7 @@ pub fn has_number(terms: [Term]) -> Bool {
 }
 
 // The line's end is a full stop too, so one that was written comes just before it.
-fn reads_as_sentence(line: [Term]) -> Bool {
+pub fn reads_as_sentence(line: [Term]) -> Bool {
   words = line.map(it => it.text)
   has_full_stop = words[..] is [.., last, ".", "."]
     and last is not "hour" | "minute" | "sec" | "secs" | "temp" | ")"
@@ -132,7 +143,7 @@ fn columns_for(labels: [[Term]]) -> List<Column> {
   columns
 }
 
-fn column_for(label: [Term]) -> Column {
+pub fn column_for(label: [Term]) -> Column {
   part = part_of(label)
   time_unit = if part == :hold { hold_unit_in(label) } else { time_unit_in(label) }
   is_of_degrees =
@@ -170,11 +181,11 @@ fn part_of(label: [Term]) -> Part {
 fn names_temperature(word: Str) -> Bool { word is "temp" | "temperature" | "target" | "setpoint" }
 fn says_hold(label: [Term]) -> Bool { label.any(it => means_hold(it.text)) }
 
-fn says_time(label: [Term]) -> Bool {
+pub fn says_time(label: [Term]) -> Bool {
   label.any(it => it.text == "time") or time_unit_in(label) is not none
 }
 
-fn has_period(label: [Term]) -> Bool {
+pub fn has_period(label: [Term]) -> Bool {
   any at in 0..label.size { is_period(label, at) }
 }
 
@@ -195,7 +206,7 @@ pub fn hold_unit_in(terms: [Term]) -> TimeUnit? {
   if unit is none | some(:minutes) and says_seconds(terms) { :seconds } else { unit }
 }
 
-fn says_seconds(terms: [Term]) -> Bool {
+pub fn says_seconds(terms: [Term]) -> Bool {
   any at in 0..terms.size { names_seconds(terms, at) }
 }
 
@@ -250,6 +261,9 @@ pub fn Heading.lends_rates_scale(self, stated: Scale?) -> Bool {
   stated is none and @columns.first_where(it => it.part == :temperature)?.scale is none
 }
 
-pub fn Heading.is_in_seconds(self) -> Bool {
-  @columns.any(it => it.part == :hold and it.time_unit == TimeUnit.seconds)
+pub fn Heading.hold_unit(self) -> TimeUnit? {
+  @columns.first_where(it => it.part == :hold)?.time_unit
 }
+
+pub fn Heading.has(self, part: Part) -> Bool { @columns.any(it => it.part == part) }
+pub fn Heading.has_cells(self) -> Bool { not @terms.is_empty() }

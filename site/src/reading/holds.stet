@@ -25,6 +25,13 @@ pub fn Course.new() -> Course { Course {} }
 
 pub fn Course.is_at(self, cone: Quantity) -> Bool { @target is some(it) and it.reaches(cone) }
 
+// Says whether a row's "From" is where the kiln is. At first, that's no more than a warm room.
+pub fn Course.sets_out_from(self, start: Quantity, scale: Scale?) -> Bool {
+  if @target is some(it) { return it.amount == start.amount }
+  is_fahrenheit = (if start.scale is none { scale } else { start.scale }) == Scale.fahrenheit
+  start.amount <= if is_fahrenheit { 104.0 } else { 40.0 }
+}
+
 // Takes note of each phrase, and gives the position of each hold that's in doubt, with a new
 // verdict.
 pub fn Course.follow(edit self, passage: Passage, survey: Survey) -> List<(Int, Verdict)> {
@@ -115,7 +122,8 @@ pub fn Passage.is_placed(self, at: Int) -> Bool {
 pub fn Passage.is_stray(self, at: Int) -> Bool {
   if not @sentence.is_temperature(at) { return false }
   if @phrases[at].meaning is :cone(_) { return true }
-  if @phrases[at].reason is not some(:unread | :limit) or @sentence.word(at + 1) == "%" {
+  if @phrases[at].reason is not some(:unread | :limit | :unsettled)
+      or @sentence.word(at + 1) == "%" {
     return false
   }
 

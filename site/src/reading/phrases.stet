@@ -15,7 +15,7 @@ import ./sentence { Sentence, largest_change }
 import ./speeds { Reach, reaches_in }
 import ./statements { hold_unit_stated, own_scale, scale_stated }
 import ./survey { Survey }
-import ./tables { columns_by_cell, columns_by_order }
+import ./tables { columns_by_cell, columns_by_order, follows_heading, is_in_cells }
 import ./times { is_held, is_moment, is_ramp_time, leads_into_move }
 import ./tokens { Span, flexible_tag, full_stop, protected_tag }
 import ./totals { sums_in, with_held_totals_plain }
@@ -125,7 +125,7 @@ fn read_lines(terms: [Term]) -> List<Phrase> {
   for line in terms.chunks_by(it => it.place.line) {
     labels = line.filter(it => it.aside is none)
     heading = if labels.is_empty() { none } else { heading_in(labels, above) }
-    columns = columns_by_cell(line, legend.heading)
+    columns = if heading is none { columns_in(line, legend.heading) } else { none }
     if heading is not none or columns is not none {
       phrases.append(legend.read_prose(terms[start..end]))
       start = end + line.size
@@ -138,11 +138,23 @@ fn read_lines(terms: [Term]) -> List<Phrase> {
       phrases.append(legend.read_row(Sentence { terms: line }, found))
     }
 
-    above = heading else no_heading
+    // A heading's units may come after its underline.
+    is_underline = above.has_cells() and line.all(it => it.text is "-" | "=" | "+" | ":" | ".")
+    if not is_underline { above = heading else no_heading }
     end += line.size
   }
 
   phrases + legend.read_prose(terms[start..])
+}
+
+// A line of cells that doesn't fit its heading is read as any other line is. But if that would use
+// a number as the heading rules out, the whole line is left out.
+fn columns_in(line: [Term], heading: Heading) -> List<Column>? {
+  if columns_by_cell(line, heading) is some(found) { return found }
+  if not is_in_cells(line, heading) { return none }
+  var trial = Legend { heading }
+  if follows_heading(line, trial.read_prose(line), heading) { return none }
+  List.filled(line.size, Column { part: :unused })
 }
 
 fn Legend.read_prose(edit self, terms: [Term]) -> List<Phrase> {
@@ -313,8 +325,12 @@ fn Legend.read_cell(edit self, row: Sentence, at: Int, column: Column) -> Verdic
     :hold =>
       hold_of(term, quantity, if column.time_unit is none { @hold_unit } else { column.time_unit })
     :restatement => (:nothing, :description)
-    :other if row.is_list_number(at) => @read_list_number(quantity.amount)
-    :other => (:nothing, :unread)
+    :start if @course.sets_out_from(quantity, @heading.scale_of(:temperature, @scale)) =>
+      (:nothing, :description)
+    :start => (:nothing, :other_start)
+    :unused => (:nothing, :unsettled)
+    :number | :other if row.is_list_number(at) => @read_list_number(quantity.amount)
+    :number | :other => (:nothing, :unread)
   }
 }
 
@@ -454,10 +470,10 @@ fn Legend.read_time(self, sentence: Sentence, at: Int, quantity: Quantity) -> Ve
   @read_hold(sentence.terms[at], quantity)
 }
 
-// A row that doesn't fit its heading is read as prose, but its hold is still in seconds.
+// A row that doesn't fit its heading is read as prose, but its hold is still in the heading's unit.
 fn Legend.read_hold(self, term: Term, quantity: Quantity) -> Verdict {
-  is_in_seconds = term.place.is_ruled() and @heading.is_in_seconds()
-  hold_of(term, quantity, if is_in_seconds { :seconds } else { @hold_unit })
+  unit = if term.place.is_ruled() { @heading.hold_unit() } else { none }
+  hold_of(term, quantity, if unit is none { @hold_unit } else { unit })
 }
 
 fn goal_at(sentence: Sentence, survey: Survey, at: Int, degrees: F64) -> Goal? {

@@ -310,7 +310,10 @@ fn time_at(amount: F64, tokens: [Token], at: Int) -> (Quantity, Int)? {
   if number_at(tokens, skip(tokens, at + 1, "and")) is some((minutes, next)) {
     is_attached = tokens[at].span.end == tokens[at + 1].span.start  // As in 2h30.
     after_unit = skip(tokens, next, "minute")
-    if is_attached or after_unit > next { return (time_of(hours.amount + minutes), after_unit) }
+    is_next_cell = tokens[at].place.is_ruled() and tokens[at + 1].place != tokens[at].place
+    if (is_attached or after_unit > next) and not is_next_cell {
+      return (time_of(hours.amount + minutes), after_unit)
+    }
   }
 
   (hours, at + 1)

@@ -11,6 +11,8 @@ pub table Reason         | severity: Severity | message: Str {
   too_long               | :mistake           | "A controller can't time more than 99 hours and 59 minutes."
   too_many_steps         | :mistake           | "A schedule can have up to 60 steps."
   unread                 | :doubt             | "This was left out, since it doesn't read as an instruction."
+  unsettled              | :doubt             | "This was left out, since the table's heading doesn't settle what it's for."
+  other_start            | :doubt             | "This was left out. The row starts where the kiln is, which is somewhere else."
   repeat                 | :doubt             | "Nothing was repeated. Write out each round."
   title                  | :doubt             | "This was left out, since it reads as a title. If it's a step, give it a speed."
   no_temperature         | :doubt             | "This was left out, since no temperature goes with it."
@@ -23,8 +25,8 @@ pub table Reason         | severity: Severity | message: Str {
   aside                  | :doubt             | "This was left out, since it's part of an aside."
   long_at_peak           | :doubt             | "This is read as a hold at the peak, and it's a long one. If it's for another temperature, put that before it. If it's a wait, take it out. If it's how long the climb takes, write it as in “(about 8 hours)”."
   long_hold              | :doubt             | "This is read as a hold of more than 12 hours, with the kiln on. If it's a wait, or isn't part of the firing, take it out."
-  return_to_peak | :doubt | "This is read as a return to the peak, which could melt the crystals. If it's only a remark, take it out."
-  doubled_hold | :doubt | "This is read as another hold, straight after one at the same temperature. If it's only a remark, take it out."
+  return_to_peak         | :doubt             | "This is read as a return to the peak, which could melt the crystals. If it's only a remark, take it out."
+  doubled_hold           | :doubt             | "This is read as another hold, straight after one at the same temperature. If it's only a remark, take it out."
   second_firing          | :doubt             | "The notes go on after this, so the program waits here until the kiln is cold. It may be better run as two firings."
   wrong_way              | :doubt             | "To get here from the step before, the kiln goes the other way than the notes say. Check the number and its scale."
   limit                  | :doubt             | "This was left out, since it reads as a limit, and not as a temperature to go to."
@@ -57,5 +59,6 @@ pub table Reason         | severity: Severity | message: Str {
 
 pub data Remark { reason: Reason, span: Span }
 
-// Where the notes give a step's temperature and its hold. If they give just one, it stands for both.
+// Where the notes give a step's temperature and its hold. If they give just one, it stands for
+// both.
 pub data Source { target: Span, hold: Span }

@@ -1,7 +1,8 @@
 // Matches the terms of a table's row to its heading's columns. Each matcher gives a column for
 // every term, or none if the terms aren't a row.
-import ./headings { Column, Heading }
-import ./quantities { Term }
+import ./headings { Column, Heading, step_parts }
+import ./phrases { Meaning, Phrase }
+import ./quantities { Term, Unit }
 import ./sentence { Sentence }
 import ./vocabulary { is_filler, means_full_speed }
 
@@ -9,9 +10,12 @@ const spare = Column { part: :other }
 
 // A line that has as many cells as the heading may leave some blank, or have a comment in one.
 pub fn columns_by_cell(line: [Term], heading: Heading) -> List<Column>? {
-  if not line[0].place.is_ruled() or line[0].place.width != heading.width { return none }
-  var columns = List.filled(line.size, spare)
-  for column in heading.columns {
+  if not heading.has_cells() or line[0].place.width != heading.width { return none }
+  var columns = line.map(it => column_at(it.place.cell, heading)).map(it => {
+    if it.part is :start | :unused { it } else { spare }
+  })
+
+  for column in heading.columns.filter(it => step_parts.has(it.part) or it.part == :restatement) {
     cell = line.filter(it => is_in(it, column, heading))
     is_worded = column.part == :rate and cell.any(it => means_full_speed(it.text))
     is_plain = cell.all(
@@ -28,16 +32,19 @@ pub fn columns_by_cell(line: [Term], heading: Heading) -> List<Column>? {
 }
 
 // Any other row, such as "3  150  1100  0:30", has a value for each column, and may be numbered.
+// Two values could be anything, unless they're in cells.
 pub fn columns_by_order(row: Sentence, heading: Heading) -> List<Column>? {
-  if match_in_order(row, heading) is some(found) { return found }
+  columns = heading.columns.filter(it => it.part is not :number | :unused | :other)
+  fewest = if is_in_cells(row.terms, heading) { 2 } else { 3 }
+  if columns.size < fewest or not heading.has(:temperature) { return none }
+  if match_in_order(row, columns, heading) is some(found) { return found }
 
   // Under "Temp °F/°C", one term such as "1112F/600C" fills two columns.
   if row.terms.all(it => it.restatements.is_empty()) { return none }
-  columns = heading.columns.filter(it => it.part != :restatement)
-  match_in_order(row, Heading { ..heading, columns })
+  match_in_order(row, columns.filter(it => it.part != :restatement), heading)
 }
 
-fn match_in_order(row: Sentence, heading: Heading) -> List<Column>? {
+fn match_in_order(row: Sentence, order: [Column], heading: Heading) -> List<Column>? {
   var values = List<Int>()
   for at, term in row.terms {
     if is_passed_over(term, heading) { continue }
@@ -47,17 +54,80 @@ fn match_in_order(row: Sentence, heading: Heading) -> List<Column>? {
   first = try values.first()
   is_in_number_column =
     heading.is_numbered and row.terms[first].span.start == row.terms[first].place.line
-  has_number = values.size > heading.columns.size or is_in_number_column
+  has_number = values.size > order.size or is_in_number_column
   if has_number and row.is_list_number(first) { _ = values.remove(0) }
-  if values.size != heading.columns.size { return none }
+  if values.size != order.size { return none }
 
   var columns = List.filled(row.terms.size, spare)
   for index, at in values {
-    if not fits(row.terms[at], heading.columns[index], heading) { return none }
-    columns[at] = heading.columns[index]
+    if not fits(row.terms[at], order[index], heading) { return none }
+    columns[at] = order[index]
   }
 
   columns
+}
+
+// One tab could be a list's, so under a wider heading it takes a line of values alone.
+pub fn is_in_cells(line: [Term], heading: Heading) -> Bool {
+  place = line[0].place
+  heading.has_cells()
+    and place.width > 1
+    and (place.is_ruled()
+      or place.width == heading.width
+      or line.all(it => is_value(it) or is_punctuation(it.text)))
+}
+
+// Says whether a line that isn't a row cell by cell, but was read as `phrases`, uses each number as
+// its heading allows.
+pub fn follows_heading(line: [Term], phrases: [Phrase], heading: Heading) -> Bool {
+  row = Sentence { terms: line }
+  alignments(row, heading).any(columns => phrases.all(phrase => {
+    at = row.position_of(phrase.span)
+    line[at].quantity is none or allows(heading, columns[at], line[at], phrase.meaning)
+  }))
+}
+
+// Gives the ways that a line's terms could stand under the heading. If it has lost or gained cells,
+// those that are filled go with the labels in turn, and just one of the two may be numbered.
+fn alignments(row: Sentence, heading: Heading) -> List<List<Column>> {
+  var found = List<List<Column>>()
+  is_as_wide = row.terms[0].place.width == heading.width
+  if is_as_wide {
+    found.push(row.terms.map(it => column_at(it.place.cell, heading)))
+  }
+
+  cells = row.terms
+    .filter(it => it.text != ".")
+    .chunks_by(it => it.place.cell)
+    .map(it => it[0].place.cell)
+  has_blank = is_as_wide or any i in 1..cells.size { cells[i] > cells[i - 1] + 1 }
+  numbering = Int(heading.columns[0].part == :number) - Int(row.is_small_number(0))
+  for shift in [0, numbering] {
+    if has_blank and cells.size + shift != heading.columns.size { continue }
+    found.push(row.terms.map(term => {
+      heading.columns.get(cells.partition_point(it => it < term.place.cell) + shift) else spare
+    }))
+  }
+
+  found
+}
+
+// A table with no column of temperatures may have whole steps under a label such as "Action".
+fn allows(heading: Heading, column: Column, term: Term, meaning: Meaning) -> Bool {
+  if column.part == :other and not heading.has(:temperature) { return true }
+  match meaning {
+    :goal(_) => column.part == :temperature
+    :tempo(:per_hour(_)) if term.quantity?.unit != Unit.per_hour =>
+      column.part == :rate and column.ramp_unit != :time
+    :tempo(_) => column.part == :rate
+    :hold(_) | :lost_hold => column.part == :hold
+    else => true
+  }
+}
+
+fn column_at(cell: Int, heading: Heading) -> Column {
+  found = heading.columns.get(heading.columns.partition_point(it => it.cell < cell))
+  if found is some(it) and it.cell == cell { it } else { spare }
 }
 
 fn is_in(term: Term, column: Column, heading: Heading) -> Bool {
@@ -81,7 +151,7 @@ fn fits(term: Term, column: Column, heading: Heading) -> Bool {
     (:rate, none | some(:bare | :per_hour)) => true
     (:rate, some(:degrees)) => heading.width > 0 and column.ramp_unit != :time
     (:rate, some(:minutes)) => column.ramp_unit == :time
-    (:temperature, some(:bare | :degrees | :cone)) => true
+    (:temperature | :start, some(:bare | :degrees | :cone)) => true
     (:hold, some(:bare | :minutes)) => true
     (:restatement, _) => true
     else => false
