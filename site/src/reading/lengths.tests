@@ -218,3 +218,28 @@ test "minutes after a ramp's hours or an estimate's are still the hold" {
   )
   expect holds_in(notes) == [(900, 30)]
 }
+
+const to_hold = "150C/hr to 1280C. Cool fast to 1100C, hold "
+
+test "a hold in words has its exact minutes, locked or not" {
+  (time, minutes): (Str, Int) = each(
+    ("two-and-a-half hours", 150),
+    ("one and one half hours", 90),
+    ("three-quarters of an hour", 45),
+    ("a third of an hour", 20),
+    ("two hours thirty", 150),
+    ("2 hours and fourteen minutes", 134),
+    ("an hour and a half", 90),
+    ("an hour\nand a half", 90),
+    ("2 hours. Thirty pots fit", 120),
+  )
+  notes = to_hold + time + each("", ".")
+  for it in [notes, unlocked(notes, 1)] {
+    expect holds_in(it) == [(1280, 0), (1100, minutes)] and doubted(it) == []
+  }
+}
+
+test "a bare hold with a fraction, or a range that ends in one, is hours and is marked" {
+  (time, minutes): (Text, Int) = each(("1½", 90), ("1-1.5", 60))
+  expect holds_in(to_hold + time)[1] == (1100, minutes) and doubted(to_hold + time) == [time]
+}
