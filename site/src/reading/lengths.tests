@@ -243,3 +243,93 @@ test "a bare hold with a fraction, or a range that ends in one, is hours and is 
   (time, minutes): (Text, Int) = each(("1½", 90), ("1-1.5", 60))
   expect holds_in(to_hold + time)[1] == (1100, minutes) and doubted(to_hold + time) == [time]
 }
+
+const number_words: List<Text> = [
+  "one", "two", "three", "four", "five", "six", "seven", "eight", "nine", "ten", "eleven", "twelve",
+  "thirteen", "fourteen", "fifteen", "sixteen", "seventeen", "eighteen", "nineteen",
+]
+
+fn in_words(number: Int) -> Text {
+  if number < 20 { return number_words[number - 1] }
+  tens = ["twenty", "thirty", "forty", "fifty"][number / 10 - 2]
+  if number % 10 == 0 { tens } else { "{tens} {in_words(number % 10)}" }
+}
+
+table Fraction | words: Str       | minutes: Int {
+  half         | "a half"         | 30
+  one_half     | "one half"       | 30
+  bare_half    | "half"           | 30
+  third        | "a third"        | 20
+  thirds       | "two thirds"     | 40
+  quarter      | "one quarter"    | 15
+  quarters     | "three quarters" | 45
+  fourths      | "three fourths"  | 45
+  fifths       | "two fifths"     | 24
+  sixth        | "a sixth"        | 10
+  sign         | "⅔"              | 40
+}
+
+// W stands for the hours, F for a fraction and M for some minutes.
+const shapes: List<Text> = [
+  "W and F hours", "W hours and F", "W hours, and F", "W hours plus F", "F of an hour",
+  "W hours and F of an hour", "W and F of an hour", "W hours M", "W hours and M", "W hours, M",
+  "W hours and M minutes", "W hours M minutes", "M minutes",
+]
+
+type Parting = spaces | hyphens | line_break(u8)
+type Remainder = Int where 1 <= it <= 59
+
+fn Parting.applied_to(self, time: Str) -> Text {
+  words = time.words().list()
+  match self {
+    :spaces => time
+    :hyphens => words.join("-")
+    :line_break(pick) => {
+      at = 1 + Int(pick) % (words.size - 1)
+      "{words[..at].join(" ")}\n{words[at..].join(" ")}"
+    }
+  }
+}
+
+test "a time in words has its exact minutes or else is marked, however it's put together" (
+  hours: Hours,
+  is_spelled: Bool,
+  fraction: Fraction,
+  rest: Remainder,
+  parting: Parting,
+) {
+  for shape in shapes {
+    minutes = Int(shape.has('W')) * hours * 60
+      + Int(shape.has('F')) * fraction.minutes
+      + Int(shape.has('M')) * rest
+    time = shape
+      .replace("W", if is_spelled { in_words(hours) } else { "{hours}" })
+      .replace("F", fraction.words)
+      .replace("M", in_words(rest))
+    found = minutes_unless_doubted(parting.applied_to(time))
+    expect (parting.applied_to(time), found else minutes) == (parting.applied_to(time), minutes)
+  }
+}
+
+test "any whole number of minutes can be spelled out" (rest: Remainder) {
+  expect minutes_unless_doubted("{in_words(rest)} minutes") == rest
+  expect minutes_unless_doubted("two hours and {in_words(rest)} minutes") == 120 + rest
+}
+
+test "a bare hold with a part of an hour is read as the same in tenths is" (hours: Hours) {
+  for setting in Setting.all {
+    for (number, tenths) in [
+      ("{hours}½", hours * 10 + 5),
+      ("{hours} 1/2", hours * 10 + 5),
+      ("{hours} and a half", hours * 10 + 5),
+      ("½", 5),
+      ("{hours}-{hours}.5", hours * 10),
+      ("{hours}-{hours}½", hours * 10),
+    ] {
+      notes = "150C/h to 1280C.\n" + setting.words.replace("Y", number)
+      expect (notes, holds_in(notes).last())
+        == (notes, some((900, (tenths * setting.tenth + 30) / 60)))
+      expect (notes, doubted(notes).has(number)) == (notes, not setting.is_settled)
+    }
+  }
+}
