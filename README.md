@@ -186,7 +186,7 @@ A degree here is up to 1°C, in either scale. They go by the steps as written, b
   - Beside a rate column, "Time" is the hold unless there's a hold column, and "Duration" is left out and marked. So is a time of something else, such as "Elapsed time".
 - In a run of numbers with only commas between, such as "2,150,1280,10", every comma divides two cells. A unit ends the run, so the row "1,7 min,900,150" begins with 1.7 minutes.
 - A heading's scale goes for its column, and (F) and (C) count there. A column with none takes the other's, except that a scale which is stated in prose counts first for the temperatures.
-- Under a heading of hours alone, a bare hold is decimal hours, so 0.25 is 15 minutes and 1.30 is 78. Under minutes alone, it's minutes. "Holds are in hours" does the same for the holds after it. Otherwise a hold with one decimal place, such as 1.5, is decimal hours, and is marked unless it's zero. 1.30 is 90 minutes, and any other bare number is minutes, even 1½. A colon or a cell's own unit wins.
+- Under a heading of hours alone, a bare hold is decimal hours, so 0.25 is 15 minutes and 1.30 is 78. Under minutes alone, it's minutes. "Holds are in hours" does the same for the holds after it. Otherwise a hold with one decimal place or a fraction, such as 1.5 or 1½, is hours, and is marked unless it's zero. 1.30 is 90 minutes, and any other bare number is minutes. A colon or a cell's own unit wins.
 - Under a heading of seconds, or of minutes and seconds, as "Hold (s)" and "Hold (mm:ss)" are, a hold that isn't zero is left out and marked, even with a colon. So it is after "Holds are in seconds". A cell's own unit still wins.
 - A ramp's column can be in degrees a minute, or a time. A bare time with no unit there is minutes. It can't be in seconds: between bars or tabs, a time under "Ramp (mm:ss)" is left out and marked, and otherwise it's read as hours and minutes. Units can be on the heading's second line.
 - A heading is one line of labels with no temperature in it, and not a sentence. Without bars or tabs, it has at most 200 words and signs, and gives only its units unless it names all three columns.
@@ -200,7 +200,8 @@ A degree here is up to 1°C, in either scale. They go by the steps as written, b
 - A hold in seconds, days or weeks is left out and marked. So is one whose unit stands apart from its number, as in "2 or so hours", and "10:00 min", which may be minutes and seconds. A time with no number, as in "for a few hours", is marked if its sentence has no other.
 - A hold's hours, a comma and fewer than 60 minutes add up, if the minutes end their sentence or line, or "then" is the next word. In "hold 1 hour, 30 minutes for small pots", they're left out and marked. After a ramp's hours or an estimate's, as in "to 600C in 4 hours, 10 min", they're the hold.
 - "Hold at 1100C for 2 hours and 30 minutes at 1050C" is two holds, since the hours already have a temperature in their sentence, and the minutes have "at" and their own. If "then" or another hold comes between the hours and the temperature before them, it isn't theirs, and there's one hold of 150 minutes at 1050°C.
-- A bare range goes by its first number, so "hold 1.5-2" is 90 minutes, but "hold 1-1.5" is 1 minute.
+- A bare range is in hours, and marked, if either end has a part of one. So "hold 1.5-2" is 90 minutes and "hold 1-1.5" is 60, but "hold 1-2" is 1 minute.
+- A time can be in words, with hyphens or a line break, as in "two-and-a-half hours", "a third of an hour" and "two hours thirty". A hold or a ramp's time is marked if a number or a fraction in words stands beside it in its sentence and wasn't counted, as in "an hour and half" or "an hour or two".
 - A bare number above 600 after "hold" is a temperature if a time follows, as in "hold 1100, 2 hours". Otherwise it's minutes, with a warning.
 - A restatement doesn't count as left out. A bare number does if a kiln could be set to it, so "load 24 pots" can cost the next hold. Within a step's own sentence, "never above 1300" and "or 1050C" don't cost its hold.
 - A cone that isn't a target is left out, unless it's within 50°F of a temperature in its sentence or of the last step, or it's a title's and the peak is that close.

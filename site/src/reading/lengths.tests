@@ -91,7 +91,7 @@ test "a time with no number that can be read is pointed to" {
     ("for a few", "hours"),
     ("for one hundred twenty", "minutes"),
     ("over several", "hours"),
-    ("and rest fourteen", "minutes"),
+    ("and rest umpteen", "minutes"),
   )
   expect doubted("150C/h to 1280C. Drop to 1100C {words} {unit}.") == [unit]
 }
@@ -333,3 +333,34 @@ test "a bare hold with a part of an hour is read as the same in tenths is" (hour
     }
   }
 }
+
+test "a time is marked if a number beside it wasn't counted, locked or not" {
+  (words, time): (Str, Text) = each(
+    ("an hour and half", "an hour"),
+    ("2 hours thirty for big pots", "2 hours"),
+    ("2 hours and a third ring grows", "2 hours"),
+    ("2 hours (and a half)", "2 hours"),
+    ("one point five hours", "five hours"),
+    ("point five hours", "five hours"),
+    ("two 30 minute soaks", "30 minute"),
+    ("1⅓", "1"),
+  )
+  for it in [to_hold + words, unlocked(to_hold + words, 1)] { expect doubted(it) == [time] }
+}
+
+expect doubted("150C/h to 1280C. Cool to 1000C over an hour and half.") == ["an hour"]
+
+test "a number that's about something else leaves a time alone" {
+  notes = each(
+    to_hold + "2 hours\nThirty pots fit.",
+    to_hold + "2 hours\nthirty pots fit.",
+    to_hold + "2 hours. thirty pots fit.",
+    to_hold + "2 hours, then one more look.",
+    "150C/h to 1280C. Cool to 1100C for the third 2 hour hold.",
+    "Ring | Rate | Temp (C) | Hold\none | 150 | 1280 | 0\nHold\tRate\tTemp\tRing\n2 h\tfull\t1100\ttwo",
+  )
+  expect holds_in(notes) == [(1280, 0), (1100, 120)] and doubted(notes) == []
+}
+
+expect holds_in("150C/h to 1280C. Cool to 1100 and three-quarters of an hour there.")[1]
+  == (1100, 45)

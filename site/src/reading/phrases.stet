@@ -9,14 +9,14 @@ import ./holds { Course, Passage }
 import ./mentions { counts_something_else, is_limit, is_outcome, is_top_of_range }
 import ./placing { with_holds_placed }
 import ./quantities { Quantity, Tag, Term, Unit, clock_minutes, decimal_places, scale_named }
-import ./remarks { Reason }
+import ./remarks { Reason, Severity }
 import ./restatements { Restatement }
 import ./sentence { Sentence, largest_change }
 import ./speeds { Reach, reaches_in }
 import ./statements { hold_unit_stated, own_scale, scale_stated }
 import ./survey { Survey }
 import ./tables { columns_by_cell, columns_by_order, follows_heading, is_in_cells }
-import ./times { is_held, is_moment, is_ramp_time, leads_into_move }
+import ./times { has_uncounted_number, is_held, is_moment, is_ramp_time, leads_into_move }
 import ./tokens { Span, flexible_tag, full_stop, protected_tag }
 import ./totals { sums_in, with_held_totals_plain }
 import ./vocabulary {
@@ -86,6 +86,12 @@ pub fn phrases_in(written: [Term]) -> List<Phrase> {
     phrase.estimate = estimates.get(phrase.span.start)
     if reaches.get(phrase.span.start) is some(reach) { phrase.reach = reach }
     if sums.has(phrase.span.start) { phrase.reason = :may_be_sum }
+    is_trusted =
+      phrase.meaning is :hold(_) | :tempo(:over(_)) and phrase.reason?.severity != Severity.doubt
+    if is_trusted
+        and has_uncounted_number(notes.sentence, notes.sentence.position_of(phrase.span)) {
+      phrase.reason = :uncounted
+    }
   }
 
   for at, term in terms {
@@ -354,14 +360,21 @@ fn hold_of(term: Term, quantity: Quantity, unit: TimeUnit?) -> Verdict {
     return (:lost_hold, :other_unit)
   }
 
-  is_in_tenths =
-    quantity.unit == :bare and quantity.amount != 0.0 and decimal_places(term.text) == 1
-  if is_in_tenths and unit is none | some(:clock) {
+  if has_part_of_hour(term, quantity) and unit is none | some(:clock) {
     return (:hold(quantity.amount * 60.0), :decimal_hours)
   }
 
   (minutes, reason) = minutes_of(term, quantity, unit)
   (:hold(minutes), reason)
+}
+
+// These are 1.5, 1½ and 1-1.5, but 1.30 is on a controller's clock.
+fn has_part_of_hour(term: Term, quantity: Quantity) -> Bool {
+  if quantity.unit != :bare or quantity.amount == 0.0 { return false }
+  match decimal_places(term.text) {
+    0 => quantity.ends_in_fraction or quantity.amount != quantity.amount.floor()
+    places => places == 1
+  }
 }
 
 // "10:00" has none, but "10:00 h" does.

@@ -4,6 +4,9 @@ import ./asides { Aside }
 import ./cones { cone_fahrenheit }
 import ./restatements { Restatement, without_restatements }
 import ./sentence { largest_change }
+import ./spelling {
+  added_part_at, ends_time, is_tight_dash, part_of_hour_at, past_hour, spelled_number,
+}
 import ./tokens { Place, Span, Token, flexible_tag, protected_tag, starts_line, text_at }
 import ./vocabulary { means_hold }
 
@@ -11,11 +14,13 @@ import ./vocabulary { means_hold }
 pub type Unit = bare | degrees | cone | per_hour | minutes
 
 // If a time `has_parted_minutes`, it's in hours, and may be one with the minutes two terms later.
+// The range "1-1.5" `ends_in_fraction`.
 pub data Quantity {
   amount: F64,
   unit: Unit,
   scale: Scale? = none,
   is_range: Bool = false,
+  ends_in_fraction: Bool = false,
   has_parted_minutes: Bool = false,
 }
 
@@ -125,8 +130,15 @@ pub fn quantity_at(tokens: [Token], at: Int) -> (Quantity, Int)? {
     is_from_zero = amount == 0.0
       and not (lead is "at" | "for" or means_hold(lead))
       and (quantity.unit == :degrees or not tokens[at].place.is_ruled())
-    is_ramp = quantity.unit is :bare | :degrees and lead != "to" and (has_tempo or is_from_zero)
-    if not is_ramp { return (Quantity { ..quantity, is_range: true }, next) }
+    ends_in_fraction = other != other.floor() or decimal_places(tokens[after_number + 1].text) > 0
+    is_hours = ends_in_fraction and other < F64(Scale.celsius.room)
+    is_ramp = quantity.unit is :bare | :degrees
+      and lead != "to"
+      and not is_hours
+      and (has_tempo or is_from_zero)
+    if not is_ramp {
+      return (Quantity { ..quantity, is_range: true, ends_in_fraction }, next)
+    }
   }
 
   // A number in words needs a unit, or "this one" would be an amount.
@@ -135,34 +147,8 @@ pub fn quantity_at(tokens: [Token], at: Int) -> (Quantity, Int)? {
   (quantity, next)
 }
 
-const spelled_times: List<(Text, F64)> = [
-  ("three quarters of an hour", 45.0),
-  ("quarter of an hour", 15.0),
-  ("quarter hour", 15.0),
-  ("half an hour", 30.0),
-  ("half of an hour", 30.0),
-  ("half hour", 30.0),
-  ("half - hour", 30.0),
-]
-
-const spelled_parts: List<(Text, F64)> = [
-  ("and a half", 0.5),
-  ("and a quarter", 0.25),
-  ("and three quarters", 0.75),
-  ("and three quarter", 0.75),
-]
-
-// Reads any "and a half" that comes next.
-fn spelled_part_at(tokens: [Token], at: Int) -> (F64, Int)? {
-  (words, part) = try spelled_parts.first_where(it => skip(tokens, at, it.0) > at)
-  (part, skip(tokens, at, words))
-}
-
 fn set_phrase_at(tokens: [Token], at: Int) -> (Quantity, Int)? {
-  for (words, amount) in spelled_times {
-    next = skip(tokens, at, words)
-    if next > at { return (Quantity { amount, unit: :minutes }, next) }
-  }
+  if part_of_hour_at(tokens, at) is some((part, next)) { return (time_of(part * 60.0), next) }
 
   if text_at(tokens, at) is "an" | "another" and text_at(tokens, at + 1) == "hour" {
     return time_at(1.0, tokens, at + 1)
@@ -188,7 +174,9 @@ fn number_at(tokens: [Token], at: Int) -> (F64, Int)? {
   (amount, next) = try if spelled_number(text) is some(tens) {
     ones_at = skip(tokens, at + 1, "-")
     ones = if tens >= 20 { spelled_number(text_at(tokens, ones_at)) } else { none }
-    some(if ones is some(it) { (F64(tens + it), ones_at + 1) } else { (F64(tens), at + 1) })
+    some(
+      if ones is some(it) and it < 10 { (F64(tens + it), ones_at + 1) } else { (F64(tens), at + 1) }
+    )
   } else {
     numeral(text).map(it => (it, at + 1))
   }
@@ -202,8 +190,11 @@ fn number_at(tokens: [Token], at: Int) -> (F64, Int)? {
     return (amount + part, part_at + 1)
   }
 
-  (part, end) = spelled_part_at(tokens, next) else (0.0, next)
-  (amount + part, end)
+  (part, end) = added_part_at(tokens, next, before_unit: true) else return (amount, next)
+
+  // As in "to 1100 and one half hour there".
+  is_own_time = amount >= F64(Scale.celsius.room) and past_hour(tokens, end) is not none
+  if is_own_time { (amount, next) } else { (amount + part, end) }
 }
 
 // Hundreds aren't read in words, and the end of "a hundred and twenty-five" is no number by itself.
@@ -217,10 +208,6 @@ fn is_after_hundred(tokens: [Token], at: Int) -> Bool {
 fn links_fraction(whole: F64, tokens: [Token], at: Int) -> Bool {
   is_link = text_at(tokens, at) == "and" or is_tight_dash(tokens, at)
   is_link and whole < F64(Scale.celsius.room)
-}
-
-fn is_tight_dash(tokens: [Token], at: Int) -> Bool {
-  text_at(tokens, at) == "-" and tokens[at - 1].span.end == tokens[at].span.start
 }
 
 fn numeral(text: Str) -> F64? {
@@ -240,17 +227,6 @@ fn fraction(text: Str) -> F64? {
   (above, some(below)) = text.cut('/') else return none
   if below == "0" { return none }
   (try above.to_float()) / try below.to_float()
-}
-
-fn spelled_number(word: Str) -> Int? {
-  ones = [
-    "one", "two", "three", "four", "five", "six", "seven", "eight", "nine", "ten", "eleven",
-    "twelve",
-  ]
-  tens = ["twenty", "thirty", "forty", "fifty", "sixty", "seventy", "eighty", "ninety"]
-  if word == "fifteen" { return 15 }
-  if ones.find(word) is some(index) { return index + 1 }
-  tens.find(word).map(index => (index + 2) * 10)
 }
 
 // "3-4" and "3 to 4 hours" are ranges, but "150 to 600" and "1 - 300" aren't.
@@ -303,7 +279,7 @@ fn time_at(amount: F64, tokens: [Token], at: Int) -> (Quantity, Int)? {
     return (Quantity { ..hours, has_parted_minutes: true }, at + 1)
   }
 
-  if spelled_part_at(tokens, at + 1) is some((part, next)) {
+  if added_part_at(tokens, at + 1, before_unit: false) is some((part, next)) {
     return (time_of((amount + part) * 60.0), next)
   }
 
@@ -311,7 +287,10 @@ fn time_at(amount: F64, tokens: [Token], at: Int) -> (Quantity, Int)? {
     is_attached = tokens[at].span.end == tokens[at + 1].span.start  // As in 2h30.
     after_unit = skip(tokens, next, "minute")
     is_next_cell = tokens[at].place.is_ruled() and tokens[at + 1].place != tokens[at].place
-    if (is_attached or after_unit > next) and not is_next_cell {
+    is_spoken = spelled_number(tokens[at + 1].text) is not none
+      and 5.0 <= minutes < 60.0
+      and ends_time(tokens, next)
+    if (is_attached or is_spoken or after_unit > next) and not is_next_cell {
       return (time_of(hours.amount + minutes), after_unit)
     }
   }

@@ -39,6 +39,7 @@ pub table Reason         | severity: Severity | message: Str {
   second_time            | :doubt             | "This was left out, since its step already has a hold. If it's another one, put “hold” before it."
   other_unit             | :doubt             | "This was left out, since a hold has to be in hours or minutes."
   unclear_length         | :doubt             | "This was left out, since its length isn't clear. Write it as in “1 h 30 min”."
+  uncounted              | :doubt             | "A number beside this time wasn't counted. If it's part of the time, write that as in “1 h 30 min”."
   may_be_temperature     | :doubt             | "This is read as a hold of so many minutes. If it's a temperature, put “at” before it."
   decimal_hours          | :doubt             | "This is read as hours, so 1.5 is an hour and a half. If it's minutes, put “min” after it."
   stray_tag              | :doubt             | "This was left out. To lock or unlock a hold, it has to come straight after the hold's time."

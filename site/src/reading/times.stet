@@ -1,5 +1,6 @@
 // Finds the word that makes a time a hold or a ramp. `at` is always the position of a time.
 import ./sentence { Sentence }
+import ./spelling { is_number_word, spelled_number }
 import ./vocabulary {
   direction_of, is_filler, means_hold, means_kiln, means_moving, means_plain_hold, means_staying,
   qualifies_time,
@@ -109,6 +110,34 @@ fn precedes_hold(notes: Sentence, at: Int) -> Bool {
   has_own_time = notes.unit(end) == :minutes
     or any later in word_at..end { notes.is_bare_hold(later) }
   not has_own_time or (ends_timed_hold(notes, word_at) and notes.word(end - 1) == "about")
+}
+
+// Says whether a number in words stands beside the time but isn't part of it, as in "an hour and
+// half" and "one point five hours". Here the time may be a bare number.
+pub fn has_uncounted_number(notes: Sentence, at: Int) -> Bool {
+  if notes.word(at - 1) == "point" and spelled_number(notes.word(at)) is not none { return true }
+  before = notes.look_back(at, links_numbers)
+  if is_loose_number(notes, before, at) and notes.word(before - 1) != "the" { return true }
+  if notes.terms[at].may_end_sentence { return false }
+  var after = at + 1
+  while notes.unit(after) is none
+      and (links_numbers(notes.word(after)) or notes.word(after) is "," | "(") {
+    after += 1
+  }
+
+  is_loose_number(notes, after, at)
+}
+
+fn links_numbers(word: Str) -> Bool {
+  word is "and" | "a" | "of" | "or" | "to" | "-" | "+" | "plus" | "less" | "minus" | "point"
+}
+
+// One in another cell is about something else.
+fn is_loose_number(notes: Sentence, at: Int, time: Int) -> Bool {
+  place = notes.terms[time].place
+  is_number_word(notes.word(at))
+    and notes.unit(at) is none
+    and (not place.is_ruled() or notes.terms[at].place == place)
 }
 
 // The times in "by 6:30" and "look every 30 min" say when, and not for how long.

@@ -1,5 +1,6 @@
 // Splits notes into numbers and lowercase words. A symbol is respelled as the word that it stands
 // for, so "150°/h → 600" and "150 deg per h to 600" look the same to everything after this.
+import ./spelling { is_inside_time }
 import ./vocabulary { direction_of }
 
 // Offsets in the notes' bytes.
@@ -136,7 +137,8 @@ fn with_sentences_marked(tokens: [Token], notes: Str) -> List<Token> {
     after = text_at(tokens, index + 1)
     if token.text == "\n" {
       is_in_table = tokens[index..].first_items(2).any(it => it.place.is_ruled())
-      if is_in_table or not is_wrapped(before, after) or ends_at_target(tokens, index, notes) {
+      goes_on = is_wrapped(before, after) or is_inside_time(tokens, index, notes)
+      if is_in_table or not goes_on or ends_at_target(tokens, index, notes) {
         marked.push(Token { ..token, text: full_stop })
       }
     } else if is_abbreviation(before, notes[token.span.start..]) {
@@ -225,7 +227,7 @@ fn is_label(tokens: [Token], at: Int, notes: Str) -> Bool {
   not has_unit
 }
 
-fn has_digit(text: Str) -> Bool { text.bytes.any(it => it.is_digit()) }
+pub fn has_digit(text: Str) -> Bool { text.bytes.any(it => it.is_digit()) }
 
 pub fn starts_line(tokens: [Token], at: Int) -> Bool {
   at == 0 or tokens[at - 1].place.line != tokens[at].place.line
