@@ -190,7 +190,7 @@ A degree here is up to 1°C, in either scale. They go by the steps as written, b
 - Under a heading of seconds, or of minutes and seconds, as "Hold (s)" and "Hold (mm:ss)" are, a hold that isn't zero is left out and marked, even with a colon. So it is after "Holds are in seconds". A cell's own unit still wins.
 - A ramp's column can be in degrees a minute, or a time. A bare time with no unit there is minutes. It can't be in seconds: between bars or tabs, a time under "Ramp (mm:ss)" is left out and marked, and otherwise it's read as hours and minutes. Units can be on the heading's second line.
 - A heading is one line of labels with no temperature in it, and not a sentence. Without bars or tabs, it has at most 200 words and signs, and gives only its units unless it names all three columns.
-- Blank cells and columns of comments work only if bars or tabs give the row as many cells as the heading. A number in a spare column is left out. A line that doesn't fit the heading is read as prose. But if it's in cells, and that would use a number as the heading rules out, the whole line is left out and marked.
+- Blank cells and columns of comments work only if bars or tabs give the row as many cells as the heading, counting any tabs that it begins with. A number in a spare column is left out. A line that doesn't fit the heading is read as prose. But if it's in cells, and that would use a number as the heading rules out, the whole line is left out and marked.
 
 ### Holds
 

@@ -5,7 +5,6 @@ import ./headings {
   says_seconds, says_time, step_parts,
 }
 import ./quantities { Term, scale_named }
-import ./tokens { Place }
 import ./vocabulary { means_staying }
 
 // `words` leaves out the units.
@@ -13,7 +12,7 @@ data Label { terms: List<Term>, words: List<Text>, column: Column }
 
 pub fn heading_by_cell(written: [Term], above: Heading) -> Heading? {
   line = with_labels_above(written, above) else written
-  if is_only_units(line) and above.has_cells() { return none }
+  if is_units_under(line, above) { return none }
   cells = line.filter(it => it.text != ".").chunks_by(it => it.place.cell).map(label_of)
   if not are_labels(cells, line) { return none }
   Heading {
@@ -28,26 +27,14 @@ pub fn heading_by_cell(written: [Term], above: Heading) -> Heading? {
 // under.
 fn with_labels_above(line: [Term], above: Heading) -> List<Term>? {
   is_second = line.all(it => is_unit(it.text) or it.text is "rate" | "temp" | "time")
-  if not above.has_cells() or not is_second { return none }
-  var terms = above.terms.filter(it => it.text != ".")
-  units = line.filter(it => it.text != ".")
-  if line[0].place.width == above.width {
-    terms.append(units)
-  } else {
-    // A line that begins with tabs has lost those cells.
-    columns = above.columns.filter(it => it.part is not :number | :other)
-    cells = units.chunks_by(it => it.place.cell)
-    if cells.size != columns.size { return none }
-    for index, cell in cells {
-      place = Place { ..terms[0].place, cell: columns[index].cell }
-      terms.append(cell.map(it => Term { ..it, place }))
-    }
-  }
-
-  terms.sorted_by(it => it.place.cell)
+  if not is_second or not above.has_cells() or line[0].place.width != above.width { return none }
+  (above.terms + line).filter(it => it.text != ".").sorted_by(it => it.place.cell)
 }
 
-fn is_only_units(line: [Term]) -> Bool { line.all(it => is_unit(it.text)) }
+// A line of units can't replace the heading that it's under.
+pub fn is_units_under(line: [Term], above: Heading) -> Bool {
+  above.has_cells() and line.all(it => is_unit(it.text))
+}
 
 fn is_unit(word: Str) -> Bool {
   scale_named(word) is not none

@@ -207,3 +207,24 @@ test "a row with no temperature is left out, and costs a later hold its place" {
     "| Seg | Rate | Temp (C) | Hold |\n| 1 | 150 | 1280 | 0 |\n| 2 | 150 | | 100 |\nHold 5 min."
   expect outline(notes) == ["150°C/h to 1280°C"] and doubted(notes) == ["2", "150", "100", "5 min"]
 }
+
+test "a heading of two columns doesn't run on into its first row" {
+  notes = "Total\tTo\n300min\t900°C\n301min\t901°C"
+  expect outline(notes) == ["full to 900°C", "full to 901°C"]
+}
+
+test "a small first number isn't taken for the row's, to make another column's the target" {
+  expect outline("Hold (min)\tTo (°C)\tShelf\n10\t900\t400\tkeep an eye on it") == []
+  expect outline("|Hold (min)|Temp (°C)|Total|\n|30|900|300||") == []
+}
+
+test "a line of units doesn't replace its heading, even if it's out of line" {
+  units = each("\t°C/h\tmin\t\t°C", "°C/h min °C")
+  notes = "Seg\tRate\tDuration\tShelf\tTo\n{units}\n1\t100\t\t400\t900"
+  expect outline(notes) == ["100°C/h to 900°C"]
+}
+
+test "a tab at the start of a row is a blank cell" {
+  expect outline("From (°C)\tTo\tTime (h)\n20\t600\t6\n\t1280\t4")[1..] == ["240 min to 1280°C"]
+  expect outline("Temp (°C)\tFrom\tTotal\n\t500\t300") == []
+}

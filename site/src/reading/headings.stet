@@ -1,6 +1,6 @@
 // Reads a table's heading: which column is which, and what units their numbers are in.
 import ../rules/scales { Scale }
-import ./cells { heading_by_cell }
+import ./cells { heading_by_cell, is_units_under }
 import ./quantities { Term, scale_named }
 import ./sentence { Sentence }
 import ./vocabulary { is_other_time_unit, is_sentence_word, means_hold }
@@ -55,7 +55,7 @@ pub fn heading_in(line: [Term], above: Heading) -> Heading? {
   named = step_parts.count(part => columns.any(it => it.part == part))
   has_cells = is_ruled or (line[0].place.width == 2 and named < step_parts.size)
   if has_cells and heading_by_cell(line, above) is some(found) { return found }
-  if named == step_parts.size {
+  if named == step_parts.size and not is_units_under(line, above) {
     return Heading { columns, width: line[0].place.width, is_numbered: is_numbering(line[0].text) }
   }
 

@@ -3,6 +3,7 @@
 import ./headings { Column, Heading, step_parts }
 import ./phrases { Meaning, Phrase }
 import ./quantities { Term, Unit }
+import ./remarks { Reason }
 import ./sentence { Sentence }
 import ./vocabulary { is_filler, means_full_speed }
 
@@ -81,7 +82,10 @@ pub fn is_in_cells(line: [Term], heading: Heading) -> Bool {
 // its heading allows.
 pub fn follows_heading(line: [Term], phrases: [Phrase], heading: Heading) -> Bool {
   row = Sentence { terms: line }
-  alignments(row, heading).any(columns => phrases.all(phrase => {
+
+  // The first number is only taken to be out of line if that makes sense of all the others.
+  may_shift = phrases.all(it => it.reason != Reason.unread or it.span == line[0].span)
+  alignments(row, heading, may_shift).any(columns => phrases.all(phrase => {
     at = row.position_of(phrase.span)
     line[at].quantity is none or allows(heading, columns[at], line[at], phrase.meaning)
   }))
@@ -89,7 +93,7 @@ pub fn follows_heading(line: [Term], phrases: [Phrase], heading: Heading) -> Boo
 
 // Gives the ways that a line's terms could stand under the heading. If it has lost or gained cells,
 // those that are filled go with the labels in turn, and just one of the two may be numbered.
-fn alignments(row: Sentence, heading: Heading) -> List<List<Column>> {
+fn alignments(row: Sentence, heading: Heading, may_shift: Bool) -> List<List<Column>> {
   var found = List<List<Column>>()
   is_as_wide = row.terms[0].place.width == heading.width
   if is_as_wide {
@@ -102,8 +106,8 @@ fn alignments(row: Sentence, heading: Heading) -> List<List<Column>> {
     .map(it => it[0].place.cell)
   has_blank = is_as_wide or any i in 1..cells.size { cells[i] > cells[i - 1] + 1 }
   numbering = Int(heading.columns[0].part == :number) - Int(row.is_small_number(0))
-  for shift in [0, numbering] {
-    if has_blank and cells.size + shift != heading.columns.size { continue }
+  for shift in [0, if may_shift { numbering } else { 0 }] {
+    if (has_blank or shift < 0) and cells.size + shift != heading.columns.size { continue }
     found.push(row.terms.map(term => {
       heading.columns.get(cells.partition_point(it => it < term.place.cell) + shift) else spare
     }))

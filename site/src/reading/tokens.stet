@@ -49,7 +49,8 @@ table respelled(text: Str) -> Str {
 }
 
 pub fn tokens_in(notes: Str) -> List<Token> {
-  var tokens = List<Token>(), place = line_from(notes, 0), start = place.line
+  var tokens = List<Token>(), place = line_from(notes, 0, 0), start = place.line
+  var table_width = 0
   while start < notes.size {
     end = token_end(notes, start)
     text = notes[start..end].lower_ascii()
@@ -58,16 +59,24 @@ pub fn tokens_in(notes: Str) -> List<Token> {
     }
 
     if dividers.has(notes[start]) { place.cell += 1 }
-    if text == "\n" { place = line_from(notes, end) }
+    if text == "\n" {
+      if place.width > 1 { table_width = place.width }
+      place = line_from(notes, end, table_width)
+    }
+
     start = max(end, place.line)
   }
 
   without_labels(with_sentences_marked(tokens, notes), notes)
 }
 
-fn line_from(notes: Str, start: Int) -> Place {
+// Tabs at the start of a line are blank cells if they make it as wide as the table above it.
+fn line_from(notes: Str, start: Int, table_width: Int) -> Place {
   line = notes.bytes.skip(start, indents)
-  Place { line, width: notes.bytes[line..].cut('\n').0.count(byte => dividers.has(byte)) + 1 }
+  width = notes.bytes[line..].cut('\n').0.count(byte => dividers.has(byte)) + 1
+  tabs = notes.bytes[start..line].count(byte => byte == '\t')
+  blanks = if width > 1 and tabs + width == table_width { tabs } else { 0 }
+  Place { line, cell: blanks, width: blanks + width }
 }
 
 fn is_decoration(text: Str) -> Bool {
@@ -136,7 +145,8 @@ fn with_sentences_marked(tokens: [Token], notes: Str) -> List<Token> {
     before = text_at(tokens, if is_tagged { index - 2 } else { index - 1 })
     after = text_at(tokens, index + 1)
     if token.text == "\n" {
-      is_in_table = tokens[index..].first_items(2).any(it => it.place.is_ruled())
+      places = tokens[index..].first_items(2).map(it => it.place)
+      is_in_table = places.any(it => it.is_ruled()) or places.all(it => it.width == 2)
       goes_on = is_wrapped(before, after) or is_inside_time(tokens, index, notes)
       if is_in_table or not goes_on or ends_at_target(tokens, index, notes) {
         marked.push(Token { ..token, text: full_stop })
