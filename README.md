@@ -265,7 +265,7 @@ A degree here is up to 1°C, in either scale. They go by the steps as written, b
 ### Changes
 
 - "Lower 50 degrees" moves from the last step's temperature, even if another was left out since. Between a word such as lower, drop or raise and its amount, "the temperature", "the temp", "the kiln" and "it" make no difference. With "to", the number is a target.
-- With "heat" or "the heat" before an amount, lower, reduce, decrease, drop and cut go down. A rise has to be plain. So the amount is left out and marked in "ease the heat by 100", "heat to 1280, then back off by 100" and "turn the heat 100 degrees down".
+- With "heat" or "the heat" before an amount, lower, reduce, decrease, drop and cut go down. A rise has to be plain. So the amount is left out and marked in "ease the heat by 100", "lose heat by 100", "heat to 1280, then back off by 100" and "turn the heat 100 degrees down".
 - A change is rounded down to a whole degree of the last step's scale. The rest is carried to the next change, so nine drops of 10°F make 50°C.
 - A change is at most 400 degrees. "Lower it 500 degrees" goes to 500, and "lower it 500" is left out.
 - If a step has both, as in "drop 50 degrees to 1050", the target counts, and the change is left out and marked. So is an amount that counts from elsewhere, as in "100 degrees below the peak".

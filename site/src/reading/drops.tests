@@ -32,6 +32,7 @@ table Order | words: Str                      | is_read: Bool {
   your      | "V your heat by Z"              | true
   kilns     | "V the kiln's heat by Z"        | true
   fire      | "V the fire by Z"               | true
+  wrapped   | "V the\nheat by Z"              | true
   turned    | "turn the heat down Z"          | true
   let       | "let the heat fall by Z"        | true
   overall   | "V the overall heat by Z"       | false
@@ -39,6 +40,10 @@ table Order | words: Str                      | is_read: Bool {
   after     | "turn the heat Z down"          | false
   less      | "heat Z less"                   | false
   negative  | "heat by -Z"                    | false
+  lost      | "lose heat by Z"                | false
+  taken     | "take away heat Z"              | false
+  passive   | "heat is reduced by Z"          | false
+  subject   | "heat sinks by Z"               | false
   eased     | "ease the heat by Z"            | false
   backed    | "back off by Z"                 | false
   cut       | "cut the temperature by Z"      | false
@@ -83,6 +88,8 @@ test "an order to go up still does" (amount: Amount) {
     "Turn the heat up Z",
     "Boost the heat by Z",
     "Let the kiln heat by Z",
+    "Now re-heat it by Z",
+    "Slowly heat the kiln Z",
     "After the dip heat by Z",
     "After cooling reheat Z",
     "Lower the lid and heat Z",

@@ -166,6 +166,7 @@ fn with_sentences_marked(tokens: [Token], notes: Str) -> List<Token> {
 fn is_wrapped(before: Str, after: Str) -> Bool {
   before is "to" | "at" | "for" | "over" | "in" | "of" | "by" | "from" | "per" | "an" | "cone"
     or after is "hour" | "minute" | "deg" | "per" | "an" | "for"
+    or (after == "heat" and before is "the" | "lower" | "reduce" | "decrease" | "cut")
 }
 
 // "Fire to 1280C" isn't made a rate by a line that begins "An hour" or "°C/hr".

@@ -26,6 +26,8 @@ const staying =
 const going = set_of("go ramp take bring return continue peak top target temp temperature then")
 const filler = set_of("about exactly the a of further another : = ( -")
 
+const joining = set_of("and then now next first finally again back re pre to by at in over for")
+
 const moving = set_of("ramp go get reach cooling heating climbing dropping")
 const qualifiers = set_of("next period course space just only under at least most")
 
@@ -109,6 +111,9 @@ pub fn means_kiln(word: Str) -> Bool { kiln_words.has(word) }
 
 // These can stand between a number and the word that says what it's for.
 pub fn is_filler(word: Str) -> Bool { filler.has(word) }
+
+// These can stand on either side of the verb in an order.
+pub fn joins_order(word: Str) -> Bool { joining.has(word) }
 
 // A table's heading does without these.
 pub fn is_sentence_word(word: Str) -> Bool { sentence_words.has(word) }
