@@ -119,7 +119,7 @@ No rule is left to a check at run time. The proofs don't show that the page alwa
 
 ## What's only tested
 
-- Finding the phrases and their tags, grouping and ordering them into steps, choosing the scale of a number that has none, and the cones' temperatures. That's nearly all of "How the notes are read" below. Generated notes check that a table reads back as the steps it was written from, that no number is used against its heading, even in a damaged row, that a hold stays with its own temperature, that an estimate or another choice changes no hold, that the other scale in brackets changes no step, and that what's left out is pointed to. Others check that a hold has its exact minutes however they're spelled, that a time is a ramp's or a hold's as its words say, that each step has its own speed, and that a limit or the size of a change doesn't become a target unmarked. Others again check that naming its peak in a title changes no schedule, that a label or the word "total" changes no hold, that seconds never run as minutes, that a switch of scale is marked, and that an order to go down is followed or marked. Each of those tries a list of wordings, and no others.
+- Finding the phrases and their tags, grouping and ordering them into steps, choosing the scale of a number that has none, and the cones' temperatures. That's nearly all of "How the notes are read" below. Generated notes check that a table reads back as the steps it was written from, that no number is used against its heading, even in a damaged row, that a hold stays with its own temperature, that an estimate or another choice changes no hold, that the other scale in brackets changes no step, and that what's left out is pointed to. Others check that a hold has its exact minutes or is marked however they're spelled, that a time is a ramp's or a hold's as its words say, that each step has its own speed, and that a limit or the size of a change doesn't become a target unmarked. Others again check that naming its peak in a title changes no schedule, that a label or the word "total" changes no hold, that seconds never run as minutes, that a switch of scale is marked, and that an order to go down is followed or marked. Each of those tries a list of wordings, and no others.
 - That cooling to room temperature is kept when the firing goes on.
 - The whole way from words to keys. Generated schedules are written in four styles and both scales, keyed into a model of a number pad, and compared with answers from the schoolbook formulas.
 - That a run of changes doesn't drift. Each one is proved to carry its part of a degree, but handing that to the next is only tested.
@@ -147,6 +147,23 @@ None of it has been tried on a real kiln. The sample kilns and schedules are mad
 - A button that replaces the notes or takes away measured rates offers Undo for ten seconds, and so does Undo itself.
 - Advice, such as "never go above 1300", and "repeat" are pointed out and not followed. Only English is read.
 - Temperatures go from 20°C to 1400°C, holds up to 99 h 59 min, notes up to 60 steps and controllers up to four programs of 32 segments.
+
+## Known limits
+
+These pass with no warning on the card, unless they happen to make one of the "Risky steps" below. REVIEWS.md has most of them in full.
+
+- **A remark or a refusal can be run.** "Skip the 10 minute soak", "Alternatively, hold at 1050C for 4 hours" and "No need to go fast to 1000C" are steps. So is "Do not reheat to 1200C" with a line break after "not" or "reheat". Straight after the climb, such a step can raise the peak.
+- **A hold can go to the step before,** as in "Hold 30 min, at 1100C" and "Growth hold: 45 min. Growth temperature: 1100C". After cooling, "Hold the peak for 10 minutes" stays where the kiln is.
+- **A wait of 12 hours or less can be a hold,** as in "Wait 8 hours. Open the kiln."
+- **"Hold at 1100C, 1050C and 1000C for 1 hour each"** holds at just one of them.
+- **A rate can go to the wrong step.** In "Cool to 1100C. At 50C/hr, cool to 1000C", it goes to the first. "Continue at the same rate" is full speed.
+- **Some rates are misread.** "10 degrees every half hour" and "250 degrees every 2 hours" make one drop and then full speed, or give a wrong rate and a hold. "3°C min⁻¹" and "50C/day" are degrees an hour, and "2 minutes per degree" is a hold.
+- **"Repeating three times" and "Do this three times"** run the round once.
+- **In a table,** "Time" beside a rate is the hold even if it's the climb's. Under "Hold (min)", 10:00 is 10 hours. Under a plain "Hold", 2.75 is 3 h 15 min, and 0.25 is 25 minutes.
+- **Holds can run together** once the limit lowers a step or fitting drops a dip. Only the lowering or the dip is listed.
+- **Ctrl+Z after clicking a lock** can put notes that you had pasted over on the end of the new ones.
+- **Remove can take away the wrong range** of your kiln's rates, if a new top is still being typed.
+- **Saved entries that have been damaged** are reset, and the limit with them.
 
 ## How the notes are read
 
@@ -208,7 +225,7 @@ A degree here is up to 1°C, in either scale. They go by the steps as written, b
 - Opening the vents or peepholes to cool or drop to a temperature is a step. "Open the lid to cool to 1100" and "open the vents to drop 50 degrees" are advice.
 - A time to wait, sit or rest that has no temperature of its own is no hold if it follows switching off, with no move to a temperature between, or if its sentence goes on to open or unload the kiln. It's left out and pointed to. "Hold" and "soak" still mean a hold.
 - In "cool to 1100 and rest 3 hours before opening", the rest has its own temperature, so it's a hold, with a warning. So is a time to stay or keep, unless it's to keep the kiln closed. "Wait 24 hours. Open the kiln." is a hold, since those are two sentences, and so is "soak the pots in vinegar for 24 hours".
-- Every hold of more than 12 hours is marked, whatever its wording. That goes by each hold as it's written, so two of 8 hours at one temperature aren't marked, and nor is the range "10-14 hours".
+- Every hold of more than 12 hours is marked, whatever its wording. That goes by each hold as it's written, so two of 8 hours at one temperature are only marked as doubled, and the range "10-14 hours" isn't marked for its length.
 
 ### Ramp times and speeds
 
