@@ -1,8 +1,8 @@
 // Reads a heading whose labels have a cell each, between bars or tabs. It says what every column is
 // for, so it needn't name a rate, a temperature and a hold.
 import ./headings {
-  Column, Heading, Part, column_for, has_number, has_period, is_numbering, reads_as_sentence,
-  says_seconds, says_time, step_parts,
+  Column, Heading, Part, column_for, has_number, has_period, is_numbering, longest_heading,
+  reads_as_sentence, says_seconds, says_time, step_parts,
 }
 import ./quantities { Term, scale_named }
 import ./vocabulary { means_staying }
@@ -27,7 +27,8 @@ pub fn heading_by_cell(written: [Term], above: Heading) -> Heading? {
 // under.
 fn with_labels_above(line: [Term], above: Heading) -> List<Term>? {
   is_second = line.all(it => is_unit(it.text) or it.text is "rate" | "temp" | "time")
-  if not is_second or not above.has_cells() or line[0].place.width != above.width { return none }
+  has_room = above.has_cells() and above.terms.size <= longest_heading
+  if not is_second or not has_room or line[0].place.width != above.width { return none }
   (above.terms + line).filter(it => it.text != ".").sorted_by(it => it.place.cell)
 }
 

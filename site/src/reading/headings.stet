@@ -34,7 +34,7 @@ pub data Heading {
 }
 
 // Finding the labels takes far longer as a line grows, and no heading has this many terms.
-const longest_heading = 200
+pub const longest_heading = 200
 
 pub const step_parts: List<Part> = [:rate, :temperature, :hold]
 

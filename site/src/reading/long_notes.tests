@@ -28,6 +28,9 @@ test "one very long sentence is read in time" {
     "2h, 5 min then",
     "2h and 5 min at 900",
     "#1",
+    "heat by 50",
+    "2h on the way down at",
+    "2h and a third,\nand",
   )
   reading = read_notes("to 1200C hold 5, " + "{words} ".repeat(40_000))
   expect reading.steps[0].target.degrees == 1200 and reading.steps[0].hold == 5
@@ -37,6 +40,14 @@ test "so is a long line with no numbers, and so are many steps with estimates" {
   words = each("hold", "x temp", "To 900C (about 2 hours). Drop to 800.")
   reading = read_notes("to 1200C hold 5.\n" + "{words} ".repeat(15_000))
   expect reading.steps[0].target.degrees == 1200 and reading.steps[0].hold == 5
+}
+
+test "so is a table that's very wide, or has many rows that don't fit, or many lines of units" {
+  wide = "Temp | Hold" + " | Time".repeat(5_000) + "\n1200C | 5" + " | 1".repeat(5_000)
+  long = "Temp | Hold | Time\n1200C | 5 |\n" + "900C | 5 min | 2 h | slow\n".repeat(5_000)
+  tall = "Temp | Hold | Time\n" + "°C | min | h\n".repeat(5_000) + "1200 | 5 |"
+  reading = read_notes(each(wide, long, tall))
+  expect reading.steps.size == 1 and reading.steps[0].hold == 5
 }
 
 test "so are notes with as many titles as there can be" {

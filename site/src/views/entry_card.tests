@@ -114,6 +114,18 @@ test "the card warns of a long hold at the peak, but not of one on the way down"
   expect tab.texts(css(".value")).join(" ") == "2 150 1280 1.01 9999 1100 3.00"
 }
 
+test "the card keys in a table as its heading says, and lists what that doesn't settle" {
+  tab = open_with(
+    "From (°C) | To (°C) | Time (h) | Shelf\n20 | 600 | 6 | 3\n600 | 1280 | 4 |\n"
+      + "Lower the heat by 180 degrees at 200C/hr, hold two-and-a-half hours."
+  )
+  expect tab.texts(css("mark[data-ink=pace]")) == ["6", "4", "200C/hr"]
+  tab.click("Entry card")
+  expect tab.texts(css(".entry-card .remarks li"))
+    == ["“3” This was left out, since the table's heading doesn't settle what it's for."]
+  expect tab.texts(css(".value")).join(" ") == "3 97 600 0.00 170 1280 0.00 200 1100 2.30"
+}
+
 test "the card warns of a title, and of each reading that may be wrong" {
   tab = open_with(
     "Fire to cone 10\n1.100C/h to 600C. 150C/hr to 1280C. Hold #1 at 1100C for 2 hours, 30 minutes. "
