@@ -63,7 +63,14 @@ pub fn conversion_for(
 
   if not reading.is_usable() { return none }
   proof steps_are_named(reading.steps, reading.tags, reading.phrases, reading.steps.size)
-  convert(reading.steps, kiln, controller, limit)
+  conversion = convert(reading.steps, kiln, controller, limit)
+  prove if conversion.plan is some(plan) {
+    every program in plan.programs {
+      every segment in program.segments { plan.segments.has(segment) }
+    }
+  }
+
+  conversion
 }
 
 spec fn is_raise(phrase: Phrase) -> Bool {
