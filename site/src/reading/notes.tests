@@ -100,6 +100,7 @@ test "whatever is left out is pointed to" {
 
 const jumble = "to at for over from by hold cool up fast , . ( cone 6 0 50 1100 2300 1:30 hours min C F /h - never [flexible]"
   + " when around than ) an full 1/2 and pm total #2 1.5 2h, 30min then"
+  + " two thirty half a third of"
 
 test "any jumble of firing words can be read, and tagging a hold changes nothing else" (
   picks: List<u8>,
@@ -228,7 +229,8 @@ const loose_words =
     + "room temp rate hours °F 20 50 300 1100 1100C 0:30 2h 90/h "
     + ") ) / or about takes total 2012F 50F/h 1100C(2012F) 90F(32C)/h [protected] "
     + "when after before than - full ramp time return max of a 1/2 1150C by below "
-    + "fire #2 #50 # min 30min 1.5 1.100C/h 13h (sec) in"
+    + "fire #2 #50 # min 30min 1.5 1.100C/h 13h (sec) in "
+    + "two thirty half third an heat the on way down from seg time duration \t"
 
 type Picks = List<u8> where it.size <= 200
 
