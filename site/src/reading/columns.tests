@@ -228,3 +228,36 @@ test "a tab at the start of a row is a blank cell" {
   expect outline("From (°C)\tTo\tTime (h)\n20\t600\t6\n\t1280\t4")[1..] == ["240 min to 1280°C"]
   expect outline("Temp (°C)\tFrom\tTotal\n\t500\t300") == []
 }
+
+test "a firing can set out from a warm room, in prose or in a table" {
+  (scale, warmest): (Str, Int) = each(("C", 40), ("F", 104))
+  climb = "150°{scale}/h to 1280°{scale}"
+  for degrees in [warmest, warmest + 1] {
+    is_room = degrees == warmest
+    prose = "From {degrees}{scale}, 150{scale}/hr to 1280{scale}."
+    expect outline(prose) == if is_room { [climb] } else { ["full to {degrees}°{scale}", climb] }
+    expect doubted(prose) == if is_room { [] } else { ["{degrees}{scale}"] }
+
+    sheet = "From (°{scale}) | To (°{scale}) | Rate (°{scale}/h)\n{degrees} | 1280 | 150"
+    expect outline(sheet) == [climb]
+    expect doubted(sheet) == if is_room { [] } else { ["{degrees}"] }
+  }
+}
+
+test "a whole step in one cell is read, unless its label is a rate's or a temperature's" {
+  rows = "1 | 100C/hr to 600C | 0\n2 | 150C/hr to 1280C | 10 min"
+  for notes in [rows, "Step | Schedule | Hold\n{rows}"] {
+    expect outline(notes) == ["100°C/h to 600°C", "150°C/h to 1280°C hold 10!"]
+    expect doubted(notes) == ["0"]
+  }
+
+  labeled = "Step | {each("Ramp", "°C")} | Hold\n{rows}"
+  expect outline(labeled) == []
+  expect doubted(labeled) == ["1", "100C/hr", "600C", "0", "2", "150C/hr", "1280C", "10 min"]
+}
+
+test "a heading of From, To and Time is followed only if it's in cells" {
+  spaced = "From (°C)  To (°C)  Time (h)\n600  1280  4"
+  expect outline(spaced) == ["600°C/h to 1280°C hold 4!"] and doubted(spaced) == []
+  expect outline(spaced.replace("  ", " | ")) == ["240 min to 1280°C"]
+}

@@ -1,4 +1,4 @@
-import ./helpers { doubted, outline }
+import ./helpers { doubted, outline, remarked }
 import ./notes { read_notes, with_protection }
 
 const to_growth = "150C/hr to 1280C, hold 10 min. Cool fast to 1100C. "
@@ -81,4 +81,20 @@ test "a total that may sum up the holds before it is a hold with a warning" {
   expect outline(to_growth + total)[1..] == ["full to 1100°C hold 180!"]
   expect doubted(to_growth + total) == []
   expect doubted(to_growth + "Hold 3 hours. Cool to 900C. " + total) == ["3 hours"]
+}
+
+test "a rough time and a total each have their own reach to a word for holding" {
+  (sentence, is_hold): (Str, Bool) = each(
+    ("Keep it there about 3 hours.", true),
+    ("Keep it there 3 hours total.", true),
+    ("Keep it glowing for a total of 3 hours.", true),
+    ("Soak, about 3 hours.", true),
+    ("Keep it glowing about 3 hours.", false),
+    ("Keep it glowing 3 hours total.", false),
+    ("Soak, 3 hours total.", false),
+  )
+  notes = "150C/hr to 1280C. Cool fast to 1100C. {sentence}"
+  expect outline(notes)[1..]
+    == [if is_hold { "full to 1100°C hold 180!" } else { "full to 1100°C" }]
+  expect if is_hold { doubted(notes) == [] } else { remarked(notes).has((:estimate, "3 hours")) }
 }
