@@ -1,4 +1,4 @@
-import ./helpers { doubted, program_for }
+import ./helpers { doubted, holds_in, program_for }
 import ./notes { read_notes }
 
 test "the size of a drop isn't a temperature to cool to" {
@@ -26,7 +26,7 @@ test "a step that gives both a change and a target goes just to its target" (siz
     for (verb, target) in [("Drop", 1100 - size), ("Go up", 1100 + size)] {
       step = both.words.replace("V", verb).replace("X", "{target}").replace("Z", "{size}")
       notes = "Go fast to 1100C. {step} and hold 1 hour."
-      steps = read_notes(notes).steps.map(it => (it.target.degrees, Int(it.hold)))
+      steps = holds_in(notes)
       expect (notes, steps) == (notes, [(1100, 0), (target, 60)])
     }
   }

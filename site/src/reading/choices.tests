@@ -1,5 +1,4 @@
-import ./helpers { doubted, doubted_wording, outline, program_for }
-import ./notes { read_notes }
+import ./helpers { doubted, doubted_wording, holds_in, outline, program_for }
 
 test "another choice of hold isn't a temperature" {
   (other, pots): (Text, Str) = each(("30", "large"), ("5", "small"))
@@ -50,7 +49,7 @@ test "another choice of time is marked, and changes no step" (stages: Stages) {
     others.extend(if choice == :third { [other, other][..] } else { [other][..] })
   }
 
-  steps = read_notes(notes).steps.map(it => (it.target.degrees, Int(it.hold)))
+  steps = holds_in(notes)
   expect (notes, steps) == (notes, wanted)
   expect doubted_wording(notes).filter(it => not it.ends_with("C")) == others
 }

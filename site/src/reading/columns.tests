@@ -231,15 +231,15 @@ test "a tab at the start of a row is a blank cell" {
 
 test "a firing can set out from a warm room, in prose or in a table" {
   (scale, warmest): (Str, Int) = each(("C", 40), ("F", 104))
-  climb = "150°{scale}/h to 1280°{scale}"
+  rise = "150°{scale}/h to 1280°{scale}"
   for degrees in [warmest, warmest + 1] {
     is_room = degrees == warmest
     prose = "From {degrees}{scale}, 150{scale}/hr to 1280{scale}."
-    expect outline(prose) == if is_room { [climb] } else { ["full to {degrees}°{scale}", climb] }
+    expect outline(prose) == if is_room { [rise] } else { ["full to {degrees}°{scale}", rise] }
     expect doubted(prose) == if is_room { [] } else { ["{degrees}{scale}"] }
 
     sheet = "From (°{scale}) | To (°{scale}) | Rate (°{scale}/h)\n{degrees} | 1280 | 150"
-    expect outline(sheet) == [climb]
+    expect outline(sheet) == [rise]
     expect doubted(sheet) == if is_room { [] } else { ["{degrees}"] }
   }
 }

@@ -1,5 +1,5 @@
 import ../rules/scales { Scale }
-import ./helpers { doubted, doubted_wording, program_for }
+import ./helpers { climb_and_soak, doubted, doubted_wording, program_for, targets_in }
 import ./notes { read_notes }
 
 test "cooling to room temperature isn't skipped if the firing goes on" {
@@ -42,7 +42,7 @@ test "the kiln goes cold when it's told to, and a step that goes the wrong way i
 
   // As the last step, it's just the end of the firing.
   notes += " Cool to room temperature."
-  expect (notes, read_notes(notes).steps.map(it => it.target.degrees)) == (notes, wanted)
+  expect (notes, targets_in(notes)) == (notes, wanted)
   expect (notes, doubted_wording(notes)) == (notes, doubts)
 }
 
@@ -60,10 +60,9 @@ test "a word that's about something else gives no direction" {
 }
 
 test "a rate doesn't switch a temperature's scale unseen" {
-  climb = "150C/hr to 1280C, hold 10 min. "
-  expect program_for(climb + "Cool at 200F/hr to 1100.").ends_with("111°C/h to 593°C")
-  expect doubted(climb + "Cool at 200F/hr to 1100.") == ["1100"]
-  expect doubted(climb + "Cool at 200F/hr to 1100C. Hold 12 hours.") == []
+  expect program_for(climb_and_soak + "Cool at 200F/hr to 1100.").ends_with("111°C/h to 593°C")
+  expect doubted(climb_and_soak + "Cool at 200F/hr to 1100.") == ["1100"]
+  expect doubted(climb_and_soak + "Cool at 200F/hr to 1100C. Hold 12 hours.") == []
 }
 
 // Each of these names a scale, apart from a plain target.

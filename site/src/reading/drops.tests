@@ -1,5 +1,4 @@
-import ./helpers { climb, doubted, program_for, schedule }
-import ./notes { read_notes }
+import ./helpers { climb, doubted, program_for, schedule, targets_in }
 
 test "lowering the heat goes down" {
   words = each(
@@ -101,5 +100,3 @@ test "an order to go up still does" (amount: Amount) {
     expect (notes, targets_in(notes).last()) == (notes, some(1000 + amount))
   }
 }
-
-fn targets_in(notes: Str) -> List<Int> { read_notes(notes).steps.map(it => it.target.degrees) }

@@ -1,6 +1,6 @@
 import ../rules/scales { Rate }
 import ../rules/steps { Pace }
-import ./helpers { doubted, outline, program_for }
+import ./helpers { doubted, holds_in, outline, program_for }
 import ./notes { read_notes }
 
 test "how long a climb takes isn't a hold, and nor is a total" {
@@ -113,7 +113,7 @@ test "an estimate leaves a hold alone, on whichever side of it it stands" {
   for place in places {
     aside = wording.words.replace("Y", "7 hours")
     notes = "150C/hr to 1280C. " + place.replace("#", aside)
-    holds = read_notes(notes).steps.map(it => (it.target.degrees, Int(it.hold)))
+    holds = holds_in(notes)
     expect (notes, holds) == (notes, [(1280, 0), (1100, 180)]) and doubted(notes).has("7 hours")
   }
 }

@@ -1,4 +1,4 @@
-import ./helpers { climb, doubted, is_hazard, outline, schedule }
+import ./helpers { climb, climb_and_soak, doubted, is_hazard, outline, schedule }
 import ./notes { read_notes }
 import ./remarks { Reason }
 
@@ -27,7 +27,7 @@ test "a remark that adds a hold is kept, and marked" {
   notes = schedule + "A 5 hour hold gives bigger crystals."
   expect outline(notes)[1..] == ["full to 1100°C hold 180!", "full to 1100°C hold 300!"]
   expect doubted(notes) == ["5 hour"]
-  soaks = "150C/hr to 1280C, hold 10 min. The 10 minute soak melts the seeds. "
+  soaks = climb_and_soak + "The 10 minute soak melts the seeds. "
   expect doubted(soaks + "Cool fast to 1100C, hold 3 hours.") == ["10 minute"]
 }
 

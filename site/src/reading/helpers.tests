@@ -5,7 +5,10 @@ import ../wording
 import ./notes { read_notes }
 import ./remarks { Reason }
 
+// These begin a set of notes. `to_growth` ends at the growing temperature, with no hold there yet.
 pub const climb = "150C/hr to 1280C. "
+pub const climb_and_soak = "150C/hr to 1280C, hold 10 min. "
+pub const to_growth = climb_and_soak + "Cool fast to 1100C. "
 pub const schedule = climb + "Cool fast to 1100C, hold 3 hours. "
 
 // Writes the whole program for a controller in °C, with a number pad and 8 segments.
@@ -50,6 +53,13 @@ pub fn outline(notes: Str) -> List<Text> {
     hold = if step.hold == 0 { "" } else { " hold {step.hold}" }
     "{pace} to {step.target.degrees}{step.target.scale.symbol}{hold}{if step.is_protected { "!" } else { "" }}"
   })
+}
+
+pub fn targets_in(notes: Str) -> List<Int> { read_notes(notes).steps.map(it => it.target.degrees) }
+
+// Gives each step's temperature and hold.
+pub fn holds_in(notes: Str) -> List<(Int, Int)> {
+  read_notes(notes).steps.map(it => (it.target.degrees, Int(it.hold)))
 }
 
 pub fn remarked(notes: Str) -> List<(Reason, Text)> {

@@ -1,4 +1,4 @@
-import ./helpers { doubted, doubted_wording, outline, program_for, remarked }
+import ./helpers { climb_and_soak, doubted, doubted_wording, outline, program_for, remarked }
 import ./notes { read_notes }
 
 const to_peak = "150C/hr to 1280, hold 10 min. "
@@ -130,12 +130,12 @@ test "a cone in a title is doubted unless the firing goes there" {
 
 expect doubted(List.filled_by(30, i => "{i + 1}. Go 90C/h to 900").join("\n")) == []
 
-const to_growth = to_peak + "Cool fast to 1100 and hold 3 hours. "
+const after_growth = to_peak + "Cool fast to 1100 and hold 3 hours. "
 const growth = "{peak}; full speed to 1100°C, hold 3 h"
 
 test "waiting for the kiln to cool isn't a hold" {
   notes =
-    to_growth + each("Wait 24 hours before opening the kiln.", "Switch off and wait 24 hours.")
+    after_growth + each("Wait 24 hours before opening the kiln.", "Switch off and wait 24 hours.")
   expect program_for(notes) == growth and doubted(notes) == ["24 hours"]
 }
 
@@ -182,7 +182,7 @@ test "a wait is a hold just when the firing is still on, or it has its own tempe
   for verb in Verb.all {
     for sequel in Sequel.all {
       for place in ["", " at 1100"] {
-        notes = "{to_growth}{lead.words}{verb.words} 24 hours{place}{sequel.words}."
+        notes = "{after_growth}{lead.words}{verb.words} 24 hours{place}{sequel.words}."
         is_hold = not verb.is_wait or place != "" or not (lead.is_off or sequel.opens_kiln)
         minutes = read_notes(notes).steps.sum(it => Int(it.hold))
         expect (notes, minutes) == (notes, 190 + if is_hold { 24 * 60 } else { 0 })
@@ -214,7 +214,7 @@ test "a hold that may be a wait is kept, and doubted" {
 
 expect program_for(to_peak + "Cool to 1100. Off. Hold there, for 3 hours.") == growth
 
-expect doubted(to_growth + "Wait 24 hours before opening at 100C.") == ["24 hours"]
+expect doubted(after_growth + "Wait 24 hours before opening at 100C.") == ["24 hours"]
 
 test "a plain time is a hold, but hours of it at the peak need a look" {
   notes = "150C/hr to 1280C (8 hours). Cool fast to 1100C (3 hours)."
@@ -251,11 +251,10 @@ test "a hold is doubted just when it's over an hour and at the peak, whatever ca
 }
 
 test "a hold of a whole day is kept, but with a warning" {
-  climb = "150C/hr to 1280C, hold 10 min. "
-  notes = climb + "Cool at 200F/hr to 1100. Hold 3 hours. Wait 24 hours. Open the kiln."
+  notes = climb_and_soak + "Cool at 200F/hr to 1100. Hold 3 hours. Wait 24 hours. Open the kiln."
   expect outline(notes)[1..] == ["200°F/h to 1100°F hold 180!", "full to 1100°F hold 1440!"]
   expect doubted_wording(notes) == ["1100", "24 hours"]
-  expect doubted_wording(climb + "Soak the pots in vinegar for 24 hours.") == ["24 hours"]
+  expect doubted_wording(climb_and_soak + "Soak the pots in vinegar for 24 hours.") == ["24 hours"]
 }
 
 // Y stands for a time.
@@ -271,9 +270,9 @@ test "a hold is said to be long, or to be in doubt, just if it's over 12 hours" 
     (hours, rest) = (minutes / 60, minutes % 60)
     for time in ["{minutes} min", "{hours}:{rest.zero_pad(2)}", "{hours} hours and {rest} min"] {
       for wording in long_wordings {
-        notes = to_growth + wording.replace("Y", time)
+        notes = after_growth + wording.replace("Y", time)
         usual =
-          doubted_wording(to_growth + wording.replace("Y", "5 min")).filter(it => it == "5 min")
+          doubted_wording(after_growth + wording.replace("Y", "5 min")).filter(it => it == "5 min")
         expect (notes, read_notes(notes).steps.last()?.hold == minutes) == (notes, true)
         expect (notes, doubted_wording(notes).has(time)) == (notes, minutes > 720 or usual != [])
       }
@@ -292,5 +291,5 @@ test "so is one that has no unit, or is a range, or has a part of a minute" {
     ("Holds are in hours. Hold #", "13"),
     ("\nRate | Temp | Hold (h)\n90 | 900 | #", "24"),
   )
-  expect doubted_wording(to_growth + words.replace("#", hold)) == [hold]
+  expect doubted_wording(after_growth + words.replace("#", hold)) == [hold]
 }

@@ -1,4 +1,4 @@
-import ./helpers { doubted, doubted_wording, program_for }
+import ./helpers { climb, doubted, doubted_wording, holds_in, program_for, to_growth }
 import ./notes { read_notes, with_protection }
 
 test "a hold keeps its minutes when they're written with a fraction or an extra word" {
@@ -145,13 +145,6 @@ test "a bare hold in tenths is hours and is marked, unless the notes give its un
 
 expect program_for("Ramp time | Temp (C) | Hold\n90.5 | 111 | 0") == "60°C/h to 111°C"
 
-const to_growth = "150C/hr to 1280C, hold 10 min. Cool fast to 1100C. "
-
-// Gives each step's temperature and hold.
-fn holds_in(notes: Str) -> List<(Int, Int)> {
-  read_notes(notes).steps.map(it => (it.target.degrees, Int(it.hold)))
-}
-
 fn unlocked(notes: Str, step: Int) -> Text {
   with_protection(notes, read_notes(notes).tags[step] else panic("the step has a hold"), false)
 }
@@ -219,7 +212,7 @@ test "minutes after a ramp's hours or an estimate's are still the hold" {
   expect holds_in(notes) == [(900, 30)]
 }
 
-const to_hold = "150C/hr to 1280C. Cool fast to 1100C, hold "
+const to_hold = climb + "Cool fast to 1100C, hold "
 
 test "a hold in words has its exact minutes, locked or not" {
   (time, minutes): (Str, Int) = each(

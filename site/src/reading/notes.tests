@@ -1,4 +1,4 @@
-import ./helpers { doubted, outline, program_for, remarked }
+import ./helpers { doubted, outline, program_for, remarked, targets_in }
 
 test "one schedule reads the same however it's worded" {
   notes = each(
@@ -147,8 +147,9 @@ test "a change moves from where the kiln is, and a number after \"to\" is a targ
 test "changes in the other scale don't drift" {
   // Each is 5.56°C, and the nine make 50°C.
   notes = "150C/h to 1100. " + "Drop 10F. ".repeat(9) + "Hold 1 hour. Raise 100F. Drop 100F."
-  expect targets(notes) == [1100, 1094, 1088, 1083, 1077, 1072, 1066, 1061, 1055, 1050, 1105, 1050]
-  expect targets("To 1100C. Drop 10F. Go to 1000C. Raise 1F") == [1100, 1094, 1000, 1000]
+  expect targets_in(notes)
+    == [1100, 1094, 1088, 1083, 1077, 1072, 1066, 1061, 1055, 1050, 1105, 1050]
+  expect targets_in("To 1100C. Drop 10F. Go to 1000C. Raise 1F") == [1100, 1094, 1000, 1000]
 }
 
 test "naming the kiln or its temperature after the verb changes nothing" {
@@ -282,14 +283,14 @@ test "in any jumble, an estimate after a temperature changes no hold" (
   [start, end] = [before, after].map(
     picks => picks.first_items(12).map(pick => words[Int(pick) % words.size]).join(" ")
   ) else panic("there are two")
-  plain = holds_in("to 1200C. {start}. Cool to 900C and {end}")
+  plain = steps_without_paces("to 1200C. {start}. Cool to 900C and {end}")
   for aside in ["(about 7 hours)", "(7 hours total)", "(the drop takes 7 hours)"] {
     notes = "to 1200C. {start}. Cool to 900C {aside} and {end}"
-    expect (notes, holds_in(notes)) == (notes, plain) and doubted(notes).has("7 hours")
+    expect (notes, steps_without_paces(notes)) == (notes, plain) and doubted(notes).has("7 hours")
   }
 }
 
-fn holds_in(notes: Str) -> List<(Temperature, Int, Bool)> {
+fn steps_without_paces(notes: Str) -> List<(Temperature, Int, Bool)> {
   read_notes(notes).steps.map(it => (it.target, Int(it.hold), it.is_protected))
 }
 
@@ -326,13 +327,11 @@ test "the first step goes to its number, unless it says \"by\"" (amount: Warmth,
   for before in ["", "Glaze notes\n", "Never pass 1300. ", "Start at {room}. ", "From {room}, "] {
     for verb in ["Preheat", "Warm it", "Heat the kiln", "Raise the temperature", "Go up"] {
       start = "{before}{verb}"
-      expect targets("{start} {number} for 1 hour. {verb} {number}") == [amount, 2 * amount]
-      expect targets("{start} by about {number} for 1 hour") == [scale.room + amount]
+      expect targets_in("{start} {number} for 1 hour. {verb} {number}") == [amount, 2 * amount]
+      expect targets_in("{start} by about {number} for 1 hour") == [scale.room + amount]
     }
   }
 }
-
-fn targets(notes: Str) -> List<Int> { read_notes(notes).steps.map(it => it.target.degrees) }
 
 test "a firing can start from zero" {
   start = each("0-600C", "0 to 600C", "From 0C to 600C")

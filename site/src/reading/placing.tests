@@ -1,4 +1,4 @@
-import ./helpers { climb, doubted, outline, program_for }
+import ./helpers { climb, climb_and_soak, doubted, outline, program_for }
 import ./notes { read_notes, with_protection }
 
 test "a hold goes with a temperature that's written after it" {
@@ -112,10 +112,9 @@ test "a hold is marked if only a comma or a dash joins it to the temperature aft
 }
 
 test "two holds that \"and\" joins aren't one" {
-  soaked = "150C/hr to 1280C, hold 10 min. "
-  expect outline(soaked + "Hold at 1100C for 2 hours and 30 minutes at 1050C.")[1..]
+  expect outline(climb_and_soak + "Hold at 1100C for 2 hours and 30 minutes at 1050C.")[1..]
     == ["full to 1100°C hold 120!", "full to 1050°C hold 30!"]
-  expect outline(soaked + "Hold 2 hours and 30 minutes at 1050C.")[1..]
+  expect outline(climb_and_soak + "Hold 2 hours and 30 minutes at 1050C.")[1..]
     == ["full to 1050°C hold 150!"]
 }
 

@@ -1,4 +1,4 @@
-import ./helpers { doubted, program_for, remarked }
+import ./helpers { doubted, holds_in, program_for, remarked }
 import ./notes { read_notes }
 
 test "a second time doesn't add to a hold" {
@@ -55,7 +55,7 @@ test "a hold lasts for its own time, and any other time beside it is pointed to"
     others.push(time)
   }
 
-  steps = read_notes(notes).steps.map(it => (it.target.degrees, Int(it.hold)))
+  steps = holds_in(notes)
   expect (notes, steps) == (notes, wanted)
   expect others.all(it => doubted(notes).has(it))
 }

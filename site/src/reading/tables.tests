@@ -1,6 +1,6 @@
 import ../rules/scales { Rate, Scale, Temperature }
 import ../rules/steps { Pace }
-import ./helpers { doubted, doubted_wording, is_hazard, outline, program_for, remarked }
+import ./helpers { doubted, doubted_wording, holds_in, is_hazard, outline, program_for, remarked }
 import ./notes { read_notes }
 
 test "a heading gives its columns' scale" {
@@ -248,7 +248,7 @@ test "under any heading of seconds, a hold has its own unit or is left out and m
       if cell.is_left_out { left_out.push(hold) }
     }
 
-    steps = read_notes(notes).steps.map(it => (it.target.degrees, Int(it.hold)))
+    steps = holds_in(notes)
     expect (notes, steps, doubted_wording(notes)) == (notes, wanted, left_out)
   }
 }

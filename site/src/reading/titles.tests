@@ -1,18 +1,16 @@
 import ../rules/scales { Scale }
-import ./helpers { doubted, outline, program_for }
+import ./helpers { climb_and_soak, doubted, outline, program_for, targets_in }
 import ./notes { read_notes }
-
-const climb = "150C/hr to 1280C, hold 10 min."
 
 test "a title isn't a firing of its own" {
   (title, peak): (Str, Text) =
     each(("Fire to cone 10. ", "cone 10"), ("Peak temperature: 1280C\n", "1280C"))
-  notes = "{title}100C/hr to 600C. {climb}"
+  notes = "{title}100C/hr to 600C. {climb_and_soak}"
   expect program_for(notes) == "100°C/h to 600°C; 150°C/h to 1280°C, hold 10 min"
   expect doubted(notes) == [peak]
 }
 
-expect outline("Fire to cone 10. {climb}") == ["150°C/h to 1280°C hold 10!"]
+expect outline("Fire to cone 10. {climb_and_soak}") == ["150°C/h to 1280°C hold 10!"]
 
 test "a first step stays if the next one cools, or is hotter" {
   expect outline("Fire to 1280C. Cool to 1100C, hold 2 hours. Reheat to 1260C.")
@@ -126,13 +124,13 @@ test "the first step is left out and marked just if it's a title, and no other s
 
 test "notes can have two titles, in either order" {
   titles = each("Fire to cone 10\nPeak temperature: 1280C", "Fire to 1280C\nFire to cone 10")
-  notes = "{titles}\n0-600C at 100C/hr. {climb}"
+  notes = "{titles}\n0-600C at 100C/hr. {climb_and_soak}"
   expect outline(notes) == ["100°C/h to 600°C", "150°C/h to 1280°C hold 10!"]
   expect doubted(notes).sorted() == ["1280C", "cone 10"]
 }
 
 test "a title's restatement is marked with it" {
-  expect doubted("Fire to 1280C (2336F). {climb}") == ["1280C", "2336F"]
+  expect doubted("Fire to 1280C (2336F). {climb_and_soak}") == ["1280C", "2336F"]
 }
 
 test "a title's scale counts only if it's the first that's named" {
@@ -146,18 +144,18 @@ test "a first step stays if the notes go on from it" {
   (notes, targets): (Str, List<Int>) = each(
     ("Fire to 1200C. Raise 50 degrees. Cool to 1190C.", [1200, 1250, 1190]),
     ("Fire to 1200C. Raise 10 degrees. 60C/hr to 1190C.", [1200, 1210, 1190]),
-    ("Heat to 100C. Raise 100 degrees. {climb}", [100, 200, 1280]),
+    ("Heat to 100C. Raise 100 degrees. {climb_and_soak}", [100, 200, 1280]),
     ("Preheat 200F. Raise 200F.", [200, 400]),
-    ("Fire to 1280C. Drop 180 degrees. {climb}", [1280, 1100, 1280]),
-    ("Fire to 1290C. Let it cool. At 1100C, hold 2 hours. {climb}", [1290, 1100, 1280]),
-    ("Fire to 1290C. 150C/hr. Hold 2 hours at 1100C. {climb}", [1290, 1100, 1280]),
+    ("Fire to 1280C. Drop 180 degrees. {climb_and_soak}", [1280, 1100, 1280]),
+    ("Fire to 1290C. Let it cool. At 1100C, hold 2 hours. {climb_and_soak}", [1290, 1100, 1280]),
+    ("Fire to 1290C. 150C/hr. Hold 2 hours at 1100C. {climb_and_soak}", [1290, 1100, 1280]),
     ("Temp: 1280C\nRate: 90\nTemp: 1100\nRate: 80\nTemp: 1280\nRate: 70", [1280, 1100, 1280]),
     ("Go to 600C. 600-1280C at 150C/hr.", [600, 1280]),
-    ("From 600C, fire to 1280C. Go to 1100C. {climb}", [600, 1280, 1100, 1280]),
-    ("Heat to 600C. Heat to 1280C. Go to 1100C. {climb}", [600, 1280, 1100, 1280]),
-    ("Fire to 1260C. Fire to 1280C. Go to 1100C. {climb}", [1260, 1280, 1100, 1280]),
+    ("From 600C, fire to 1280C. Go to 1100C. {climb_and_soak}", [600, 1280, 1100, 1280]),
+    ("Heat to 600C. Heat to 1280C. Go to 1100C. {climb_and_soak}", [600, 1280, 1100, 1280]),
+    ("Fire to 1260C. Fire to 1280C. Go to 1100C. {climb_and_soak}", [1260, 1280, 1100, 1280]),
   )
-  expect read_notes(notes).steps.map(it => it.target.degrees) == targets
+  expect targets_in(notes) == targets
 }
 
 test "a title doesn't take the first rate of a labeled schedule" {
@@ -165,5 +163,5 @@ test "a title doesn't take the first rate of a labeled schedule" {
   expect outline(notes) == ["100°C/h to 600°C", "150°C/h to 1280°C"] and doubted(notes) == ["1280C"]
 }
 
-expect doubted("Fire to cone 10\nSlow cool\nCandle at 90C for 1 hour. {climb}")
+expect doubted("Fire to cone 10\nSlow cool\nCandle at 90C for 1 hour. {climb_and_soak}")
   == ["cone 10", "90C"]

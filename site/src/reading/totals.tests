@@ -1,7 +1,5 @@
-import ./helpers { doubted, outline, remarked }
+import ./helpers { climb, doubted, outline, remarked, to_growth }
 import ./notes { read_notes, with_protection }
-
-const to_growth = "150C/hr to 1280C, hold 10 min. Cool fast to 1100C. "
 
 test "a hold's only time is its own, even if it's called a total" {
   (sentence, step, doubts): (Str, Text, List<Text>) = each(
@@ -93,7 +91,7 @@ test "a rough time and a total each have their own reach to a word for holding" 
     ("Keep it glowing 3 hours total.", false),
     ("Soak, 3 hours total.", false),
   )
-  notes = "150C/hr to 1280C. Cool fast to 1100C. {sentence}"
+  notes = "{climb}Cool fast to 1100C. {sentence}"
   expect outline(notes)[1..]
     == [if is_hold { "full to 1100°C hold 180!" } else { "full to 1100°C" }]
   expect if is_hold { doubted(notes) == [] } else { remarked(notes).has((:estimate, "3 hours")) }

@@ -21,9 +21,13 @@ pub fn enter(tab: BrowserTab, field: Str, text: Str) {
   tab.press("enter")
 }
 
-pub fn table_rows(tab: BrowserTab) -> List<Text> {
-  tab.texts(css(".segments td")).chunks(5).map(cells => cells.join(" | "))
+// Gives each row of the table of segments: its number, speed, temperature, hold and note.
+pub fn table_rows(tab: BrowserTab, first: Int = 0, last: Int = 4) -> List<Text> {
+  tab.texts(css(".segments td")).chunks(5).map(cells => cells[first..last + 1].join(" | "))
 }
+
+// Gives just the speed, the temperature and the hold.
+pub fn segments_shown(tab: BrowserTab) -> List<Text> { table_rows(tab, first: 1, last: 3) }
 
 // These make 13 segments. The 4th, 5th, 7th, 9th and 11th are falls, of 31, 23, 44, 22 and 26 min.
 pub const ring_notes = "100C/hr to 600C. 150C/hr to 1150C. 80C/hr to 1280C, hold 10 min. "
@@ -49,9 +53,4 @@ pub fn open_limited(notes: Str, limit: Str) -> BrowserTab {
   tab = open_with(notes)
   enter(tab, "Limit", limit)
   tab
-}
-
-// Gives each segment's speed, temperature and hold.
-pub fn segments_shown(tab: BrowserTab) -> List<Text> {
-  tab.texts(css(".segments td")).chunks(5).map(cells => cells[1..4].join(" | "))
 }

@@ -7,7 +7,7 @@ fn advice(tab: BrowserTab) -> Text { tab.texts(css(".whole-run")).join(" ") }
 
 test "one program loses what it always did, and the page says how many would lose nothing" {
   tab = open_spread(ring_notes, 1, 8, each("By hand", "Linked"))
-  expect table_rows(tab).map(it => it.cut_last('|').0.trim()) == [
+  expect table_rows(tab, last: 3) == [
     "1 | 100°C/h | 1280°C | 10 min",
     "2 | full speed | 1100°C | 2 h",
     "3 | full speed | 1000°C | –",

@@ -1,6 +1,6 @@
 // Each of these follows one set of notes the whole way to the card.
 import test_tabs { BrowserTab, css }
-import ./helpers { enter, open_limited, open_with, segments_shown }
+import ./helpers { enter, open_limited, open_with, table_rows }
 
 with test_tabs
 
@@ -39,8 +39,7 @@ test "a title, a table and prose give holds that merge once they're unlocked" {
   tab = open_with(
     start + "Cool fast to 1100C, hold 2 hours, 30 minutes. A 5 hour hold gives bigger crystals."
   )
-  expect segments_shown(tab).map(it => "{it.cut_last('|').1 else ""}")
-    == [" 10 min", " 2 h 30 min", " 5 h"]
+  expect table_rows(tab, first: 3, last: 3) == ["10 min", "2 h 30 min", "5 h"]
 
   tab.click("2 h 30 min at 1100°C")
   tab.click("5 h at 1100°C")
