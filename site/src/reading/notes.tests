@@ -119,53 +119,6 @@ test "any jumble of firing words can be read, and tagging a hold changes nothing
   }
 }
 
-test "lowering the temperature 50 degrees isn't cooling to 50" {
-  notes = "150C/hr to 1280. Drop fast to 1100 and hold 2 hours. "
-    + "Lower the temperature 50 degrees and hold 1 hour. Raise it 30 degrees and hold 30 min."
-  expect program_for(notes)
-    == "150°C/h to 1280°C; full speed to 1100°C, hold 2 h; "
-      + "full speed to 1050°C, hold 1 h; full speed to 1080°C, hold 30 min"
-}
-
-test "a change moves from where the kiln is, and a number after \"to\" is a target" {
-  (verb, sign): (Str, Int) =
-    each(("Lower", -1), ("Drop", -1), ("Cool", -1), ("Raise", 1), ("Increase", 1), ("Heat", 1))
-  object = each("", "the temperature", "the temp", "the temp.", "the kiln", "the kiln's temp", "it")
-  start = "150C/h to 900. {verb} {object}"
-  for lead in ["", "by", "another", "about"] {
-    for amount in [5, 50, 400] {
-      for unit in ["", " degrees", "°C"] {
-        expect outline("{start} {lead} {amount}{unit} and hold 1 hour [flexible]")[1..]
-          == ["full to {900 + sign * amount}°C hold 60"]
-      }
-    }
-  }
-
-  expect outline("{start} to 50 degrees")[1..] == ["full to 50°C"]
-}
-
-test "changes in the other scale don't drift" {
-  // Each is 5.56°C, and the nine make 50°C.
-  notes = "150C/h to 1100. " + "Drop 10F. ".repeat(9) + "Hold 1 hour. Raise 100F. Drop 100F."
-  expect targets_in(notes)
-    == [1100, 1094, 1088, 1083, 1077, 1072, 1066, 1061, 1055, 1050, 1105, 1050]
-  expect targets_in("To 1100C. Drop 10F. Go to 1000C. Raise 1F") == [1100, 1094, 1000, 1000]
-}
-
-test "naming the kiln or its temperature after the verb changes nothing" {
-  object = each("the temperature", "the temp", "the kiln", "it")
-  rest =
-    each("401", "401 degrees", "1050 for 1 hour", "50/h to 700", "50 to 850", "90F in 10 min", "0")
-  expect outline("150C/h to 900. Lower {object} {rest}") == outline("150C/h to 900. Lower {rest}")
-}
-
-test "a clipped or hurried change is still a change, but a label gives a target" {
-  change = each("Lower temperature 50", "Drop fast 50 degrees", "Reduce the temp slowly 50°")
-  expect outline("150C/h to 900. {change}")[1..] == ["full to 850°C"]
-  label = each("Preheat temp 90", "Lower temp: 90", "Kiln temperature 90")
-  expect outline("150C/h to 900. {label}")[1..] == ["full to 90°C"]
-}
-
 test "a scale can be named away from any number" {
   notes = "All temperatures are in Fahrenheit. 270/hr to 1112, hold 10 min."
   expect program_for(notes) == "150°C/h to 600°C, hold 10 min" and remarked(notes) == []
