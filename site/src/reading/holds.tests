@@ -293,3 +293,9 @@ test "so is one that has no unit, or is a range, or has a part of a minute" {
   )
   expect doubted_wording(after_growth + words.replace("#", hold)) == [hold]
 }
+
+test "a hold doesn't land on an earlier temperature" {
+  expect outline("100C/h to 1280\n1050 - 1 hour\n1000 (30 min)")[1..]
+    == ["full to 1050°C hold 60!", "full to 1000°C hold 30!"]
+  expect outline("100C/h to 1280, then 1050 or so, hold 1 hour") == ["100°C/h to 1280°C"]
+}

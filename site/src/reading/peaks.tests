@@ -1,4 +1,4 @@
-import ./helpers { doubted, outline, program_for }
+import ./helpers { doubted, outline, program_for, remarked }
 import ./notes { read_notes }
 
 test "a temperature that's only mentioned doesn't raise the peak" {
@@ -92,3 +92,8 @@ test "a hotter step that is asked for is still a step" {
 }
 
 expect outline("150C/h to 1260-80C") == ["150°C/h to 1260°C"]
+
+test "chat doesn't quietly become a hotter peak" {
+  expect remarked("100C/h to 1280. My kiln goes to 1320.") == [(:unread, "1320")]
+  expect remarked("100C/h to 1280. Some fire to 1320.") == [(:vague_speed, "1320")]
+}

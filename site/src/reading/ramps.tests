@@ -1,4 +1,4 @@
-import ./helpers { doubted, outline, program_for }
+import ./helpers { doubted, outline, program_for, remarked }
 
 test "the time of a slow cooling isn't a hold" {
   step = each(
@@ -61,4 +61,10 @@ test "in shorthand, a time straight after a temperature is still its hold" {
   time = each(" 10 min", " - 10 min", ", 10 mins.")
   expect outline("150C/h to 1280C{time} cool to 1100C")
     == ["150°C/h to 1280°C hold 10!", "full to 1100°C"]
+}
+
+test "a ramp can be given by its two ends" {
+  notes =
+    each("20-600C at 100/h, 600-1280 over 4 hours", "1 - 600C at 100/h\nRamp 2: 600 -> 1280 in 4h")
+  expect outline(notes) == ["100°C/h to 600°C", "240 min to 1280°C"] and remarked(notes) == []
 }

@@ -1,4 +1,4 @@
-import ./helpers { doubted, outline }
+import ./helpers { doubted, outline, program_for, remarked }
 
 test "a speed that's left over at a sentence's end doesn't go to the next step" {
   (rest, speed): (Str, Text) = each((", in 8 hours", "8 hours"), (", or 50C/h if thick", "50C/h"))
@@ -66,3 +66,26 @@ test "a labeled rate goes with its own label, whichever comes first" {
   )
   expect outline("150C/h to 1280C. {rest}")[1..] == ["full to 1100°C", "50°C/h to 1000°C"]
 }
+
+test "a rate goes with its own clause, and a number beats a word" {
+  expect outline("Heat to 600C, at 150/h to 1000") == ["full to 600°C", "150°C/h to 1000°C"]
+  expect outline("Heat quickly to 900C at 300/h") == ["300°C/h to 900°C"]
+  expect outline("Fast to 1200C. Cool from 1100 to 1000 over 2 hours.")
+    == ["full to 1200°C", "full to 1100°C", "120 min to 1000°C"]
+}
+
+test "a ramp time that follows its step's rate is left out, and doesn't slow the next step" {
+  lead = each("in about", "over", "within", "(ready in about")
+  for rest in [". Cool to 1100C.", ", then cool to 1100C.", "\n1100C for 0 min"] {
+    notes = "150C/hr to 1280C {lead} 8 hours{rest}"
+    expect outline(notes) == ["150°C/h to 1280°C", "full to 1100°C"]
+    expect doubted(notes) == ["8 hours"]
+  }
+
+  expect program_for("150C/hr to 1280C {lead} 8 hours, hold 10 min")
+    == "150°C/h to 1280°C, hold 10 min"
+  expect outline("150C/hr to 1280C, hold 10 min {lead} 8 hours. Cool to 1100C")[1..]
+    == ["full to 1100°C"]
+}
+
+expect remarked("Load the kiln full. Heat slowly to 600C.") == [(:vague_speed, "600C")]
