@@ -1,22 +1,18 @@
 // Reads a heading whose labels have a cell each, between bars or tabs. It says what every column is
 // for, so it needn't name a rate, a temperature and a hold.
-import ./headings {
-  Column, Heading, Part, column_for, has_number, has_period, is_numbering, longest_heading,
-  reads_as_sentence, says_seconds, says_time, step_parts,
-}
-import ./quantities { Term, scale_named }
-import ./vocabulary { means_staying }
-
-// `words` leaves out the units.
-data Label { terms: List<Term>, words: List<Text>, column: Column }
+import ./headings { Heading, has_number, longest_heading, reads_as_sentence }
+import ./labels { Column, Label, Part, is_numbering, is_unit, step_parts }
+import ./quantities { Term }
 
 pub fn heading_by_cell(written: [Term], above: Heading) -> Heading? {
   line = with_labels_above(written, above) else written
   if is_units_under(line, above) { return none }
-  cells = line.filter(it => it.text != ".").chunks_by(it => it.place.cell).map(label_of)
-  if not are_labels(cells, line) { return none }
+  words = line.filter(it => it.text != ".")
+  labels = words.chunks_by(it => it.place.cell).map(terms => Label { terms, is_cell: true })
+  columns = labels.map(it => it.column())
+  if not are_labels(labels, columns, line) { return none }
   Heading {
-    columns: columns_of(cells),
+    columns: settled(columns, labels),
     width: line[0].place.width,
     is_numbered: is_numbering(line[0].text),
     terms: line,
@@ -37,51 +33,19 @@ pub fn is_units_under(line: [Term], above: Heading) -> Bool {
   above.has_cells() and line.all(it => is_unit(it.text))
 }
 
-fn is_unit(word: Str) -> Bool {
-  scale_named(word) is not none
-    or word is "deg" | "per" | "an" | "dph" | "in" | "(" | ")" | ":" | "-" | "." | ","
-    or word is "hour" | "hh" | "minute" | "mm" | "s" | "ss" | "sec" | "secs" | "seconds"
-}
-
-fn label_of(written: [Term]) -> Label {
-  terms = written.map(it => if it.text == "duration" { Term { ..it, text: "time" } } else { it })
-  words = written.map(it => it.text).filter(it => not is_unit(it))
-  column = column_for(terms)
-  Label { terms, words, column: Column { ..column, part: part_in_cell(terms, words, column.part) } }
-}
-
-// `part` is what the label would be if spaces divided the heading.
-fn part_in_cell(terms: [Term], words: [Text], part: Part) -> Part {
-  if words.any(it => it is "from" | "start" | "starting" | "initial") {
-    return if says_time(terms) or words.has("rate") { :unused } else { :start }
-  }
-
-  if words.has("total") { return :unused }
-  if words.first() is some(first) and (is_numbering(first) or first is "no" | "number") {
-    if part == :other { return :number }
-    if words.size == 1 { return :unused }
-  }
-
-  // As in "Time at temp" and "Pause".
-  is_timed = says_time(terms) and not has_period(terms) and not words.has("ramp")
-  if is_timed and words.has("at") { return :hold }
-  if part != :temperature and words.any(it => means_staying(it)) { return :hold }
-
-  // As in "What to do".
-  is_known = words.last() == "to" or column_for(terms.filter(it => it.text != "to")).part != :other
-  if is_known { part } else { :other }
-}
-
 // One known label is enough among others, as in "Ring | Temp | Cone", but "Blend | D | E | F" has
 // none. One tab could be a list's.
-fn are_labels(cells: [Label], line: [Term]) -> Bool {
-  known = cells.filter(it => it.column.part != :other)
-  if step_parts.all(part => known.any(it => it.column.part == part)) { return true }
-  if cells.any(gives_number) { return false }
-  [only] = known else return known.size >= 2
-  if cells.any(it => it.column.part == :other and it.stand_in() != :other) { return true }
-  is_telling = only.column.part != :unused and not (only.words.is_empty() and only.terms.size == 1)
-  is_telling and cells.size >= 2 and line[0].place.is_ruled() and not reads_as_sentence(line)
+fn are_labels(labels: [Label], columns: [Column], line: [Term]) -> Bool {
+  if step_parts.all(part => has(columns, part)) { return true }
+  if labels.any(gives_number) { return false }
+  known = columns.count(it => it.part != :other)
+  if known != 1 { return known >= 2 }
+
+  only = columns.find_where(it => it.part != :other) else panic("one is known")
+  if any at in 0..labels.size { at != only and labels[at].stand_in() != :other } { return true }
+  is_lone_unit = labels[only].terms is [term] and is_unit(term.text)
+  is_telling = columns[only].part != :unused and not is_lone_unit
+  is_telling and labels.size >= 2 and line[0].place.is_ruled() and not reads_as_sentence(line)
 }
 
 // As "Rate: 150" does, but not "Rate (9999 = full)" or "Cone 6".
@@ -90,21 +54,11 @@ fn gives_number(label: Label) -> Bool {
   has_number(label.terms[..end].filter(it => it.text != "cone"))
 }
 
-// A vaguer word only counts if no other label has its part.
-fn Label.stand_in(self) -> Part { part_hinted_by(@words.first() else "") }
-
-table part_hinted_by(word: Str) -> Part {
-  "ra" or "heating" or "climb" or "slope" or "gradient" or "pace" => :rate
-  "end" or "final" or "peak" or "goal" or "top" or "set" or "cone" => :temperature
-  "hld" or "for" => :hold
-  else           => :other
-}
-
-fn columns_of(labels: [Label]) -> List<Column> {
-  var columns = labels.map(it => it.column)
+// `columns` has what each label says by itself, and this has them make sense together.
+fn settled(take columns: List<Column>, labels: [Label]) -> List<Column> {
   for at, label in labels {
     part = label.stand_in()
-    if label.column.part == :other and part != :other and not has(columns, part) {
+    if columns[at].part == :other and part != :other and not has(columns, part) {
       columns[at].part = part
     }
   }
@@ -119,7 +73,7 @@ fn columns_of(labels: [Label]) -> List<Column> {
     edit column = columns[at]
     if column.part == :temperature and column.scale is none { column.scale = start }
     if column.part == :other and is_partial { column.part = :unused }
-    if column.part == :rate and says_seconds(label.terms) { column.part = :unused }
+    if column.part == :rate and label.says_seconds() { column.part = :unused }
   }
 
   columns
@@ -131,14 +85,14 @@ fn has(columns: [Column], part: Part) -> Bool { columns.any(it => it.part == par
 fn settle_times(edit columns: List<Column>, labels: [Label]) {
   var times = List<Int>()
   for at, label in labels {
-    is_hold = label.stand_in() == :hold or label.words.any(it => it == "at" or means_staying(it))
-    if columns[at].part != :hold or is_hold { continue }
-    columns[at].part = :unused
-    if label.words.all(it => it is "time" | "duration" or is_numbering(it)) { times.push(at) }
+    if columns[at].part != :hold { continue }
+    timing = label.timing()
+    if timing != :hold { columns[at].part = :unused }
+    if timing is :plain_time | :plain_duration { times.push(at) }
   }
 
   if has(columns, :rate) {
-    at = times.first_where(it => not labels[it].words.has("duration")) else return
+    at = times.first_where(it => labels[it].timing() == :plain_time) else return
     if not has(columns, :hold) { columns[at].part = :hold }
   } else if times[..] is [at] and (has(columns, :start) or has(columns, :hold)) {
     columns[at].part = :rate
@@ -149,10 +103,7 @@ fn settle_times(edit columns: List<Column>, labels: [Label]) {
 fn settle_rivals(edit columns: List<Column>, labels: [Label]) {
   for part in step_parts {
     rivals = List.filled_by(columns.size, at => at).filter(at => columns[at].part == part)
-    target = rivals.first_where(at => {
-      part == :temperature and labels[at].words.any(it => it is "to" | "target" | "end" | "final")
-    })
-
+    target = rivals.first_where(at => part == :temperature and labels[at].is_plain_target())
     chosen = (if target is none { rivals.first() } else { target }) else continue
     for at in rivals.filter(it => it != chosen) {
       is_restated =

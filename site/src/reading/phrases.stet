@@ -4,8 +4,9 @@ import ./asides { Aside, with_asides_found }
 import ./drops { direction_of_change }
 import ./estimates { Estimate, estimates_by_goal }
 import ./handling { cools_to_target, opens_vents }
-import ./headings { Column, Heading, TimeUnit, has_number, heading_in, no_heading }
+import ./headings { Heading, has_number, heading_in, no_heading }
 import ./holds { Course, Passage }
+import ./labels { Column, TimeUnit }
 import ./mentions { counts_something_else, is_limit, is_outcome, is_top_of_range }
 import ./placing { with_holds_placed }
 import ./quantities { Quantity, Tag, Term, Unit, clock_minutes, decimal_places, scale_named }

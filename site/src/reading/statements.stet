@@ -1,6 +1,6 @@
 // Finds where a sentence says what scale or unit its numbers are in.
 import ../rules/scales { Scale }
-import ./headings { TimeUnit, hold_unit_in, names_seconds }
+import ./labels { Label, TimeUnit }
 import ./quantities { scale_named }
 import ./sentence { Sentence }
 
@@ -43,14 +43,14 @@ fn lead_in(sentence: Sentence, at: Int) -> Str {
   sentence.word(sentence.look_back(at, word => word is "deg" | "in"))
 }
 
-// As in "holds are in hours".
+// As in "holds are in hours", where the unit is read as a label's is.
 pub fn hold_unit_stated(sentence: Sentence) -> TimeUnit? {
   terms = sentence.terms
   subject = try terms.find_where(it => it.text is "hold" | "holds" | "soak" | "soaks" | "times")
   unit_at = subject + 1 + try terms[subject..].find_where(it => it.text == "in")
-  is_in_seconds =
-    names_seconds(terms, unit_at) and terms[subject..unit_at].all(it => it.quantity is none)
+  is_in_seconds = (Label { terms }).names_seconds(unit_at)
+    and terms[subject..unit_at].all(it => it.quantity is none)
   is_unit = sentence.word(unit_at) is "hour" | "minute" | "decimal" or is_in_seconds
   if not is_unit or sentence.word(subject - 1) == "ramp" { return none }
-  hold_unit_in(terms[unit_at..].first_items(3))
+  (Label { terms: terms[unit_at..].first_items(3) }).hold_unit()
 }

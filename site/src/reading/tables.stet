@@ -1,6 +1,7 @@
 // Matches the terms of a table's row to its heading's columns. Each matcher gives a column for
 // every term, or none if the terms aren't a row.
-import ./headings { Column, Heading, step_parts }
+import ./headings { Heading }
+import ./labels { Column, step_parts }
 import ./phrases { Meaning, Phrase }
 import ./quantities { Term, Unit }
 import ./remarks { Reason }
