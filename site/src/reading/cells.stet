@@ -1,6 +1,6 @@
 // Reads a heading whose labels have a cell each, between bars or tabs. It says what every column is
 // for, so it needn't name a rate, a temperature and a hold.
-import ./headings { Heading, has_number, longest_heading, reads_as_sentence }
+import ./headings { Heading, has_number, is_units_under, longest_heading, reads_as_sentence }
 import ./labels { Column, Label, Part, is_numbering, is_unit, step_parts }
 import ./quantities { Term }
 
@@ -13,24 +13,18 @@ pub fn heading_by_cell(written: [Term], above: Heading) -> Heading? {
   if not are_labels(labels, columns, line) { return none }
   Heading {
     columns: settled(columns, labels),
-    width: line[0].place.width,
     is_numbered: is_numbering(line[0].text),
-    terms: line,
+    layout: :in_cells(line[0].place.width, line),
   }
 }
 
 // Gives a heading's second line, such as "°C | °C | h", with each cell after the label that it's
 // under.
 fn with_labels_above(line: [Term], above: Heading) -> List<Term>? {
+  :in_cells(_, labels) = above.layout else return none
   is_second = line.all(it => is_unit(it.text) or it.text is "rate" | "temp" | "time")
-  has_room = above.has_cells() and above.terms.size <= longest_heading
-  if not is_second or not has_room or line[0].place.width != above.width { return none }
-  (above.terms + line).filter(it => it.text != ".").sorted_by(it => it.place.cell)
-}
-
-// A line of units can't replace the heading that it's under.
-pub fn is_units_under(line: [Term], above: Heading) -> Bool {
-  above.has_cells() and line.all(it => is_unit(it.text))
+  if not is_second or labels.size > longest_heading or not above.is_as_wide_as(line) { return none }
+  (labels + line).filter(it => it.text != ".").sorted_by(it => it.place.cell)
 }
 
 // One known label is enough among others, as in "Ring | Temp | Cone", but "Blend | D | E | F" has

@@ -12,7 +12,7 @@ const spare = Column { part: :other }
 
 // A line that has as many cells as the heading may leave some blank, or have a comment in one.
 pub fn columns_by_cell(line: [Term], heading: Heading) -> List<Column>? {
-  if not heading.has_cells() or line[0].place.width != heading.width { return none }
+  if not heading.is_as_wide_as(line) { return none }
   var columns = line.map(it => column_at(it.place.cell, heading)).map(it => {
     if it.part is :start | :unused { it } else { spare }
   })
@@ -75,7 +75,7 @@ pub fn is_in_cells(line: [Term], heading: Heading) -> Bool {
   heading.has_cells()
     and place.width > 1
     and (place.is_ruled()
-      or place.width == heading.width
+      or heading.is_as_wide_as(line)
       or line.all(it => is_value(it) or is_punctuation(it.text)))
 }
 
@@ -96,7 +96,7 @@ pub fn follows_heading(line: [Term], phrases: [Phrase], heading: Heading) -> Boo
 // those that are filled go with the labels in turn, and just one of the two may be numbered.
 fn alignments(row: Sentence, heading: Heading, may_shift: Bool) -> List<List<Column>> {
   var found = List<List<Column>>()
-  is_as_wide = row.terms[0].place.width == heading.width
+  is_as_wide = heading.is_as_wide_as(row.terms)
   if is_as_wide {
     found.push(row.terms.map(it => column_at(it.place.cell, heading)))
   }
@@ -143,7 +143,7 @@ fn is_in(term: Term, column: Column, heading: Heading) -> Bool {
 fn is_passed_over(term: Term, heading: Heading) -> Bool {
   match term.aside {
     none => false
-    some(:estimate(estimate)) => not estimate.is_loose or heading.width == 0
+    some(:estimate(estimate)) => not estimate.is_loose or not heading.is_written()
     some(_) => true
   }
 }
@@ -154,7 +154,7 @@ fn is_punctuation(word: Str) -> Bool { word is "," | "." | ")" | ":" | "-" | "pe
 fn fits(term: Term, column: Column, heading: Heading) -> Bool {
   match (column.part, term.quantity?.unit) {
     (:rate, none | some(:bare | :per_hour)) => true
-    (:rate, some(:degrees)) => heading.width > 0 and column.ramp_unit != :time
+    (:rate, some(:degrees)) => heading.is_written() and column.ramp_unit != :time
     (:rate, some(:minutes)) => column.ramp_unit == :time
     (:temperature | :start, some(:bare | :degrees | :cone)) => true
     (:hold, some(:bare | :minutes)) => true
