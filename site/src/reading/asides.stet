@@ -3,7 +3,9 @@
 // part one from the other.
 import ./choices { choice_link }
 import ./estimates { Estimate, direction_in, is_of_whole, is_total, marker_of }
+import ./phrases { Verdict }
 import ./quantities { Term, scale_named }
+import ./remarks { Reason }
 import ./sentence { Sentence }
 import ./tokens { Span, full_stop }
 import ./vocabulary { begins_advice, means_hold, means_taking }
@@ -120,4 +122,14 @@ fn is_idle(notes: Sentence, at: Int) -> Bool {
   is_order = word is "and" | "then" | "repeat" | "twice" | "off" | "opening" | "unloading"
     or (means_hold(word) and notes.word(at - 1) is "" | "." | "," | "(" | "and" | "then")
   notes.unit(at) is none and not is_order and not begins_advice(word) and scale_named(word) is none
+}
+
+pub fn read_aside(term: Term) -> Verdict {
+  reason: Reason? = match term.aside {
+    some(:estimate(_)) => :estimate
+    some(:choice) => :other_choice
+    else => if term.quantity is none { none } else { :aside }
+  }
+
+  (:pause, reason)
 }

@@ -1,6 +1,7 @@
 // Joins hours to the minutes after them, where only their use shows that they're one time.
 import ./drafts { drafts_in }
-import ./phrases { Phrase, phrases_in }
+import ./phrases { Phrase }
+import ./phrasing { phrases_in }
 import ./quantities { Quantity, Term }
 import ./sentence { Sentence }
 import ./tokens { Span }

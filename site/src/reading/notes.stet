@@ -9,7 +9,8 @@ import ./fidelity {
 }
 import ./hazards { hazards_in }
 import ./joining { with_minutes_joined }
-import ./phrases { Phrase, phrases_in }
+import ./phrases { Phrase }
+import ./phrasing { phrases_in }
 import ./quantities { Quantity, Tag, terms_in }
 import ./remarks { Reason, Remark, Source }
 import ./titles { with_titles_left_out }

@@ -1,3 +1,4 @@
+import ./phrases { Meaning }
 import ./quantities { terms_in }
 import ./tokens { tokens_in }
 
