@@ -2,6 +2,7 @@
 import ./asides { Aside }
 import ./holds { Passage }
 import ./marks { Marks }
+import ./phrases { Phrase }
 import ./remarks { Reason }
 import ./sentence { Sentence }
 import ./times { is_held, is_ramp_time }
@@ -123,8 +124,14 @@ fn signs_in(notes: Passage) -> Signs {
   }
 }
 
-// Gives the estimates that could time a ramp, each under the offset of its step's temperature.
-pub fn estimates_by_goal(notes: Passage) -> Map<Int, Estimate> {
+// Gives each step's temperature any estimate that could time its ramp.
+pub fn add_estimates(edit phrases: List<Phrase>, notes: Passage) {
+  estimates = estimates_by_goal(notes)
+  for edit phrase in phrases { phrase.estimate = estimates.get(phrase.span.start) }
+}
+
+// Each is under the offset of its step's temperature.
+fn estimates_by_goal(notes: Passage) -> Map<Int, Estimate> {
   var estimates = Map<Int, Estimate>()
   if notes.sentence.terms.all(it => it.aside is none) { return estimates }
   signs = signs_in(notes)

@@ -1,6 +1,6 @@
 // Decides what each term is for: first from its own row or sentence, and then from the whole notes.
 import ./asides { with_asides_found }
-import ./estimates { estimates_by_goal }
+import ./estimates { add_estimates }
 import ./holds { Passage }
 import ./lines { read_lines }
 import ./phrases { Phrase }
@@ -8,10 +8,10 @@ import ./quantities { Tag, Term }
 import ./remarks { Reason, Severity }
 import ./restatements { Restatement }
 import ./sentence { Sentence }
-import ./speeds { reaches_in }
+import ./speeds { add_reaches }
 import ./times { has_uncounted_number }
 import ./tokens { Span }
-import ./totals { sums_in, with_held_totals_plain }
+import ./totals { mark_sums, with_held_totals_plain }
 
 // The phrases are in the notes' order, except that a row's are in the order of a step, a hold is
 // with its step, an aside's follow their sentence, and restatements and stray tags come last.
@@ -20,22 +20,30 @@ pub fn phrases_in(written: [Term]) -> List<Phrase> {
   var phrases = read_lines(terms)
   in_order = phrases.sorted_by(it => it.span.start)
   notes = Passage { sentence: Sentence { terms }, phrases: in_order }
-  (estimates, reaches, sums) = (estimates_by_goal(notes), reaches_in(notes), sums_in(notes))
+  add_estimates(edit phrases, notes)
+  add_reaches(edit phrases, notes)
+  mark_sums(edit phrases, notes)
+  mark_uncounted(edit phrases, notes.sentence)
+  phrases + restatements_and_stray_tags(notes)
+}
+
+// This comes after the other marks, since a time that's already in doubt keeps its own reason.
+fn mark_uncounted(edit phrases: List<Phrase>, notes: Sentence) {
   for edit phrase in phrases {
-    phrase.estimate = estimates.get(phrase.span.start)
-    if reaches.get(phrase.span.start) is some(reach) { phrase.reach = reach }
-    if sums.has(phrase.span.start) { phrase.reason = :may_be_sum }
     is_trusted =
       phrase.meaning is :hold(_) | :tempo(:over(_)) and phrase.reason?.severity != Severity.doubt
-    if is_trusted
-        and has_uncounted_number(notes.sentence, notes.sentence.position_of(phrase.span)) {
+    if is_trusted and has_uncounted_number(notes, notes.position_of(phrase.span)) {
       phrase.reason = :uncounted
     }
   }
+}
 
-  for at, term in terms {
-    phrases.append(term.restatements.map(it => read_restatement(it, in_order[at])))
-    if has_stray_tag(term, in_order[at]) {
+// These have no term of their own, and so no phrase yet.
+fn restatements_and_stray_tags(notes: Passage) -> List<Phrase> {
+  var phrases = List<Phrase>()
+  for at, term in notes.sentence.terms {
+    phrases.append(term.restatements.map(it => read_restatement(it, notes.phrases[at])))
+    if has_stray_tag(term, notes.phrases[at]) {
       phrases.push(left_out(term.tag.span, :stray_tag, term.tag))
     }
   }

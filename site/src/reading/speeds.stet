@@ -1,15 +1,23 @@
 // Finds the speeds that could be taken for a neighboring step's, such as the time in "150C/h to
 // 1280, in 8 hours. Cool to 1100".
 import ./holds { Passage }
+import ./phrases { Phrase }
 import ./sentence { Sentence }
 
 // Which temperature a speed may go with. A row's is `ahead`, since its rate is put first.
 pub type Reach = either | back | ahead
 
+pub fn add_reaches(edit phrases: List<Phrase>, notes: Passage) {
+  reaches = reaches_in(notes)
+  for edit phrase in phrases {
+    if reaches.get(phrase.span.start) is some(reach) { phrase.reach = reach }
+  }
+}
+
 // Gives the reach of each tempo that has only one, under its offset. One that has a temperature
 // before it in its sentence, and none after, reaches back, unless "then" or a move has begun a new
 // step.
-pub fn reaches_in(notes: Passage) -> Map<Int, Reach> {
+fn reaches_in(notes: Passage) -> Map<Int, Reach> {
   var reaches = Map<Int, Reach>(), waiting = List<Int>(), follows_goal = false
   var is_after_label = false
   for at, phrase in notes.phrases {

@@ -1,6 +1,7 @@
 // Finds the totals that are holds, as in "hold for a total of 3 hours". Any other is an estimate.
 import ./estimates { is_total, total_of }
 import ./holds { Passage }
+import ./phrases { Phrase }
 import ./quantities { Term }
 import ./sentence { Sentence }
 import ./times { ends_search, ends_timed_hold, is_followed_by_for, is_place_word, is_ramp_time }
@@ -86,9 +87,16 @@ fn is_mentioned(notes: Sentence, holder: Int) -> Bool {
   }
 }
 
+pub fn mark_sums(edit phrases: List<Phrase>, notes: Passage) {
+  sums = sums_in(notes)
+  for edit phrase in phrases {
+    if sums.has(phrase.span.start) { phrase.reason = :may_be_sum }
+  }
+}
+
 // Gives the offset of each hold such as "Total hold time: 6 hours" that could be a sum of those
 // before it, since they come to half of it or more.
-pub fn sums_in(notes: Passage) -> Set<Int> {
+fn sums_in(notes: Passage) -> Set<Int> {
   var sums = Set<Int>(), held = 0.0
   for at, phrase in notes.phrases {
     :hold(minutes) = phrase.meaning else continue
