@@ -91,7 +91,7 @@ spec fn is_named(ticks: Int, phrases: [Phrase]) -> Bool {
 spec fn degrees_in(phrase: Phrase) -> Int? {
   match phrase.meaning {
     :goal(:to(degrees) | :at(degrees) | :from(degrees)) => degrees.floor().to_int()
-    :goal(:change(degrees)) if phrase.is_implied => degrees.floor().to_int()
+    :goal(:change(degrees)) if phrase.lacks is some(:by) => degrees.floor().to_int()
     else => none
   }
 }

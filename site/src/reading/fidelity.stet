@@ -115,7 +115,7 @@ pub spec fn gives_target(phrase: Phrase, before: Temperature?, target: Temperatu
     :goal(:from(degrees)) if degrees == 0.0 and before is none =>
       target.degrees == target.scale.room
     :goal(:to(degrees) | :at(degrees) | :from(degrees)) => is_outright(degrees, phrase, target)
-    :goal(:change(degrees)) if before is none and phrase.is_implied and degrees >= 0.0 =>
+    :goal(:change(degrees)) if before is none and phrase.lacks is some(:by) and degrees >= 0.0 =>
       is_outright(degrees, phrase, target)
     :goal(:change(degrees)) => any scale in Scale.all {
       could_be_in(phrase, scale) and is_change(degrees, scale, before, target)

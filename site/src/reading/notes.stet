@@ -211,7 +211,7 @@ fn Reader.remark_on_move(edit self, goal: Phrase, target: Temperature) {
   (from, to) = (last.target.to(:celsius).degrees, target.to(:celsius).degrees)
   if goal.direction is some(direction) and to != from and (direction == :up) != (to > from) {
     @remark(:wrong_way, goal)
-  } else if goal.is_implied and goal.meaning is :goal(:to(_)) and from >= red_heat and to <= cold {
+  } else if goal.lacks is some(:to) and from >= red_heat and to <= cold {
     @remark(:may_be_change, goal)
   }
 }
@@ -247,7 +247,7 @@ fn Reader.add_without_goal(edit self, draft: Draft) {
   hold = draft.hold else return
   if @steps.is_empty() or @has_ended or draft.says_move or draft.tempo is not none {
     @remark(:no_temperature, hold)
-  } else if hold.is_implied and @steps.last()?.hold != 0 {
+  } else if hold.lacks is some(:hold) and @steps.last()?.hold != 0 {
     @remark(:second_time, hold)
   } else {
     @push(Step { target: @position(), pace: :full }, hold, hold)
@@ -358,7 +358,7 @@ fn Reader.temperature(edit self, phrase: Phrase) -> Temperature? {
     :from(amount) if amount == 0.0 and @steps.is_empty() => outright(F64(scale.room), scale)
     :to(amount) | :at(amount) | :from(amount) => outright(amount, scale)
     // "Preheat 200" has no earlier step to change from.
-    :change(amount) if @steps.is_empty() and phrase.is_implied and amount >= 0.0 =>
+    :change(amount) if @steps.is_empty() and phrase.lacks is some(:by) and amount >= 0.0 =>
       outright(amount, scale)
     :change(amount) => @exact_position().changed_by(amount, scale)
   }
@@ -373,7 +373,8 @@ fn Reader.temperature(edit self, phrase: Phrase) -> Temperature? {
 fn Reader.remark_on_scale(edit self, phrase: Phrase) {
   claim @has_only_remarked(old self)
 
-  is_change = phrase.meaning is :goal(:change(_)) and not (@steps.is_empty() and phrase.is_implied)
+  is_change =
+    phrase.meaning is :goal(:change(_)) and not (@steps.is_empty() and phrase.lacks is some(:by))
   if phrase.scale is none and @stated is some(stated) and stated != @scale {
     @remark(:both_scales, phrase)
     @stated = none

@@ -27,11 +27,14 @@ pub type Meaning =
   | pause
   | nothing
 
+// The word that would have made a phrase plain: "to" for a target, "by" for a change, and for a
+// hold "for" or a word for holding. A table's cell needs none.
+pub type Keyword = to | by | hold
+
 // "Cone 6" and "room temperature" are named, and their scale says nothing about the notes' own. A
 // goal may have an `estimate` of the time that it takes to get there, and the `direction` that its
-// verb gives. A hold `is_implied` if no word or table says that it is one, and so is a change that
-// doesn't say "by", or a target that doesn't say "to". A phrase `has_rates_scale` if its scale is
-// written on a rate, or on the heading of the rates beside it.
+// verb gives. A phrase `has_rates_scale` if its scale is written on a rate, or on the heading of
+// the rates beside it.
 pub data Phrase {
   meaning: Meaning,
   scale: Scale?,
@@ -40,7 +43,7 @@ pub data Phrase {
   span: Span,
   tag: Tag,
   estimate: Estimate? = none,
-  is_implied: Bool = false,
+  lacks: Keyword? = none,
   has_rates_scale: Bool = false,
   reach: Reach = :either,
   direction: Direction? = none,

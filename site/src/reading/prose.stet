@@ -3,7 +3,7 @@ import ./handling { cools_to_target, opens_vents }
 import ./holds { Passage }
 import ./legend { Legend }
 import ./numbers { read_quantity }
-import ./phrases { Meaning, Phrase, Verdict, phrase_of }
+import ./phrases { Keyword, Meaning, Phrase, Verdict, phrase_of }
 import ./placing { with_holds_placed }
 import ./sentence { Sentence }
 import ./statements { hold_unit_stated, own_scale, scale_stated }
@@ -50,7 +50,7 @@ pub fn read_sentence(
     phrase = phrase_of(term, verdict, if stated is none { own_scale(sentence, at) } else { stated })
     phrases.push(Phrase {
       ..phrase,
-      is_implied: is_implied(sentence, at, phrase.meaning),
+      lacks: missing_keyword(sentence, at, phrase.meaning),
       direction: if phrase.meaning is :goal(:to(_)) {
         survey.direction_to(sentence, at)
       } else {
@@ -67,17 +67,21 @@ pub fn read_sentence(
   with_holds_placed(Passage { sentence, phrases })
 }
 
-fn is_implied(sentence: Sentence, at: Int, meaning: Meaning) -> Bool {
+fn missing_keyword(sentence: Sentence, at: Int, meaning: Meaning) -> Keyword? {
   match meaning {
-    :hold(_) if sentence.unit(at) == :minutes => {
-      place = sentence.terms[at].place
-      is_second = sentence.unit(at - 2) == :minutes and sentence.terms[at - 2].place == place
-      (is_second or not place.is_ruled()) and not is_held(sentence, at)
-    }
-    :goal(:change(_)) => sentence.cue(at) != "by"
-    :goal(:to(_)) => not sentence.has_target_cue(at) and not sentence.starts_ramp(at - 2)
-    else => false
+    :goal(:to(_)) if not sentence.has_target_cue(at) and not sentence.starts_ramp(at - 2) => :to
+    :goal(:change(_)) if sentence.cue(at) != "by" => :by
+    :hold(_) if is_unexplained_time(sentence, at) => :hold
+    else => none
   }
+}
+
+// A cell of its own explains a time, as a word for holding does.
+fn is_unexplained_time(sentence: Sentence, at: Int) -> Bool {
+  if sentence.unit(at) != :minutes { return false }
+  place = sentence.terms[at].place
+  is_second = sentence.unit(at - 2) == :minutes and sentence.terms[at - 2].place == place
+  (is_second or not place.is_ruled()) and not is_held(sentence, at)
 }
 
 fn read_word(sentence: Sentence, survey: Survey, at: Int) -> Verdict {
