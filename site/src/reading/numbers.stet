@@ -6,7 +6,7 @@ import ./phrases { Goal, Verdict, full_speed_rate, hourly_rate_of, rate_of }
 import ./quantities { Quantity }
 import ./sentence { Sentence, largest_change }
 import ./survey { Survey }
-import ./times { is_held, is_moment, is_ramp_time, leads_into_move }
+import ./times { is_moment, is_ramp_time, leads_into_move }
 import ./vocabulary { direction_of, is_filler, is_other_time_unit, means_hold }
 
 pub fn read_quantity(
@@ -17,45 +17,115 @@ pub fn read_quantity(
   quantity: Quantity,
   is_instruction: Bool,
 ) -> Verdict {
-  amount = quantity.amount
-  is_small = 0.0 < amount <= largest_change
+  // The second of "1100C or 1050C" stands where a restatement does, so it's looked for first.
   if sentence.is_second_choice(at) { return (:nothing, :unread) }
   if sentence.is_restatement(at) { return (:nothing, :description) }
   match quantity.unit {
-    :per_hour => hourly_rate_of(sentence.terms[at], amount)
-    :minutes if not survey.has_use_for_time or is_moment(sentence, at) => (:nothing, :unread)
-    :minutes if sentence.has_loose_unit(at) => (:lost_hold, :unclear_length)
-    :minutes => read_time(legend, sentence, at, quantity)
-    :cone if sentence.has_target_cue(at) and not is_outcome(sentence, at) =>
-      (:goal(:to(amount)), :cone)
-    :cone
-      if sentence.is_bracketed_cone(at)
-        or survey.restated_cones.has(quantity)
-        or legend.course.is_at(quantity) => (:nothing, :description)
-    :cone => (:cone(amount), none)
-    :bare if amount == full_speed_rate => (rate_of(amount), none)
-    :bare | :degrees if is_limit(sentence, survey, at) or is_top_of_range(sentence, at) =>
-      (:nothing, :limit)
-    :bare | :degrees if is_top_of_range(sentence, at + 2) =>
-      (:goal(if sentence.cue(at) == "to" { :to(amount) } else { :at(amount) }), :range)
-    :bare | :degrees if is_small and sentence.is_beside_target(at) => (:nothing, :beside_target)
-    :bare | :degrees if is_small and sentence.is_offset(at) => (:move, :unread)
-    :bare | :degrees if sentence.starts_ramp(at) => (:goal(:from(amount)), none)
-    :bare | :degrees if sentence.starts_ramp(at - 2) => (:goal(:to(amount)), none)
-    :bare | :degrees if is_instruction and sentence.starts_cold(at) => (:goal(:from(amount)), none)
-    :bare | :degrees
-      if is_instruction and sentence.word(at - 1) == "-" and sentence.starts_cold(at - 2) =>
-        (:goal(:to(amount)), none)
-    :bare | :degrees if sentence.is_unlabeled_rate(at, amount) =>
-      hourly_rate_of(sentence.terms[at], amount, guess: :per_hour)
-    :bare if sentence.is_list_number(at) => legend.read_list_number(amount)
-    :bare if sentence.is_bare_hold(at) => read_bare_hold(legend, sentence, at, quantity)
-    :bare | :degrees if is_instruction and goal_at(sentence, survey, at, amount) is some(goal) =>
-      (:goal(goal), none)
-    // This may have been a temperature, so a hold after it mustn't go to the step before.
-    :bare | :degrees if is_instruction and amount > largest_change => (:move, :unread)
-    :bare | :degrees => (:nothing, :unread)
+    :per_hour => hourly_rate_of(sentence.terms[at], quantity.amount)
+    :minutes => read_time(legend, sentence, survey, at, quantity)
+    :cone => read_cone(legend, sentence, survey, at, quantity)
+    :bare | :degrees => read_number(edit legend, sentence, survey, at, quantity, is_instruction)
   }
+}
+
+// A time is a hold unless something shows otherwise.
+fn read_time(
+  legend: Legend,
+  sentence: Sentence,
+  survey: Survey,
+  at: Int,
+  quantity: Quantity,
+) -> Verdict {
+  if not survey.has_use_for_time or is_moment(sentence, at) { return (:nothing, :unread) }
+  if sentence.has_loose_unit(at) { return (:lost_hold, :unclear_length) }
+
+  // "2 hours to 900" is a ramp, but "hold 2 hours to 900" isn't.
+  is_just_after_hold = any i in at - 2..at { means_hold(sentence.word(i)) }
+  is_ramp = is_ramp_time(sentence, at)
+    or leads_into_move(sentence, at)
+    or (sentence.leads_to_target(at) and not is_just_after_hold)
+  if is_ramp { return (:tempo(:over(quantity.amount)), none) }
+  legend.read_hold(sentence.terms[at], quantity)
+}
+
+// A cone that isn't a target either describes a temperature that's known, or is only mentioned.
+fn read_cone(
+  legend: Legend,
+  sentence: Sentence,
+  survey: Survey,
+  at: Int,
+  cone: Quantity,
+) -> Verdict {
+  if sentence.has_target_cue(at) and not is_outcome(sentence, at) {
+    return (:goal(:to(cone.amount)), :cone)
+  }
+
+  is_known =
+    sentence.is_bracketed_cone(at) or survey.restated_cones.has(cone) or legend.course.is_at(cone)
+  if is_known { (:nothing, :description) } else { (:cone(cone.amount), none) }
+}
+
+// A bare number or one of degrees may fit several readings. The first wins, so they go from the
+// most particular to the most general, and each comment says what a later one would get wrong.
+fn read_number(
+  edit legend: Legend,
+  sentence: Sentence,
+  survey: Survey,
+  at: Int,
+  quantity: Quantity,
+  is_instruction: Bool,
+) -> Verdict {
+  (amount, is_bare) = (quantity.amount, quantity.unit == :bare)
+
+  // The 9999 of "at 9999" would be a temperature.
+  if is_bare and amount == full_speed_rate { return (rate_of(amount), none) }
+
+  // The 1290C of "no higher than 1290C" would be a target, and could raise the peak.
+  if read_mention(sentence, survey, at, amount) is some(verdict) { return verdict }
+
+  // The 600 of "600 to 900 over 2 hours" would be a rate.
+  if end_of_ramp(sentence, at, amount, is_instruction) is some(end) { return (:goal(end), none) }
+
+  // The 50 of "50 to 600" would be a list's number, and the 150 of "to 600 at 150" a temperature.
+  if sentence.is_unlabeled_rate(at, amount) {
+    return hourly_rate_of(sentence.terms[at], amount, guess: :per_hour)
+  }
+
+  // The 2 of "Hold 2: 1100C" would be a hold's minutes.
+  if is_bare and sentence.is_list_number(at) { return legend.read_list_number(amount) }
+
+  // The 30 of "hold 30" would be the temperature to hold at.
+  if sentence.is_bare_hold(at) { return read_bare_hold(legend, sentence, at, quantity) }
+
+  if not is_instruction { return (:nothing, :unread) }
+  if goal_at(sentence, survey, at, amount) is some(goal) { return (:goal(goal), none) }
+
+  // A large number may have been a temperature, so a hold after it mustn't go to the step before.
+  (if amount > largest_change { :move } else { :nothing }, :unread)
+}
+
+// Reads a number that stands where a goal might, but is a limit, an end of a range, or an amount
+// that can't be followed.
+fn read_mention(sentence: Sentence, survey: Survey, at: Int, amount: F64) -> Verdict? {
+  if is_limit(sentence, survey, at) or is_top_of_range(sentence, at) { return (:nothing, :limit) }
+
+  // The lower end of a range is used.
+  if is_top_of_range(sentence, at + 2) {
+    return (:goal(if sentence.cue(at) == "to" { :to(amount) } else { :at(amount) }), :range)
+  }
+
+  if not 0.0 < amount <= largest_change { return none }
+  if sentence.is_beside_target(at) { return (:nothing, :beside_target) }
+  if sentence.is_offset(at) { (:move, :unread) } else { none }
+}
+
+// Reads either number of "1100 to 1000 over 4 hours" or "0-600".
+fn end_of_ramp(sentence: Sentence, at: Int, amount: F64, is_instruction: Bool) -> Goal? {
+  if sentence.starts_ramp(at) { return :from(amount) }
+  if sentence.starts_ramp(at - 2) { return :to(amount) }
+  if not is_instruction { return none }
+  if sentence.starts_cold(at) { return :from(amount) }
+  if sentence.word(at - 1) == "-" and sentence.starts_cold(at - 2) { :to(amount) } else { none }
 }
 
 fn read_bare_hold(legend: Legend, sentence: Sentence, at: Int, quantity: Quantity) -> Verdict {
@@ -64,16 +134,6 @@ fn read_bare_hold(legend: Legend, sentence: Sentence, at: Int, quantity: Quantit
   (meaning, reason) = legend.read_hold(sentence.terms[at], quantity)
   may_be_temperature = meaning is :hold(_) and sentence.may_be_temperature(at)
   (meaning, if may_be_temperature { :may_be_temperature } else { reason })
-}
-
-fn read_time(legend: Legend, sentence: Sentence, at: Int, quantity: Quantity) -> Verdict {
-  is_ramp = is_ramp_time(sentence, at) or leads_into_move(sentence, at)
-  is_held = any i in at - 2..at { means_hold(sentence.word(i)) }
-  if is_ramp or (sentence.leads_to_target(at) and not is_held) {
-    return (:tempo(:over(quantity.amount)), none)
-  }
-
-  legend.read_hold(sentence.terms[at], quantity)
 }
 
 fn goal_at(sentence: Sentence, survey: Survey, at: Int, degrees: F64) -> Goal? {

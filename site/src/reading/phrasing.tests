@@ -48,3 +48,15 @@ test "advice and titles aren't instructions" {
   )
   expect meanings(notes) == []
 }
+
+test "a number that fits two readings gets the more particular" {
+  (notes, first): (Str, Meaning) = each(
+    ("Go at 9999", :tempo(:full)),
+    ("No higher than 1290C, go to 1280C", :goal(:to(1280.0))),
+    ("600 to 900 over 2 hours", :goal(:from(600.0))),
+    ("50 to 600", :tempo(:per_hour(50.0))),
+    ("Hold 2: 1100C", :goal(:to(1100.0))),
+    ("Hold 30", :hold(30.0)),
+  )
+  expect meanings(notes).first() == first
+}
