@@ -1,10 +1,8 @@
 // Finds the word that makes a time a hold or a ramp. `at` is always the position of a time.
+import ./holders { ends_timed_hold, holder_before }
 import ./sentence { Sentence }
 import ./spelling { is_number_word, spelled_number }
-import ./vocabulary {
-  direction_of, is_filler, means_hold, means_kiln, means_moving, means_plain_hold, means_staying,
-  qualifies_time,
-}
+import ./vocabulary { is_filler, means_moving, means_staying, qualifies_time }
 
 pub fn is_ramp_time(notes: Sentence, at: Int) -> Bool {
   lead = lead_of(notes, at)
@@ -42,64 +40,9 @@ pub fn leads_into_move(notes: Sentence, at: Int) -> Bool {
 
 // Says whether the time has "for", or a word for holding that no other time has a better right to.
 pub fn is_held(notes: Sentence, at: Int) -> Bool {
-  notes.word(lead_of(notes, at)) == "for" or follows_hold(notes, at) or precedes_hold(notes, at)
-}
-
-// As in "soak at 1100, about 3 hours". A vaguer word, such as "keep", has to stand closer.
-fn follows_hold(notes: Sentence, at: Int) -> Bool {
-  var is_close = true
-  for before in reverse 0..at {
-    word = notes.word(before)
-    if means_staying(word) {
-      is_free = notes.cue(before) is not "no" | "without"
-        and not ends_timed_hold(notes, before)
-        and (notes.cue(at) == word or not is_followed_by_for(notes, at))
-      return (means_plain_hold(word) or is_close) and is_free
-    }
-
-    if ends_search(notes, before) { break }
-    if not is_place_word(notes, before) { is_close = false }
-  }
-
-  false
-}
-
-// These only say where a hold is, so a time after them is still close to its word.
-pub fn is_place_word(notes: Sentence, at: Int) -> Bool {
-  word = notes.word(at)
-  is_place = notes.is_temperature(at) or word is "at" | "there" | "here" | "," | ")"
-  is_place or is_filler(word) or means_kiln(word)
-}
-
-// A word for holding doesn't reach past another time, or into the next move.
-pub fn ends_search(notes: Sentence, at: Int) -> Bool {
-  word = notes.word(at)
-  is_target =
-    notes.is_temperature(at) and notes.cue(at) is "to" | "reach" | "reaches" | "hits" | ","
-  is_move = direction_of(word) is not none and word is not "lower" | "higher" | "cooler" | "hotter"
-  word is "." | "and" | "then"
-    or notes.unit(at) is some(:minutes | :per_hour)
-    or notes.is_bare_hold(at)
-    or is_target
-    or is_move
-}
-
-// This finds the last word of "a 10 minute hold", but not of "in 9 hours hold" or "hold 1 h hold".
-pub fn ends_timed_hold(notes: Sentence, word_at: Int) -> Bool {
-  time = word_at - 1
-  if notes.unit(time) != :minutes or is_ramp_time(notes, time) { return false }
-  if notes.terms[time].may_end_sentence or means_hold(notes.cue(time)) { return false }
-  notes.word(word_at + 1) is "(" | "," or notes.word(time - 1) != "about"
-}
-
-// As in "hold at 1100 (about 2 hours) for 3 hours".
-pub fn is_followed_by_for(notes: Sentence, at: Int) -> Bool {
-  for later in at + 1..notes.terms.size {
-    if notes.unit(later) == :minutes { return notes.cue(later) == "for" }
-    if notes.word(later) is "." | "and" | "then" | "or" or notes.unit(later) is not none { break }
-  }
-
-  false
+  notes.word(lead_of(notes, at)) == "for"
+    or holder_before(notes, at, :plain) is not none
+    or precedes_hold(notes, at)
 }
 
 // As in "about 3 hours of soaking", but not "about 9 hours hold 10 min".
