@@ -2,9 +2,7 @@
 import ./marks { Marks }
 import ./sentence { Sentence }
 import ./survey { Survey }
-import ./vocabulary {
-  is_filler, means_cooling, means_full_speed, means_kiln, means_slowly, means_vent,
-}
+import ./vocabulary { is_filler, means_cooling, means_kiln, means_speed, means_vent }
 
 // Says whether the word at `at` opens the vents or the peepholes.
 pub fn opens_vents(sentence: Sentence, vent_fences: Marks, at: Int) -> Bool {
@@ -18,7 +16,7 @@ pub fn ends_vent_search(word: Str) -> Bool {
 // This finds where "slowly cool it to 1100" starts.
 pub fn cools_to_target(sentence: Sentence, survey: Survey, at: Int) -> Bool {
   word = sentence.word(at)
-  verb = if means_slowly(word) or means_full_speed(word) { at + 1 } else { at }
+  verb = if means_speed(word) { at + 1 } else { at }
   means_cooling(sentence.word(verb)) and survey.targets.has_any_in(verb, sentence.terms.size)
 }
 

@@ -1,9 +1,10 @@
 // Questions about the shape of one sentence. `at` is always the position of one of its terms.
+import ./heat { use_of_heat }
 import ./quantities { Term, Unit }
 import ./tokens { Span }
 import ./vocabulary {
   direction_of, is_command, is_filler, means_arrival, means_change, means_full_speed, means_hold,
-  means_kiln, means_lowering, means_slowly,
+  means_kiln, means_speed,
 }
 
 pub const largest_list_number = 60.0
@@ -51,11 +52,9 @@ pub fn Sentence.look_back(self, at: Int, skips: fn(Str) -> Bool) -> Int {
 
 // These are "down 50", "by 50" and "lower temp slowly 50", but not the label "lower temp: 50".
 pub fn Sentence.has_change_cue(self, at: Int) -> Bool {
-  verb = @look_back(
-    at,
-    word => is_filler(word) or means_kiln(word) or means_slowly(word) or means_full_speed(word),
-  )
-  is_clipped = (means_change(@word(verb)) or @is_lowered_heat(verb)) and @word(at - 1) != ":"
+  verb = @look_back(at, word => is_filler(word) or means_kiln(word) or means_speed(word))
+  is_change = means_change(@word(verb)) or use_of_heat(self, verb) is some(:lowered)
+  is_clipped = is_change and @word(at - 1) != ":"
   is_clipped or @cue(at) == "by" or direction_of(@cue(at)) is not none
 }
 
@@ -90,22 +89,8 @@ pub fn Sentence.says_full_speed(self, at: Int) -> Bool {
   }
 }
 
-// In "lower the heat", the heat is no verb.
-pub fn Sentence.is_the_heat(self, at: Int) -> Bool {
-  @word(at) == "heat" and (@word(at - 1) == "the" or direction_of(@word(at - 1)) is some(:down))
-}
-
-// This finds the heat of "cut the kiln's heat", but not of "after the dip heat 50 degrees".
-pub fn Sentence.is_lowered_heat(self, at: Int) -> Bool {
-  if @word(at) is not "heat" | "fire" { return false }
-  verb = @verb_before(at)
-  means_lowering(@word(verb)) and not @follows_article(verb)
-}
-
-// Gives the position of the "raise" in "raise the kiln's heat".
-pub fn Sentence.verb_before(self, at: Int) -> Int {
-  @look_back(at, word => word is "the" | "your" or means_kiln(word))
-}
+// As in "the rise" and "the kiln's heat", where the word is no verb.
+pub fn Sentence.is_noun(self, at: Int) -> Bool { @word(at - 1) is "the" | "your" | "its" | "s" }
 
 pub fn Sentence.follows_article(self, at: Int) -> Bool { @word(at - 1) is "the" | "a" }
 

@@ -1,5 +1,6 @@
 // What may lie anywhere in a sentence. It's found once, and not again for each term that asks.
 import ./handling { ends_vent_search, opens_kiln }
+import ./heat { is_the_heat }
 import ./marks { Marks }
 import ./quantities { Quantity }
 import ./sentence { Sentence }
@@ -113,5 +114,5 @@ pub fn Survey.hold_verb(self, sentence: Sentence, at: Int) -> Text {
 pub fn Survey.direction_to(self, sentence: Sentence, at: Int) -> Direction? {
   verb = @directions.last_before(at)
   if verb < @clause(at).0 or @targets.has_any_in(verb, at) { return none }
-  if sentence.is_the_heat(verb) { none } else { plain_direction_of(sentence.word(verb)) }
+  if is_the_heat(sentence, verb) { none } else { plain_direction_of(sentence.word(verb)) }
 }

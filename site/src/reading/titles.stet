@@ -2,6 +2,7 @@
 // schedule under it goes.
 import ../rules/scales { Scale, Temperature }
 import ./drafts { Draft, drafts_in }
+import ./heat { is_the_heat }
 import ./notes { Reader, most_steps, red_heat }
 import ./phrases { Phrase }
 import ./quantities { Term }
@@ -210,7 +211,7 @@ fn follows_cooling(step: Draft, before: Phrase, notes: Sentence) -> Bool {
 fn ends_cooling(notes: Sentence, start: Int, end: Int) -> Bool {
   for at in reverse start + 1..=end {
     if is_cooling(notes, at) { return true }
-    if direction_of(notes.word(at)) == Direction.up and not notes.is_the_heat(at) { break }
+    if direction_of(notes.word(at)) == Direction.up and not is_the_heat(notes, at) { break }
   }
 
   false

@@ -1,5 +1,6 @@
 // Splits notes into numbers and lowercase words. A symbol is respelled as the word that it stands
 // for, so "150°/h → 600" and "150 deg per h to 600" look the same to everything after this.
+import ./heat { parts_the_heat }
 import ./spelling { is_inside_time }
 import ./vocabulary { direction_of }
 
@@ -166,7 +167,7 @@ fn with_sentences_marked(tokens: [Token], notes: Str) -> List<Token> {
 fn is_wrapped(before: Str, after: Str) -> Bool {
   before is "to" | "at" | "for" | "over" | "in" | "of" | "by" | "from" | "per" | "an" | "cone"
     or after is "hour" | "minute" | "deg" | "per" | "an" | "for"
-    or (after == "heat" and before is "the" | "lower" | "reduce" | "decrease" | "cut")
+    or parts_the_heat(before, after)
 }
 
 // "Fire to 1280C" isn't made a rate by a line that begins "An hour" or "°C/hr".

@@ -76,6 +76,7 @@ pub fn hints_at_fall(word: Str) -> Bool {
 
 pub fn means_full_speed(word: Str) -> Bool { full_speed.has(word) }
 pub fn means_slowly(word: Str) -> Bool { slow_speed.has(word) }
+pub fn means_speed(word: Str) -> Bool { means_slowly(word) or means_full_speed(word) }
 pub fn means_hold(word: Str) -> Bool { holding.has(word) }
 pub fn means_taking(word: Str) -> Bool { word is "take" | "takes" | "taking" | "took" | "taken" }
 pub fn means_change(word: Str) -> Bool { changing.has(word) }
