@@ -1,8 +1,9 @@
 // Finds another choice of time, such as the 30 of "hold 20 min, or 30 for large pots".
 import ./asides { Aside }
+import ./directions { direction_of }
 import ./sentence { Sentence, longest_bare_hold }
 import ./times { is_held, is_ramp_time }
-import ./vocabulary { direction_of, means_arrival, means_hold }
+import ./vocabulary { means_arrival, means_hold }
 
 // Gives the position of the word, such as "or", that makes a bare number or a time another choice.
 // The asides before it have been found.

@@ -1,9 +1,10 @@
 // Finds which way a change goes. A drop that's taken for a rise could ruin the kiln, so a rise has
 // to be plain, and any other amount is left out.
+import ./directions { Direction, direction_of }
 import ./heat { HeatUse, use_of_heat }
 import ./sentence { Sentence }
 import ./survey { Survey }
-import ./vocabulary { Direction, direction_of, is_filler, means_speed }
+import ./vocabulary { is_filler, means_speed }
 
 // `at` is the position of the amount.
 pub fn direction_of_change(sentence: Sentence, survey: Survey, at: Int) -> Direction? {

@@ -1,5 +1,6 @@
 // Finds the times that only say how long something lasts, and the step that each one is about.
 import ./asides { Aside }
+import ./directions { Direction, direction_of, speaks_of_fall }
 import ./holds { Passage }
 import ./marks { Marks }
 import ./phrases { Phrase }
@@ -7,9 +8,7 @@ import ./remarks { Reason }
 import ./sentence { Sentence }
 import ./times { is_held, is_ramp_time }
 import ./tokens { Span }
-import ./vocabulary {
-  Direction, begins_advice, direction_of, is_filler, means_cooling, means_hold, means_taking,
-}
+import ./vocabulary { begins_advice, is_filler, means_hold, means_taking }
 
 // A loose one is just "about 3 hours", which a table's heading can still make a hold. `direction`
 // is that of "the climb takes" or "to cool".
@@ -95,7 +94,7 @@ fn about_beside(notes: Sentence, at: Int) -> Int? {
 
 pub fn direction_in(aside: Sentence) -> Direction? {
   for at, term in aside.terms {
-    if means_cooling(term.text) { return :down }
+    if speaks_of_fall(term.text, :said) { return :down }
     is_limit = term.text == "up" and aside.word(at + 1) == "to"
     is_rising = direction_of(term.text) == Direction.up or term.text is "climbing" | "heating"
     if is_rising and not is_limit { return :up }

@@ -1,8 +1,9 @@
 // Finds where a sentence has the potter open the vents, open the kiln or switch it off.
+import ./directions { speaks_of_fall }
 import ./marks { Marks }
 import ./sentence { Sentence }
 import ./survey { Survey }
-import ./vocabulary { is_filler, means_cooling, means_kiln, means_speed, means_vent }
+import ./vocabulary { is_filler, means_kiln, means_speed, means_vent }
 
 // Says whether the word at `at` opens the vents or the peepholes.
 pub fn opens_vents(sentence: Sentence, vent_fences: Marks, at: Int) -> Bool {
@@ -17,7 +18,8 @@ pub fn ends_vent_search(word: Str) -> Bool {
 pub fn cools_to_target(sentence: Sentence, survey: Survey, at: Int) -> Bool {
   word = sentence.word(at)
   verb = if means_speed(word) { at + 1 } else { at }
-  means_cooling(sentence.word(verb)) and survey.targets.has_any_in(verb, sentence.terms.size)
+  speaks_of_fall(sentence.word(verb), :said)
+    and survey.targets.has_any_in(verb, sentence.terms.size)
 }
 
 // "With the lid open" and "without opening" don't open it.

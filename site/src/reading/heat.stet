@@ -1,9 +1,8 @@
 // "Heat" is a verb for going up in "heat to 600", and a thing that goes down in "lower the heat".
 // Every rule that tells the two apart is here.
+import ./directions { Direction, direction_of }
 import ./sentence { Sentence }
-import ./vocabulary {
-  direction_of, is_filler, joins_order, means_kiln, means_lowering, means_raising, means_speed,
-}
+import ./vocabulary { is_filler, joins_order, means_kiln, means_speed }
 
 // What "heat" or "fire" does before an amount. These are "cut the kiln's heat", "boost the heat",
 // "now heat it" and "lose heat".
@@ -15,11 +14,22 @@ pub fn use_of_heat(sentence: Sentence, at: Int) -> HeatUse? {
   verb = sentence.look_back(at, word => word is "the" | "your" or means_kiln(word))
 
   // The dip of "after the dip heat 50 degrees" is no verb, and an order can follow it.
-  if means_lowering(sentence.word(verb)) and not sentence.follows_article(verb) { return :lowered }
-  if means_raising(sentence.word(verb)) { return :raised }
+  match direction_given_by(sentence.word(verb)) {
+    some(:down) if not sentence.follows_article(verb) => return :lowered
+    some(:up) => return :raised
+    else => {}
+  }
+
   is_opening = fits_order(sentence, at - 1) or sentence.follows_article(at - 1)
   is_order = is_opening and fits_order(sentence, at + 1) and not sentence.is_noun(at)
   if is_order { :order } else { :unclear }
+}
+
+// Some verbs only give a direction with "the heat" after them.
+table direction_given_by(verb: Str) -> Direction? {
+  "boost" or "bump" or "lift" or "push" or "raising" or "increasing" => :up
+  "cut" or "cutting" or "lowering" or "reducing" or "decreasing" or "dropping" => :down
+  else => direction_of(verb)
 }
 
 // Says whether the term at `at` could stand beside the verb in an order to heat.

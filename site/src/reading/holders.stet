@@ -1,9 +1,10 @@
 // Finds the word for holding that a time belongs to, looking back from the time.
+import ./directions { direction_of }
 import ./estimates { is_total }
 import ./sentence { Sentence }
 import ./times { is_ramp_time }
 import ./vocabulary {
-  direction_of, is_filler, means_hold, means_kiln, means_plain_hold, means_staying, means_taking,
+  is_filler, means_hold, means_kiln, means_plain_hold, means_staying, means_taking,
 }
 
 // A `total` is a time such as "3 hours total". It could as well be the whole firing's, so it has

@@ -1,6 +1,7 @@
 // Finds the times that read as holds but mustn't be run: one whose temperature was left out, and a
 // wait for the kiln to cool.
 import ../rules/scales { Scale }
+import ./directions { direction_of }
 import ./handling { switches_off, switches_off_at }
 import ./marks { Marks }
 import ./phrases { Goal, Phrase, Verdict }
@@ -9,7 +10,6 @@ import ./quantities { Quantity }
 import ./remarks { Reason }
 import ./sentence { Sentence }
 import ./survey { Survey }
-import ./vocabulary { direction_of }
 
 // A sentence, with a phrase for each of its terms.
 pub data Passage { sentence: Sentence, phrases: [Phrase] }

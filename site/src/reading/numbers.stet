@@ -1,4 +1,5 @@
 // Decides what a quantity in prose is for, from the words around it in its sentence.
+import ./directions { direction_of }
 import ./drops { direction_of_change }
 import ./legend { Legend }
 import ./mentions { counts_something_else, is_limit, is_outcome, is_top_of_range }
@@ -7,7 +8,7 @@ import ./quantities { Quantity }
 import ./sentence { Sentence, largest_change }
 import ./survey { Survey }
 import ./times { is_moment, is_ramp_time, leads_into_move }
-import ./vocabulary { direction_of, is_filler, is_other_time_unit, means_hold }
+import ./vocabulary { is_filler, is_other_time_unit, means_hold }
 
 pub fn read_quantity(
   edit legend: Legend,

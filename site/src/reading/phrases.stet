@@ -1,11 +1,11 @@
 // A phrase is a term of the notes, with what it was read to mean. phrasing.stet finds them.
 import ../rules/scales { Scale }
+import ./directions { Direction }
 import ./estimates { Estimate }
 import ./quantities { Tag, Term, Unit }
 import ./remarks { Reason }
 import ./speeds { Reach }
 import ./tokens { Span, flexible_tag, protected_tag }
-import ./vocabulary { Direction }
 
 // Controllers take this rate to mean as fast as possible.
 pub const full_speed_rate = 9999.0

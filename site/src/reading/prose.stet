@@ -1,4 +1,5 @@
 // Reads a sentence word by word, and passes over any advice in it.
+import ./directions { direction_of }
 import ./handling { cools_to_target, opens_vents }
 import ./holds { Passage }
 import ./legend { Legend }
@@ -9,7 +10,7 @@ import ./sentence { Sentence }
 import ./statements { hold_unit_stated, own_scale, scale_stated }
 import ./survey { Survey }
 import ./times { is_held }
-import ./vocabulary { begins_advice, direction_of, means_slowly }
+import ./vocabulary { begins_advice, means_slowly }
 
 // An aside's time makes an instruction of "1100C (about 3 hours)", as any other time would.
 pub fn read_sentence(

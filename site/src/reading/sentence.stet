@@ -1,10 +1,11 @@
 // Questions about the shape of one sentence. `at` is always the position of one of its terms.
+import ./directions { direction_of }
 import ./heat { use_of_heat }
 import ./quantities { Term, Unit }
 import ./tokens { Span }
 import ./vocabulary {
-  direction_of, is_command, is_filler, means_arrival, means_change, means_full_speed, means_hold,
-  means_kiln, means_speed,
+  is_command, is_filler, means_arrival, means_change, means_full_speed, means_hold, means_kiln,
+  means_speed,
 }
 
 pub const largest_list_number = 60.0

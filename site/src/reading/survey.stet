@@ -1,13 +1,12 @@
 // What may lie anywhere in a sentence. It's found once, and not again for each term that asks.
+import ./directions { Direction, direction_of, plain_direction_of, speaks_of_fall }
 import ./handling { ends_vent_search, opens_kiln }
 import ./heat { is_the_heat }
 import ./marks { Marks }
 import ./quantities { Quantity }
 import ./sentence { Sentence }
 import ./statements { hold_unit_stated, mentions_both_scales }
-import ./vocabulary {
-  Direction, direction_of, hints_at_fall, is_negation, means_hold, means_switch, plain_direction_of,
-}
+import ./vocabulary { is_negation, means_hold, means_switch }
 
 // A time is only of use beside a temperature or a word for holding.
 // `timed_until` is the position before which a word for holding has a time. `restated_cones` are
@@ -45,7 +44,10 @@ pub fn Survey.new(sentence: Sentence) -> Survey {
       at => is_negation(sentence.word(at)) or sentence.word(at) is "," | ")" | "then",
     ),
     directions: Marks(size, at => direction_of(sentence.word(at)) is not none),
-    falls: Marks(size, at => hints_at_fall(sentence.word(at)) and not sentence.follows_article(at)),
+    falls: Marks(
+      size,
+      at => speaks_of_fall(sentence.word(at), :hinted) and not sentence.follows_article(at),
+    ),
     targets: Marks(size, at => sentence.is_temperature(at) and sentence.cue(at) == "to"),
     holding,
     switching: Marks(size, at => means_switch(sentence.word(at))),

@@ -1,6 +1,7 @@
 // Finds a title, such as "Fire to cone 10", which reads as a first step but only says where the
 // schedule under it goes.
 import ../rules/scales { Scale, Temperature }
+import ./directions { Direction, direction_of, speaks_of_fall }
 import ./drafts { Draft, drafts_in }
 import ./heat { is_the_heat }
 import ./notes { Reader, most_steps, red_heat }
@@ -8,7 +9,7 @@ import ./phrases { Phrase }
 import ./quantities { Term }
 import ./sentence { Sentence }
 import ./speeds { ends_step }
-import ./vocabulary { Direction, direction_of, means_cooling, means_switch, shows_cooling }
+import ./vocabulary { means_switch }
 
 // This is 50°F, in ticks.
 const closeness = 50 * Scale.fahrenheit.ticks
@@ -224,7 +225,7 @@ fn is_cooling(notes: Sentence, at: Int) -> Bool {
     or notes.word(at + 2) == "lid"
     or (before == "a" and notes.word(at + 1) == "kiln")
   is_off = word == "off" and (means_switch(before) or before == "kiln")
-  (means_cooling(word) or shows_cooling(word) or is_off) and not is_of_thing
+  (speaks_of_fall(word, :shown) or is_off) and not is_of_thing
 }
 
 fn is_step(goal: Phrase, start: Reader) -> Bool { not start.targets_of([goal]).is_empty() }

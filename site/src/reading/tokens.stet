@@ -1,8 +1,8 @@
 // Splits notes into numbers and lowercase words. A symbol is respelled as the word that it stands
 // for, so "150°/h → 600" and "150 deg per h to 600" look the same to everything after this.
+import ./directions { direction_of }
 import ./heat { parts_the_heat }
 import ./spelling { is_inside_time }
-import ./vocabulary { direction_of }
 
 // Offsets in the notes' bytes.
 pub data Span { start: Int, end: Int }

@@ -1,16 +1,5 @@
-// The words that potters use for the parts of a firing.
-
-pub type Direction = up | down
-
-const rising =
-  set_of("up heat reheat climb raise rise increase warm preheat fire refire hotter higher")
-
-const falling =
-  set_of("down cool drop dip fall lower crash descend decrease reduce cooler downfire")
-
-// These only give a direction with "the heat" after them.
-const raising = set_of("boost bump lift push raising increasing")
-const lowering = set_of("cut cutting lowering reducing decreasing dropping")
+// The words that potters use for the parts of a firing, apart from those for up and down.
+import ./directions { direction_of }
 
 const full_speed =
   set_of("afap asap full fast crash quickly rapidly naturally freely freefall flat")
@@ -43,42 +32,17 @@ const switching = set_of(
   "switch switches switched switching turn turns turned turning shut shuts shutting power cut"
 )
 
-const cooling_signs =
-  set_of("cooled dropped dropping fallen falling lowering crashing descending freefall naturally")
-
 const vents = set_of("vent vents peephole peepholes peep peeps spyhole spyholes spy")
 
-fn set_of(words: Str) -> Set<Text> { Set.of(words.words().map(it => "{it}")) }
-
-pub fn direction_of(word: Str) -> Direction? {
-  if rising.has(word) { :up } else if falling.has(word) { :down } else { none }
-}
-
-// One can fire to a cooler temperature, and reduce or slow down on the way to a hotter one.
-pub fn plain_direction_of(word: Str) -> Direction? {
-  if word is "fire" | "reduce" | "down" | "increase" | "decrease" | "higher" | "lower" {
-    none
-  } else {
-    direction_of(word)
-  }
-}
-
-pub fn means_raising(word: Str) -> Bool { rising.has(word) or raising.has(word) }
-pub fn means_lowering(word: Str) -> Bool { falling.has(word) or lowering.has(word) }
-
-// Any of these is reason to doubt a rise.
-pub fn hints_at_fall(word: Str) -> Bool {
-  means_lowering(word)
-    or means_cooling(word)
-    or shows_cooling(word)
-    or word is "ease" | "off" | "less" | "lessen"
-}
+pub fn set_of(words: Str) -> Set<Text> { Set.of(words.words().map(it => "{it}")) }
 
 pub fn means_full_speed(word: Str) -> Bool { full_speed.has(word) }
 pub fn means_slowly(word: Str) -> Bool { slow_speed.has(word) }
 pub fn means_speed(word: Str) -> Bool { means_slowly(word) or means_full_speed(word) }
 pub fn means_hold(word: Str) -> Bool { holding.has(word) }
 pub fn means_taking(word: Str) -> Bool { word is "take" | "takes" | "taking" | "took" | "taken" }
+
+// These take an amount even when they're clipped, as in "lower temp 50".
 pub fn means_change(word: Str) -> Bool { changing.has(word) }
 
 // A speed such as "crash" isn't one of these, since it leaves no room for a time.
@@ -125,13 +89,6 @@ pub fn is_negation(word: Str) -> Bool { negating.has(word) }
 
 pub fn means_switch(word: Str) -> Bool { switching.has(word) }
 pub fn means_vent(word: Str) -> Bool { vents.has(word) }
-
-pub fn means_cooling(word: Str) -> Bool {
-  direction_of(word) == Direction.down or word is "cools" | "cooling" | "drops" | "falls"
-}
-
-// These show that the kiln cools, though they don't order it to.
-pub fn shows_cooling(word: Str) -> Bool { cooling_signs.has(word) }
 
 pub fn is_command(word: Str) -> Bool {
   direction_of(word) is not none or means_full_speed(word) or means_hold(word) or going.has(word)
