@@ -18,12 +18,12 @@ pub fn choice_link(notes: Sentence, at: Int) -> Int? {
   link = try link_before(notes, at)
   first = try amount_before(notes, link)
   if notes.terms[first].aside is some(:estimate(_)) and is_held(notes, at) { return none }
-  if is_time(notes, first) { return link }
+  if could_be_first_choice(notes, first) { return link }
 
   // After "hold 3 hours at 1100", 4 is another time, but 1050 is another temperature.
   is_placed = notes.is_temperature(first) and notes.word(first - 1) == "at" and first >= 2
   is_short = notes.unit(at) == :minutes or notes.amount(at) < notes.amount(first) / 2.0
-  if is_placed and is_short and is_time(notes, first - 2) { link } else { none }
+  if is_placed and is_short and could_be_first_choice(notes, first - 2) { link } else { none }
 }
 
 // As in "hold 2h-3h", "hold 2 hours (120 minutes)" and "hold 2 hours instead of 3 hours".
@@ -73,7 +73,7 @@ fn moves_on(word: Str) -> Bool {
   word is "." | "and" | "then" or means_arrival(word) or direction_of(word) is not none
 }
 
-fn is_time(notes: Sentence, at: Int) -> Bool {
+fn could_be_first_choice(notes: Sentence, at: Int) -> Bool {
   term = notes.terms[at]
   is_in_row = term.place.is_ruled() or notes.unit(at - 1) is not none
   notes.unit(at) == :minutes

@@ -111,7 +111,7 @@ fn signs_in(notes: Passage) -> Signs {
   (sentence, size) = (notes.sentence, notes.phrases.size)
   Signs {
     landmarks: Marks(size, at => is_landmark(notes, at)),
-    ends: Marks(size, at => is_goal(notes, at) or is_parting(notes, at)),
+    ends: Marks(size, at => is_goal(notes, at) or ends_reach_of_estimate(notes, at)),
     commas: Marks(size, at => {
       sentence.word(at) == "," and sentence.terms[at].aside is none and not leads_on(sentence, at)
     }),
@@ -137,18 +137,18 @@ fn estimates_by_goal(notes: Passage) -> Map<Int, Estimate> {
   for at, term in notes.sentence.terms {
     some(:estimate(estimate)) = term.aside else continue
     if estimate.is_total or notes.phrases[at].reason != Reason.estimate { continue }
-    goal = goal_of(notes, signs, at, estimate) else continue
+    goal = goal_timed_by(notes, signs, at, estimate) else continue
     _ = estimates.get_or_insert(notes.phrases[goal].span.start, estimate)
   }
 
   estimates
 }
 
-fn goal_of(notes: Passage, signs: Signs, at: Int, estimate: Estimate) -> Int? {
+fn goal_timed_by(notes: Passage, signs: Signs, at: Int, estimate: Estimate) -> Int? {
   sentence = notes.sentence
   before = signs.landmarks.last_before(at)
   follows_move = before >= 0 and notes.phrases[before].meaning == :move
-  later = goal_after(notes, signs, at, follows_move)
+  later = goal_ahead(notes, signs, at, follows_move)
 
   // "About 4 hours to 600" looks forward, even straight after another step.
   if later is not none and leads_on(sentence, at) { return later }
@@ -188,7 +188,7 @@ fn is_landmark(notes: Passage, at: Int) -> Bool {
 }
 
 // In "let it cool (about 12 hours), reheat to 800", the 800 is another step's.
-fn goal_after(notes: Passage, signs: Signs, at: Int, follows_move: Bool) -> Int? {
+fn goal_ahead(notes: Passage, signs: Signs, at: Int, follows_move: Bool) -> Int? {
   end = signs.ends.first_from(at + 1)
   if end == notes.phrases.size or (follows_move and signs.commas.has_any_in(at + 1, end)) {
     return none
@@ -197,7 +197,7 @@ fn goal_after(notes: Passage, signs: Signs, at: Int, follows_move: Bool) -> Int?
   if is_goal(notes, end) { end } else { none }
 }
 
-fn is_parting(notes: Passage, at: Int) -> Bool {
+fn ends_reach_of_estimate(notes: Passage, at: Int) -> Bool {
   meaning = notes.phrases[at].meaning
   is_sign = notes.sentence.word(at) == "and"
     or meaning is :tempo(:per_hour(_))

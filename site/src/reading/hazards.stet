@@ -27,7 +27,7 @@ pub fn hazards_in(steps: [Step], sources: [Source]) -> List<Remark> {
       remarks.push(Remark { reason: :return_to_peak, span: sources[at].target })
     }
 
-    if step.hold > 0 and follows_hold(steps[..at], step.target) {
+    if step.hold > 0 and is_held_already(steps[..at], step.target) {
       remarks.push(Remark { reason: :doubled_hold, span: sources[at].hold })
     }
 
@@ -42,7 +42,7 @@ pub fn hazards_in(steps: [Step], sources: [Source]) -> List<Remark> {
 }
 
 // A step that goes nowhere doesn't part two holds.
-fn follows_hold(before: [Step], target: Temperature) -> Bool {
+fn is_held_already(before: [Step], target: Temperature) -> Bool {
   last = before.last_where(it => it.hold > 0 or not is_level(it.target, target)) else return false
   is_level(last.target, target)
 }

@@ -6,7 +6,7 @@ import ./handling { switches_off, switches_off_at }
 import ./marks { Marks }
 import ./phrases { Goal, Phrase, Verdict }
 import ./placing { goal_on_the_way }
-import ./quantities { Quantity }
+import ./quantities { Quantity, is_warm_room }
 import ./remarks { Reason }
 import ./sentence { Sentence }
 import ./survey { Survey }
@@ -28,8 +28,7 @@ pub fn Course.is_at(self, cone: Quantity) -> Bool { @target is some(it) and it.r
 // Says whether a row's "From" is where the kiln is. At first, that's no more than a warm room.
 pub fn Course.sets_out_from(self, start: Quantity, scale: Scale?) -> Bool {
   if @target is some(it) { return it.amount == start.amount }
-  is_fahrenheit = (if start.scale is none { scale } else { start.scale }) == Scale.fahrenheit
-  start.amount <= if is_fahrenheit { 104.0 } else { 40.0 }
+  is_warm_room(start.amount, start.scale else (scale else Scale.celsius))
 }
 
 // Takes note of each phrase, and gives the position of each hold that's in doubt, with a new

@@ -11,7 +11,7 @@ import ./hazards { hazards_in }
 import ./joining { with_minutes_joined }
 import ./phrases { Phrase }
 import ./phrasing { phrases_in }
-import ./quantities { Quantity, Tag, terms_in }
+import ./quantities { Quantity, Tag, is_warm_room, terms_in }
 import ./remarks { Reason, Remark, Source }
 import ./titles { with_titles_left_out }
 import ./tokens { Span, flexible_tag, protected_tag, tokens_in }
@@ -231,7 +231,7 @@ fn Reader.set_out_from(edit self, origin: Phrase) {
   claim @follows(old self, Draft { origin })
 
   target = @temperature(origin) else return
-  is_the_room = @steps.is_empty() and target.to(:celsius).degrees <= 40
+  is_the_room = @steps.is_empty() and is_warm_room(F64(target.degrees), target.scale)
   if is_the_room or target == @position().to(target.scale) { return }
   @remark(if @is_new_high(target) { :vague_speed } else { :no_speed }, origin)
   @push(Step { target, pace: :full }, none, origin)

@@ -10,7 +10,7 @@ pub fn with_holds_placed(passage: Passage) -> List<Phrase> {
   var phrases: List<Phrase> = passage.phrases, has_goal = false, taken: Int? = none
   for at, phrase in passage.phrases {
     if phrase.meaning is :hold(_) {
-      taken = goal_after(passage, at, has_goal)
+      taken = later_place_of(passage, at, has_goal)
       if taken is some(goal) {
         places[at] = 2 * goal + 1
         if is_guess(passage, at, goal) { phrases[at].reason = :placed_by_guess }
@@ -18,7 +18,7 @@ pub fn with_holds_placed(passage: Passage) -> List<Phrase> {
     }
 
     if phrase.meaning is :goal(_) { has_goal = taken != at }
-    if phrase.meaning is :hold(_) or is_parting(passage, at) { has_goal = false }
+    if phrase.meaning is :hold(_) or may_end_step(passage, at) { has_goal = false }
   }
 
   if hold_before_move(passage) is some(at) and places[at] == 2 * at { places[at] = -1 }
@@ -27,7 +27,7 @@ pub fn with_holds_placed(passage: Passage) -> List<Phrase> {
 
 // Gives the position of a later temperature that the hold is at. If the hold `has_goal` before it,
 // just a comma or a bracket doesn't give it another.
-fn goal_after(passage: Passage, hold: Int, has_goal: Bool) -> Int? {
+fn later_place_of(passage: Passage, hold: Int, has_goal: Bool) -> Int? {
   if goal_on_the_way(passage, hold) is some(goal) { return goal }
   sentence = passage.sentence
   lead = if sentence.word(hold + 1) is "hold" | "soak" { hold + 2 } else { hold + 1 }
@@ -39,12 +39,12 @@ fn goal_after(passage: Passage, hold: Int, has_goal: Bool) -> Int? {
     if meaning is :goal(:to(_)) {
       is_stated = sentence.word(lead) is "at" | "about" | "near" | "on" and not has_comma
       is_beside = sentence.word(at - 1) == "(" or not has_own_timing(passage, at)
-      is_free = not has_goal and not is_parting(passage, hold)
+      is_free = not has_goal and not may_end_step(passage, hold)
       return if is_stated or (is_beside and is_free) { at } else { none }
     }
 
     moves_on = meaning is :move | :tempo(_) | :slowly or word is "to" | "go" | "reach"
-    if moves_on or ends_step(passage, at) { break }
+    if moves_on or ends_reach_of_hold(passage, at) { break }
     if word == "," { has_comma = true }
   }
 
@@ -64,7 +64,7 @@ pub fn goal_on_the_way(passage: Passage, hold: Int) -> Int? {
 
   goal = at + try passage.phrases[at..].find_where(it => it.meaning is not :nothing | :scale)
   is_place = passage.phrases[goal].meaning is :goal(:at(_) | :to(_)) and sentence.cue(goal) != "to"
-  is_next_step = (sentence.word(on - 1) is "," | "-" or is_parting(passage, hold))
+  is_next_step = (sentence.word(on - 1) is "," | "-" or may_end_step(passage, hold))
     and has_own_timing(passage, goal)
   if is_place and not is_next_step { goal } else { none }
 }
@@ -84,7 +84,7 @@ fn goal_awaited(passage: Passage, lead: Int) -> Int? {
   for at in lead + 1..passage.phrases.size {
     if passage.phrases[at].meaning is :goal(:to(_) | :at(_) | :change(_)) { return at }
     is_of_hold = passage.sentence.word(at) is "," | "which" | "that" | "this" | "done" | "finished"
-    if is_of_hold or ends_step(passage, at) { break }
+    if is_of_hold or ends_reach_of_hold(passage, at) { break }
   }
 
   none
@@ -95,18 +95,18 @@ fn has_own_timing(passage: Passage, goal: Int) -> Bool {
   for at in goal + 1..passage.phrases.size {
     meaning = passage.phrases[at].meaning
     if meaning is :hold(_) | :lost_hold | :tempo(_) { return true }
-    if meaning is :goal(_) | :move or is_parting(passage, at) { break }
+    if meaning is :goal(_) | :move or may_end_step(passage, at) { break }
   }
 
   false
 }
 
 // The dot of "90C/h. 2 min" was dropped as an abbreviation's, but it may be a full stop.
-fn is_parting(passage: Passage, at: Int) -> Bool {
+fn may_end_step(passage: Passage, at: Int) -> Bool {
   passage.sentence.word(at) == "then" or passage.sentence.terms[at].may_end_sentence
 }
 
-fn ends_step(passage: Passage, at: Int) -> Bool {
+fn ends_reach_of_hold(passage: Passage, at: Int) -> Bool {
   passage.phrases[at].meaning is :goal(_) | :hold(_) | :lost_hold
     or passage.sentence.word(at) is "then" | "and" | "before"
 }

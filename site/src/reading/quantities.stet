@@ -38,6 +38,11 @@ pub fn Quantity.reaches(self, cone: Quantity) -> Bool {
   @converts_to(cone) or (@scale != Scale.celsius and (@amount - cone.amount).abs() <= rounding)
 }
 
+// A firing that sets out from no more than this needs no step to get there.
+pub fn is_warm_room(degrees: F64, scale: Scale) -> Bool {
+  degrees <= if scale == :celsius { 40.0 } else { 104.0 }
+}
+
 // What a tag after an amount says. If there's none, the span is the empty place where one would go.
 pub data Tag { is_protected: Bool?, span: Span }
 
