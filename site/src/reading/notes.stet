@@ -12,7 +12,8 @@ import ./joining { with_minutes_joined }
 import ./phrases { Phrase }
 import ./phrasing { phrases_in }
 import ./quantities { Quantity, Tag, is_warm_room, terms_in }
-import ./remarks { Reason, Remark, Source }
+import ./remarks { Reason, Remark, Severity, Source }
+import ./scaling { Scaling, first_scaling }
 import ./titles { with_titles_left_out }
 import ./tokens { Span, flexible_tag, protected_tag, tokens_in }
 
@@ -53,16 +54,10 @@ pub type Reading {
   // another.
   claim every i, source in @sources { is_warned_if_risky(@steps, i, source, @remarks) }
 
-// `scale` is the one that was named last, which goes for any number that has none. `stated` is the
-// last that was named away from a number, and `statements` has those still to come, last first.
-// `temperature_scale` is the last that a temperature named, unless the other has been stated since.
 // `last_read` is the last temperature, before it was rounded down. `final_goal` is where the notes
 // have their last.
 pub type Reader {
-  scale: Scale,
-  stated: Scale? = none,
-  temperature_scale: Scale? = none,
-  statements: List<Phrase>,
+  scaling: Scaling,
   final_goal: Span?,
   steps: List<Step> = [],
   tags: List<Tag?> = [],
@@ -76,10 +71,10 @@ pub type Reader {
 pub fn read_notes(notes: Str) -> Reading {
   terms = with_minutes_joined(terms_in(tokens_in(notes)))
   written = phrases_in(terms)
-  statements = written.filter(it => it.meaning == :scale).reversed()
+  (scaling, guess) = first_scaling(written)
   final_goal = written.last_where(it => it.meaning is :goal(_))?.span
-  var reader = Reader { scale: :celsius, statements, final_goal }
-  reader.choose_first_scale(written)
+  var reader = Reader { scaling, final_goal }
+  if guess is some(remark) { reader.remarks.push(remark) }
   phrases = with_titles_left_out(written, terms, reader)
   reader.add_all(phrases)
   spec read = reader
@@ -123,25 +118,6 @@ pub fn with_protection(notes: Str, tag: Tag, is_protected: Bool) -> Text {
   "{notes[..tag.span.start]}{space}{word}{notes[tag.span.end..]}"
 }
 
-fn Reader.choose_first_scale(edit self, phrases: [Phrase]) {
-  worded = phrases.filter(it => not it.is_named)
-  if worded.first_where(it => it.scale is not none) is some(first) and first.scale is some(named) {
-    @scale = named
-    if not first.has_rates_scale and first.meaning is not :scale | :goal(:change(_)) {
-      @temperature_scale = named
-    }
-  } else if worded.first_where(is_too_hot_for_celsius) is some(hot) {
-    @scale = :fahrenheit
-    @remark(:fahrenheit, hot)
-  } else if worded.first_where(it => it.meaning is :goal(_) | :tempo(:per_hour(_))) is some(first) {
-    @remark(:guessed_scale, first)
-  }
-}
-
-fn is_too_hot_for_celsius(phrase: Phrase) -> Bool {
-  phrase.meaning is :goal(:to(degrees) | :at(degrees)) and degrees > F64(Scale.celsius.hottest)
-}
-
 // Gives the temperatures that the phrases would go to, if they were all that the notes said.
 pub fn Reader.targets_of(self, phrases: [Phrase]) -> List<Temperature> {
   var trial = Reader { ..self, steps: [], tags: [], sources: [] }
@@ -168,13 +144,13 @@ fn Reader.add(edit self, draft: Draft) {
   proved require @is_aligned()
   claim @follows(old self, draft) and @has_heeded(draft)
 
-  if draft.start() is some(start) { @heed_statements(start) }
-  if draft.tempo?.scale is some(named) { @scale = named }
-  stated = if @stated == @scale { @stated } else { none }
+  stated = @scaling.begin_step(draft)
   if draft.origin is some(origin) { @set_out_from(origin) }
   goal = draft.goal else return @add_without_goal(draft)
+  scale_doubt = @heed_scale(goal)
   target = @temperature(goal) else return
-  pace = if draft.tempo is some(tempo) { @pace(tempo, stated else @scale) } else { Pace.full }
+  (pace, mistake) = pace_of(draft.tempo, stated else @scaling.current)
+  if mistake is some(remark) { @remarks.push(remark) }
 
   // "Cool naturally to room temperature" is just the end of the firing, unless another follows.
   if target.degrees == target.scale.room and pace == :full {
@@ -188,7 +164,8 @@ fn Reader.add(edit self, draft: Draft) {
     return
   }
 
-  @remark_on_move(goal, target)
+  // A switch of scale explains an odd move, unless the pace is wrong as well.
+  if scale_doubt != Reason.switched_scale or mistake is not none { @remark_on_move(goal, target) }
   if draft.tempo is none and @estimated_pace(goal, target) is some(estimated) {
     return @push(Step { target, pace: estimated }, draft.hold, goal)
   }
@@ -202,12 +179,10 @@ fn Reader.add(edit self, draft: Draft) {
 }
 
 // A target that's on the wrong side of the kiln, or far below it, has most likely been misread.
-// One whose scale was switched has been pointed to already.
 fn Reader.remark_on_move(edit self, goal: Phrase, target: Temperature) {
   claim @has_only_remarked(old self)
 
   last = @steps.last() else return
-  if @remarks.last() == Remark { reason: :switched_scale, span: goal.span } { return }
   (from, to) = (last.target.to(:celsius).degrees, target.to(:celsius).degrees)
   if goal.direction is some(direction) and to != from and (direction == :up) != (to > from) {
     @remark(:wrong_way, goal)
@@ -216,20 +191,12 @@ fn Reader.remark_on_move(edit self, goal: Phrase, target: Temperature) {
   }
 }
 
-fn Reader.heed_statements(edit self, before: Int) {
-  while @statements.last() is some(next) and next.span.start < before {
-    statement = @statements.pop() else panic("there's one to come")
-    @stated = statement.scale
-    @scale = @stated else panic("a statement names a scale")
-    if not statement.has_rates_scale and @temperature_scale != @stated { @temperature_scale = none }
-  }
-}
-
 // "From 1100" needs a step of its own if the kiln is somewhere else. At the start, it's the room.
 fn Reader.set_out_from(edit self, origin: Phrase) {
   proved require @is_aligned()
   claim @follows(old self, Draft { origin })
 
+  _ = @heed_scale(origin)
   target = @temperature(origin) else return
   is_the_room = @steps.is_empty() and is_warm_room(F64(target.degrees), target.scale)
   if is_the_room or target == @position().to(target.scale) { return }
@@ -335,6 +302,16 @@ fn Reader.remark_on_cones(edit self, phrases: [Phrase]) {
   }
 }
 
+// Points to any doubt about a goal's scale, and returns it.
+fn Reader.heed_scale(edit self, goal: Phrase) -> Reason? {
+  claim @has_only_remarked(old self)
+
+  is_opening = @steps.is_empty() and goal.lacks is some(:by)
+  doubt = @scaling.heed_goal(goal, goal.meaning is :goal(:change(_)) and not is_opening)
+  if doubt is some(reason) { @remark(reason, goal) }
+  doubt
+}
+
 // A fraction of a degree is dropped, so that reading can't raise the peak.
 fn Reader.temperature(edit self, phrase: Phrase) -> Temperature? {
   claim @has_only_remarked(old self)
@@ -350,9 +327,7 @@ fn Reader.temperature(edit self, phrase: Phrase) -> Temperature? {
   }
 
   :goal(goal) = phrase.meaning else panic("a draft's origin and goal are goals")
-  if phrase.scale is some(named) and not phrase.is_named { @scale = named }
-  scale = phrase.scale else @scale
-  @remark_on_scale(phrase)
+  scale = phrase.scale else @scaling.current
   found = match goal {
     // As the start of the first step, zero means from cold.
     :from(amount) if amount == 0.0 and @steps.is_empty() => outright(F64(scale.room), scale)
@@ -368,49 +343,29 @@ fn Reader.temperature(edit self, phrase: Phrase) -> Temperature? {
   found?.whole
 }
 
-// The notes can't settle a scale that comes from a rate or a change, if the temperatures before it
-// had the other.
-fn Reader.remark_on_scale(edit self, phrase: Phrase) {
-  claim @has_only_remarked(old self)
-
-  is_change =
-    phrase.meaning is :goal(:change(_)) and not (@steps.is_empty() and phrase.lacks is some(:by))
-  if phrase.scale is none and @stated is some(stated) and stated != @scale {
-    @remark(:both_scales, phrase)
-    @stated = none
-  } else if is_change or phrase.is_named {
-    return
-  } else if phrase.scale is not none and not phrase.has_rates_scale {
-    @temperature_scale = phrase.scale
-  } else if @temperature_scale is some(named) and named != @scale {
-    @remark(:switched_scale, phrase)
-  }
-}
-
 fn outright(degrees: F64, scale: Scale) -> Exact? {
   Exact { whole: try Temperature.checked(try degrees.floor().to_int(), scale) }
 }
 
-fn Reader.pace(edit self, phrase: Phrase, scale: Scale) -> Pace {
-  claim @has_only_remarked(old self)
-  claim if phrase.meaning is :tempo(:full) {
-    result == :full
+// Gives a step's pace, and any mistake in it. `scale` is for a rate that has none.
+fn pace_of(written: Phrase?, scale: Scale) -> (Pace, Remark?) {
+  claim if written is some(phrase) and phrase.meaning is not :tempo(:full) {
+    result.1?.reason.severity == Severity.mistake or gives_pace(phrase, result.0)
   } else {
-    has_mistake(@remarks) or gives_pace(phrase, result)
+    result.0 == :full
   }
 
+  phrase = written else return (:full, none)
   :tempo(tempo) = phrase.meaning else panic("a draft's tempo is a tempo")
   match tempo {
-    :full => :full
-    :over(amount) => :over(@minutes(amount, phrase))
+    :full => (:full, none)
+    :over(amount) if whole_minutes(amount) is some(minutes) => (:over(minutes), none)
+    :over(_) => (:over(0), phrase.remark(:too_long))
     :per_hour(amount)
         if amount.round().to_int() is some(per_hour) and 1 <= per_hour <= fastest_rate => {
-      :rate(Rate { per_hour, scale: phrase.scale else scale })
+      (:rate(Rate { per_hour, scale: phrase.scale else scale }), none)
     }
-    :per_hour(_) => {
-      @remark(:impossible_rate, phrase)
-      :full
-    }
+    :per_hour(_) => (:full, phrase.remark(:impossible_rate))
   }
 }
 
@@ -427,13 +382,12 @@ fn Reader.estimated_pace(edit self, goal: Phrase, target: Temperature) -> Pace? 
 }
 
 fn Reader.minutes(edit self, amount: F64, phrase: Phrase) -> Minutes {
-  if amount.round().to_int() is some(whole) and Minutes.of(whole) is some(minutes) {
-    return minutes
-  }
-
+  if whole_minutes(amount) is some(minutes) { return minutes }
   @remark(:too_long, phrase)
   0
 }
+
+fn whole_minutes(amount: F64) -> Minutes? { Minutes.of(try amount.round().to_int()) }
 
 fn Reader.remark_for(self, phrase: Phrase) -> Remark? {
   reason = try phrase.reason
@@ -448,13 +402,11 @@ fn Reader.is_new_high(self, target: Temperature) -> Bool {
 }
 
 fn Reader.position(self) -> Temperature {
-  @steps.last()?.target else Temperature { degrees: @scale.room, scale: @scale }
+  @steps.last()?.target else Temperature { degrees: @scaling.current.room, scale: @scaling.current }
 }
 
 fn Reader.exact_position(self) -> Exact {
   if @last_read is some(it) and it.whole == @position() { it } else { Exact { whole: @position() } }
 }
 
-fn Reader.remark(edit self, reason: Reason, phrase: Phrase) {
-  @remarks.push(Remark { reason, span: phrase.span })
-}
+fn Reader.remark(edit self, reason: Reason, phrase: Phrase) { @remarks.push(phrase.remark(reason)) }

@@ -3,7 +3,7 @@ import ../rules/scales { Scale }
 import ./directions { Direction }
 import ./estimates { Estimate }
 import ./quantities { Tag, Term, Unit }
-import ./remarks { Reason }
+import ./remarks { Reason, Remark }
 import ./speeds { Reach }
 import ./tokens { Span, flexible_tag, protected_tag }
 
@@ -48,6 +48,8 @@ pub data Phrase {
   reach: Reach = :either,
   direction: Direction? = none,
 }
+
+pub fn Phrase.remark(self, reason: Reason) -> Remark { Remark { reason, span: @span } }
 
 // A meaning, and anything that the potter should be told about it.
 pub type Verdict = (Meaning, Reason?)

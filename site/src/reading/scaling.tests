@@ -1,8 +1,5 @@
-// Which scale a number is read in.
-import ../rules/scales { Scale }
 import ./helpers { climb_and_soak, doubted, doubted_wording, outline, program_for, remarked }
 import ./notes { read_notes }
-import ./remarks { Reason }
 
 test "a number has the scale that was named last, and a change converts as a rate does" {
   expect outline("100/h to 600C. 200/h to 2000F. 90/h to 2200. Drop 50C.")
@@ -125,4 +122,11 @@ test "a scale that's stated settles it, and one that's left out counts only if i
     ("150C/h to 1280C.\nRate (°F/h) | Temp (°F) | Hold\n200 | 1100 | 0", []),
   )
   expect (notes, doubted(notes)) == (notes, doubts)
+}
+
+test "a switch of scale that turns a step round is marked once, or twice beside a mistake" {
+  start = "150C/h to 1100C. Climb "
+  expect remarked(start + "108F/h to 1280.") == [(:switched_scale, "1280")]
+  expect remarked(start + "0F/h to 1280.")
+    == [(:impossible_rate, "0F/h"), (:switched_scale, "1280"), (:wrong_way, "1280")]
 }
