@@ -39,7 +39,7 @@ pub fn set_limit(typed: Limit?) { @saved.change(it => it.limit = typed) }
 pub fn set_notes(text: Str) { @saved.change(it => it.notes = text) }
 
 pub fn protect_hold(step: Int, is_protected: Bool) {
-  tag = @reading.tags[step] else return
+  tag = @reading.noted[step].tag else return
   set_notes(with_protection(@notes, tag, is_protected))
 }
 

@@ -1,15 +1,14 @@
 // Joins the reader to the rules, and states those rules in terms of the phrases that are marked in
 // the notes.
 import ./reading/fidelity { could_be_in, gives_hold, is_written }
+import ./reading/noted { NotedStep }
 import ./reading/notes { Reading }
 import ./reading/phrases { Phrase }
-import ./reading/quantities { Tag }
 import ./rules/controller { Controller }
 import ./rules/conversion { Conversion, at_most, convert, holds_as, ticks_of }
 import ./rules/kiln { Kiln }
 import ./rules/limit { Limit }
 import ./rules/scales { Scale }
-import ./rules/steps { Step }
 
 pub fn conversion_for(
   reading: Reading,
@@ -18,7 +17,7 @@ pub fn conversion_for(
   limit: Limit?,
 ) -> Conversion? {
   claim (result is not none) == reading.is_usable()
-  claim if result is some(it) { it.written == reading.steps }
+  claim if result is some(it) { it.written == reading.steps() }
 
   // No program sets the kiln above its limit.
   claim if result?.plan is some(plan) and limit is some(most) {
@@ -53,17 +52,17 @@ pub fn conversion_for(
 
   // A protected hold has a segment, within a degree of its temperature, for the minutes written.
   claim if result?.plan is some(plan) {
-    every i, step in reading.steps {
-      if step.is_protected {
-        (any phrase in reading.phrases { gives_hold(phrase, step, reading.tags[i]) })
-          and any segment in plan.segments { holds_as(segment, step, controller.scale) }
+    every it in reading.noted {
+      if it.step.is_protected {
+        (any phrase in reading.phrases { gives_hold(phrase, it.step, it.tag) })
+          and any segment in plan.segments { holds_as(segment, it.step, controller.scale) }
       }
     }
   }
 
   if not reading.is_usable() { return none }
-  proof steps_are_named(reading.steps, reading.tags, reading.phrases, reading.steps.size)
-  conversion = convert(reading.steps, kiln, controller, limit)
+  proof steps_are_named(reading.noted, reading.phrases, reading.noted.size)
+  conversion = convert(reading.steps(), kiln, controller, limit)
   prove if conversion.plan is some(plan) {
     every program in plan.programs {
       every segment in program.segments { plan.segments.has(segment) }
@@ -96,12 +95,12 @@ spec fn degrees_in(phrase: Phrase) -> Int? {
   }
 }
 
-proof fn steps_are_named(steps: [Step], tags: [Tag?], phrases: [Phrase], count: Int) {
-  require 0 <= count <= steps.size
-  require every i in 0..steps.size { is_written(steps, tags, i, phrases) }
+proof fn steps_are_named(noted: [NotedStep], phrases: [Phrase], count: Int) {
+  require 0 <= count <= noted.size
+  require every i in 0..noted.size { is_written(noted, i, phrases) }
   claim if not phrases.any(is_raise) {
-    every i in 0..count { is_named(steps[i].target.ticks(), phrases) }
+    every i in 0..count { is_named(noted[i].step.target.ticks(), phrases) }
   }
 
-  if count > 0 { steps_are_named(steps, tags, phrases, count - 1) }
+  if count > 0 { steps_are_named(noted, phrases, count - 1) }
 }

@@ -196,7 +196,7 @@ test "no amount sends a hot kiln cold without a warning" (size: Distance) {
   for mention in Mention.all {
     step = mention.words.replace("4Z", "{400 + size}").replace("Z", "{size}")
     notes = "150C/h to 1280C. Crash to 1100C. {step}, hold 1 hour."
-    goes_cold = read_notes(notes).steps.any(it => it.target.to(:celsius).degrees < 700)
+    goes_cold = read_notes(notes).steps().any(it => it.target.to(:celsius).degrees < 700)
     expect (notes, goes_cold and doubted(notes) == []) == (notes, false)
   }
 }

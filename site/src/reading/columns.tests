@@ -107,7 +107,7 @@ fn step_for(labels: [Label], row: Int) -> (Int, Pace, Int) {
 }
 
 fn steps_in(notes: Str) -> List<(Int, Pace, Int)> {
-  read_notes(notes).steps.map(it => (it.target.degrees, it.pace, Int(it.hold)))
+  read_notes(notes).steps().map(it => (it.target.degrees, it.pace, Int(it.hold)))
 }
 
 test "each number is used as its heading says, or else is left out and marked" (sheet: Sheet) {

@@ -96,7 +96,7 @@ test "an estimate is marked, and changes nothing but the pace of its own step" (
   }
 
   if is_lowercase { notes = notes.lower_ascii() }
-  expect read_notes(notes).steps.map(it => (it.target.degrees, it.pace, Int(it.hold))) == wanted
+  expect read_notes(notes).steps().map(it => (it.target.degrees, it.pace, Int(it.hold))) == wanted
   expect doubted(notes).filter(it => it.ends_with("hours")) == estimates
 }
 
@@ -184,7 +184,7 @@ test "an estimate of something else times no step" {
     ". Go to 900C. Cool to room temperature (about 12 hours)",
   )
   notes = "150C/hr to 1280C. Cool to 1100C{rest}"
-  expect read_notes(notes).steps[1..].map(it => (it.target.degrees, it.pace))
+  expect read_notes(notes).steps()[1..].map(it => (it.target.degrees, it.pace))
     == [(1100, Pace.full), (900, Pace.full)]
   expect doubted(notes).has("12 hours")
 }

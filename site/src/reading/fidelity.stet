@@ -2,16 +2,17 @@
 import ../rules/scales { Scale, Temperature, ticks_in }
 import ../rules/steps { Pace, Step }
 import ./changes { size_of }
+import ./noted { NotedStep }
 import ./phrases { Phrase }
 import ./quantities { Tag }
-import ./remarks { Reason, Remark, Source }
+import ./remarks { Reason, Remark }
 import ./tokens { Span }
 
 // Nothing is invented: the step's temperature, hold and pace each come from a phrase. A hold by
 // itself stays where the kiln is.
-pub spec fn is_written(steps: [Step], tags: [Tag?], index: Int, phrases: [Phrase]) -> Bool {
-  (some(step), some(tag)) = (steps.get(index), tags.get(index)) else return false
-  before = steps.get(index - 1)?.target
+pub spec fn is_written(noted: [NotedStep], index: Int, phrases: [Phrase]) -> Bool {
+  NotedStep { step, tag, .. } = noted.get(index) else return false
+  before = noted.get(index - 1)?.step.target
   has_target = before == step.target or any it in phrases { gives_target(it, before, step.target) }
   has_pace = step.pace == :full
     or any it in phrases { gives_pace(it, step.pace) or times(it, step.pace) }
@@ -26,21 +27,21 @@ pub spec fn is_written(steps: [Step], tags: [Tag?], index: Int, phrases: [Phrase
 
 // Nothing is lost: a target, a rate, a ramp's time or a hold is in a step, or else it's pointed to.
 // But the room's temperature may just end the firing, and a hold may round to no minutes.
-pub spec fn is_heeded(phrase: Phrase, steps: [Step], tags: [Tag?], remarks: [Remark]) -> Bool {
+pub spec fn is_heeded(phrase: Phrase, noted: [NotedStep], remarks: [Remark]) -> Bool {
   is_doubted = any it in remarks { it.span == phrase.span and it.reason.severity == :doubt }
   match phrase.meaning {
-    :goal(:to(degrees) | :at(degrees)) => (any step in steps {
-      is_outright(degrees, phrase, step.target)
+    :goal(:to(degrees) | :at(degrees)) => (any it in noted {
+      is_outright(degrees, phrase, it.step.target)
     })
       or any scale in Scale.all {
         is_outright(degrees, phrase, Temperature { degrees: scale.room, scale })
       }
     :tempo(:per_hour(_) | :over(_)) => is_doubted
-      or any step in steps { gives_pace(phrase, step.pace) }
+      or any it in noted { gives_pace(phrase, it.step.pace) }
     :hold(minutes) => is_doubted
       or minutes == 0.0
       or minutes.round().to_int() == 0
-      or any i, step in steps { tags.get(i) is some(tag) and gives_hold(phrase, step, tag) }
+      or any it in noted { gives_hold(phrase, it.step, it.tag) }
     else => true
   }
 }
@@ -55,15 +56,11 @@ pub spec fn is_warned_if_long(phrase: Phrase, remarks: [Remark]) -> Bool {
 }
 
 // A step that could spoil the firing is pointed to, however it's worded.
-pub spec fn is_warned_if_risky(
-  steps: [Step],
-  index: Int,
-  source: Source,
-  remarks: [Remark],
-) -> Bool {
-  (not returns_to_peak(steps, index) or warns_of(:return_to_peak, source.target, remarks))
-    and (not doubles_hold(steps, index) or warns_of(:doubled_hold, source.hold, remarks))
-    and (not lingers_at_peak(steps, index) or warns_of(:long_at_peak, source.hold, remarks))
+pub spec fn is_warned_if_risky(noted: [NotedStep], index: Int, remarks: [Remark]) -> Bool {
+  source = noted.get(index)?.source else return false
+  (not returns_to_peak(noted, index) or warns_of(:return_to_peak, source.target, remarks))
+    and (not doubles_hold(noted, index) or warns_of(:doubled_hold, source.hold, remarks))
+    and (not lingers_at_peak(noted, index) or warns_of(:long_at_peak, source.hold, remarks))
 }
 
 spec fn warns_of(reason: Reason, span: Span, remarks: [Remark]) -> Bool {
@@ -72,36 +69,37 @@ spec fn warns_of(reason: Reason, span: Span, remarks: [Remark]) -> Bool {
 
 // The step starts more than 50°F below the hottest before it, and ends within 50°F of that or
 // hotter.
-spec fn returns_to_peak(steps: [Step], index: Int) -> Bool {
-  0 < index < steps.size and any hottest in steps[..index] {
-    edge = hottest.target.ticks() - ticks_in(50, :fahrenheit)
-    (every it in steps[..index] { it.target.ticks() <= hottest.target.ticks() })
-      and steps[index - 1].target.ticks() < edge
-      and steps[index].target.ticks() >= edge
+spec fn returns_to_peak(noted: [NotedStep], index: Int) -> Bool {
+  0 < index < noted.size and any hottest in noted[..index] {
+    edge = hottest.step.target.ticks() - ticks_in(50, :fahrenheit)
+    (every it in noted[..index] { it.step.target.ticks() <= hottest.step.target.ticks() })
+      and noted[index - 1].step.target.ticks() < edge
+      and noted[index].step.target.ticks() >= edge
   }
 }
 
 // The kiln has been within a degree of this hold's temperature since an earlier hold.
-spec fn doubles_hold(steps: [Step], index: Int) -> Bool {
-  0 <= index < steps.size and steps[index].hold > 0 and any earlier in 0..index {
-    steps[earlier].hold > 0 and every at in earlier..index {
-      (steps[at].target.ticks() - steps[index].target.ticks()).abs() <= ticks_in(1, :celsius)
+spec fn doubles_hold(noted: [NotedStep], index: Int) -> Bool {
+  0 <= index < noted.size and noted[index].step.hold > 0 and any earlier in 0..index {
+    noted[earlier].step.hold > 0 and every at in earlier..index {
+      (noted[at].step.target.ticks() - noted[index].step.target.ticks()).abs()
+        <= ticks_in(1, :celsius)
     }
   }
 }
 
 // The hold is of more than an hour, and no step is more than a degree hotter.
-spec fn lingers_at_peak(steps: [Step], index: Int) -> Bool {
-  0 <= index < steps.size and steps[index].hold > 60 and every it in steps {
-    it.target.ticks() <= steps[index].target.ticks() + ticks_in(1, :celsius)
+spec fn lingers_at_peak(noted: [NotedStep], index: Int) -> Bool {
+  0 <= index < noted.size and noted[index].step.hold > 60 and every it in noted {
+    it.step.target.ticks() <= noted[index].step.target.ticks() + ticks_in(1, :celsius)
   }
 }
 
 // A hold is protected if its tag says so, or if it has none and the peak has been reached.
-pub spec fn is_to_be_protected(steps: [Step], tags: [Tag?], index: Int) -> Bool {
-  some(some(tag)) = tags.get(index) else return false
-  tag.is_protected else any at, peak in steps {
-    at <= index and every step in steps { step.target.ticks() <= peak.target.ticks() }
+pub spec fn is_to_be_protected(noted: [NotedStep], index: Int) -> Bool {
+  tag = noted.get(index)?.tag else return false
+  tag.is_protected else any at, peak in noted {
+    at <= index and every it in noted { it.step.target.ticks() <= peak.step.target.ticks() }
   }
 }
 

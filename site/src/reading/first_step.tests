@@ -49,7 +49,7 @@ test "zero means from cold just at the start of the first step" (target: Target,
     for zero in ["0", "0°C", "0°F", "0°C (32°F)", "0°F (-18°C)"] {
       step = start.words.replace("Z", zero).replace("X", "{target}{scale.symbol}")
       reading = read_notes("{step}, hold 5 min")
-      steps = reading.steps.map(it => (it.target, it.pace is :rate(_), Int(it.hold)))
+      steps = reading.steps().map(it => (it.target, it.pace is :rate(_), Int(it.hold)))
       expect (step, steps) == (step, [(Temperature { degrees: target, scale }, true, 5)])
       expect reading.is_usable() and doubted(step) == []
     }

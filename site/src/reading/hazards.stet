@@ -3,7 +3,8 @@
 import ../rules/scales { Scale, Temperature }
 import ../rules/steps { Step, peak_of }
 import ./fidelity { is_warned_if_risky }
-import ./remarks { Remark, Source }
+import ./noted { NotedStep, steps_of }
+import ./remarks { Remark }
 
 // This is 50°F, in ticks.
 const near_peak = 50 * Scale.fahrenheit.ticks
@@ -11,28 +12,28 @@ const near_peak = 50 * Scale.fahrenheit.ticks
 // A longer hold at the peak, in minutes, can run the glaze off.
 const longest_usual_peak = 60
 
-pub fn hazards_in(steps: [Step], sources: [Source]) -> List<Remark> {
-  proved require sources.size == steps.size
-  claim every i, source in sources { is_warned_if_risky(steps, i, source, result) }
+pub fn hazards_in(noted: [NotedStep]) -> List<Remark> {
+  claim every i in 0..noted.size { is_warned_if_risky(noted, i, result) }
 
-  if steps.is_empty() { return [] }
+  if noted.is_empty() { return [] }
+  steps = steps_of(noted)
   peak = peak_of(steps)
   var remarks = List<Remark>(), hottest = 0
   for at, step in steps {
     invariant every it in steps[..at] { it.target.ticks() <= hottest }
     invariant (at == 0 and hottest == 0) or any it in steps[..at] { it.target.ticks() == hottest }
-    invariant every i in 0..at { is_warned_if_risky(steps, i, sources[i], remarks) }
+    invariant every i in 0..at { is_warned_if_risky(noted, i, remarks) }
 
     if at > 0 and steps[at - 1].target.ticks() < hottest - near_peak <= step.target.ticks() {
-      remarks.push(Remark { reason: :return_to_peak, span: sources[at].target })
+      remarks.push(Remark { reason: :return_to_peak, span: noted[at].source.target })
     }
 
     if step.hold > 0 and is_held_already(steps[..at], step.target) {
-      remarks.push(Remark { reason: :doubled_hold, span: sources[at].hold })
+      remarks.push(Remark { reason: :doubled_hold, span: noted[at].source.hold })
     }
 
     if step.hold > longest_usual_peak and is_level(step.target, peak) {
-      remarks.push(Remark { reason: :long_at_peak, span: sources[at].hold })
+      remarks.push(Remark { reason: :long_at_peak, span: noted[at].source.hold })
     }
 
     hottest = max(hottest, step.target.ticks())

@@ -16,7 +16,7 @@ pub fn program_for(notes: Str) -> Text {
   controller = Controller { panel: :number_pad, scale: :celsius, slots: 8 }
   reading = read_notes(notes)
   if not reading.is_usable() { return "none" }
-  plan = convert(reading.steps, Typical.studio.kiln(), controller, none).plan else return "none"
+  plan = convert(reading.steps(), Typical.studio.kiln(), controller, none).plan else return "none"
   segments = plan.segments.map(it => {
     hold = if it.hold == 0 { "" } else { ", hold {wording.duration(it.hold)}" }
     "{wording.speed(it.speed, :celsius)} to {it.target}°C{hold}"
@@ -43,7 +43,7 @@ pub fn doubted_wording(notes: Str) -> List<Text> {
 
 // Writes each step briefly, with a ! after a protected hold.
 pub fn outline(notes: Str) -> List<Text> {
-  read_notes(notes).steps.map(step => {
+  read_notes(notes).steps().map(step => {
     pace = match step.pace {
       :full => "full"
       :rate(rate) => "{rate.per_hour}{rate.scale.symbol}/h"
@@ -55,11 +55,13 @@ pub fn outline(notes: Str) -> List<Text> {
   })
 }
 
-pub fn targets_in(notes: Str) -> List<Int> { read_notes(notes).steps.map(it => it.target.degrees) }
+pub fn targets_in(notes: Str) -> List<Int> {
+  read_notes(notes).steps().map(it => it.target.degrees)
+}
 
 // Gives each step's temperature and hold.
 pub fn holds_in(notes: Str) -> List<(Int, Int)> {
-  read_notes(notes).steps.map(it => (it.target.degrees, Int(it.hold)))
+  read_notes(notes).steps().map(it => (it.target.degrees, Int(it.hold)))
 }
 
 pub fn remarked(notes: Str) -> List<(Reason, Text)> {

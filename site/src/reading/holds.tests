@@ -52,7 +52,7 @@ test "a hold is at its own temperature, or else both are pointed to" (stages: St
     notes += holding.words.replace("Y", "{minutes} min")
   }
 
-  (steps, doubts) = (read_notes(notes).steps, doubted(notes))
+  (steps, doubts) = (read_notes(notes).steps(), doubted(notes))
   for step in steps {
     expect step.hold == 0 or wanted.get(step.hold) == step.target.degrees
   }
@@ -184,7 +184,7 @@ test "a wait is a hold just when the firing is still on, or it has its own tempe
       for place in ["", " at 1100"] {
         notes = "{after_growth}{lead.words}{verb.words} 24 hours{place}{sequel.words}."
         is_hold = not verb.is_wait or place != "" or not (lead.is_off or sequel.opens_kiln)
-        minutes = read_notes(notes).steps.sum(it => Int(it.hold))
+        minutes = read_notes(notes).steps().sum(it => Int(it.hold))
         expect (notes, minutes) == (notes, 190 + if is_hold { 24 * 60 } else { 0 })
         expect (notes, doubted_wording(notes)) == (notes, ["24 hours"])
         expect (notes, remarked(notes).has((:long_hold, "24 hours"))) == (notes, is_hold)
@@ -243,7 +243,7 @@ test "a hold is doubted just when it's over an hour and at the peak, whatever ca
       step = timing.words.replace("X", degrees).replace("Y", "{minutes} min")
       for notes in ["100C/hr to 1280C.\n{step}", "{step}\n100C/hr to 1280C."] {
         is_doubted = is_peak and minutes > 60
-        expect read_notes(notes).steps.any(it => it.hold == minutes)
+        expect read_notes(notes).steps().any(it => it.hold == minutes)
         expect (notes, doubted(notes).has("{minutes} min")) == (notes, is_doubted)
       }
     }
@@ -273,7 +273,7 @@ test "a hold is said to be long, or to be in doubt, just if it's over 12 hours" 
         notes = after_growth + wording.replace("Y", time)
         usual =
           doubted_wording(after_growth + wording.replace("Y", "5 min")).filter(it => it == "5 min")
-        expect (notes, read_notes(notes).steps.last()?.hold == minutes) == (notes, true)
+        expect (notes, read_notes(notes).steps().last()?.hold == minutes) == (notes, true)
         expect (notes, doubted_wording(notes).has(time)) == (notes, minutes > 720 or usual != [])
       }
     }

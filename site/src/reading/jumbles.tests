@@ -18,12 +18,12 @@ test "any jumble of firing words can be read, and tagging a hold changes nothing
   reading = read_notes(notes)
 
   // Each try reads the notes again, so beyond the most steps that can be used, only some are tried.
-  for index, step in reading.steps {
-    tag = reading.tags[index] else continue
-    if index % reading.steps.size.ceil_div(most_steps) != 0 { continue }
-    var expected = copy reading.steps
+  for index, step in reading.steps() {
+    tag = reading.noted[index].tag else continue
+    if index % reading.noted.size.ceil_div(most_steps) != 0 { continue }
+    var expected = reading.steps()
     expected[index].is_protected = not step.is_protected
-    expect read_notes(with_protection(notes, tag, not step.is_protected)).steps == expected
+    expect read_notes(with_protection(notes, tag, not step.is_protected)).steps() == expected
   }
 }
 
@@ -49,7 +49,7 @@ test "in any jumble, each temperature and hold is in a step, or is pointed to" (
     reasons = reading.remarks.filter(it => it.span == term.span).map(it => it.reason)
     is_pointed_to = reasons.any(it => it.severity == :doubt)
     is_used = match phrase.meaning {
-      :hold(_) => reading.tags.has(term.tag)
+      :hold(_) => reading.noted.any(it => it.tag == term.tag)
       :goal(_) | :tempo(_) => true
       :pause => false
       else => reasons.has(:description)
@@ -67,7 +67,7 @@ test "in any jumble, each temperature and hold is in a step, or is pointed to" (
     is_pointed_to = reading.remarks.any(
       it => it.reason.severity == :doubt and (it.span == tag.span or it.span == phrase?.span)
     )
-    is_used = reading.tags.any(it => it?.span == tag.span)
+    is_used = reading.noted.any(it => it.tag?.span == tag.span)
     expect (notes, is_used or is_pointed_to) == (notes, true)
   }
 
@@ -93,5 +93,5 @@ test "in any jumble, an estimate after a temperature changes no hold" (
 }
 
 fn steps_without_paces(notes: Str) -> List<(Temperature, Int, Bool)> {
-  read_notes(notes).steps.map(it => (it.target, Int(it.hold), it.is_protected))
+  read_notes(notes).steps().map(it => (it.target, Int(it.hold), it.is_protected))
 }

@@ -44,7 +44,7 @@ fn minutes_unless_doubted(hold: Str) -> Int? {
   notes = "150C/h to 1280C. Drop to 1100C and hold {hold}. Cool to 900C."
   reading = read_notes(notes)
   if not reading.is_usable() or doubted(notes) != [] { return none }
-  reading.steps.sum(it => if it.target.degrees == 1100 { Int(it.hold) } else { -Int(it.hold) })
+  reading.steps().sum(it => if it.target.degrees == 1100 { Int(it.hold) } else { -Int(it.hold) })
 }
 
 type Hours = Int where 1 <= it <= 9
@@ -106,7 +106,7 @@ expect doubted("150C/h to 1280C. 1/2 1/2") == ["1/2", "1/2"]
 test "\"hold 1.5\" is an hour and a half" {
   notes = "150C/hr to 1280C, hold 10 min. Cool fast to 1100C, hold 1.5. "
     + "Cool fast to 1050C, hold 0.5. Cool fast to 1000C, hold 1.30."
-  expect read_notes(notes).steps.map(it => Int(it.hold)) == [10, 90, 30, 90]
+  expect read_notes(notes).steps().map(it => Int(it.hold)) == [10, 90, 30, 90]
   expect doubted(notes) == ["1.5", "0.5"]
   expect program_for("Rate | Temp (C) | Hold (min)\n150 | 1280 | 1.5")
     == "150°C/h to 1280°C, hold 2 min"
@@ -136,7 +136,7 @@ test "a bare hold in tenths is hours and is marked, unless the notes give its un
   for setting in Setting.all {
     for number in numbers {
       notes = "150C/h to 1280C.\n" + setting.words.replace("Y", number)
-      minutes = read_notes(notes).steps.map(it => Int(it.hold))
+      minutes = read_notes(notes).steps().map(it => Int(it.hold))
       expect (notes, minutes[..]) == (notes, [0, (tenths * setting.tenth + 30) / 60][..])
       expect doubted(notes) == if setting.is_settled or tenths == 0 { [] } else { [number] }
     }
@@ -146,7 +146,7 @@ test "a bare hold in tenths is hours and is marked, unless the notes give its un
 expect program_for("Ramp time | Temp (C) | Hold\n90.5 | 111 | 0") == "60°C/h to 111°C"
 
 fn unlocked(notes: Str, step: Int) -> Text {
-  with_protection(notes, read_notes(notes).tags[step] else panic("the step has a hold"), false)
+  with_protection(notes, read_notes(notes).noted[step].tag else panic("the step has a hold"), false)
 }
 
 test "a comma doesn't cost a hold its minutes" {
@@ -194,7 +194,7 @@ test "minutes after hours and a comma add up just if they end the hold, locked o
       notes = to_growth + lead.replace("Y", "{hours} hours, {rest} mins") + ending.words
       adds_up = ending.adds_up and rest < 60
       wanted = [(1280, 10), (1100, hours * 60 + if adds_up { rest } else { 0 })]
-      step = read_notes(notes).steps.find_last_where(it => it.hold > 0) else panic("one is held")
+      step = read_notes(notes).steps().find_last_where(it => it.hold > 0) else panic("one is held")
       for it in [notes, unlocked(notes, step)] {
         expect (it, holds_in(it).filter(held => held.1 > 0)[..]) == (it, wanted[..])
         expect (it, doubted(it).has("{rest} mins")) == (it, not adds_up)

@@ -33,13 +33,13 @@ test "one very long sentence is read in time" {
     "2h and a third,\nand",
   )
   reading = read_notes("to 1200C hold 5, " + "{words} ".repeat(40_000))
-  expect reading.steps[0].target.degrees == 1200 and reading.steps[0].hold == 5
+  expect reading.steps()[0].target.degrees == 1200 and reading.steps()[0].hold == 5
 }
 
 test "so is a long line with no numbers, and so are many steps with estimates" {
   words = each("hold", "x temp", "To 900C (about 2 hours). Drop to 800.")
   reading = read_notes("to 1200C hold 5.\n" + "{words} ".repeat(15_000))
-  expect reading.steps[0].target.degrees == 1200 and reading.steps[0].hold == 5
+  expect reading.steps()[0].target.degrees == 1200 and reading.steps()[0].hold == 5
 }
 
 test "so is a table that's very wide, or has many rows that don't fit, or many lines of units" {
@@ -47,11 +47,11 @@ test "so is a table that's very wide, or has many rows that don't fit, or many l
   long = "Temp | Hold | Time\n1200C | 5 |\n" + "900C | 5 min | 2 h | slow\n".repeat(5_000)
   tall = "Temp | Hold | Time\n" + "°C | min | h\n".repeat(5_000) + "1200 | 5 |"
   reading = read_notes(each(wide, long, tall))
-  expect reading.steps.size == 1 and reading.steps[0].hold == 5
+  expect reading.steps().size == 1 and reading.steps()[0].hold == 5
 }
 
 test "so are notes with as many titles as there can be" {
   reading =
     read_notes("Fire to 1200C. ".repeat(119) + "Hold 5 min. " + "Look, wait. ".repeat(5_000))
-  expect reading.steps.size == 1 and reading.steps[0].hold == 5
+  expect reading.steps().size == 1 and reading.steps()[0].hold == 5
 }

@@ -9,10 +9,11 @@ import ./fidelity {
 }
 import ./hazards { hazards_in }
 import ./joining { with_minutes_joined }
+import ./noted { NotedStep, Source, steps_of }
 import ./phrases { Phrase }
 import ./phrasing { phrases_in }
 import ./quantities { Quantity, Tag, is_warm_room, terms_in }
-import ./remarks { Reason, Remark, Severity, Source }
+import ./remarks { Reason, Remark, Severity }
 import ./scaling { Scaling, first_scaling }
 import ./titles { with_titles_left_out }
 import ./tokens { Span, flexible_tag, protected_tag, tokens_in }
@@ -30,38 +31,31 @@ const longest_usual_hold = 12.0 * 60.0
 pub const red_heat = 600
 const cold = 400
 
-// `tags` and `sources` have one item for each step. Its tag is none if it has no hold.
 pub type Reading {
-  pub readonly steps: List<Step>,
-  pub readonly tags: List<Tag?>,
-  sources: List<Source>,
+  pub readonly noted: List<NotedStep>,
   pub readonly phrases: List<Phrase>,
   pub readonly remarks: List<Remark>,
 }
-  claim @tags.size == @steps.size and @sources.size == @steps.size
-  claim every i, step in @steps { step.is_protected == is_to_be_protected(@steps, @tags, i) }
+  claim every i, it in @noted { it.step.is_protected == is_to_be_protected(@noted, i) }
 
   // Unless a mistake stops the conversion, the steps say just what the phrases do.
-  claim has_mistake(@remarks)
-    or every i in 0..@steps.size { is_written(@steps, @tags, i, @phrases) }
-  claim has_mistake(@remarks) or every it in @phrases { is_heeded(it, @steps, @tags, @remarks) }
-  claim has_mistake(@remarks) or @steps.size <= most_steps
+  claim has_mistake(@remarks) or every i in 0..@noted.size { is_written(@noted, i, @phrases) }
+  claim has_mistake(@remarks) or every it in @phrases { is_heeded(it, @noted, @remarks) }
+  claim has_mistake(@remarks) or @noted.size <= most_steps
 
   // The kiln is never held for more than 12 hours without a warning.
   claim has_mistake(@remarks) or every it in @phrases { is_warned_if_long(it, @remarks) }
 
   // Nor does it go back to the peak, stay there over an hour, or go from one hold straight into
   // another.
-  claim every i, source in @sources { is_warned_if_risky(@steps, i, source, @remarks) }
+  claim every i in 0..@noted.size { is_warned_if_risky(@noted, i, @remarks) }
 
 // `last_read` is the last temperature, before it was rounded down. `final_goal` is where the notes
 // have their last.
 pub type Reader {
   scaling: Scaling,
   final_goal: Span?,
-  steps: List<Step> = [],
-  tags: List<Tag?> = [],
-  sources: List<Source> = [],
+  noted: List<NotedStep> = [],
   has_ended: Bool = false,
   last_read: Exact? = none,
   timing_estimates: Set<Span> = Set(),
@@ -78,37 +72,35 @@ pub fn read_notes(notes: Str) -> Reading {
   phrases = with_titles_left_out(written, terms, reader)
   reader.add_all(phrases)
   spec read = reader
-  reader.protect_holds()
+  reader.noted = with_holds_protected(reader.noted)
   reader.remark_on_cones(phrases)
-  spec locked = reader.steps
+  spec locked = reader.noted
   remarks = with_long_holds_marked(
     phrases.filter_map(it => reader.remark_for(it)) + reader.remarks,
     phrases,
   )
-  hazards = hazards_in(reader.steps, reader.sources)
+  hazards = hazards_in(reader.noted)
   by_severity = (remarks + hazards).sorted_by(it => (Int(it.reason.severity), it.span.start))
 
   // Locking the holds and sorting the remarks loses nothing.
   prove every it in read.remarks { by_severity.has(it) }
   prove every it in phrases {
-    if is_heeded(it, read.steps, read.tags, read.remarks) {
-      is_heeded(it, locked, read.tags, by_severity)
-    }
+    if is_heeded(it, read.noted, read.remarks) { is_heeded(it, locked, by_severity) }
   }
 
   Reading {
-    steps: reader.steps,
-    tags: reader.tags,
-    sources: reader.sources,
+    noted: reader.noted,
     phrases: phrases.sorted_by(it => it.span.start),
     remarks: by_severity,
   }
 }
 
-pub fn Reading.is_usable(self) -> Bool {
-  claim result == (@steps.size > 0 and not has_mistake(@remarks))
+pub fn Reading.steps(self) -> List<Step> { steps_of(@noted) }
 
-  not @steps.is_empty() and @remarks.all(it => it.reason.severity != :mistake)
+pub fn Reading.is_usable(self) -> Bool {
+  claim result == (@noted.size > 0 and not has_mistake(@remarks))
+
+  not @noted.is_empty() and @remarks.all(it => it.reason.severity != :mistake)
 }
 
 // The choice is written into the notes, so that it stays with its hold however they're edited.
@@ -120,15 +112,15 @@ pub fn with_protection(notes: Str, tag: Tag, is_protected: Bool) -> Text {
 
 // Gives the temperatures that the phrases would go to, if they were all that the notes said.
 pub fn Reader.targets_of(self, phrases: [Phrase]) -> List<Temperature> {
-  var trial = Reader { ..self, steps: [], tags: [], sources: [] }
+  var trial = Reader { ..self, noted: [] }
   trial.add_all(phrases)
-  trial.steps.map(it => it.target)
+  trial.noted.map(it => it.step.target)
 }
 
 fn Reader.add_all(edit self, phrases: [Phrase]) {
-  proved require @steps.is_empty() and @tags.is_empty() and @sources.is_empty()
+  proved require @noted.is_empty()
   claim @is_sound(phrases)
-  claim has_mistake(@remarks) or every it in phrases { is_heeded(it, @steps, @tags, @remarks) }
+  claim has_mistake(@remarks) or every it in phrases { is_heeded(it, @noted, @remarks) }
 
   drafts = drafts_in(phrases)
   for at, draft in drafts {
@@ -141,7 +133,7 @@ fn Reader.add_all(edit self, phrases: [Phrase]) {
 }
 
 fn Reader.add(edit self, draft: Draft) {
-  proved require @is_aligned()
+  proved require @is_within_bounds()
   claim @follows(old self, draft) and @has_heeded(draft)
 
   stated = @scaling.begin_step(draft)
@@ -154,7 +146,7 @@ fn Reader.add(edit self, draft: Draft) {
 
   // "Cool naturally to room temperature" is just the end of the firing, unless another follows.
   if target.degrees == target.scale.room and pace == :full {
-    if not @steps.is_empty() and goal.span != @final_goal {
+    if not @noted.is_empty() and goal.span != @final_goal {
       @remark(:second_firing, goal)
       return @push(Step { target, pace }, draft.hold, goal)
     }
@@ -182,7 +174,7 @@ fn Reader.add(edit self, draft: Draft) {
 fn Reader.remark_on_move(edit self, goal: Phrase, target: Temperature) {
   claim @has_only_remarked(old self)
 
-  last = @steps.last() else return
+  last = @noted.last()?.step else return
   (from, to) = (last.target.to(:celsius).degrees, target.to(:celsius).degrees)
   if goal.direction is some(direction) and to != from and (direction == :up) != (to > from) {
     @remark(:wrong_way, goal)
@@ -193,12 +185,12 @@ fn Reader.remark_on_move(edit self, goal: Phrase, target: Temperature) {
 
 // "From 1100" needs a step of its own if the kiln is somewhere else. At the start, it's the room.
 fn Reader.set_out_from(edit self, origin: Phrase) {
-  proved require @is_aligned()
+  proved require @is_within_bounds()
   claim @follows(old self, Draft { origin })
 
   _ = @heed_scale(origin)
   target = @temperature(origin) else return
-  is_the_room = @steps.is_empty() and is_warm_room(F64(target.degrees), target.scale)
+  is_the_room = @noted.is_empty() and is_warm_room(F64(target.degrees), target.scale)
   if is_the_room or target == @position().to(target.scale) { return }
   @remark(if @is_new_high(target) { :vague_speed } else { :no_speed }, origin)
   @push(Step { target, pace: :full }, none, origin)
@@ -207,14 +199,14 @@ fn Reader.set_out_from(edit self, origin: Phrase) {
 // A hold by itself stays where the kiln is. After a move to nowhere, that would be the wrong place.
 // It only adds to another hold if a word calls it one.
 fn Reader.add_without_goal(edit self, draft: Draft) {
-  proved require @is_aligned() and draft.goal is none
+  proved require @is_within_bounds() and draft.goal is none
   claim @follows(old self, draft) and @has_heeded(draft)
 
   if draft.tempo is some(tempo) and not draft.is_full_speed() { @remark(:no_temperature, tempo) }
   hold = draft.hold else return
-  if @steps.is_empty() or @has_ended or draft.says_move or draft.tempo is not none {
+  if @noted.is_empty() or @has_ended or draft.says_move or draft.tempo is not none {
     @remark(:no_temperature, hold)
-  } else if hold.lacks is some(:hold) and @steps.last()?.hold != 0 {
+  } else if hold.lacks is some(:hold) and @noted.last()?.step.hold != 0 {
     @remark(:second_time, hold)
   } else {
     @push(Step { target: @position(), pace: :full }, hold, hold)
@@ -223,38 +215,32 @@ fn Reader.add_without_goal(edit self, draft: Draft) {
 
 fn Reader.push(edit self, step: Step, hold: Phrase?, source: Phrase) {
   minutes = if hold is some(it) and it.meaning is :hold(amount) { @minutes(amount, it) } else { 0 }
-  if @steps.size == most_steps { @remark(:too_many_steps, source) }
+  if @noted.size == most_steps { @remark(:too_many_steps, source) }
   @has_ended = false
-  @steps.push(Step { ..step, hold: minutes })
-  @sources.push(Source { target: source.span, hold: hold?.span else source.span })
-  @tags.push(if minutes > 0 { hold?.tag } else { none })
+  @noted.push(NotedStep {
+    step: Step { ..step, hold: minutes },
+    tag: if minutes > 0 { hold?.tag } else { none },
+    source: Source { target: source.span, hold: hold?.span else source.span },
+  })
 }
 
 // Unless a tag says otherwise, the holds from the peak onward are protected, since the glaze melts
 // and its crystals grow in those.
-fn Reader.protect_holds(edit self) {
-  proved require @is_aligned()
-  claim @steps.size == (old @steps).size and @tags == old @tags and @remarks == old @remarks
-  claim @sources == old @sources
-  claim every i, step in old @steps {
-    @steps[i] == Step { ..step, is_protected: is_to_be_protected(old @steps, @tags, i) }
+fn with_holds_protected(noted: [NotedStep]) -> List<NotedStep> {
+  claim result.size == noted.size
+  claim every i, it in noted {
+    result[i]
+      == NotedStep { ..it, step: Step { ..it.step, is_protected: is_to_be_protected(noted, i) } }
   }
 
-  if @steps.is_empty() { return }
-  peak = peak_of(@steps).ticks()
-  var has_peaked = false
-  for index in 0..@steps.size {
-    invariant has_peaked == any at in 0..index { (old @steps)[at].target.ticks() == peak }
-    invariant every i, step in old @steps {
-      @steps[i]
-        == Step { ..step, is_protected: i < index and is_to_be_protected(old @steps, @tags, i) }
-    }
-
-    if @steps[index].target.ticks() == peak { has_peaked = true }
-    if @tags[index] is some(tag) {
-      @steps[index].is_protected = tag.is_protected else has_peaked
-    }
-  }
+  if noted.is_empty() { return [] }
+  peak = peak_of(steps_of(noted)).ticks()
+  first_peak =
+    noted.find_where(it => it.step.target.ticks() == peak) else panic("a step is the peak")
+  List.filled_by(noted.size, at => {
+    is_protected = noted[at].tag is some(tag) and (tag.is_protected else (at >= first_peak))
+    NotedStep { ..noted[at], step: Step { ..noted[at].step, is_protected } }
+  })
 }
 
 // A hold needs no second warning if it's left out, or its length is already in doubt.
@@ -292,7 +278,7 @@ fn Reader.remark_on_cones(edit self, phrases: [Phrase]) {
   claim @has_only_remarked(old self)
 
   first_goal = phrases.find_where(it => it.meaning is :goal(_)) else 0
-  peak = if @steps.is_empty() { @position() } else { peak_of(@steps) }
+  peak = if @noted.is_empty() { @position() } else { peak_of(steps_of(@noted)) }
   top = Quantity { amount: F64(peak.degrees), unit: :degrees, scale: peak.scale }
   for index, phrase in phrases {
     :cone(amount) = phrase.meaning else continue
@@ -306,7 +292,7 @@ fn Reader.remark_on_cones(edit self, phrases: [Phrase]) {
 fn Reader.heed_scale(edit self, goal: Phrase) -> Reason? {
   claim @has_only_remarked(old self)
 
-  is_opening = @steps.is_empty() and goal.lacks is some(:by)
+  is_opening = @noted.is_empty() and goal.lacks is some(:by)
   doubt = @scaling.heed_goal(goal, goal.meaning is :goal(:change(_)) and not is_opening)
   if doubt is some(reason) { @remark(reason, goal) }
   doubt
@@ -316,7 +302,7 @@ fn Reader.heed_scale(edit self, goal: Phrase) -> Reason? {
 fn Reader.temperature(edit self, phrase: Phrase) -> Temperature? {
   claim @has_only_remarked(old self)
   claim if result is some(target) {
-    gives_target(phrase, @steps.last()?.target, target)
+    gives_target(phrase, @noted.last()?.step.target, target)
   } else {
     has_mistake(@remarks)
   }
@@ -330,10 +316,10 @@ fn Reader.temperature(edit self, phrase: Phrase) -> Temperature? {
   scale = phrase.scale else @scaling.current
   found = match goal {
     // As the start of the first step, zero means from cold.
-    :from(amount) if amount == 0.0 and @steps.is_empty() => outright(F64(scale.room), scale)
+    :from(amount) if amount == 0.0 and @noted.is_empty() => outright(F64(scale.room), scale)
     :to(amount) | :at(amount) | :from(amount) => outright(amount, scale)
     // "Preheat 200" has no earlier step to change from.
-    :change(amount) if @steps.is_empty() and phrase.lacks is some(:by) and amount >= 0.0 =>
+    :change(amount) if @noted.is_empty() and phrase.lacks is some(:by) and amount >= 0.0 =>
       outright(amount, scale)
     :change(amount) => @exact_position().changed_by(amount, scale)
   }
@@ -398,11 +384,12 @@ fn Reader.remark_for(self, phrase: Phrase) -> Remark? {
 }
 
 fn Reader.is_new_high(self, target: Temperature) -> Bool {
-  @steps.all(step => step.target.ticks() < target.ticks())
+  @noted.all(it => it.step.target.ticks() < target.ticks())
 }
 
 fn Reader.position(self) -> Temperature {
-  @steps.last()?.target else Temperature { degrees: @scaling.current.room, scale: @scaling.current }
+  @noted.last()?.step.target
+    else Temperature { degrees: @scaling.current.room, scale: @scaling.current }
 }
 
 fn Reader.exact_position(self) -> Exact {

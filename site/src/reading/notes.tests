@@ -17,7 +17,8 @@ test "one schedule reads the same however it's worded" {
 test "holds are protected from the peak on, unless a tag says otherwise" {
   notes = "Hold 1h at 90C. Fire to 1280. Hold 2 hours at 1100."
   expect outline(notes) == ["full to 90°C hold 60", "full to 1280°C", "full to 1100°C hold 120!"]
-  [some(first), none, some(last)] = read_notes(notes).tags else panic("two steps have holds")
+  [some(first), none, some(last)] =
+    read_notes(notes).noted.map(it => it.tag) else panic("two steps have holds")
   swapped = with_protection(with_protection(notes, last, false), first, true)
   expect swapped == "Hold 1h [protected] at 90C. Fire to 1280. Hold 2 hours [flexible] at 1100."
   expect outline(swapped) == ["full to 90°C hold 60!", "full to 1280°C", "full to 1100°C hold 120"]
@@ -34,7 +35,7 @@ test "a tag that isn't on a hold's time is pointed to, since it locks nothing" {
   )
   notes = "{step}\n100C/h to 1280"
   expect remarked(notes).filter(it => it.0 == :stray_tag) == [(:stray_tag, "[protected]")]
-  expect read_notes(notes).steps.map(it => (Int(it.hold), it.is_protected))
+  expect read_notes(notes).steps().map(it => (Int(it.hold), it.is_protected))
     == [(60, false), (0, false)]
 }
 

@@ -34,7 +34,7 @@ type Excess = Int where 1 <= it <= 100
 
 // Gives the hottest temperature, and where the hold is.
 fn peak_and_hold(notes: Str) -> (Int?, Int?) {
-  steps = read_notes(notes).steps
+  steps = read_notes(notes).steps()
   held = steps.first_where(it => it.hold == 10)?.target.to(:celsius).degrees
   (steps.map(it => it.target.to(:celsius).degrees).max(), held)
 }

@@ -69,7 +69,7 @@ test "a hold is at the temperature that it's written for, before it or after" (s
     last = degrees
   }
 
-  steps = read_notes(notes).steps
+  steps = read_notes(notes).steps()
   holds = steps.filter(it => it.hold > 0).map(it => (it.target.degrees, Int(it.hold)))
   expect (notes, holds) == (notes, wanted) and steps.last()?.target.degrees == last
 }
@@ -158,10 +158,11 @@ test "hours and minutes are two holds just if each has a temperature, locked or 
         [(second, hours * 60 + rest)]
       }
 
-      unlocked =
-        read_notes(notes).tags.filter_map(it => it).map(it => with_protection(notes, it, false))
+      unlocked = read_notes(notes).noted
+        .filter_map(it => it.tag)
+        .map(it => with_protection(notes, it, false))
       for text in unlocked + [notes] {
-        steps = read_notes(text).steps.filter(it => it.hold is not 0 | 61)
+        steps = read_notes(text).steps().filter(it => it.hold is not 0 | 61)
         expect (text, steps.map(it => (it.target.degrees, Int(it.hold)))) == (text, wanted)
       }
     }

@@ -59,7 +59,3 @@ pub table Reason         | severity: Severity | message: Str {
 }
 
 pub data Remark { reason: Reason, span: Span }
-
-// Where the notes give a step's temperature and its hold. If they give just one, it stands for
-// both.
-pub data Source { target: Span, hold: Span }

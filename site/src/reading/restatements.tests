@@ -106,7 +106,7 @@ test "adding the other scale in brackets never changes the steps" (stages: Stage
     restated += stage.written(edit picks)
   }
 
-  expect (restated, read_notes(restated).steps) == (restated, read_notes(plain).steps)
+  expect (restated, read_notes(restated).steps()) == (restated, read_notes(plain).steps())
 }
 
 test "the first of two rates is used, and the second is doubted if it's over a tenth out" {

@@ -102,7 +102,7 @@ test "a temperature is marked just if it's read in another scale than the last t
     if naming is :rate(_) | :plain_target { plain.push((index + 1, named)) }
   }
 
-  steps = read_notes(notes).steps
+  steps = read_notes(notes).steps()
   switched = plain.filter(((step, scale)) => steps[step].target.scale != scale)
   expect (notes, doubted_wording(notes))
     == (notes, switched.map(it => "{steps[it.0].target.degrees}"))

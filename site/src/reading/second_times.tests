@@ -75,7 +75,7 @@ test "a time of day, or how often to look, isn't a hold even if it comes first" 
 test "a second hold is kept if it's called one" {
   second = each(". Hold 1 hour", ". hold 1 hour", " hold 1 hour", ", then soak 1h")
   notes = "150C/h to 1280C. Drop to 1100 and hold 2 hours{second}"
-  expect read_notes(notes).steps.map(it => Int(it.hold)) == [0, 120, 60]
+  expect read_notes(notes).steps().map(it => Int(it.hold)) == [0, 120, 60]
   expect remarked(notes).map(it => it.0).filter(it => it.severity == :doubt) == [:doubled_hold]
 }
 

@@ -94,7 +94,7 @@ test "a table is read back as the steps that it was written from" (
     notes += style.line("{index + 1}", ["{row.rate}", "{row.target}", hold])
   }
 
-  steps = read_notes(notes).steps[1..].map(it => (it.pace, it.target, Int(it.hold)))
+  steps = read_notes(notes).steps()[1..].map(it => (it.pace, it.target, Int(it.hold)))
   expect steps == rows.map(
     row => (
       Pace.rate(Rate { per_hour: row.rate, scale: scales.0 }),

@@ -64,7 +64,7 @@ test "saying what its peak is never changes a schedule" (
     var schedule = opening.words.replace("X", "{first}°").replace("°", scale.symbol) + ".\n"
     for degrees in later { schedule += "90/hr to {degrees}, hold 5 min.\n" }
     notes = "Fire to {peak}{if is_line { "\n" } else { ". " }}{schedule}"
-    expect (notes, read_notes(notes).steps) == (notes, read_notes(schedule).steps)
+    expect (notes, read_notes(notes).steps()) == (notes, read_notes(schedule).steps())
     expect read_notes(notes).is_usable() and doubted(notes).first() == peak
   }
 }
@@ -113,7 +113,7 @@ test "the first step is left out and marked just if it's a title, and no other s
       is_loose = first == :fast_next or (first == :rate_next and next == :held)
       names_peak = is_loose and max(second, third) == 2000
       is_title = (first.is_bare or names_peak) and second <= 2000 and not next.cools and comes_close
-      steps = read_notes(notes).steps
+      steps = read_notes(notes).steps()
       targets = steps.map(it => it.target.degrees)
       expect (notes, targets.last_items(2)) == (notes, [second, third][..])
       expect (notes, targets.size == 2) == (notes, is_title)

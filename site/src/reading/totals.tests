@@ -41,9 +41,9 @@ test "calling a hold's only time a total changes nothing, locked or not" (minute
       if total.has('(') and hold.contains("Y of") { continue }  // The bracket would part them.
       notes = to_growth + hold.replace("Y", total.replace("Y", time))
       expect (notes, outline(notes), doubted(notes)) == (notes, outline(plain), doubted(plain))
-      for tag in read_notes(notes).tags.filter_map(it => it) {
+      for tag in read_notes(notes).noted.filter_map(it => it.tag) {
         unlocked = read_notes(with_protection(notes, tag, false))
-        expect unlocked.steps.map(it => it.hold) == read_notes(plain).steps.map(it => it.hold)
+        expect unlocked.steps().map(it => it.hold) == read_notes(plain).steps().map(it => it.hold)
       }
     }
   }
@@ -71,7 +71,7 @@ const others: List<Text> = [
 
 test "any other total is left out and marked" {
   notes = to_growth + each(others).replace("Y", each(totals).replace("Y", "9 hours"))
-  expect read_notes(notes).steps.all(it => it.hold <= 10) and doubted(notes).has("9 hours")
+  expect read_notes(notes).steps().all(it => it.hold <= 10) and doubted(notes).has("9 hours")
 }
 
 test "a total that may sum up the holds before it is a hold with a warning" {

@@ -57,14 +57,14 @@ pub view Remarks(remarks: [Remark], most_shown: Int) {
 }
 
 view Holds() {
-  if bench.reading.steps.all(step => step.hold == 0) { return }
+  if bench.reading.steps().all(step => step.hold == 0) { return }
   <div class="holds" role="group" aria-labelledby="holds-title">
     <h3 id="holds-title">"Protected holds"</h3>
     <p class="hint">
       "A locked hold keeps its temperature and its exact minutes. Unlock one to let it go if memory runs short."
     </p>
     <div class="locks">
-      for index, step in bench.reading.steps key index {
+      for index, step in bench.reading.steps() key index {
         if step.hold == 0 { continue }
         <button
           class="small lock"

@@ -52,7 +52,7 @@ test "notes are still read in a browser that can't save them" {
 
 test "the examples are read without any doubts" {
   readings = Example.all.map(it => read_notes(it.notes))
-  expect readings.map(it => it.steps.size) == [11, 9, 7]
+  expect readings.map(it => it.steps().size) == [11, 9, 7]
   expect readings.flat_map(it => it.remarks).filter(it => it.reason.severity != :guess) == []
 }
 

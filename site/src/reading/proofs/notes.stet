@@ -2,37 +2,26 @@
 part of notes
 
 spec fn Reader.has_only_remarked(self, before: Reader) -> Bool {
-  @steps == before.steps
-    and @tags == before.tags
-    and @sources == before.sources
-    and before.remarks.is_prefix_of(@remarks)
+  @noted == before.noted and before.remarks.is_prefix_of(@remarks)
 }
 
-spec fn Reader.is_aligned(self) -> Bool {
-  @tags.size == @steps.size
-    and @sources.size == @steps.size
-    and (@steps.size <= most_steps or has_mistake(@remarks))
-    and every step in @steps { not step.is_protected }
-}
+spec fn Reader.is_within_bounds(self) -> Bool { @noted.size <= most_steps or has_mistake(@remarks) }
 
 spec fn Reader.is_sound(self, phrases: [Phrase]) -> Bool {
-  @is_aligned()
-    and (has_mistake(@remarks)
-      or every i in 0..@steps.size { is_written(@steps, @tags, i, phrases) })
+  @is_within_bounds()
+    and (has_mistake(@remarks) or every i in 0..@noted.size { is_written(@noted, i, phrases) })
 }
 
 spec fn Reader.extends(self, before: Reader) -> Bool {
-  before.steps.is_prefix_of(@steps)
-    and before.tags.is_prefix_of(@tags)
-    and before.remarks.is_prefix_of(@remarks)
+  before.noted.is_prefix_of(@noted) and before.remarks.is_prefix_of(@remarks)
 }
 
 // Only the draft's own steps have been added.
 spec fn Reader.follows(self, before: Reader, draft: Draft) -> Bool {
-  @is_aligned()
+  @is_within_bounds()
     and @extends(before)
-    and (has_mistake(@remarks) or every i in before.steps.size..@steps.size {
-      is_drafted(@steps[i], @tags[i], @steps.get(i - 1)?.target, draft)
+    and (has_mistake(@remarks) or every i in before.noted.size..@noted.size {
+      is_drafted(@noted[i].step, @noted[i].tag, @noted.get(i - 1)?.step.target, draft)
     })
 }
 
@@ -57,5 +46,5 @@ spec fn Reader.has_heeded(self, draft: Draft) -> Bool {
 }
 
 spec fn Reader.heeds(self, part: Phrase?) -> Bool {
-  if part is some(phrase) { is_heeded(phrase, @steps, @tags, @remarks) } else { true }
+  if part is some(phrase) { is_heeded(phrase, @noted, @remarks) } else { true }
 }
