@@ -1,10 +1,12 @@
-// Finds the steps that could spoil a firing. Words can't always tell a remark from an order, so
-// this goes by the steps alone.
+// Finds the steps and holds that could spoil a firing. Words can't always tell a remark from an
+// order, so this goes by what was read, whatever its wording.
 import ../rules/scales { Scale, Temperature }
 import ../rules/steps { Step, peak_of }
-import ./fidelity { is_warned_if_risky }
+import ./fidelity { has_mistake, is_warned_if_long, is_warned_if_risky }
 import ./noted { NotedStep, steps_of }
+import ./phrases { Phrase }
 import ./remarks { Remark }
+import ./tokens { Span }
 
 // This is 50°F, in ticks.
 const near_peak = 50 * Scale.fahrenheit.ticks
@@ -12,7 +14,53 @@ const near_peak = 50 * Scale.fahrenheit.ticks
 // A longer hold at the peak, in minutes, can run the glaze off.
 const longest_usual_peak = 60
 
-pub fn hazards_in(noted: [NotedStep]) -> List<Remark> {
+// A longer hold anywhere, in minutes, may well be a wait, or not be about the firing at all.
+const longest_usual_hold = 12.0 * 60.0
+
+// Adds a warning for each hazard to the `remarks` that have been made so far.
+pub fn with_hazards_marked(
+  remarks: [Remark],
+  noted: [NotedStep],
+  phrases: [Phrase],
+) -> List<Remark> {
+  claim every it in remarks { result.has(it) }
+  claim has_mistake(result) or every it in phrases { is_warned_if_long(it, result) }
+  claim every i in 0..noted.size { is_warned_if_risky(noted, i, result) }
+
+  with_long_holds_marked(remarks, phrases) + risky_steps_in(noted)
+}
+
+// A hold needs no second warning if it's left out, or its length is already in doubt.
+fn with_long_holds_marked(remarks: [Remark], phrases: [Phrase]) -> List<Remark> {
+  claim every it in remarks { result.has(it) }
+  claim has_mistake(result) or every it in phrases { is_warned_if_long(it, result) }
+
+  var warned = Set<Span>()
+  for remark in remarks {
+    invariant every span in warned {
+      any it in remarks { it.span == span and it.reason.severity != :guess }
+    }
+
+    if remark.reason.severity != :guess and remark.reason != :placed_by_guess {
+      _ = warned.add(remark.span)
+    }
+  }
+
+  var marked: List<Remark> = remarks
+  for at, phrase in phrases {
+    invariant remarks.is_prefix_of(marked)
+    invariant has_mistake(remarks) or every it in phrases[..at] { is_warned_if_long(it, marked) }
+
+    is_long = phrase.meaning is :hold(minutes) and minutes > longest_usual_hold
+    if is_long and not warned.has(phrase.span) {
+      marked.push(Remark { reason: :long_hold, span: phrase.span })
+    }
+  }
+
+  marked
+}
+
+fn risky_steps_in(noted: [NotedStep]) -> List<Remark> {
   claim every i in 0..noted.size { is_warned_if_risky(noted, i, result) }
 
   if noted.is_empty() { return [] }

@@ -7,7 +7,7 @@ import ./fidelity {
   could_be_in, gives_hold, gives_pace, gives_target, has_mistake, is_heeded, is_to_be_protected,
   is_warned_if_long, is_warned_if_risky, is_written, times,
 }
-import ./hazards { hazards_in }
+import ./hazards { with_hazards_marked }
 import ./joining { with_minutes_joined }
 import ./noted { NotedStep, Source, steps_of }
 import ./phrases { Phrase }
@@ -23,9 +23,6 @@ part proofs/notes
 // Fitting is redone at each key press, and its work grows faster than the number of steps.
 pub const most_steps = 60
 const fastest_rate = 9999
-
-// A longer hold anywhere, in minutes, may well be a wait, or not be about the firing at all.
-const longest_usual_hold = 12.0 * 60.0
 
 // Few schedules drop from red heat to cold in one step. These are in Celsius.
 pub const red_heat = 600
@@ -75,12 +72,9 @@ pub fn read_notes(notes: Str) -> Reading {
   reader.noted = with_holds_protected(reader.noted)
   reader.remark_on_cones(phrases)
   spec locked = reader.noted
-  remarks = with_long_holds_marked(
-    phrases.filter_map(it => reader.remark_for(it)) + reader.remarks,
-    phrases,
-  )
-  hazards = hazards_in(reader.noted)
-  by_severity = (remarks + hazards).sorted_by(it => (Int(it.reason.severity), it.span.start))
+  remarks = phrases.filter_map(it => reader.remark_for(it)) + reader.remarks
+  by_severity = with_hazards_marked(remarks, reader.noted, phrases)
+    .sorted_by(it => (Int(it.reason.severity), it.span.start))
 
   // Locking the holds and sorting the remarks loses nothing.
   prove every it in read.remarks { by_severity.has(it) }
@@ -241,36 +235,6 @@ fn with_holds_protected(noted: [NotedStep]) -> List<NotedStep> {
     is_protected = noted[at].tag is some(tag) and (tag.is_protected else (at >= first_peak))
     NotedStep { ..noted[at], step: Step { ..noted[at].step, is_protected } }
   })
-}
-
-// A hold needs no second warning if it's left out, or its length is already in doubt.
-fn with_long_holds_marked(remarks: [Remark], phrases: [Phrase]) -> List<Remark> {
-  claim every it in remarks { result.has(it) }
-  claim has_mistake(result) or every it in phrases { is_warned_if_long(it, result) }
-
-  var warned = Set<Span>()
-  for remark in remarks {
-    invariant every span in warned {
-      any it in remarks { it.span == span and it.reason.severity != :guess }
-    }
-
-    if remark.reason.severity != :guess and remark.reason != :placed_by_guess {
-      _ = warned.add(remark.span)
-    }
-  }
-
-  var marked: List<Remark> = remarks
-  for at, phrase in phrases {
-    invariant remarks.is_prefix_of(marked)
-    invariant has_mistake(remarks) or every it in phrases[..at] { is_warned_if_long(it, marked) }
-
-    is_long = phrase.meaning is :hold(minutes) and minutes > longest_usual_hold
-    if is_long and not warned.has(phrase.span) {
-      marked.push(Remark { reason: :long_hold, span: phrase.span })
-    }
-  }
-
-  marked
 }
 
 // A cone that's only mentioned is left out, unless it's a title's and the firing goes there.
