@@ -41,11 +41,12 @@ pub type Plan {
 // What each stage made, so that the page can show its working. There's no plan if the programs
 // have fewer slots between them than `fewest_slots`, or if they can't be started by hand. Nor is
 // there if any steps are `too_hot`: they have a protected hold, a degree or more above the limit.
-// `as_written` is what `rated` would be with no limit.
+// `written` has the steps as they were read, and `unlimited` is what `rated` would be with no
+// limit.
 pub type Conversion {
   pub readonly written: List<Step>,
   pub readonly unified: List<Step>,
-  pub readonly as_written: List<Segment>,
+  pub readonly unlimited: List<Segment>,
   pub readonly limited: List<Step>,
   pub readonly lowered: List<Lowering>,
   pub readonly too_hot: List<Step>,
@@ -74,9 +75,9 @@ pub fn convert(written: [Step], kiln: Kiln, controller: Controller, limit: Limit
   claim tells_changes(result.lowered, written, result.rated, controller.scale)
 
   // A limit at or above the peak changes no step.
-  claim follows(written, result.as_written, controller, none)
+  claim follows(written, result.unlimited, controller, none)
   claim if at_most(limit, peak_of(written).ticks()) == peak_of(written).ticks() {
-    result.rated == result.as_written and result.lowered.is_empty() and result.too_hot.is_empty()
+    result.rated == result.unlimited and result.lowered.is_empty() and result.too_hot.is_empty()
   }
 
   // A protected hold can't be lowered, so one that's out of reach leaves no program.
@@ -192,7 +193,7 @@ pub fn convert(written: [Step], kiln: Kiln, controller: Controller, limit: Limit
   ability = Ability(kiln, scale)
   peak = kept_under(peak_of(written).rounded_down_to(scale), limit)
   unified = unify_scales(written, scale)
-  as_written = from_steps(unified, scale.room, fastest)
+  unlimited = from_steps(unified, scale.room, fastest)
   (limited, lowered) = (lower_steps(unified, limit), lowerings_in(unified, limit))
   too_hot = holds_above(limit, written, scale)
   rated = from_steps(limited, scale.room, fastest)
@@ -249,7 +250,7 @@ pub fn convert(written: [Step], kiln: Kiln, controller: Controller, limit: Limit
   Conversion {
     written,
     unified,
-    as_written,
+    unlimited,
     limited,
     lowered,
     too_hot,

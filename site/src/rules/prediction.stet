@@ -5,8 +5,8 @@ import ./scales { PerHour, Scale }
 import ./segments { Segment, Speed, start_of }
 
 // A kiln's bands in one scale. The last band's rates also stand for everything above it.
-pub type Ability { pub readonly scale: Scale, limits: List<Limit> }
-type Limit { top: Int, heating: PerHour, cooling: PerHour }
+pub type Ability { pub readonly scale: Scale, bands: List<BandRates> }
+type BandRates { top: Int, heating: PerHour, cooling: PerHour }
 
 // One straight piece of the curve, within the segment whose index is `segment`. Full speed asks
 // for just the time that the kiln needs, so it never lags.
@@ -16,13 +16,13 @@ pub data Leg { segment: Int, from: Int, to: Int, minutes: F64, asked_minutes: F6
 pub data Lag { segment: Int, from: Int, to: Int, slowest: Int, minutes_lost: F64 }
 
 pub fn Ability.new(kiln: Kiln, scale: Scale) -> Ability {
-  limits = kiln.bands.map(band => Limit {
+  bands = kiln.bands.map(band => BandRates {
     top: band.top.to(scale).degrees,
     heating: band.heating.to(scale).per_hour,
     cooling: band.cooling.to(scale).per_hour,
   })
 
-  Ability { scale, limits }
+  Ability { scale, bands }
 }
 
 pub fn Ability.predict(self, segments: [Segment]) -> List<Leg> {
@@ -50,7 +50,7 @@ pub fn Ability.predict_from(self, start: Int, segments: [Segment]) -> List<Leg> 
 // Lists the edges of bands that a ramp crosses, and then its target.
 fn Ability.waypoints(self, from: Int, to: Int) -> List<Int> {
   if from == to { return [] }
-  edges = @limits[..@limits.size - 1].map(limit => limit.top)
+  edges = @bands[..@bands.size - 1].map(band => band.top)
   var crossed = edges.filter(edge => min(from, to) < edge < max(from, to))
   crossed.dedup()  // Two edges in Fahrenheit can round to one in Celsius.
   if to < from { crossed.reverse() }
@@ -58,8 +58,8 @@ fn Ability.waypoints(self, from: Int, to: Int) -> List<Int> {
 }
 
 fn Ability.ramp_leg(self, segment: Int, from: Int, to: Int, speed: Speed) -> Leg {
-  limit = @limit_at(max(from, to))
-  possible = if to > from { limit.heating } else { limit.cooling }
+  band = @band_at(max(from, to))
+  possible = if to > from { band.heating } else { band.cooling }
   asked = if speed is :per_hour(rate) { rate } else { possible }
   degrees = F64((to - from).abs())
   Leg {
@@ -72,10 +72,10 @@ fn Ability.ramp_leg(self, segment: Int, from: Int, to: Int, speed: Speed) -> Leg
 }
 
 // How fast the kiln cools by itself, from `degrees` to one degree less.
-pub fn Ability.cooling_at(self, degrees: Int) -> PerHour { @limit_at(degrees).cooling }
+pub fn Ability.cooling_at(self, degrees: Int) -> PerHour { @band_at(degrees).cooling }
 
-fn Ability.limit_at(self, degrees: Int) -> Limit {
-  @limits.first_where(it => degrees <= it.top) else @limits[@limits.size - 1]
+fn Ability.band_at(self, degrees: Int) -> BandRates {
+  @bands.first_where(it => degrees <= it.top) else @bands[@bands.size - 1]
 }
 
 pub fn Leg.is_hold(self) -> Bool { @from == @to }

@@ -15,13 +15,13 @@ pub data Repacing {
 }
 
 pub fn repacings_in(conversion: Conversion) -> List<Repacing> {
-  (written, room) = (conversion.as_written, conversion.ability.scale.room)
+  (unlimited, room) = (conversion.unlimited, conversion.ability.scale.room)
   var found = List<Repacing>()
   for index, segment in conversion.rated {
     from = start_of(conversion.rated, index, room)
     (asked, degrees) = (conversion.unified[index].pace, (segment.target - from).abs())
     if is_far_off(asked, segment.speed, degrees) {
-      is_leveled = degrees == 0 and written[index].target != start_of(written, index, room)
+      is_leveled = degrees == 0 and unlimited[index].target != start_of(unlimited, index, room)
       found.push(Repacing {
         index,
         asked,

@@ -9,7 +9,7 @@ pub view Chamber(conversion: Conversion, plan: Plan) {
   var wants_zoom = false
 
   live predicted = conversion.ability.predict(plan.segments)
-  live asked = as_asked(conversion.ability.predict(conversion.as_written))
+  live asked = as_asked(conversion.ability.predict(conversion.unlimited))
   live after_peak = from_peak(@predicted, conversion.peak.degrees)
   live is_zoomed = @wants_zoom and not @after_peak.is_empty()
   live minutes_lost = lags_in(@predicted).sum(lag => lag.minutes_lost)
@@ -67,7 +67,7 @@ pub view Chamber(conversion: Conversion, plan: Plan) {
 // Gives the notes' temperature for the step that first reaches the peak, so that both curves start
 // with the same step even if it was lowered.
 fn written_for_peak(conversion: Conversion) -> Int {
-  first = conversion.as_written.first_where(it => it.target >= conversion.peak.degrees)
+  first = conversion.unlimited.first_where(it => it.target >= conversion.peak.degrees)
     else panic("the notes go at least as high as the peak")
   first.target
 }

@@ -68,7 +68,7 @@ table how_it_is_cut(join: Join) -> Str {
 fn lines_at(stage: Stage, conversion: Conversion, plan: Plan) -> List<Line> {
   scale = plan.controller.scale
   var lines = match stage {
-    :written | :unified => lines_for(conversion.as_written, scale)
+    :written | :unified => lines_for(conversion.unlimited, scale)
     :limited | :rated => lines_for(conversion.rated, scale)
     :merged | :lagging => lines_for(conversion.merged, scale)
     :fitted => lines_for(plan.segments, scale)
