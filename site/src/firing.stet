@@ -20,7 +20,7 @@ pub fn conversion_for(
   claim if result is some(it) { it.written == reading.steps() }
 
   // No program sets the kiln above its limit.
-  claim if result?.plan is some(plan) and limit is some(most) {
+  claim if result?.plan() is some(plan) and limit is some(most) {
     every program in plan.programs {
       every segment in program.segments {
         ticks_of(segment.target, controller.scale) <= most.ticks()
@@ -30,7 +30,7 @@ pub fn conversion_for(
 
   // Unless the notes raise the temperature by some amount, the kiln is never set above a
   // temperature that they name.
-  claim if result?.plan is some(plan) and not reading.phrases.any(is_raise) {
+  claim if result?.plan() is some(plan) and not reading.phrases.any(is_raise) {
     every segment in plan.segments {
       is_named(ticks_of(segment.target, controller.scale), reading.phrases)
     }
@@ -38,7 +38,7 @@ pub fn conversion_for(
 
   // The kiln is set to within a degree of each target that's written with its scale, or hotter,
   // as far as its limit allows.
-  claim if result?.plan is some(plan) {
+  claim if result?.plan() is some(plan) {
     every phrase in reading.phrases {
       if (phrase.meaning, phrase.scale) is (:goal(:to(degrees) | :at(degrees)), some(scale)) {
         any segment in plan.segments {
@@ -51,7 +51,7 @@ pub fn conversion_for(
   }
 
   // A protected hold has a segment, within a degree of its temperature, for the minutes written.
-  claim if result?.plan is some(plan) {
+  claim if result?.plan() is some(plan) {
     every it in reading.noted {
       if it.step.is_protected {
         (any phrase in reading.phrases { gives_hold(phrase, it.step, it.tag) })
@@ -63,7 +63,7 @@ pub fn conversion_for(
   if not reading.is_usable() { return none }
   proof steps_are_named(reading.noted, reading.phrases, reading.noted.size)
   conversion = convert(reading.steps(), kiln, controller, limit)
-  prove if conversion.plan is some(plan) {
+  prove if conversion.plan() is some(plan) {
     every program in plan.programs {
       every segment in program.segments { plan.segments.has(segment) }
     }

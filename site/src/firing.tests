@@ -158,7 +158,7 @@ fn converted(stages: [Stage], controller: Controller, limit: Limit? = none) -> C
 
 // Gives what each program holds once its card is keyed in. A refusal has no programs.
 fn programs_in(conversion: Conversion) -> List<List<Keyed>> {
-  plan = conversion.plan else return []
+  plan = conversion.plan() else return []
   plan.programs.map(card_for).map(card => {
     pressed(
       card.count.keys + card.lines.flat_map(it => it.rate.keys + it.target.keys + it.hold.keys)
@@ -331,7 +331,7 @@ test "by hand, the kiln is only off where it would fall anyway, and all that can
       found = programs_in(conversion)
       keyed = found.flat_map(it => it)
       expect keyed.size == (most_kept(wanted, 0, programs, slots, scale) else 0)
-      plan = conversion.plan else continue
+      plan = conversion.plan() else continue
       expect found.size <= programs and found.all(it => it.size <= slots)
       expect is_in_order(needed, keyed) and is_in_order(keyed, all)
 
@@ -429,7 +429,7 @@ test "there's no card just if a protected hold is a degree above the limit, give
       and whole(stage.degrees_in(scale)) > ceiling_of(limit, scale)
   }
 
-  expect (converted(stages, controller_with(4, 32, :linked, scale), limit: limit).plan is none)
+  expect (converted(stages, controller_with(4, 32, :linked, scale), limit: limit).plan() is none)
     == is_too_hot
 }
 

@@ -16,7 +16,7 @@ pub fn program_for(notes: Str) -> Text {
   controller = Controller { panel: :number_pad, scale: :celsius, slots: 8 }
   reading = read_notes(notes)
   if not reading.is_usable() { return "none" }
-  plan = convert(reading.steps(), Typical.studio.kiln(), controller, none).plan else return "none"
+  plan = convert(reading.steps(), Typical.studio.kiln(), controller, none).plan() else return "none"
   segments = plan.segments.map(it => {
     hold = if it.hold == 0 { "" } else { ", hold {wording.duration(it.hold)}" }
     "{wording.speed(it.speed, :celsius)} to {it.target}°C{hold}"

@@ -20,20 +20,20 @@ pub data Compromise {
 
 pub fn compromises_in(conversion: Conversion) -> List<Compromise> {
   // Each segment is just as it was merged, or else it's listed, and only then.
-  claim if conversion.plan is some(plan) {
+  claim if conversion.plan() is some(plan) {
     every i, segment in plan.segments {
       conversion.merged.has(segment) != result.any(it => it.index == i)
     }
   }
 
   // Whatever was merged is in the program as it was, or else it's listed as replaced.
-  claim if conversion.plan is some(plan) {
+  claim if conversion.plan() is some(plan) {
     every wanted in conversion.merged {
       plan.segments.has(wanted) or result.any(it => it.replaced.has(wanted))
     }
   }
 
-  plan = conversion.plan else return []
+  plan = conversion.plan() else return []
   (ability, kept) = (conversion.ability, plan.segments)
   var found = List<Compromise>()
   for index, segment in kept {

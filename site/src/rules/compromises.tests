@@ -42,7 +42,7 @@ test "every step and every minute of a hold is in the program or in a compromise
   })
 
   conversion = convert(steps, typical.kiln(), Controller { panel: :arrow_keys, scale, slots }, none)
-  plan = conversion.plan else return
+  plan = conversion.plan() else return
   found = compromises_in(conversion)
   lost = found.flat_map(it => it.lost_holds)
   expect (plan.segments + lost).sum(it => Int(it.hold)) == steps.sum(it => Int(it.hold))

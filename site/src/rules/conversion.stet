@@ -38,36 +38,46 @@ pub type Plan {
   claim every program in @programs { program.controller == @controller }
   claim @segments == @programs.flat_map(it => it.segments)
 
-// What each stage made, so that the page can show its working. There's no plan if the programs
-// have fewer slots between them than `fewest_slots`, or if they can't be started by hand. Nor is
-// there if any steps are `too_hot`: they have a protected hold, a degree or more above the limit.
-// `written` has the steps as they were read, and `unlimited` is what `rated` would be with no
-// limit.
+// A plan, or the first of these reasons why there's none.
+pub type Outcome =
+  | planned(Plan)
+  // These steps have a protected hold, a degree or more above the limit.
+  | too_hot(List<Step>)
+  // The programs have fewer slots between them than the conversion's `fewest_slots`.
+  | too_long
+  // They would do if they were linked, but they can't be started by hand.
+  | lacks_falls
+
+// What each stage made, so that the page can show its working. `written` has the steps as they were
+// read, and `unlimited` is what `rated` would be with no limit.
 pub type Conversion {
   pub readonly written: List<Step>,
   pub readonly unified: List<Step>,
   pub readonly unlimited: List<Segment>,
   pub readonly limited: List<Step>,
   pub readonly lowered: List<Lowering>,
-  pub readonly too_hot: List<Step>,
   pub readonly rated: List<Segment>,
   pub readonly merged: List<Segment>,
-  pub readonly plan: Plan?,
+  pub readonly outcome: Outcome,
   pub readonly peak: Temperature,
   pub readonly fewest_slots: Int,
   pub readonly ability: Ability,
 }
   // A plan has some of the merged segments, in their order.
   claim is_in_order(@merged)
-  claim if @plan is some(it) {
+  claim if @outcome is :planned(it) {
     is_in_order(it.segments) and is_abridged(@merged, it.segments)
   }
+
+pub fn Conversion.plan(self) -> read Plan? {
+  if @outcome is :planned(plan) { plan } else { none }
+}
 
 pub fn convert(written: [Step], kiln: Kiln, controller: Controller, limit: Limit?) -> Conversion {
   require not written.is_empty()
 
   // No program sets the kiln above its limit, whichever scale each is in.
-  claim if result.plan is some(it) and limit is some(most) {
+  claim if result.plan() is some(it) and limit is some(most) {
     stays_within(most.ticks(), it.segments, controller.scale)
   }
 
@@ -77,29 +87,39 @@ pub fn convert(written: [Step], kiln: Kiln, controller: Controller, limit: Limit
   // A limit at or above the peak changes no step.
   claim follows(written, result.unlimited, controller, none)
   claim if at_most(limit, peak_of(written).ticks()) == peak_of(written).ticks() {
-    result.rated == result.unlimited and result.lowered.is_empty() and result.too_hot.is_empty()
+    result.rated == result.unlimited
+      and result.lowered.is_empty()
+      and result.outcome is not :too_hot(_)
   }
 
   // A protected hold can't be lowered, so one that's out of reach leaves no program.
-  claim result.too_hot
-    == written.filter(it => it.is_protected and is_out_of_reach(it.target, limit, controller.scale))
-  spec is_allowed = result.too_hot.is_empty()
-  claim is_allowed or result.plan is none
+  spec out_of_reach =
+    written.filter(it => it.is_protected and is_out_of_reach(it.target, limit, controller.scale))
+  spec is_allowed = out_of_reach.is_empty()
+  claim if result.outcome is :too_hot(holds) {
+    holds == out_of_reach and not is_allowed
+  } else {
+    is_allowed
+  }
+
+  // Any other refusal blames the falls just if linking the programs would have worked.
+  claim if result.outcome is :too_long { result.fewest_slots > controller.all_slots() }
+  claim if result.outcome is :lacks_falls { result.fewest_slots <= controller.all_slots() }
 
   // A finished program never exceeds the controller's segment count, and there are never more
   // programs than can be spared.
-  claim if result.plan is some(it) {
+  claim if result.plan() is some(it) {
     it.controller == controller
       and it.programs.size <= controller.programs
       and every program in it.programs { program.segments.size <= controller.slots }
   }
 
   // Protected holds keep their order, their exact minutes and their temperature.
-  claim if result.plan is some(it) {
+  claim if result.plan() is some(it) {
     protected_holds(it.segments) == holds_to_protect(written, controller.scale, limit)
   }
 
-  claim if result.plan is some(it) {
+  claim if result.plan() is some(it) {
     every step in written {
       if step.is_protected {
         any segment in it.segments { holds_as(segment, step, controller.scale) }
@@ -112,13 +132,13 @@ pub fn convert(written: [Step], kiln: Kiln, controller: Controller, limit: Limit
   claim every step in result.unified { step.target.ticks() <= requested }
   claim stays_within(requested, result.rated, controller.scale)
   claim stays_within(requested, result.merged, controller.scale)
-  claim if result.plan is some(it) { stays_within(requested, it.segments, controller.scale) }
+  claim if result.plan() is some(it) { stays_within(requested, it.segments, controller.scale) }
 
   claim result.peak == peak_under(limit, written, controller.scale)
 
   // Nor is the glaze left unmelted: the program comes within a degree of that peak, or of the
   // limit.
-  claim if result.plan is some(it) {
+  claim if result.plan() is some(it) {
     any segment in it.segments {
       ticks_of(segment.target + 1, controller.scale) > at_most(limit, requested)
     }
@@ -133,11 +153,11 @@ pub fn convert(written: [Step], kiln: Kiln, controller: Controller, limit: Limit
   // A schedule that fits needs no compromise.
   claim result.merged.size <= written.size and steps_in(result.merged) == written.size
   claim if is_allowed and result.merged.size <= controller.slots {
-    result.plan is some(it) and it.programs.size == 1 and it.segments == result.merged
+    result.plan() is some(it) and it.programs.size == 1 and it.segments == result.merged
   }
 
   // A segment that needed no compromise has the speed that was written for each of its moves.
-  claim if result.plan is some(it) {
+  claim if result.plan() is some(it) {
     every segment in it.segments {
       if result.merged.has(segment) { has_written_speed(segment, written, controller, limit) }
     }
@@ -146,7 +166,7 @@ pub fn convert(written: [Step], kiln: Kiln, controller: Controller, limit: Limit
   // Unless it has to be started by hand, a schedule is only refused if its peak and its protected
   // holds don't fit.
   claim if is_allowed and (controller.join == :linked or controller.programs == 1) {
-    (result.plan is none) == (result.fewest_slots > controller.all_slots())
+    (result.plan() is none) == (result.fewest_slots > controller.all_slots())
   }
 
   claim result.fewest_slots
@@ -155,7 +175,7 @@ pub fn convert(written: [Step], kiln: Kiln, controller: Controller, limit: Limit
   claim result.fewest_slots == slots_needed(stops)
 
   // Linked programs are filled in turn, and lose no more segments than one long program would.
-  claim if result.plan is some(it) and controller.join == :linked {
+  claim if result.plan() is some(it) and controller.join == :linked {
     it.segments.size == min(result.merged.size, controller.all_slots())
       and every i in 0..it.programs.size - 1 { it.programs[i].segments.size == controller.slots }
   }
@@ -163,7 +183,7 @@ pub fn convert(written: [Step], kiln: Kiln, controller: Controller, limit: Limit
   // By hand, the kiln is only off where it would be falling by itself, and nothing is lost or
   // changed there.
   claim result.ability == Ability(kiln, controller.scale)
-  claim if result.plan is some(it) and controller.join == :by_hand {
+  claim if result.plan() is some(it) and controller.join == :by_hand {
     every i in 1..it.programs.size {
       meet_at_fall(
         it.programs[i - 1].segments,
@@ -178,7 +198,7 @@ pub fn convert(written: [Step], kiln: Kiln, controller: Controller, limit: Limit
   spec cutter = Cutter(result.merged, result.peak.degrees, controller.slots, result.ability)
   claim if is_allowed and controller.join == :by_hand {
     is_best_cut(
-      result.plan.map(plan => plan.programs.map(it => it.segments)),
+      result.plan().map(plan => plan.programs.map(it => it.segments)),
       cutter,
       controller.programs,
     )
@@ -186,7 +206,7 @@ pub fn convert(written: [Step], kiln: Kiln, controller: Controller, limit: Limit
 
   // So there's always a program if each protected hold and each step at the peak has a segment.
   claim if is_allowed and stops.count(it => it.is_protected or it.is_at_peak) <= controller.slots {
-    result.plan is not none
+    result.plan() is not none
   }
 
   (scale, fastest) = (controller.scale, controller.panel.fastest)
@@ -247,16 +267,22 @@ pub fn convert(written: [Step], kiln: Kiln, controller: Controller, limit: Limit
   proof holds_are_found(written, plan?.segments else [], scale, limit)
   fewest_slots = merged.count(it => is_essential(it, Anchors { peak: peak.degrees }))
   prove fewest_slots == slots_needed(stops)
+  outcome: Outcome = match plan {
+    some(it) => :planned(it)
+    none if not too_hot.is_empty() => :too_hot(too_hot)
+    none if fewest_slots > controller.all_slots() => :too_long
+    none => :lacks_falls
+  }
+
   Conversion {
     written,
     unified,
     unlimited,
     limited,
     lowered,
-    too_hot,
     rated,
     merged,
-    plan,
+    outcome,
     peak,
     fewest_slots,
     ability,
@@ -273,7 +299,7 @@ pub proof fn high_limit_changes_no_program(
   require not written.is_empty() and limit.ticks() >= peak_of(written).ticks()
   claim if convert(written, kiln, controller, limit) returns under
       and convert(written, kiln, controller, none) returns free {
-    under.plan == free.plan
+    under.plan() == free.plan()
   }
 
   high_limit_is_idle(written, controller.scale, limit)

@@ -34,7 +34,7 @@ test "steps are lowered before they're given rates and merged" {
     Step { target: celsius(1100), pace: :over(60) },
   ]
   conversion = under(celsius(1250), steps)
-  expect conversion.plan.map(it => keyed(it.segments))
+  expect conversion.plan().map(it => keyed(it.segments))
     == keyed([ramp(123, 1250, hold: 15), ramp(150, 1100)])
   expect conversion.peak == celsius(1250) and conversion.lowered.map(it => it.index) == [0, 1]
 }
@@ -53,15 +53,16 @@ test "each lowered step is a visit to the peak" {
 test "a protected hold above the limit leaves no program, but one at the limit is kept" {
   steps = [to(1280), to(1261, 10, true), to(1100, 60, true)]
   refused = under(celsius(1260), steps)
-  expect refused.plan is none and refused.too_hot == [to(1261, 10, true)]
-  expect under(celsius(1261), steps).plan.map(it => keyed(it.segments))
+  expect refused.plan() is none and refused.outcome == :too_hot([to(1261, 10, true)])
+  expect under(celsius(1261), steps).plan().map(it => keyed(it.segments))
     == keyed([rush(1261, hold: 10), rush(1100, hold: 60)])
 }
 
 test "a protected hold within a degree of the limit is rounded down to it, as at any peak" {
   hold = Step { ..to(1260, 10, true), target: fahrenheit(2301) }
   conversion = under(fahrenheit(2301), [to(1280), hold])
-  expect conversion.plan.map(it => keyed(it.segments)) == keyed([rush(1260, hold: 10)])
+  expect conversion.plan().map(it => keyed(it.segments)) == keyed([rush(1260, hold: 10)])
   expect conversion.lowered.map(it => it.from.degrees) == [1280, 1261]
-  expect under(fahrenheit(2301), [to(1280), Step { ..hold, target: fahrenheit(2302) }]).plan is none
+  expect under(fahrenheit(2301), [to(1280), Step { ..hold, target: fahrenheit(2302) }]).plan()
+    is none
 }

@@ -4,6 +4,7 @@ import ../bench
 import ../explanations { explain_whole_run }
 import ../rules/conversion { Conversion }
 import ../rules/falls { shortest_window }
+import ../rules/steps { Step }
 import ../rules/whole_run { whole_run }
 import ../wording
 import ./chamber { Chamber }
@@ -21,39 +22,39 @@ pub view Results() {
   var report = Report.program
 
   match bench.conversion {
-    some(conversion) if conversion.plan is some(plan) => {
-      <Chamber conversion={conversion} plan={plan}/>
-      <section class="sheet" aria-label="Result">
-        if plan.segments.size < conversion.merged.size {
-          <p class="shortfall screen-only">
-            "Of {conversion.merged.size} segments, {plan.segments.size} fit. "
-            <WholeRun conversion={conversion}/>
-          </p>
-        }
-        <tabs.Tabs
-          id="report"
-          class="screen-only"
-          aria-label="Report"
-          items={Report.all}
-          selected={@report}
-          on.select={@report = value}
-        >
-          view label(choice) { {choice.title} }
-        </tabs.Tabs>
-        <tabs.Panel id="report" class="report">
-          match @report {
-            :program => <ProgramPanel conversion={conversion} plan={plan}/>
-            :working => <WorkingPanel conversion={conversion} plan={plan}/>
-            :card => <EntryCard conversion={conversion} plan={plan}/>
+    some(conversion) => match conversion.outcome {
+      :planned(plan) => {
+        <Chamber conversion={conversion} plan={plan}/>
+        <section class="sheet" aria-label="Result">
+          if plan.segments.size < conversion.merged.size {
+            <p class="shortfall screen-only">
+              "Of {conversion.merged.size} segments, {plan.segments.size} fit. "
+              <WholeRun conversion={conversion}/>
+            </p>
           }
-        </tabs.Panel>
-      </section>
+          <tabs.Tabs
+            id="report"
+            class="screen-only"
+            aria-label="Report"
+            items={Report.all}
+            selected={@report}
+            on.select={@report = value}
+          >
+            view label(choice) { {choice.title} }
+          </tabs.Tabs>
+          <tabs.Panel id="report" class="report">
+            match @report {
+              :program => <ProgramPanel conversion={conversion} plan={plan}/>
+              :working => <WorkingPanel conversion={conversion} plan={plan}/>
+              :card => <EntryCard conversion={conversion} plan={plan}/>
+            }
+          </tabs.Panel>
+        </section>
+      }
+      :too_hot(steps) => <TooHot conversion={conversion} steps={steps}/>
+      :too_long => <TooLong conversion={conversion}/>
+      :lacks_falls => <NoFalls conversion={conversion}/>
     }
-    some(conversion) if not conversion.too_hot.is_empty() => <TooHot conversion={conversion}/>
-    some(conversion) if conversion.fewest_slots <= bench.controller.all_slots() => {
-      <NoFalls conversion={conversion}/>
-    }
-    some(conversion) => <TooLong conversion={conversion}/>
     none if bench.reading.remarks.any(it => it.reason.severity == :mistake) => {
       <NoProgram title="The notes need a fix">
         "Mend what's marked in red, and the program will come back."
@@ -68,9 +69,8 @@ pub view Results() {
 }
 
 // Each hold is named as its lock is, under the notes.
-view TooHot(conversion: Conversion) {
-  holds =
-    conversion.too_hot.map(it => "{wording.duration(it.hold)} at {wording.temperature(it.target)}")
+view TooHot(conversion: Conversion, steps: [Step]) {
+  holds = steps.map(it => "{wording.duration(it.hold)} at {wording.temperature(it.target)}")
 
   <NoProgram title="A protected hold is above your kiln's limit">
     "A locked hold keeps its temperature, so it can't be lowered to {wording.temperature(conversion.peak)}, and more programs wouldn't help. "
