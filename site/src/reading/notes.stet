@@ -78,6 +78,10 @@ pub fn read_notes(notes: Str) -> Reading {
 
   // Locking the holds and sorting the remarks loses nothing.
   prove every it in read.remarks { by_severity.has(it) }
+  prove every i in 0..locked.size {
+    if is_written(read.noted, i, phrases) { is_written(locked, i, phrases) }
+  }
+
   prove every it in phrases {
     if is_heeded(it, read.noted, read.remarks) { is_heeded(it, locked, by_severity) }
   }
