@@ -5,9 +5,10 @@ import ./reading/noted { NotedStep }
 import ./reading/notes { Reading }
 import ./reading/phrases { Phrase }
 import ./rules/controller { Controller }
-import ./rules/conversion { Conversion, at_most, convert, holds_as, ticks_of }
+import ./rules/conversion { Conversion, convert }
 import ./rules/kiln { Kiln }
 import ./rules/limit { Limit }
+import ./rules/promises { at_most, holds_as, ticks_of }
 import ./rules/scales { Scale }
 
 pub fn conversion_for(

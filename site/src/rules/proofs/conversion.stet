@@ -1,6 +1,56 @@
 // The lemmas behind the claims in conversion.stet.
 part of conversion
 
+// All that's known of the stages up to merging, which is where fitting begins.
+proof fn stages_are_sound(written: [Step], controller: Controller, limit: Limit?) {
+  require not written.is_empty()
+
+  spec (scale, fastest) = (controller.scale, controller.panel.fastest)
+  spec unified = unify_scales(written, scale)
+  spec rated = from_steps(lower_steps(unified, limit), scale.room, fastest)
+  spec merged = merge_redundant(rated, scale.room)
+  spec peak = peak_under(limit, written, scale).degrees
+  spec most = at_most(limit, peak_of(written).ticks())
+
+  claim follows(written, rated, controller, limit)
+  claim follows(written, from_steps(unified, scale.room, fastest), controller, none)
+  claim tells_changes(lowerings_in(unified, limit), written, rated, scale)
+  claim if most == peak_of(written).ticks() {
+    lower_steps(unified, limit) == unified
+      and lowerings_in(unified, limit).is_empty()
+      and holds_above(limit, written, scale).is_empty()
+  }
+
+  // The peak is still there after each stage, even in a schedule that never leaves the room.
+  claim ticks_of(peak, scale) <= most < ticks_of(peak + 1, scale)
+  claim every segment in rated { scale.room <= segment.target <= peak }
+  claim every segment in merged { scale.room <= segment.target <= peak }
+  claim any segment in merged { segment.target == peak }
+
+  claim protected_holds(merged) == holds_to_protect(written, scale, limit)
+  claim every segment in merged { has_written_speed(segment, written, controller, limit) }
+  claim merged.count(it => it.is_protected or it.target == peak)
+    == slots_needed(stops_in(written, scale, limit))
+
+  rated_follow(written, controller, limit)
+  rated_follow(written, controller, none)
+  stay_under_peak(written, rated, controller, limit)
+  lowerings_are_told(written, rated, controller, limit)
+  high_limit_is_idle(written, scale, limit)
+  high_limit_is_idle(written, scale, none)
+  flat_map_same(
+    rated,
+    protected_hold,
+    written,
+    it => hold_to_protect(it, peak_of(written), scale, limit),
+  )
+
+  prove peak > scale.room or merged[0].target == peak
+  speeds_carry_over(written, rated, merged, controller, limit)
+  prove has_needs_of(rated, merged, peak)
+  needs_carry_over(written, rated, merged, controller, limit)
+}
+
 proof fn rated_follow(written: [Step], controller: Controller, limit: Limit?) {
   require not written.is_empty()
 
