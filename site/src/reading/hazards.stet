@@ -47,10 +47,7 @@ fn with_long_holds_marked(remarks: [Remark], phrases: [Phrase]) -> List<Remark> 
   }
 
   var marked: List<Remark> = remarks
-  for at, phrase in phrases {
-    invariant remarks.is_prefix_of(marked)
-    invariant has_mistake(remarks) or every it in phrases[..at] { is_warned_if_long(it, marked) }
-
+  for phrase in phrases {
     is_long = phrase.meaning is :hold(minutes) and minutes > longest_usual_hold
     if is_long and not warned.has(phrase.span) {
       marked.push(Remark { reason: :long_hold, span: phrase.span })

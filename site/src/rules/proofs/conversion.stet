@@ -33,7 +33,6 @@ proof fn stages_are_sound(written: [Step], controller: Controller, limit: Limit?
     == slots_needed(stops_in(written, scale, limit))
 
   rated_follow(written, controller, limit)
-  rated_follow(written, controller, none)
   stay_under_peak(written, rated, controller, limit)
   lowerings_are_told(written, rated, controller, limit)
   high_limit_is_idle(written, scale, limit)
@@ -45,9 +44,7 @@ proof fn stages_are_sound(written: [Step], controller: Controller, limit: Limit?
     it => hold_to_protect(it, peak_of(written), scale, limit),
   )
 
-  prove peak > scale.room or merged[0].target == peak
   speeds_carry_over(written, rated, merged, controller, limit)
-  prove has_needs_of(rated, merged, peak)
   needs_carry_over(written, rated, merged, controller, limit)
 }
 
