@@ -261,3 +261,8 @@ test "a heading of From, To and Time is followed only if it's in cells" {
   expect outline(spaced) == ["600°C/h to 1280°C hold 4!"] and doubted(spaced) == []
   expect outline(spaced.replace("  ", " | ")) == ["240 min to 1280°C"]
 }
+
+test "prose drops a part of a degree before it asks whether that's a room, and a table doesn't" {
+  expect doubted("From 40.5C, 150C/hr to 1280C.") == []
+  expect doubted("From (°C) | To (°C) | Rate (°C/h)\n40.5 | 1280 | 150") == ["40.5"]
+}

@@ -8,7 +8,7 @@ import ./vocabulary {
 }
 
 // A `total` is a time such as "3 hours total". It could as well be the whole firing's, so it has
-// stricter rules than a `plain` one. Each difference has its example below.
+// a few rules that a `plain` one doesn't. Each is meant, and is explained where it applies.
 pub type TimeKind = plain | total
 
 // Gives the position of the nearest word for holding, if the time at `at` is its own. A vaguer

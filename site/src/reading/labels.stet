@@ -111,6 +111,7 @@ pub fn Label.timing(self) -> Timing {
 pub fn Label.is_plain_target(self) -> Bool { @has(it => it is "to" | "target" | "end" | "final") }
 
 pub fn Label.column(self) -> Column {
+  // This misses the seconds of "Time at temp (s)", which README.md gives as a known limit.
   time_unit = if @says_seconds() and @step_part() == :hold { @hold_unit() } else { @time_unit() }
   ramp_unit: RampUnit = if @has_period() {
     if time_unit == TimeUnit.minutes { :per_minute } else { :per_hour }
